@@ -1,0 +1,103 @@
+// Decides which fixes to believe.
+
+import ./fixes { Fix, separation }
+import ./settings { Settings }
+
+// What became of a fix.
+pub type Outcome =
+  | accepted
+  | relocated     // It confirmed a jump, so measuring goes on from here.
+  | jumped        // It's ignored, as it implies an impossible speed or follows a fix that did.
+  | too_vague     // It's ignored, as its accuracy is worse than `worst_accuracy`.
+  | out_of_order  // It's ignored, as it's no later than an earlier fix.
+
+pub table Outcome.is_ignored(self) -> Bool {
+  :accepted or :relocated                => false
+  :jumped or :too_vague or :out_of_order => true
+}
+
+// `suspects` holds a fix that jumped, and then the later ones that agree with it.
+pub type Gate {
+  pub readonly settings: Settings,
+  pub readonly trusted: Fix?,
+  pub readonly suspects: List<Fix>,
+}
+  claim @suspects.size <= @settings.relocation_fixes
+  claim every i in 1..@suspects.size { @settings.can_reach(@suspects[i - 1], @suspects[i]) }
+
+pub fn Gate.new(settings: Settings) -> Gate { Gate { settings, trusted: none, suspects: [] } }
+
+pub fn Gate.judge(edit self, fix: Fix) -> Outcome {
+  claim @settings == old @settings
+  claim @trusted == if result.is_ignored() { old @trusted } else { some(fix) }
+  claim (result is :too_vague) == (fix.accuracy > @settings.worst_accuracy)
+  claim if old @trusted is some(before) and not result.is_ignored() { fix.time > before.time }
+
+  // Only a relocation gets past the speed limit, and only at the end of a run of fixes that agree.
+  claim if old @trusted is some(before) and result is :accepted { @settings.can_reach(before, fix) }
+  claim if result is :relocated {
+    (old @suspects).size == @settings.relocation_fixes
+      and (old @suspects).last() is some(latest)
+      and @settings.can_reach(latest, fix)
+  }
+
+  // The run is made of fixes that were offered since the last one that was believed.
+  claim match result {
+    :accepted | :relocated => @suspects.is_empty()
+    :jumped => @suspects == [fix] or @suspects == old @suspects + [fix]
+    :too_vague | :out_of_order => @suspects == old @suspects
+  }
+
+  // A good fix is believed unless a jump is in question.
+  claim if result is not :too_vague and (old @suspects).is_empty() {
+    (result is :accepted) == (old @trusted is not some(before) or @settings.can_reach(before, fix))
+  }
+
+  if fix.accuracy > @settings.worst_accuracy { return :too_vague }
+  trusted = @trusted else {
+    @trust(fix)
+    return :accepted
+  }
+
+  if fix.time <= trusted.time { return :out_of_order }
+
+  if @suspects.last() is some(suspect) and sides_with(suspect, trusted, fix, @settings) {
+    if @suspects.size == @settings.relocation_fixes {
+      @trust(fix)
+      return :relocated
+    }
+
+    @suspects.push(fix)
+    return :jumped
+  }
+
+  if @settings.can_reach(trusted, fix) {
+    @trust(fix)
+    return :accepted
+  }
+
+  // A repeated message neither supports a jump nor breaks its run.
+  if @suspects.last() is some(suspect) and fix.time <= suspect.time { return :out_of_order }
+  @suspects = [fix]
+  :jumped
+}
+
+fn Gate.trust(edit self, fix: Fix) {
+  @trusted = fix
+  @suspects.clear()
+}
+
+// Whether a fix continues from the suspect, and not from the trusted fix. Any place can be reached
+// from the trusted fix once enough time has passed, so a jump would soon pass as travel if that
+// settled it. Where both are possible, the suspect wins if it needs less than half the speed.
+fn sides_with(suspect: Fix, trusted: Fix, fix: Fix, settings: Settings) -> Bool {
+  if not settings.can_reach(suspect, fix) { return false }
+  not settings.can_reach(trusted, fix)
+    or 2.0 * least_speed(suspect, fix, settings) < least_speed(trusted, fix, settings)
+}
+
+// The speed that a step needs once noise has explained all that it can, in millimeters a second.
+fn least_speed(from: Fix, to: Fix, settings: Settings) -> F64 {
+  beyond_noise = separation(from.position(), to.position()).units - settings.noise_radius(from, to)
+  F64(Int(max(beyond_noise, 0))) / (to.time - from.time).float_seconds()
+}

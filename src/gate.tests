@@ -1,0 +1,63 @@
+import ./samples { fix }
+
+fn outcomes(track: [Fix], settings: Settings = Settings {}) -> List<Outcome> {
+  var gate = Gate(settings)
+  track.map(next => gate.judge(next))
+}
+
+// The outcomes of fixes at these places, a second apart.
+fn outcomes_along(xs: [Int], settings: Settings = Settings {}) -> List<Outcome> {
+  outcomes(List.filled_by(xs.size, i => fix(i, xs[i])), settings)
+}
+
+test "a step may be as long as the top speed and the noise radius allow" {
+  expect outcomes_along([0, 90]) == [:accepted, :accepted]
+  expect outcomes_along([0, 91]) == [:accepted, :jumped]
+  expect outcomes([fix(0, 0), fix(10, 0, 720)]) == [:accepted, :accepted]
+  expect outcomes([fix(0, 0), fix(10, 0, 721)]) == [:accepted, :jumped]
+}
+
+test "a vague fix is ignored, even as the first" {
+  expect outcomes([fix(0, 9000, accuracy: 50.001), fix(1, 0, accuracy: 50)])
+    == [:too_vague, :accepted]
+}
+
+test "a repeated or late fix is ignored" {
+  expect outcomes([fix(5, 0), fix(5, 0), fix(4, 0), fix(6, 0)])
+    == [:accepted, :out_of_order, :out_of_order, :accepted]
+}
+
+test "a jump is accepted once three later fixes agree" {
+  expect outcomes_along([0, 5000, 5030, 5060, 5090, 5120])
+    == [:accepted, :jumped, :jumped, :jumped, :relocated, :accepted]
+  expect outcomes_along([0, 5000, 5030], Settings { relocation_fixes: 1 })
+    == [:accepted, :jumped, :relocated]
+}
+
+test "a fix back home starts the count again" {
+  expect outcomes_along([0, 5000, 5000, 5000, 0, 5000])
+    == [:accepted, :jumped, :jumped, :jumped, :accepted, :jumped]
+}
+
+test "jumps that disagree never relocate" {
+  expect outcomes_along([0, 5000, -5000, 5000, -5000, 5000, -5000])[1..].all(o => o is :jumped)
+}
+
+test "a repeated jump is no witness, and doesn't break the run" {
+  jump = fix(1, 5000)
+  expect outcomes([fix(0, 0), jump, fix(2, 5000), jump, jump, fix(3, 5000), fix(4, 5000)])
+    == [:accepted, :jumped, :jumped, :out_of_order, :out_of_order, :jumped, :relocated]
+}
+
+test "a small jump doesn't turn into travel by waiting" {
+  expect outcomes_along([0, 120, 120, 120, 120])
+    == [:accepted, :jumped, :jumped, :jumped, :relocated]
+}
+
+test "a car that drives past an outlier isn't drawn to it" {
+  expect outcomes_along([0, 100, 60, 90]) == [:accepted, :jumped, :accepted, :accepted]
+}
+
+test "a jump that's dated far ahead blocks nothing" {
+  expect outcomes([fix(0, 0), fix(3600, 9_000_000), fix(1, 10)]) == [:accepted, :jumped, :accepted]
+}

@@ -1,0 +1,10 @@
+// Short ways for tests to write fixes.
+
+import ./fixes { Coordinate, Fix, Length, Meters }
+
+pub fn at(second: Int) -> Moment { Moment.from_seconds(1_800_000_000 + second) }
+
+// With the default accuracy and settings, the noise radius is 20 m.
+pub fn fix(second: Int, x: Int, y: Int = 0, accuracy: Length = 5) -> Fix {
+  Fix { time: at(second), x: Meters(x), y: Meters(y), accuracy }
+}

@@ -1,0 +1,44 @@
+// What a user may tune, and the two tests between fixes that follow from it.
+
+import ./fixes { Fix, Length, is_within }
+
+pub type Factor = Decimal(2)
+
+// Below 1, honest fixes of a parked object could add distance.
+pub type Margin = Factor where it >= 1
+
+pub type MetersPerSecond = Decimal(3)
+pub type Speed = MetersPerSecond where it > 0
+pub type Count = Int where it >= 1
+
+// The defaults suit a phone or a GPS tracker on foot or on wheels.
+pub data Settings {
+  // The noise radius between two fixes is this many times the sum of their accuracies.
+  noise_margin: Margin = 2,
+  // A fix with a larger accuracy than this is ignored.
+  worst_accuracy: Length = 50,
+  // Going faster than this is impossible.
+  max_speed: Speed = 70,
+  // How many later fixes have to agree with a jump before it's accepted as a relocation.
+  relocation_fixes: Count = 3,
+}
+
+// How many millimeters apart two fixes of one spot may be.
+pub fn Settings.noise_radius(self, a: Fix, b: Fix) -> i128 {
+  // The radius is never smaller than both accuracies together.
+  claim result >= a.accuracy.units + b.accuracy.units
+
+  i128(a.accuracy.units + b.accuracy.units) * @noise_margin.units / 100
+}
+
+// Whether noise alone explains the step between two fixes.
+pub fn Settings.is_noise(self, a: Fix, b: Fix) -> Bool {
+  is_within(a.position(), b.position(), @noise_radius(a, b))
+}
+
+// Whether travel at a possible speed, along with noise, explains the step to a later fix.
+pub fn Settings.can_reach(self, from: Fix, to: Fix) -> Bool {
+  if to.time <= from.time { return false }
+  travel = i128(@max_speed.units) * (to.time - from.time).micros() / 1_000_000
+  is_within(from.position(), to.position(), travel + @noise_radius(from, to))
+}
