@@ -1,0 +1,97 @@
+// Books each stretch of time exactly once: as a trip, as a stop or as unknown.
+
+import ./fixes { Fix, Meters, Point }
+
+// An accepted fix. `unknown` adds up the gaps before it, so any two marks tell how much of the time
+// between them was watched.
+pub data Mark { fix: Fix, unknown: Duration }
+
+// The way from one stop to the next. `moving + unknown` is `end - start`.
+pub data Trip {
+  start: Moment,
+  end: Moment,
+  moving: Duration,
+  unknown: Duration,
+  from: Point,
+  to: Point,
+  distance: Meters,
+}
+
+// The part of a trip that isn't about time.
+pub data Route { from: Point, to: Point, distance: Meters }
+
+// A stay in one small area. `stopped + unknown` is `end - start`.
+pub data Stop { start: Moment, end: Moment, stopped: Duration, unknown: Duration, place: Point }
+
+// Accounts for the time from `start` to `until`.
+pub type Logbook {
+  pub readonly start: Moment,
+  pub readonly until: Mark,
+  pub readonly moving: Duration = 0s,
+  pub readonly stopped: Duration = 0s,
+  pub readonly unknown: Duration = 0s,
+  pub readonly trips: List<Trip> = [],
+  pub readonly stops: List<Stop> = [],
+}
+  claim @moving >= 0s and @stopped >= 0s and @unknown >= 0s
+  claim @moving.micros() + @stopped.micros() + @unknown.micros()
+    == @until.fix.time.micros() - @start.micros()
+  claim @moving.micros() == @trips.sum(trip => trip.moving.micros())
+  claim @stopped.micros() == @stops.sum(stop => stop.stopped.micros())
+  claim every trip in @trips { @start <= trip.start <= trip.end <= @until.fix.time }
+  claim every stop in @stops { @start <= stop.start <= stop.end <= @until.fix.time }
+  claim are_in_sequence(@trips, @stops)
+
+pub fn Logbook.new(first: Mark) -> Logbook { Logbook { start: first.fix.time, until: first } }
+
+pub fn Logbook.add_trip(edit self, end: Mark, route: Route) {
+  require @until.precedes(end)
+
+  unknown = end.unknown - @until.unknown
+  moving = end.fix.time - @until.fix.time - unknown
+  @trips.push(Trip {
+    start: @until.fix.time,
+    end: end.fix.time,
+    moving,
+    unknown,
+    from: route.from,
+    to: route.to,
+    distance: route.distance,
+  })
+
+  @moving += moving
+  @unknown += unknown
+  @until = end
+}
+
+pub fn Logbook.add_stop(edit self, end: Mark, place: Point) {
+  require @until.precedes(end)
+
+  unknown = end.unknown - @until.unknown
+  stopped = end.fix.time - @until.fix.time - unknown
+  @stops.push(Stop { start: @until.fix.time, end: end.fix.time, stopped, unknown, place })
+  @stopped += stopped
+  @unknown += unknown
+  @until = end
+}
+
+pub fn Logbook.add_unknown(edit self, end: Mark) {
+  require @until.precedes(end)
+
+  @unknown += end.fix.time - @until.fix.time
+  @until = end
+}
+
+// Whether a mark could come at or after this one on the same track.
+pub fn Mark.precedes(self, later: Mark) -> Bool {
+  0s <= @unknown <= later.unknown and later.unknown - @unknown <= later.fix.time - @fix.time
+}
+
+// Both lists are in order of time, and nothing in them overlaps.
+pub spec fn are_in_sequence(trips: [Trip], stops: [Stop]) -> Bool {
+  (every i in 1..trips.size { trips[i - 1].end <= trips[i].start })
+    and (every i in 1..stops.size { stops[i - 1].end <= stops[i].start })
+    and every trip in trips {
+      every stop in stops { trip.end <= stop.start or stop.end <= trip.start }
+    }
+}
