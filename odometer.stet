@@ -21,6 +21,7 @@ pub type Margin = settings.Margin
 pub type MetersPerSecond = settings.MetersPerSecond
 pub type Speed = settings.Speed
 pub type Count = settings.Count
+pub type Period = settings.Period
 
 pub type Outcome = gate.Outcome
 

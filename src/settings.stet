@@ -10,6 +10,7 @@ pub type Margin = Factor where it >= 1
 pub type MetersPerSecond = Decimal(3)
 pub type Speed = MetersPerSecond where it > 0
 pub type Count = Int where it >= 1
+pub type Period = Duration where it > 0s
 
 // The defaults suit a phone or a GPS tracker on foot or on wheels.
 pub data Settings {
@@ -21,6 +22,11 @@ pub data Settings {
   max_speed: Speed = 70,
   // How many later fixes have to agree with a jump before it's accepted as a relocation.
   relocation_fixes: Count = 3,
+  // Fixes that stay within `stop_radius` of their center for `stop_time` are a stop.
+  stop_radius: Length = 15,
+  stop_time: Period = 2m,
+  // How many fixes in a row have to be outside an area before the object has left it.
+  departure_fixes: Count = 3,
 }
 
 // How many millimeters apart two fixes of one spot may be.

@@ -1,0 +1,89 @@
+// Finds where fixes linger.
+
+import ./fixes { Coordinate, Fix, Meters, Point, is_within }
+import ./logbook { Mark }
+import ./settings { Settings }
+
+// A group of nearby fixes, from the first to the latest. Its center is their weighted mean, which
+// settles on a parked object even though the first fixes were made on the way in.
+pub type Area {
+  pub readonly since: Mark,
+  pub readonly until: Mark,
+  weight: i128,
+  weighted_x: i128,
+  weighted_y: i128,
+}
+  claim @weight > 0
+
+pub fn Area.new(first: Mark) -> Area {
+  weight = weight_of(first.fix)
+  Area {
+    since: first,
+    until: first,
+    weight,
+    weighted_x: weight * first.fix.x.units,
+    weighted_y: weight * first.fix.y.units,
+  }
+}
+
+pub fn Area.add(edit self, mark: Mark) {
+  weight = weight_of(mark.fix)
+  @until = mark
+  @weight += weight
+  @weighted_x += weight * mark.fix.x.units
+  @weighted_y += weight * mark.fix.y.units
+}
+
+pub fn Area.center(self) -> Point {
+  Point { x: mean(@weighted_x, @weight), y: mean(@weighted_y, @weight) }
+}
+
+// Whether the object could be within `stop_radius` of the center.
+pub fn Area.holds(self, fix: Fix, settings: Settings) -> Bool {
+  is_within(@center(), fix.position(), settings.stop_radius.units + fix.accuracy.units)
+}
+
+pub fn Area.is_stop(self, settings: Settings) -> Bool {
+  @until.fix.time - @since.fix.time >= settings.stop_time
+}
+
+// The inverse of a fix's variance, scaled to a whole number. A square meter is added to it, so
+// that one fix that claims to be perfect can't outweigh all the rest.
+fn weight_of(fix: Fix) -> i128 {
+  claim result > 0
+
+  accuracy = i128(fix.accuracy.units)
+  1 + 1_000_000_000_000 / (accuracy * accuracy + 1_000_000)
+}
+
+fn mean(weighted: i128, weight: i128) -> Coordinate {
+  millimeters = weighted.div_round(weight, :half_even) else panic("weights are positive")
+  Meters.units(Int(millimeters))
+}
+
+// Watches a trip for the place where it ends. A few stray fixes don't break up `area`, since they
+// may be noise. The latest of them gather in `next`, which takes over if they keep coming.
+pub type StopSearch { pub readonly area: Area, next: Area? = none, strays: Size = 0 }
+
+pub fn StopSearch.new(first: Mark) -> StopSearch { StopSearch { area: Area(first) } }
+
+pub fn StopSearch.add(edit self, mark: Mark, settings: Settings) {
+  if @area.holds(mark.fix, settings) {
+    @area.add(mark)
+    self = StopSearch { area: @area }
+    return
+  }
+
+  var next = Area(mark)
+  if @next is some(gathered) and gathered.holds(mark.fix, settings) {
+    next = gathered
+    next.add(mark)
+  }
+
+  if @strays + 1 >= settings.departure_fixes or next.is_stop(settings) {
+    self = StopSearch { area: next }
+  } else {
+    @next = next
+    @strays += 1
+  }
+}
