@@ -5,7 +5,8 @@ pub module
 
 import ./src/fixes
 import ./src/gate { Gate }
-import ./src/gauge { Gauge }
+import ./src/journey { Journey }
+import ./src/logbook
 import ./src/settings
 
 pub type Meters = fixes.Meters
@@ -24,12 +25,27 @@ pub type Count = settings.Count
 pub type Period = settings.Period
 
 pub type Outcome = gate.Outcome
+pub type Trip = logbook.Trip
+pub type Stop = logbook.Stop
 
-// Follows one object. There's no gauge until a fix has been accepted.
-pub type Odometer { gate: Gate, gauge: Gauge? }
+// All that's known about a track. The last trip or stop may still be going on.
+pub data Summary {
+  distance: Meters = 0,
+  // From the first accepted fix to the latest. The next three add up to it.
+  elapsed: Duration = 0s,
+  moving: Duration = 0s,
+  stopped: Duration = 0s,
+  unknown: Duration = 0s,
+  trips: List<Trip> = [],
+  stops: List<Stop> = [],
+  ignored_fixes: Size = 0,
+}
+
+// Follows one object. There's no journey until a fix has been accepted.
+pub type Odometer { gate: Gate, journey: Journey? = none, ignored_fixes: Size = 0 }
 
 pub fn Odometer.new(options: Settings = Settings {}) -> Odometer {
-  Odometer { gate: Gate(options), gauge: none }
+  Odometer { gate: Gate(options) }
 }
 
 // Takes the next fix, and says what became of it.
@@ -38,19 +54,44 @@ pub fn Odometer.add(edit self, fix: Fix) -> Outcome {
   claim if result is not :accepted { @distance() == (old self).distance() }
 
   outcome = @gate.judge(fix)
-  if outcome.is_ignored() { return outcome }
-  if edit @gauge is some(current) {
-    if outcome is :relocated {
-      current.move_anchor(fix)
-    } else {
-      current.advance(fix, @gate.settings)
-    }
+  if outcome.is_ignored() {
+    @ignored_fixes += 1
+  } else if edit @journey is some(current) {
+    current.add(fix, outcome is :relocated, @gate.settings)
   } else {
-    @gauge = Gauge(fix)
+    @journey = Journey(fix)
   }
 
   outcome
 }
 
 // The distance so far, which never goes down.
-pub fn Odometer.distance(self) -> Meters { @gauge?.distance else 0 }
+pub fn Odometer.distance(self) -> Meters { @journey?.gauge.distance else 0 }
+
+// Whether the object is at a stop that has been recognized.
+pub fn Odometer.is_stopped(self) -> Bool {
+  @journey is some(current) and current.is_stopped(@gate.settings)
+}
+
+// Sums up the track as if it ended at the latest fix. More fixes may be added afterward.
+pub fn Odometer.summary(self) -> Summary {
+  current = @journey else return Summary { ignored_fixes: @ignored_fixes }
+  book = current.closed_logbook(@gate.settings)
+  Summary {
+    distance: @distance(),
+    elapsed: current.latest.fix.time - book.start,
+    moving: book.moving,
+    stopped: book.stopped,
+    unknown: book.unknown,
+    trips: book.trips,
+    stops: book.stops,
+    ignored_fixes: @ignored_fixes,
+  }
+}
+
+// Sums up a whole track, whose fixes are in order of time.
+pub fn summarize(track: [Fix], options: Settings = Settings {}) -> Summary {
+  var odometer = Odometer(options)
+  for fix in track { _ = odometer.add(fix) }
+  odometer.summary()
+}

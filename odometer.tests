@@ -1,19 +1,19 @@
-import ./src/samples { fix }
+import ./src/samples { at, fix, going, parked }
 
-fn distance_of(track: [Fix]) -> Meters {
-  var odometer = Odometer()
-  for next in track { _ = odometer.add(next) }
-  odometer.distance()
-}
+fn distance_of(track: [Fix]) -> Meters { summarize(track).distance }
+fn times(summary: Summary) -> [Duration; 3] { [summary.moving, summary.stopped, summary.unknown] }
 
-expect distance_of([]) == 0
+expect summarize([]) == Summary {}
+expect summarize([fix(0, 7)]) == Summary {}
 
 test "fixes inside the noise radius add no distance" {
   expect distance_of([fix(0, 0), fix(1, 20), fix(2, -20), fix(3, 12, 16)]) == 0
 }
 
 test "small steps are counted once they add up to more than the noise" {
-  expect distance_of(List.filled_by(106, i => fix(i, i))) == 105
+  // The first anchor past the starting area is at 40 m, and the rest are 21 m apart.
+  expect distance_of(going(0, 102, 0, 1)) == 82
+  expect distance_of(going(0, 103, 0, 1)) == 103
 }
 
 test "a jump adds no distance, whether or not it lasts" {
@@ -21,4 +21,82 @@ test "a jump adds no distance, whether or not it lasts" {
 
   drive = List.filled_by(20, i => fix(i, 30 * i + if i < 10 { 0 } else { 5000 }))
   expect distance_of(drive) == 9 * 30 + 6 * 30
+}
+
+test "a drive between two stops is one trip" {
+  summary = summarize(parked(0, 300, 0) + going(301, 399, 30, 30) + parked(400, 600, 3000))
+  depot = Point { x: 0, y: 0 }
+  shop = Point { x: 3000, y: 0 }
+  expect summary.trips == [
+    Trip {
+      start: at(300),
+      end: at(400),
+      moving: 100s,
+      unknown: 0s,
+      from: depot,
+      to: shop,
+      distance: 3000,
+    },
+  ]
+  expect summary.stops == [
+    Stop { start: at(0), end: at(300), stopped: 300s, unknown: 0s, place: depot },
+    Stop { start: at(400), end: at(600), stopped: 200s, unknown: 0s, place: shop },
+  ]
+  expect summary.elapsed == 600s and times(summary) == [100s, 500s, 0s]
+}
+
+test "a halt is moving time until it has lasted for the stop time" {
+  var odometer = Odometer()
+  for next in going(0, 9, 0, 30) + parked(10, 129, 300) { _ = odometer.add(next) }
+  expect not odometer.is_stopped() and times(odometer.summary()) == [129s, 0s, 0s]
+
+  _ = odometer.add(fix(130, 300))
+  expect odometer.is_stopped() and times(odometer.summary()) == [10s, 120s, 0s]
+}
+
+test "a short wait at the start is unknown until it turns into a trip or a stop" {
+  expect times(summarize(parked(0, 60, 0))) == [0s, 0s, 60s]
+  expect times(summarize(parked(0, 60, 0) + going(61, 70, 30, 30))) == [70s, 0s, 0s]
+  expect times(summarize(parked(0, 120, 0))) == [0s, 120s, 0s]
+}
+
+test "outliers at a possible speed don't move a parked object" {
+  summary = summarize(parked(0, 9, 0) + parked(10, 11, 60) + parked(12, 200, 0))
+  expect summary.distance == 0 and summary.trips.is_empty() and summary.stops.size == 1
+}
+
+test "the fixes that confirm a departure keep their corners" {
+  track = [fix(0, 0), fix(10, 100), fix(20, 100, 100), fix(30, 0, 100)]
+  expect distance_of(track[..3]) == 0 and distance_of(track) == 300
+  expect summarize(track[..2], Settings { departure_fixes: 1 }).distance == 100
+}
+
+test "pacing about in a small area is a stop" {
+  summary = summarize(List.filled_by(600, i => fix(i, i % 2 * 8, accuracy: 0.1)))
+  expect summary.distance == 0 and summary.stops.map(stop => stop.place.x) == [4]
+}
+
+test "a vague first fix doesn't hide a short trip" {
+  track = [fix(0, 10, accuracy: 50)] + parked(1, 200, 0) + going(201, 203, 30, 30)
+  expect distance_of(track) == 90
+}
+
+test "a tunnel's time is unknown, and its length is a straight line" {
+  expect times(summarize(going(0, 10, 0, 30) + going(130, 140, 3900, 30))) == [140s, 0s, 0s]
+
+  summary = summarize(going(0, 10, 0, 30) + going(131, 141, 3930, 30))
+  expect times(summary) == [20s, 0s, 121s] and summary.distance == 4230 and summary.trips.size == 1
+}
+
+test "a relocation ends a stop without making a trip" {
+  summary = summarize(parked(0, 200, 0) + parked(201, 400, 5000))
+  expect summary.stops.map(stop => (stop.start, stop.end, stop.place.x))
+    == [(at(0), at(200), 0), (at(204), at(400), 5000)]
+  expect summary.trips.is_empty() and summary.distance == 0
+  expect times(summary) == [0s, 396s, 4s] and summary.ignored_fixes == 3
+}
+
+test "a trip goes on through a relocation" {
+  summary = summarize(going(0, 9, 0, 30) + going(10, 19, 5300, 30))
+  expect summary.trips.map(trip => (trip.moving, trip.unknown)) == [(15s, 4s)]
 }

@@ -24,3 +24,9 @@ pub fn Gauge.advance(edit self, fix: Fix, settings: Settings) {
 
 // Puts the anchor at a fix without counting the way there.
 pub fn Gauge.move_anchor(edit self, fix: Fix) { @anchor = fix }
+
+// Swaps the anchor for a much better fix of the same spot. A receiver's first fixes are vague, and
+// such an anchor would hide a short trip inside its wide noise radius.
+pub fn Gauge.sharpen_anchor(edit self, fix: Fix, settings: Settings) {
+  if fix.accuracy * 2 < @anchor.accuracy and settings.is_noise(@anchor, fix) { @move_anchor(fix) }
+}

@@ -8,3 +8,10 @@ pub fn at(second: Int) -> Moment { Moment.from_seconds(1_800_000_000 + second) }
 pub fn fix(second: Int, x: Int, y: Int = 0, accuracy: Length = 5) -> Fix {
   Fix { time: at(second), x: Meters(x), y: Meters(y), accuracy }
 }
+
+// A fix for each second from `first` to `last`, starting at x and going east.
+pub fn going(first: Int, last: Int, x: Int, speed: Int) -> List<Fix> {
+  List.filled_by(last - first + 1, i => fix(first + i, x + speed * i))
+}
+
+pub fn parked(first: Int, last: Int, x: Int) -> List<Fix> { going(first, last, x, 0) }

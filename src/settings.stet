@@ -27,6 +27,8 @@ pub data Settings {
   stop_time: Period = 2m,
   // How many fixes in a row have to be outside an area before the object has left it.
   departure_fixes: Count = 3,
+  // A longer wait than this between accepted fixes is unknown time.
+  max_gap: Period = 2m,
 }
 
 // How many millimeters apart two fixes of one spot may be.

@@ -1,0 +1,134 @@
+// Turns the accepted fixes into trips and stops.
+
+import ./areas { Area, StopSearch }
+import ./fixes { Fix, Meters, Point }
+import ./gauge { Gauge }
+import ./logbook { Logbook, Mark, Route }
+import ./settings { Settings }
+
+// The logbook has what's settled, and the phase has the stretch from there to the latest fix.
+pub type Journey {
+  pub readonly gauge: Gauge,
+  pub readonly logbook: Logbook,
+  pub readonly latest: Mark,
+  phase: Phase,
+}
+
+type Phase = resting(Rest) | traveling(Travel)
+
+// The object hasn't left this area. `strays` are the latest fixes, which say that it has. They're
+// held back until there are enough of them, so that an outlier adds no mileage to a parked object.
+type Rest { area: Area, strays: List<Mark> = [] }
+
+type Travel { from: Point, distance_before: Meters, search: StopSearch }
+
+pub fn Journey.new(first: Fix) -> Journey {
+  mark = Mark { fix: first, unknown: 0s }
+  Journey {
+    gauge: Gauge(first),
+    logbook: Logbook(mark),
+    latest: mark,
+    phase: :resting(Rest { area: Area(mark) }),
+  }
+}
+
+pub fn Journey.add(edit self, fix: Fix, is_relocation: Bool, settings: Settings) {
+  require fix.time > @latest.fix.time
+
+  interval = fix.time - @latest.fix.time
+  is_gap = is_relocation or interval > settings.max_gap
+  mark = Mark { fix, unknown: @latest.unknown + if is_gap { interval } else { 0s } }
+
+  if is_relocation
+      and @phase is :resting(rest)
+      and has_left(rest.area, @gauge.anchor, fix, settings) {
+    @start_over(mark, settings)
+  } else {
+    if is_relocation and @phase is :traveling(_) { @gauge.move_anchor(fix) }
+    @follow(mark, settings)
+  }
+
+  @latest = mark
+}
+
+fn Journey.follow(edit self, mark: Mark, settings: Settings) {
+  match edit @phase {
+    :traveling(travel) => {
+      @gauge.advance(mark.fix, settings)
+      travel.search.add(mark, settings)
+    }
+    :resting(rest) => if has_left(rest.area, @gauge.anchor, mark.fix, settings) {
+      rest.strays.push(mark)
+      if rest.strays.size >= settings.departure_fixes { @depart(copy rest, settings) }
+    } else {
+      rest.area.add(mark)
+      rest.strays.clear()
+      @gauge.sharpen_anchor(mark.fix, settings)
+    }
+  }
+
+  if @phase is :traveling(travel) and travel.search.area.is_stop(settings) {
+    @logbook.add_trip(travel.search.area.since, route(travel, @gauge))
+    @phase = :resting(Rest { area: travel.search.area })
+  }
+}
+
+// Starts a trip, and catches up on the fixes that were held back.
+fn Journey.depart(edit self, rest: Rest, settings: Settings) {
+  // Otherwise the rest was too short to be a stop, and its time goes to the trip.
+  if rest.area.is_stop(settings) { @logbook.add_stop(rest.area.until, rest.area.center()) }
+
+  var travel = Travel {
+    from: @gauge.anchor.position(),
+    distance_before: @gauge.distance,
+    search: StopSearch(rest.strays[0]),
+  }
+
+  for stray in rest.strays { @gauge.advance(stray.fix, settings) }
+  for stray in rest.strays[1..] { travel.search.add(stray, settings) }
+  @phase = :traveling(travel)
+}
+
+// Goes on from a fix that the object reached in a way that nobody saw.
+fn Journey.start_over(edit self, mark: Mark, settings: Settings) {
+  @close(settings)
+  @logbook.add_unknown(mark)
+  @gauge.move_anchor(mark.fix)
+  @phase = :resting(Rest { area: Area(mark) })
+}
+
+// Books all the time up to the latest fix, as if the track ended there.
+fn Journey.close(edit self, settings: Settings) {
+  match @phase {
+    :traveling(travel) => @logbook.add_trip(@latest, route(travel, @gauge))
+    :resting(rest) => {
+      if rest.area.is_stop(settings) { @logbook.add_stop(rest.area.until, rest.area.center()) }
+
+      // It's too soon to tell what a short rest or a few strays are.
+      @logbook.add_unknown(@latest)
+    }
+  }
+}
+
+pub fn Journey.closed_logbook(self, settings: Settings) -> Logbook {
+  var ended = copy self
+  ended.close(settings)
+  ended.logbook
+}
+
+pub fn Journey.is_stopped(self, settings: Settings) -> Bool {
+  @phase is :resting(rest) and rest.area.is_stop(settings)
+}
+
+// A fix only says that a resting object has left if it's clear of both the area and the noise.
+fn has_left(area: Area, anchor: Fix, fix: Fix, settings: Settings) -> Bool {
+  not area.holds(fix, settings) and not settings.is_noise(anchor, fix)
+}
+
+fn route(travel: Travel, gauge: Gauge) -> Route {
+  Route {
+    from: travel.from,
+    to: gauge.anchor.position(),
+    distance: gauge.distance - travel.distance_before,
+  }
+}
