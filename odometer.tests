@@ -100,3 +100,25 @@ test "a trip goes on through a relocation" {
   summary = summarize(going(0, 9, 0, 30) + going(10, 19, 5300, 30))
   expect summary.trips.map(trip => (trip.moving, trip.unknown)) == [(15s, 4s)]
 }
+
+test "a tracker that sleeps in one place has one stop, whose unwatched time is unknown" {
+  summary = summarize(going(0, 10, 0, 30) + parked(30_000, 30_005, 300))
+  expect summary.trips.map(trip => (trip.end, trip.distance)) == [(at(10), 300)]
+  expect summary.stops.map(stop => (stop.start, stop.end, stop.stopped, stop.unknown))
+    == [(at(10), at(30_005), 5s, 29_990s)]
+}
+
+test "turning up elsewhere after an outage starts a new trip, and the way there isn't counted" {
+  expect distance_of(going(0, 10, 0, 30) + going(910, 920, 9000, 30)) == 9300
+
+  summary = summarize(going(0, 10, 0, 30) + going(911, 921, 9000, 30))
+  expect summary.trips.map(trip => (trip.start, trip.end, trip.distance))
+    == [(at(0), at(10), 300), (at(911), at(921), 300)]
+  expect times(summary) == [20s, 0s, 901s] and summary.stops.is_empty()
+}
+
+test "a parked object that's carried off during an outage has two stops and no trip" {
+  summary = summarize(parked(0, 200, 0) + parked(5000, 5200, 9000))
+  expect summary.stops.size == 2 and summary.trips.is_empty() and summary.distance == 0
+  expect times(summary) == [0s, 400s, 4800s]
+}

@@ -87,3 +87,8 @@ pub fn StopSearch.add(edit self, mark: Mark, settings: Settings) {
     @strays += 1
   }
 }
+
+// Whether a fix is at one of the places where the trip may have ended.
+pub fn StopSearch.holds(self, fix: Fix, settings: Settings) -> Bool {
+  @area.holds(fix, settings) or @next is some(next) and next.holds(fix, settings)
+}

@@ -36,15 +36,21 @@ pub fn Journey.add(edit self, fix: Fix, is_relocation: Bool, settings: Settings)
   require fix.time > @latest.fix.time
 
   interval = fix.time - @latest.fix.time
-  is_gap = is_relocation or interval > settings.max_gap
-  mark = Mark { fix, unknown: @latest.unknown + if is_gap { interval } else { 0s } }
+  is_outage = interval > settings.max_outage
+  is_break = is_relocation or is_outage
+  is_watched = not is_break and interval <= settings.max_gap
+  mark = Mark { fix, unknown: @latest.unknown + if is_watched { 0s } else { interval } }
 
-  if is_relocation
-      and @phase is :resting(rest)
-      and has_left(rest.area, @gauge.anchor, fix, settings) {
+  // A trip goes on through a relocation alone, which is only a correction by the receiver.
+  ends_phase = match @phase {
+    :resting(rest) => is_break and has_left(rest.area, @gauge.anchor, fix, settings)
+    :traveling(travel) => is_outage and not travel.search.holds(fix, settings)
+  }
+
+  if ends_phase {
     @start_over(mark, settings)
   } else {
-    if is_relocation and @phase is :traveling(_) { @gauge.move_anchor(fix) }
+    if is_break and @phase is :traveling(_) { @gauge.move_anchor(fix) }
     @follow(mark, settings)
   }
 

@@ -29,6 +29,8 @@ pub data Settings {
   departure_fixes: Count = 3,
   // A longer wait than this between accepted fixes is unknown time.
   max_gap: Period = 2m,
+  // After a longer wait than this, the way to wherever the object turns up isn't counted either.
+  max_outage: Period = 15m,
 }
 
 // How many millimeters apart two fixes of one spot may be.
