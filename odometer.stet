@@ -31,6 +31,8 @@ pub type Stop = logbook.Stop
 // All that's known about a track. The last trip or stop may still be going on.
 pub data Summary {
   distance: Meters = 0,
+  climb: Meters = 0,
+  descent: Meters = 0,
   // From the first accepted fix to the latest. The next three add up to it.
   elapsed: Duration = 0s,
   moving: Duration = 0s,
@@ -79,6 +81,8 @@ pub fn Odometer.summary(self) -> Summary {
   book = current.closed_logbook(@gate.settings)
   Summary {
     distance: @distance(),
+    climb: current.gauge.altimeter.climb,
+    descent: current.gauge.altimeter.descent,
     elapsed: current.latest.fix.time - book.start,
     moving: book.moving,
     stopped: book.stopped,

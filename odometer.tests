@@ -36,6 +36,8 @@ test "a drive between two stops is one trip" {
       from: depot,
       to: shop,
       distance: 3000,
+      climb: 0,
+      descent: 0,
     },
   ]
   expect summary.stops == [
@@ -121,4 +123,34 @@ test "a parked object that's carried off during an outage has two stops and no t
   summary = summarize(parked(0, 200, 0) + parked(5000, 5200, 9000))
   expect summary.stops.size == 2 and summary.trips.is_empty() and summary.distance == 0
   expect times(summary) == [0s, 400s, 4800s]
+}
+
+fn with_heights(track: [Fix], height_at: fn(Int) -> Int?) -> List<Fix> {
+  List.filled_by(track.size, i => Fix {
+    ..track[i],
+    height: Meters(height_at(i) else return track[i]),
+  })
+}
+
+test "a trip over a hill has its climb and descent" {
+  summary = summarize(with_heights(going(0, 80, 0, 30), i => 50 - (i - 50).abs()))
+  expect (summary.climb, summary.descent) == (50, 30)
+  expect summary.trips.map(trip => (trip.climb, trip.descent)) == [(50, 30)]
+}
+
+test "a height counts even if the fix that moves the anchor has none" {
+  // The anchor moves at each even second.
+  track = with_heights(going(0, 40, 0, 20), i => if i % 2 == 1 { i } else { none })
+  expect summarize(track).climb == 38
+}
+
+test "heights that drift during a stop aren't climbed" {
+  track = going(0, 9, 0, 30) + parked(10, 600, 300) + going(601, 610, 330, 30)
+  summary = summarize(with_heights(track, i => i.clamp(10, 600) / 4))
+  expect summary.trips.size == 2 and (summary.climb, summary.descent) == (0, 0)
+}
+
+test "the height of a relocation isn't climbed" {
+  track = going(0, 9, 0, 30) + going(10, 19, 5300, 30)
+  expect summarize(with_heights(track, i => if i < 10 { 0 } else { 800 })).climb == 0
 }

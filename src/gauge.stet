@@ -1,12 +1,22 @@
 // Measures the path from anchor to anchor.
 
-import ./fixes { Fix, Meters, separation }
+import ./altimeter { Altimeter }
+import ./fixes { Coordinate, Fix, Meters, separation }
 import ./settings { Settings }
 
-pub type Gauge { pub readonly anchor: Fix, pub readonly distance: Meters }
+pub type Gauge {
+  pub readonly anchor: Fix,
+  pub readonly distance: Meters,
+  pub readonly altimeter: Altimeter,
+  // The latest height that any fix had. It's only counted when the anchor moves, so a parked object
+  // doesn't climb.
+  height: Coordinate?,
+}
   claim @distance >= 0
 
-pub fn Gauge.new(first: Fix) -> Gauge { Gauge { anchor: first, distance: 0 } }
+pub fn Gauge.new(first: Fix) -> Gauge {
+  Gauge { anchor: first, distance: 0, altimeter: Altimeter(first.height), height: first.height }
+}
 
 // Holds the anchor, unless the fix is clearly beyond the noise.
 pub fn Gauge.advance(edit self, fix: Fix, settings: Settings) {
@@ -17,16 +27,29 @@ pub fn Gauge.advance(edit self, fix: Fix, settings: Settings) {
       and @distance == old @distance + separation((old @anchor).position(), fix.position())
   }
 
+  @height = fix.height else @height
   if settings.is_noise(@anchor, fix) { return }
+  if @height is some(height) { @altimeter.add(height, settings.height_noise) }
   @distance += separation(@anchor.position(), fix.position())
   @anchor = fix
 }
 
 // Puts the anchor at a fix without counting the way there.
-pub fn Gauge.move_anchor(edit self, fix: Fix) { @anchor = fix }
+pub fn Gauge.move_anchor(edit self, fix: Fix) {
+  @anchor = fix
+  @height = fix.height
+  @altimeter.start_from(@height)
+}
 
-// Swaps the anchor for a much better fix of the same spot. A receiver's first fixes are vague, and
-// such an anchor would hide a short trip inside its wide noise radius.
-pub fn Gauge.sharpen_anchor(edit self, fix: Fix, settings: Settings) {
+// Takes a fix of an object that hasn't left its area.
+pub fn Gauge.hold(edit self, fix: Fix, settings: Settings) {
+  @height = fix.height else @height
+
+  // A much better fix of the same spot replaces the anchor. A receiver's first fixes are vague, and
+  // such an anchor would hide a short trip inside its wide noise radius.
   if fix.accuracy * 2 < @anchor.accuracy and settings.is_noise(@anchor, fix) { @move_anchor(fix) }
 }
+
+// Notes that the object is still at a stop, so that a barometer's drift overnight isn't the next
+// trip's climb.
+pub fn Gauge.note_stop(edit self) { @altimeter.start_from(@height) }

@@ -1,5 +1,6 @@
 // Turns the accepted fixes into trips and stops.
 
+import ./altimeter { Altimeter }
 import ./areas { Area, StopSearch }
 import ./fixes { Fix, Meters, Point }
 import ./gauge { Gauge }
@@ -20,7 +21,12 @@ type Phase = resting(Rest) | traveling(Travel)
 // held back until there are enough of them, so that an outlier adds no mileage to a parked object.
 type Rest { area: Area, strays: List<Mark> = [] }
 
-type Travel { from: Point, distance_before: Meters, search: StopSearch }
+type Travel {
+  from: Point,
+  distance_before: Meters,
+  altimeter_before: Altimeter,
+  search: StopSearch,
+}
 
 pub fn Journey.new(first: Fix) -> Journey {
   mark = Mark { fix: first, unknown: 0s }
@@ -69,12 +75,14 @@ fn Journey.follow(edit self, mark: Mark, settings: Settings) {
     } else {
       rest.area.add(mark)
       rest.strays.clear()
-      @gauge.sharpen_anchor(mark.fix, settings)
+      @gauge.hold(mark.fix, settings)
+      if rest.area.is_stop(settings) { @gauge.note_stop() }
     }
   }
 
   if @phase is :traveling(travel) and travel.search.area.is_stop(settings) {
     @logbook.add_trip(travel.search.area.since, route(travel, @gauge))
+    @gauge.note_stop()
     @phase = :resting(Rest { area: travel.search.area })
   }
 }
@@ -87,6 +95,7 @@ fn Journey.depart(edit self, rest: Rest, settings: Settings) {
   var travel = Travel {
     from: @gauge.anchor.position(),
     distance_before: @gauge.distance,
+    altimeter_before: @gauge.altimeter,
     search: StopSearch(rest.strays[0]),
   }
 
@@ -136,5 +145,7 @@ fn route(travel: Travel, gauge: Gauge) -> Route {
     from: travel.from,
     to: gauge.anchor.position(),
     distance: gauge.distance - travel.distance_before,
+    climb: gauge.altimeter.climb - travel.altimeter_before.climb,
+    descent: gauge.altimeter.descent - travel.altimeter_before.descent,
   }
 }

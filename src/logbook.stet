@@ -15,10 +15,12 @@ pub data Trip {
   from: Point,
   to: Point,
   distance: Meters,
+  climb: Meters,
+  descent: Meters,
 }
 
 // The part of a trip that isn't about time.
-pub data Route { from: Point, to: Point, distance: Meters }
+pub data Route { from: Point, to: Point, distance: Meters, climb: Meters, descent: Meters }
 
 // A stay in one small area. `stopped + unknown` is `end - start`.
 pub data Stop { start: Moment, end: Moment, stopped: Duration, unknown: Duration, place: Point }
@@ -57,6 +59,8 @@ pub fn Logbook.add_trip(edit self, end: Mark, route: Route) {
     from: route.from,
     to: route.to,
     distance: route.distance,
+    climb: route.climb,
+    descent: route.descent,
   })
 
   @moving += moving

@@ -4,7 +4,7 @@ fn mark(second: Int, unknown: Duration) -> Mark { Mark { fix: fix(second, 0), un
 
 test "each stretch starts where the last one ended, and keeps its gaps apart" {
   home = Point { x: 0, y: 0 }
-  route = Route { from: home, to: home, distance: 500 }
+  route = Route { from: home, to: home, distance: 500, climb: 0, descent: 0 }
   var logbook = Logbook(mark(0, 0s))
   logbook.add_trip(mark(100, 30s), route)
   logbook.add_stop(mark(400, 50s), home)

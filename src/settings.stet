@@ -31,6 +31,8 @@ pub data Settings {
   max_gap: Period = 2m,
   // After a longer wait than this, the way to wherever the object turns up isn't counted either.
   max_outage: Period = 15m,
+  // Heights have to rise or fall by more than this to start a slope. About 2 suits a barometer.
+  height_noise: Length = 10,
 }
 
 // How many millimeters apart two fixes of one spot may be.
