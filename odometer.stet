@@ -8,6 +8,7 @@ import ./src/gate { Gate }
 import ./src/journey { Journey }
 import ./src/logbook
 import ./src/settings
+import ./src/splitter
 
 pub type Meters = fixes.Meters
 pub type Coordinate = fixes.Coordinate
@@ -23,10 +24,12 @@ pub type MetersPerSecond = settings.MetersPerSecond
 pub type Speed = settings.Speed
 pub type Count = settings.Count
 pub type Period = settings.Period
+pub type Distance = settings.Distance
 
 pub type Outcome = gate.Outcome
 pub type Trip = logbook.Trip
 pub type Stop = logbook.Stop
+pub type Split = splitter.Split
 
 // All that's known about a track. The last trip or stop may still be going on.
 pub data Summary {
@@ -40,6 +43,7 @@ pub data Summary {
   unknown: Duration = 0s,
   trips: List<Trip> = [],
   stops: List<Stop> = [],
+  splits: List<Split> = [],
   ignored_fixes: Size = 0,
 }
 
@@ -61,7 +65,7 @@ pub fn Odometer.add(edit self, fix: Fix) -> Outcome {
   } else if edit @journey is some(current) {
     current.add(fix, outcome is :relocated, @gate.settings)
   } else {
-    @journey = Journey(fix)
+    @journey = Journey(fix, @gate.settings)
   }
 
   outcome
@@ -89,6 +93,7 @@ pub fn Odometer.summary(self) -> Summary {
     unknown: book.unknown,
     trips: book.trips,
     stops: book.stops,
+    splits: current.gauge.splitter.splits,
     ignored_fixes: @ignored_fixes,
   }
 }

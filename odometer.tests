@@ -154,3 +154,27 @@ test "the height of a relocation isn't climbed" {
   track = going(0, 9, 0, 30) + going(10, 19, 5300, 30)
   expect summarize(with_heights(track, i => if i < 10 { 0 } else { 800 })).climb == 0
 }
+
+fn splits_of(track: [Fix], options: Settings) -> List<(Meters, Duration)> {
+  summarize(track, options).splits.map(split => (split.distance, split.elapsed))
+}
+
+test "a split time is interpolated between fixes" {
+  expect summarize(going(100, 110, 0, 30), Settings { splits_at: [45] }).splits
+    == [Split { distance: 45, time: at(101) + 500ms, elapsed: 1.5s }]
+}
+
+test "splits come once each and in order, however they were chosen" {
+  options = Settings { splits_at: [400, 10, 401, 200, 10, 20], split_every: 200 }
+  expect splits_of(going(0, 10, 0, 40), options) == [(10, 0.25s), (20, 0.5s), (200, 5s), (400, 10s)]
+}
+
+test "a split just past a stop is timed from the departure" {
+  track = going(0, 9, 0, 30) + parked(10, 600, 300) + going(601, 610, 330, 30)
+  expect splits_of(track, Settings { splits_at: [300, 315] }) == [(300, 10s), (315, 600.5s)]
+}
+
+test "a relocation passes no splits" {
+  track = going(0, 9, 0, 30) + going(10, 19, 5300, 30)
+  expect splits_of(track, Settings { splits_at: [285, 1000] }) == [(285, 13.5s)]
+}

@@ -3,19 +3,30 @@
 import ./altimeter { Altimeter }
 import ./fixes { Coordinate, Fix, Meters, separation }
 import ./settings { Settings }
+import ./splitter { Reading, Splitter }
 
 pub type Gauge {
   pub readonly anchor: Fix,
   pub readonly distance: Meters,
   pub readonly altimeter: Altimeter,
+  pub readonly splitter: Splitter,
+  // When the next step begins: at the anchor's fix, or at the end of a stop there.
+  step_start: Moment,
   // The latest height that any fix had. It's only counted when the anchor moves, so a parked object
   // doesn't climb.
   height: Coordinate?,
 }
   claim @distance >= 0
 
-pub fn Gauge.new(first: Fix) -> Gauge {
-  Gauge { anchor: first, distance: 0, altimeter: Altimeter(first.height), height: first.height }
+pub fn Gauge.new(first: Fix, settings: Settings) -> Gauge {
+  Gauge {
+    anchor: first,
+    distance: 0,
+    altimeter: Altimeter(first.height),
+    splitter: Splitter(first.time, settings),
+    step_start: first.time,
+    height: first.height,
+  }
 }
 
 // Holds the anchor, unless the fix is clearly beyond the noise.
@@ -30,13 +41,18 @@ pub fn Gauge.advance(edit self, fix: Fix, settings: Settings) {
   @height = fix.height else @height
   if settings.is_noise(@anchor, fix) { return }
   if @height is some(height) { @altimeter.add(height, settings.height_noise) }
+
+  from = Reading { distance: @distance, time: @step_start }
   @distance += separation(@anchor.position(), fix.position())
+  @splitter.add_step(from, Reading { distance: @distance, time: fix.time })
   @anchor = fix
+  @step_start = fix.time
 }
 
 // Puts the anchor at a fix without counting the way there.
 pub fn Gauge.move_anchor(edit self, fix: Fix) {
   @anchor = fix
+  @step_start = fix.time
   @height = fix.height
   @altimeter.start_from(@height)
 }
@@ -50,6 +66,9 @@ pub fn Gauge.hold(edit self, fix: Fix, settings: Settings) {
   if fix.accuracy * 2 < @anchor.accuracy and settings.is_noise(@anchor, fix) { @move_anchor(fix) }
 }
 
-// Notes that the object is still at a stop, so that a barometer's drift overnight isn't the next
-// trip's climb.
-pub fn Gauge.note_stop(edit self) { @altimeter.start_from(@height) }
+// Notes that the object is still at a stop, so that the next trip's first step doesn't include the
+// night's wait, or a barometer's drift during it.
+pub fn Gauge.note_stop(edit self, time: Moment) {
+  @step_start = time
+  @altimeter.start_from(@height)
+}

@@ -28,10 +28,10 @@ type Travel {
   search: StopSearch,
 }
 
-pub fn Journey.new(first: Fix) -> Journey {
+pub fn Journey.new(first: Fix, settings: Settings) -> Journey {
   mark = Mark { fix: first, unknown: 0s }
   Journey {
-    gauge: Gauge(first),
+    gauge: Gauge(first, settings),
     logbook: Logbook(mark),
     latest: mark,
     phase: :resting(Rest { area: Area(mark) }),
@@ -76,13 +76,13 @@ fn Journey.follow(edit self, mark: Mark, settings: Settings) {
       rest.area.add(mark)
       rest.strays.clear()
       @gauge.hold(mark.fix, settings)
-      if rest.area.is_stop(settings) { @gauge.note_stop() }
+      if rest.area.is_stop(settings) { @gauge.note_stop(mark.fix.time) }
     }
   }
 
   if @phase is :traveling(travel) and travel.search.area.is_stop(settings) {
     @logbook.add_trip(travel.search.area.since, route(travel, @gauge))
-    @gauge.note_stop()
+    @gauge.note_stop(mark.fix.time)
     @phase = :resting(Rest { area: travel.search.area })
   }
 }

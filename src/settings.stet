@@ -1,6 +1,6 @@
 // What a user may tune, and the two tests between fixes that follow from it.
 
-import ./fixes { Fix, Length, is_within }
+import ./fixes { Fix, Length, Meters, is_within }
 
 pub type Factor = Decimal(2)
 
@@ -10,6 +10,7 @@ pub type Margin = Factor where it >= 1
 pub type MetersPerSecond = Decimal(3)
 pub type Speed = MetersPerSecond where it > 0
 pub type Count = Int where it >= 1
+pub type Distance = Meters where it > 0
 pub type Period = Duration where it > 0s
 
 // The defaults suit a phone or a GPS tracker on foot or on wheels.
@@ -33,6 +34,9 @@ pub data Settings {
   max_outage: Period = 15m,
   // Heights have to rise or fall by more than this to start a slope. About 2 suits a barometer.
   height_noise: Length = 10,
+  // Split times are taken at these distances, in any order, and at each multiple of `split_every`.
+  splits_at: List<Distance> = [],
+  split_every: Distance? = none,
 }
 
 // How many millimeters apart two fixes of one spot may be.
