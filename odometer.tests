@@ -178,3 +178,10 @@ test "a relocation passes no splits" {
   track = going(0, 9, 0, 30) + going(10, 19, 5300, 30)
   expect splits_of(track, Settings { splits_at: [285, 1000] }) == [(285, 13.5s)]
 }
+
+test "a small hill takes accurate fixes or a stated height noise" {
+  track = with_heights(going(0, 40, 0, 30), i => 20 - (i - 20).abs())
+  expect summarize(track).climb == 0
+  expect summarize(track.map(next => Fix { ..next, accuracy: 1 })).climb == 20
+  expect summarize(track, Settings { height_noise: 2 }).climb == 20
+}

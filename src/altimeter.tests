@@ -1,6 +1,6 @@
 fn climb_and_descent(heights: [Coordinate]) -> (Meters, Meters) {
   var altimeter = Altimeter(none)
-  for height in heights { altimeter.add(height, 10) }
+  for height in heights { altimeter.add(height, 10_000) }
   (altimeter.climb, altimeter.descent)
 }
 

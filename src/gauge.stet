@@ -40,7 +40,9 @@ pub fn Gauge.advance(edit self, fix: Fix, settings: Settings) {
 
   @height = fix.height else @height
   if settings.is_noise(@anchor, fix) { return }
-  if @height is some(height) { @altimeter.add(height, settings.height_noise) }
+  if @height is some(height) {
+    @altimeter.add(height, settings.vertical_noise(@anchor, fix))
+  }
 
   from = Reading { distance: @distance, time: @step_start }
   @distance += separation(@anchor.position(), fix.position())

@@ -32,8 +32,9 @@ pub data Settings {
   max_gap: Period = 2m,
   // After a longer wait than this, the way to wherever the object turns up isn't counted either.
   max_outage: Period = 15m,
-  // Heights have to rise or fall by more than this to start a slope. About 2 suits a barometer.
-  height_noise: Length = 10,
+  // Heights have to rise or fall by more than this to start a slope. With none it's the noise
+  // radius, which suits heights from satellites. About 2 suits a barometer.
+  height_noise: Length? = none,
   // Split times are taken at these distances, in any order, and at each multiple of `split_every`.
   splits_at: List<Distance> = [],
   split_every: Distance? = none,
@@ -57,4 +58,11 @@ pub fn Settings.can_reach(self, from: Fix, to: Fix) -> Bool {
   if to.time <= from.time { return false }
   travel = i128(@max_speed.units) * (to.time - from.time).micros() / 1_000_000
   is_within(from.position(), to.position(), travel + @noise_radius(from, to))
+}
+
+// How many millimeters the heights of two fixes at one level may differ by.
+pub fn Settings.vertical_noise(self, a: Fix, b: Fix) -> i128 {
+  claim result >= 0
+
+  if @height_noise is some(given) { given.units } else { @noise_radius(a, b) }
 }

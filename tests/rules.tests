@@ -1,0 +1,143 @@
+// Checks the rules in NOTES.md on generated tracks, as a user of the package sees them.
+
+import odometer { Fix, Meters, Odometer, Settings, Summary, summarize }
+import random
+
+// Small limits, so that a short track has many stops, gaps and outages.
+fn random_settings(edit rng: random.Rng) -> Settings {
+  Settings {
+    relocation_fixes: rng.between(1, 3),
+    departure_fixes: rng.between(1, 4),
+    stop_radius: Meters(rng.below(30)),
+    stop_time: rng.between(1, 40) * 1s,
+    max_gap: rng.between(1, 40) * 1s,
+    max_outage: rng.between(1, 90) * 1s,
+    splits_at: List.filled_by(rng.below(5), _ => Meters(rng.between(1, 20) * 50)),
+    split_every: if rng.chance(0.5) { Meters(rng.between(1, 20) * 50) } else { none },
+  }
+}
+
+// It waits, drives and jumps, and has outliers, gaps, vague fixes and late ones.
+fn random_track(edit rng: random.Rng) -> List<Fix> {
+  var second = 0, x = 0, speed = 0
+  List.filled_by(150, _ => {
+    if rng.chance(0.15) {
+      speed = if rng.chance(0.5) { 0 } else { rng.between(-40, 40) }
+    }
+
+    second += if rng.chance(0.1) { rng.between(-3, 100) } else { rng.between(1, 3) }
+    x += if rng.chance(0.03) { rng.between(-3000, 3000) } else { speed }
+    Fix {
+      time: Moment.from_seconds(second),
+      x: Meters(x + if rng.chance(0.05) { rng.between(-300, 300) } else { 0 }),
+      y: Meters(rng.between(-5, 5)),
+      accuracy: Meters(rng.below(if rng.chance(0.1) { 70 } else { 6 })),
+      height: if rng.chance(0.7) { Meters(rng.below(30)) } else { none },
+    }
+  })
+}
+
+fn expect_times_add_up(summary: Summary, accepted: [Fix], settings: Settings) {
+  elapsed = if accepted.last() is some(last) { last.time - accepted[0].time } else { 0s }
+  expect summary.elapsed == elapsed
+  expect summary.moving + summary.stopped + summary.unknown == elapsed
+  expect summary.moving >= 0s and summary.stopped >= 0s
+
+  var gaps = 0s
+  for i in 1..accepted.size {
+    interval = accepted[i].time - accepted[i - 1].time
+    if interval > settings.max_gap { gaps += interval }
+  }
+
+  expect summary.unknown >= gaps
+}
+
+fn expect_parts_match_totals(summary: Summary, settings: Settings) {
+  expect summary.trips.sum(trip => trip.distance) == summary.distance
+  expect summary.trips.sum(trip => trip.climb) == summary.climb
+  expect summary.trips.sum(trip => trip.descent) == summary.descent
+  expect summary.trips.sum(trip => trip.moving.micros()) == summary.moving.micros()
+  expect summary.stops.sum(stop => stop.stopped.micros()) == summary.stopped.micros()
+
+  for trip in summary.trips {
+    expect trip.start < trip.end and trip.distance > 0
+    expect trip.moving + trip.unknown == trip.end - trip.start
+    expect summary.stops.all(stop => stop.end <= trip.start or trip.end <= stop.start)
+  }
+
+  for stop in summary.stops {
+    expect stop.end - stop.start >= settings.stop_time
+    expect stop.stopped + stop.unknown == stop.end - stop.start
+  }
+}
+
+fn expect_every_split(summary: Summary, settings: Settings) {
+  var wanted: List<Meters> = settings.splits_at.filter(distance => distance <= summary.distance)
+  if settings.split_every is some(interval) {
+    for n in 1..=summary.distance.units / interval.units { wanted.push_unique(interval * n) }
+  }
+
+  wanted.sort()
+  wanted.dedup()
+  expect summary.splits.map(split => split.distance) == wanted
+  expect summary.splits.map(split => split.elapsed.micros()).is_sorted()
+  expect summary.splits.all(split => 0s <= split.elapsed <= summary.elapsed)
+}
+
+fn expect_rules_after_each_fix(track: [Fix], settings: Settings) {
+  var meter = Odometer(settings), accepted = List<Fix>(), before = Summary {}
+  for fix in track {
+    if not meter.add(fix).is_ignored() { accepted.push(fix) }
+    summary = meter.summary()
+    expect_times_add_up(summary, accepted, settings)
+    expect_parts_match_totals(summary, settings)
+    expect_every_split(summary, settings)
+
+    // What was reported isn't taken back.
+    expect summary.distance >= before.distance and summary.climb >= before.climb
+    expect summary.splits.first_items(before.splits.size) == before.splits
+    expect summary.stops.size >= before.stops.size
+    before = summary
+  }
+
+  expect before.ignored_fixes == track.size - accepted.size
+}
+
+test "the rules hold on a messy track" (seed: u64) {
+  var rng = random.new(seed)
+  expect_rules_after_each_fix(random_track(edit rng), random_settings(edit rng))
+}
+
+test "the rules hold for any fixes and settings" (
+  track: List<Fix>,
+  settings: Settings,
+  sorts: Bool,
+) {
+  // A split for each millimeter of a million kilometers wouldn't fit in memory.
+  options = Settings { ..settings, split_every: none }
+  expect_rules_after_each_fix(if sorts { track.sorted_by(fix => fix.time) } else { track }, options)
+}
+
+test "the rules hold at the ends of time and space" {
+  far: Meters = 1_000_000_000
+  track = [
+    Fix {
+      time: Moment.from_seconds(-576_460_752_303),
+      x: -far,
+      y: -far,
+      accuracy: 0,
+      height: -far,
+    },
+    Fix { time: Moment.from_seconds(576_460_752_303), x: far, y: far, accuracy: 0, height: far },
+  ]
+  longest = Duration.from_seconds(Int.max_value())
+  settings = Settings {
+    departure_fixes: 1,
+    max_gap: longest,
+    max_outage: longest,
+    split_every: far,
+  }
+
+  expect_rules_after_each_fix(track, settings)
+  expect summarize(track, settings).distance == 2_828_427_124.746
+}
