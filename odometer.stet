@@ -49,6 +49,7 @@ pub data Summary {
 
 // Follows one object. There's no journey until a fix has been accepted.
 pub type Odometer { gate: Gate, journey: Journey? = none, ignored_fixes: Size = 0 }
+  claim @journey?.latest.fix == @gate.trusted
 
 pub fn Odometer.new(options: Settings = Settings {}) -> Odometer {
   Odometer { gate: Gate(options) }
@@ -58,6 +59,26 @@ pub fn Odometer.new(options: Settings = Settings {}) -> Odometer {
 pub fn Odometer.add(edit self, fix: Fix) -> Outcome {
   claim @distance() >= (old self).distance()
   claim if result is not :accepted { @distance() == (old self).distance() }
+  claim if (old self).anchor() is some(anchor) and @gate.settings.is_noise(anchor, fix) {
+    @distance() == (old self).distance() and (@anchor() == anchor or @anchor() == fix)
+  }
+
+  // An ignored fix leaves no trace in what's measured.
+  claim if result.is_ignored() { @journey == old @journey } else { @journey?.latest.fix == fix }
+  claim if old @journey is some(before) and result is :accepted {
+    @gate.settings.can_reach(before.latest.fix, fix)
+  }
+
+  claim @journey?.logbook.start
+    == if old @journey is some(before) {
+      some(before.logbook.start)
+    } else if result.is_ignored() {
+      none
+    } else {
+      some(fix.time)
+    }
+
+  claim @gate.settings == old @gate.settings
 
   outcome = @gate.judge(fix)
   if outcome.is_ignored() {
@@ -74,6 +95,9 @@ pub fn Odometer.add(edit self, fix: Fix) -> Outcome {
 // The distance so far, which never goes down.
 pub fn Odometer.distance(self) -> Meters { @journey?.gauge.distance else 0 }
 
+// The fix that distance is being measured from.
+pub fn Odometer.anchor(self) -> Fix? { @journey?.gauge.anchor }
+
 // Whether the object is at a stop that has been recognized.
 pub fn Odometer.is_stopped(self) -> Bool {
   @journey is some(current) and current.is_stopped(@gate.settings)
@@ -81,6 +105,18 @@ pub fn Odometer.is_stopped(self) -> Bool {
 
 // Sums up the track as if it ended at the latest fix. More fixes may be added afterward.
 pub fn Odometer.summary(self) -> Summary {
+  claim result.distance == @distance()
+  claim result.moving.micros() + result.stopped.micros() + result.unknown.micros()
+    == result.elapsed.micros()
+  claim result.moving >= 0s and result.stopped >= 0s and result.unknown >= 0s
+  claim if @journey is some(current) {
+    result.elapsed == current.latest.fix.time - current.logbook.start
+  }
+
+  claim result.moving.micros() == result.trips.sum(trip => trip.moving.micros())
+  claim result.stopped.micros() == result.stops.sum(stop => stop.stopped.micros())
+  claim logbook.are_in_sequence(result.trips, result.stops)
+
   current = @journey else return Summary { ignored_fixes: @ignored_fixes }
   book = current.closed_logbook(@gate.settings)
   Summary {

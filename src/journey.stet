@@ -39,7 +39,16 @@ pub fn Journey.new(first: Fix, settings: Settings) -> Journey {
 }
 
 pub fn Journey.add(edit self, fix: Fix, is_relocation: Bool, settings: Settings) {
-  require fix.time > @latest.fix.time
+  proved require fix.time > @latest.fix.time
+  claim @latest.fix == fix and @logbook.start == old @logbook.start
+  claim @gauge.distance >= old @gauge.distance
+  claim if is_relocation or settings.is_noise(old @gauge.anchor, fix) {
+    @gauge.distance == old @gauge.distance
+  }
+
+  claim if is_relocation or settings.is_noise(old @gauge.anchor, fix) {
+    @gauge.anchor == old @gauge.anchor or @gauge.anchor == fix
+  }
 
   interval = fix.time - @latest.fix.time
   is_outage = interval > settings.max_outage
@@ -126,6 +135,8 @@ fn Journey.close(edit self, settings: Settings) {
 }
 
 pub fn Journey.closed_logbook(self, settings: Settings) -> Logbook {
+  claim result.start == @logbook.start and result.until == @latest
+
   var ended = copy self
   ended.close(settings)
   ended.logbook
