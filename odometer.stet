@@ -63,6 +63,10 @@ pub fn Odometer.add(edit self, fix: Fix) -> Outcome {
     @distance() == (old self).distance() and (@anchor() == anchor or @anchor() == fix)
   }
 
+  claim if (old self).anchor() is none {
+    @distance() == 0 and (@anchor() is none or @anchor() == fix)
+  }
+
   // An ignored fix leaves no trace in what's measured.
   claim if result.is_ignored() { @journey == old @journey } else { @journey?.latest.fix == fix }
   claim if old @journey is some(before) and result is :accepted {
@@ -91,6 +95,8 @@ pub fn Odometer.add(edit self, fix: Fix) -> Outcome {
 
   outcome
 }
+
+pub fn Odometer.settings(self) -> Settings { @gate.settings }
 
 // The distance so far, which never goes down.
 pub fn Odometer.distance(self) -> Meters { @journey?.gauge.distance else 0 }

@@ -1,6 +1,6 @@
 // What a user may tune, and the two tests between fixes that follow from it.
 
-import ./fixes { Fix, Length, Meters, is_within }
+import ./fixes { Fix, Length, Meters, is_within, squared_separation }
 
 pub type Factor = Decimal(2)
 
@@ -55,6 +55,12 @@ pub fn Settings.is_noise(self, a: Fix, b: Fix) -> Bool {
 
 // Whether travel at a possible speed, along with noise, explains the step to a later fix.
 pub fn Settings.can_reach(self, from: Fix, to: Fix) -> Bool {
+  spec microseconds = to.time.micros() - from.time.micros()
+  spec reach = @max_speed.units * microseconds / 1_000_000 + @noise_radius(from, to)
+
+  claim result
+    == (microseconds > 0 and squared_separation(from.position(), to.position()) <= reach * reach)
+
   if to.time <= from.time { return false }
   travel = i128(@max_speed.units) * (to.time - from.time).micros() / 1_000_000
   is_within(from.position(), to.position(), travel + @noise_radius(from, to))
