@@ -17,3 +17,20 @@
 5. The odometer never runs backward.
 6. The trips and stops agree with the totals, and never overlap.
 7. Each chosen distance that was reached has one split time, and they come in order.
+
+## Other rules
+- A later fix agrees with a jump if it can be reached from the previous fix of that run. If it can
+  also be reached from the last accepted fix, the run has to explain it at less than half the speed.
+- A relocation ends a stop, unless it lands back in it. It doesn't end a trip.
+- A stop goes on through a gap or an outage if the object is still there afterward. That time counts
+  toward `stop_time`, and is the stop's `unknown`.
+- A wait at the start of a track, or after a relocation or an outage ended a stop or a trip, is
+  unknown until it has become a stop or part of a trip. So are the fixes that may be a departure.
+- A trip's time leaves out the crossing of a stop's area at either end, and its distance doesn't.
+- Distance that's counted before a stop is recognized stays with the trip that ends there. Until
+  then, an outlier at a possible speed counts as movement, as it does anywhere on a trip.
+- A stop's place is the mean of its fixes, weighted toward the accurate ones.
+- At rest, a fix inside the noise radius with less than half the anchor's accuracy figure replaces
+  the anchor, and adds no distance.
+- A change of height during a stop, a relocation or an outage isn't climb or descent.
+- A split's `elapsed` runs from the first accepted fix, and includes stops.
