@@ -73,6 +73,19 @@ pub fn Odometer.add(edit self, fix: Fix) -> Outcome {
     @gate.settings.can_reach(before.latest.fix, fix)
   }
 
+  // A good fix isn't turned away, and a relocation has its witnesses.
+  claim if fix.accuracy <= @gate.settings.worst_accuracy and (old @gate.suspects).is_empty() {
+    (result is :accepted)
+      == (old @journey is not some(before) or @gate.settings.can_reach(before.latest.fix, fix))
+  }
+
+  claim if result is :relocated {
+    (old @gate.suspects).size == @gate.settings.relocation_fixes
+      and (old @gate.suspects).last() is some(witness)
+      and @gate.settings.can_reach(witness, fix)
+  }
+
+  // Elapsed time starts at the first accepted fix.
   claim @journey?.logbook.start
     == if old @journey is some(before) {
       some(before.logbook.start)

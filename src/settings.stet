@@ -42,6 +42,8 @@ pub data Settings {
 
 // How many millimeters apart two fixes of one spot may be.
 pub fn Settings.noise_radius(self, a: Fix, b: Fix) -> i128 {
+  claim result == (a.accuracy.units + b.accuracy.units) * @noise_margin.units / 100
+
   // The radius is never smaller than both accuracies together.
   claim result >= a.accuracy.units + b.accuracy.units
 
