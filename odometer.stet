@@ -109,8 +109,6 @@ pub fn Odometer.add(edit self, fix: Fix) -> Outcome {
   outcome
 }
 
-pub fn Odometer.settings(self) -> Settings { @gate.settings }
-
 // The distance so far, which never goes down.
 pub fn Odometer.distance(self) -> Meters { @journey?.gauge.distance else 0 }
 

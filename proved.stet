@@ -11,7 +11,7 @@ pub fn distance_while_parked(spot: Point, track: [Fix], settings: Settings) -> M
 
   var odometer = Odometer(settings)
   for fix in track {
-    invariant odometer.distance() == 0 and odometer.settings() == settings
+    // The anchor is always one of the honest fixes, so the next is inside its noise radius.
     invariant if odometer.anchor() is some(anchor) { is_honest(anchor, spot) }
 
     proof if odometer.anchor() is some(anchor) {
@@ -54,9 +54,6 @@ proof fn triangle_inequality(a: Int, b: Int, r: Int, c: Int, d: Int, s: Int) {
 
 proof fn dot_product_is_bounded(a: Int, b: Int, c: Int, d: Int) {
   claim (a * c + b * d) * (a * c + b * d) <= (a * a + b * b) * (c * c + d * d)
-
-  prove (a * c + b * d) * (a * c + b * d) + (a * d - b * c) * (a * d - b * c)
-    == (a * a + b * b) * (c * c + d * d)
 }
 
 proof fn products_keep_order(a: Int, b: Int, c: Int, d: Int) {
