@@ -83,6 +83,22 @@ test "a vague first fix doesn't hide a short trip" {
   expect distance_of(track) == 90
 }
 
+test "at rest, only a fix that's more than twice as good replaces the anchor" {
+  var odometer = Odometer()
+  for next in [fix(0, 0), fix(1, 3, accuracy: 2.5)] { _ = odometer.add(next) }
+  expect odometer.anchor() == fix(0, 0)
+
+  better = fix(2, 3, accuracy: 2.499)
+  _ = odometer.add(better)
+  expect odometer.anchor() == better and odometer.distance() == 0
+}
+
+test "a trip is measured from the anchor, and not from the center of the stop" {
+  summary = summarize([fix(0, 10)] + parked(1, 199, 0) + going(200, 202, 40, 30))
+  expect summary.stops.map(stop => stop.place.x) == [0.05]
+  expect summary.trips.map(trip => (trip.from.x, trip.to.x, trip.distance)) == [(10, 100, 90)]
+}
+
 test "a tunnel's time is unknown, and its length is a straight line" {
   expect times(summarize(going(0, 10, 0, 30) + going(130, 140, 3900, 30))) == [140s, 0s, 0s]
 
@@ -108,6 +124,24 @@ test "a tracker that sleeps in one place has one stop, whose unwatched time is u
   expect summary.trips.map(trip => (trip.end, trip.distance)) == [(at(10), 300)]
   expect summary.stops.map(stop => (stop.start, stop.end, stop.stopped, stop.unknown))
     == [(at(10), at(30_005), 5s, 29_990s)]
+}
+
+test "a tracker may fall asleep at any point of the search for a stop" {
+  // A new area takes over at every third fix of a drive.
+  last = each(9, 10, 11)
+  summary = summarize(going(0, last, 0, 30) + parked(1000, 1005, 30 * last))
+  expect summary.stops.map(stop => (stop.start, stop.end)) == [(at(last), at(1005))]
+}
+
+test "a step across an outage isn't distance, even within one area" {
+  // The last step is beyond the noise radius of 12 m, and inside the area's 16 m.
+  summary = summarize(going(0, 10, 0, 30) + [fix(1000, 314, accuracy: 1)])
+  expect summary.distance == 300 and summary.stops.size == 1
+}
+
+test "an outage is unknown time, even if it's shorter than max_gap" {
+  track = going(0, 10, 0, 30) + parked(1000, 1005, 300)
+  expect times(summarize(track, Settings { max_gap: 1h })) == [10s, 5s, 990s]
 }
 
 test "turning up elsewhere after an outage starts a new trip, and the way there isn't counted" {
@@ -150,6 +184,12 @@ test "heights that drift during a stop aren't climbed" {
   expect summary.trips.size == 2 and (summary.climb, summary.descent) == (0, 0)
 }
 
+test "heights that drift aren't climbed if the object leaves as soon as its stop is recognized" {
+  track = going(0, 9, 0, 30) + parked(10, 130, 300) + going(131, 140, 330, 30)
+  summary = summarize(with_heights(track, i => i.clamp(10, 130)))
+  expect summary.trips.size == 2 and summary.climb == 0
+}
+
 test "the height of a relocation isn't climbed" {
   track = going(0, 9, 0, 30) + going(10, 19, 5300, 30)
   expect summarize(with_heights(track, i => if i < 10 { 0 } else { 800 })).climb == 0
@@ -174,6 +214,11 @@ test "a split just past a stop is timed from the departure" {
   expect splits_of(track, Settings { splits_at: [300, 315] }) == [(300, 10s), (315, 600.5s)]
 }
 
+test "a split is timed from the departure after the shortest stop too" {
+  track = going(0, 9, 0, 30) + parked(10, 130, 300) + going(131, 140, 330, 30)
+  expect splits_of(track, Settings { splits_at: [315] }) == [(315, 130.5s)]
+}
+
 test "a relocation passes no splits" {
   track = going(0, 9, 0, 30) + going(10, 19, 5300, 30)
   expect splits_of(track, Settings { splits_at: [285, 1000] }) == [(285, 13.5s)]
@@ -184,4 +229,10 @@ test "a small hill takes accurate fixes or a stated height noise" {
   expect summarize(track).climb == 0
   expect summarize(track.map(next => Fix { ..next, accuracy: 1 })).climb == 20
   expect summarize(track, Settings { height_noise: 2 }).climb == 20
+}
+
+test "a hill has to be higher than the stated height noise" {
+  track = with_heights(going(0, 40, 0, 30), i => 20 - (i - 20).abs())
+  expect summarize(track, Settings { height_noise: 20 }).climb == 0
+  expect summarize(track, Settings { height_noise: 19.999 }).climb == 20
 }

@@ -58,6 +58,12 @@ test "a car that drives past an outlier isn't drawn to it" {
   expect outcomes_along([0, 100, 60, 90]) == [:accepted, :jumped, :accepted, :accepted]
 }
 
+test "a fix that fits both sides goes with the jump only at less than half the speed" {
+  // Beyond the noise, 84 m takes 32 m/s from home and 16 m/s from the jump.
+  expect outcomes_along([0, 120, 84]) == [:accepted, :jumped, :accepted]
+  expect outcomes_along([0, 120, 85]) == [:accepted, :jumped, :jumped]
+}
+
 test "a jump that's dated far ahead blocks nothing" {
   expect outcomes([fix(0, 0), fix(3600, 9_000_000), fix(1, 10)]) == [:accepted, :jumped, :accepted]
 }
