@@ -23,6 +23,11 @@ test "a jump adds no distance, whether or not it lasts" {
   expect distance_of(drive) == 9 * 30 + 6 * 30
 }
 
+test "a jump adds no distance if each message comes twice, or one has a wrong clock" {
+  expect distance_of((parked(0, 9, 0) + parked(10, 200, 120)).flat_map(next => [next, next])) == 0
+  expect distance_of(parked(0, 9, 0) + [fix(3600, 9_000_000)] + parked(10, 200, 5000)) == 0
+}
+
 test "a drive between two stops is one trip" {
   summary = summarize(parked(0, 300, 0) + going(301, 399, 30, 30) + parked(400, 600, 3000))
   depot = Point { x: 0, y: 0 }

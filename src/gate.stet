@@ -9,7 +9,7 @@ pub type Outcome =
   | relocated     // It confirmed a jump, so measuring goes on from here.
   | jumped        // It's ignored, as it implies an impossible speed or follows a fix that did.
   | too_vague     // It's ignored, as its accuracy is worse than `worst_accuracy`.
-  | out_of_order  // It's ignored, as it's no later than an earlier fix.
+  | out_of_order  // It's ignored, as it's a repeat, or no later than the last accepted fix.
 
 pub table Outcome.is_ignored(self) -> Bool {
   :accepted or :relocated                => false
@@ -24,6 +24,9 @@ pub type Gate {
 }
   claim @suspects.size <= @settings.relocation_fixes
   claim every i in 1..@suspects.size { @settings.can_reach(@suspects[i - 1], @suspects[i]) }
+  claim every j in 0..@suspects.size {
+    every i in 0..j { @suspects[i].time < @suspects[j].time }
+  }
 
 pub fn Gate.new(settings: Settings) -> Gate { Gate { settings, trusted: none, suspects: [] } }
 
@@ -44,7 +47,7 @@ pub fn Gate.judge(edit self, fix: Fix) -> Outcome {
   // The run is made of fixes that were offered since the last one that was believed.
   claim match result {
     :accepted | :relocated => @suspects.is_empty()
-    :jumped => @suspects == [fix] or @suspects == old @suspects + [fix]
+    :jumped => @suspects == [fix] or @suspects == before_time(old @suspects, fix.time) + [fix]
     :too_vague | :out_of_order => @suspects == old @suspects
   }
 
@@ -61,6 +64,14 @@ pub fn Gate.judge(edit self, fix: Fix) -> Outcome {
 
   if fix.time <= trusted.time { return :out_of_order }
 
+  // A repeated message neither supports a jump nor breaks its run.
+  earlier = @suspects.partition_point(suspect => suspect.time < fix.time)
+  if @suspects.get(earlier) == fix { return :out_of_order }
+
+  // A suspect's clock is as doubtful as its place. One that's dated far ahead mustn't hold up the
+  // run, or the jump would pass as travel once it came within reach.
+  @suspects.truncate(earlier)
+
   if @suspects.last() is some(suspect) and sides_with(suspect, trusted, fix, @settings) {
     if @suspects.size == @settings.relocation_fixes {
       @trust(fix)
@@ -76,10 +87,12 @@ pub fn Gate.judge(edit self, fix: Fix) -> Outcome {
     return :accepted
   }
 
-  // A repeated message neither supports a jump nor breaks its run.
-  if @suspects.last() is some(suspect) and fix.time <= suspect.time { return :out_of_order }
   @suspects = [fix]
   :jumped
+}
+
+spec fn before_time(run: [Fix], time: Moment) -> [Fix] {
+  run[..run.find_where(fix => fix.time >= time) else run.size]
 }
 
 fn Gate.trust(edit self, fix: Fix) {

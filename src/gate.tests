@@ -1,4 +1,4 @@
-import ./samples { fix }
+import ./samples { fix, parked }
 
 fn outcomes(track: [Fix], settings: Settings = Settings {}) -> List<Outcome> {
   var gate = Gate(settings)
@@ -66,4 +66,26 @@ test "a fix that fits both sides goes with the jump only at less than half the s
 
 test "a jump that's dated far ahead blocks nothing" {
   expect outcomes([fix(0, 0), fix(3600, 9_000_000), fix(1, 10)]) == [:accepted, :jumped, :accepted]
+}
+
+test "a small jump doesn't turn into travel by being repeated" {
+  // At two seconds it's within reach of home.
+  again = fix(2, 120)
+  expect outcomes([fix(0, 0), fix(1, 120), again, again, fix(3, 120), fix(4, 120)])
+    == [:accepted, :jumped, :jumped, :out_of_order, :jumped, :relocated]
+}
+
+test "a jump that's dated far ahead doesn't hold up a real one" {
+  expect outcomes([fix(0, 0), fix(3600, 9_000_000)] + parked(1, 4, 5000))
+    == [:accepted, :jumped, :jumped, :jumped, :jumped, :relocated]
+}
+
+test "a witness that's dated far ahead doesn't hold up its run" {
+  expect outcomes([fix(0, 0), fix(1, 5000), fix(3600, 5000)] + parked(2, 4, 5000))
+    == [:accepted, :jumped, :jumped, :jumped, :jumped, :relocated]
+}
+
+test "a jump is accepted even if its fixes come in swapped pairs" {
+  track = [fix(0, 0)] + [2, 1, 4, 3, 6, 5, 8].map(second => fix(second, 5000))
+  expect outcomes(track).find(:relocated) == 7
 }
