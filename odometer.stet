@@ -48,7 +48,11 @@ pub data Summary {
 }
 
 // Follows one object. There's no journey until a fix has been accepted.
-pub type Odometer { gate: Gate, journey: Journey? = none, ignored_fixes: Size = 0 }
+pub type Odometer {
+  internal readonly gate: Gate,
+  journey: Journey? = none,
+  ignored_fixes: Size = 0,
+}
   claim @journey?.latest.fix == @gate.trusted
 
 pub fn Odometer.new(options: Settings = Settings {}) -> Odometer {
@@ -84,6 +88,10 @@ pub fn Odometer.add(edit self, fix: Fix) -> Outcome {
       and (old @gate.suspects).last() is some(witness)
       and @gate.settings.can_reach(witness, fix)
   }
+
+  // A fix is only ignored for the reason that's given.
+  claim (result is :too_vague) == (fix.accuracy > @gate.settings.worst_accuracy)
+  claim (result is :out_of_order) == (result is not :too_vague and (old @gate).is_stale(fix))
 
   // Elapsed time starts at the first accepted fix.
   claim @journey?.logbook.start

@@ -1,6 +1,6 @@
 // Laws about whole tracks. This file is only here for its proofs, and users can't import it.
 
-import ./odometer { Fix, Meters, Odometer, Point, Settings }
+import ./odometer { Fix, Meters, Odometer, Outcome, Point, Settings }
 import ./src/fixes { squared_separation }
 
 // An object that stands still travels nowhere, for any length of time and any settings, as long as
@@ -22,6 +22,32 @@ pub fn distance_while_parked(spot: Point, track: [Fix], settings: Settings) -> M
   }
 
   odometer.summary().distance
+}
+
+// A jump that lasts is accepted in the end, whatever came before it. This gives the last outcome.
+pub fn outcome_of_lasting_jump(edit odometer: Odometer, run: [Fix]) -> Outcome {
+  spec settings = old odometer.gate.settings
+
+  proved require run.size > odometer.gate.settings.relocation_fixes
+  proved require not odometer.gate.is_stale(run[0])
+  proved require odometer.gate.settings.is_plausible(run)
+  claim not result.is_ignored()
+
+  var outcome = Outcome.jumped
+  for at, fix in run {
+    invariant odometer.gate.settings == settings
+    invariant if at == 0 {
+      not odometer.gate.is_stale(run[0])
+    } else if outcome.is_ignored() {
+      odometer.gate.suspects.size >= at and odometer.gate.suspects.last() == run[at - 1]
+    } else {
+      odometer.gate.trusted == run[at - 1] and odometer.gate.suspects.is_empty()
+    }
+
+    outcome = odometer.add(fix)
+  }
+
+  outcome
 }
 
 pub spec fn is_honest(fix: Fix, spot: Point) -> Bool {

@@ -27,6 +27,7 @@ pub type Gate {
   claim every j in 0..@suspects.size {
     every i in 0..j { @suspects[i].time < @suspects[j].time }
   }
+  claim every suspect in @suspects { @trusted is some(before) and before.time < suspect.time }
 
 pub fn Gate.new(settings: Settings) -> Gate { Gate { settings, trusted: none, suspects: [] } }
 
@@ -54,6 +55,14 @@ pub fn Gate.judge(edit self, fix: Fix) -> Outcome {
   // A good fix is believed unless a jump is in question.
   claim if result is not :too_vague and (old @suspects).is_empty() {
     (result is :accepted) == (old @trusted is not some(before) or @settings.can_reach(before, fix))
+  }
+
+  // Nothing keeps a run from starting, or from growing.
+  claim (result is :out_of_order) == (result is not :too_vague and (old self).is_stale(fix))
+  claim if result is :jumped
+      and (old @suspects).last() is some(latest)
+      and @settings.can_reach(latest, fix) {
+    @suspects == old @suspects + [fix]
   }
 
   if fix.accuracy > @settings.worst_accuracy { return :too_vague }
@@ -89,6 +98,11 @@ pub fn Gate.judge(edit self, fix: Fix) -> Outcome {
 
   @suspects = [fix]
   :jumped
+}
+
+// Whether a fix is a repeat, or no later than the trusted one.
+pub spec fn Gate.is_stale(self, fix: Fix) -> Bool {
+  @suspects.has(fix) or @trusted is some(before) and fix.time <= before.time
 }
 
 spec fn before_time(run: [Fix], time: Moment) -> [Fix] {

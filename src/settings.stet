@@ -68,6 +68,12 @@ pub fn Settings.can_reach(self, from: Fix, to: Fix) -> Bool {
   is_within(from.position(), to.position(), travel + @noise_radius(from, to))
 }
 
+// Whether each fix is accurate enough, and can be reached from the one before.
+pub spec fn Settings.is_plausible(self, track: [Fix]) -> Bool {
+  (every fix in track { fix.accuracy <= @worst_accuracy })
+    and every i in 1..track.size { @can_reach(track[i - 1], track[i]) }
+}
+
 // How many millimeters the heights of two fixes at one level may differ by.
 pub fn Settings.vertical_noise(self, a: Fix, b: Fix) -> i128 {
   claim result >= 0

@@ -1,0 +1,14 @@
+// An example of each law, which shows that its conditions can be met.
+
+import ./src/samples { fix, going, parked }
+
+test "a parked object's fixes may be off by their whole accuracy" {
+  track = List.filled_by(300, i => fix(i, if i % 2 == 0 { -5 } else { 5 }))
+  expect distance_while_parked(Point { x: 0, y: 0 }, track, Settings { noise_margin: 1 }) == 0
+}
+
+test "a lasting jump is accepted while another is in question" {
+  var odometer = Odometer()
+  for next in [fix(0, 0)] + parked(50, 52, -9000) { _ = odometer.add(next) }
+  expect outcome_of_lasting_jump(edit odometer, going(1, 4, 5000, 30)) == :relocated
+}
