@@ -93,6 +93,15 @@ pub fn Odometer.add(edit self, fix: Fix) -> Outcome {
   claim (result is :too_vague) == (fix.accuracy > @gate.settings.worst_accuracy)
   claim (result is :out_of_order) == (result is not :too_vague and (old @gate).is_stale(fix))
 
+  // An outage is never distance. Its time is unwatched, as a gap's and a relocation's are.
+  claim if old @journey is some(before) and not result.is_ignored() {
+    interval = fix.time - before.latest.fix.time
+    is_outage = interval > @gate.settings.max_outage
+    is_unwatched = is_outage or result is :relocated or interval > @gate.settings.max_gap
+    (not is_outage or @distance() == (old self).distance())
+      and @unwatched() == (old self).unwatched() + if is_unwatched { interval } else { 0s }
+  }
+
   // Elapsed time starts at the first accepted fix.
   claim @journey?.logbook.start
     == if old @journey is some(before) {
@@ -123,6 +132,9 @@ pub fn Odometer.distance(self) -> Meters { @journey?.gauge.distance else 0 }
 // The fix that distance is being measured from.
 pub fn Odometer.anchor(self) -> Fix? { @journey?.gauge.anchor }
 
+// The time so far that was spent in gaps, outages and relocations.
+spec fn Odometer.unwatched(self) -> Duration { @journey?.latest.unknown else 0s }
+
 // Whether the object is at a stop that has been recognized.
 pub fn Odometer.is_stopped(self) -> Bool {
   @journey is some(current) and current.is_stopped(@gate.settings)
@@ -134,6 +146,7 @@ pub fn Odometer.summary(self) -> Summary {
   claim result.moving.micros() + result.stopped.micros() + result.unknown.micros()
     == result.elapsed.micros()
   claim result.moving >= 0s and result.stopped >= 0s and result.unknown >= 0s
+  claim result.unknown >= @unwatched()
   claim if @journey is some(current) {
     result.elapsed == current.latest.fix.time - current.logbook.start
   }

@@ -50,6 +50,17 @@ pub fn Journey.add(edit self, fix: Fix, is_relocation: Bool, settings: Settings)
     @gauge.anchor == old @gauge.anchor or @gauge.anchor == fix
   }
 
+  spec wait = fix.time - old @latest.fix.time
+
+  claim if wait > settings.max_outage { @gauge.distance == old @gauge.distance }
+  claim @latest.unknown
+    == old @latest.unknown
+      + if is_relocation or wait > settings.max_gap or wait > settings.max_outage {
+        wait
+      } else {
+        0s
+      }
+
   interval = fix.time - @latest.fix.time
   is_outage = interval > settings.max_outage
   is_break = is_relocation or is_outage

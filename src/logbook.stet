@@ -36,6 +36,7 @@ pub type Logbook {
   pub readonly stops: List<Stop> = [],
 }
   claim @moving >= 0s and @stopped >= 0s and @unknown >= 0s
+  claim @unknown >= @until.unknown
   claim @moving.micros() + @stopped.micros() + @unknown.micros()
     == @until.fix.time.micros() - @start.micros()
   claim @moving.micros() == @trips.sum(trip => trip.moving.micros())
@@ -44,7 +45,11 @@ pub type Logbook {
   claim every stop in @stops { @start <= stop.start <= stop.end <= @until.fix.time }
   claim are_in_sequence(@trips, @stops)
 
-pub fn Logbook.new(first: Mark) -> Logbook { Logbook { start: first.fix.time, until: first } }
+pub fn Logbook.new(first: Mark) -> Logbook {
+  require first.unknown == 0s
+
+  Logbook { start: first.fix.time, until: first }
+}
 
 pub fn Logbook.add_trip(edit self, end: Mark, route: Route) {
   require @until.precedes(end)
