@@ -54,6 +54,7 @@ pub type Odometer {
   ignored_fixes: Size = 0,
 }
   claim @journey?.latest.fix == @gate.trusted
+  claim if @journey is some(current) { current.trips_add_up() }
 
 pub fn Odometer.new(options: Settings = Settings {}) -> Odometer {
   Odometer { gate: Gate(options) }
@@ -154,6 +155,8 @@ pub fn Odometer.summary(self) -> Summary {
   claim result.moving.micros() == result.trips.sum(trip => trip.moving.micros())
   claim result.stopped.micros() == result.stops.sum(stop => stop.stopped.micros())
   claim logbook.are_in_sequence(result.trips, result.stops)
+  claim logbook.add_up_to(result.trips, result.distance, result.climb, result.descent)
+  claim logbook.are_fully_timed(result.trips, result.stops)
 
   current = @journey else return Summary { ignored_fixes: @ignored_fixes }
   book = current.closed_logbook(@gate.settings)

@@ -38,6 +38,8 @@ pub fn Gauge.advance(edit self, fix: Fix, settings: Settings) {
       and @distance == old @distance + separation((old @anchor).position(), fix.position())
   }
 
+  claim @altimeter.climb >= old @altimeter.climb and @altimeter.descent >= old @altimeter.descent
+
   @height = fix.height else @height
   if settings.is_noise(@anchor, fix) { return }
   if @height is some(height) {

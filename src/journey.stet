@@ -4,7 +4,7 @@ import ./altimeter { Altimeter }
 import ./areas { Area, StopSearch }
 import ./fixes { Fix, Meters, Point }
 import ./gauge { Gauge }
-import ./logbook { Logbook, Mark, Route }
+import ./logbook { Logbook, Mark, Route, add_up_to }
 import ./settings { Settings }
 
 // The logbook has what's settled, and the phase has the stretch from there to the latest fix.
@@ -40,6 +40,7 @@ pub fn Journey.new(first: Fix, settings: Settings) -> Journey {
 
 pub fn Journey.add(edit self, fix: Fix, is_relocation: Bool, settings: Settings) {
   proved require fix.time > @latest.fix.time
+  claim if (old self).trips_add_up() { @trips_add_up() }
   claim @latest.fix == fix and @logbook.start == old @logbook.start
   claim @gauge.distance >= old @gauge.distance
   claim if is_relocation or settings.is_noise(old @gauge.anchor, fix) {
@@ -84,6 +85,13 @@ pub fn Journey.add(edit self, fix: Fix, is_relocation: Bool, settings: Settings)
 }
 
 fn Journey.follow(edit self, mark: Mark, settings: Settings) {
+  claim if (old self).trips_add_up() { @trips_add_up() }
+  claim @gauge.distance >= old @gauge.distance
+  claim if settings.is_noise(old @gauge.anchor, mark.fix) {
+    @gauge.distance == old @gauge.distance
+      and (@gauge.anchor == old @gauge.anchor or @gauge.anchor == mark.fix)
+  }
+
   match edit @phase {
     :traveling(travel) => {
       @gauge.advance(mark.fix, settings)
@@ -109,6 +117,9 @@ fn Journey.follow(edit self, mark: Mark, settings: Settings) {
 
 // Starts a trip, and catches up on the fixes that were held back.
 fn Journey.depart(edit self, rest: Rest, settings: Settings) {
+  proved require @phase == :resting(rest)
+  claim if (old self).trips_add_up() { @trips_add_up() }
+
   // Otherwise the rest was too short to be a stop, and its time goes to the trip.
   if rest.area.is_stop(settings) { @logbook.add_stop(rest.area.until, rest.area.center()) }
 
@@ -126,6 +137,8 @@ fn Journey.depart(edit self, rest: Rest, settings: Settings) {
 
 // Goes on from a fix that the object reached in a way that nobody saw.
 fn Journey.start_over(edit self, mark: Mark, settings: Settings) {
+  claim if (old self).trips_add_up() { @trips_add_up() }
+
   @close(settings)
   @logbook.add_unknown(mark)
   @gauge.move_anchor(mark.fix)
@@ -147,6 +160,9 @@ fn Journey.close(edit self, settings: Settings) {
 
 pub fn Journey.closed_logbook(self, settings: Settings) -> Logbook {
   claim result.start == @logbook.start and result.until == @latest
+  claim if @trips_add_up() {
+    add_up_to(result.trips, @gauge.distance, @gauge.altimeter.climb, @gauge.altimeter.descent)
+  }
 
   var ended = copy self
   ended.close(settings)
@@ -155,6 +171,21 @@ pub fn Journey.closed_logbook(self, settings: Settings) -> Logbook {
 
 pub fn Journey.is_stopped(self, settings: Settings) -> Bool {
   @phase is :resting(rest) and rest.area.is_stop(settings)
+}
+
+// All that the gauge has measured belongs to a booked trip, or to the one that's under way.
+pub spec fn Journey.trips_add_up(self) -> Bool {
+  now = @gauge.altimeter
+  travel = match @phase {
+    :resting(_) => return add_up_to(@logbook.trips, @gauge.distance, now.climb, now.descent)
+    :traveling(travel) => travel
+  }
+
+  before = travel.altimeter_before
+  add_up_to(@logbook.trips, travel.distance_before, before.climb, before.descent)
+    and travel.distance_before <= @gauge.distance
+    and before.climb <= now.climb
+    and before.descent <= now.descent
 }
 
 // A fix only says that a resting object has left if it's clear of both the area and the noise.

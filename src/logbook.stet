@@ -44,6 +44,7 @@ pub type Logbook {
   claim every trip in @trips { @start <= trip.start <= trip.end <= @until.fix.time }
   claim every stop in @stops { @start <= stop.start <= stop.end <= @until.fix.time }
   claim are_in_sequence(@trips, @stops)
+  claim are_fully_timed(@trips, @stops)
 
 pub fn Logbook.new(first: Mark) -> Logbook {
   require first.unknown == 0s
@@ -103,4 +104,24 @@ pub spec fn are_in_sequence(trips: [Trip], stops: [Stop]) -> Bool {
     and every trip in trips {
       every stop in stops { trip.end <= stop.start or stop.end <= trip.start }
     }
+}
+
+// Each one's watched and unknown time make up its length.
+pub spec fn are_fully_timed(trips: [Trip], stops: [Stop]) -> Bool {
+  (every trip in trips { divides(trip.start, trip.end, trip.moving, trip.unknown) })
+    and every stop in stops { divides(stop.start, stop.end, stop.stopped, stop.unknown) }
+}
+
+spec fn divides(start: Moment, end: Moment, watched: Duration, unknown: Duration) -> Bool {
+  watched >= 0s
+    and unknown >= 0s
+    and watched.micros() + unknown.micros() == end.micros() - start.micros()
+}
+
+// The trips share out these totals, and no share is negative.
+pub spec fn add_up_to(trips: [Trip], distance: Meters, climb: Meters, descent: Meters) -> Bool {
+  trips.sum(trip => trip.distance.units) == distance.units
+    and trips.sum(trip => trip.climb.units) == climb.units
+    and trips.sum(trip => trip.descent.units) == descent.units
+    and every trip in trips { trip.distance >= 0 and trip.climb >= 0 and trip.descent >= 0 }
 }
