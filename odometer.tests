@@ -200,6 +200,19 @@ test "the height of a relocation isn't climbed" {
   expect summarize(with_heights(track, i => if i < 10 { 0 } else { 800 })).climb == 0
 }
 
+test "a change of height during an outage isn't climbed, even before a stop is recognized" {
+  track = with_heights(parked(0, 9, 0), _ => 0)
+    + with_heights(parked(1000, 1009, 0) + going(1010, 1019, 30, 30), _ => 100)
+  expect summarize(track, Settings { stop_time: 1h }).climb == 0
+}
+
+test "a change of height during an outage isn't climbed if the first fix after it has none" {
+  track = with_heights(parked(0, 200, 0), _ => 0)
+    + [fix(2000, 0)]
+    + with_heights(going(2001, 2010, 30, 30), _ => 100)
+  expect summarize(track).climb == 0
+}
+
 fn splits_of(track: [Fix], options: Settings) -> List<(Meters, Duration)> {
   summarize(track, options).splits.map(split => (split.distance, split.elapsed))
 }

@@ -57,6 +57,11 @@ pub fn Gauge.advance(edit self, fix: Fix, settings: Settings) {
 pub fn Gauge.move_anchor(edit self, fix: Fix) {
   @anchor = fix
   @step_start = fix.time
+  @restart_height(fix)
+}
+
+// Forgets the heights from before a fix, so that the change since then isn't climb or descent.
+pub fn Gauge.restart_height(edit self, fix: Fix) {
   @height = fix.height
   @altimeter.start_from(@height)
 }

@@ -77,7 +77,13 @@ pub fn Journey.add(edit self, fix: Fix, is_relocation: Bool, settings: Settings)
   if ends_phase {
     @start_over(mark, settings)
   } else {
-    if is_break and @phase is :traveling(_) { @gauge.move_anchor(fix) }
+    if is_break {
+      match @phase {
+        :traveling(_) => @gauge.move_anchor(fix)
+        :resting(_) => @gauge.restart_height(fix)
+      }
+    }
+
     @follow(mark, settings)
   }
 
