@@ -78,6 +78,14 @@ test "the fixes that confirm a departure keep their corners" {
   expect summarize(track[..2], Settings { departure_fixes: 1 }).distance == 100
 }
 
+test "a stop among the fixes that confirm a departure is a stop like any other" {
+  // The fixes at 300 m are two minutes apart.
+  track = parked(0, 200, 0) + [fix(210, 300), fix(330, 300)] + parked(340, 600, 600)
+  summary = summarize(track, Settings { departure_fixes: each(1, 3, 200) })
+  expect summary.stops.map(stop => stop.place.x) == [0, 300, 600]
+  expect summary.trips.map(trip => trip.distance) == [300, 300]
+}
+
 test "pacing about in a small area is a stop" {
   summary = summarize(List.filled_by(600, i => fix(i, i % 2 * 8, accuracy: 0.1)))
   expect summary.distance == 0 and summary.stops.map(stop => stop.place.x) == [4]

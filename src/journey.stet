@@ -98,6 +98,17 @@ fn Journey.follow(edit self, mark: Mark, settings: Settings) {
       and (@gauge.anchor == old @gauge.anchor or @gauge.anchor == mark.fix)
   }
 
+  @step(mark, settings)
+  if @phase is :resting(rest) and rest.strays.size >= settings.departure_fixes {
+    @depart(copy rest, settings)
+  }
+}
+
+// Measures a fix of a trip, which may end it, or else adds one to the rest or holds it back.
+fn Journey.step(edit self, mark: Mark, settings: Settings) {
+  claim if (old self).trips_add_up() { @trips_add_up() }
+  claim @gauge.distance >= old @gauge.distance
+
   match edit @phase {
     :traveling(travel) => {
       @gauge.advance(mark.fix, settings)
@@ -105,7 +116,6 @@ fn Journey.follow(edit self, mark: Mark, settings: Settings) {
     }
     :resting(rest) => if has_left(rest.area, @gauge.anchor, mark.fix, settings) {
       rest.strays.push(mark)
-      if rest.strays.size >= settings.departure_fixes { @depart(copy rest, settings) }
     } else {
       rest.area.add(mark)
       rest.strays.clear()
@@ -121,7 +131,7 @@ fn Journey.follow(edit self, mark: Mark, settings: Settings) {
   }
 }
 
-// Starts a trip, and catches up on the fixes that were held back.
+// Starts a trip, and catches up on the fixes that were held back, which may include its end.
 fn Journey.depart(edit self, rest: Rest, settings: Settings) {
   proved require @phase == :resting(rest)
   claim if (old self).trips_add_up() { @trips_add_up() }
@@ -129,16 +139,16 @@ fn Journey.depart(edit self, rest: Rest, settings: Settings) {
   // Otherwise the rest was too short to be a stop, and its time goes to the trip.
   if rest.area.is_stop(settings) { @logbook.add_stop(rest.area.until, rest.area.center()) }
 
-  var travel = Travel {
+  first = rest.strays[0]
+  @phase = :traveling(Travel {
     from: @gauge.anchor.position(),
     distance_before: @gauge.distance,
     altimeter_before: @gauge.altimeter,
-    search: StopSearch(rest.strays[0]),
-  }
+    search: StopSearch(first),
+  })
 
-  for stray in rest.strays { @gauge.advance(stray.fix, settings) }
-  for stray in rest.strays[1..] { travel.search.add(stray, settings) }
-  @phase = :traveling(travel)
+  @gauge.advance(first.fix, settings)
+  for stray in rest.strays[1..] { @step(stray, settings) }
 }
 
 // Goes on from a fix that the object reached in a way that nobody saw.
