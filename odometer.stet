@@ -55,6 +55,7 @@ pub type Odometer {
 }
   claim @journey?.latest.fix == @gate.trusted
   claim if @journey is some(current) { current.trips_add_up() }
+  claim if @journey is some(current) { current.is_in_order(current.latest) }
 
 pub fn Odometer.new(options: Settings = Settings {}) -> Odometer {
   Odometer { gate: Gate(options) }

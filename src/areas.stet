@@ -68,6 +68,10 @@ pub type StopSearch { pub readonly area: Area, next: Area? = none, strays: Size 
 pub fn StopSearch.new(first: Mark) -> StopSearch { StopSearch { area: Area(first) } }
 
 pub fn StopSearch.add(edit self, mark: Mark, settings: Settings) {
+  claim every first: Mark {
+    if (old self).is_between(first, mark) { @is_between(first, mark) }
+  }
+
   if @area.holds(mark.fix, settings) {
     @area.add(mark)
     self = StopSearch { area: @area }
@@ -86,6 +90,15 @@ pub fn StopSearch.add(edit self, mark: Mark, settings: Settings) {
     @next = next
     @strays += 1
   }
+}
+
+// Whether all of its fixes come from `first` to `last`.
+pub spec fn StopSearch.is_between(self, first: Mark, last: Mark) -> Bool {
+  @area.is_between(first, last) and (@next is not some(next) or next.is_between(first, last))
+}
+
+pub spec fn Area.is_between(self, first: Mark, last: Mark) -> Bool {
+  first.precedes(@since) and @since.precedes(@until) and @until.precedes(last)
 }
 
 // Whether a fix is at one of the places where the trip may have ended.

@@ -11,7 +11,7 @@ pub type Gauge {
   pub readonly altimeter: Altimeter,
   pub readonly splitter: Splitter,
   // When the next step begins: at the anchor's fix, or at the end of a stop there.
-  step_start: Moment,
+  pub readonly step_start: Moment,
   // The latest height that any fix had. It's only counted when the anchor moves, so a parked object
   // doesn't climb.
   height: Coordinate?,

@@ -39,7 +39,8 @@ pub fn Journey.new(first: Fix, settings: Settings) -> Journey {
 }
 
 pub fn Journey.add(edit self, fix: Fix, is_relocation: Bool, settings: Settings) {
-  proved require fix.time > @latest.fix.time
+  proved require fix.time > @latest.fix.time and @is_in_order(@latest)
+  claim @is_in_order(@latest)
   claim if (old self).trips_add_up() { @trips_add_up() }
   claim @latest.fix == fix and @logbook.start == old @logbook.start
   claim @gauge.distance >= old @gauge.distance
@@ -91,6 +92,8 @@ pub fn Journey.add(edit self, fix: Fix, is_relocation: Bool, settings: Settings)
 }
 
 fn Journey.follow(edit self, mark: Mark, settings: Settings) {
+  proved require @is_in_order(mark)
+  claim @is_in_order(mark)
   claim if (old self).trips_add_up() { @trips_add_up() }
   claim @gauge.distance >= old @gauge.distance
   claim if settings.is_noise(old @gauge.anchor, mark.fix) {
@@ -106,6 +109,8 @@ fn Journey.follow(edit self, mark: Mark, settings: Settings) {
 
 // Measures a fix of a trip, which may end it, or else adds one to the rest or holds it back.
 fn Journey.step(edit self, mark: Mark, settings: Settings) {
+  proved require @is_in_order(mark)
+  claim @is_in_order(mark)
   claim if (old self).trips_add_up() { @trips_add_up() }
   claim @gauge.distance >= old @gauge.distance
 
@@ -134,6 +139,9 @@ fn Journey.step(edit self, mark: Mark, settings: Settings) {
 // Starts a trip, and catches up on the fixes that were held back, which may include its end.
 fn Journey.depart(edit self, rest: Rest, settings: Settings) {
   proved require @phase == :resting(rest)
+  proved require rest.strays.last() is some(last) and @is_in_order(last)
+  claim @is_in_order(rest.strays[rest.strays.size - 1])
+  claim @gauge.distance >= old @gauge.distance
   claim if (old self).trips_add_up() { @trips_add_up() }
 
   // Otherwise the rest was too short to be a stop, and its time goes to the trip.
@@ -148,11 +156,17 @@ fn Journey.depart(edit self, rest: Rest, settings: Settings) {
   })
 
   @gauge.advance(first.fix, settings)
-  for stray in rest.strays[1..] { @step(stray, settings) }
+  for at in 1..rest.strays.size {
+    invariant @is_in_order(rest.strays[at - 1])
+
+    @step(rest.strays[at], settings)
+  }
 }
 
 // Goes on from a fix that the object reached in a way that nobody saw.
 fn Journey.start_over(edit self, mark: Mark, settings: Settings) {
+  proved require @is_in_order(@latest) and @latest.precedes(mark)
+  claim @is_in_order(mark)
   claim if (old self).trips_add_up() { @trips_add_up() }
 
   @close(settings)
@@ -163,6 +177,8 @@ fn Journey.start_over(edit self, mark: Mark, settings: Settings) {
 
 // Books all the time up to the latest fix, as if the track ended there.
 fn Journey.close(edit self, settings: Settings) {
+  proved require @is_in_order(@latest)
+
   match @phase {
     :traveling(travel) => @logbook.add_trip(@latest, route(travel, @gauge))
     :resting(rest) => {
@@ -175,6 +191,7 @@ fn Journey.close(edit self, settings: Settings) {
 }
 
 pub fn Journey.closed_logbook(self, settings: Settings) -> Logbook {
+  proved require @is_in_order(@latest)
   claim result.start == @logbook.start and result.until == @latest
   claim if @trips_add_up() {
     add_up_to(result.trips, @gauge.distance, @gauge.altimeter.climb, @gauge.altimeter.descent)
@@ -187,6 +204,20 @@ pub fn Journey.closed_logbook(self, settings: Settings) -> Logbook {
 
 pub fn Journey.is_stopped(self, settings: Settings) -> Bool {
   @phase is :resting(rest) and rest.area.is_stop(settings)
+}
+
+// What's booked comes first, then the fixes that the phase has, and nothing comes after `now`.
+pub spec fn Journey.is_in_order(self, now: Mark) -> Bool {
+  @gauge.step_start <= now.fix.time and match @phase {
+    :traveling(travel) => travel.search.is_between(@logbook.until, now)
+    :resting(rest) => rest.area.is_between(@logbook.until, now)
+      and (every stray in rest.strays {
+        @gauge.step_start <= stray.fix.time
+          and rest.area.until.precedes(stray)
+          and stray.precedes(now)
+      })
+      and every i in 1..rest.strays.size { rest.strays[i - 1].precedes(rest.strays[i]) }
+  }
 }
 
 // All that the gauge has measured belongs to a booked trip, or to the one that's under way.

@@ -54,6 +54,7 @@ pub fn Logbook.new(first: Mark) -> Logbook {
 
 pub fn Logbook.add_trip(edit self, end: Mark, route: Route) {
   require @until.precedes(end)
+  proved require @until.precedes(end)
 
   unknown = end.unknown - @until.unknown
   moving = end.fix.time - @until.fix.time - unknown
@@ -76,6 +77,7 @@ pub fn Logbook.add_trip(edit self, end: Mark, route: Route) {
 
 pub fn Logbook.add_stop(edit self, end: Mark, place: Point) {
   require @until.precedes(end)
+  proved require @until.precedes(end)
 
   unknown = end.unknown - @until.unknown
   stopped = end.fix.time - @until.fix.time - unknown
@@ -87,6 +89,7 @@ pub fn Logbook.add_stop(edit self, end: Mark, place: Point) {
 
 pub fn Logbook.add_unknown(edit self, end: Mark) {
   require @until.precedes(end)
+  proved require @until.precedes(end)
 
   @unknown += end.fix.time - @until.fix.time
   @until = end
