@@ -54,8 +54,7 @@ pub type Odometer {
   ignored_fixes: Size = 0,
 }
   claim @journey?.latest.fix == @gate.trusted
-  claim if @journey is some(current) { current.trips_add_up() }
-  claim if @journey is some(current) { current.is_in_order(current.latest) }
+  claim if @journey is some(current) { current.is_consistent(current.latest, @gate.settings) }
 
 pub fn Odometer.new(options: Settings = Settings {}) -> Odometer {
   Odometer { gate: Gate(options) }
@@ -158,6 +157,12 @@ pub fn Odometer.summary(self) -> Summary {
   claim logbook.are_in_sequence(result.trips, result.stops)
   claim logbook.add_up_to(result.trips, result.distance, result.climb, result.descent)
   claim logbook.are_fully_timed(result.trips, result.stops)
+
+  claim splitter.are_complete(result.splits, result.distance, @gate.settings)
+  claim splitter.are_in_order(result.splits)
+  claim if @journey is some(current) {
+    splitter.are_within(result.splits, current.logbook.start, current.latest.fix.time)
+  }
 
   current = @journey else return Summary { ignored_fixes: @ignored_fixes }
   book = current.closed_logbook(@gate.settings)

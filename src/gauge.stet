@@ -19,6 +19,8 @@ pub type Gauge {
   claim @distance >= 0
 
 pub fn Gauge.new(first: Fix, settings: Settings) -> Gauge {
+  claim result.has_its_splits(settings) and result.splitter.start == first.time
+
   Gauge {
     anchor: first,
     distance: 0,
@@ -31,6 +33,8 @@ pub fn Gauge.new(first: Fix, settings: Settings) -> Gauge {
 
 // Holds the anchor, unless the fix is clearly beyond the noise.
 pub fn Gauge.advance(edit self, fix: Fix, settings: Settings) {
+  proved require @has_its_splits(settings) and @step_start <= fix.time
+  claim @has_its_splits(settings) and @splitter.start == old @splitter.start
   claim if settings.is_noise(old @anchor, fix) {
     @anchor == old @anchor and @distance == old @distance
   } else {
@@ -48,7 +52,7 @@ pub fn Gauge.advance(edit self, fix: Fix, settings: Settings) {
 
   from = Reading { distance: @distance, time: @step_start }
   @distance += separation(@anchor.position(), fix.position())
-  @splitter.add_step(from, Reading { distance: @distance, time: fix.time })
+  @splitter.add_step(from, Reading { distance: @distance, time: fix.time }, proof_only(settings))
   @anchor = fix
   @step_start = fix.time
 }
@@ -80,4 +84,8 @@ pub fn Gauge.hold(edit self, fix: Fix, settings: Settings) {
 pub fn Gauge.note_stop(edit self, time: Moment) {
   @step_start = time
   @altimeter.start_from(@height)
+}
+
+pub spec fn Gauge.has_its_splits(self, settings: Settings) -> Bool {
+  @splitter.is_up_to(Reading { distance: @distance, time: @step_start }, settings)
 }

@@ -39,9 +39,8 @@ pub fn Journey.new(first: Fix, settings: Settings) -> Journey {
 }
 
 pub fn Journey.add(edit self, fix: Fix, is_relocation: Bool, settings: Settings) {
-  proved require fix.time > @latest.fix.time and @is_in_order(@latest)
-  claim @is_in_order(@latest)
-  claim if (old self).trips_add_up() { @trips_add_up() }
+  proved require fix.time > @latest.fix.time and @is_consistent(@latest, settings)
+  claim @is_consistent(@latest, settings)
   claim @latest.fix == fix and @logbook.start == old @logbook.start
   claim @gauge.distance >= old @gauge.distance
   claim if is_relocation or settings.is_noise(old @gauge.anchor, fix) {
@@ -92,9 +91,8 @@ pub fn Journey.add(edit self, fix: Fix, is_relocation: Bool, settings: Settings)
 }
 
 fn Journey.follow(edit self, mark: Mark, settings: Settings) {
-  proved require @is_in_order(mark)
-  claim @is_in_order(mark)
-  claim if (old self).trips_add_up() { @trips_add_up() }
+  proved require @is_consistent(mark, settings)
+  claim @is_consistent(mark, settings)
   claim @gauge.distance >= old @gauge.distance
   claim if settings.is_noise(old @gauge.anchor, mark.fix) {
     @gauge.distance == old @gauge.distance
@@ -109,9 +107,8 @@ fn Journey.follow(edit self, mark: Mark, settings: Settings) {
 
 // Measures a fix of a trip, which may end it, or else adds one to the rest or holds it back.
 fn Journey.step(edit self, mark: Mark, settings: Settings) {
-  proved require @is_in_order(mark)
-  claim @is_in_order(mark)
-  claim if (old self).trips_add_up() { @trips_add_up() }
+  proved require @is_consistent(mark, settings)
+  claim @is_consistent(mark, settings)
   claim @gauge.distance >= old @gauge.distance
 
   match edit @phase {
@@ -139,10 +136,9 @@ fn Journey.step(edit self, mark: Mark, settings: Settings) {
 // Starts a trip, and catches up on the fixes that were held back, which may include its end.
 fn Journey.depart(edit self, rest: Rest, settings: Settings) {
   proved require @phase == :resting(rest)
-  proved require rest.strays.last() is some(last) and @is_in_order(last)
-  claim @is_in_order(rest.strays[rest.strays.size - 1])
+  proved require rest.strays.last() is some(last) and @is_consistent(last, settings)
+  claim @is_consistent(rest.strays[rest.strays.size - 1], settings)
   claim @gauge.distance >= old @gauge.distance
-  claim if (old self).trips_add_up() { @trips_add_up() }
 
   // Otherwise the rest was too short to be a stop, and its time goes to the trip.
   if rest.area.is_stop(settings) { @logbook.add_stop(rest.area.until, rest.area.center()) }
@@ -157,7 +153,7 @@ fn Journey.depart(edit self, rest: Rest, settings: Settings) {
 
   @gauge.advance(first.fix, settings)
   for at in 1..rest.strays.size {
-    invariant @is_in_order(rest.strays[at - 1])
+    invariant @is_consistent(rest.strays[at - 1], settings)
 
     @step(rest.strays[at], settings)
   }
@@ -165,9 +161,8 @@ fn Journey.depart(edit self, rest: Rest, settings: Settings) {
 
 // Goes on from a fix that the object reached in a way that nobody saw.
 fn Journey.start_over(edit self, mark: Mark, settings: Settings) {
-  proved require @is_in_order(@latest) and @latest.precedes(mark)
-  claim @is_in_order(mark)
-  claim if (old self).trips_add_up() { @trips_add_up() }
+  proved require @is_consistent(@latest, settings) and @latest.precedes(mark)
+  claim @is_consistent(mark, settings)
 
   @close(settings)
   @logbook.add_unknown(mark)
@@ -177,7 +172,7 @@ fn Journey.start_over(edit self, mark: Mark, settings: Settings) {
 
 // Books all the time up to the latest fix, as if the track ended there.
 fn Journey.close(edit self, settings: Settings) {
-  proved require @is_in_order(@latest)
+  proved require @is_consistent(@latest, settings)
 
   match @phase {
     :traveling(travel) => @logbook.add_trip(@latest, route(travel, @gauge))
@@ -191,11 +186,9 @@ fn Journey.close(edit self, settings: Settings) {
 }
 
 pub fn Journey.closed_logbook(self, settings: Settings) -> Logbook {
-  proved require @is_in_order(@latest)
+  proved require @is_consistent(@latest, settings)
   claim result.start == @logbook.start and result.until == @latest
-  claim if @trips_add_up() {
-    add_up_to(result.trips, @gauge.distance, @gauge.altimeter.climb, @gauge.altimeter.descent)
-  }
+  claim add_up_to(result.trips, @gauge.distance, @gauge.altimeter.climb, @gauge.altimeter.descent)
 
   var ended = copy self
   ended.close(settings)
@@ -206,8 +199,16 @@ pub fn Journey.is_stopped(self, settings: Settings) -> Bool {
   @phase is :resting(rest) and rest.area.is_stop(settings)
 }
 
+// What holds between any two fixes. It isn't the type's claim, since it needs the settings.
+pub spec fn Journey.is_consistent(self, now: Mark, settings: Settings) -> Bool {
+  @is_in_order(now)
+    and @trips_add_up()
+    and @gauge.has_its_splits(settings)
+    and @gauge.splitter.start == @logbook.start
+}
+
 // What's booked comes first, then the fixes that the phase has, and nothing comes after `now`.
-pub spec fn Journey.is_in_order(self, now: Mark) -> Bool {
+spec fn Journey.is_in_order(self, now: Mark) -> Bool {
   @gauge.step_start <= now.fix.time and match @phase {
     :traveling(travel) => travel.search.is_between(@logbook.until, now)
     :resting(rest) => rest.area.is_between(@logbook.until, now)
@@ -221,7 +222,7 @@ pub spec fn Journey.is_in_order(self, now: Mark) -> Bool {
 }
 
 // All that the gauge has measured belongs to a booked trip, or to the one that's under way.
-pub spec fn Journey.trips_add_up(self) -> Bool {
+spec fn Journey.trips_add_up(self) -> Bool {
   now = @gauge.altimeter
   travel = match @phase {
     :resting(_) => return add_up_to(@logbook.trips, @gauge.distance, now.climb, now.descent)
