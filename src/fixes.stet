@@ -71,11 +71,25 @@ pub fn is_within(a: Point, b: Point, millimeters: i128) -> Bool {
 // The straight line between two points, to the nearest millimeter.
 pub fn separation(a: Point, b: Point) -> Meters {
   claim 0 <= result.units <= widest
+  claim is_nearest_root(result.units, squared_separation(a, b))
+  claim never panics
 
-  across = F64(a.x.units - b.x.units)
-  along = F64(a.y.units - b.y.units)
-  rounded = (across * across + along * along).sqrt().round()
-  Meters.units(rounded.to_int(0, widest) else panic("coordinates are bounded"))
+  across = a.x.units - b.x.units
+  along = a.y.units - b.y.units
+  squared = i128(across) * across + i128(along) * along
+
+  // Floats come close, and whole numbers settle the last millimeter.
+  estimate = (F64(across) * F64(across) + F64(along) * F64(along)).sqrt().round()
+  var root = estimate.to_int_clamped(0, widest)
+  while i128(root) * (root + 1) < squared { root += 1 }
+  while root > 0 and i128(root) * (root - 1) >= squared { root -= 1 }
+  Meters.units(root)
+}
+
+// Whether the square root of `squared` is less than a half from `root`.
+spec fn is_nearest_root(root: Int, squared: Int) -> Bool {
+  4 * squared < (2 * root + 1) * (2 * root + 1)
+    and (root == 0 or 4 * squared > (2 * root - 1) * (2 * root - 1))
 }
 
 // In square millimeters.

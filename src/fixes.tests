@@ -31,6 +31,12 @@ test "opposite corners of the plane can be measured" {
   expect is_within(a, b, i128.max_value())
 }
 
+test "a separation is the nearest millimeter where floats round the other way" {
+  origin = Point { x: 0, y: 0 }
+  expect separation(origin, Point { x: 177_650_022, y: 729_774_179 }) == 751_085_802.456
+  expect separation(origin, Point { x: 592_886_526, y: 791_241_099 }) == 988_724_890.685
+}
+
 test "a separation is within a millimeter of the exact one" (a: Point, b: Point) {
   millimeters = separation(a, b).units
   expect is_within(a, b, millimeters + 1)

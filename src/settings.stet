@@ -52,6 +52,10 @@ pub fn Settings.noise_radius(self, a: Fix, b: Fix) -> i128 {
 
 // Whether noise alone explains the step between two fixes.
 pub fn Settings.is_noise(self, a: Fix, b: Fix) -> Bool {
+  spec radius = (a.accuracy.units + b.accuracy.units) * @noise_margin.units / 100
+
+  claim result == (squared_separation(a.position(), b.position()) <= radius * radius)
+
   is_within(a.position(), b.position(), @noise_radius(a, b))
 }
 
