@@ -50,11 +50,16 @@ pub data Summary {
 // Follows one object. There's no journey until a fix has been accepted.
 pub type Odometer {
   internal readonly gate: Gate,
-  journey: Journey? = none,
+  internal readonly journey: Journey? = none,
   ignored_fixes: Size = 0,
 }
   claim @journey?.latest.fix == @gate.trusted
   claim if @journey is some(current) { current.is_consistent(current.latest, @gate.settings) }
+
+  // On a trip, all of the way is measured but for what's inside the noise radius.
+  claim if @journey is some(current) and current.is_on_trip() {
+    @gate.settings.is_noise(current.gauge.anchor, current.latest.fix)
+  }
 
 pub fn Odometer.new(options: Settings = Settings {}) -> Odometer {
   Odometer { gate: Gate(options) }
@@ -101,6 +106,10 @@ pub fn Odometer.add(edit self, fix: Fix) -> Outcome {
     is_unwatched = is_outage or result is :relocated or interval > @gate.settings.max_gap
     (not is_outage or @distance() == (old self).distance())
       and @unwatched() == (old self).unwatched() + if is_unwatched { interval } else { 0s }
+  }
+
+  claim if old @journey is some(before) and not result.is_ignored() {
+    @journey is some(after) and after.follows_from(before, fix, @gate.settings)
   }
 
   // Elapsed time starts at the first accepted fix.

@@ -1,7 +1,7 @@
 // Laws about whole tracks. This file is only here for its proofs, and users can't import it.
 
-import ./odometer { Fix, Meters, Odometer, Outcome, Point, Settings }
-import ./src/fixes { squared_separation }
+import ./odometer { Fix, Length, Meters, Odometer, Outcome, Point, Settings }
+import ./src/fixes { is_within, separation, squared_separation }
 
 // An object that stands still travels nowhere, for any length of time and any settings, as long as
 // each fix is as accurate as it says.
@@ -22,6 +22,89 @@ pub fn distance_while_parked(spot: Point, track: [Fix], settings: Settings) -> M
   }
 
   odometer.summary().distance
+}
+
+// A cart that drives in and then stands all night adds no more than the noise radius that it
+// arrived with, and twice the night's accuracy. The last fix of the drive is already of the spot.
+pub fn distance_added_overnight(
+  edit odometer: Odometer,
+  spot: Point,
+  night: [Fix],
+  accuracy: Length,
+) -> Meters {
+  proved require odometer.journey is some(drive)
+    and drive.is_on_trip()
+    and is_of(drive.latest.fix, spot, accuracy)
+  proved require every fix in night { is_of(fix, spot, accuracy) }
+  claim result == odometer.distance() - (old odometer).distance()
+  claim old odometer.journey is some(drive)
+    and result.units
+      <= odometer.gate.settings.noise_radius(drive.gauge.anchor, drive.latest.fix)
+        + 2 * accuracy.units
+
+  drive = odometer.journey else panic("it's on a trip")
+  anchor = drive.gauge.anchor
+  arrival = drive.latest.fix
+  radius = odometer.gate.settings.noise_radius(anchor, arrival)
+  proof triangle(anchor.position(), arrival.position(), spot, radius, accuracy.units)
+  distance_added_at_spot(edit odometer, spot, night, accuracy, radius + accuracy.units)
+}
+
+// Standing still adds no more than the way from the anchor to the spot, in millimeters, and one
+// fix's error. That's so at any point of a track, unless a fix of another place is being held back.
+pub fn distance_added_at_spot(
+  edit odometer: Odometer,
+  spot: Point,
+  stay: [Fix],
+  accuracy: Length,
+  way: i128,
+) -> Meters {
+  proved require way >= 0
+    and odometer.anchor() is some(anchor)
+    and is_within(anchor.position(), spot, way)
+  proved require odometer.journey is some(current)
+    and every fix in current.held_back() { is_of(fix, spot, accuracy) }
+  proved require every fix in stay { is_of(fix, spot, accuracy) }
+  claim result == odometer.distance() - (old odometer).distance()
+  claim result.units <= way + accuracy.units
+  claim odometer.gate.settings == old odometer.gate.settings
+
+  spec settings = odometer.gate.settings
+  spec first = odometer.anchor()
+  spec from = first?.position() else spot
+
+  prove every a: Fix {
+    every b: Fix {
+      if is_honest(a, spot) and is_honest(b, spot) { settings.is_noise(a, b) }
+    }
+  } by {
+    honest_fixes_are_noise(a, b, spot, settings)
+  }
+
+  prove every fix: Fix {
+    if is_honest(fix, spot) {
+      separation(from, fix.position()).units <= way + fix.accuracy.units
+    }
+  } by {
+    step_is_short(from, spot, fix, way)
+  }
+
+  before = odometer.distance()
+  for fix in stay {
+    invariant odometer.gate.settings == settings
+    invariant odometer.journey is some(current)
+      and every held in current.held_back() { is_of(held, spot, accuracy) }
+
+    // Once the anchor has moved it's an honest fix, so the rest are inside its noise radius.
+    invariant odometer.anchor() == first and odometer.distance() == before
+      or odometer.anchor() is some(anchor)
+        and is_honest(anchor, spot)
+        and odometer.distance().units <= before.units + way + accuracy.units
+
+    _ = odometer.add(fix)
+  }
+
+  odometer.distance() - before
 }
 
 // A jump that lasts is accepted in the end, whatever came before it. This gives the last outcome.
@@ -54,18 +137,36 @@ pub spec fn is_honest(fix: Fix, spot: Point) -> Bool {
   squared_separation(fix.position(), spot) <= fix.accuracy.units * fix.accuracy.units
 }
 
+pub spec fn is_of(fix: Fix, spot: Point, accuracy: Length) -> Bool {
+  is_honest(fix, spot) and fix.accuracy <= accuracy
+}
+
+proof fn step_is_short(from: Point, spot: Point, fix: Fix, way: Int) {
+  require way >= 0, squared_separation(from, spot) <= way * way, is_honest(fix, spot)
+  claim separation(from, fix.position()).units <= way + fix.accuracy.units
+
+  triangle(from, spot, fix.position(), way, fix.accuracy.units)
+}
+
+proof fn triangle(a: Point, b: Point, c: Point, r: Int, s: Int) {
+  require r >= 0, s >= 0, squared_separation(a, b) <= r * r, squared_separation(b, c) <= s * s
+  claim squared_separation(a, c) <= (r + s) * (r + s)
+
+  triangle_inequality(
+    a.x.units - b.x.units,
+    a.y.units - b.y.units,
+    r,
+    b.x.units - c.x.units,
+    b.y.units - c.y.units,
+    s,
+  )
+}
+
 proof fn honest_fixes_are_noise(a: Fix, b: Fix, spot: Point, settings: Settings) {
   require is_honest(a, spot), is_honest(b, spot)
   claim settings.is_noise(a, b)
 
-  triangle_inequality(
-    a.x.units - spot.x.units,
-    a.y.units - spot.y.units,
-    a.accuracy.units,
-    spot.x.units - b.x.units,
-    spot.y.units - b.y.units,
-    b.accuracy.units,
-  )
+  triangle(a.position(), spot, b.position(), a.accuracy.units, b.accuracy.units)
 }
 
 // If (a, b) is no longer than r, and (c, d) no longer than s, their sum is no longer than r + s.

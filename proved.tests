@@ -7,6 +7,15 @@ test "a parked object's fixes may be off by their whole accuracy" {
   expect distance_while_parked(Point { x: 0, y: 0 }, track, Settings { noise_margin: 1 }) == 0
 }
 
+test "a night after a drive adds the last step and nothing more" {
+  var odometer = Odometer()
+  for next in going(0, 9, 0, 30) + [fix(10, 290)] { _ = odometer.add(next) }
+
+  // The anchor is at 270 m and the cart at 295 m. The bound is 30 m.
+  night = List.filled_by(8 * 3600, i => fix(11 + i, if i % 2 == 0 { 300 } else { 290 }))
+  expect distance_added_overnight(edit odometer, Point { x: 295, y: 0 }, night, 5) == 30
+}
+
 test "a lasting jump is accepted while another is in question" {
   var odometer = Odometer()
   for next in [fix(0, 0)] + parked(50, 52, -9000) { _ = odometer.add(next) }

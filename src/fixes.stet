@@ -73,6 +73,7 @@ pub fn separation(a: Point, b: Point) -> Meters {
   claim 0 <= result.units <= widest
   claim is_nearest_root(result.units, squared_separation(a, b))
   claim never panics
+  claim terminates
 
   across = a.x.units - b.x.units
   along = a.y.units - b.y.units
@@ -81,7 +82,7 @@ pub fn separation(a: Point, b: Point) -> Meters {
   // Floats come close, and whole numbers settle the last millimeter.
   estimate = (F64(across) * F64(across) + F64(along) * F64(along)).sqrt().round()
   var root = estimate.to_int_clamped(0, widest)
-  while i128(root) * (root + 1) < squared { root += 1 }
+  while root < widest and i128(root) * (root + 1) < squared { root += 1 }
   while root > 0 and i128(root) * (root - 1) >= squared { root -= 1 }
   Meters.units(root)
 }

@@ -89,3 +89,12 @@ pub fn Gauge.note_stop(edit self, time: Moment) {
 pub spec fn Gauge.has_its_splits(self, settings: Settings) -> Bool {
   @splitter.is_up_to(Reading { distance: @distance, time: @step_start }, settings)
 }
+
+// Whether the anchor has held, or has gone to one of these fixes and added one step at most.
+pub spec fn Gauge.is_a_step_from(self, before: Gauge, fixes: [Fix]) -> Bool {
+  if @distance == before.distance { return @anchor == before.anchor or fixes.has(@anchor) }
+  fixes.has(@anchor) and any fix in fixes {
+    @distance.units
+      == before.distance.units + separation(before.anchor.position(), fix.position()).units
+  }
+}

@@ -51,6 +51,8 @@ pub fn Journey.add(edit self, fix: Fix, is_relocation: Bool, settings: Settings)
     @gauge.anchor == old @gauge.anchor or @gauge.anchor == fix
   }
 
+  claim @follows_from(old self, fix, settings)
+
   spec wait = fix.time - old @latest.fix.time
 
   claim if wait > settings.max_outage { @gauge.distance == old @gauge.distance }
@@ -99,6 +101,8 @@ fn Journey.follow(edit self, mark: Mark, settings: Settings) {
       and (@gauge.anchor == old @gauge.anchor or @gauge.anchor == mark.fix)
   }
 
+  claim @follows_from(old self, mark.fix, settings)
+
   @step(mark, settings)
   if @phase is :resting(rest) and rest.strays.size >= settings.departure_fixes {
     @depart(copy rest, settings)
@@ -110,6 +114,14 @@ fn Journey.step(edit self, mark: Mark, settings: Settings) {
   proved require @is_consistent(mark, settings)
   claim @is_consistent(mark, settings)
   claim @gauge.distance >= old @gauge.distance
+  claim @gauge.is_a_step_from(old @gauge, [mark.fix])
+  claim if settings.is_noise(old @gauge.anchor, mark.fix) {
+    @gauge.distance == old @gauge.distance and @held_back().is_empty()
+  }
+
+  claim @held_back().is_empty() or @held_back() == (old self).held_back() + [mark.fix]
+  claim if not @held_back().is_empty() { @gauge == old @gauge }
+  claim if @is_on_trip() { settings.is_noise(@gauge.anchor, mark.fix) }
 
   match edit @phase {
     :traveling(travel) => {
@@ -140,6 +152,12 @@ fn Journey.depart(edit self, rest: Rest, settings: Settings) {
   claim @is_consistent(rest.strays[rest.strays.size - 1], settings)
   claim @gauge.distance >= old @gauge.distance
 
+  spec held = (old self).held_back()
+
+  claim every fix in @held_back() { held.has(fix) }
+  claim if settings.are_noise(held) { @gauge.is_a_step_from(old @gauge, held) }
+  claim if @is_on_trip() { settings.is_noise(@gauge.anchor, held[held.size - 1]) }
+
   // Otherwise the rest was too short to be a stop, and its time goes to the trip.
   if rest.area.is_stop(settings) { @logbook.add_stop(rest.area.until, rest.area.center()) }
 
@@ -154,6 +172,9 @@ fn Journey.depart(edit self, rest: Rest, settings: Settings) {
   @gauge.advance(first.fix, settings)
   for at in 1..rest.strays.size {
     invariant @is_consistent(rest.strays[at - 1], settings)
+    invariant every fix in @held_back() { held.has(fix) }
+    invariant if settings.are_noise(held) { @gauge.is_a_step_from(old @gauge, held) }
+    invariant if @is_on_trip() { settings.is_noise(@gauge.anchor, held[at - 1]) }
 
     @step(rest.strays[at], settings)
   }
@@ -197,6 +218,25 @@ pub fn Journey.closed_logbook(self, settings: Settings) -> Logbook {
 
 pub fn Journey.is_stopped(self, settings: Settings) -> Bool {
   @phase is :resting(rest) and rest.area.is_stop(settings)
+}
+
+pub spec fn Journey.is_on_trip(self) -> Bool { @phase is :traveling(_) }
+
+// The accepted fixes that may be a departure, and haven't been measured.
+pub spec fn Journey.held_back(self) -> [Fix] {
+  match @phase {
+    :traveling(_) => []
+    :resting(rest) => rest.strays.map(stray => stray.fix)
+  }
+}
+
+// A fix only brings in itself and those that were held back, which add one step at most if they're
+// all of one spot. On a trip, the anchor keeps up with it.
+pub spec fn Journey.follows_from(self, before: Journey, fix: Fix, settings: Settings) -> Bool {
+  recent = before.held_back() + [fix]
+  (every held in @held_back() { recent.has(held) })
+    and (not settings.are_noise(recent) or @gauge.is_a_step_from(before.gauge, recent))
+    and (not @is_on_trip() or settings.is_noise(@gauge.anchor, fix))
 }
 
 // What holds between any two fixes. It isn't the type's claim, since it needs the settings.

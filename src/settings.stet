@@ -72,6 +72,13 @@ pub fn Settings.can_reach(self, from: Fix, to: Fix) -> Bool {
   is_within(from.position(), to.position(), travel + @noise_radius(from, to))
 }
 
+// Whether noise alone explains the step between any two of these fixes.
+pub spec fn Settings.are_noise(self, fixes: [Fix]) -> Bool {
+  every a in fixes {
+    every b in fixes { @is_noise(a, b) }
+  }
+}
+
 // Whether each fix is accurate enough, and can be reached from the one before.
 pub spec fn Settings.is_plausible(self, track: [Fix]) -> Bool {
   (every fix in track { fix.accuracy <= @worst_accuracy })
