@@ -3,6 +3,7 @@
 
 pub module
 
+import ./src/drives
 import ./src/fixes
 import ./src/gate { Gate }
 import ./src/journey { Journey }
@@ -56,6 +57,8 @@ pub type Odometer {
   claim @journey?.latest.fix == @gate.trusted
   claim if @journey is some(current) { current.is_consistent(current.latest, @gate.settings) }
 
+  claim if @journey is some(current) { current.held_back().size < @gate.settings.departure_fixes }
+
   // On a trip, all of the way is measured but for what's inside the noise radius.
   claim if @journey is some(current) and current.is_on_trip() {
     @gate.settings.is_noise(current.gauge.anchor, current.latest.fix)
@@ -75,6 +78,17 @@ pub fn Odometer.add(edit self, fix: Fix) -> Outcome {
 
   claim if (old self).anchor() is none {
     @distance() == 0 and (@anchor() is none or @anchor() == fix)
+  }
+
+  // On a trip, a step that's beyond the noise is counted in full.
+  claim if old @journey is some(before)
+      and before.is_on_trip()
+      and result is :accepted
+      and fix.time - before.latest.fix.time <= @gate.settings.max_outage
+      and not @gate.settings.is_noise(before.gauge.anchor, fix) {
+    @anchor() == fix
+      and @distance()
+        == before.gauge.distance + fixes.separation(before.gauge.anchor.position(), fix.position())
   }
 
   // An ignored fix leaves no trace in what's measured.
@@ -111,6 +125,18 @@ pub fn Odometer.add(edit self, fix: Fix) -> Outcome {
   claim if old @journey is some(before) and not result.is_ignored() {
     @journey is some(after) and after.follows_from(before, fix, @gate.settings)
   }
+
+  claim if old @journey is some(before)
+      and result is :accepted
+      and fix.time - before.latest.fix.time <= @gate.settings.max_outage {
+    @journey is some(after) and after.measures(before, fix, @gate.settings)
+  }
+
+  claim if old @journey is none and not result.is_ignored() {
+    @journey == Journey(fix, @gate.settings)
+  }
+
+  claim if not result.is_ignored() { @gate.suspects.is_empty() }
 
   // Elapsed time starts at the first accepted fix.
   claim @journey?.logbook.start
@@ -192,7 +218,27 @@ pub fn Odometer.summary(self) -> Summary {
 
 // Sums up a whole track, whose fixes are in order of time.
 pub fn summarize(track: [Fix], options: Settings = Settings {}) -> Summary {
+  // Real travel is counted in full, once there are enough fixes to show a departure.
+  claim if drives.is_clear(track, options) and track.size > options.departure_fixes {
+    result.distance.units == drives.length(track, track.size)
+  }
+
   var odometer = Odometer(options)
-  for fix in track { _ = odometer.add(fix) }
+  for at, fix in track {
+    invariant odometer.gate.settings == options
+    invariant if at == 0 {
+      odometer.journey is none and odometer.gate.suspects.is_empty()
+    }
+
+    invariant if drives.is_clear(track, options) and at > 0 {
+      odometer.gate.suspects.is_empty()
+        and odometer.journey is some(current)
+        and current.latest.fix == track[at - 1]
+        and current.has_driven(track, at)
+    }
+
+    _ = odometer.add(fix)
+  }
+
   odometer.summary()
 }

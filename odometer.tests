@@ -16,6 +16,10 @@ test "small steps are counted once they add up to more than the noise" {
   expect distance_of(going(0, 103, 0, 1)) == 103
 }
 
+test "a zigzag is the sum of its legs" {
+  expect distance_of(List.filled_by(50, i => fix(i, 30 * i, i % 2 * 40))) == 49 * 50
+}
+
 test "a jump adds no distance, whether or not it lasts" {
   expect distance_of([fix(0, 0), fix(1, 30), fix(2, 5000), fix(3, 90), fix(4, 120)]) == 120
 

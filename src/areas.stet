@@ -1,5 +1,6 @@
 // Finds where fixes linger.
 
+import ./drives
 import ./fixes { Coordinate, Fix, Meters, Point, is_within }
 import ./logbook { Mark }
 import ./settings { Settings }
@@ -16,6 +17,8 @@ pub type Area {
   claim @weight > 0
 
 pub fn Area.new(first: Mark) -> Area {
+  claim result.is_only(first.fix)
+
   weight = weight_of(first.fix)
   Area {
     since: first,
@@ -40,6 +43,8 @@ pub fn Area.center(self) -> Point {
 
 // Whether the object could be within `stop_radius` of the center.
 pub fn Area.holds(self, fix: Fix, settings: Settings) -> Bool {
+  claim if @is_only(@since.fix) { result == drives.is_near(@since.fix, fix, settings) }
+
   is_within(@center(), fix.position(), settings.stop_radius.units + fix.accuracy.units)
 }
 
@@ -99,6 +104,22 @@ pub spec fn StopSearch.is_between(self, first: Mark, last: Mark) -> Bool {
 
 pub spec fn Area.is_between(self, first: Mark, last: Mark) -> Bool {
   first.precedes(@since) and @since.precedes(@until) and @until.precedes(last)
+}
+
+// Whether each of its areas is a single one of the track's first `count` fixes.
+pub spec fn StopSearch.is_among(self, track: [Fix], count: Int) -> Bool {
+  @area.is_one_of(track, count) and (@next is not some(next) or next.is_one_of(track, count))
+}
+
+pub spec fn Area.is_one_of(self, track: [Fix], count: Int) -> Bool {
+  count <= track.size and any i in 0..count { @is_only(track[i]) }
+}
+
+spec fn Area.is_only(self, fix: Fix) -> Bool {
+  @since.fix == fix
+    and @until.fix == fix
+    and @weighted_x == @weight * fix.x.units
+    and @weighted_y == @weight * fix.y.units
 }
 
 // Whether a fix is at one of the places where the trip may have ended.

@@ -2,7 +2,8 @@
 
 import ./altimeter { Altimeter }
 import ./areas { Area, StopSearch }
-import ./fixes { Fix, Meters, Point }
+import ./drives
+import ./fixes { Fix, Meters, Point, separation }
 import ./gauge { Gauge }
 import ./logbook { Logbook, Mark, Route, add_up_to }
 import ./settings { Settings }
@@ -52,10 +53,14 @@ pub fn Journey.add(edit self, fix: Fix, is_relocation: Bool, settings: Settings)
   }
 
   claim @follows_from(old self, fix, settings)
+  claim if (old self).held_back().size < settings.departure_fixes {
+    @held_back().size < settings.departure_fixes
+  }
 
   spec wait = fix.time - old @latest.fix.time
 
   claim if wait > settings.max_outage { @gauge.distance == old @gauge.distance }
+  claim if not is_relocation and wait <= settings.max_outage { @measures(old self, fix, settings) }
   claim @latest.unknown
     == old @latest.unknown
       + if is_relocation or wait > settings.max_gap or wait > settings.max_outage {
@@ -102,6 +107,11 @@ fn Journey.follow(edit self, mark: Mark, settings: Settings) {
   }
 
   claim @follows_from(old self, mark.fix, settings)
+  claim if (old self).held_back().size < settings.departure_fixes {
+    @held_back().size < settings.departure_fixes
+  }
+
+  claim @measures(old self, mark.fix, settings)
 
   @step(mark, settings)
   if @phase is :resting(rest) and rest.strays.size >= settings.departure_fixes {
@@ -122,6 +132,7 @@ fn Journey.step(edit self, mark: Mark, settings: Settings) {
   claim @held_back().is_empty() or @held_back() == (old self).held_back() + [mark.fix]
   claim if not @held_back().is_empty() { @gauge == old @gauge }
   claim if @is_on_trip() { settings.is_noise(@gauge.anchor, mark.fix) }
+  claim @measures(old self, mark.fix, settings)
 
   match edit @phase {
     :traveling(travel) => {
@@ -154,9 +165,14 @@ fn Journey.depart(edit self, rest: Rest, settings: Settings) {
 
   spec held = (old self).held_back()
 
-  claim every fix in @held_back() { held.has(fix) }
+  claim @held_back().size < held.size and every fix in @held_back() { held.has(fix) }
   claim if settings.are_noise(held) { @gauge.is_a_step_from(old @gauge, held) }
   claim if @is_on_trip() { settings.is_noise(@gauge.anchor, held[held.size - 1]) }
+  claim every track: List<Fix> {
+    if drives.is_clear(track, settings) and (old self).has_driven(track, held.size + 1) {
+      @is_on_trip() and @has_driven(track, held.size + 1)
+    }
+  }
 
   // Otherwise the rest was too short to be a stop, and its time goes to the trip.
   if rest.area.is_stop(settings) { @logbook.add_stop(rest.area.until, rest.area.center()) }
@@ -172,9 +188,14 @@ fn Journey.depart(edit self, rest: Rest, settings: Settings) {
   @gauge.advance(first.fix, settings)
   for at in 1..rest.strays.size {
     invariant @is_consistent(rest.strays[at - 1], settings)
-    invariant every fix in @held_back() { held.has(fix) }
+    invariant @held_back().size < at and every fix in @held_back() { held.has(fix) }
     invariant if settings.are_noise(held) { @gauge.is_a_step_from(old @gauge, held) }
     invariant if @is_on_trip() { settings.is_noise(@gauge.anchor, held[at - 1]) }
+    invariant every track: List<Fix> {
+      if drives.is_clear(track, settings) and (old self).has_driven(track, held.size + 1) {
+        @is_on_trip() and @has_driven(track, at + 1)
+      }
+    }
 
     @step(rest.strays[at], settings)
   }
@@ -237,6 +258,38 @@ pub spec fn Journey.follows_from(self, before: Journey, fix: Fix, settings: Sett
   (every held in @held_back() { recent.has(held) })
     and (not settings.are_noise(recent) or @gauge.is_a_step_from(before.gauge, recent))
     and (not @is_on_trip() or settings.is_noise(@gauge.anchor, fix))
+}
+
+// A fix that's clear of the noise is a step of a trip that's under way, and takes a clear drive on.
+pub spec fn Journey.measures(self, before: Journey, fix: Fix, settings: Settings) -> Bool {
+  anchor = before.gauge.anchor
+  (not before.is_on_trip()
+      or settings.is_noise(anchor, fix)
+      or @gauge.anchor == fix
+        and @gauge.distance.units
+          == before.gauge.distance.units + separation(anchor.position(), fix.position()).units)
+    and every track: List<Fix> {
+      every count in 1..track.size {
+        if drives.is_clear(track, settings)
+            and before.has_driven(track, count)
+            and fix == track[count] {
+          @has_driven(track, count + 1)
+        }
+      }
+    }
+}
+
+// Whether it has measured this many fixes of a track with no stop, or holds back all but the first.
+pub spec fn Journey.has_driven(self, track: [Fix], count: Int) -> Bool {
+  1 <= count <= track.size and match @phase {
+    :resting(rest) => @gauge.distance == 0
+      and @gauge.anchor == track[0]
+      and rest.area.is_one_of(track, 1)
+      and @held_back() == track[1..count]
+    :traveling(travel) => @gauge.distance.units == drives.length(track, count)
+      and @gauge.anchor == track[count - 1]
+      and travel.search.is_among(track, count)
+  }
 }
 
 // What holds between any two fixes. It isn't the type's claim, since it needs the settings.
