@@ -48,6 +48,26 @@ pub data Summary {
   ignored_fixes: Size = 0,
 }
 
+spec fn Summary.times_add_up(self) -> Bool {
+  @moving >= 0s
+    and @stopped >= 0s
+    and @unknown >= 0s
+    and @moving.micros() + @stopped.micros() + @unknown.micros() == @elapsed.micros()
+}
+
+// The trips and stops agree with the totals, and never overlap.
+spec fn Summary.parts_agree(self) -> Bool {
+  @moving.micros() == @trips.sum(trip => trip.moving.micros())
+    and @stopped.micros() == @stops.sum(stop => stop.stopped.micros())
+    and logbook.add_up_to(@trips, @distance, @climb, @descent)
+    and logbook.are_fully_timed(@trips, @stops)
+    and logbook.are_in_sequence(@trips, @stops)
+}
+
+spec fn Summary.has_splits_for(self, options: Settings) -> Bool {
+  splitter.are_complete(@splits, @distance, options) and splitter.are_in_order(@splits)
+}
+
 // Follows one object. There's no journey until a fix has been accepted.
 pub type Odometer {
   internal readonly gate: Gate,
@@ -149,6 +169,7 @@ pub fn Odometer.add(edit self, fix: Fix) -> Outcome {
     }
 
   claim @gate.settings == old @gate.settings
+  claim @ignored_fixes == old @ignored_fixes + if result.is_ignored() { 1 } else { 0 }
 
   outcome = @gate.judge(fix)
   if outcome.is_ignored() {
@@ -178,25 +199,14 @@ pub fn Odometer.is_stopped(self) -> Bool {
 
 // Sums up the track as if it ended at the latest fix. More fixes may be added afterward.
 pub fn Odometer.summary(self) -> Summary {
-  claim result.distance == @distance()
-  claim result.moving.micros() + result.stopped.micros() + result.unknown.micros()
-    == result.elapsed.micros()
-  claim result.moving >= 0s and result.stopped >= 0s and result.unknown >= 0s
+  claim result.distance == @distance() and result.ignored_fixes == @ignored_fixes
+  claim result.times_add_up() and result.parts_agree() and result.has_splits_for(@gate.settings)
   claim result.unknown >= @unwatched()
   claim if @journey is some(current) {
     result.elapsed == current.latest.fix.time - current.logbook.start
-  }
-
-  claim result.moving.micros() == result.trips.sum(trip => trip.moving.micros())
-  claim result.stopped.micros() == result.stops.sum(stop => stop.stopped.micros())
-  claim logbook.are_in_sequence(result.trips, result.stops)
-  claim logbook.add_up_to(result.trips, result.distance, result.climb, result.descent)
-  claim logbook.are_fully_timed(result.trips, result.stops)
-
-  claim splitter.are_complete(result.splits, result.distance, @gate.settings)
-  claim splitter.are_in_order(result.splits)
-  claim if @journey is some(current) {
-    splitter.are_within(result.splits, current.logbook.start, current.latest.fix.time)
+      and splitter.are_within(result.splits, current.logbook.start, current.latest.fix.time)
+  } else {
+    result == Summary { ignored_fixes: @ignored_fixes }
   }
 
   current = @journey else return Summary { ignored_fixes: @ignored_fixes }
@@ -218,6 +228,14 @@ pub fn Odometer.summary(self) -> Summary {
 
 // Sums up a whole track, whose fixes are in order of time.
 pub fn summarize(track: [Fix], options: Settings = Settings {}) -> Summary {
+  claim result.times_add_up() and result.parts_agree() and result.has_splits_for(options)
+  claim if options.are_noise(track) { result.distance == 0 }
+
+  // No fix of a good track is lost.
+  claim if options.is_plausible(track) and track.last() is some(last) {
+    result.ignored_fixes == 0 and result.elapsed == last.time - track[0].time
+  }
+
   // Real travel is counted in full, once there are enough fixes to show a departure.
   claim if drives.is_clear(track, options) and track.size > options.departure_fixes {
     result.distance.units == drives.length(track, track.size)
@@ -226,15 +244,21 @@ pub fn summarize(track: [Fix], options: Settings = Settings {}) -> Summary {
   var odometer = Odometer(options)
   for at, fix in track {
     invariant odometer.gate.settings == options
-    invariant if at == 0 {
-      odometer.journey is none and odometer.gate.suspects.is_empty()
+    invariant if at == 0 { odometer == Odometer(options) }
+    invariant if options.are_noise(track) {
+      odometer.distance() == 0 and (odometer.anchor() is not some(anchor) or track.has(anchor))
     }
 
-    invariant if drives.is_clear(track, options) and at > 0 {
-      odometer.gate.suspects.is_empty()
+    invariant if options.is_plausible(track) and at > 0 {
+      odometer.ignored_fixes == 0
+        and odometer.gate.suspects.is_empty()
         and odometer.journey is some(current)
         and current.latest.fix == track[at - 1]
-        and current.has_driven(track, at)
+        and current.logbook.start == track[0].time
+    }
+
+    invariant if drives.is_clear(track, options) and odometer.journey is some(current) {
+      current.has_driven(track, at)
     }
 
     _ = odometer.add(fix)

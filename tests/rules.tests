@@ -101,6 +101,7 @@ fn expect_rules_after_each_fix(track: [Fix], settings: Settings) {
   }
 
   expect before.ignored_fixes == track.size - accepted.size
+  expect summarize(track, settings) == before
 }
 
 test "the rules hold on a messy track" (seed: u64) {
