@@ -76,6 +76,11 @@ test "outliers at a possible speed don't move a parked object" {
   expect summary.distance == 0 and summary.trips.is_empty() and summary.stops.size == 1
 }
 
+test "fixes that may be a departure aren't part of the stop" {
+  summary = summarize(parked(0, 200, 0) + going(201, 202, 30, 30))
+  expect summary.stops.map(stop => stop.end) == [at(200)] and times(summary) == [0s, 200s, 2s]
+}
+
 test "the fixes that confirm a departure keep their corners" {
   track = [fix(0, 0), fix(10, 100), fix(20, 100, 100), fix(30, 0, 100)]
   expect distance_of(track[..3]) == 0 and distance_of(track) == 300
@@ -170,6 +175,13 @@ test "turning up elsewhere after an outage starts a new trip, and the way there 
   expect times(summary) == [20s, 0s, 901s] and summary.stops.is_empty()
 }
 
+test "an outage ends a stop if the object turns up where a stray was" {
+  summary = summarize(parked(0, 200, 0) + [fix(201, 60)] + parked(5000, 5200, 60))
+  expect summary.stops.map(stop => (stop.start, stop.end))
+    == [(at(0), at(200)), (at(5000), at(5200))]
+  expect summary.distance == 0
+}
+
 test "a parked object that's carried off during an outage has two stops and no trip" {
   summary = summarize(parked(0, 200, 0) + parked(5000, 5200, 9000))
   expect summary.stops.size == 2 and summary.trips.is_empty() and summary.distance == 0
@@ -193,6 +205,13 @@ test "a height counts even if the fix that moves the anchor has none" {
   // The anchor moves at each even second.
   track = with_heights(going(0, 40, 0, 20), i => if i % 2 == 1 { i } else { none })
   expect summarize(track).climb == 38
+}
+
+test "a climb starts from the last height of a stop, even if later fixes had none" {
+  track = parked(0, 200, 0) + going(201, 210, 30, 30)
+  summary =
+    summarize(with_heights(track, i => if i < 100 { 0 } else if i > 200 { 50 } else { none }))
+  expect summary.climb == 50
 }
 
 test "heights that drift during a stop aren't climbed" {
@@ -237,6 +256,11 @@ test "a split time is interpolated between fixes" {
 test "splits come once each and in order, however they were chosen" {
   options = Settings { splits_at: [400, 10, 401, 200, 10, 20], split_every: 200 }
   expect splits_of(going(0, 10, 0, 40), options) == [(10, 0.25s), (20, 0.5s), (200, 5s), (400, 10s)]
+}
+
+test "a split may be at the first millimeter" {
+  options = Settings { split_every: 0.001, departure_fixes: 1 }
+  expect splits_of(going(0, 1, 0, 25), options)[..2] == [(0.001, 40us), (0.002, 80us)]
 }
 
 test "a split just past a stop is timed from the departure" {

@@ -2,9 +2,9 @@ import ./samples { at, fix }
 
 fn mark(fix: Fix) -> Mark { Mark { fix, unknown: 0s } }
 
-fn area_after(track: [Fix]) -> Area {
+fn area_after(track: [Fix], settings: Settings = Settings {}) -> Area {
   var search = StopSearch(mark(track[0]))
-  for next in track[1..] { search.add(mark(next), Settings {}) }
+  for next in track[1..] { search.add(mark(next), settings) }
   search.area
 }
 
@@ -19,6 +19,10 @@ test "the center leans toward accurate fixes" {
   expect area_after([fix(0, 0, accuracy: 1), fix(1, 13, accuracy: 7)]).center().x == 0.5
 }
 
+test "the center is rounded to the nearest millimeter" {
+  expect area_after([fix(0, 0), fix(1, 1), fix(2, 1)]).center().x == 0.667
+}
+
 test "two strays don't break up an area" {
   area = area_after([fix(0, 0), fix(1, 60), fix(2, 60), fix(3, 0), fix(4, 60), fix(120, 0)])
   expect area.is_stop(Settings {}) and area.center().x == 0
@@ -26,6 +30,12 @@ test "two strays don't break up an area" {
 
 test "three strays start a new area, dated from the first that's in it" {
   expect area_after([fix(0, 0), fix(1, 60), fix(2, 120), fix(3, 120)]).since.fix.time == at(2)
+}
+
+test "departure_fixes says how many strays start a new area" {
+  track = [fix(0, 0), fix(1, 60), fix(2, 60), fix(3, 60)]
+  expect area_after(track, Settings { departure_fixes: 4 }).center().x == 0
+  expect area_after(track[..3], Settings { departure_fixes: 2 }).center().x == 60
 }
 
 test "two fixes are a stop if they're far enough apart in time" {

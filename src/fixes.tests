@@ -4,6 +4,8 @@ test "floats are rounded to millimeters" {
   expect Fix(noon, 1.2344, -5.6786, 3.0, 120.5)
     == Fix { time: noon, x: 1.234, y: -5.679, accuracy: 3, height: 120.5 }
   expect Fix(noon, 1e9, -1e9, 0.0).height is none
+  expect Fix(noon, 0.0, 0.0, 2.9996).accuracy == 3
+    and Fix(noon, 0.0, 0.0, 1e9).accuracy == 1_000_000_000
 }
 
 test "a bad number is refused by name" {

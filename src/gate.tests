@@ -17,6 +17,14 @@ test "a step may be as long as the top speed and the noise radius allow" {
   expect outcomes([fix(0, 0), fix(10, 0, 721)]) == [:accepted, :jumped]
 }
 
+test "the noise radius takes both accuracies and the margin" {
+  // 70 m of travel, and 3 * (1 + 9) m of noise.
+  settings = Settings { noise_margin: 3 }
+  first = fix(0, 0, accuracy: 1)
+  expect outcomes([first, fix(1, 100, accuracy: 9)], settings) == [:accepted, :accepted]
+  expect outcomes([first, fix(1, 101, accuracy: 9)], settings) == [:accepted, :jumped]
+}
+
 test "a vague fix is ignored, even as the first" {
   expect outcomes([fix(0, 9000, accuracy: 50.001), fix(1, 0, accuracy: 50)])
     == [:too_vague, :accepted]

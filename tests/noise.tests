@@ -46,6 +46,19 @@ test "a cart that's parked overnight goes nowhere" {
   expect F64(stop.place.x - 100).hypot(F64(stop.place.y)) < receiver.accuracy / 2.0
 }
 
+test "a cart that has driven in adds nothing once its stop is recognized" {
+  var receiver = Receiver { rng: random.new(each(0..3)), accuracy: 5.0, memory: each(0.0, 0.98) }
+  for second in 0..100 { receiver.observe(F64(second * 5), 0.0) }
+  receiver.wait(180, 500.0)
+  evening = summarize(receiver.track)
+
+  receiver.outlier_chance = 0.002
+  receiver.wait(8 * 3600, 500.0)
+  morning = summarize(receiver.track)
+  expect morning.trips == evening.trips and morning.distance == evening.distance
+  expect morning.trips.size == 1 and morning.stops.size == 1
+}
+
 test "a loop over a hill and a night's rest are measured closely, on foot or by car" {
   speed = each(1.25, 5.0, 25.0)
   var receiver = Receiver { rng: random.new(each(0..3)), accuracy: 5.0, memory: each(0.0, 0.98) }

@@ -109,6 +109,31 @@ test "the rules hold on a messy track" (seed: u64) {
   expect_rules_after_each_fix(random_track(edit rng), random_settings(edit rng))
 }
 
+test "a receiver that sends each fix twice gives the same summary" (seed: u64) {
+  var rng = random.new(seed)
+  track = random_track(edit rng)
+  settings = random_settings(edit rng)
+  once = summarize(track, settings)
+  expect summarize(track.flat_map(fix => [fix, fix]), settings)
+    == Summary { ..once, ignored_fixes: once.ignored_fixes + track.size }
+}
+
+// In centimeters a second, up to the default top speed.
+type Pace = Int where 1 <= it <= 7000
+
+test "a straight line is counted at any pace, even one that's taken for stops" (pace: Pace) {
+  step = Meters.units(pace * 10)
+  var meter = Odometer()
+  for second in 0..2000 {
+    x = step * second
+    expect meter.add(Fix { time: Moment.from_seconds(second), x, y: 0, accuracy: 5 }) == :accepted
+    expect meter.distance() == meter.anchor()?.x
+
+    // It may be behind by the noise radius, the width of an area, and two fixes that are held back.
+    expect x - meter.distance() <= 20 + 40 + step * 2
+  }
+}
+
 test "the rules hold for any fixes and settings" (
   track: List<Fix>,
   settings: Settings,
