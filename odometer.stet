@@ -76,7 +76,6 @@ pub type Odometer {
 }
   claim @journey?.latest.fix == @gate.trusted
   claim if @journey is some(current) { current.is_consistent(current.latest, @gate.settings) }
-
   claim if @journey is some(current) { current.held_back().size < @gate.settings.departure_fixes }
 
   // On a trip, all of the way is measured but for what's inside the noise radius.
@@ -142,6 +141,7 @@ pub fn Odometer.add(edit self, fix: Fix) -> Outcome {
       and @unwatched() == (old self).unwatched() + if is_unwatched { interval } else { 0s }
   }
 
+  // The laws about whole tracks, in `summarize` and proved.stet, rest on these four.
   claim if old @journey is some(before) and not result.is_ignored() {
     @journey is some(after) and after.follows_from(before, fix, @gate.settings)
   }
@@ -243,7 +243,6 @@ pub fn summarize(track: [Fix], options: Settings = Settings {}) -> Summary {
 
   var odometer = Odometer(options)
   for at, fix in track {
-    invariant odometer.gate.settings == options
     invariant if at == 0 { odometer == Odometer(options) }
     invariant if options.are_noise(track) {
       odometer.distance() == 0 and (odometer.anchor() is not some(anchor) or track.has(anchor))

@@ -91,7 +91,6 @@ pub fn distance_added_at_spot(
 
   before = odometer.distance()
   for fix in stay {
-    invariant odometer.gate.settings == settings
     invariant odometer.journey is some(current)
       and every held in current.held_back() { is_of(held, spot, accuracy) }
 
@@ -109,8 +108,6 @@ pub fn distance_added_at_spot(
 
 // A jump that lasts is accepted in the end, whatever came before it. This gives the last outcome.
 pub fn outcome_of_lasting_jump(edit odometer: Odometer, run: [Fix]) -> Outcome {
-  spec settings = old odometer.gate.settings
-
   proved require run.size > odometer.gate.settings.relocation_fixes
   proved require not odometer.gate.is_stale(run[0])
   proved require odometer.gate.settings.is_plausible(run)
@@ -118,7 +115,6 @@ pub fn outcome_of_lasting_jump(edit odometer: Odometer, run: [Fix]) -> Outcome {
 
   var outcome = Outcome.jumped
   for at, fix in run {
-    invariant odometer.gate.settings == settings
     invariant if at == 0 {
       not odometer.gate.is_stale(run[0])
     } else if outcome.is_ignored() {

@@ -34,8 +34,8 @@ pub fn Splitter.add_step(edit self, from: Reading, to: Reading, settings: ProofO
 
   while @next_distance() is some(distance) and distance <= to.distance {
     invariant @keeps_to(settings) and @timed() <= to.distance
-    invariant @upcoming() is not some(next) or next > from.distance.units
-    invariant are_within(@splits, @start, to.time)
+
+    // The last split is from an earlier step or on this step's line, so the next isn't before it.
     invariant if @splits.last() is some(last) {
       last.time <= to.time
         and (last.time <= from.time
