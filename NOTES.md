@@ -21,8 +21,9 @@
 ## Other rules
 - A later fix agrees with a jump if it can be reached from the previous fix of that run. If it can
   also be reached from the last accepted fix, the run has to explain it at less than half the speed.
-- An exact repeat of a fix in a jump's run is out of order, and changes nothing. Any other fix that's
-  later than the last accepted one is judged without the run's fixes that aren't dated before it.
+- An exact repeat of a fix in a jump's run is out of order, and doesn't count toward the run.
+- A run's times aren't believed. Any other fix that's later than the last accepted one drops those
+  in the run that are dated at or after it, and is judged as if they had never come.
 - A relocation ends a stop, unless it lands back in it. It doesn't end a trip.
 - A stop goes on through a gap or an outage if the object is still there afterward. That time counts
   toward `stop_time`, and is the stop's `unknown`.

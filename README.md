@@ -77,24 +77,53 @@ The defaults suit a fix every few seconds. If yours are minutes apart, raise `ma
 `max_outage` above that interval, and lower `departure_fixes`.
 
 ## What's proved
-These hold for all fixes and settings, for calls that return.
+These hold for all fixes and settings, for calls that return. It isn't proved that no call panics.
+An *honest* fix is one that's within its stated accuracy of the true position.
+
+**Standing still**
 - A fix inside the anchor's noise radius adds no distance.
-- An object that stands still for a whole track has a distance of exactly 0, if each fix is within
-  its stated accuracy.
-- Moving, stopped and unknown time are never negative, and add up exactly to the time from the first
-  accepted fix to the latest. That the stretches are booked in order is checked on every call.
-- Moving time is the sum of the trips', and stopped time the sum of the stops'. They're listed in
-  order, and never overlap.
+- An object that stands still for a whole track, with honest fixes, has a distance of exactly 0.
+- One that drives in and then stands, with honest fixes, adds no more than the noise radius that it
+  arrived with and twice their worst accuracy, however long it stands. That's 30 m for 5 m fixes and
+  the default margin. It's counted from the first fix at the spot, which has to come during a trip.
+- From any other point, standing still adds no more than the way from the anchor to the spot and one
+  fix's error, unless fixes of another place are waiting to confirm a departure.
+
+**Travel**
+- During a trip, each accepted fix beyond the noise radius adds the straight line from the anchor, to
+  the nearest millimeter, unless it ends an outage. The anchor is never more than the noise radius
+  behind.
+- `summarize` gives exactly the sum of the steps for a clear drive: more than `departure_fixes`
+  fixes, with none too vague, no jump or outage, and none within the noise radius or the stop area
+  of an earlier one. That slower travel starts a trip is only tested.
+- The distance never goes down, and a step across an outage adds none.
+
+**Jumps**
 - A fix that implies an impossible speed is either ignored or confirms a relocation, and neither adds
   distance. An ignored fix changes nothing that's measured. An accurate fix at a possible speed is
   accepted, unless a jump is in question.
 - A relocation takes a run of `relocation_fixes` fixes after the jump, each of which can be reached
   from the one before.
-- The distance never goes down.
+- A jump that lasts is accepted, whatever came before it. Of more than `relocation_fixes` new and
+  accurate fixes in a row, each within reach of the one before, the last isn't ignored. If the jump
+  has come within reach by then, telling it from travel is only tested.
+
+**Summaries,** from `summary()` or `summarize`
+- Moving, stopped and unknown time are never negative, and add up exactly to the elapsed time.
+- The trips' distances, climbs, descents and moving times add up to the totals, and so do the stops'
+  times. Trips and stops are listed in order and never overlap, and each one's times make up its
+  length.
+- Each chosen distance that was reached has exactly one split, and there are no others. They're in
+  order of both distance and time.
+- In `summary()`, elapsed time runs from the first accepted fix to the latest, and each split is
+  within it. Unknown time is at least that of the gaps, outages and relocations.
+- `summarize` ignores no fix of a track whose fixes are accurate, each within reach of the one
+  before. That it equals `add` and `summary()` on other tracks is only tested.
 
 ## What's only tested
-Where trips and stops begin and end, which time is unknown, that a lasting jump is accepted in the
-end, stop locations, climb, split times, and that the trips' distances add up to the total.
+Where trips and stops begin and end, which other time is unknown, stop locations, the amount of
+climb, the moment of each split, `is_stopped()`, when a better fix replaces the anchor, that outliers
+don't move a parked object, and how `Fix` reads floats.
 
 So is closeness to the truth, on a simulated receiver. A cart that's parked for eight hours among
 outliers logs 0 m. With 5 m accuracy, a 5 km loop is within 1% if the errors drift slowly, and within
