@@ -80,7 +80,7 @@ pub fn separation(a: Point, b: Point) -> Meters {
   squared = i128(across) * across + i128(along) * along
 
   // Floats come close, and whole numbers settle the last millimeter.
-  estimate = (F64(across) * F64(across) + F64(along) * F64(along)).sqrt().round()
+  estimate = (F64(across) * F64(across) + F64(along) * F64(along)).sqrt() + 0.5
   var root = estimate.to_int_clamped(0, widest)
   while root < widest and i128(root) * (root + 1) < squared { root += 1 }
   while root > 0 and i128(root) * (root - 1) >= squared { root -= 1 }
