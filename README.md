@@ -90,23 +90,23 @@ An *honest* fix is one that's within its stated accuracy of the true position.
   fix's error, unless fixes of another place are waiting to confirm a departure.
 
 **Travel**
-- During a trip, each accepted fix beyond the noise radius adds the straight line from the anchor, to
-  the nearest millimeter, unless it ends an outage. The anchor is never more than the noise radius
-  behind.
+- During a trip, each accepted fix beyond the noise radius adds the straight line from the anchor,
+  to the nearest millimeter, unless it ends an outage. The anchor is never more than the noise
+  radius behind.
 - `summarize` gives exactly the sum of the steps for a clear drive: more than `departure_fixes`
   fixes, with none too vague, no jump or outage, and none within the noise radius or the stop area
   of an earlier one. That slower travel starts a trip is only tested.
 - The distance never goes down, and a step across an outage adds none.
 
 **Jumps**
-- A fix that implies an impossible speed is either ignored or confirms a relocation, and neither adds
-  distance. An ignored fix changes nothing that's measured. An accurate fix at a possible speed is
-  accepted, unless a jump is in question.
+- A fix that implies an impossible speed is either ignored or confirms a relocation, and neither
+  adds distance. An ignored fix changes nothing that's measured. An accurate fix at a possible speed
+  is accepted, unless a jump is in question.
 - A relocation takes a run of `relocation_fixes` fixes after the jump, each of which can be reached
   from the one before.
-- A jump that lasts is accepted, whatever came before it. Of more than `relocation_fixes` new and
-  accurate fixes in a row, each within reach of the one before, the last isn't ignored. If the jump
-  has come within reach by then, telling it from travel is only tested.
+- A jump that lasts is accepted, whatever came before it. Take more than `relocation_fixes` accurate
+  fixes in a row, each within reach of the one before. Unless the first is out of order, the last
+  isn't ignored. If the jump has come within reach by then, telling it from travel is only tested.
 
 **Summaries,** from `summary()` or `summarize`
 - Moving, stopped and unknown time are never negative, and add up exactly to the elapsed time.
@@ -122,9 +122,8 @@ An *honest* fix is one that's within its stated accuracy of the true position.
 
 ## What's only tested
 Where trips and stops begin and end, which other time is unknown, stop locations, the amount of
-climb, the moment of each split, `is_stopped()`, when a better fix replaces the anchor, that outliers
-don't move a parked object, and how `Fix` reads floats.
-
+climb, the moment of each split, `is_stopped()`, when a better fix replaces the anchor, that
+outliers don't move a parked object, and how `Fix` reads floats.
 So is closeness to the truth, on a simulated receiver. A cart that's parked for eight hours among
-outliers logs 0 m. With 5 m accuracy, a 5 km loop is within 1% if the errors drift slowly, and within
-6% if each fix's error is independent.
+outliers logs 0 m. With 5 m accuracy, a 5 km loop is within 1% if the errors drift slowly, and
+within 6% if each fix's error is independent.
