@@ -124,6 +124,7 @@ An *honest* fix is one that's within its stated accuracy of the true position.
 Where trips and stops begin and end, which other time is unknown, stop locations, the amount of
 climb, the moment of each split, `is_stopped()`, when a better fix replaces the anchor, that
 outliers don't move a parked object, and how `Fix` reads floats.
+
 So is closeness to the truth, on a simulated receiver. A cart that's parked for eight hours among
 outliers logs 0 m. With 5 m accuracy, a 5 km loop is within 1% if the errors drift slowly, and
 within 6% if each fix's error is independent.
