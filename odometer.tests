@@ -32,6 +32,16 @@ test "a jump adds no distance if each message comes twice, or one has a wrong cl
   expect distance_of(parked(0, 9, 0) + [fix(3600, 9_000_000)] + parked(10, 200, 5000)) == 0
 }
 
+test "a wild fix in the middle of a jump doesn't turn it into mileage" {
+  track = parked(0, 200, 0) + parked(201, 203, 300) + [fix(204, 9000)] + parked(205, 400, 300)
+  expect distance_of(track) == 0
+}
+
+test "jumps that go on disagreeing add no distance" {
+  wild = List.filled_by(100, i => fix(201 + i, if i % 2 == 0 { 5000 } else { -5000 }))
+  expect distance_of(parked(0, 200, 0) + wild + parked(301, 600, 0)) == 0
+}
+
 test "a drive between two stops is one trip" {
   summary = summarize(parked(0, 300, 0) + going(301, 399, 30, 30) + parked(400, 600, 3000))
   depot = Point { x: 0, y: 0 }
