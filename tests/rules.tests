@@ -118,6 +118,24 @@ test "a receiver that sends each fix twice gives the same summary" (seed: u64) {
     == Summary { ..once, ignored_fixes: once.ignored_fixes + track.size }
 }
 
+test "a parked cart gets no mileage from impossible places, in any order" (seed: u64) {
+  var rng = random.new(seed)
+
+  // None of these can be reached from another, or from home, in a second.
+  near = rng.between(91, 400)
+  places = [near, 1500, -1500, 4000, -9000]
+  var meter = Odometer(), second = 0, x = near
+  _ = meter.add(Fix { time: Moment.from_seconds(-1), x: 0, y: 0, accuracy: 5 })
+  change_chance = rng.float()
+  for _ in 0..300 {
+    _ = meter.add(Fix { time: Moment.from_seconds(second), x: Meters(x), y: 0, accuracy: 5 })
+    if rng.chance(0.9) { second += 1 }
+    if rng.chance(change_chance) { x = places[rng.below(places.size)] }
+  }
+
+  expect meter.distance() == 0
+}
+
 // In centimeters a second, up to the default top speed.
 type Pace = Int where 1 <= it <= 7000
 
