@@ -21,7 +21,11 @@ pub type Gate {
   pub readonly settings: Settings,
   pub readonly trusted: Fix?,
   pub readonly suspects: List<Fix>,
+  // Once one jump has displaced another, this is the earliest of their times. The reach from the
+  // trusted fix stops growing there, or scattered fixes would pass as travel by waiting.
+  reach_until: Moment? = none,
 }
+  claim if @suspects.is_empty() { @reach_until is none }
   claim @suspects.size <= @settings.relocation_fixes
   claim every i in 1..@suspects.size { @settings.can_reach(@suspects[i - 1], @suspects[i]) }
   claim every j in 0..@suspects.size {
@@ -77,27 +81,40 @@ pub fn Gate.judge(edit self, fix: Fix) -> Outcome {
   earlier = @suspects.partition_point(suspect => suspect.time < fix.time)
   if @suspects.get(earlier) == fix { return :out_of_order }
 
+  is_in_reach = @is_in_reach(trusted, fix)
+
   // A suspect's clock is as doubtful as its place. One that's dated far ahead mustn't hold up the
   // run, or the jump would pass as travel once it came within reach.
-  @suspects.truncate(earlier)
-
-  if @suspects.last() is some(suspect) and sides_with(suspect, trusted, fix, @settings) {
-    if @suspects.size == @settings.relocation_fixes {
+  if @suspects[..earlier].last() is some(suspect)
+      and @settings.can_reach(suspect, fix)
+      and (not is_in_reach or sides_with(suspect, trusted, fix, @settings)) {
+    if earlier == @settings.relocation_fixes {
       @trust(fix)
       return :relocated
     }
 
+    @suspects.truncate(earlier)
     @suspects.push(fix)
     return :jumped
   }
 
-  if @settings.can_reach(trusted, fix) {
+  if is_in_reach {
     @trust(fix)
     return :accepted
   }
 
+  if @suspects.first() is some(displaced) {
+    @reach_until = min(@reach_until else displaced.time, fix.time)
+  }
+
   @suspects = [fix]
   :jumped
+}
+
+// Whether travel at a possible speed explains a fix, so that it needs no others to agree with it.
+fn Gate.is_in_reach(self, trusted: Fix, fix: Fix) -> Bool {
+  @settings.can_reach(trusted, fix)
+    and (@reach_until is not some(time) or @settings.can_reach(trusted, Fix { ..fix, time }))
 }
 
 // Whether a fix is a repeat, or no later than the trusted one.
@@ -112,15 +129,14 @@ spec fn before_time(run: [Fix], time: Moment) -> [Fix] {
 fn Gate.trust(edit self, fix: Fix) {
   @trusted = fix
   @suspects.clear()
+  @reach_until = none
 }
 
-// Whether a fix continues from the suspect, and not from the trusted fix. Any place can be reached
+// Whether a fix that can be reached from both continues from the suspect. Any place can be reached
 // from the trusted fix once enough time has passed, so a jump would soon pass as travel if that
-// settled it. Where both are possible, the suspect wins if it needs less than half the speed.
+// settled it. The suspect wins if it needs less than half the speed.
 fn sides_with(suspect: Fix, trusted: Fix, fix: Fix, settings: Settings) -> Bool {
-  if not settings.can_reach(suspect, fix) { return false }
-  not settings.can_reach(trusted, fix)
-    or 2.0 * least_speed(suspect, fix, settings) < least_speed(trusted, fix, settings)
+  2.0 * least_speed(suspect, fix, settings) < least_speed(trusted, fix, settings)
 }
 
 // The speed that a step needs once noise has explained all that it can, in millimeters a second.

@@ -51,6 +51,19 @@ test "jumps that disagree never relocate" {
   expect outcomes_along([0, 5000, -5000, 5000, -5000, 5000, -5000])[1..].all(o => o is :jumped)
 }
 
+test "once jumps disagree, a fix has to be within the reach that the first of them exceeded" {
+  expect outcomes_along([0, 5000, -5000, 90]) == [:accepted, :jumped, :jumped, :accepted]
+  expect outcomes_along([0, 5000, -5000, 9000, 91, 121, 151, 181])[4..]
+    == [:jumped, :jumped, :jumped, :relocated]
+
+  // The first is the earliest, and not the first to come.
+  expect outcomes([fix(0, 0), fix(3600, 9_000_000), fix(1, 5000), fix(2, 91)])[3] == :jumped
+}
+
+test "the reach grows again after a fix is believed" {
+  expect outcomes_along([0, 5000, -5000, 0, 5000, 160])[3..] == [:accepted, :jumped, :accepted]
+}
+
 test "a repeated jump is no witness, and doesn't break the run" {
   jump = fix(1, 5000)
   expect outcomes([fix(0, 0), jump, fix(2, 5000), jump, jump, fix(3, 5000), fix(4, 5000)])
