@@ -42,6 +42,12 @@ test "jumps that go on disagreeing add no distance" {
   expect distance_of(parked(0, 200, 0) + wild + parked(301, 600, 0)) == 0
 }
 
+test "an impossible speed isn't mileage, however often the fixes come" {
+  // It goes at 200 m/s, with ten fixes a second.
+  track = List.filled_by(600, i => Fix { ..fix(0, 20 * i), time: at(0) + i * 100ms })
+  expect distance_of(track) == 0
+}
+
 test "a drive between two stops is one trip" {
   summary = summarize(parked(0, 300, 0) + going(301, 399, 30, 30) + parked(400, 600, 3000))
   depot = Point { x: 0, y: 0 }

@@ -25,6 +25,11 @@ test "the noise radius takes both accuracies and the margin" {
   expect outcomes([first, fix(1, 101, accuracy: 9)], settings) == [:accepted, :jumped]
 }
 
+test "the noise radius isn't granted again for each step" {
+  // At 5 m/s, 40 m takes more than two seconds and 20 m of noise.
+  expect outcomes_along([0, 20, 40], Settings { max_speed: 5 }) == [:accepted, :accepted, :jumped]
+}
+
 test "a vague fix is ignored, even as the first" {
   expect outcomes([fix(0, 9000, accuracy: 50.001), fix(1, 0, accuracy: 50)])
     == [:too_vague, :accepted]
