@@ -1,6 +1,6 @@
 // Checks the rules in NOTES.md on generated tracks, as a user of the package sees them.
 
-import odometer { Fix, Meters, Odometer, Settings, Summary, summarize }
+import odometer { Fix, Meters, MetersPerSecond, Odometer, Settings, Summary, summarize }
 import random
 
 // Small limits, so that a short track has many stops, gaps and outages.
@@ -134,6 +134,31 @@ test "a parked cart gets no mileage from impossible places, in any order" (seed:
   }
 
   expect meter.distance() == 0
+}
+
+test "no stretch of accepted fixes is faster than the limit" (seed: u64) {
+  var rng = random.new(seed)
+  limit = rng.between(1, 70)
+  interval = rng.between(1, 20) * 50
+  var meter = Odometer(Settings { max_speed: MetersPerSecond(limit) })
+
+  // `stretch` has the accepted fixes since the last relocation. Units are millimeters and ms.
+  var stretch = List<Fix>(), x = 0, speed = 0
+  for i in 0..150 {
+    if rng.chance(0.1) { speed = rng.between(-4 * limit, 4 * limit) }
+    x += speed * interval
+    fix = Fix { time: Moment.from_ms(i * interval), x: Meters.units(x), y: 0, accuracy: 5 }
+    outcome = meter.add(fix)
+    if outcome.is_ignored() { continue }
+    if outcome is :relocated { stretch.clear() }
+
+    // Noise of 20 m may be granted at each end and at a turn, however long the stretch is.
+    for earlier in stretch {
+      expect (fix.x - earlier.x).abs().units <= limit * (fix.time - earlier.time).ms() + 60_000
+    }
+
+    stretch.push(fix)
+  }
 }
 
 // In centimeters a second, up to the default top speed.
