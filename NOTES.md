@@ -23,6 +23,8 @@
   also be reached from the last accepted fix, the run has to explain it at less than half the speed.
 - Once two jumps disagree, the reach from the last accepted fix stops growing, at the time of the
   earliest jump. Going on from anywhere else is a relocation, so a few seconds of a drive may be lost.
+- The speed limit holds over several steps too. While the speed from an accepted fix is over the
+  limit, later ones have to be within reach of that fix as well, so noise isn't allowed for each step.
 - An exact repeat of a fix in a jump's run is out of order, and doesn't count toward the run.
 - A run's times aren't believed. Any other fix that's later than the last accepted one drops those
   in the run that are dated at or after it, and is judged as if they had never come.

@@ -63,7 +63,7 @@ fixes.
 |-|-|-|
 | `noise_margin` | 2 | The noise radius is this many times the sum of the anchor's and the fix's accuracies. |
 | `worst_accuracy` | 50 m | A vaguer fix is ignored. |
-| `max_speed` | 70 m/s | A faster step, after allowing for noise, is a jump. |
+| `max_speed` | 70 m/s | A faster step or run of steps, after allowing for noise, is a jump. |
 | `relocation_fixes` | 3 | How many later fixes have to agree with a jump. |
 | `stop_radius` | 15 m | The size of a stop's area, to which each fix's accuracy is added. |
 | `stop_time` | 2 min | How long fixes have to linger. |
@@ -99,14 +99,15 @@ An *honest* fix is one that's within its stated accuracy of the true position.
 - The distance never goes down, and a step across an outage adds none.
 
 **Jumps**
-- A fix that implies an impossible speed is either ignored or confirms a relocation, and neither
-  adds distance. An ignored fix changes nothing that's measured. An accurate fix at a possible speed
-  is accepted, unless a jump is in question.
+- A fix that's out of reach of the last accepted one is either ignored or confirms a relocation, and
+  neither adds distance. That the limit holds over many steps too is only tested.
+- An ignored fix changes nothing that's measured. An accurate fix that's within reach of all the
+  accepted ones is accepted, unless a jump is in question.
 - A relocation takes a run of `relocation_fixes` fixes after the jump, each of which can be reached
   from the one before.
 - A jump that lasts is accepted, whatever came before it. Take more than `relocation_fixes` accurate
-  fixes in a row, each within reach of the one before. Unless the first is out of order, the last
-  isn't ignored. If the jump has come within reach by then, telling it from travel is only tested.
+  fixes in a row, each within reach of the one before. Unless the first is out of order, they
+  aren't all ignored. If the jump has come within reach by then, telling it from travel is only tested.
 
 **Summaries,** from `summary()` or `summarize`
 - Moving, stopped and unknown time are never negative, and add up exactly to the elapsed time.
@@ -117,8 +118,8 @@ An *honest* fix is one that's within its stated accuracy of the true position.
   order of both distance and time.
 - In `summary()`, elapsed time runs from the first accepted fix to the latest, and each split is
   within it. Unknown time is at least that of the gaps, outages and relocations.
-- `summarize` ignores no fix of a track whose fixes are accurate, each within reach of the one
-  before. That it equals `add` and `summary()` on other tracks is only tested.
+- `summarize` ignores no fix of a track whose fixes are accurate, each within reach of all the
+  earlier ones. That it equals `add` and `summary()` on other tracks is only tested.
 
 ## What's only tested
 Where trips and stops begin and end, which other time is unknown, stop locations, the amount of

@@ -118,9 +118,10 @@ pub fn Odometer.add(edit self, fix: Fix) -> Outcome {
 
   // A good fix isn't turned away, and a relocation has its witnesses.
   claim if fix.accuracy <= @gate.settings.worst_accuracy and (old @gate.suspects).is_empty() {
-    (result is :accepted)
-      == (old @journey is not some(before) or @gate.settings.can_reach(before.latest.fix, fix))
+    (result is :accepted) == (old @gate).is_possible(fix)
   }
+
+  claim @gate.baseline == old @gate.baseline or @gate.baseline == fix and not result.is_ignored()
 
   claim if result is :relocated {
     (old @gate.suspects).size == @gate.settings.relocation_fixes
@@ -251,6 +252,7 @@ pub fn summarize(track: [Fix], options: Settings = Settings {}) -> Summary {
     invariant if options.is_plausible(track) and at > 0 {
       odometer.ignored_fixes == 0
         and odometer.gate.suspects.is_empty()
+        and (any i in 0..at { odometer.gate.baseline == track[i] })
         and odometer.journey is some(current)
         and current.latest.fix == track[at - 1]
         and current.logbook.start == track[0].time

@@ -106,27 +106,27 @@ pub fn distance_added_at_spot(
   odometer.distance() - before
 }
 
-// A jump that lasts is accepted in the end, whatever came before it. This gives the last outcome.
-pub fn outcome_of_lasting_jump(edit odometer: Odometer, run: [Fix]) -> Outcome {
+// A jump that lasts is accepted in the end, whatever came before it. This gives the first outcome
+// that isn't to ignore a fix.
+pub fn outcome_of_lasting_jump(edit odometer: Odometer, run: [Fix]) -> Outcome? {
   proved require run.size > odometer.gate.settings.relocation_fixes
   proved require not odometer.gate.is_stale(run[0])
-  proved require odometer.gate.settings.is_plausible(run)
-  claim not result.is_ignored()
+  proved require odometer.gate.settings.is_a_run(run)
+  claim result is not none
+  claim any fix in run { odometer.gate.trusted == fix }
 
-  var outcome = Outcome.jumped
   for at, fix in run {
     invariant if at == 0 {
       not odometer.gate.is_stale(run[0])
-    } else if outcome.is_ignored() {
-      odometer.gate.suspects.size >= at and odometer.gate.suspects.last() == run[at - 1]
     } else {
-      odometer.gate.trusted == run[at - 1] and odometer.gate.suspects.is_empty()
+      odometer.gate.suspects.size >= at and odometer.gate.suspects.last() == run[at - 1]
     }
 
     outcome = odometer.add(fix)
+    if not outcome.is_ignored() { return outcome }
   }
 
-  outcome
+  none
 }
 
 pub spec fn is_honest(fix: Fix, spot: Point) -> Bool {

@@ -20,11 +20,15 @@ pub table Outcome.is_ignored(self) -> Bool {
 pub type Gate {
   pub readonly settings: Settings,
   pub readonly trusted: Fix?,
+  // This keeps up with the trusted fix, except while the speed from here is over the limit. A fix
+  // has to be within reach of both, or each step could be too long by the noise radius.
+  pub readonly baseline: Fix?,
   pub readonly suspects: List<Fix>,
   // Once one jump has displaced another, this is the earliest of their times. The reach from the
   // trusted fix stops growing there, or scattered fixes would pass as travel by waiting.
   reach_until: Moment? = none,
 }
+  claim (@baseline is none) == (@trusted is none)
   claim if @suspects.is_empty() { @reach_until is none }
   claim @suspects.size <= @settings.relocation_fixes
   claim every i in 1..@suspects.size { @settings.can_reach(@suspects[i - 1], @suspects[i]) }
@@ -33,16 +37,19 @@ pub type Gate {
   }
   claim every suspect in @suspects { @trusted is some(before) and before.time < suspect.time }
 
-pub fn Gate.new(settings: Settings) -> Gate { Gate { settings, trusted: none, suspects: [] } }
+pub fn Gate.new(settings: Settings) -> Gate {
+  Gate { settings, trusted: none, baseline: none, suspects: [] }
+}
 
 pub fn Gate.judge(edit self, fix: Fix) -> Outcome {
   claim @settings == old @settings
   claim @trusted == if result.is_ignored() { old @trusted } else { some(fix) }
+  claim @baseline == old @baseline or @baseline == fix and not result.is_ignored()
   claim (result is :too_vague) == (fix.accuracy > @settings.worst_accuracy)
   claim if old @trusted is some(before) and not result.is_ignored() { fix.time > before.time }
 
   // Only a relocation gets past the speed limit, and only at the end of a run of fixes that agree.
-  claim if old @trusted is some(before) and result is :accepted { @settings.can_reach(before, fix) }
+  claim if result is :accepted { (old self).is_possible(fix) }
   claim if result is :relocated {
     (old @suspects).size == @settings.relocation_fixes
       and (old @suspects).last() is some(latest)
@@ -58,7 +65,7 @@ pub fn Gate.judge(edit self, fix: Fix) -> Outcome {
 
   // A good fix is believed unless a jump is in question.
   claim if result is not :too_vague and (old @suspects).is_empty() {
-    (result is :accepted) == (old @trusted is not some(before) or @settings.can_reach(before, fix))
+    (result is :accepted) == (old self).is_possible(fix)
   }
 
   // Nothing keeps a run from starting, or from growing.
@@ -71,7 +78,7 @@ pub fn Gate.judge(edit self, fix: Fix) -> Outcome {
 
   if fix.accuracy > @settings.worst_accuracy { return :too_vague }
   trusted = @trusted else {
-    @trust(fix)
+    @trust(fix, baseline: fix)
     return :accepted
   }
 
@@ -81,7 +88,10 @@ pub fn Gate.judge(edit self, fix: Fix) -> Outcome {
   earlier = @suspects.partition_point(suspect => suspect.time < fix.time)
   if @suspects.get(earlier) == fix { return :out_of_order }
 
-  is_in_reach = @is_in_reach(trusted, fix)
+  baseline = @baseline else panic("it's set along with the trusted fix")
+  is_in_reach = @settings.can_reach(trusted, fix)
+    and @settings.can_reach(baseline, fix)
+    and (@reach_until is not some(time) or @settings.can_reach(trusted, Fix { ..fix, time }))
 
   // A suspect's clock is as doubtful as its place. One that's dated far ahead mustn't hold up the
   // run, or the jump would pass as travel once it came within reach.
@@ -89,7 +99,7 @@ pub fn Gate.judge(edit self, fix: Fix) -> Outcome {
       and @settings.can_reach(suspect, fix)
       and (not is_in_reach or sides_with(suspect, trusted, fix, @settings)) {
     if earlier == @settings.relocation_fixes {
-      @trust(fix)
+      @trust(fix, baseline: fix)
       return :relocated
     }
 
@@ -99,7 +109,7 @@ pub fn Gate.judge(edit self, fix: Fix) -> Outcome {
   }
 
   if is_in_reach {
-    @trust(fix)
+    @trust(fix, if @settings.can_travel(baseline, fix) { fix } else { baseline })
     return :accepted
   }
 
@@ -111,10 +121,10 @@ pub fn Gate.judge(edit self, fix: Fix) -> Outcome {
   :jumped
 }
 
-// Whether travel at a possible speed explains a fix, so that it needs no others to agree with it.
-fn Gate.is_in_reach(self, trusted: Fix, fix: Fix) -> Bool {
-  @settings.can_reach(trusted, fix)
-    and (@reach_until is not some(time) or @settings.can_reach(trusted, Fix { ..fix, time }))
+// Whether a possible speed explains a fix, from both the trusted fix and the baseline.
+pub spec fn Gate.is_possible(self, fix: Fix) -> Bool {
+  (@trusted is not some(before) or @settings.can_reach(before, fix))
+    and (@baseline is not some(before) or @settings.can_reach(before, fix))
 }
 
 // Whether a fix is a repeat, or no later than the trusted one.
@@ -126,8 +136,9 @@ spec fn before_time(run: [Fix], time: Moment) -> [Fix] {
   run[..run.find_where(fix => fix.time >= time) else run.size]
 }
 
-fn Gate.trust(edit self, fix: Fix) {
+fn Gate.trust(edit self, fix: Fix, baseline: Fix) {
   @trusted = fix
+  @baseline = baseline
   @suspects.clear()
   @reach_until = none
 }

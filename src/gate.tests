@@ -30,6 +30,16 @@ test "the noise radius isn't granted again for each step" {
   expect outcomes_along([0, 20, 40], Settings { max_speed: 5 }) == [:accepted, :accepted, :jumped]
 }
 
+test "the top speed may be kept up for good, with noise on top" {
+  along = List.filled_by(1000, i => 70 * i + if i % 3 == 0 { -10 } else { 10 })
+  expect outcomes_along(along).all(outcome => outcome is :accepted)
+}
+
+test "a wait saves up no speed, and a relocation starts afresh" {
+  expect outcomes_along([0, 0, 0, 0, 90, 161])[4..] == [:accepted, :jumped]
+  expect outcomes_along([0, 5000, 5000, 5000, 5000, 5090])[4..] == [:relocated, :accepted]
+}
+
 test "a vague fix is ignored, even as the first" {
   expect outcomes([fix(0, 9000, accuracy: 50.001), fix(1, 0, accuracy: 50)])
     == [:too_vague, :accepted]

@@ -1,4 +1,4 @@
-// What a user may tune, and the two tests between fixes that follow from it.
+// What a user may tune, and the tests between fixes that follow from it.
 
 import ./fixes { Fix, Length, Meters, is_within, squared_separation }
 
@@ -68,8 +68,17 @@ pub fn Settings.can_reach(self, from: Fix, to: Fix) -> Bool {
     == (microseconds > 0 and squared_separation(from.position(), to.position()) <= reach * reach)
 
   if to.time <= from.time { return false }
-  travel = i128(@max_speed.units) * (to.time - from.time).micros() / 1_000_000
-  is_within(from.position(), to.position(), travel + @noise_radius(from, to))
+  is_within(from.position(), to.position(), @range(to.time - from.time) + @noise_radius(from, to))
+}
+
+// Whether a possible speed explains the step to a later fix, with no help from noise.
+pub fn Settings.can_travel(self, from: Fix, to: Fix) -> Bool {
+  to.time > from.time and is_within(from.position(), to.position(), @range(to.time - from.time))
+}
+
+// How many millimeters the top speed covers in this time.
+fn Settings.range(self, time: Duration) -> i128 {
+  i128(@max_speed.units) * time.micros() / 1_000_000
 }
 
 // Whether noise alone explains the step between any two of these fixes.
@@ -80,9 +89,16 @@ pub spec fn Settings.are_noise(self, fixes: [Fix]) -> Bool {
 }
 
 // Whether each fix is accurate enough, and can be reached from the one before.
-pub spec fn Settings.is_plausible(self, track: [Fix]) -> Bool {
+pub spec fn Settings.is_a_run(self, track: [Fix]) -> Bool {
   (every fix in track { fix.accuracy <= @worst_accuracy })
     and every i in 1..track.size { @can_reach(track[i - 1], track[i]) }
+}
+
+// Whether each fix is accurate enough, and can be reached from all that came before.
+pub spec fn Settings.is_plausible(self, track: [Fix]) -> Bool {
+  @is_a_run(track) and every j in 0..track.size {
+    every i in 0..j { @can_reach(track[i], track[j]) }
+  }
 }
 
 // How many millimeters the heights of two fixes at one level may differ by.
