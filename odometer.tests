@@ -177,6 +177,13 @@ test "a step across an outage isn't distance, even within one area" {
   expect summary.distance == 300 and summary.stops.size == 1
 }
 
+test "a jump or an outage within a stop's area isn't added to the next trip" {
+  resumed = each(201, 2001)
+  track = parked(0, 200, 0) + parked(resumed, 2400, 300) + going(2401, 2420, 330, 30)
+  summary = summarize(track, Settings { stop_radius: 400 })
+  expect summary.distance == 600 and summary.stops.size == 1
+}
+
 test "an outage is unknown time, even if it's shorter than max_gap" {
   track = going(0, 10, 0, 30) + parked(1000, 1005, 300)
   expect times(summarize(track, Settings { max_gap: 1h })) == [10s, 5s, 990s]
