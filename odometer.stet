@@ -142,6 +142,13 @@ pub fn Odometer.add(edit self, fix: Fix) -> Outcome {
       and @unwatched() == (old self).unwatched() + if is_unwatched { interval } else { 0s }
   }
 
+  // Nor is a jump or an outage counted later, since measuring goes on from the far side of it.
+  claim if old @journey is some(before)
+      and not result.is_ignored()
+      and (result is :relocated or fix.time - before.latest.fix.time > @gate.settings.max_outage) {
+    @journey is some(after) and after.goes_on_from(fix, @gate.settings)
+  }
+
   // The laws about whole tracks, in `summarize` and proved.stet, rest on these four.
   claim if old @journey is some(before) and not result.is_ignored() {
     @journey is some(after) and after.follows_from(before, fix, @gate.settings)

@@ -60,6 +60,7 @@ pub fn Journey.add(edit self, fix: Fix, is_relocation: Bool, settings: Settings)
   spec wait = fix.time - old @latest.fix.time
 
   claim if wait > settings.max_outage { @gauge.distance == old @gauge.distance }
+  claim if is_relocation or wait > settings.max_outage { @goes_on_from(fix, settings) }
   claim if not is_relocation and wait <= settings.max_outage { @measures(old self, fix, settings) }
   claim @latest.unknown
     == old @latest.unknown
@@ -249,6 +250,11 @@ pub spec fn Journey.held_back(self) -> [Fix] {
     :traveling(_) => []
     :resting(rest) => rest.strays.map(stray => stray.fix)
   }
+}
+
+// Nothing from before this fix is left to be measured, but for what's inside its noise radius.
+pub spec fn Journey.goes_on_from(self, fix: Fix, settings: Settings) -> Bool {
+  settings.is_noise(@gauge.anchor, fix) and @held_back().is_empty()
 }
 
 // A fix only brings in itself and those that were held back, which add one step at most if they're
