@@ -97,6 +97,7 @@ An *honest* fix is one that's within its stated accuracy of the true position.
   fixes, with none too vague, no jump or outage, and none within the noise radius or the stop area
   of an earlier one. That slower travel starts a trip is only tested.
 - The distance never goes down, and a step across an outage adds none.
+- After an outage or a relocation, measuring goes on from within the noise radius of the new fix.
 
 **Jumps**
 - A fix that's out of reach of the last accepted one is either ignored or confirms a relocation, and

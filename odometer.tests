@@ -184,6 +184,10 @@ test "a jump or an outage within a stop's area isn't added to the next trip" {
   expect summary.distance == 600 and summary.stops.size == 1
 }
 
+test "small moves across outages end a stop once they add up" {
+  expect summarize(List.filled_by(10, i => fix(1000 * i, 15 * i))).stops.size > 1
+}
+
 test "an outage is unknown time, even if it's shorter than max_gap" {
   track = going(0, 10, 0, 30) + parked(1000, 1005, 300)
   expect times(summarize(track, Settings { max_gap: 1h })) == [10s, 5s, 990s]

@@ -86,9 +86,13 @@ pub fn Journey.add(edit self, fix: Fix, is_relocation: Bool, settings: Settings)
     @start_over(mark, settings)
   } else {
     if is_break {
-      match @phase {
-        :traveling(_) => @gauge.move_anchor(fix)
-        :resting(_) => @gauge.restart_height(fix)
+      if edit @phase is :resting(rest) { rest.strays.clear() }
+
+      // At rest the anchor holds through noise, or it could creep away a break at a time.
+      if @phase is :resting(_) and settings.is_noise(@gauge.anchor, fix) {
+        @gauge.restart_height(fix)
+      } else {
+        @gauge.move_anchor(fix)
       }
     }
 
