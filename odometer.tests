@@ -81,6 +81,13 @@ test "a halt is moving time until it has lasted for the stop time" {
   expect odometer.is_stopped() and times(odometer.summary()) == [10s, 120s, 0s]
 }
 
+test "a trip ends at a stop even if its fixes flip between the edges of their accuracy" {
+  // Indoors, a receiver may give one access point's place for a while, and then another's.
+  night = List.filled_by(3600, i => fix(10 + i, if i / 30 % 2 == 0 { 320 } else { 280 }, 0, 20))
+  summary = summarize(going(0, 9, 0, 30) + night)
+  expect times(summary) == [10s, 3599s, 0s] and summary.stops.map(stop => stop.place.x) == [300]
+}
+
 test "a short wait at the start is unknown until it turns into a trip or a stop" {
   expect times(summarize(parked(0, 60, 0))) == [0s, 0s, 60s]
   expect times(summarize(parked(0, 60, 0) + going(61, 70, 30, 30))) == [70s, 0s, 0s]
