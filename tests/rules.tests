@@ -161,6 +161,31 @@ test "no stretch of accepted fixes is faster than the limit" (seed: u64) {
   }
 }
 
+test "a cart that drives in and stands with honest fixes comes to a stop" (seed: u64) {
+  var rng = random.new(seed)
+  var meter = Odometer(), second = 0
+  for x in -1000..0 by rng.between(2, 50) {
+    _ = meter.add(Fix { time: Moment.from_seconds(second), x: Meters(x), y: 0, accuracy: 5 })
+    second += 1
+  }
+
+  // Each fix is off by its whole accuracy, and is repeated for a while.
+  best = rng.between(1, 50)
+  var x = 0, accuracy = best
+  for waited in 0..1800 {
+    if rng.chance(0.1) {
+      accuracy = rng.between(best, 50)
+      x = if rng.chance(0.5) { accuracy } else { -accuracy }
+    }
+
+    time = Moment.from_seconds(second + waited)
+    _ = meter.add(Fix { time, x: Meters(x), y: 0, accuracy: Meters(accuracy) })
+  }
+
+  // The search may start again when it leaves the way in behind, or gets a much better fix.
+  expect meter.is_stopped() and meter.summary().moving <= second * 1s + 6m
+}
+
 // In centimeters a second, up to the default top speed.
 type Pace = Int where 1 <= it <= 7000
 
