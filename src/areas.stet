@@ -1,7 +1,7 @@
 // Finds where fixes linger.
 
 import ./drives
-import ./fixes { Coordinate, Fix, Meters, Point, is_within }
+import ./fixes { Coordinate, Fix, Meters, Point, is_much_better, is_within }
 import ./logbook { Mark }
 import ./settings { Settings }
 
@@ -48,6 +48,17 @@ pub fn Area.holds(self, fix: Fix, settings: Settings) -> Bool {
   is_within(@center(), fix.position(), settings.stop_radius.units + fix.accuracy.units)
 }
 
+// Whether a fix may be of the place where a trip ends. The center of a few vague fixes can be off
+// by more than `stop_radius`, so it's enough to overlap the first, unless this fix is much better.
+fn Area.gathers(self, fix: Fix, settings: Settings) -> Bool {
+  claim if @is_only(@since.fix) and result {
+    drives.is_near(@since.fix, fix, settings) or settings.is_noise(@since.fix, fix)
+  }
+
+  first = @since.fix
+  @holds(fix, settings) or fix.overlaps(first) and not is_much_better(fix.accuracy, first.accuracy)
+}
+
 pub fn Area.is_stop(self, settings: Settings) -> Bool {
   @until.fix.time - @since.fix.time >= settings.stop_time
 }
@@ -77,14 +88,14 @@ pub fn StopSearch.add(edit self, mark: Mark, settings: Settings) {
     if (old self).is_between(first, mark) { @is_between(first, mark) }
   }
 
-  if @area.holds(mark.fix, settings) {
+  if @area.gathers(mark.fix, settings) {
     @area.add(mark)
     self = StopSearch { area: @area }
     return
   }
 
   var next = Area(mark)
-  if @next is some(gathered) and gathered.holds(mark.fix, settings) {
+  if @next is some(gathered) and gathered.gathers(mark.fix, settings) {
     next = gathered
     next.add(mark)
   }
@@ -124,5 +135,5 @@ spec fn Area.is_only(self, fix: Fix) -> Bool {
 
 // Whether a fix is at one of the places where the trip may have ended.
 pub fn StopSearch.holds(self, fix: Fix, settings: Settings) -> Bool {
-  @area.holds(fix, settings) or @next is some(next) and next.holds(fix, settings)
+  @area.gathers(fix, settings) or @next is some(next) and next.gathers(fix, settings)
 }

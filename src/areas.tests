@@ -23,6 +23,13 @@ test "the center is rounded to the nearest millimeter" {
   expect area_after([fix(0, 0), fix(1, 1), fix(2, 1)]).center().x == 0.667
 }
 
+test "a fix that overlaps an area's first one belongs to it, unless it's much better" {
+  area = Area(mark(fix(0, 0, accuracy: 40)))
+  expect area.gathers(fix(1, 60, accuracy: 20), Settings {})
+  expect not area.gathers(fix(1, 61, accuracy: 20), Settings {})
+  expect not area.gathers(fix(1, 59, accuracy: 19.999), Settings {})
+}
+
 test "two strays don't break up an area" {
   area = area_after([fix(0, 0), fix(1, 60), fix(2, 60), fix(3, 0), fix(4, 60), fix(120, 0)])
   expect area.is_stop(Settings {}) and area.center().x == 0

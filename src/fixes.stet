@@ -58,6 +58,14 @@ fn length(meters: F64) -> Length? { Length.of(try Meters.from_float(meters, :hal
 
 pub fn Fix.position(self) -> Point { Point { x: @x, y: @y } }
 
+// Whether two fixes could both be right about one spot.
+pub fn Fix.overlaps(self, other: Fix) -> Bool {
+  is_within(@position(), other.position(), @accuracy.units + other.accuracy.units)
+}
+
+// Whether one accuracy is so much better than another that it should overrule it.
+pub fn is_much_better(accuracy: Length, other: Length) -> Bool { accuracy * 2 < other }
+
 // Whether two points are at most this many millimeters apart.
 pub fn is_within(a: Point, b: Point, millimeters: i128) -> Bool {
   require millimeters >= 0

@@ -1,7 +1,7 @@
 // Measures the path from anchor to anchor.
 
 import ./altimeter { Altimeter }
-import ./fixes { Coordinate, Fix, Meters, separation }
+import ./fixes { Coordinate, Fix, Meters, is_much_better, separation }
 import ./settings { Settings }
 import ./splitter { Reading, Splitter }
 
@@ -76,7 +76,9 @@ pub fn Gauge.hold(edit self, fix: Fix, settings: Settings) {
 
   // A much better fix of the same spot replaces the anchor. A receiver's first fixes are vague, and
   // such an anchor would hide a short trip inside its wide noise radius.
-  if fix.accuracy * 2 < @anchor.accuracy and settings.is_noise(@anchor, fix) { @move_anchor(fix) }
+  if is_much_better(fix.accuracy, @anchor.accuracy) and settings.is_noise(@anchor, fix) {
+    @move_anchor(fix)
+  }
 }
 
 // Notes that the object is still at a stop, so that the next trip's first step doesn't include the
