@@ -260,6 +260,24 @@ test "heights that drift aren't climbed if the object leaves as soon as its stop
   expect summary.trips.size == 2 and summary.climb == 0
 }
 
+test "a vague fix's height isn't a slope on level ground" {
+  track = parked(0, 200, 0) + [fix(201, 0, accuracy: 50)] + going(202, 220, 30, 30)
+  summary = summarize(with_heights(track, i => if i == 201 { 45 } else { 0 }))
+  expect (summary.climb, summary.descent) == (0, 0)
+}
+
+test "vague heights don't add to a slope that has ended" {
+  // After a rise of 30 m, every tenth fix is vague, and 20 m too high or too low.
+  track = List.filled_by(600, i => fix(i, 60 * i, accuracy: if i % 10 == 9 { 20 } else { 2 }))
+  summary = summarize(with_heights(track, i => match i % 20 {
+    9 => 50
+    19 => 10
+    else => min(i, 1) * 30
+  }))
+
+  expect (summary.climb, summary.descent) == (30, 0)
+}
+
 test "the height of a relocation isn't climbed" {
   track = going(0, 9, 0, 30) + going(10, 19, 5300, 30)
   expect summarize(with_heights(track, i => if i < 10 { 0 } else { 800 })).climb == 0
