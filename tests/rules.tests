@@ -186,6 +186,31 @@ test "a cart that drives in and stands with honest fixes comes to a stop" (seed:
   expect meter.is_stopped() and meter.summary().moving <= second * 1s + 6m
 }
 
+test "honest heights add no climb or descent on level ground" (seed: u64) {
+  var rng = random.new(seed)
+
+  // The ground may rise once, near the start. The cart drives and stands by turns.
+  rise = if rng.chance(0.5) { 300 } else { 0 }
+  var x = 0, speed = 60
+  track = List.filled_by(300, second => {
+    if rng.chance(0.05) { speed = 60 - speed }
+    x += speed
+    accuracy = rng.between(0, if rng.chance(0.3) { 50 } else { 5 })
+    height = Meters(rng.between(-accuracy, accuracy) + if second < 10 { 0 } else { rise })
+    Fix {
+      time: Moment.from_seconds(second),
+      x: Meters(x),
+      y: 0,
+      accuracy: Meters(accuracy),
+      height: if rng.chance(0.7) { height } else { none },
+    }
+  })
+
+  // A real rise may be off by the error of the height at each end.
+  summary = summarize(track, Settings { stop_time: 10s })
+  expect summary.descent == 0 and summary.climb <= if rise == 0 { 0 } else { Meters(rise + 100) }
+}
+
 // In centimeters a second, up to the default top speed.
 type Pace = Int where 1 <= it <= 7000
 
