@@ -41,5 +41,8 @@
 - A stop's place is the mean of its fixes, weighted toward the accurate ones.
 - At rest, a fix inside the noise radius with less than half the anchor's accuracy figure replaces
   the anchor, and adds no distance.
+- Unless `height_noise` is set, a height is as accurate as its fix. Inside the noise, one with over
+  twice the accuracy figure of the last that counted doesn't extend a slope, and one with under half
+  replaces it and adds nothing.
 - A change of height during a stop, a relocation or an outage isn't climb or descent.
 - A split's `elapsed` runs from the first accepted fix, and includes stops.

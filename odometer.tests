@@ -337,6 +337,12 @@ test "a small hill takes accurate fixes or a stated height noise" {
   expect summarize(track, Settings { height_noise: 2 }).climb == 20
 }
 
+test "a stated height noise is all that counts, whatever the fixes' accuracy" {
+  track = List.filled_by(41, i => fix(i, 60 * i, accuracy: if i % 4 == 0 { 20 } else { 1 }))
+  summary = summarize(with_heights(track, i => 20 - (i - 20).abs()), Settings { height_noise: 2 })
+  expect (summary.climb, summary.descent) == (20, 20)
+}
+
 test "a hill has to be higher than the stated height noise" {
   track = with_heights(going(0, 40, 0, 30), i => 20 - (i - 20).abs())
   expect summarize(track, Settings { height_noise: 20 }).climb == 0

@@ -1,40 +1,57 @@
 // Adds up climb and descent from noisy heights.
 
-import ./fixes { Coordinate, Meters }
+import ./fixes { Coordinate, Fix, Meters, is_much_better }
+import ./settings { Settings }
+
+// A height keeps its fix, whose accuracy it's judged by.
+pub data Height { meters: Coordinate, fix: Fix }
+
+pub fn height_of(fix: Fix) -> Height? { Height { meters: try fix.height, fix } }
 
 // `level` is the last height that counted. A slope is followed exactly while it lasts, so no summit
 // is cut off, and it takes more than the noise to start one or to turn it around.
 pub type Altimeter {
   pub readonly climb: Meters = 0,
   pub readonly descent: Meters = 0,
-  level: Coordinate?,
+  level: Height?,
   slope: Slope = :flat,
 }
   claim @climb >= 0 and @descent >= 0
 
 type Slope = flat | rising | falling
 
-pub fn Altimeter.new(height: Coordinate?) -> Altimeter { Altimeter { level: height } }
+pub fn Altimeter.new(height: Height?) -> Altimeter { Altimeter { level: height } }
 
-pub fn Altimeter.add(edit self, height: Coordinate, noise_millimeters: i128) {
-  require noise_millimeters >= 0
+pub fn Altimeter.add(edit self, height: Height, settings: Settings) {
   claim @climb >= old @climb and @descent >= old @descent
 
   level = @level else return @start_from(height)
-  rise = height - level
-  if rise.units > (if @slope is :rising { 0 } else { noise_millimeters }) {
+  rise = height.meters - level.meters
+  noise = settings.vertical_noise(level.fix, height.fix)
+
+  // A much vaguer height can't show that the slope goes on, unless it's clear of the noise.
+  slope = if overrules(level, height, settings) { Slope.flat } else { @slope }
+  if rise.units > (if slope is :rising { 0 } else { noise }) {
     @climb += rise
     @slope = :rising
     @level = height
-  } else if -rise.units > (if @slope is :falling { 0 } else { noise_millimeters }) {
+  } else if -rise.units > (if slope is :falling { 0 } else { noise }) {
     @descent -= rise
     @slope = :falling
     @level = height
+  } else if overrules(height, level, settings) {
+    // A vague level would hide small hills inside its noise.
+    @start_from(height)
   }
 }
 
 // Goes on from a height, or from the next one, without counting the way there.
-pub fn Altimeter.start_from(edit self, height: Coordinate?) {
+pub fn Altimeter.start_from(edit self, height: Height?) {
   @level = height
   @slope = :flat
+}
+
+// With a stated `height_noise`, all heights are equally good, whatever their fixes' accuracy.
+fn overrules(height: Height, other: Height, settings: Settings) -> Bool {
+  settings.height_noise is none and is_much_better(height.fix.accuracy, other.fix.accuracy)
 }

@@ -1,7 +1,7 @@
 // Measures the path from anchor to anchor.
 
-import ./altimeter { Altimeter }
-import ./fixes { Coordinate, Fix, Meters, is_much_better, separation }
+import ./altimeter { Altimeter, Height, height_of }
+import ./fixes { Fix, Meters, is_much_better, separation }
 import ./settings { Settings }
 import ./splitter { Reading, Splitter }
 
@@ -14,7 +14,7 @@ pub type Gauge {
   pub readonly step_start: Moment,
   // The latest height that any fix had. It's only counted when the anchor moves, so a parked object
   // doesn't climb.
-  height: Coordinate?,
+  height: Height?,
 }
   claim @distance >= 0
 
@@ -24,10 +24,10 @@ pub fn Gauge.new(first: Fix, settings: Settings) -> Gauge {
   Gauge {
     anchor: first,
     distance: 0,
-    altimeter: Altimeter(first.height),
+    altimeter: Altimeter(height_of(first)),
     splitter: Splitter(first.time, settings),
     step_start: first.time,
-    height: first.height,
+    height: height_of(first),
   }
 }
 
@@ -44,11 +44,9 @@ pub fn Gauge.advance(edit self, fix: Fix, settings: Settings) {
 
   claim @altimeter.climb >= old @altimeter.climb and @altimeter.descent >= old @altimeter.descent
 
-  @height = fix.height else @height
+  @height = height_of(fix) else @height
   if settings.is_noise(@anchor, fix) { return }
-  if @height is some(height) {
-    @altimeter.add(height, settings.vertical_noise(@anchor, fix))
-  }
+  if @height is some(height) { @altimeter.add(height, settings) }
 
   from = Reading { distance: @distance, time: @step_start }
   @distance += separation(@anchor.position(), fix.position())
@@ -66,13 +64,13 @@ pub fn Gauge.move_anchor(edit self, fix: Fix) {
 
 // Forgets the heights from before a fix, so that the change since then isn't climb or descent.
 pub fn Gauge.restart_height(edit self, fix: Fix) {
-  @height = fix.height
+  @height = height_of(fix)
   @altimeter.start_from(@height)
 }
 
 // Takes a fix of an object that hasn't left its area.
 pub fn Gauge.hold(edit self, fix: Fix, settings: Settings) {
-  @height = fix.height else @height
+  @height = height_of(fix) else @height
 
   // A much better fix of the same spot replaces the anchor. A receiver's first fixes are vague, and
   // such an anchor would hide a short trip inside its wide noise radius.
