@@ -248,6 +248,13 @@ test "a climb starts from the last height of a stop, even if later fixes had non
   expect summary.climb == 50
 }
 
+test "a better fix with no height doesn't wipe the height of a stop" {
+  track = with_heights(parked(0, 200, 0), _ => 0)
+    + [fix(201, 0, accuracy: 2)]
+    + with_heights(going(202, 210, 30, 30), _ => 50)
+  expect summarize(track).climb == 50
+}
+
 test "heights that drift during a stop aren't climbed" {
   track = going(0, 9, 0, 30) + parked(10, 600, 300) + going(601, 610, 330, 30)
   summary = summarize(with_heights(track, i => i.clamp(10, 600) / 4))
