@@ -211,6 +211,25 @@ test "honest heights add no climb or descent on level ground" (seed: u64) {
   expect summary.descent == 0 and summary.climb <= if rise == 0 { 0 } else { Meters(rise + 100) }
 }
 
+test "a rise on leaving is counted, whichever fixes have a height" (seed: u64) {
+  var rng = random.new(seed)
+  departure = rng.between(1, 200)
+  last = departure + 10
+  track = List.filled_by(last + 1, second => Fix {
+    time: Moment.from_seconds(second),
+    x: Meters(max(second - departure, 0) * 60),
+    y: 0,
+    accuracy: Meters(rng.between(0, 10)),
+    height: if second == 0 or second == last or rng.chance(0.1) {
+      Meters(if second > departure { 100 } else { 0 })
+    } else {
+      none
+    },
+  })
+
+  expect summarize(track).climb == 100
+}
+
 // In centimeters a second, up to the default top speed.
 type Pace = Int where 1 <= it <= 7000
 
