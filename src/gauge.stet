@@ -75,7 +75,9 @@ pub fn Gauge.hold(edit self, fix: Fix, settings: Settings) {
   // A much better fix of the same spot replaces the anchor. A receiver's first fixes are vague, and
   // such an anchor would hide a short trip inside its wide noise radius.
   if is_much_better(fix.accuracy, @anchor.accuracy) and settings.is_noise(@anchor, fix) {
-    @move_anchor(fix)
+    @anchor = fix
+    @step_start = fix.time
+    @altimeter.start_from(@height)
   }
 }
 
