@@ -332,6 +332,11 @@ test "a split is timed from the departure after the shortest stop too" {
   expect splits_of(track, Settings { splits_at: [315] }) == [(315, 130.5s)]
 }
 
+test "a split just past a short halt isn't timed during it" {
+  track = going(0, 9, 0, 30) + parked(10, 110, 300) + going(111, 120, 330, 30)
+  expect splits_of(track, Settings { splits_at: [300, 315] }) == [(300, 10s), (315, 110.5s)]
+}
+
 test "a relocation passes no splits" {
   track = going(0, 9, 0, 30) + going(10, 19, 5300, 30)
   expect splits_of(track, Settings { splits_at: [285, 1000] }) == [(285, 13.5s)]
