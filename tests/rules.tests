@@ -230,6 +230,28 @@ test "a rise on leaving is counted, whichever fixes have a height" (seed: u64) {
   expect summarize(track).climb == 100
 }
 
+test "at each split's time, the object is at that distance" (seed: u64) {
+  var rng = random.new(seed)
+  interval = rng.between(1, 10)
+  var x = 0, speed = 0
+  track = List.filled_by(100, i => {
+    x += speed * interval
+    if rng.chance(0.1) {
+      speed = if rng.chance(0.5) { 0 } else { rng.between(1, 40) }
+    }
+
+    Fix { time: Moment.from_seconds(i * interval), x: Meters(x), y: 0, accuracy: 1 }
+  })
+
+  // It goes at a steady speed between fixes, and the noise radius is 4 m.
+  for split in summarize(track, Settings { stop_radius: 0, split_every: 50 }).splits {
+    at = min(split.elapsed.seconds() / interval, track.size - 2)
+    share = (split.time - track[at].time).float_seconds() / F64(interval)
+    position = F64(track[at].x) + F64(track[at + 1].x - track[at].x) * share
+    expect (position - F64(split.distance)).abs() < 4.001
+  }
+}
+
 // In centimeters a second, up to the default top speed.
 type Pace = Int where 1 <= it <= 7000
 
