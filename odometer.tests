@@ -337,6 +337,11 @@ test "a split just past a short halt isn't timed during it" {
   expect splits_of(track, Settings { splits_at: [300, 315] }) == [(300, 10s), (315, 110.5s)]
 }
 
+test "a split within a step of several fixes is timed as they passed it" {
+  // The anchor goes from 40 m to 61 m.
+  expect splits_of(going(0, 102, 0, 1), Settings { splits_at: [50, 61] }) == [(50, 50s), (61, 61s)]
+}
+
 test "a relocation passes no splits" {
   track = going(0, 9, 0, 30) + going(10, 19, 5300, 30)
   expect splits_of(track, Settings { splits_at: [285, 1000] }) == [(285, 13.5s)]

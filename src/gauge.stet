@@ -11,12 +11,15 @@ pub type Gauge {
   pub readonly altimeter: Altimeter,
   pub readonly splitter: Splitter,
   // When the next step begins: at the anchor's fix, or at the end of a stop there.
-  pub readonly step_start: Moment,
+  step_start: Moment,
+  // The last fix that it was given, which shows how far that step had got by then.
+  pub readonly latest: Fix,
   // The latest height that any fix had. It's only counted when the anchor moves, so a parked object
   // doesn't climb.
   height: Height?,
 }
   claim @distance >= 0
+  claim @step_start <= @latest.time
 
 pub fn Gauge.new(first: Fix, settings: Settings) -> Gauge {
   claim result.has_its_splits(settings) and result.splitter.start == first.time
@@ -27,13 +30,14 @@ pub fn Gauge.new(first: Fix, settings: Settings) -> Gauge {
     altimeter: Altimeter(height_of(first)),
     splitter: Splitter(first.time, settings),
     step_start: first.time,
+    latest: first,
     height: height_of(first),
   }
 }
 
 // Holds the anchor, unless the fix is clearly beyond the noise.
 pub fn Gauge.advance(edit self, fix: Fix, settings: Settings) {
-  proved require @has_its_splits(settings) and @step_start <= fix.time
+  proved require @has_its_splits(settings) and @latest.time <= fix.time
   claim @has_its_splits(settings) and @splitter.start == old @splitter.start
   claim if settings.is_noise(old @anchor, fix) {
     @anchor == old @anchor and @distance == old @distance
@@ -45,12 +49,18 @@ pub fn Gauge.advance(edit self, fix: Fix, settings: Settings) {
   claim @altimeter.climb >= old @altimeter.climb and @altimeter.descent >= old @altimeter.descent
 
   @height = height_of(fix) else @height
+  previous = replace(edit @latest, fix)
   if settings.is_noise(@anchor, fix) { return }
   if @height is some(height) { @altimeter.add(height, settings) }
 
+  // The step may include a halt, so the way since the previous fix is timed by itself.
+  step = separation(@anchor.position(), fix.position())
+  last_leg = min(separation(previous.position(), fix.position()), step)
   from = Reading { distance: @distance, time: @step_start }
-  @distance += separation(@anchor.position(), fix.position())
-  @splitter.add_step(from, Reading { distance: @distance, time: fix.time }, proof_only(settings))
+  @distance += step
+  via = Reading { distance: @distance - last_leg, time: previous.time }
+  @splitter.add_step(from, via, proof_only(settings))
+  @splitter.add_step(via, Reading { distance: @distance, time: fix.time }, proof_only(settings))
   @anchor = fix
   @step_start = fix.time
 }
@@ -58,6 +68,7 @@ pub fn Gauge.advance(edit self, fix: Fix, settings: Settings) {
 // Puts the anchor at a fix without counting the way there.
 pub fn Gauge.move_anchor(edit self, fix: Fix) {
   @anchor = fix
+  @latest = fix
   @step_start = fix.time
   @restart_height(fix)
 }
@@ -70,21 +81,23 @@ pub fn Gauge.restart_height(edit self, fix: Fix) {
 
 // Takes a fix of an object that hasn't left its area.
 pub fn Gauge.hold(edit self, fix: Fix, settings: Settings) {
+  proved require @latest.time <= fix.time
+
+  @latest = fix
   @height = height_of(fix) else @height
 
   // A much better fix of the same spot replaces the anchor. A receiver's first fixes are vague, and
   // such an anchor would hide a short trip inside its wide noise radius.
   if is_much_better(fix.accuracy, @anchor.accuracy) and settings.is_noise(@anchor, fix) {
     @anchor = fix
-    @step_start = fix.time
-    @altimeter.start_from(@height)
+    @start_step()
   }
 }
 
-// Notes that the object is still at a stop, so that the next trip's first step doesn't include the
-// night's wait, or a barometer's drift during it.
-pub fn Gauge.note_stop(edit self, time: Moment) {
-  @step_start = time
+// Begins the next step at the latest fix. At a stop, that keeps the night's wait out of the next
+// trip's first step, and a barometer's drift during it.
+pub fn Gauge.start_step(edit self) {
+  @step_start = @latest.time
   @altimeter.start_from(@height)
 }
 

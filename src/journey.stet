@@ -150,13 +150,13 @@ fn Journey.step(edit self, mark: Mark, settings: Settings) {
       rest.area.add(mark)
       rest.strays.clear()
       @gauge.hold(mark.fix, settings)
-      if rest.area.is_stop(settings) { @gauge.note_stop(mark.fix.time) }
+      if rest.area.is_stop(settings) { @gauge.start_step() }
     }
   }
 
   if @phase is :traveling(travel) and travel.search.area.is_stop(settings) {
     @logbook.add_trip(travel.search.area.since, route(travel, @gauge))
-    @gauge.note_stop(mark.fix.time)
+    @gauge.start_step()
     @phase = :resting(Rest { area: travel.search.area })
   }
 }
@@ -312,11 +312,11 @@ pub spec fn Journey.is_consistent(self, now: Mark, settings: Settings) -> Bool {
 
 // What's booked comes first, then the fixes that the phase has, and nothing comes after `now`.
 spec fn Journey.is_in_order(self, now: Mark) -> Bool {
-  @gauge.step_start <= now.fix.time and match @phase {
+  @gauge.latest.time <= now.fix.time and match @phase {
     :traveling(travel) => travel.search.is_between(@logbook.until, now)
     :resting(rest) => rest.area.is_between(@logbook.until, now)
       and (every stray in rest.strays {
-        @gauge.step_start <= stray.fix.time
+        @gauge.latest.time <= stray.fix.time
           and rest.area.until.precedes(stray)
           and stray.precedes(now)
       })
