@@ -21,8 +21,9 @@
 ## Other rules
 - A later fix agrees with a jump if it can be reached from the previous fix of that run. If it can
   also be reached from the last accepted fix, the run has to explain it at less than half the speed.
-- Once two jumps disagree, the reach from the last accepted fix stops growing, at the time of the
-  earliest jump. Going on from anywhere else is a relocation, so a few seconds of a drive may be lost.
+- Once two jumps disagree, the reach from the last accepted fix stops growing. A fix is allowed the
+  time up to the earliest jump, or since the latest if that's longer. Going on from farther away
+  takes a relocation, so that part of a drive isn't counted.
 - The speed limit holds over several steps too. While the speed from an accepted fix is over the
   limit, later ones have to be within reach of that fix as well, so noise isn't allowed for each step.
 - An exact repeat of a fix in a jump's run is out of order, and doesn't count toward the run.

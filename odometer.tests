@@ -151,6 +151,11 @@ test "a tunnel's time is unknown, and its length is a straight line" {
   expect times(summary) == [20s, 0s, 121s] and summary.distance == 4230 and summary.trips.size == 1
 }
 
+test "wild fixes on the way into a tunnel don't lose its length" {
+  track = going(0, 10, 0, 30) + [fix(11, 0, 900), fix(12, 0, -900)] + going(130, 140, 3900, 30)
+  expect distance_of(track) == 4200
+}
+
 test "a relocation ends a stop without making a trip" {
   summary = summarize(parked(0, 200, 0) + parked(201, 400, 5000))
   expect summary.stops.map(stop => (stop.start, stop.end, stop.place.x))

@@ -91,7 +91,7 @@ pub fn Gate.judge(edit self, fix: Fix) -> Outcome {
   baseline = @baseline else panic("it's set along with the trusted fix")
   is_in_reach = @settings.can_reach(trusted, fix)
     and @settings.can_reach(baseline, fix)
-    and (@reach_until is not some(time) or @settings.can_reach(trusted, Fix { ..fix, time }))
+    and not @is_scatter(trusted, fix)
 
   // A suspect's clock is as doubtful as its place. One that's dated far ahead mustn't hold up the
   // run, or the jump would pass as travel once it came within reach.
@@ -119,6 +119,14 @@ pub fn Gate.judge(edit self, fix: Fix) -> Outcome {
 
   @suspects = [fix]
   :jumped
+}
+
+// Whether a fix is only within reach because time has passed among jumps that disagree. A silence
+// before it still counts, since a receiver often goes wild on its way into a tunnel.
+fn Gate.is_scatter(self, trusted: Fix, fix: Fix) -> Bool {
+  until = @reach_until else return false
+  silence = fix.time - @suspects[@suspects.size - 1].time
+  not @settings.can_reach(trusted, Fix { ..fix, time: max(until, trusted.time + silence) })
 }
 
 // Whether a possible speed explains a fix, from both the trusted fix and the baseline.
