@@ -88,6 +88,14 @@ test "a trip ends at a stop even if its fixes flip between the edges of their ac
   expect times(summary) == [10s, 3599s, 0s] and summary.stops.map(stop => stop.place.x) == [300]
 }
 
+test "noise around a stop is no trip, even if the anchor was left on the way in" {
+  // The cart stands at 360 m, and the anchor at 290 m. The noise radius is 80 m.
+  drive = List.filled_by(4, i => fix(5 * i, 100 * i - 10))
+  track = drive + parked(20, 3600, 340) + parked(3601, 4000, 380)
+  summary = summarize(track.map(next => Fix { ..next, accuracy: 20 }))
+  expect summary.distance == 300 and summary.trips.size == 1 and summary.stops.size == 1
+}
+
 test "a short wait at the start is unknown until it turns into a trip or a stop" {
   expect times(summarize(parked(0, 60, 0))) == [0s, 0s, 60s]
   expect times(summarize(parked(0, 60, 0) + going(61, 70, 30, 30))) == [70s, 0s, 0s]
