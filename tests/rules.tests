@@ -186,6 +186,25 @@ test "a cart that drives in and stands with honest fixes comes to a stop" (seed:
   expect meter.is_stopped() and meter.summary().moving <= second * 1s + 6m
 }
 
+test "honest fixes never end a stop, however the cart came in" (seed: u64) {
+  var rng = random.new(seed)
+  accuracy = rng.between(1, 50)
+  speed = rng.between(3, 50)
+  arrival = rng.between(100, 200)
+
+  // The error stays at one edge of the accuracy for minutes, and then goes to the other.
+  var error = accuracy
+  track = List.filled_by(2000, second => {
+    if rng.chance(0.003) { error = -error }
+    x = Meters(min(second, arrival) * speed + error)
+    Fix { time: Moment.from_seconds(second), x, y: 0, accuracy: Meters(accuracy) }
+  })
+
+  evening = summarize(track[..arrival + 300])
+  morning = summarize(track)
+  expect morning.trips == evening.trips and morning.stops.size == evening.stops.size
+}
+
 test "honest heights add no climb or descent on level ground" (seed: u64) {
   var rng = random.new(seed)
 
