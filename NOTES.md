@@ -39,6 +39,7 @@
   then, an outlier at a possible speed counts as movement, as it does anywhere on a trip.
 - On a trip, a fix also lingers in an area if it could be of the same spot as the area's first fix,
   by their two accuracies, unless its accuracy figure is less than half of that one's.
+- To leave a stop, a fix has to be outside the noise radius around its place, as well as the anchor's.
 - A stop's place is the mean of its fixes, weighted toward the accurate ones.
 - At rest, a fix inside the noise radius with less than half the anchor's accuracy figure replaces
   the anchor, and adds no distance.

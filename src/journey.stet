@@ -341,7 +341,12 @@ spec fn Journey.trips_add_up(self) -> Bool {
 
 // A fix only says that a resting object has left if it's clear of both the area and the noise.
 fn has_left(area: Area, anchor: Fix, fix: Fix, settings: Settings) -> Bool {
-  not area.holds(fix, settings) and not settings.is_noise(anchor, fix)
+  if area.holds(fix, settings) or settings.is_noise(anchor, fix) { return false }
+  if not area.is_stop(settings) { return true }
+
+  // The anchor may have been left on the way in, so a stop has the same noise around its center.
+  center = area.center()
+  not settings.is_noise(Fix { ..anchor, x: center.x, y: center.y }, fix)
 }
 
 fn route(travel: Travel, gauge: Gauge) -> Route {
