@@ -59,7 +59,7 @@ fn length(meters: F64) -> Length? { Length.of(try Meters.from_float(meters, :hal
 pub fn Fix.position(self) -> Point { Point { x: @x, y: @y } }
 
 // Whether two fixes could both be right about one spot.
-pub fn Fix.overlaps(self, other: Fix) -> Bool {
+internal fn Fix.overlaps(self, other: Fix) -> Bool {
   is_within(@position(), other.position(), @accuracy.units + other.accuracy.units)
 }
 

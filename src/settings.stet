@@ -72,7 +72,7 @@ pub fn Settings.can_reach(self, from: Fix, to: Fix) -> Bool {
 }
 
 // Whether a possible speed explains the step to a later fix, with no help from noise.
-pub fn Settings.can_travel(self, from: Fix, to: Fix) -> Bool {
+internal fn Settings.can_travel(self, from: Fix, to: Fix) -> Bool {
   to.time > from.time and is_within(from.position(), to.position(), @range(to.time - from.time))
 }
 
