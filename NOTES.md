@@ -7,13 +7,24 @@
 - **Does an ignored fix extend the elapsed time?** It doesn't here, since a receiver without a lock
   often has a wrong clock too. Elapsed time runs from the first accepted fix to the last.
 - **Can the clock jump?** The spec only speaks of jumps in position, so a good fix's time is
-  believed. After one that's dated far ahead, earlier ones are reported as out of order.
+  believed. After one that's dated a day ahead, that day's fixes are all ignored as out of order. A
+  first fix that's dated years back adds those years as unknown time. The alternative is to hold a
+  fix that ends an outage until later ones agree, which would delay every tracker that sleeps.
+- **Should an outlier at a possible speed count?** At a stop, fewer than `departure_fixes` in a row
+  don't. Elsewhere it's taken for travel. One that's 80 m off adds 80 m as the first fix of a track
+  or after an outage, where it also splits the stop, and up to 160 m on a trip, until its stop is
+  recognized. The alternative is to confirm every step by later fixes, so distance would lag.
+- **Is a small jump during a fast drive travel?** It is if the object is soon within reach of the
+  last accepted fix, at no more than twice its present speed. So 80 m is counted at 30 m/s with 1 m
+  fixes. The alternative is to call it a relocation, which loses real distance after some outliers.
+- **Can a height be impossible?** Only speed on the plane is limited, so one height that's 5 km off
+  is 5 km of climb and of descent. The alternative is a setting for the top vertical speed.
 
 ## Rules that must always hold
 1. A parked cart travels nowhere: fixes inside the anchor's noise radius add no distance.
 2. Moving, stopped and unknown time add up exactly to the elapsed time.
 3. A fix that implies an impossible speed is ignored.
-4. A relocation is accepted only after several later fixes agree, and the jump is never mileage.
+4. A relocation is accepted only after several later fixes agree, and is never mileage.
 5. The odometer never runs backward.
 6. The trips and stops agree with the totals, and never overlap.
 7. Each chosen distance that was reached has one split time, and they come in order.
@@ -25,10 +36,10 @@
   time up to the earliest jump, or since the latest if that's longer. Going on from farther away
   takes a relocation, so that part of a drive isn't counted.
 - The speed limit holds over several steps too. While the speed from an accepted fix is over the
-  limit, later ones have to be within reach of that fix as well, so noise isn't allowed for each step.
+  limit, later ones have to be within reach of that fix as well. So noise is only allowed once.
 - An exact repeat of a fix in a jump's run is out of order, and doesn't count toward the run.
 - A run's times aren't believed. Any other fix that's later than the last accepted one drops those
-  in the run that are dated at or after it, and is judged as if they had never come.
+  in the run that are dated at or after it, and is compared with the rest.
 - A relocation ends a stop, unless it lands back in it. It doesn't end a trip.
 - A stop goes on through a gap or an outage if the object is still there afterward. That time counts
   toward `stop_time`, and is the stop's `unknown`.
@@ -39,7 +50,7 @@
   then, an outlier at a possible speed counts as movement, as it does anywhere on a trip.
 - On a trip, a fix also lingers in an area if it could be of the same spot as the area's first fix,
   by their two accuracies, unless its accuracy figure is less than half of that one's.
-- To leave a stop, a fix has to be outside the noise radius around its place, as well as the anchor's.
+- To leave a stop, a fix has to be outside the noise radius around both its place and the anchor.
 - A stop's place is the mean of its fixes, weighted toward the accurate ones.
 - At rest, a fix inside the noise radius with less than half the anchor's accuracy figure replaces
   the anchor, and adds no distance.

@@ -77,8 +77,9 @@ The defaults suit a fix every few seconds. If yours are minutes apart, raise `ma
 `max_outage` above that interval, and lower `departure_fixes`.
 
 ## What's proved
-These hold for all fixes and settings, for calls that return. It isn't proved that no call panics.
-An *honest* fix is one that's within its stated accuracy of the true position.
+These hold for all fixes and settings, for calls that return. It isn't proved that no call panics,
+and one does if a total passes 9 × 10¹⁵ m. An *honest* fix is one that's within its stated accuracy
+of the true position.
 
 **Standing still**
 - A fix inside the anchor's noise radius adds no distance.
@@ -94,8 +95,8 @@ An *honest* fix is one that's within its stated accuracy of the true position.
   to the nearest millimeter, unless it ends an outage. The anchor is never more than the noise
   radius behind.
 - `summarize` gives exactly the sum of the steps for a clear drive: more than `departure_fixes`
-  fixes, with none too vague, no jump or outage, and none within the noise radius or the stop area
-  of an earlier one. That slower travel starts a trip is only tested.
+  fixes, with none too vague and no outage. Each has to be within reach of every earlier one, and
+  outside its noise radius and stop area. That slower travel starts a trip is only tested.
 - The distance never goes down, and a step across an outage adds none.
 - After an outage or a relocation, measuring goes on from within the noise radius of the new fix.
 
@@ -108,7 +109,8 @@ An *honest* fix is one that's within its stated accuracy of the true position.
   from the one before.
 - A jump that lasts is accepted, whatever came before it. Take more than `relocation_fixes` accurate
   fixes in a row, each within reach of the one before. Unless the first is out of order, they
-  aren't all ignored. If the jump has come within reach by then, telling it from travel is only tested.
+  aren't all ignored. If the jump has come within reach by then, telling it from travel is only
+  tested.
 
 **Summaries,** from `summary()` or `summarize`
 - Moving, stopped and unknown time are never negative, and add up exactly to the elapsed time.
@@ -124,8 +126,10 @@ An *honest* fix is one that's within its stated accuracy of the true position.
 
 ## What's only tested
 Where trips and stops begin and end, which other time is unknown, stop locations, the amount of
-climb, the moment of each split, `is_stopped()`, when a better fix replaces the anchor, that
-outliers don't move a parked object, and how `Fix` reads floats.
+climb, the moment of each split, `is_stopped()`, when a better fix replaces the anchor, and how
+`Fix` reads floats. It's also only tested that a cart with honest fixes comes to a stop, that noise or
+a stray outlier doesn't end one, that honest heights add no climb on level ground, and that jumps
+which disagree add no distance. NOTES.md says where an outlier does count.
 
 So is closeness to the truth, on a simulated receiver. A cart that's parked for eight hours among
 outliers logs 0 m. With 5 m accuracy, a 5 km loop is within 1% if the errors drift slowly, and
