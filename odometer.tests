@@ -191,6 +191,16 @@ test "a tracker may fall asleep at any point of the search for a stop" {
   expect summary.stops.map(stop => (stop.start, stop.end)) == [(at(last), at(1005))]
 }
 
+test "a stop goes on through an outage if a vague fix could still be of its spot" {
+  // The last fix is 38 m from the stop, whose area reaches 35 m. The two accuracies make 40 m.
+  drive = List.filled_by(10, i => fix(10 * i, 300 * i))
+  track = drive + [fix(100, 2981), fix(110, 2981), fix(120, 2981), fix(4000, 3019)]
+  summary = summarize(track.map(next => Fix { ..next, accuracy: 20 }))
+  expect summary.trips.map(trip => trip.distance) == [2981]
+  expect summary.stops.map(stop => (stop.start, stop.end, stop.stopped, stop.unknown))
+    == [(at(100), at(4000), 20s, 3880s)]
+}
+
 test "a step across an outage isn't distance, even within one area" {
   // The last step is beyond the noise radius of 12 m, and inside the area's 16 m.
   summary = summarize(going(0, 10, 0, 30) + [fix(1000, 314, accuracy: 1)])

@@ -205,6 +205,25 @@ test "honest fixes never end a stop, however the cart came in" (seed: u64) {
   expect morning.trips == evening.trips and morning.stops.size == evening.stops.size
 }
 
+test "a tracker that falls asleep on arriving has a stop, if its fixes are honest" (seed: u64) {
+  var rng = random.new(seed)
+  accuracy = rng.between(1, 50)
+  error = rng.between(0, accuracy)
+  arrival = rng.between(5, 10)
+  last = arrival + rng.between(0, 3)
+
+  // It wakes with the error on the other side.
+  track = List.filled_by(last + 2, i => Fix {
+    time: Moment.from_seconds(if i > last { 4000 } else { 10 * i }),
+    x: Meters(300 * min(i, arrival) + if i > last { error } else { -error }),
+    y: 0,
+    accuracy: Meters(accuracy),
+  })
+
+  expect summarize(track).stops.map(stop => (stop.start.seconds(), stop.end.seconds()))
+    == [(10 * arrival, 4000)]
+}
+
 test "honest heights add no climb or descent on level ground" (seed: u64) {
   var rng = random.new(seed)
 
