@@ -278,6 +278,13 @@ test "a better fix with no height doesn't wipe the height of a stop" {
   expect summarize(track).climb == 50
 }
 
+test "a climb starts from the height of a better fix that replaces the anchor" {
+  track =
+    with_heights([fix(0, 0, accuracy: 40)], _ => 0) + with_heights(going(1, 11, 0, 30), _ => 9)
+  summary = summarize(track, Settings { height_noise: 2 })
+  expect (summary.distance, summary.climb) == (300, 0)
+}
+
 test "heights that drift during a stop aren't climbed" {
   track = going(0, 9, 0, 30) + parked(10, 600, 300) + going(601, 610, 330, 30)
   summary = summarize(with_heights(track, i => i.clamp(10, 600) / 4))
@@ -353,6 +360,11 @@ test "a split just past a stop is timed from the departure" {
 test "a split is timed from the departure after the shortest stop too" {
   track = going(0, 9, 0, 30) + parked(10, 130, 300) + going(131, 140, 330, 30)
   expect splits_of(track, Settings { splits_at: [315] }) == [(315, 130.5s)]
+}
+
+test "a split is timed from a better fix that replaces the anchor" {
+  track = [fix(0, 0, accuracy: 40), fix(60, 0), fix(61, 10)] + going(62, 70, 30, 30)
+  expect splits_of(track, Settings { splits_at: [5] }) == [(5, 60.5s)]
 }
 
 test "a split just past a short halt isn't timed during it" {
