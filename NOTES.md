@@ -1,24 +1,7 @@
 # Notes
 
 ## Open questions
-- **Does the straight line across a gap count as distance?** The spec doesn't say. It counts
-  across a short gap, such as a tunnel, and not across a long outage or a relocation.
-- **Is a short halt moving time?** It is here: only a recognized stop is stopped time.
-- **Does an ignored fix extend the elapsed time?** It doesn't here, since a receiver without a lock
-  often has a wrong clock too. Elapsed time runs from the first accepted fix to the last.
-- **Can the clock jump?** The spec only speaks of jumps in position, so a good fix's time is
-  believed. After one that's dated a day ahead, that day's fixes are all ignored as out of order. A
-  first fix that's dated years back adds those years as unknown time. The alternative is to hold a
-  fix that ends an outage until later ones agree, which would delay every tracker that sleeps.
-- **Should an outlier at a possible speed count?** At a stop, fewer than `departure_fixes` in a row
-  don't. Elsewhere it's taken for travel. One that's 80 m off adds 80 m as the first fix of a track
-  or after an outage, where it also splits the stop, and up to 160 m on a trip, until its stop is
-  recognized. The alternative is to confirm every step by later fixes, so distance would lag.
-- **Is a small jump during a fast drive travel?** It is if the object is soon within reach of the
-  last accepted fix, at no more than twice its present speed. So 80 m is counted at 30 m/s with 1 m
-  fixes. The alternative is to call it a relocation, which loses real distance after some outliers.
-- **Can a height be impossible?** Only speed on the plane is limited, so one height that's 5 km off
-  is 5 km of climb and of descent. The alternative is a setting for the top vertical speed.
+None.
 
 ## Rules that must always hold
 1. A parked cart travels nowhere: fixes inside the anchor's noise radius add no distance.
@@ -30,6 +13,15 @@
 7. Each chosen distance that was reached has one split time, and they come in order.
 
 ## Other rules
+- The straight line across a short gap, such as a tunnel, is distance. Across an outage or a
+  relocation it isn't.
+- A short halt is moving time. Only a recognized stop is stopped time.
+- An ignored fix doesn't extend the elapsed time, which runs from the first accepted fix to the last.
+- A good fix's time is believed. A first fix that's dated years back adds those years as unknown time.
+- An outlier at a possible speed counts on a trip, until its stop is recognized. At a stop, fewer
+  than `departure_fixes` in a row don't.
+- A small jump in a fast drive passes as travel if the object is soon within reach of the last
+  accepted fix, at no more than twice its present speed. So 80 m is counted at 30 m/s with 1 m fixes.
 - A later fix agrees with a jump if it can be reached from the previous fix of that run. If it can
   also be reached from the last accepted fix, the run has to explain it at less than half the speed.
 - Once two jumps disagree, the reach from the last accepted fix stops growing. A fix is allowed the
@@ -46,8 +38,7 @@
 - A wait at the start of a track, or after a relocation or an outage ended a stop or a trip, is
   unknown until it has become a stop or part of a trip. So are the fixes that may be a departure.
 - A trip's time leaves out the crossing of a stop's area at either end, and its distance doesn't.
-- Distance that's counted before a stop is recognized stays with the trip that ends there. Until
-  then, an outlier at a possible speed counts as movement, as it does anywhere on a trip.
+- Distance that's counted before a stop is recognized stays with the trip that ends there.
 - On a trip, a fix also lingers in an area if it could be of the same spot as the area's first fix,
   by their two accuracies, unless its accuracy figure is less than half of that one's.
 - To leave a stop, a fix has to be outside the noise radius around both its place and the anchor.
