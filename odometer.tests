@@ -164,6 +164,13 @@ test "wild fixes on the way into a tunnel don't lose its length" {
   expect distance_of(track) == 4200
 }
 
+test "a wild fix at each end of a tunnel doesn't lose its length" {
+  track = going(0, 99, 0, 30) + [fix(100, 90_000), fix(160, -90_000)] + going(161, 200, 4830, 30)
+  summary = summarize(track)
+  expect summary.distance == 6000 and times(summary) == [200s, 0s, 0s]
+  expect summary.ignored_fixes == 2
+}
+
 test "a relocation ends a stop without making a trip" {
   summary = summarize(parked(0, 200, 0) + parked(201, 400, 5000))
   expect summary.stops.map(stop => (stop.start, stop.end, stop.place.x))
