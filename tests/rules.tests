@@ -136,6 +136,35 @@ test "a parked cart gets no mileage from impossible places, in any order" (seed:
   expect meter.distance() == 0
 }
 
+test "a tunnel is counted, wherever among wild fixes it falls" (seed: u64) {
+  var rng = random.new(seed)
+  speed = rng.between(21, 35)
+  mouth = 10 + rng.between(0, 5)
+  exit = mouth + rng.between(20, 100)
+  recovery = exit + rng.between(0, 5)
+  var meter = Odometer()
+  for second in 0..recovery + 10 {
+    if mouth <= second < exit { continue }
+    is_wild = 10 <= second < recovery
+
+    // No two wild fixes agree, and some come with one whose clock is wrong too.
+    fix = Fix {
+      time: Moment.from_seconds(second),
+      x: Meters(speed * second),
+      y: Meters(if is_wild { 100_000 * second } else { 0 }),
+      accuracy: 5,
+    }
+
+    expect meter.add(fix) == if is_wild { :jumped } else { :accepted }
+    if is_wild and rng.chance(0.3) {
+      time = fix.time + rng.between(200, 100_000) * 1s
+      expect meter.add(Fix { ..fix, time, x: -100_000_000, y: fix.y * 80 }) == :jumped
+    }
+  }
+
+  expect meter.distance() == Meters(speed * (recovery + 9))
+}
+
 test "no stretch of accepted fixes is faster than the limit" (seed: u64) {
   var rng = random.new(seed)
   limit = rng.between(1, 70)
