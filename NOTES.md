@@ -25,8 +25,9 @@ None.
 - A later fix agrees with a jump if it can be reached from the previous fix of that run. If it can
   also be reached from the last accepted fix, the run has to explain it at less than half the speed.
 - Once two jumps disagree, the reach from the last accepted fix stops growing. A fix is allowed the
-  time up to the earliest jump, or since the latest if that's longer. Going on from farther away
-  takes a relocation, so that part of a drive isn't counted.
+  longest silence since then, wherever among the jumps it fell. Going on from farther away takes a
+  relocation, so that part of a drive isn't counted.
+- A silence is time in which no jump is dated. Time past the fix's own date is no part of one.
 - The speed limit holds over several steps too. While the speed from an accepted fix is over the
   limit, later ones have to be within reach of that fix as well. So noise is only allowed once.
 - An exact repeat of a fix in a jump's run is out of order, and doesn't count toward the run.

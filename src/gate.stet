@@ -2,6 +2,7 @@
 
 import ./fixes { Fix, separation }
 import ./settings { Settings }
+import ./silences { Silences }
 
 // What became of a fix.
 pub type Outcome =
@@ -24,12 +25,12 @@ pub type Gate {
   // has to be within reach of both, or each step could be too long by the noise radius.
   pub readonly baseline: Fix?,
   pub readonly suspects: List<Fix>,
-  // Once one jump has displaced another, this is the earliest of their times. The reach from the
-  // trusted fix stops growing there, or scattered fixes would pass as travel by waiting.
-  reach_until: Moment? = none,
+  // The silences among all the jumps since the trusted fix, and whether one has displaced another.
+  silences: Silences? = none,
+  jumps_disagree: Bool = false,
 }
   claim (@baseline is none) == (@trusted is none)
-  claim if @suspects.is_empty() { @reach_until is none }
+  claim if @suspects.is_empty() { @silences is none and not @jumps_disagree }
   claim @suspects.size <= @settings.relocation_fixes
   claim every i in 1..@suspects.size { @settings.can_reach(@suspects[i - 1], @suspects[i]) }
   claim every j in 0..@suspects.size {
@@ -105,6 +106,7 @@ pub fn Gate.judge(edit self, fix: Fix) -> Outcome {
 
     @suspects.truncate(earlier)
     @suspects.push(fix)
+    @break_silence(trusted, fix)
     return :jumped
   }
 
@@ -113,20 +115,26 @@ pub fn Gate.judge(edit self, fix: Fix) -> Outcome {
     return :accepted
   }
 
-  if @suspects.first() is some(displaced) {
-    @reach_until = min(@reach_until else displaced.time, fix.time)
-  }
-
+  @jumps_disagree = not @suspects.is_empty()
   @suspects = [fix]
+  @break_silence(trusted, fix)
   :jumped
 }
 
-// Whether a fix is only within reach because time has passed among jumps that disagree. A silence
-// before it still counts, since a receiver often goes wild on its way into a tunnel.
+// Whether a fix is only within reach because time has passed among jumps that disagree. The longest
+// silence still counts, since a receiver often goes wild at the ends of a tunnel.
 fn Gate.is_scatter(self, trusted: Fix, fix: Fix) -> Bool {
-  until = @reach_until else return false
-  silence = fix.time - @suspects[@suspects.size - 1].time
-  not @settings.can_reach(trusted, Fix { ..fix, time: max(until, trusted.time + silence) })
+  if not @jumps_disagree { return false }
+  silences = @silences else panic("each jump breaks the silence")
+  silence = max(silences.longest_until(fix.time), fix.time - @suspects[@suspects.size - 1].time)
+  not @settings.can_reach(trusted, Fix { ..fix, time: trusted.time + silence })
+}
+
+fn Gate.break_silence(edit self, trusted: Fix, jump: Fix) {
+  proved require not @suspects.is_empty()
+
+  if @silences is none { @silences = Silences(trusted.time) }
+  if edit @silences is some(silences) { silences.add(jump.time) }
 }
 
 // Whether a possible speed explains a fix, from both the trusted fix and the baseline.
@@ -148,7 +156,8 @@ fn Gate.trust(edit self, fix: Fix, baseline: Fix) {
   @trusted = fix
   @baseline = baseline
   @suspects.clear()
-  @reach_until = none
+  @silences = none
+  @jumps_disagree = false
 }
 
 // Whether a fix that can be reached from both continues from the suspect. Any place can be reached

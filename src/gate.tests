@@ -75,6 +75,18 @@ test "once jumps disagree, a fix has to be within the reach that the first of th
   expect outcomes([fix(0, 0), fix(3600, 9_000_000), fix(1, 5000), fix(2, 91)])[3] == :jumped
 }
 
+test "once jumps disagree, a fix is allowed the longest silence among them" {
+  // Ten seconds and the noise make 720 m. The jumps around the silence may agree with each other.
+  jumps = [fix(0, 0), fix(1, 5000), fix(11, each(5000, 9000)), fix(12, -5000), fix(17, 20_000)]
+  expect outcomes(jumps + [fix(18, 720)])[5] == :accepted
+  expect outcomes(jumps + [fix(18, 721)])[5] == :jumped
+}
+
+test "a silence before the last accepted fix isn't allowed again" {
+  track = [fix(0, 0), fix(1, 5000), fix(61, -5000), fix(62, 0), fix(63, 5000), fix(64, -5000)]
+  expect outcomes(track + [fix(65, 91)])[3..] == [:accepted, :jumped, :jumped, :jumped]
+}
+
 test "the reach grows again after a fix is believed" {
   expect outcomes_along([0, 5000, -5000, 0, 5000, 160])[3..] == [:accepted, :jumped, :accepted]
 }

@@ -1,0 +1,37 @@
+import ./samples { at }
+
+fn silences_of(seconds: [Int]) -> Silences {
+  var silences = Silences(at(0))
+  for second in seconds { silences.add(at(second)) }
+  silences
+}
+
+// The slow and plain way.
+fn longest_of(seconds: [Int], until: Int) -> Duration {
+  times = ([0, until] + seconds.filter(second => second < until)).sorted()
+  (List.filled_by(times.size - 1, i => times[i + 1] - times[i]).max() else 0) * 1s
+}
+
+test "a date far ahead is no silence, and hides none" {
+  expect silences_of([1, 61, 9000]).longest_until(at(62)) == 60s
+  expect silences_of([9000, 1, 61, 8000, 62]).longest_until(at(63)) == 60s
+  expect silences_of([1, 61, 9000, 62]).longest_until(at(162)) == 100s
+}
+
+test "a late fix breaks the silence that it's dated in" {
+  expect silences_of([1, 61, 62, 21]).longest_until(at(63)) == 40s
+}
+
+test "the longest silence is exact for fixes in order" (seconds: List<u8>, until: u8) {
+  times = seconds.map(second => Int(second)).sorted()
+  expect silences_of(times).longest_until(at(until)) == longest_of(times, until)
+}
+
+test "no order of fixes makes a silence too long" (seconds: List<u8>, until: u8) {
+  times = seconds.map(second => Int(second))
+  expect silences_of(times).longest_until(at(until)) <= longest_of(times, until)
+}
+
+test "steady fixes take no more memory as they go on" {
+  expect silences_of(List.filled_by(1000, i => i + 1)).gaps.size == 2
+}
