@@ -42,6 +42,11 @@ test "jumps that go on disagreeing add no distance" {
   expect distance_of(parked(0, 200, 0) + wild + parked(301, 600, 0)) == 0
 }
 
+test "a late fix among jumps that disagree doesn't turn them into mileage" {
+  wild = List.filled_by(100, i => fix(201 + i, if i % 2 == 0 { 5000 } else { -5000 }))
+  expect distance_of(parked(0, 200, 0) + wild + [fix(202, 9000)] + parked(301, 400, 5000)) == 0
+}
+
 test "an impossible speed isn't mileage, however often the fixes come" {
   // It goes at 200 m/s, with ten fixes a second.
   track = List.filled_by(600, i => Fix { ..fix(0, 20 * i), time: at(0) + i * 100ms })
