@@ -127,9 +127,17 @@ test "a parked cart gets no mileage from impossible places, in any order" (seed:
   var meter = Odometer(), second = 0, x = near
   _ = meter.add(Fix { time: Moment.from_seconds(-1), x: 0, y: 0, accuracy: 5 })
   change_chance = rng.float()
-  for _ in 0..300 {
+  misdating_chance = each(0.0, 0.05)
+  for i in 0..300 {
     _ = meter.add(Fix { time: Moment.from_seconds(second), x: Meters(x), y: 0, accuracy: 5 })
     if rng.chance(0.9) { second += 1 }
+
+    // A wild fix may be late, or dated ahead, as well.
+    if rng.chance(misdating_chance) {
+      time = Moment.from_seconds(rng.between(0, 400))
+      _ = meter.add(Fix { time, x: 0, y: Meters(100_000 * (i + 1)), accuracy: 5 })
+    }
+
     if rng.chance(change_chance) { x = places[rng.below(places.size)] }
   }
 
