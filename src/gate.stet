@@ -126,8 +126,8 @@ pub fn Gate.judge(edit self, fix: Fix) -> Outcome {
 fn Gate.is_scatter(self, trusted: Fix, fix: Fix) -> Bool {
   if not @jumps_disagree { return false }
   silences = @silences else panic("each jump breaks the silence")
-  silence = max(silences.longest_until(fix.time), fix.time - @suspects[@suspects.size - 1].time)
-  not @settings.can_reach(trusted, Fix { ..fix, time: trusted.time + silence })
+  time = trusted.time + silences.longest_until(fix.time)
+  not @settings.can_reach(trusted, Fix { ..fix, time })
 }
 
 fn Gate.break_silence(edit self, trusted: Fix, jump: Fix) {
