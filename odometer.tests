@@ -327,6 +327,22 @@ test "vague heights don't add to a slope that has ended" {
   expect (summary.climb, summary.descent) == (30, 0)
 }
 
+test "one wrong height is neither climb nor descent" {
+  track = with_heights(going(0, 100, 0, 30), i => if i == 50 { 0 } else { 1500 + i })
+  summary = summarize(track, Settings { height_noise: 2 })
+  expect (summary.climb, summary.descent, summary.distance) == (98, 0, 3000)
+}
+
+// A drive whose height changes by this much in one second.
+fn over_a_step(rise: Coordinate) -> List<Fix> {
+  going(0, 20, 0, 30).map(next => Fix { ..next, height: if next.time < at(10) { 0 } else { rise } })
+}
+
+test "a height may change by as much as the top vertical speed and the noise allow" {
+  expect summarize(over_a_step(30)).climb == 30 and summarize(over_a_step(30.001)).climb == 0
+  expect summarize(over_a_step(-30)).descent == 30 and summarize(over_a_step(-30.001)).descent == 0
+}
+
 test "the height of a relocation isn't climbed" {
   track = going(0, 9, 0, 30) + going(10, 19, 5300, 30)
   expect summarize(with_heights(track, i => if i < 10 { 0 } else { 800 })).climb == 0
