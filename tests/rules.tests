@@ -286,6 +286,63 @@ test "honest heights add no climb or descent on level ground" (seed: u64) {
   expect summary.descent == 0 and summary.climb <= if rise == 0 { 0 } else { Meters(rise + 100) }
 }
 
+test "wrong heights change nothing on level ground, wherever they come" (seed: u64) {
+  var rng = random.new(seed)
+
+  // The cart stands, walks and drives by turns, and has outliers. A height comes every few seconds.
+  var x = 0, speed = 0
+  track = List.filled_by(200, second => {
+    if rng.chance(0.1) { speed = [0, 2, 30][rng.below(3)] }
+    x += speed
+    Fix {
+      time: Moment.from_seconds(second),
+      x: Meters(x),
+      y: if rng.chance(0.1) { 40 } else { 0 },
+      accuracy: Meters(rng.between(1, 5)),
+      height: if second % 4 == 0 or rng.chance(0.5) { 1500 } else { none },
+    }
+  })
+
+  spoiled = track.map(fix => if rng.chance(0.1) {
+    Fix { ..fix, height: Meters(rng.below(3) * 3000) }
+  } else {
+    fix
+  })
+
+  settings = Settings { stop_time: 10s, height_noise: if rng.chance(0.5) { 2 } else { none } }
+  expect summarize(spoiled, settings) == summarize(track, settings)
+}
+
+test "a drive climbs by just the changes of height that are possible" (seed: u64) {
+  var rng = random.new(seed)
+  var meter = Odometer(Settings { height_noise: 0 })
+  var second = 0, height = 0, height_second = 0, climb = 0, descent = 0
+  for i in 0..40 {
+    has_height = i == 0 or rng.chance(0.7)
+    if i > 0 and has_height {
+      limit = 10 * (second - height_second)
+      rise = rng.between(-limit - 5, limit + 5)
+      if 0 < rise <= limit { climb += rise }
+      if 0 < -rise <= limit { descent -= rise }
+      height += rise
+      height_second = second
+    }
+
+    _ = meter.add(Fix {
+      time: Moment.from_seconds(second),
+      x: Meters(30 * second),
+      y: 0,
+      accuracy: 5,
+      height: if has_height { Meters(height) } else { none },
+    })
+
+    second += rng.between(1, 3)
+  }
+
+  summary = meter.summary()
+  expect (summary.climb, summary.descent) == (Meters(climb), Meters(descent))
+}
+
 test "a rise on leaving is counted, whichever fixes have a height" (seed: u64) {
   var rng = random.new(seed)
   departure = rng.between(1, 200)
