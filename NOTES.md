@@ -49,5 +49,8 @@ None.
 - Unless `height_noise` is set, a height is as accurate as its fix. Inside the noise, one with over
   twice the accuracy figure of the last that counted doesn't extend a slope, and one with under half
   replaces it and adds nothing.
+- Each accepted fix's height is compared with the last one that an accepted fix gave. A change by
+  more than `max_vertical_speed` allows plus the height noise is neither climb nor descent, and
+  heights are measured on from the new one. The fix's position counts as usual.
 - A change of height during a stop, a relocation or an outage isn't climb or descent.
 - A split's `elapsed` runs from the first accepted fix, and includes stops.

@@ -71,6 +71,7 @@ fixes.
 | `max_gap` | 2 min | A longer wait between accepted fixes is unknown time. |
 | `max_outage` | 15 min | Turning up elsewhere after a longer wait ends the trip or stop, and isn't distance. |
 | `height_noise` | the noise radius | The smallest slope that counts. Set about 2 m for a barometer. |
+| `max_vertical_speed` | 10 m/s | A faster change of height, after allowing for noise, isn't climb or descent. |
 | `splits_at`, `split_every` | none | The distances to time. |
 
 The defaults suit a fix every few seconds. If yours are minutes apart, raise `max_gap` and

@@ -257,6 +257,9 @@ test "a parked object that's carried off during an outage has two stops and no t
   expect times(summary) == [0s, 400s, 4800s]
 }
 
+// For tracks that rise all at once, and aren't about the vertical speed.
+const steep = Settings { max_vertical_speed: 1000 }
+
 fn with_heights(track: [Fix], height_at: fn(Int) -> Int?) -> List<Fix> {
   List.filled_by(track.size, i => Fix {
     ..track[i],
@@ -287,7 +290,7 @@ test "a better fix with no height doesn't wipe the height of a stop" {
   track = with_heights(parked(0, 200, 0), _ => 0)
     + [fix(201, 0, accuracy: 2)]
     + with_heights(going(202, 210, 30, 30), _ => 50)
-  expect summarize(track).climb == 50
+  expect summarize(track, steep).climb == 50
 }
 
 test "a climb starts from the height of a better fix that replaces the anchor" {
@@ -318,11 +321,14 @@ test "a vague fix's height isn't a slope on level ground" {
 test "vague heights don't add to a slope that has ended" {
   // After a rise of 30 m, every tenth fix is vague, and 20 m too high or too low.
   track = List.filled_by(600, i => fix(i, 60 * i, accuracy: if i % 10 == 9 { 20 } else { 2 }))
-  summary = summarize(with_heights(track, i => match i % 20 {
-    9 => 50
-    19 => 10
-    else => min(i, 1) * 30
-  }))
+  summary = summarize(
+    with_heights(track, i => match i % 20 {
+      9 => 50
+      19 => 10
+      else => min(i, 1) * 30
+    }),
+    steep,
+  )
 
   expect (summary.climb, summary.descent) == (30, 0)
 }
@@ -343,9 +349,26 @@ test "a height may change by as much as the top vertical speed and the noise all
   expect summarize(over_a_step(-30)).descent == 30 and summarize(over_a_step(-30.001)).descent == 0
 }
 
+test "the top vertical speed is a setting" {
+  expect summarize(over_a_step(50), Settings { max_vertical_speed: 30 }).climb == 50
+  expect summarize(over_a_step(50), Settings { max_vertical_speed: 29.999 }).climb == 0
+}
+
+test "a wrong height is caught even if its fix doesn't move the anchor" {
+  // The anchor moves from 82 m to 103 m, over which the change would be a possible one.
+  track = with_heights(going(0, 200, 0, 1), i => if i < 90 { 0 } else { 100 })
+  expect summarize(track).climb == 0
+}
+
+test "the height of a stray is checked, and is what the next is checked against" {
+  start = with_heights([fix(0, 0), fix(1, 0), fix(2, 60)], i => if i == 2 { 500 } else { 0 })
+  rest = with_heights([fix(100, 0)] + going(101, 110, 30, 30), _ => 500)
+  expect summarize(start + rest).climb == 0
+}
+
 test "the height of a relocation isn't climbed" {
   track = going(0, 9, 0, 30) + going(10, 19, 5300, 30)
-  expect summarize(with_heights(track, i => if i < 10 { 0 } else { 800 })).climb == 0
+  expect summarize(with_heights(track, i => if i < 10 { 0 } else { 800 }), steep).climb == 0
 }
 
 test "a change of height during an outage isn't climbed, even before a stop is recognized" {

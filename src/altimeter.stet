@@ -8,6 +8,11 @@ pub data Height { meters: Coordinate, fix: Fix }
 
 pub fn height_of(fix: Fix) -> Height? { Height { meters: try fix.height, fix } }
 
+// Whether the change to a later height is a possible one.
+pub fn Height.can_reach(self, later: Height, settings: Settings) -> Bool {
+  (later.meters - @meters).abs().units <= settings.vertical_reach(@fix, later.fix)
+}
+
 // `level` is the last height that counted. A slope is followed exactly while it lasts, so no summit
 // is cut off, and it takes more than the noise to start one or to turn it around.
 pub type Altimeter {

@@ -17,6 +17,8 @@ pub type Gauge {
   // The latest height that any fix had. It's only counted when the anchor moves, so a parked object
   // doesn't climb.
   height: Height?,
+  // The height that the next is checked against. Unlike `height`, it may be a dropped stray's.
+  reported: Height?,
 }
   claim @distance >= 0
   claim @step_start <= @latest.time
@@ -32,6 +34,7 @@ pub fn Gauge.new(first: Fix, settings: Settings) -> Gauge {
     step_start: first.time,
     latest: first,
     height: height_of(first),
+    reported: height_of(first),
   }
 }
 
@@ -48,6 +51,7 @@ pub fn Gauge.advance(edit self, fix: Fix, settings: Settings) {
 
   claim @altimeter.climb >= old @altimeter.climb and @altimeter.descent >= old @altimeter.descent
 
+  @check_height(fix, settings)
   @height = height_of(fix) else @height
   previous = replace(edit @latest, fix)
   if settings.is_noise(@anchor, fix) { return }
@@ -76,7 +80,15 @@ pub fn Gauge.move_anchor(edit self, fix: Fix) {
 // Forgets the heights from before a fix, so that the change since then isn't climb or descent.
 pub fn Gauge.restart_height(edit self, fix: Fix) {
   @height = height_of(fix)
+  @reported = @height
   @altimeter.start_from(@height)
+}
+
+// Measures on from a fix's height if it changed impossibly fast.
+pub fn Gauge.check_height(edit self, fix: Fix, settings: Settings) {
+  height = height_of(fix) else return
+  if @reported is some(last) and not last.can_reach(height, settings) { @restart_height(fix) }
+  @reported = height
 }
 
 // Takes a fix of an object that hasn't left its area.
@@ -84,6 +96,7 @@ pub fn Gauge.hold(edit self, fix: Fix, settings: Settings) {
   proved require @latest.time <= fix.time
 
   @latest = fix
+  @check_height(fix, settings)
   @height = height_of(fix) else @height
 
   // A much better fix of the same spot replaces the anchor. A receiver's first fixes are vague, and

@@ -148,6 +148,7 @@ fn Journey.step(edit self, mark: Mark, settings: Settings) {
       rest.strays.push(mark)
     } else {
       rest.area.add(mark)
+      for stray in rest.strays { @gauge.check_height(stray.fix, settings) }
       rest.strays.clear()
       @gauge.hold(mark.fix, settings)
       if rest.area.is_stop(settings) { @gauge.start_step() }

@@ -35,6 +35,8 @@ pub data Settings {
   // Heights have to rise or fall by more than this to start a slope. With none it's the noise
   // radius, which suits heights from satellites. About 2 suits a barometer.
   height_noise: Length? = none,
+  // A faster change of height than this, after allowing for noise, is neither climb nor descent.
+  max_vertical_speed: Speed = 10,
   // Split times are taken at these distances, in any order, and at each multiple of `split_every`.
   splits_at: List<Distance> = [],
   split_every: Distance? = none,
@@ -68,18 +70,18 @@ pub fn Settings.can_reach(self, from: Fix, to: Fix) -> Bool {
     == (microseconds > 0 and squared_separation(from.position(), to.position()) <= reach * reach)
 
   if to.time <= from.time { return false }
-  is_within(from.position(), to.position(), @range(to.time - from.time) + @noise_radius(from, to))
+  travel = range(@max_speed, to.time - from.time)
+  is_within(from.position(), to.position(), travel + @noise_radius(from, to))
 }
 
 // Whether a possible speed explains the step to a later fix, with no help from noise.
 internal fn Settings.can_travel(self, from: Fix, to: Fix) -> Bool {
-  to.time > from.time and is_within(from.position(), to.position(), @range(to.time - from.time))
+  to.time > from.time
+    and is_within(from.position(), to.position(), range(@max_speed, to.time - from.time))
 }
 
-// How many millimeters the top speed covers in this time.
-fn Settings.range(self, time: Duration) -> i128 {
-  i128(@max_speed.units) * time.micros() / 1_000_000
-}
+// How many millimeters a speed covers in this time.
+fn range(speed: Speed, time: Duration) -> i128 { i128(speed.units) * time.micros() / 1_000_000 }
 
 // Whether noise alone explains the step between any two of these fixes.
 pub spec fn Settings.are_noise(self, fixes: [Fix]) -> Bool {
@@ -106,4 +108,9 @@ pub fn Settings.vertical_noise(self, a: Fix, b: Fix) -> i128 {
   claim result >= 0
 
   if @height_noise is some(given) { given.units } else { @noise_radius(a, b) }
+}
+
+// How many millimeters a possible speed, along with noise, can change the height by a later fix.
+internal fn Settings.vertical_reach(self, from: Fix, to: Fix) -> i128 {
+  range(@max_vertical_speed, to.time - from.time) + @vertical_noise(from, to)
 }

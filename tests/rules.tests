@@ -282,7 +282,7 @@ test "honest heights add no climb or descent on level ground" (seed: u64) {
   })
 
   // A real rise may be off by the error of the height at each end.
-  summary = summarize(track, Settings { stop_time: 10s })
+  summary = summarize(track, Settings { stop_time: 10s, max_vertical_speed: each(10, 1000) })
   expect summary.descent == 0 and summary.climb <= if rise == 0 { 0 } else { Meters(rise + 100) }
 }
 
@@ -359,7 +359,7 @@ test "a rise on leaving is counted, whichever fixes have a height" (seed: u64) {
     },
   })
 
-  expect summarize(track).climb == 100
+  expect summarize(track, Settings { max_vertical_speed: 100 }).climb == 100
 }
 
 test "at each split's time, the object is at that distance" (seed: u64) {
