@@ -257,6 +257,23 @@ test "a parked object that's carried off during an outage has two stops and no t
   expect times(summary) == [0s, 400s, 4800s]
 }
 
+fn stop_times(summary: Summary) -> List<(Moment, Moment)> {
+  summary.stops.map(stop => (stop.start, stop.end))
+}
+
+test "a first fix that's far off is no trip" {
+  summary = summarize([fix(0, 3000)] + List.filled_by(60, i => fix(60 + 60 * i, 0)))
+  expect summary.distance == 0 and summary.trips.is_empty() and summary.ignored_fixes == 0
+  expect stop_times(summary) == [(at(60), at(3600))] and times(summary) == [0s, 3540s, 60s]
+}
+
+test "an outlier that ends an outage is no trip, and the stop before it stays ended" {
+  summary = summarize(parked(0, 599, 0) + [fix(4000, 80)] + parked(4001, 4600, 0))
+  expect summary.distance == 0 and summary.trips.is_empty()
+  expect stop_times(summary) == [(at(0), at(599)), (at(4001), at(4600))]
+  expect times(summary) == [0s, 1198s, 3402s]
+}
+
 // For tracks that rise all at once, and aren't about the vertical speed.
 const steep = Settings { max_vertical_speed: 1000 }
 
