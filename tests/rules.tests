@@ -144,6 +144,41 @@ test "a parked cart gets no mileage from impossible places, in any order" (seed:
   expect meter.distance() == 0
 }
 
+test "a parked cart gets no trip from a bad fix each time that its receiver wakes" (seed: u64) {
+  var rng = random.new(seed)
+  settings = Settings { ..random_settings(edit rng), departure_fixes: rng.between(2, 5) }
+  var track = List<Fix>(), second = 0
+  for waking in 0..3 {
+    // The first fix is clear of all the others. They're honest, and may come after gaps or outages.
+    outlier = 1000 * waking + rng.between(150, 1000)
+    for i in 0..rng.between(1, 12) {
+      accuracy = rng.between(0, 20)
+      track.push(Fix {
+        time: Moment.from_seconds(second),
+        x: Meters(if i == 0 { outlier } else { rng.between(-accuracy, accuracy) }),
+        y: 0,
+        accuracy: Meters(accuracy),
+        height: Meters(if i == 0 { 100 } else { 0 }),
+      })
+
+      second += rng.between(1, 60)
+    }
+
+    // The receiver sleeps once it has found the cart.
+    for _ in 0..=settings.relocation_fixes {
+      track.push(Fix { time: Moment.from_seconds(second), x: 0, y: 0, accuracy: 5 })
+      second += 1
+    }
+
+    second += 1000
+  }
+
+  summary = summarize(track, settings)
+  expect summary.trips.is_empty() and summary.moving == 0s
+  expect (summary.distance, summary.climb, summary.descent) == (0, 0, 0)
+  expect summary.stops.all(stop => stop.place.x.abs() <= 20)
+}
+
 test "a tunnel is counted, wherever among wild fixes it falls" (seed: u64) {
   var rng = random.new(seed)
   speed = rng.between(21, 35)
