@@ -1,7 +1,10 @@
 # Notes
 
 ## Open questions
-None.
+- **What if an outage or a relocation falls among the fixes that would show an outlier?** Here it
+  starts measuring over by itself, as it does anywhere, and the outlier adds no distance either way.
+  But a stop is then dated from the far side of it. The alternative is to date the stop from the fix
+  after the outlier, which takes holding fixes back across an outage.
 
 ## Rules that must always hold
 1. A parked cart travels nowhere: fixes inside the anchor's noise radius add no distance.
@@ -11,6 +14,8 @@ None.
 5. The odometer never runs backward.
 6. The trips and stops agree with the totals, and never overlap.
 7. Each chosen distance that was reached has one split time, and they come in order.
+8. A parked cart gets no mileage from a bad first fix, if the later ones are honest and all clear of
+   its area and noise radius, and `departure_fixes` is above 1.
 
 ## Other rules
 - The straight line across a short gap, such as a tunnel, is distance. Across an outage or a
@@ -33,6 +38,12 @@ None.
 - An exact repeat of a fix in a jump's run is out of order, and doesn't count toward the run.
 - A run's times aren't believed. Any other fix that's later than the last accepted one drops those
   in the run that are dated at or after it, and is compared with the rest.
+- A track's first fix, or one that measuring starts over from after an outage, may be an outlier,
+  unless it confirmed a relocation. It is one if the next `departure_fixes` accepted fixes have all
+  left its area, and are all inside the noise radius of the first of them. It stays accepted, but
+  the step from it is no distance, climb or trip, and its time is unknown. Measuring starts over
+  from the first of those fixes, and a stop before the outage stays ended. With `departure_fixes` at
+  1 the step counts.
 - A relocation ends a stop, unless it lands back in it. It doesn't end a trip.
 - A stop goes on through a gap or an outage if the object is still there afterward. That time counts
   toward `stop_time`, and is the stop's `unknown`.

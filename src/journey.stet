@@ -20,7 +20,8 @@ type Phase = resting(Rest) | traveling(Travel)
 
 // The object hasn't left this area. `strays` are the latest fixes, which say that it has. They're
 // held back until there are enough of them, so that an outlier adds no mileage to a parked object.
-type Rest { area: Area, strays: List<Mark> = [] }
+// It `may_be_outlier` while all that it has is a receiver's first fix on waking.
+type Rest { area: Area, strays: List<Mark> = [], may_be_outlier: Bool = false }
 
 type Travel {
   from: Point,
@@ -35,7 +36,7 @@ pub fn Journey.new(first: Fix, settings: Settings) -> Journey {
     gauge: Gauge(first, settings),
     logbook: Logbook(mark),
     latest: mark,
-    phase: :resting(Rest { area: Area(mark) }),
+    phase: :resting(Rest { area: Area(mark), may_be_outlier: true }),
   }
 }
 
@@ -83,7 +84,8 @@ pub fn Journey.add(edit self, fix: Fix, is_relocation: Bool, settings: Settings)
   }
 
   if ends_phase {
-    @start_over(mark, settings)
+    @close(settings)
+    @start_over(mark, may_be_outlier: not is_relocation)
   } else {
     if is_break {
       if edit @phase is :resting(rest) { rest.strays.clear() }
@@ -148,6 +150,7 @@ fn Journey.step(edit self, mark: Mark, settings: Settings) {
       rest.strays.push(mark)
     } else {
       rest.area.add(mark)
+      rest.may_be_outlier = false
       for stray in rest.strays { @gauge.check_height(stray.fix, settings) }
       rest.strays.clear()
       @gauge.hold(mark.fix, settings)
@@ -162,7 +165,8 @@ fn Journey.step(edit self, mark: Mark, settings: Settings) {
   }
 }
 
-// Starts a trip, and catches up on the fixes that were held back, which may include its end.
+// Starts a trip, unless the object was never at this rest. Then it catches up on the fixes that
+// were held back, which may include the trip's end.
 fn Journey.depart(edit self, rest: Rest, settings: Settings) {
   proved require @phase == :resting(rest)
   proved require rest.strays.last() is some(last) and @is_consistent(last, settings)
@@ -180,18 +184,12 @@ fn Journey.depart(edit self, rest: Rest, settings: Settings) {
     }
   }
 
-  // Otherwise the rest was too short to be a stop, and its time goes to the trip.
-  if rest.area.is_stop(settings) { @logbook.add_stop(rest.area.until, rest.area.center()) }
+  if rest.is_outlier(settings) {
+    @start_over(rest.strays[0], may_be_outlier: false)
+  } else {
+    @start_trip(rest.area, rest.strays[0], settings)
+  }
 
-  first = rest.strays[0]
-  @phase = :traveling(Travel {
-    from: @gauge.anchor.position(),
-    distance_before: @gauge.distance,
-    altimeter_before: @gauge.altimeter,
-    search: StopSearch(first),
-  })
-
-  @gauge.advance(first.fix, settings)
   for at in 1..rest.strays.size {
     invariant @is_consistent(rest.strays[at - 1], settings)
     invariant @held_back().size < at and every fix in @held_back() { held.has(fix) }
@@ -207,15 +205,30 @@ fn Journey.depart(edit self, rest: Rest, settings: Settings) {
   }
 }
 
-// Goes on from a fix that the object reached in a way that nobody saw.
-fn Journey.start_over(edit self, mark: Mark, settings: Settings) {
-  proved require @is_consistent(@latest, settings) and @latest.precedes(mark)
-  claim @is_consistent(mark, settings)
+fn Journey.start_trip(edit self, from: Area, first: Mark, settings: Settings) {
+  proved require @gauge.has_its_splits(settings) and @gauge.latest.time <= first.fix.time
+  proved require @logbook.until.precedes(from.until)
 
-  @close(settings)
+  // Otherwise the rest was too short to be a stop, and its time goes to the trip.
+  if from.is_stop(settings) { @logbook.add_stop(from.until, from.center()) }
+
+  @phase = :traveling(Travel {
+    from: @gauge.anchor.position(),
+    distance_before: @gauge.distance,
+    altimeter_before: @gauge.altimeter,
+    search: StopSearch(first),
+  })
+
+  @gauge.advance(first.fix, settings)
+}
+
+// Goes on from a fix that the object reached in a way that nobody saw.
+fn Journey.start_over(edit self, mark: Mark, may_be_outlier: Bool) {
+  proved require @logbook.until.precedes(mark)
+
   @logbook.add_unknown(mark)
   @gauge.move_anchor(mark.fix)
-  @phase = :resting(Rest { area: Area(mark) })
+  @phase = :resting(Rest { area: Area(mark), may_be_outlier })
 }
 
 // Books all the time up to the latest fix, as if the track ended there.
@@ -348,6 +361,13 @@ fn has_left(area: Area, anchor: Fix, fix: Fix, settings: Settings) -> Bool {
   // The anchor may have been left on the way in, so a stop has the same noise around its center.
   center = area.center()
   not settings.is_noise(Fix { ..anchor, x: center.x, y: center.y }, fix)
+}
+
+// Whether the strays agree on one other spot. A single stray shows nothing about that.
+fn Rest.is_outlier(self, settings: Settings) -> Bool {
+  @may_be_outlier
+    and @strays.size > 1
+    and @strays.all(stray => settings.is_noise(@strays[0].fix, stray.fix))
 }
 
 fn route(travel: Travel, gauge: Gauge) -> Route {
