@@ -261,6 +261,35 @@ fn stop_times(summary: Summary) -> List<(Moment, Moment)> {
   summary.stops.map(stop => (stop.start, stop.end))
 }
 
+fn misdated(track: [Fix], index: Int, second: Int) -> List<Fix> {
+  var changed = copy track
+  changed[index].time = at(second)
+  changed
+}
+
+test "a fix that's dated a day ahead is withdrawn" {
+  var odometer = Odometer()
+  outcomes = misdated(going(0, 200, 0, 30), 100, 86_500).map(next => odometer.add(next))
+  expect outcomes[100..106]
+    == [:accepted, :out_of_order, :out_of_order, :out_of_order, :relocated, :accepted]
+
+  summary = odometer.summary()
+  expect summary.distance == 5850 and summary.trips.size == 1 and summary.stops.is_empty()
+  expect summary.elapsed == 200s and times(summary) == [195s, 0s, 5s]
+  expect summary.ignored_fixes == 4
+}
+
+test "if the first fix is withdrawn, the track starts at the relocation" {
+  summary = summarize(misdated(going(0, 100, 0, 30), 0, 86_400))
+  expect summary.trips.map(trip => trip.start) == [at(4)] and summary.distance == 2880
+  expect summary.elapsed == 96s and summary.moving == 96s and summary.ignored_fixes == 4
+}
+
+test "three late fixes withdraw nothing" {
+  summary = summarize(parked(0, 300, 0) + [5000, 301, 302, 303, 5001].map(second => fix(second, 0)))
+  expect stop_times(summary) == [(at(0), at(5001))] and summary.ignored_fixes == 3
+}
+
 test "a first fix that's far off is no trip" {
   summary = summarize([fix(0, 3000)] + List.filled_by(60, i => fix(60 + 60 * i, 0)))
   expect summary.distance == 0 and summary.trips.is_empty() and summary.ignored_fixes == 0
