@@ -118,6 +118,49 @@ test "a receiver that sends each fix twice gives the same summary" (seed: u64) {
     == Summary { ..once, ignored_fixes: once.ignored_fixes + track.size }
 }
 
+test "a misdated fix leaves no trace, at any point of a messy track" (seed: u64) {
+  var rng = random.new(seed)
+  settings = random_settings(edit rng)
+  track = random_track(edit rng)
+  cut = rng.between(0, track.size - 1)
+  var meter = Odometer(settings)
+  for fix in track[..cut] { _ = meter.add(fix) }
+
+  // The track goes on after a wait, with a run of fixes that agree. They may be out of all reach.
+  latest = track[..=cut].map(fix => fix.time).max() else panic("it has a fix")
+  resumed = Fix { ..track[cut], time: latest + rng.between(1, 100) * 1s, accuracy: 5 }
+  is_jump = meter.anchor() is not none and rng.chance(0.5)
+  north: Meters = if is_jump { 1_000_000 } else { 0 }
+  run = List.filled_by(settings.relocation_fixes + 1, i => Fix {
+    ..resumed,
+    time: resumed.time + i * 1s,
+    y: north,
+  })
+
+  // A twin takes that jump with no misdated fix. If there's no jump, it gets a different one.
+  var twin = copy meter
+  wrong = Fix { ..resumed, time: latest + 24h, accuracy: Meters(rng.below(6)), height: 500 }
+  other = Fix { time: latest + 48h, x: 0, y: 50_000, accuracy: 5 }
+  if meter.add(wrong).is_ignored() or not is_jump and twin.add(other).is_ignored() { return }
+
+  for fix in run {
+    distance = meter.distance()
+    expect meter.add(fix) == if fix == run.last() { :relocated } else { :out_of_order }
+    expect meter.distance() == distance
+    _ = twin.add(fix)
+  }
+
+  for fix in track[cut..] {
+    summary = twin.summary()
+    ignored_fixes = summary.ignored_fixes + if is_jump { 1 } else { 0 }
+    expect meter.summary() == Summary { ..summary, ignored_fixes }
+    expect meter.anchor() == twin.anchor() and meter.is_stopped() == twin.is_stopped()
+
+    later = Fix { ..fix, time: fix.time + (resumed.time - track[cut].time), y: fix.y + north }
+    expect meter.add(later) == twin.add(later)
+  }
+}
+
 test "a parked cart gets no mileage from impossible places, in any order" (seed: u64) {
   var rng = random.new(seed)
 
