@@ -6,7 +6,7 @@ pub module
 import ./src/drives
 import ./src/fixes
 import ./src/gate { Gate }
-import ./src/journey { Journey }
+import ./src/journey { Bookmark, Journey }
 import ./src/logbook
 import ./src/settings
 import ./src/splitter
@@ -72,6 +72,9 @@ spec fn Summary.has_splits_for(self, options: Settings) -> Bool {
 pub type Odometer {
   internal readonly gate: Gate,
   internal readonly journey: Journey? = none,
+  // From just before the latest fix, if that ended an outage. Only such a fix, or the first, can
+  // turn out to be misdated.
+  internal readonly bookmark: Bookmark? = none,
   ignored_fixes: Size = 0,
 }
   claim @journey?.latest.fix == @gate.trusted
@@ -161,7 +164,7 @@ pub fn Odometer.add(edit self, fix: Fix) -> Outcome {
   }
 
   claim if old @journey is none and not result.is_ignored() {
-    @journey == Journey(fix, @gate.settings)
+    @journey == Journey(fix, result is :relocated, @gate.settings)
   }
 
   claim if not result.is_ignored() { @gate.suspects.is_empty() }
@@ -182,10 +185,21 @@ pub fn Odometer.add(edit self, fix: Fix) -> Outcome {
   outcome = @gate.judge(fix)
   if outcome.is_ignored() {
     @ignored_fixes += 1
-  } else if edit @journey is some(current) {
+    return outcome
+  }
+
+  // The gate only believes an earlier date if the latest fix was misdated, so that's withdrawn.
+  if edit @journey is some(current) and fix.time <= current.latest.fix.time {
+    @ignored_fixes += 1
+    if @bookmark is some(bookmark) { current.rewind(bookmark) } else { @journey = none }
+  }
+
+  if edit @journey is some(current) {
+    is_outage = fix.time - current.latest.fix.time > @gate.settings.max_outage
+    @bookmark = if is_outage { current.bookmark() } else { none }
     current.add(fix, outcome is :relocated, @gate.settings)
   } else {
-    @journey = Journey(fix, @gate.settings)
+    @journey = Journey(fix, outcome is :relocated, @gate.settings)
   }
 
   outcome

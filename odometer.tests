@@ -285,6 +285,21 @@ test "if the first fix is withdrawn, the track starts at the relocation" {
   expect summary.elapsed == 96s and summary.moving == 96s and summary.ignored_fixes == 4
 }
 
+test "a stop goes on through a withdrawn fix, wherever that was" {
+  summary = summarize(parked(0, 200, 0) + [fix(86_400, each(0, 9000))] + parked(202, 400, 0))
+  expect stop_times(summary) == [(at(0), at(400))] and times(summary) == [0s, 395s, 5s]
+}
+
+test "a withdrawn fix may be one that confirmed a jump" {
+  summary = summarize(misdated(parked(0, 200, 0) + parked(201, 400, 5000), 204, 86_400))
+  expect stop_times(summary) == [(at(0), at(200)), (at(208), at(400))]
+  expect summary.distance == 0 and summary.ignored_fixes == 7
+}
+
+test "a track that starts at a relocation doesn't start with an outlier" {
+  expect distance_of([fix(86_400, 0)] + parked(1, 4, 0) + parked(5, 9, 60)) == 60
+}
+
 test "three late fixes withdraw nothing" {
   summary = summarize(parked(0, 300, 0) + [5000, 301, 302, 303, 5001].map(second => fix(second, 0)))
   expect stop_times(summary) == [(at(0), at(5001))] and summary.ignored_fixes == 3

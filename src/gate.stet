@@ -7,7 +7,7 @@ import ./silences { Silences }
 // What became of a fix.
 pub type Outcome =
   | accepted
-  | relocated     // It confirmed a jump, so measuring goes on from here.
+  | relocated     // It confirmed a jump or a wrong date, so measuring goes on from here.
   | jumped        // It's ignored, as it implies an impossible speed or follows a fix that did.
   | too_vague     // It's ignored, as its accuracy is worse than `worst_accuracy`.
   | out_of_order  // It's ignored, as it's a repeat, or no later than the last accepted fix.
@@ -28,6 +28,10 @@ pub type Gate {
   // The silences among all the jumps since the trusted fix, and whether one has displaced another.
   silences: Silences? = none,
   jumps_disagree: Bool = false,
+  // The date of the accepted fix before the trusted one.
+  pub readonly previous: Moment? = none,
+  // The latest accurate fixes, which agree with each other that the trusted one is misdated.
+  pub readonly objectors: List<Fix> = [],
 }
   claim (@baseline is none) == (@trusted is none)
   claim if @suspects.is_empty() { @silences is none and not @jumps_disagree }
@@ -83,7 +87,8 @@ pub fn Gate.judge(edit self, fix: Fix) -> Outcome {
     return :accepted
   }
 
-  if fix.time <= trusted.time { return :out_of_order }
+  if fix.time <= trusted.time { return @judge_late(trusted, fix) }
+  @objectors.clear()
 
   // A repeated message neither supports a jump nor breaks its run.
   earlier = @suspects.partition_point(suspect => suspect.time < fix.time)
@@ -121,6 +126,37 @@ pub fn Gate.judge(edit self, fix: Fix) -> Outcome {
   :jumped
 }
 
+// Ignores a fix that's no later than the trusted one, unless it's the last of a run that shows that
+// one to be misdated. Then it takes that one's place.
+fn Gate.judge_late(edit self, trusted: Fix, fix: Fix) -> Outcome {
+  if not @contradicts(trusted, fix) {
+    @objectors.clear()
+    return :out_of_order
+  }
+
+  // As in a jump's run, a repeated message counts for nothing.
+  earlier = @objectors.partition_point(objector => objector.time < fix.time)
+  if @objectors.get(earlier) == fix { return :out_of_order }
+
+  if @objectors.last() is some(last) and not @settings.can_reach(last, fix) { @objectors.clear() }
+  if @objectors.size < @settings.relocation_fixes {
+    @objectors.push(fix)
+    return :out_of_order
+  }
+
+  previous = @previous
+  @trust(fix, baseline: fix)
+  @previous = previous
+  :relocated
+}
+
+// Whether a fix would be in order but for the trusted one, and is too far before it to be just
+// late.
+fn Gate.contradicts(self, trusted: Fix, fix: Fix) -> Bool {
+  trusted.time - fix.time > @settings.max_outage
+    and (@previous is not some(previous) or previous < fix.time)
+}
+
 // Whether a fix is only within reach because time has passed among jumps that disagree. The longest
 // silence still counts, since a receiver often goes wild at the ends of a tunnel.
 fn Gate.is_scatter(self, trusted: Fix, fix: Fix) -> Bool {
@@ -153,9 +189,11 @@ spec fn before_time(run: [Fix], time: Moment) -> [Fix] {
 }
 
 fn Gate.trust(edit self, fix: Fix, baseline: Fix) {
+  @previous = @trusted?.time
   @trusted = fix
   @baseline = baseline
   @suspects.clear()
+  @objectors.clear()
   @silences = none
   @jumps_disagree = false
 }

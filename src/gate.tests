@@ -137,3 +137,45 @@ test "a jump is accepted even if its fixes come in swapped pairs" {
   track = [fix(0, 0)] + [2, 1, 4, 3, 6, 5, 8].map(second => fix(second, 5000))
   expect outcomes(track).find(:relocated) == 7
 }
+
+// The outcomes of these fixes, after one at 0 s and another that's dated 5000 s.
+fn outcomes_after_outage(track: [Fix], settings: Settings = Settings {}) -> List<Outcome> {
+  copy outcomes([fix(0, 0), fix(5000, 0)] + track, settings)[2..]
+}
+
+fn relocates_at(track: [Fix]) -> Int? { outcomes_after_outage(track).find(:relocated) }
+
+test "a date is overruled by more than relocation_fixes fixes, from any place" {
+  expect outcomes_after_outage(parked(1, 5, each(0, 9_000_000)))
+    == [:out_of_order, :out_of_order, :out_of_order, :relocated, :accepted]
+  expect outcomes_after_outage(parked(1, 2, 0), Settings { relocation_fixes: 1 })
+    == [:out_of_order, :relocated]
+}
+
+test "each of them has to be more than an outage before it, and after the other accepted fixes" {
+  expect relocates_at(parked(4096, 4099, 0)) == 3 and relocates_at(parked(4097, 4200, 0)) is none
+  expect relocates_at(parked(-9, 0, 0)) is none and relocates_at(parked(0, 4, 0)) == 4
+}
+
+test "any other accurate fix starts their count again" {
+  other = each(fix(0, 0), fix(4500, 0), fix(5001, 9000), fix(3, 9000))
+  expect relocates_at(parked(1, 2, 0) + [other] + parked(4, 9, 0)) == 6
+}
+
+test "one that's out of reach or out of order starts a run of its own" {
+  expect relocates_at(parked(1, 2, 0) + parked(3, 9, 91)) == 5
+  expect relocates_at(parked(5, 7, 0) + parked(1, 4, 0)) == 6
+}
+
+test "a vague fix or a repeat is no witness against a date, and doesn't break the run" {
+  other = each(fix(1, 0), fix(2, 0), fix(3, 0, accuracy: 51))
+  expect relocates_at(parked(1, 2, 0) + [other] + parked(4, 9, 0)) == 4
+}
+
+test "the fix that overrules a date may be overruled in turn, but no earlier one" {
+  expect outcomes_after_outage(parked(2000, 2003, 0) + parked(1, 4, 0))[7] == :relocated
+  expect outcomes_after_outage(parked(1, 4, 0) + parked(-2000, -1990, 0))
+      .find_last_where(o => o is :relocated)
+    == 3
+  expect relocates_at([fix(5001, 0)] + parked(1, 9, 0)) is none
+}

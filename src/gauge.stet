@@ -114,6 +114,36 @@ pub fn Gauge.start_step(edit self) {
   @altimeter.start_from(@height)
 }
 
+// All of a gauge that can change while its distance doesn't.
+pub type Bookmark {
+  anchor: Fix,
+  altimeter: Altimeter,
+  step_start: Moment,
+  latest: Fix,
+  height: Height?,
+  reported: Height?,
+}
+
+pub fn Gauge.bookmark(self) -> Bookmark {
+  Bookmark {
+    anchor: @anchor,
+    altimeter: @altimeter,
+    step_start: @step_start,
+    latest: @latest,
+    height: @height,
+    reported: @reported,
+  }
+}
+
+pub fn Gauge.rewind(edit self, to: Bookmark) {
+  @anchor = to.anchor
+  @altimeter = to.altimeter
+  @step_start = to.step_start
+  @latest = to.latest
+  @height = to.height
+  @reported = to.reported
+}
+
 pub spec fn Gauge.has_its_splits(self, settings: Settings) -> Bool {
   @splitter.is_up_to(Reading { distance: @distance, time: @step_start }, settings)
 }

@@ -30,13 +30,17 @@ type Travel {
   search: StopSearch,
 }
 
-pub fn Journey.new(first: Fix, settings: Settings) -> Journey {
+// What it takes to withdraw a fix that ends an outage. A copy of the journey would do, but a
+// tracker that often sleeps would then copy all its trips, stops and splits each time.
+pub type Bookmark { gauge: gauge.Bookmark, logbook: logbook.Bookmark, latest: Mark, phase: Phase }
+
+pub fn Journey.new(first: Fix, is_relocation: Bool, settings: Settings) -> Journey {
   mark = Mark { fix: first, unknown: 0s }
   Journey {
     gauge: Gauge(first, settings),
     logbook: Logbook(mark),
     latest: mark,
-    phase: :resting(Rest { area: Area(mark), may_be_outlier: true }),
+    phase: :resting(Rest { area: Area(mark), may_be_outlier: not is_relocation }),
   }
 }
 
@@ -244,6 +248,22 @@ fn Journey.close(edit self, settings: Settings) {
       @logbook.add_unknown(@latest)
     }
   }
+}
+
+pub fn Journey.bookmark(self) -> Bookmark {
+  Bookmark {
+    gauge: @gauge.bookmark(),
+    logbook: @logbook.bookmark(),
+    latest: @latest,
+    phase: @phase,
+  }
+}
+
+pub fn Journey.rewind(edit self, to: Bookmark) {
+  @gauge.rewind(to.gauge)
+  @logbook.rewind(to.logbook)
+  @latest = to.latest
+  @phase = to.phase
 }
 
 pub fn Journey.closed_logbook(self, settings: Settings) -> Logbook {

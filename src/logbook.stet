@@ -95,6 +95,36 @@ pub fn Logbook.add_unknown(edit self, end: Mark) {
   @until = end
 }
 
+// A logbook as it once was. Its lists only grow, so their sizes are enough.
+pub type Bookmark {
+  until: Mark,
+  moving: Duration,
+  stopped: Duration,
+  unknown: Duration,
+  trips: Size,
+  stops: Size,
+}
+
+pub fn Logbook.bookmark(self) -> Bookmark {
+  Bookmark {
+    until: @until,
+    moving: @moving,
+    stopped: @stopped,
+    unknown: @unknown,
+    trips: @trips.size,
+    stops: @stops.size,
+  }
+}
+
+pub fn Logbook.rewind(edit self, to: Bookmark) {
+  @until = to.until
+  @moving = to.moving
+  @stopped = to.stopped
+  @unknown = to.unknown
+  @trips.truncate(to.trips)
+  @stops.truncate(to.stops)
+}
+
 // Whether a mark could come at or after this one on the same track.
 pub fn Mark.precedes(self, later: Mark) -> Bool {
   0s <= @unknown <= later.unknown and later.unknown - @unknown <= later.fix.time - @fix.time

@@ -17,7 +17,7 @@ fn random_settings(edit rng: random.Rng) -> Settings {
   }
 }
 
-// It waits, drives and jumps, and has outliers, gaps, vague fixes and late ones.
+// It waits, drives and jumps, and has outliers, gaps, vague fixes, late ones and misdated ones.
 fn random_track(edit rng: random.Rng) -> List<Fix> {
   var second = 0, x = 0, speed = 0
   List.filled_by(150, _ => {
@@ -28,7 +28,7 @@ fn random_track(edit rng: random.Rng) -> List<Fix> {
     second += if rng.chance(0.1) { rng.between(-3, 100) } else { rng.between(1, 3) }
     x += if rng.chance(0.03) { rng.between(-3000, 3000) } else { speed }
     Fix {
-      time: Moment.from_seconds(second),
+      time: Moment.from_seconds(second + if rng.chance(0.02) { 1000 } else { 0 }),
       x: Meters(x + if rng.chance(0.05) { rng.between(-300, 300) } else { 0 }),
       y: Meters(rng.between(-5, 5)),
       accuracy: Meters(rng.below(if rng.chance(0.1) { 70 } else { 6 })),
@@ -86,8 +86,20 @@ fn expect_every_split(summary: Summary, settings: Settings) {
 
 fn expect_rules_after_each_fix(track: [Fix], settings: Settings) {
   var meter = Odometer(settings), accepted = List<Fix>(), before = Summary {}
+  var stops_before_latest = 0
   for fix in track {
-    if not meter.add(fix).is_ignored() { accepted.push(fix) }
+    var stops = before.stops.size
+    if not meter.add(fix).is_ignored() {
+      // A fix that's withdrawn takes with it any stop that it made.
+      if accepted.last() is some(latest) and latest.time - fix.time > settings.max_outage {
+        _ = accepted.pop()
+        stops = stops_before_latest
+      }
+
+      accepted.push(fix)
+      stops_before_latest = stops
+    }
+
     summary = meter.summary()
     expect_times_add_up(summary, accepted, settings)
     expect_parts_match_totals(summary, settings)
@@ -96,7 +108,7 @@ fn expect_rules_after_each_fix(track: [Fix], settings: Settings) {
     // What was reported isn't taken back.
     expect summary.distance >= before.distance and summary.climb >= before.climb
     expect summary.splits.first_items(before.splits.size) == before.splits
-    expect summary.stops.size >= before.stops.size
+    expect summary.stops.size >= stops
     before = summary
   }
 
