@@ -347,6 +347,11 @@ test "a trip after an outlier starts from the next fix" {
   expect summary.trips.map(trip => (trip.start, trip.from.x, trip.distance)) == [(at(1), 0, 300)]
 }
 
+test "a real first step is lost if the object halts right after it" {
+  track = [fix(0, 0), fix(10, 300), fix(20, 300), fix(30, 300)] + going(31, 40, 330, 30)
+  expect splits_of(track, Settings { split_every: 150 }) == [(150, 35s), (300, 40s)]
+}
+
 test "an outage after an outlier starts measuring over by itself" {
   summary = summarize([fix(0, 60), fix(1, 0)] + parked(2000, 2200, 0))
   expect summary.distance == 0 and stop_times(summary) == [(at(2000), at(2200))]

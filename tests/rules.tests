@@ -465,12 +465,14 @@ test "at each split's time, the object is at that distance" (seed: u64) {
     Fix { time: Moment.from_seconds(i * interval), x: Meters(x), y: 0, accuracy: 1 }
   })
 
-  // It goes at a steady speed between fixes, and the noise radius is 4 m.
+  // It goes at a steady speed between fixes, and the noise radius is 4 m. If it halts after one
+  // step, its first fix is taken for an outlier.
+  start = if track[1].x > 4 and track[3].x - track[1].x <= 4 { track[1].x } else { track[0].x }
   for split in summarize(track, Settings { stop_radius: 0, split_every: 50 }).splits {
     at = min(split.elapsed.seconds() / interval, track.size - 2)
     share = (split.time - track[at].time).float_seconds() / F64(interval)
     position = F64(track[at].x) + F64(track[at + 1].x - track[at].x) * share
-    expect (position - F64(split.distance)).abs() < 4.001
+    expect (position - F64(start + split.distance)).abs() < 4.001
   }
 }
 
