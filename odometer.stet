@@ -195,8 +195,12 @@ pub fn Odometer.add(edit self, fix: Fix) -> Outcome {
   }
 
   if edit @journey is some(current) {
-    is_outage = fix.time - current.latest.fix.time > @gate.settings.max_outage
-    @bookmark = if is_outage { current.bookmark() } else { none }
+    if fix.time - current.latest.fix.time > @gate.settings.max_outage {
+      @bookmark = current.bookmark()
+    } else if @bookmark is not none {
+      @bookmark = none
+    }
+
     current.add(fix, outcome is :relocated, @gate.settings)
   } else {
     @journey = Journey(fix, outcome is :relocated, @gate.settings)
