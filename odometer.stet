@@ -78,12 +78,19 @@ pub type Odometer {
   ignored_fixes: Size = 0,
 }
   claim @journey?.latest.fix == @gate.trusted
-  claim if @journey is some(current) { current.is_consistent(current.latest, @gate.settings) }
-  claim if @journey is some(current) { current.held_back().size < @gate.settings.departure_fixes }
-
-  // On a trip, all of the way is measured but for what's inside the noise radius.
-  claim if @journey is some(current) and current.is_on_trip() {
-    @gate.settings.is_noise(current.gauge.anchor, current.latest.fix)
+  claim if @journey is some(current) { current.is_settled(@gate.settings) }
+  claim if @bookmark is some(bookmark) {
+    bookmark.is_faithful()
+      and bookmark.journey.is_settled(@gate.settings)
+      and @gate.previous == bookmark.journey.latest.fix.time
+      and @journey is some(current)
+      and current.can_rewind_to(bookmark.journey)
+      and (not current.is_on_trip() or bookmark.journey.is_on_trip())
+  } else if @journey is some(current) {
+    match @gate.previous {
+      some(previous) => current.latest.fix.time - previous <= @gate.settings.max_outage
+      none => current.gauge.distance == 0
+    }
   }
 
 pub fn Odometer.new(options: Settings = Settings {}) -> Odometer {
@@ -92,10 +99,19 @@ pub fn Odometer.new(options: Settings = Settings {}) -> Odometer {
 
 // Takes the next fix, and says what became of it.
 pub fn Odometer.add(edit self, fix: Fix) -> Outcome {
+  // `base` is the journey that the fix is added to.
+  spec withdraws = (old @gate).withdraws(fix)
+  spec base = if withdraws { (old self).bookmarked() } else { old @journey }
+
   claim @distance() >= (old self).distance()
   claim if result is not :accepted { @distance() == (old self).distance() }
   claim if (old self).anchor() is some(anchor) and @gate.settings.is_noise(anchor, fix) {
-    @distance() == (old self).distance() and (@anchor() == anchor or @anchor() == fix)
+    @distance() == (old self).distance()
+  }
+
+  claim if base is some(before)
+      and (result is :relocated or @gate.settings.is_noise(before.gauge.anchor, fix)) {
+    @anchor() == before.gauge.anchor or @anchor() == fix
   }
 
   claim if (old self).anchor() is none {
@@ -103,7 +119,7 @@ pub fn Odometer.add(edit self, fix: Fix) -> Outcome {
   }
 
   // On a trip, a step that's beyond the noise is counted in full.
-  claim if old @journey is some(before)
+  claim if base is some(before)
       and before.is_on_trip()
       and result is :accepted
       and fix.time - before.latest.fix.time <= @gate.settings.max_outage
@@ -115,7 +131,7 @@ pub fn Odometer.add(edit self, fix: Fix) -> Outcome {
 
   // An ignored fix leaves no trace in what's measured.
   claim if result.is_ignored() { @journey == old @journey } else { @journey?.latest.fix == fix }
-  claim if old @journey is some(before) and result is :accepted {
+  claim if base is some(before) and result is :accepted {
     @gate.settings.can_reach(before.latest.fix, fix)
   }
 
@@ -126,7 +142,8 @@ pub fn Odometer.add(edit self, fix: Fix) -> Outcome {
 
   claim @gate.baseline == old @gate.baseline or @gate.baseline == fix and not result.is_ignored()
 
-  claim if result is :relocated {
+  claim if withdraws { result is :relocated }
+  claim if result is :relocated and not withdraws {
     (old @gate.suspects).size == @gate.settings.relocation_fixes
       and (old @gate.suspects).last() is some(witness)
       and @gate.settings.can_reach(witness, fix)
@@ -134,44 +151,54 @@ pub fn Odometer.add(edit self, fix: Fix) -> Outcome {
 
   // A fix is only ignored for the reason that's given.
   claim (result is :too_vague) == (fix.accuracy > @gate.settings.worst_accuracy)
-  claim (result is :out_of_order) == (result is not :too_vague and (old @gate).is_stale(fix))
+  claim (result is :out_of_order)
+    == (result is not :too_vague and (old @gate).is_stale(fix) and not withdraws)
 
   // An outage is never distance. Its time is unwatched, as a gap's and a relocation's are.
-  claim if old @journey is some(before) and not result.is_ignored() {
+  claim if base is some(before) and not result.is_ignored() {
     interval = fix.time - before.latest.fix.time
     is_outage = interval > @gate.settings.max_outage
     is_unwatched = is_outage or result is :relocated or interval > @gate.settings.max_gap
     (not is_outage or @distance() == (old self).distance())
-      and @unwatched() == (old self).unwatched() + if is_unwatched { interval } else { 0s }
+      and @unwatched() == before.latest.unknown + if is_unwatched { interval } else { 0s }
   }
 
   // Nor is a jump or an outage counted later, since measuring goes on from the far side of it.
-  claim if old @journey is some(before)
+  claim if base is some(before)
       and not result.is_ignored()
       and (result is :relocated or fix.time - before.latest.fix.time > @gate.settings.max_outage) {
     @journey is some(after) and after.goes_on_from(fix, @gate.settings)
   }
 
-  // The laws about whole tracks, in `summarize` and proved.stet, rest on these four.
-  claim if old @journey is some(before) and not result.is_ignored() {
+  // The laws about whole tracks, in `summarize` and proved.stet, rest on these.
+  claim if base is some(before) and not result.is_ignored() {
     @journey is some(after) and after.follows_from(before, fix, @gate.settings)
   }
 
-  claim if old @journey is some(before)
+  claim if base is some(before)
       and result is :accepted
       and fix.time - before.latest.fix.time <= @gate.settings.max_outage {
     @journey is some(after) and after.measures(before, fix, @gate.settings)
   }
 
-  claim if old @journey is none and not result.is_ignored() {
+  claim if base is none and not result.is_ignored() {
     @journey == Journey(fix, result is :relocated, @gate.settings)
   }
 
   claim if not result.is_ignored() { @gate.suspects.is_empty() }
+  claim if result is :relocated and base is some(before) and before.is_on_trip() {
+    @anchor() == fix
+  }
+
+  claim if result.is_ignored() {
+    @bookmarked() == (old self).bookmarked()
+  } else {
+    @bookmarked() is none or @bookmarked() == base
+  }
 
   // Elapsed time starts at the first accepted fix.
   claim @journey?.logbook.start
-    == if old @journey is some(before) {
+    == if base is some(before) {
       some(before.logbook.start)
     } else if result.is_ignored() {
       none
@@ -180,7 +207,7 @@ pub fn Odometer.add(edit self, fix: Fix) -> Outcome {
     }
 
   claim @gate.settings == old @gate.settings
-  claim @ignored_fixes == old @ignored_fixes + if result.is_ignored() { 1 } else { 0 }
+  claim @ignored_fixes == old @ignored_fixes + if result.is_ignored() or withdraws { 1 } else { 0 }
 
   outcome = @gate.judge(fix)
   if outcome.is_ignored() {
@@ -214,6 +241,11 @@ pub fn Odometer.distance(self) -> Meters { @journey?.gauge.distance else 0 }
 
 // The fix that distance is being measured from.
 pub fn Odometer.anchor(self) -> Fix? { @journey?.gauge.anchor }
+
+// The journey before the latest fix, if that ended an outage.
+internal spec fn Odometer.bookmarked(self) -> Journey? {
+  if @bookmark is some(bookmark) { some(bookmark.journey) } else { none }
+}
 
 // The time so far that was spent in gaps, outages and relocations.
 spec fn Odometer.unwatched(self) -> Duration { @journey?.latest.unknown else 0s }
@@ -271,7 +303,9 @@ pub fn summarize(track: [Fix], options: Settings = Settings {}) -> Summary {
   for at, fix in track {
     invariant if at == 0 { odometer == Odometer(options) }
     invariant if options.are_noise(track) {
-      odometer.distance() == 0 and (odometer.anchor() is not some(anchor) or track.has(anchor))
+      odometer.distance() == 0
+        and (odometer.anchor() is not some(anchor) or track.has(anchor))
+        and (odometer.bookmarked() is not some(earlier) or track.has(earlier.gauge.anchor))
     }
 
     invariant if options.is_plausible(track) and at > 0 {

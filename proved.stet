@@ -13,6 +13,7 @@ pub fn distance_while_parked(spot: Point, track: [Fix], settings: Settings) -> M
   for fix in track {
     // The anchor is always one of the honest fixes, so the next is inside its noise radius.
     invariant if odometer.anchor() is some(anchor) { is_honest(anchor, spot) }
+    invariant if odometer.bookmarked() is some(earlier) { is_honest(earlier.gauge.anchor, spot) }
 
     proof if odometer.anchor() is some(anchor) {
       honest_fixes_are_noise(anchor, fix, spot, settings)
@@ -52,6 +53,7 @@ pub fn distance_added_overnight(
 
 // Standing still adds no more than the way from the anchor to the spot, in millimeters, and one
 // fix's error. That's so at any point of a track, unless a fix of another place is being held back.
+// If the latest fix may yet be withdrawn, the way has to do for the rest that came before it too.
 pub fn distance_added_at_spot(
   edit odometer: Odometer,
   spot: Point,
@@ -64,14 +66,16 @@ pub fn distance_added_at_spot(
     and is_within(anchor.position(), spot, way)
   proved require odometer.journey is some(current)
     and every fix in current.held_back() { is_of(fix, spot, accuracy) }
+  proved require if odometer.bookmarked() is some(earlier) and not earlier.is_on_trip() {
+    is_within(earlier.gauge.anchor.position(), spot, way)
+  }
+
   proved require every fix in stay { is_of(fix, spot, accuracy) }
   claim result == odometer.distance() - (old odometer).distance()
   claim result.units <= way + accuracy.units
   claim odometer.gate.settings == old odometer.gate.settings
 
   spec settings = odometer.gate.settings
-  spec first = odometer.anchor()
-  spec from = first?.position() else spot
 
   prove every a: Fix {
     every b: Fix {
@@ -81,12 +85,14 @@ pub fn distance_added_at_spot(
     honest_fixes_are_noise(a, b, spot, settings)
   }
 
-  prove every fix: Fix {
-    if is_honest(fix, spot) {
-      separation(from, fix.position()).units <= way + fix.accuracy.units
+  prove every from: Fix {
+    every fix: Fix {
+      if is_at_most(from, spot, way) and is_honest(fix, spot) {
+        separation(from.position(), fix.position()).units <= way + fix.accuracy.units
+      }
     }
   } by {
-    step_is_short(from, spot, fix, way)
+    step_is_short(from.position(), spot, fix, way)
   }
 
   before = odometer.distance()
@@ -95,10 +101,14 @@ pub fn distance_added_at_spot(
       and every held in current.held_back() { is_of(held, spot, accuracy) }
 
     // Once the anchor has moved it's an honest fix, so the rest are inside its noise radius.
-    invariant odometer.anchor() == first and odometer.distance() == before
-      or odometer.anchor() is some(anchor)
-        and is_honest(anchor, spot)
-        and odometer.distance().units <= before.units + way + accuracy.units
+    invariant odometer.distance().units <= before.units + way + accuracy.units
+    invariant odometer.anchor() is some(anchor)
+      and (is_honest(anchor, spot)
+        or is_at_most(anchor, spot, way) and odometer.distance() == before)
+    invariant if odometer.bookmarked() is some(earlier) and not earlier.is_on_trip() {
+      is_honest(earlier.gauge.anchor, spot)
+        or is_at_most(earlier.gauge.anchor, spot, way) and odometer.distance() == before
+    }
 
     _ = odometer.add(fix)
   }
@@ -135,6 +145,10 @@ pub spec fn is_honest(fix: Fix, spot: Point) -> Bool {
 
 pub spec fn is_of(fix: Fix, spot: Point, accuracy: Length) -> Bool {
   is_honest(fix, spot) and fix.accuracy <= accuracy
+}
+
+spec fn is_at_most(fix: Fix, spot: Point, way: Int) -> Bool {
+  squared_separation(fix.position(), spot) <= way * way
 }
 
 proof fn step_is_short(from: Point, spot: Point, fix: Fix, way: Int) {

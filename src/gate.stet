@@ -41,6 +41,10 @@ pub type Gate {
     every i in 0..j { @suspects[i].time < @suspects[j].time }
   }
   claim every suspect in @suspects { @trusted is some(before) and before.time < suspect.time }
+  claim if @previous is some(time) { @trusted is some(latest) and time < latest.time }
+  claim @objectors.size <= @settings.relocation_fixes
+  claim every i in 1..@objectors.size { @settings.can_reach(@objectors[i - 1], @objectors[i]) }
+  claim every objector in @objectors { @is_objection(objector) }
 
 pub fn Gate.new(settings: Settings) -> Gate {
   Gate { settings, trusted: none, baseline: none, suspects: [] }
@@ -51,11 +55,21 @@ pub fn Gate.judge(edit self, fix: Fix) -> Outcome {
   claim @trusted == if result.is_ignored() { old @trusted } else { some(fix) }
   claim @baseline == old @baseline or @baseline == fix and not result.is_ignored()
   claim (result is :too_vague) == (fix.accuracy > @settings.worst_accuracy)
-  claim if old @trusted is some(before) and not result.is_ignored() { fix.time > before.time }
+
+  spec withdraws = (old self).withdraws(fix)
+
+  // Time only goes back when the trusted fix is withdrawn, and then not past the one before it.
+  claim if withdraws { result is :relocated }
+  claim if old @trusted is some(before) and not result.is_ignored() and not withdraws {
+    fix.time > before.time
+  }
+
+  claim @previous
+    == if result.is_ignored() or withdraws { old @previous } else { old @trusted?.time }
 
   // Only a relocation gets past the speed limit, and only at the end of a run of fixes that agree.
   claim if result is :accepted { (old self).is_possible(fix) }
-  claim if result is :relocated {
+  claim if result is :relocated and not withdraws {
     (old @suspects).size == @settings.relocation_fixes
       and (old @suspects).last() is some(latest)
       and @settings.can_reach(latest, fix)
@@ -68,13 +82,25 @@ pub fn Gate.judge(edit self, fix: Fix) -> Outcome {
     :too_vague | :out_of_order => @suspects == old @suspects
   }
 
+  // So are the objectors, which any other accurate fix sends away.
+  claim if result is :too_vague {
+    @objectors == old @objectors
+  } else if withdraws or not (old self).is_objection(fix) {
+    @objectors.is_empty()
+  } else if (old @objectors).last() is some(latest) and @settings.can_reach(latest, fix) {
+    @objectors == old @objectors + [fix]
+  } else {
+    @objectors == [fix] or @objectors == old @objectors and @objectors.has(fix)
+  }
+
   // A good fix is believed unless a jump is in question.
   claim if result is not :too_vague and (old @suspects).is_empty() {
     (result is :accepted) == (old self).is_possible(fix)
   }
 
   // Nothing keeps a run from starting, or from growing.
-  claim (result is :out_of_order) == (result is not :too_vague and (old self).is_stale(fix))
+  claim (result is :out_of_order)
+    == (result is not :too_vague and (old self).is_stale(fix) and not withdraws)
   claim if result is :jumped
       and (old @suspects).last() is some(latest)
       and @settings.can_reach(latest, fix) {
@@ -129,6 +155,8 @@ pub fn Gate.judge(edit self, fix: Fix) -> Outcome {
 // Ignores a fix that's no later than the trusted one, unless it's the last of a run that shows that
 // one to be misdated. Then it takes that one's place.
 fn Gate.judge_late(edit self, trusted: Fix, fix: Fix) -> Outcome {
+  proved require @trusted == trusted and fix.accuracy <= @settings.worst_accuracy
+
   if not @contradicts(trusted, fix) {
     @objectors.clear()
     return :out_of_order
@@ -144,9 +172,7 @@ fn Gate.judge_late(edit self, trusted: Fix, fix: Fix) -> Outcome {
     return :out_of_order
   }
 
-  previous = @previous
   @trust(fix, baseline: fix)
-  @previous = previous
   :relocated
 }
 
@@ -184,12 +210,31 @@ pub spec fn Gate.is_stale(self, fix: Fix) -> Bool {
   @suspects.has(fix) or @trusted is some(before) and fix.time <= before.time
 }
 
+// Whether an accurate fix is more than an outage before the trusted one, and after all the others.
+pub spec fn Gate.is_objection(self, fix: Fix) -> Bool {
+  fix.accuracy <= @settings.worst_accuracy
+    and @trusted is some(latest)
+    and fix.time.micros() + @settings.max_outage.micros() < latest.time.micros()
+    and (@previous is not some(previous) or previous < fix.time)
+}
+
+// Whether a fix completes a run that contradicts the trusted one's date.
+pub spec fn Gate.withdraws(self, fix: Fix) -> Bool {
+  @is_objection(fix)
+    and @objectors.size == @settings.relocation_fixes
+    and @objectors.last() is some(latest)
+    and @settings.can_reach(latest, fix)
+}
+
 spec fn before_time(run: [Fix], time: Moment) -> [Fix] {
   run[..run.find_where(fix => fix.time >= time) else run.size]
 }
 
+// A trusted fix that isn't earlier than this one is withdrawn.
 fn Gate.trust(edit self, fix: Fix, baseline: Fix) {
-  @previous = @trusted?.time
+  proved require @previous is not some(previous) or previous < fix.time
+
+  if @trusted is some(before) and before.time < fix.time { @previous = before.time }
   @trusted = fix
   @baseline = baseline
   @suspects.clear()

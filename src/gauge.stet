@@ -43,7 +43,7 @@ pub fn Gauge.advance(edit self, fix: Fix, settings: Settings) {
   proved require @has_its_splits(settings) and @latest.time <= fix.time
   claim @has_its_splits(settings) and @splitter.start == old @splitter.start
   claim if settings.is_noise(old @anchor, fix) {
-    @anchor == old @anchor and @distance == old @distance
+    @anchor == old @anchor and @distance == old @distance and @splitter == old @splitter
   } else {
     @anchor == fix
       and @distance == old @distance + separation((old @anchor).position(), fix.position())
@@ -123,6 +123,7 @@ pub type Bookmark {
   height: Height?,
   reported: Height?,
 }
+  claim @step_start <= @latest.time
 
 pub fn Gauge.bookmark(self) -> Bookmark {
   Bookmark {

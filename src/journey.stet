@@ -32,7 +32,13 @@ type Travel {
 
 // What it takes to withdraw a fix that ends an outage. A copy of the journey would do, but a
 // tracker that often sleeps would then copy all its trips, stops and splits each time.
-pub type Bookmark { gauge: gauge.Bookmark, logbook: logbook.Bookmark, latest: Mark, phase: Phase }
+pub type Bookmark {
+  gauge: gauge.Bookmark,
+  logbook: logbook.Bookmark,
+  latest: Mark,
+  phase: Phase,
+  pub readonly journey: ProofOnly<Journey>,
+}
 
 pub fn Journey.new(first: Fix, is_relocation: Bool, settings: Settings) -> Journey {
   mark = Mark { fix: first, unknown: 0s }
@@ -64,7 +70,12 @@ pub fn Journey.add(edit self, fix: Fix, is_relocation: Bool, settings: Settings)
 
   spec wait = fix.time - old @latest.fix.time
 
-  claim if wait > settings.max_outage { @gauge.distance == old @gauge.distance }
+  claim if wait > settings.max_outage { @can_rewind_to(old self) }
+  claim if (is_relocation or wait > settings.max_outage) and @is_on_trip() {
+    (old self).is_on_trip()
+  }
+
+  claim if is_relocation and (old self).is_on_trip() { @gauge.anchor == fix }
   claim if is_relocation or wait > settings.max_outage { @goes_on_from(fix, settings) }
   claim if not is_relocation and wait <= settings.max_outage { @measures(old self, fix, settings) }
   claim @latest.unknown
@@ -117,6 +128,10 @@ fn Journey.follow(edit self, mark: Mark, settings: Settings) {
       and (@gauge.anchor == old @gauge.anchor or @gauge.anchor == mark.fix)
   }
 
+  claim if settings.is_noise(old @gauge.anchor, mark.fix) {
+    @can_rewind_to(old self) and (not @is_on_trip() or (old self).is_on_trip())
+  }
+
   claim @follows_from(old self, mark.fix, settings)
   claim if (old self).held_back().size < settings.departure_fixes {
     @held_back().size < settings.departure_fixes
@@ -137,12 +152,15 @@ fn Journey.step(edit self, mark: Mark, settings: Settings) {
   claim @gauge.distance >= old @gauge.distance
   claim @gauge.is_a_step_from(old @gauge, [mark.fix])
   claim if settings.is_noise(old @gauge.anchor, mark.fix) {
-    @gauge.distance == old @gauge.distance and @held_back().is_empty()
+    @can_rewind_to(old self) and @held_back().is_empty()
   }
 
   claim @held_back().is_empty() or @held_back() == (old self).held_back() + [mark.fix]
   claim if not @held_back().is_empty() { @gauge == old @gauge }
-  claim if @is_on_trip() { settings.is_noise(@gauge.anchor, mark.fix) }
+  claim if @is_on_trip() {
+    (old self).is_on_trip() and settings.is_noise(@gauge.anchor, mark.fix)
+  }
+
   claim @measures(old self, mark.fix, settings)
 
   match edit @phase {
@@ -251,17 +269,23 @@ fn Journey.close(edit self, settings: Settings) {
 }
 
 pub fn Journey.bookmark(self) -> Bookmark {
+  claim result.journey == self and result.is_faithful()
+
   Bookmark {
     gauge: @gauge.bookmark(),
     logbook: @logbook.bookmark(),
     latest: @latest,
     phase: @phase,
+    journey: proof_only(self),
   }
 }
 
 pub fn Journey.rewind(edit self, to: Bookmark) {
+  proved require to.is_faithful() and @can_rewind_to(to.journey)
+  claim self == to.journey
+
   @gauge.rewind(to.gauge)
-  @logbook.rewind(to.logbook)
+  @logbook.rewind(to.logbook, proof_only(to.journey.logbook))
   @latest = to.latest
   @phase = to.phase
 }
@@ -278,6 +302,20 @@ pub fn Journey.closed_logbook(self, settings: Settings) -> Logbook {
 
 pub fn Journey.is_stopped(self, settings: Settings) -> Bool {
   @phase is :resting(rest) and rest.area.is_stop(settings)
+}
+
+pub spec fn Bookmark.is_faithful(self) -> Bool {
+  @gauge == @journey.gauge.bookmark()
+    and @logbook == @journey.logbook.bookmark()
+    and @latest == @journey.latest
+    and @phase == @journey.phase
+}
+
+// Whether it still has all of an earlier journey that a bookmark leaves out.
+pub spec fn Journey.can_rewind_to(self, earlier: Journey) -> Bool {
+  @gauge.distance == earlier.gauge.distance
+    and @gauge.splitter == earlier.gauge.splitter
+    and @logbook.continues(earlier.logbook)
 }
 
 pub spec fn Journey.is_on_trip(self) -> Bool { @phase is :traveling(_) }
@@ -334,6 +372,14 @@ pub spec fn Journey.has_driven(self, track: [Fix], count: Int) -> Bool {
       and @gauge.anchor == track[count - 1]
       and travel.search.is_among(track, count)
   }
+}
+
+// What holds once a fix has been added. On a trip, all of the way is measured but for what's inside
+// the noise radius.
+pub spec fn Journey.is_settled(self, settings: Settings) -> Bool {
+  @is_consistent(@latest, settings)
+    and @held_back().size < settings.departure_fixes
+    and (not @is_on_trip() or settings.is_noise(@gauge.anchor, @latest.fix))
 }
 
 // What holds between any two fixes. It isn't the type's claim, since it needs the settings.

@@ -116,7 +116,10 @@ pub fn Logbook.bookmark(self) -> Bookmark {
   }
 }
 
-pub fn Logbook.rewind(edit self, to: Bookmark) {
+pub fn Logbook.rewind(edit self, to: Bookmark, earlier: ProofOnly<Logbook>) {
+  proved require to == earlier.bookmark() and @continues(earlier)
+  claim self == earlier
+
   @until = to.until
   @moving = to.moving
   @stopped = to.stopped
@@ -128,6 +131,15 @@ pub fn Logbook.rewind(edit self, to: Bookmark) {
 // Whether a mark could come at or after this one on the same track.
 pub fn Mark.precedes(self, later: Mark) -> Bool {
   0s <= @unknown <= later.unknown and later.unknown - @unknown <= later.fix.time - @fix.time
+}
+
+// Whether it has only added to an earlier logbook.
+pub spec fn Logbook.continues(self, earlier: Logbook) -> Bool {
+  @start == earlier.start
+    and earlier.trips.size <= @trips.size
+    and earlier.stops.size <= @stops.size
+    and @trips[..earlier.trips.size] == earlier.trips
+    and @stops[..earlier.stops.size] == earlier.stops
 }
 
 // Both lists are in order of time, and nothing in them overlaps.
