@@ -172,7 +172,9 @@ pub fn Odometer.add(edit self, fix: Fix) -> Outcome {
 
   // The laws about whole tracks, in `summarize` and proved.stet, rest on these.
   claim if base is some(before) and not result.is_ignored() {
-    @journey is some(after) and after.follows_from(before, fix, @gate.settings)
+    @journey is some(after)
+      and after.follows_from(before, fix, @gate.settings)
+      and after.skips_outlier(before, fix, @gate.settings)
   }
 
   claim if base is some(before)

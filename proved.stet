@@ -1,6 +1,7 @@
 // Laws about whole tracks. This file is only here for its proofs, and users can't import it.
 
 import ./odometer { Fix, Length, Meters, Odometer, Outcome, Point, Settings }
+import ./src/drives
 import ./src/fixes { is_within, separation, squared_separation }
 
 // An object that stands still travels nowhere, for any length of time and any settings, as long as
@@ -17,6 +18,53 @@ pub fn distance_while_parked(spot: Point, track: [Fix], settings: Settings) -> M
 
     proof if odometer.anchor() is some(anchor) {
       honest_fixes_are_noise(anchor, fix, spot, settings)
+    }
+
+    _ = odometer.add(fix)
+  }
+
+  odometer.summary().distance
+}
+
+// Nor does it after a bad first fix, if the honest ones are all clear of that one.
+pub fn distance_after_bad_first_fix(
+  first: Fix,
+  spot: Point,
+  track: [Fix],
+  settings: Settings,
+) -> Meters {
+  proved require settings.departure_fixes > 1
+  proved require every fix in track {
+    is_honest(fix, spot)
+      and not settings.is_noise(first, fix)
+      and not drives.is_near(first, fix, settings)
+  }
+
+  claim result == 0
+
+  prove every a: Fix {
+    every b: Fix {
+      if is_honest(a, spot) and is_honest(b, spot) { settings.is_noise(a, b) }
+    }
+  } by {
+    honest_fixes_are_noise(a, b, spot, settings)
+  }
+
+  var odometer = Odometer(settings)
+  _ = odometer.add(first)
+  for fix in track {
+    invariant odometer.distance() == 0
+    invariant if odometer.journey is some(current) {
+      every held in current.held_back() { is_honest(held, spot) }
+    }
+
+    invariant if odometer.journey is some(current) {
+      current.doubts(first) or is_honest(current.gauge.anchor, spot)
+    }
+
+    invariant if odometer.bookmarked() is some(earlier) {
+      (earlier.doubts(first) or is_honest(earlier.gauge.anchor, spot))
+        and every held in earlier.held_back() { is_honest(held, spot) }
     }
 
     _ = odometer.add(fix)

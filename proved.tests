@@ -7,6 +7,11 @@ test "a parked object's fixes may be off by their whole accuracy" {
   expect distance_while_parked(Point { x: 0, y: 0 }, track, Settings { noise_margin: 1 }) == 0
 }
 
+test "a bad first fix may be only just clear of the rest" {
+  track = List.filled_by(300, i => fix(1 + i, if i % 2 == 0 { -5 } else { 5 }))
+  expect distance_after_bad_first_fix(fix(0, 26), Point { x: 0, y: 0 }, track, Settings {}) == 0
+}
+
 test "a night after a drive adds the last step and nothing more" {
   var odometer = Odometer()
   for next in going(0, 9, 0, 30) + [fix(10, 290)] { _ = odometer.add(next) }

@@ -126,7 +126,7 @@ pub spec fn Area.is_one_of(self, track: [Fix], count: Int) -> Bool {
   count <= track.size and any i in 0..count { @is_only(track[i]) }
 }
 
-spec fn Area.is_only(self, fix: Fix) -> Bool {
+pub spec fn Area.is_only(self, fix: Fix) -> Bool {
   @since.fix == fix
     and @until.fix == fix
     and @weighted_x == @weight * fix.x.units

@@ -63,7 +63,7 @@ pub fn Journey.add(edit self, fix: Fix, is_relocation: Bool, settings: Settings)
     @gauge.anchor == old @gauge.anchor or @gauge.anchor == fix
   }
 
-  claim @follows_from(old self, fix, settings)
+  claim @follows_from(old self, fix, settings) and @skips_outlier(old self, fix, settings)
   claim if (old self).held_back().size < settings.departure_fixes {
     @held_back().size < settings.departure_fixes
   }
@@ -132,7 +132,7 @@ fn Journey.follow(edit self, mark: Mark, settings: Settings) {
     @can_rewind_to(old self) and (not @is_on_trip() or (old self).is_on_trip())
   }
 
-  claim @follows_from(old self, mark.fix, settings)
+  claim @follows_from(old self, mark.fix, settings) and @skips_outlier(old self, mark.fix, settings)
   claim if (old self).held_back().size < settings.departure_fixes {
     @held_back().size < settings.departure_fixes
   }
@@ -157,6 +157,12 @@ fn Journey.step(edit self, mark: Mark, settings: Settings) {
 
   claim @held_back().is_empty() or @held_back() == (old self).held_back() + [mark.fix]
   claim if not @held_back().is_empty() { @gauge == old @gauge }
+  claim if (old self).doubts(old @gauge.anchor)
+      and not settings.is_noise(old @gauge.anchor, mark.fix)
+      and not drives.is_near(old @gauge.anchor, mark.fix, settings) {
+    @doubts(old @gauge.anchor) and not @held_back().is_empty()
+  }
+
   claim if @is_on_trip() {
     (old self).is_on_trip() and settings.is_noise(@gauge.anchor, mark.fix)
   }
@@ -199,6 +205,10 @@ fn Journey.depart(edit self, rest: Rest, settings: Settings) {
 
   claim @held_back().size < held.size and every fix in @held_back() { held.has(fix) }
   claim if settings.are_noise(held) { @gauge.is_a_step_from(old @gauge, held) }
+  claim if settings.are_noise(held) and rest.may_be_outlier and held.size > 1 {
+    @gauge.distance == old @gauge.distance and held.has(@gauge.anchor)
+  }
+
   claim if @is_on_trip() { settings.is_noise(@gauge.anchor, held[held.size - 1]) }
   claim every track: List<Fix> {
     if drives.is_clear(track, settings) and (old self).has_driven(track, held.size + 1) {
@@ -216,6 +226,10 @@ fn Journey.depart(edit self, rest: Rest, settings: Settings) {
     invariant @is_consistent(rest.strays[at - 1], settings)
     invariant @held_back().size < at and every fix in @held_back() { held.has(fix) }
     invariant if settings.are_noise(held) { @gauge.is_a_step_from(old @gauge, held) }
+    invariant if settings.are_noise(held) and rest.may_be_outlier and held.size > 1 {
+      @gauge.distance == old @gauge.distance and held.has(@gauge.anchor)
+    }
+
     invariant if @is_on_trip() { settings.is_noise(@gauge.anchor, held[at - 1]) }
     invariant every track: List<Fix> {
       if drives.is_clear(track, settings) and (old self).has_driven(track, held.size + 1) {
@@ -340,6 +354,27 @@ pub spec fn Journey.follows_from(self, before: Journey, fix: Fix, settings: Sett
   (every held in @held_back() { recent.has(held) })
     and (not settings.are_noise(recent) or @gauge.is_a_step_from(before.gauge, recent))
     and (not @is_on_trip() or settings.is_noise(@gauge.anchor, fix))
+}
+
+// Whether it rests at a fix that may be an outlier.
+pub spec fn Journey.doubts(self, first: Fix) -> Bool {
+  @gauge.anchor == first
+    and @phase is :resting(rest)
+    and rest.may_be_outlier
+    and rest.area.is_only(first)
+}
+
+// Fixes of one spot that's clear of a doubtful anchor add nothing. They wait, or take its place.
+pub spec fn Journey.skips_outlier(self, before: Journey, fix: Fix, settings: Settings) -> Bool {
+  first = before.gauge.anchor
+  recent = before.held_back() + [fix]
+  applies = before.doubts(first)
+    and settings.departure_fixes > 1
+    and not settings.is_noise(first, fix)
+    and not drives.is_near(first, fix, settings)
+    and settings.are_noise(recent)
+  not applies
+    or @gauge.distance == before.gauge.distance and (@doubts(first) or recent.has(@gauge.anchor))
 }
 
 // A fix that's clear of the noise is a step of a trip that's under way, and takes a clear drive on.
