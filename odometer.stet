@@ -6,7 +6,7 @@ pub module
 import ./src/drives
 import ./src/fixes
 import ./src/gate { Gate }
-import ./src/journey { Bookmark, Journey }
+import ./src/journey { Bookmark, Journey, relocated }
 import ./src/logbook
 import ./src/settings
 import ./src/splitter
@@ -75,7 +75,7 @@ pub type Odometer {
   // From just before the latest fix, if that ended an outage. Only such a fix, or the first, can
   // turn out to be misdated.
   internal readonly bookmark: Bookmark? = none,
-  ignored_fixes: Size = 0,
+  internal readonly ignored_fixes: Size = 0,
 }
   claim @journey?.latest.fix == @gate.trusted
   claim if @journey is some(current) { current.is_settled(@gate.settings) }
@@ -143,6 +143,7 @@ pub fn Odometer.add(edit self, fix: Fix) -> Outcome {
   claim @gate.baseline == old @gate.baseline or @gate.baseline == fix and not result.is_ignored()
 
   claim if withdraws { result is :relocated }
+  claim if result is :relocated { @journey == relocated(base, fix, @gate.settings) }
   claim if result is :relocated and not withdraws {
     (old @gate.suspects).size == @gate.settings.relocation_fixes
       and (old @gate.suspects).last() is some(witness)
@@ -194,9 +195,13 @@ pub fn Odometer.add(edit self, fix: Fix) -> Outcome {
 
   claim if result.is_ignored() {
     @bookmarked() == (old self).bookmarked()
+  } else if base is some(before) and fix.time - before.latest.fix.time > @gate.settings.max_outage {
+    @bookmarked() == base
   } else {
-    @bookmarked() is none or @bookmarked() == base
+    @bookmarked() is none
   }
+
+  claim @gate.tracks_dates(old @gate, fix, result)
 
   // Elapsed time starts at the first accepted fix.
   claim @journey?.logbook.start

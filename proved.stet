@@ -3,6 +3,7 @@
 import ./odometer { Fix, Length, Meters, Odometer, Outcome, Point, Settings }
 import ./src/drives
 import ./src/fixes { is_within, separation, squared_separation }
+import ./src/journey { relocated }
 
 // An object that stands still travels nowhere, for any length of time and any settings, as long as
 // each fix is as accurate as it says.
@@ -185,6 +186,43 @@ pub fn outcome_of_lasting_jump(edit odometer: Odometer, run: [Fix]) -> Outcome? 
   }
 
   none
+}
+
+// A misdated fix that's accepted is withdrawn by a run that contradicts it. What's measured is then
+// as if it had never come, and the run had confirmed a jump. This says whether it was accepted.
+pub fn add_misdated(edit odometer: Odometer, misdated: Fix, run: [Fix]) -> Bool {
+  spec settings = old odometer.gate.settings
+
+  proved require run.size == odometer.gate.settings.relocation_fixes + 1
+    and odometer.gate.settings.is_a_run(run)
+  proved require every fix in run {
+    misdated.time - fix.time > odometer.gate.settings.max_outage
+      and (odometer.gate.trusted is not some(before) or before.time < fix.time)
+  }
+
+  claim if result {
+    odometer.journey == relocated(old odometer.journey, run[run.size - 1], settings)
+  }
+
+  claim if result {
+    odometer.ignored_fixes == old odometer.ignored_fixes + run.size
+  }
+
+  if odometer.add(misdated).is_ignored() { return false }
+  for at, fix in run[..run.size - 1] {
+    invariant odometer.gate.trusted == misdated
+      and odometer.gate.previous == old odometer.gate.trusted?.time
+    invariant odometer.gate.objectors == run[..at]
+    invariant odometer.bookmarked() == old odometer.journey
+    invariant odometer.ignored_fixes == old odometer.ignored_fixes + at
+
+    // Each of these is only an objection. Saying so keeps the proof short.
+    prove odometer.gate.is_objection(fix) and not odometer.gate.withdraws(fix)
+    _ = odometer.add(fix)
+  }
+
+  _ = odometer.add(run[run.size - 1])
+  true
 }
 
 pub spec fn is_honest(fix: Fix, spot: Point) -> Bool {

@@ -26,3 +26,10 @@ test "a lasting jump is accepted while another is in question" {
   for next in [fix(0, 0)] + parked(50, 52, -9000) { _ = odometer.add(next) }
   expect outcome_of_lasting_jump(edit odometer, going(1, 4, 5000, 30)) == :relocated
 }
+
+test "a misdated fix is withdrawn after a drive, or as the first" {
+  var odometer = Odometer()
+  for next in going(0, each(-1, 9), 0, 30) { _ = odometer.add(next) }
+  expect add_misdated(edit odometer, fix(86_410, 300), going(11, 14, 330, 30))
+  expect odometer.anchor() == fix(14, 420)
+}

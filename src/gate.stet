@@ -64,8 +64,7 @@ pub fn Gate.judge(edit self, fix: Fix) -> Outcome {
     fix.time > before.time
   }
 
-  claim @previous
-    == if result.is_ignored() or withdraws { old @previous } else { old @trusted?.time }
+  claim @tracks_dates(old self, fix, result)
 
   // Only a relocation gets past the speed limit, and only at the end of a run of fixes that agree.
   claim if result is :accepted { (old self).is_possible(fix) }
@@ -80,17 +79,6 @@ pub fn Gate.judge(edit self, fix: Fix) -> Outcome {
     :accepted | :relocated => @suspects.is_empty()
     :jumped => @suspects == [fix] or @suspects == before_time(old @suspects, fix.time) + [fix]
     :too_vague | :out_of_order => @suspects == old @suspects
-  }
-
-  // So are the objectors, which any other accurate fix sends away.
-  claim if result is :too_vague {
-    @objectors == old @objectors
-  } else if withdraws or not (old self).is_objection(fix) {
-    @objectors.is_empty()
-  } else if (old @objectors).last() is some(latest) and @settings.can_reach(latest, fix) {
-    @objectors == old @objectors + [fix]
-  } else {
-    @objectors == [fix] or @objectors == old @objectors and @objectors.has(fix)
   }
 
   // A good fix is believed unless a jump is in question.
@@ -224,6 +212,22 @@ pub spec fn Gate.withdraws(self, fix: Fix) -> Bool {
     and @objectors.size == @settings.relocation_fixes
     and @objectors.last() is some(latest)
     and @settings.can_reach(latest, fix)
+}
+
+// The objectors are the latest accurate fixes in a row, and nothing keeps their run from growing.
+pub spec fn Gate.tracks_dates(self, before: Gate, fix: Fix, outcome: Outcome) -> Bool {
+  withdraws = before.withdraws(fix)
+  previous = if outcome.is_ignored() or withdraws { before.previous } else { before.trusted?.time }
+  @previous == previous
+    and if outcome is :too_vague {
+      @objectors == before.objectors
+    } else if withdraws or not before.is_objection(fix) {
+      @objectors.is_empty()
+    } else if before.objectors.last() is some(latest) and @settings.can_reach(latest, fix) {
+      @objectors == before.objectors + [fix]
+    } else {
+      @objectors == [fix] or @objectors == before.objectors and @objectors.has(fix)
+    }
 }
 
 spec fn before_time(run: [Fix], time: Moment) -> [Fix] {

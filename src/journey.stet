@@ -332,6 +332,16 @@ pub spec fn Journey.can_rewind_to(self, earlier: Journey) -> Bool {
     and @logbook.continues(earlier.logbook)
 }
 
+// What a relocation makes of a journey, or of none yet. Only claims call this.
+pub fn relocated(before: Journey?, fix: Fix, settings: Settings) -> Journey {
+  proved require before is not some(journey)
+    or fix.time > journey.latest.fix.time and journey.is_settled(settings)
+
+  var after = before else return Journey(fix, is_relocation: true, settings)
+  after.add(fix, is_relocation: true, settings)
+  after
+}
+
 pub spec fn Journey.is_on_trip(self) -> Bool { @phase is :traveling(_) }
 
 // The accepted fixes that may be a departure, and haven't been measured.
