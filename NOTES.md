@@ -17,24 +17,25 @@
 8. A parked cart gets no mileage from a bad first fix, if the later ones are honest and all clear of
    its area and noise radius, and `departure_fixes` is above 1.
 9. A misdated fix that's withdrawn leaves no trace but in the count of ignored fixes.
-10. Jumps that disagree add no mileage.
+10. Jumps that disagree add no mileage. A fix within reach of the longest silence isn't a jump.
 
 ## Other rules
 - The straight line across a short gap, such as a tunnel, is distance. Across an outage or a
   relocation it isn't.
 - A short halt is moving time. Only a recognized stop is stopped time.
-- An ignored fix doesn't extend the elapsed time, which runs from the first accepted fix to the last.
+- An ignored fix doesn't extend the elapsed time, which ends at the last accepted fix.
 - The latest accepted fix is withdrawn once more than `relocation_fixes` accurate fixes in a row
   contradict its date. Each has to be dated more than `max_outage` before it, later than every other
   accepted fix, and within reach of the one before. The last is `:relocated`, and the others are
   `:out_of_order`. Then all is as if the withdrawn fix had been ignored and the run had confirmed a
   jump. If it was the first fix, the track starts at the relocation.
 - A vague fix, or an exact repeat of one in that run, neither counts toward it nor breaks it.
-- Other wrong dates are believed. A first fix that's dated years back adds those years as unknown time.
+- Other wrong dates are believed. A first fix that's dated years back adds those years as unknown
+  time.
 - An outlier at a possible speed counts on a trip, until its stop is recognized. At a stop, fewer
   than `departure_fixes` in a row don't.
 - A small jump in a fast drive passes as travel if the object is soon within reach of the last
-  accepted fix, at no more than twice its present speed. So 80 m is counted at 30 m/s with 1 m fixes.
+  accepted fix, at no more than twice its present speed. So 80 m counts at 30 m/s with 1 m fixes.
 - A later fix agrees with a jump if it can be reached from the previous fix of that run. If it can
   also be reached from the last accepted fix, the run has to explain it at less than half the speed.
 - Once two jumps disagree, the reach from the last accepted fix stops growing. A fix is allowed the

@@ -36,14 +36,14 @@ demo/main.stet is a longer example with a noisy receiver, which `stet run demo/m
 |-|-|
 | `Fix(time, x, y, accuracy, height)` | Makes a fix from floats in meters. The height is optional. It fails with `InvalidFix` for a NaN, a negative accuracy or a number beyond ±10⁹. |
 | `Odometer(settings)` | Starts to follow one object. The settings are optional. |
-| `add(fix)` | Takes the next fix. It returns `:accepted` or `:relocated`, or why the fix was ignored: `:jumped`, `:too_vague` or `:out_of_order`. |
+| `add(fix)` | Takes the next fix. It returns `:accepted` or `:relocated`, or why the fix was ignored: `:jumped`, `:too_vague` or `:out_of_order`. A misdated fix may be withdrawn later, and then counts as ignored. |
 | `distance()`, `is_stopped()`, `anchor()` | Give the present state, in constant time. |
 | `summary()` | Returns the totals and a copy of the `trips`, `stops` and `splits`, as if the track ended now. More fixes may follow. |
 | `summarize(fixes, settings)` | Returns the summary of a whole track. |
 
 Positions are on a plane, so project latitude and longitude first. Lengths come back as `Meters`,
 which are exact to the millimeter. Memory grows with the trips, stops and splits, and not with the
-fixes.
+fixes. The one exception is a run of jumps whose silences keep getting longer, at 16 bytes each.
 
 ## How it decides
 - **Distance** is measured from an anchor, which holds until a fix is outside its noise radius. So
@@ -64,7 +64,7 @@ fixes.
 | `noise_margin` | 2 | The noise radius is this many times the sum of the anchor's and the fix's accuracies. |
 | `worst_accuracy` | 50 m | A vaguer fix is ignored. |
 | `max_speed` | 70 m/s | A faster step or run of steps, after allowing for noise, is a jump. |
-| `relocation_fixes` | 3 | How many later fixes have to agree with a jump. |
+| `relocation_fixes` | 3 | How many later fixes have to agree with a jump, or with a fix that contradicts a date. |
 | `stop_radius` | 15 m | The size of a stop's area, to which each fix's accuracy is added. |
 | `stop_time` | 2 min | How long fixes have to linger. |
 | `departure_fixes` | 3 | How many fixes in a row it takes to leave an area. |
@@ -77,19 +77,55 @@ fixes.
 The defaults suit a fix every few seconds. If yours are minutes apart, raise `max_gap` and
 `max_outage` above that interval, and lower `departure_fixes`.
 
+## Guesses about bad fixes
+These four rules keep one bad fix from spoiling a day. Each is a guess, and can be wrong both ways.
+The figures are for the default settings and 5 m fixes. NOTES.md has the exact rules.
+
+**A fix that's dated far ahead** is withdrawn once more than `relocation_fixes` fixes in a row are
+dated over `max_outage` before it, and agree. The last of them is a relocation.
+- It lets through a date that's up to `max_outage` ahead, and two misdated fixes that are accepted
+  in a row. Good fixes are then ignored until the clock catches up. A first fix that's dated in the
+  past is believed too, and adds unknown time.
+- It loses the way from the last good fix to the relocation, which is 150 m at 30 m/s with a fix
+  each second. A true fix after an outage is withdrawn if the receiver then sends its backlog.
+
+**A first fix, or the first after an outage,** was an outlier if the next `departure_fixes` fixes
+agree on another spot. The step from it isn't counted.
+- It lets through an outlier if the object drives off at once, if a second bad fix agrees with it,
+  if it confirmed a relocation, or if `departure_fixes` is 1.
+- It loses a real first step that ends in a halt or a crawl. If fixes are minutes apart, that can be
+  a whole trip.
+
+**Among jumps that disagree,** a fix may be as far away as the longest silence allows, so a tunnel
+with wild fixes at its ends is counted.
+- It lets through any wild fix within that reach, which is 4.2 km after a silent minute. That's
+  mileage on a trip, and at a stop if `departure_fixes` of them come in a row.
+- It loses a stretch that's longer than any one silence explains, such as two tunnels with only wild
+  fixes between them.
+
+**A change of height** that's faster than `max_vertical_speed`, after allowing for noise, is neither
+climb nor descent.
+- It lets through a wrong height that's near enough: 30 m off after a second, or 1,500 m off after
+  two and a half minutes with no height. The way there and the way back are judged separately.
+- It loses a real change that fast, as in an aircraft, and the real change across a wrong height.
+  It also loses any part of a slope that hadn't been counted yet.
+
 ## What's proved
 These hold for all fixes and settings, for calls that return. It isn't proved that no call panics,
 and one does if a total passes 9 × 10¹⁵ m. An *honest* fix is one that's within its stated accuracy
-of the true position.
+of the true position. A fix that has been withdrawn no longer counts as accepted.
 
 **Standing still**
 - A fix inside the anchor's noise radius adds no distance.
 - An object that stands still for a whole track, with honest fixes, has a distance of exactly 0.
+- So does one whose first fix is bad, if the rest are honest and all clear of that fix's area and
+  noise radius, and `departure_fixes` is above 1. The same after an outage is only tested.
 - One that drives in and then stands, with honest fixes, adds no more than the noise radius that it
   arrived with and twice their worst accuracy, however long it stands. That's 30 m for 5 m fixes and
   the default margin. It's counted from the first fix at the spot, which has to come during a trip.
 - From any other point, standing still adds no more than the way from the anchor to the spot and one
-  fix's error, unless fixes of another place are waiting to confirm a departure.
+  fix's error, unless fixes of another place are waiting to confirm a departure. If the latest fix
+  ended an outage at rest, the way is the longer of those from the anchors before and after it.
 
 **Travel**
 - During a trip, each accepted fix beyond the noise radius adds the straight line from the anchor,
@@ -106,12 +142,19 @@ of the true position.
   neither adds distance. That the limit holds over many steps too is only tested.
 - An ignored fix changes nothing that's measured. An accurate fix that's within reach of all the
   accepted ones is accepted, unless a jump is in question.
-- A relocation takes a run of `relocation_fixes` fixes after the jump, each of which can be reached
-  from the one before.
+- A relocation takes a run of `relocation_fixes` fixes after the jump, or after the first fix that
+  contradicts a date. Each can be reached from the one before.
 - A jump that lasts is accepted, whatever came before it. Take more than `relocation_fixes` accurate
   fixes in a row, each within reach of the one before. Unless the first is out of order, they
   aren't all ignored. If the jump has come within reach by then, telling it from travel is only
   tested.
+
+**Wrong dates**
+- The latest accepted fix is withdrawn if it's followed by more than `relocation_fixes` accurate
+  fixes, each more than `max_outage` before it, later than the other accepted fixes, and within
+  reach of the one before. No fix is withdrawn without such a run.
+- All that's measured is then just what a relocation would have made of it without that fix, which
+  counts as ignored. That later fixes then get the same outcomes too is only tested.
 
 **Summaries,** from `summary()` or `summarize`
 - Moving, stopped and unknown time are never negative, and add up exactly to the elapsed time.
@@ -128,8 +171,9 @@ of the true position.
 ## What's only tested
 Where trips and stops begin and end, which other time is unknown, stop locations, the amount of
 climb, the moment of each split, `is_stopped()`, when a better fix replaces the anchor, and how
-`Fix` reads floats. It's also only tested that a cart with honest fixes comes to a stop, that noise or
-a stray outlier doesn't end one, that honest heights add no climb on level ground, and that jumps
+`Fix` reads floats. It's also only tested that a cart with honest fixes comes to a stop, that noise
+or a stray outlier doesn't end one, that honest heights add no climb on level ground, that an
+impossible change of height adds none, that a tunnel among wild fixes is counted, and that jumps
 which disagree add no distance. NOTES.md says where an outlier does count.
 
 So is closeness to the truth, on a simulated receiver. A cart that's parked for eight hours among

@@ -97,7 +97,8 @@ pub fn Odometer.new(options: Settings = Settings {}) -> Odometer {
   Odometer { gate: Gate(options) }
 }
 
-// Takes the next fix, and says what became of it.
+// Takes the next fix, and says what became of it. A relocation may withdraw the latest accepted fix
+// as misdated, and that one then counts as ignored.
 pub fn Odometer.add(edit self, fix: Fix) -> Outcome {
   // `base` is the journey that the fix is added to.
   spec withdraws = (old @gate).withdraws(fix)

@@ -285,6 +285,13 @@ test "if the first fix is withdrawn, the track starts at the relocation" {
   expect summary.elapsed == 96s and summary.moving == 96s and summary.ignored_fixes == 4
 }
 
+test "a date that's only a little ahead is believed, and so are two wrong ones in a row" {
+  drive = going(0, 200, 0, 30)
+  expect distance_of(misdated(drive, 100, 1001)) == 2970
+  expect distance_of(misdated(drive, 100, 1005)) == 5850
+  expect distance_of(misdated(misdated(drive, 100, 86_500), 101, 86_501)) == 2970
+}
+
 test "a stop goes on through a withdrawn fix, wherever that was" {
   summary = summarize(parked(0, 200, 0) + [fix(86_400, each(0, 9000))] + parked(202, 400, 0))
   expect stop_times(summary) == [(at(0), at(400))] and times(summary) == [0s, 395s, 5s]
