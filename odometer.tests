@@ -303,6 +303,12 @@ test "a withdrawn fix may be one that confirmed a jump" {
   expect summary.distance == 0 and summary.ignored_fixes == 7
 }
 
+test "a tracker that often sleeps isn't slowed by being ready to withdraw a fix" {
+  // If each outage copied the stops so far, this would run out of time.
+  track = List.filled_by(200_000, i => fix(1000 * i, i / 2 * 100))
+  expect summarize(track).stops.size == 100_000
+}
+
 test "a track that starts at a relocation doesn't start with an outlier" {
   expect distance_of([fix(86_400, 0)] + parked(1, 4, 0) + parked(5, 9, 60)) == 60
 }
