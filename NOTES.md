@@ -1,10 +1,15 @@
 # Notes
 
 ## Open questions
-- **What if an outage or a relocation falls among the fixes that would show an outlier?** Here it
-  starts measuring over by itself, as it does anywhere, and the outlier adds no distance either way.
-  But a stop is then dated from the far side of it. The alternative is to date the stop from the fix
-  after the outlier, which takes holding fixes back across an outage.
+- **Is a lone first fix still doubted once the ignition has made a stop of it?** The ticket has a
+  departure count the line from the anchor, which for a bad first fix breaks rule 8. So here it may
+  still be an outlier. Its stop then stays, at the outlier's place, and ends at "on".
+- **Does the anchor hold through a relocation while off?** Holding it would put the jump into the
+  next trip, against rule 4. So here the first fix from then on that's inside the stop takes the
+  anchor, unless it's inside the noise radius.
+- **What if the wait that "off" ends is longer than `max_outage`?** Here it's unknown time of the
+  trip or stop, and no more, so a departure after "on" counts the line from the anchor. The
+  alternative is to take the next fix as ending an outage.
 
 ## Rules that must always hold
 1. A parked cart travels nowhere: fixes inside the anchor's noise radius add no distance.
@@ -18,12 +23,16 @@
    its area and noise radius, and `departure_fixes` is above 1.
 9. A misdated fix that's withdrawn leaves no trace but in the count of ignored fixes.
 10. Jumps that disagree add no mileage. A fix within reach of the longest silence isn't a jump.
+11. From "off" to the next "on", whatever the fixes say, nothing adds distance, climb, descent or
+    moving time, and all the elapsed time lies in one stop.
+12. These rules hold with signals too, and a track with none is measured as if there were no
+    ignition.
 
 ## Other rules
 - The straight line across a short gap, such as a tunnel, is distance. Across an outage or a
   relocation it isn't.
 - A short halt is moving time. Only a recognized stop is stopped time.
-- An ignored fix doesn't extend the elapsed time, which ends at the last accepted fix.
+- Elapsed time runs from the first accepted fix to the latest accepted fix or signal.
 - The latest accepted fix is withdrawn once more than `relocation_fixes` accurate fixes in a row
   contradict its date. Each has to be dated more than `max_outage` before it, later than every other
   accepted fix, and within reach of the one before. The last is `:relocated`, and the others are
@@ -53,9 +62,12 @@
   the step from it is no distance, climb or trip, and its time is unknown. Measuring starts over
   from the first of those fixes, and a stop before the outage stays ended. With `departure_fixes` at
   1 the step counts.
-- A relocation ends a stop, unless it lands back in it. It doesn't end a trip.
+- An outage or a relocation among the fixes that would show an outlier starts measuring over by
+  itself. The outlier adds no distance, and a stop is dated from the far side of the break.
+- A relocation ends a stop, unless it lands back in it or the ignition is off. It doesn't end a
+  trip.
 - A stop goes on through a gap or an outage if the object is still there afterward. That time counts
-  toward `stop_time`, and is the stop's `unknown`.
+  toward `stop_time`, and with the ignition on it's the stop's `unknown`.
 - A wait at the start of a track, or after a relocation or an outage ended a stop or a trip, is
   unknown until it has become a stop or part of a trip. So are the fixes that may be a departure.
 - A trip's time leaves out the crossing of a stop's area at either end, and its distance doesn't.
@@ -74,3 +86,26 @@
   heights are measured on from the new one. The fix's position counts as usual.
 - A change of height during a stop, a relocation or an outage isn't climb or descent.
 - A split's `elapsed` runs from the first accepted fix, and includes stops.
+
+### The ignition
+- It starts on. Signals before the first accepted fix only set its state, so a track may begin off,
+  at a stop.
+- A signal is ignored if it repeats the present state, or else if it's dated before the latest
+  accepted fix or signal. It then changes nothing, even if that fix is later withdrawn, and it isn't
+  counted among the ignored fixes.
+- An accurate fix that's dated before the latest accepted signal is out of order. It breaks a run
+  against a date, as other late fixes do. A fix and a signal may share a time, in either order.
+- With the ignition on, a signal ends or starts a wait as a fix does.
+- "Off" is a stop at once. A trip ends at the signal, and the stop begins there, placed at the
+  latest accepted fix. The anchor holds. At rest, the stop goes on or the wait so far becomes one,
+  and fixes that were held back as a possible departure are dropped.
+- Until "on", all time is that stop's stopped time and its time off. Only fixes that haven't left
+  the stop count toward its place, and a much better one replaces the anchor as at any rest.
+- After "on" the stop goes on as any other does. It ends at that signal or at its last fix,
+  whichever is later. Another "off" before a departure is part of the same stop.
+- The time off is no outage. A departure counts the straight line from the anchor, and a split on
+  that line is timed from the stop's end. Heights are measured afresh from the first after "on".
+- The object was moved while off if the first accepted fix after the latest "on" has left the stop,
+  and either the accepted fix before it had too, or it's out of the anchor's reach in the time since
+  "on". The fix before may be one that "off" dropped. The new fix is treated as ending an outage.
+- Stopped time that isn't time off is idling.
