@@ -1,7 +1,8 @@
-// Decides which fixes to believe.
+// Decides which fixes and signals to believe.
 
 import ./fixes { Fix, separation }
 import ./settings { Settings }
+import ./signals { Ignition, Signal, SignalOutcome }
 import ./silences { Silences }
 
 // What became of a fix.
@@ -10,7 +11,7 @@ pub type Outcome =
   | relocated     // It confirmed a jump or a wrong date, so measuring goes on from here.
   | jumped        // It's ignored, as it implies an impossible speed or follows a fix that did.
   | too_vague     // It's ignored, as its accuracy is worse than `worst_accuracy`.
-  | out_of_order  // It's ignored, as it's a repeat, or no later than the last accepted fix.
+  | out_of_order  // It's ignored, as it's a repeat, or late for the last accepted fix or signal.
 
 pub table Outcome.is_ignored(self) -> Bool {
   :accepted or :relocated                => false
@@ -32,6 +33,8 @@ pub type Gate {
   pub readonly previous: Moment? = none,
   // The latest accurate fixes, which agree with each other that the trusted one is misdated.
   pub readonly objectors: List<Fix> = [],
+  // The latest accepted signal.
+  pub readonly signal: Signal? = none,
 }
   claim (@baseline is none) == (@trusted is none)
   claim if @suspects.is_empty() { @silences is none and not @jumps_disagree }
@@ -96,6 +99,11 @@ pub fn Gate.judge(edit self, fix: Fix) -> Outcome {
   }
 
   if fix.accuracy > @settings.worst_accuracy { return :too_vague }
+  if @signal is some(signal) and fix.time < signal.time {
+    @objectors.clear()
+    return :out_of_order
+  }
+
   trusted = @trusted else {
     @trust(fix, baseline: fix)
     return :accepted
@@ -139,6 +147,19 @@ pub fn Gate.judge(edit self, fix: Fix) -> Outcome {
   @break_silence(trusted, fix)
   :jumped
 }
+
+pub fn Gate.judge_signal(edit self, signal: Signal) -> SignalOutcome {
+  if signal.ignition == @ignition() { return :repeated }
+  if @signal is some(latest) and signal.time < latest.time { return :out_of_order }
+  if @trusted is some(latest) and signal.time < latest.time { return :out_of_order }
+
+  // Any fix that could contradict the trusted one's date is now out of order.
+  @objectors.clear()
+  @signal = signal
+  :accepted
+}
+
+pub fn Gate.ignition(self) -> Ignition { @signal?.ignition else :on }
 
 // Ignores a fix that's no later than the trusted one, unless it's the last of a run that shows that
 // one to be misdated. Then it takes that one's place.

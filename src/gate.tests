@@ -1,4 +1,4 @@
-import ./samples { fix, parked }
+import ./samples { fix, off, on, parked }
 
 fn outcomes(track: [Fix], settings: Settings = Settings {}) -> List<Outcome> {
   var gate = Gate(settings)
@@ -178,4 +178,46 @@ test "the fix that overrules a date may be overruled in turn, but no earlier one
       .find_last_where(o => o is :relocated)
     == 3
   expect relocates_at([fix(5001, 0)] + parked(1, 9, 0)) is none
+}
+
+test "a signal is ignored if it repeats the present state, which starts on" {
+  var gate = Gate(Settings {})
+  expect [on(0), off(1), off(2), off(0), on(1), on(3)].map(signal => gate.judge_signal(signal))
+    == [:repeated, :accepted, :repeated, :repeated, :accepted, :repeated]
+}
+
+test "a signal is ignored if it's dated before the latest accepted fix or signal" {
+  var gate = Gate(Settings {})
+  for next in [fix(10, 0), fix(20, 9000), fix(30, 0, accuracy: 51)] { _ = gate.judge(next) }
+  expect [off(9), off(10), on(15), off(14), off(15)].map(signal => gate.judge_signal(signal))
+    == [:out_of_order, :accepted, :accepted, :out_of_order, :accepted]
+}
+
+test "an accurate fix that's dated before the latest accepted signal is out of order" {
+  var gate = Gate(Settings {})
+  if each(false, true) { _ = gate.judge(fix(0, 0)) }
+  _ = gate.judge_signal(off(10))
+  expect [fix(9, 0, accuracy: 51), fix(9, 0), fix(10, 0), fix(10, 1)].map(next => gate.judge(next))
+    == [:too_vague, :out_of_order, :accepted, :out_of_order]
+}
+
+test "a jump's run goes on through a signal" {
+  var gate = Gate(Settings {})
+  for next in [fix(0, 0)] + parked(1, 3, 5000) { _ = gate.judge(next) }
+  expect gate.judge_signal(off(4)) == :accepted and gate.judge(fix(4, 5000)) == :relocated
+}
+
+test "a fix that's dated before a signal is no witness against a date, and breaks the run" {
+  var gate = Gate(Settings {})
+  _ = gate.judge(fix(0, 0))
+  _ = gate.judge_signal(off(10))
+  track = [fix(5000, 0)] + parked(6, 12, 0) + [fix(9, 0)] + parked(13, 20, 0)
+  expect track.map(next => gate.judge(next)).find(:relocated) == 12
+}
+
+test "an accepted signal ends a run against a date, and an ignored one doesn't" {
+  var gate = Gate(Settings {})
+  for next in [fix(0, 0), fix(5000, 0)] + parked(1, 3, 0) { _ = gate.judge(next) }
+  is_ignored = gate.judge_signal(each(on(5000), off(3), off(5000))).is_ignored()
+  expect gate.judge(fix(4, 0)) == if is_ignored { :relocated } else { :out_of_order }
 }

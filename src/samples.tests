@@ -1,6 +1,7 @@
-// Short ways for tests to write fixes.
+// Short ways for tests to write fixes and signals.
 
 import ./fixes { Coordinate, Fix, Length, Meters }
+import ./signals { Signal }
 
 pub fn at(second: Int) -> Moment { Moment.from_seconds(1_800_000_000 + second) }
 
@@ -15,3 +16,6 @@ pub fn going(first: Int, last: Int, x: Int, speed: Int) -> List<Fix> {
 }
 
 pub fn parked(first: Int, last: Int, x: Int) -> List<Fix> { going(first, last, x, 0) }
+
+pub fn off(second: Int) -> Signal { Signal { time: at(second), ignition: :off } }
+pub fn on(second: Int) -> Signal { Signal { time: at(second), ignition: :on } }
