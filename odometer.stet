@@ -9,6 +9,7 @@ import ./src/gate { Gate }
 import ./src/journey { Bookmark, Journey, relocated }
 import ./src/logbook
 import ./src/settings
+import ./src/signals
 import ./src/splitter
 
 pub type Meters = fixes.Meters
@@ -17,6 +18,11 @@ pub type Length = fixes.Length
 pub type Point = fixes.Point
 pub type Fix = fixes.Fix
 pub type InvalidFix = fixes.InvalidFix
+
+pub type Ignition = signals.Ignition
+pub type Signal = signals.Signal
+pub type SignalOutcome = signals.SignalOutcome
+pub type Event = signals.Event
 
 pub type Settings = settings.Settings
 pub type Factor = settings.Factor
@@ -37,7 +43,7 @@ pub data Summary {
   distance: Meters = 0,
   climb: Meters = 0,
   descent: Meters = 0,
-  // From the first accepted fix to the latest. The next three add up to it.
+  // From the first accepted fix to the latest fix or signal. The next three add up to it.
   elapsed: Duration = 0s,
   moving: Duration = 0s,
   stopped: Duration = 0s,
@@ -144,7 +150,10 @@ pub fn Odometer.add(edit self, fix: Fix) -> Outcome {
   claim @gate.baseline == old @gate.baseline or @gate.baseline == fix and not result.is_ignored()
 
   claim if withdraws { result is :relocated }
-  claim if result is :relocated { @journey == relocated(base, fix, @gate.settings) }
+  claim if result is :relocated {
+    @journey == relocated(base, fix, @gate.ignition(), @gate.settings)
+  }
+
   claim if result is :relocated and not withdraws {
     (old @gate.suspects).size == @gate.settings.relocation_fixes
       and (old @gate.suspects).last() is some(witness)
@@ -186,7 +195,7 @@ pub fn Odometer.add(edit self, fix: Fix) -> Outcome {
   }
 
   claim if base is none and not result.is_ignored() {
-    @journey == Journey(fix, result is :relocated, @gate.settings)
+    @journey == Journey(fix, result is :relocated, @gate.ignition(), @gate.settings)
   }
 
   claim if not result.is_ignored() { @gate.suspects.is_empty() }
@@ -224,7 +233,7 @@ pub fn Odometer.add(edit self, fix: Fix) -> Outcome {
   }
 
   // The gate only believes an earlier date if the latest fix was misdated, so that's withdrawn.
-  if edit @journey is some(current) and fix.time <= current.latest.fix.time {
+  if edit @journey is some(current) and fix.time < current.latest.fix.time {
     @ignored_fixes += 1
     if @bookmark is some(bookmark) { current.rewind(bookmark) } else { @journey = none }
   }
@@ -238,10 +247,29 @@ pub fn Odometer.add(edit self, fix: Fix) -> Outcome {
 
     current.add(fix, outcome is :relocated, @gate.settings)
   } else {
-    @journey = Journey(fix, outcome is :relocated, @gate.settings)
+    @journey = Journey(fix, outcome is :relocated, @gate.ignition(), @gate.settings)
   }
 
   outcome
+}
+
+// Takes a change of the ignition, in among the fixes, and says what became of it. "Off" is a stop
+// at once, and nothing is measured until "on".
+pub fn Odometer.add_signal(edit self, signal: Signal) -> SignalOutcome {
+  outcome = @gate.judge_signal(signal)
+  if outcome.is_ignored() { return outcome }
+
+  // No fix from before a signal can be withdrawn.
+  @bookmark = none
+  if edit @journey is some(current) { current.add_signal(signal, @gate.settings) }
+  outcome
+}
+
+internal fn Odometer.add_event(edit self, event: Event) {
+  match event {
+    :fix(fix) => _ = @add(fix)
+    :signal(signal) => _ = @add_signal(signal)
+  }
 }
 
 // The distance so far, which never goes down.
@@ -263,7 +291,7 @@ pub fn Odometer.is_stopped(self) -> Bool {
   @journey is some(current) and current.is_stopped(@gate.settings)
 }
 
-// Sums up the track as if it ended at the latest fix. More fixes may be added afterward.
+// Sums up the track as if it ended at the latest fix or signal. More may be added afterward.
 pub fn Odometer.summary(self) -> Summary {
   claim result.distance == @distance() and result.ignored_fixes == @ignored_fixes
   claim result.times_add_up() and result.parts_agree() and result.has_splits_for(@gate.settings)
@@ -332,5 +360,12 @@ pub fn summarize(track: [Fix], options: Settings = Settings {}) -> Summary {
     _ = odometer.add(fix)
   }
 
+  odometer.summary()
+}
+
+// Sums up a whole track of fixes and signals, which are in order of time.
+pub fn summarize_events(track: [Event], options: Settings = Settings {}) -> Summary {
+  var odometer = Odometer(options)
+  for event in track { odometer.add_event(event) }
   odometer.summary()
 }

@@ -201,7 +201,8 @@ pub fn add_misdated(edit odometer: Odometer, misdated: Fix, run: [Fix]) -> Bool 
   }
 
   claim if result {
-    odometer.journey == relocated(old odometer.journey, run[run.size - 1], settings)
+    odometer.journey
+      == relocated(old odometer.journey, run[run.size - 1], odometer.gate.ignition(), settings)
   }
 
   claim if result {

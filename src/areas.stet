@@ -37,6 +37,9 @@ pub fn Area.add(edit self, mark: Mark) {
   @weighted_y += weight * mark.fix.y.units
 }
 
+// Makes the stay last until a mark that says nothing about its place.
+pub fn Area.extend(edit self, mark: Mark) { @until = mark }
+
 pub fn Area.center(self) -> Point {
   Point { x: mean(@weighted_x, @weight), y: mean(@weighted_y, @weight) }
 }

@@ -1,4 +1,4 @@
-// Turns the accepted fixes into trips and stops.
+// Turns the accepted fixes and signals into trips and stops.
 
 import ./altimeter { Altimeter }
 import ./areas { Area, StopSearch }
@@ -7,8 +7,9 @@ import ./fixes { Fix, Meters, Point, separation }
 import ./gauge { Gauge }
 import ./logbook { Logbook, Mark, Route, add_up_to }
 import ./settings { Settings }
+import ./signals { Ignition, Signal }
 
-// The logbook has what's settled, and the phase has the stretch from there to the latest fix.
+// The logbook has what's settled, and the phase has the stretch from there to the latest mark.
 pub type Journey {
   pub readonly gauge: Gauge,
   pub readonly logbook: Logbook,
@@ -21,7 +22,15 @@ type Phase = resting(Rest) | traveling(Travel)
 // The object hasn't left this area. `strays` are the latest fixes, which say that it has. They're
 // held back until there are enough of them, so that an outlier adds no mileage to a parked object.
 // It `may_be_outlier` while all that it has is a receiver's first fix on waking.
-type Rest { area: Area, strays: List<Mark> = [], may_be_outlier: Bool = false }
+type Rest {
+  area: Area,
+  strays: List<Mark> = [],
+  may_be_outlier: Bool = false,
+  engine: Engine = :stayed_on,
+}
+
+// What the ignition has done during a rest.
+type Engine = stayed_on | off | back_on
 
 type Travel {
   from: Point,
@@ -40,18 +49,24 @@ pub type Bookmark {
   pub readonly journey: ProofOnly<Journey>,
 }
 
-pub fn Journey.new(first: Fix, is_relocation: Bool, settings: Settings) -> Journey {
+pub fn Journey.new(
+  first: Fix,
+  is_relocation: Bool,
+  ignition: Ignition,
+  settings: Settings,
+) -> Journey {
   mark = Mark { fix: first, unknown: 0s }
+  engine: Engine = if ignition is :off { :off } else { :stayed_on }
   Journey {
     gauge: Gauge(first, settings),
     logbook: Logbook(mark),
     latest: mark,
-    phase: :resting(Rest { area: Area(mark), may_be_outlier: not is_relocation }),
+    phase: :resting(Rest { area: Area(mark), may_be_outlier: not is_relocation, engine }),
   }
 }
 
 pub fn Journey.add(edit self, fix: Fix, is_relocation: Bool, settings: Settings) {
-  proved require fix.time > @latest.fix.time and @is_consistent(@latest, settings)
+  proved require fix.time >= @latest.fix.time and @is_consistent(@latest, settings)
   claim @is_consistent(@latest, settings)
   claim @latest.fix == fix and @logbook.start == old @logbook.start
   claim @gauge.distance >= old @gauge.distance
@@ -86,15 +101,15 @@ pub fn Journey.add(edit self, fix: Fix, is_relocation: Bool, settings: Settings)
         0s
       }
 
-  interval = fix.time - @latest.fix.time
-  is_outage = interval > settings.max_outage
+  if @is_off() { return @add_while_off(fix, settings) }
+
+  is_outage = fix.time - @latest.fix.time > settings.max_outage
   is_break = is_relocation or is_outage
-  is_watched = not is_break and interval <= settings.max_gap
-  mark = Mark { fix, unknown: @latest.unknown + if is_watched { 0s } else { interval } }
+  mark = @next_mark(fix, is_break, settings)
 
   // A trip goes on through a relocation alone, which is only a correction by the receiver.
   ends_phase = match @phase {
-    :resting(rest) => is_break and has_left(rest.area, @gauge.anchor, fix, settings)
+    :resting(rest) => is_break and has_left(rest, @gauge.anchor, fix, settings)
     :traveling(travel) => is_outage and not travel.search.holds(fix, settings)
   }
 
@@ -117,6 +132,57 @@ pub fn Journey.add(edit self, fix: Fix, is_relocation: Bool, settings: Settings)
   }
 
   @latest = mark
+}
+
+// The stop goes on whatever the fix says, and only takes its place from one that hasn't left.
+fn Journey.add_while_off(edit self, fix: Fix, settings: Settings) {
+  @stay_off_until(fix)
+  if @phase is :resting(rest) and not has_left(rest, @gauge.anchor, fix, settings) {
+    @step(@latest, settings)
+  }
+}
+
+pub fn Journey.add_signal(edit self, signal: Signal, settings: Settings) {
+  here = Fix { ..@latest.fix, time: signal.time }
+  match signal.ignition {
+    :off => @switch_off(here, settings)
+    :on => @switch_on(here)
+  }
+}
+
+fn Journey.switch_off(edit self, here: Fix, settings: Settings) {
+  is_outage = here.time - @latest.fix.time > settings.max_outage
+  @latest = @next_mark(here, is_outage, settings)
+  match edit @phase {
+    :traveling(travel) => {
+      @logbook.add_trip(@latest, route(travel, @gauge))
+      @phase = :resting(Rest { area: Area(@latest), engine: :off })
+    }
+    :resting(rest) => {
+      rest.area.extend(@latest)
+      rest.strays.clear()
+      rest.engine = :off
+    }
+  }
+}
+
+fn Journey.switch_on(edit self, here: Fix) {
+  @stay_off_until(here)
+  if edit @phase is :resting(rest) { rest.engine = :back_on }
+}
+
+// With the ignition off, no wait is unknown.
+fn Journey.stay_off_until(edit self, fix: Fix) {
+  :resting(rest) = edit @phase else panic("the ignition is only off at a rest")
+  @latest = Mark { ..@latest, fix }
+  rest.area.extend(@latest)
+}
+
+// The mark that ends the present wait, with the ignition on.
+fn Journey.next_mark(self, fix: Fix, is_break: Bool, settings: Settings) -> Mark {
+  wait = fix.time - @latest.fix.time
+  is_watched = not is_break and wait <= settings.max_gap
+  Mark { fix, unknown: @latest.unknown + if is_watched { 0s } else { wait } }
 }
 
 fn Journey.follow(edit self, mark: Mark, settings: Settings) {
@@ -174,7 +240,7 @@ fn Journey.step(edit self, mark: Mark, settings: Settings) {
       @gauge.advance(mark.fix, settings)
       travel.search.add(mark, settings)
     }
-    :resting(rest) => if has_left(rest.area, @gauge.anchor, mark.fix, settings) {
+    :resting(rest) => if has_left(rest, @gauge.anchor, mark.fix, settings) {
       rest.strays.push(mark)
     } else {
       rest.area.add(mark)
@@ -182,7 +248,7 @@ fn Journey.step(edit self, mark: Mark, settings: Settings) {
       for stray in rest.strays { @gauge.check_height(stray.fix, settings) }
       rest.strays.clear()
       @gauge.hold(mark.fix, settings)
-      if rest.area.is_stop(settings) { @gauge.start_step() }
+      if rest.is_stop(settings) { @gauge.start_step() }
     }
   }
 
@@ -219,7 +285,7 @@ fn Journey.depart(edit self, rest: Rest, settings: Settings) {
   if rest.is_outlier(settings) {
     @start_over(rest.strays[0], may_be_outlier: false)
   } else {
-    @start_trip(rest.area, rest.strays[0], settings)
+    @start_trip(rest, rest.strays[0], settings)
   }
 
   for at in 1..rest.strays.size {
@@ -241,12 +307,12 @@ fn Journey.depart(edit self, rest: Rest, settings: Settings) {
   }
 }
 
-fn Journey.start_trip(edit self, from: Area, first: Mark, settings: Settings) {
+fn Journey.start_trip(edit self, from: Rest, first: Mark, settings: Settings) {
   proved require @gauge.has_its_splits(settings) and @gauge.latest.time <= first.fix.time
-  proved require @logbook.until.precedes(from.until)
+  proved require @logbook.until.precedes(from.area.until)
 
   // Otherwise the rest was too short to be a stop, and its time goes to the trip.
-  if from.is_stop(settings) { @logbook.add_stop(from.until, from.center()) }
+  if from.is_stop(settings) { @logbook.add_stop(from.area.until, from.area.center()) }
 
   @phase = :traveling(Travel {
     from: @gauge.anchor.position(),
@@ -267,14 +333,14 @@ fn Journey.start_over(edit self, mark: Mark, may_be_outlier: Bool) {
   @phase = :resting(Rest { area: Area(mark), may_be_outlier })
 }
 
-// Books all the time up to the latest fix, as if the track ended there.
+// Books all the time up to the latest mark, as if the track ended there.
 fn Journey.close(edit self, settings: Settings) {
   proved require @is_consistent(@latest, settings)
 
   match @phase {
     :traveling(travel) => @logbook.add_trip(@latest, route(travel, @gauge))
     :resting(rest) => {
-      if rest.area.is_stop(settings) { @logbook.add_stop(rest.area.until, rest.area.center()) }
+      if rest.is_stop(settings) { @logbook.add_stop(rest.area.until, rest.area.center()) }
 
       // It's too soon to tell what a short rest or a few strays are.
       @logbook.add_unknown(@latest)
@@ -315,8 +381,10 @@ pub fn Journey.closed_logbook(self, settings: Settings) -> Logbook {
 }
 
 pub fn Journey.is_stopped(self, settings: Settings) -> Bool {
-  @phase is :resting(rest) and rest.area.is_stop(settings)
+  @phase is :resting(rest) and rest.is_stop(settings)
 }
+
+pub fn Journey.is_off(self) -> Bool { @phase is :resting(rest) and rest.engine is :off }
 
 pub spec fn Bookmark.is_faithful(self) -> Bool {
   @gauge == @journey.gauge.bookmark()
@@ -333,11 +401,11 @@ pub spec fn Journey.can_rewind_to(self, earlier: Journey) -> Bool {
 }
 
 // What a relocation makes of a journey, or of none yet. Only claims call this.
-pub fn relocated(before: Journey?, fix: Fix, settings: Settings) -> Journey {
+pub fn relocated(before: Journey?, fix: Fix, ignition: Ignition, settings: Settings) -> Journey {
   proved require before is not some(journey)
-    or fix.time > journey.latest.fix.time and journey.is_settled(settings)
+    or fix.time >= journey.latest.fix.time and journey.is_settled(settings)
 
-  var after = before else return Journey(fix, is_relocation: true, settings)
+  var after = before else return Journey(fix, is_relocation: true, ignition, settings)
   after.add(fix, is_relocation: true, settings)
   after
 }
@@ -465,13 +533,18 @@ spec fn Journey.trips_add_up(self) -> Bool {
 }
 
 // A fix only says that a resting object has left if it's clear of both the area and the noise.
-fn has_left(area: Area, anchor: Fix, fix: Fix, settings: Settings) -> Bool {
-  if area.holds(fix, settings) or settings.is_noise(anchor, fix) { return false }
-  if not area.is_stop(settings) { return true }
+fn has_left(rest: Rest, anchor: Fix, fix: Fix, settings: Settings) -> Bool {
+  if rest.area.holds(fix, settings) or settings.is_noise(anchor, fix) { return false }
+  if not rest.is_stop(settings) { return true }
 
   // The anchor may have been left on the way in, so a stop has the same noise around its center.
-  center = area.center()
+  center = rest.area.center()
   not settings.is_noise(Fix { ..anchor, x: center.x, y: center.y }, fix)
+}
+
+// The ignition going off makes a stop of a rest, however short.
+fn Rest.is_stop(self, settings: Settings) -> Bool {
+  @engine is not :stayed_on or @area.is_stop(settings)
 }
 
 // Whether the strays agree on one other spot. A single stray shows nothing about that.

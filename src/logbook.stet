@@ -2,8 +2,8 @@
 
 import ./fixes { Fix, Meters, Point }
 
-// An accepted fix. `unknown` adds up the gaps before it, so any two marks tell how much of the time
-// between them was watched.
+// An accepted fix, or for a signal the latest one with the signal's time. `unknown` adds up the
+// gaps before it, so any two marks tell how much of the time between them was watched.
 pub data Mark { fix: Fix, unknown: Duration }
 
 // The way from one stop to the next. `moving + unknown` is `end - start`.

@@ -1,0 +1,146 @@
+// Examples of tracks with ignition signals. The numbered cases are those of the ticket for them.
+
+import odometer { Event, Fix, Meters, Odometer, Settings, Summary, summarize, summarize_events }
+import ../src/samples { at, fix, going, parked }
+
+fn off(second: Int) -> List<Event> { [:signal(samples.off(second))] }
+fn on(second: Int) -> List<Event> { [:signal(samples.on(second))] }
+fn fixes(track: [Fix]) -> List<Event> { track.map(next => Event.fix(next)) }
+fn drive() -> List<Event> { fixes(going(0, 100, 0, 30)) }
+
+fn second_of(time: Moment) -> Int { (time - at(0)).seconds() }
+fn times(summary: Summary) -> [Duration; 3] { [summary.moving, summary.stopped, summary.unknown] }
+
+// The start, end and distance of each trip.
+fn trips(summary: Summary) -> List<(Int, Int, Meters)> {
+  summary.trips.map(trip => (second_of(trip.start), second_of(trip.end), trip.distance))
+}
+
+// The start, end and x of each stop.
+fn stops(summary: Summary) -> List<(Int, Int, Meters)> {
+  summary.stops.map(stop => (second_of(stop.start), second_of(stop.end), stop.place.x))
+}
+
+fn after_the_drive() -> Odometer {
+  var meter = Odometer()
+  for next in going(0, 100, 0, 30) { _ = meter.add(next) }
+  meter
+}
+
+test "case 2: off is a stop at once" {
+  var meter = after_the_drive()
+  expect meter.add_signal(samples.off(105)) == :accepted and meter.is_stopped()
+  expect trips(meter.summary()) == [(0, 105, 3000)] and stops(meter.summary()) == [(105, 105, 3000)]
+}
+
+test "case 2: it's still one stop if the ignition goes off again" {
+  wait = off(105) + on(135) + fixes(parked(136, 200, 3000)) + off(200) + on(260)
+  summary = summarize_events(drive() + wait + fixes(going(261, 270, 3030, 30)))
+  expect trips(summary) == [(0, 105, 3000), (260, 270, 300)]
+  expect stops(summary) == [(105, 260, 3000)] and times(summary) == [115s, 155s, 0s]
+}
+
+test "case 3: a track may begin off, and then outliers are no trips" {
+  track = List.filled_by(3601, i => fix(10 + i, if (10 + i) % 600 is 300..=302 { 45 } else { 0 }))
+  expect summarize(track).distance == 540 and summarize(track).trips.size == 6
+
+  summary = summarize_events(off(0) + fixes(track))
+  expect summary.distance == 0 and summary.trips.is_empty() and stops(summary) == [(10, 3610, 0)]
+  expect summary.elapsed == 3600s and times(summary) == [0s, 3600s, 0s]
+}
+
+test "case 7: repeated and late signals are ignored, and so is a fix from before one" {
+  var meter = after_the_drive()
+  expect [samples.on(100), samples.off(99), samples.off(300), samples.off(310)].map(
+    signal => meter.add_signal(signal)
+  ) == [:repeated, :out_of_order, :accepted, :repeated]
+  expect meter.add(fix(299, 3000)) == :out_of_order
+  expect meter.add_signal(samples.on(299)) == :out_of_order
+  expect meter.add_signal(samples.on(400)) == :accepted
+
+  summary = meter.summary()
+  expect trips(summary) == [(0, 300, 3000)] and stops(summary) == [(300, 400, 3000)]
+  expect (summary.trips[0].moving, summary.trips[0].unknown) == (100s, 200s)
+  expect summary.elapsed == 400s and times(summary) == [100s, 100s, 200s]
+  expect summary.ignored_fixes == 1
+}
+
+test "case 8: a signal stays ignored when the fix that it was late for is withdrawn" {
+  var meter = after_the_drive()
+  _ = meter.add_signal(samples.off(100))
+  expect meter.add(fix(86_500, 3000)) == :accepted
+  expect meter.add_signal(samples.on(101)) == :out_of_order
+  expect parked(102, 105, 3000).map(next => meter.add(next)).find(:relocated) == 3
+  expect meter.add_signal(samples.on(110)) == :accepted
+
+  summary = meter.summary()
+  expect stops(summary) == [(100, 110, 3000)] and times(summary) == [100s, 10s, 0s]
+  expect summary.elapsed == 110s and summary.ignored_fixes == 4
+}
+
+test "signals before the first fix only set the state" {
+  expect summarize_events(off(0) + on(50) + off(60)) == Summary {}
+  expect summarize_events(off(-50) + on(-10) + drive()) == summarize_events(drive())
+}
+
+test "a track whose first fix is withdrawn still begins off" {
+  summary = summarize_events(off(0) + fixes([fix(86_400, 0)] + going(1, 10, 0, 30)))
+  expect stops(summary) == [(4, 10, 90)] and summary.trips.is_empty()
+}
+
+test "a fix and a signal may share a time, in either order" {
+  track = fixes(going(0, 99, 0, 30)) + off(100) + fixes([fix(100, 2980)])
+  summary = summarize_events(track + on(200) + fixes([fix(200, 2990)]) + off(200))
+  expect trips(summary) == [(0, 100, 2970)] and stops(summary) == [(100, 200, 2980)]
+  expect summary.ignored_fixes == 0
+}
+
+test "a stop is placed at the latest fix, and the next trip is measured from the anchor" {
+  track =
+    drive() + fixes([fix(101, 3015)]) + off(101) + on(5000) + fixes(going(5001, 5003, 3045, 30))
+  summary = summarize_events(track)
+  expect stops(summary) == [(101, 5000, 3015)]
+  expect trips(summary) == [(0, 101, 3000), (5000, 5003, 105)]
+}
+
+test "a halt before off is the trip's, unless it was already a stop" {
+  expect stops(summarize_events(drive() + fixes(parked(101, 219, 3000)) + off(230)))
+    == [(230, 230, 3000)]
+  expect stops(summarize_events(drive() + fixes(parked(101, 220, 3000)) + off(230)))
+    == [(100, 230, 3000)]
+}
+
+test "off makes a stop of a wait, and drops the fixes that were held back" {
+  track = fixes(parked(0, 9, 0) + going(10, 11, 30, 30)) + off(12) + on(20)
+  summary = summarize_events(track + fixes([fix(21, 0), fix(22, 60)]))
+  expect stops(summary) == [(0, 21, 0)] and times(summary) == [0s, 21s, 1s]
+}
+
+test "with the ignition on, a signal ends or starts a wait as a fix does" {
+  expect times(summarize_events(drive() + off(220))) == [220s, 0s, 0s]
+  expect times(summarize_events(drive() + off(221))) == [100s, 0s, 121s]
+  expect times(summarize_events(drive() + off(1001), Settings { max_gap: 1h })) == [100s, 0s, 901s]
+
+  night = drive() + off(100) + on(4000)
+  expect times(summarize_events(night + fixes([fix(4120, 3000)]))) == [100s, 4020s, 0s]
+  expect times(summarize_events(night + fixes([fix(4121, 3000)]))) == [100s, 3900s, 121s]
+  expect times(summarize_events(night + off(4121))) == [100s, 3900s, 121s]
+}
+
+test "an outage after on ends the stop at that signal, if the object turns up elsewhere" {
+  summary = summarize_events(drive() + off(100) + on(200) + fixes(going(1101, 1111, 9000, 30)))
+  expect stops(summary) == [(100, 200, 3000)]
+  expect trips(summary) == [(0, 100, 3000), (1101, 1111, 300)]
+}
+
+test "an outage that ends at off doesn't keep the line from the anchor out of the next trip" {
+  summary = summarize_events(drive() + off(2000) + on(2100) + fixes(going(2110, 2120, 3500, 30)))
+  expect trips(summary) == [(0, 2000, 3000), (2100, 2120, 800)]
+}
+
+test "the time off is stopped through gaps, outages and relocations" {
+  night = [fix(300, 3010), fix(5000, 9000)] + parked(5001, 5004, 50_000)
+  summary = summarize_events(drive() + off(100) + fixes(night))
+  expect stops(summary) == [(100, 5004, 3005)] and times(summary) == [100s, 4904s, 0s]
+  expect summary.distance == 3000 and summary.ignored_fixes == 3
+}
