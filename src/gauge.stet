@@ -12,7 +12,8 @@ pub type Gauge {
   pub readonly splitter: Splitter,
   // When the next step begins: at the anchor's fix, or at the end of a stop there.
   step_start: Moment,
-  // The last fix that it was given, which shows how far that step had got by then.
+  // The last fix that it was given, which shows how far that step had got by then. It's dated at
+  // "on" if that came later.
   pub readonly latest: Fix,
   // The latest height that any fix had. It's only counted when the anchor moves, so a parked object
   // doesn't climb.
@@ -112,6 +113,13 @@ pub fn Gauge.hold(edit self, fix: Fix, settings: Settings) {
 pub fn Gauge.start_step(edit self) {
   @step_start = @latest.time
   @altimeter.start_from(@height)
+}
+
+// Begins the next step when the ignition comes on, and measures heights from the first after that.
+pub fn Gauge.resume(edit self, time: Moment) {
+  @latest = Fix { ..@latest, time, height: none }
+  @step_start = time
+  @restart_height(@latest)
 }
 
 // All of a gauge that can change while its distance doesn't.

@@ -168,6 +168,7 @@ fn Journey.switch_off(edit self, here: Fix, settings: Settings) {
 
 fn Journey.switch_on(edit self, here: Fix) {
   @stay_off_until(here)
+  @gauge.resume(here.time)
   if edit @phase is :resting(rest) { rest.engine = :back_on }
 }
 

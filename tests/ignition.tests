@@ -144,3 +144,33 @@ test "the time off is stopped through gaps, outages and relocations" {
   expect stops(summary) == [(100, 5004, 3005)] and times(summary) == [100s, 4904s, 0s]
   expect summary.distance == 3000 and summary.ignored_fixes == 3
 }
+
+fn at_height(track: [Fix], height: Int) -> List<Event> {
+  fixes(track.map(next => Fix { ..next, height: Meters(height) }))
+}
+
+test "case 1: a tracker that sleeps with the ignition has a stop between its trips" {
+  first = going(0, 100, 0, 30)
+  second = going(4010, 4100, 3300, 30)
+  expect summarize(first + second).distance == 5700 and summarize(first + second).stops.is_empty()
+
+  track = at_height(first, 100) + off(100) + on(4000) + at_height(second, 160)
+  summary = summarize_events(track, Settings { splits_at: [3150] })
+  expect trips(summary) == [(0, 100, 3000), (4000, 4100, 3000)]
+  expect stops(summary) == [(100, 4000, 3000)] and times(summary) == [200s, 3900s, 0s]
+  expect summary.climb == 0 and summary.splits.map(split => split.time) == [at(4005)]
+}
+
+test "a split is timed from the stop's last fix, if that's after on" {
+  track = drive() + off(100) + on(4000) + fixes([fix(4006, 3000)] + going(4010, 4020, 3300, 30))
+  expect summarize_events(track, Settings { splits_at: [3150] }).splits[0].time == at(4008)
+}
+
+test "heights count from the first after on, and not from one while off" {
+  night = off(100)
+    + at_height([fix(200, 3000)], 0)
+    + on(300)
+    + at_height([fix(310, each(3000, 3030))], 60)
+  summary = summarize_events(drive() + night + at_height(going(320, 330, 3300, 30), 100))
+  expect (summary.climb, summary.descent) == (40, 0)
+}
