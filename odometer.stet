@@ -48,6 +48,8 @@ pub data Summary {
   moving: Duration = 0s,
   stopped: Duration = 0s,
   unknown: Duration = 0s,
+  // The part of `stopped` when the ignition was off. The rest is idling.
+  off: Duration = 0s,
   trips: List<Trip> = [],
   stops: List<Stop> = [],
   splits: List<Split> = [],
@@ -313,6 +315,7 @@ pub fn Odometer.summary(self) -> Summary {
     moving: book.moving,
     stopped: book.stopped,
     unknown: book.unknown,
+    off: book.off,
     trips: book.trips,
     stops: book.stops,
     splits: current.gauge.splitter.splits,

@@ -27,6 +27,7 @@ type Rest {
   strays: List<Mark> = [],
   may_be_outlier: Bool = false,
   engine: Engine = :stayed_on,
+  time_off: Duration = 0s,
 }
 
 // What the ignition has done during a rest.
@@ -175,6 +176,7 @@ fn Journey.switch_on(edit self, here: Fix) {
 // With the ignition off, no wait is unknown.
 fn Journey.stay_off_until(edit self, fix: Fix) {
   :resting(rest) = edit @phase else panic("the ignition is only off at a rest")
+  rest.time_off += fix.time - @latest.fix.time
   @latest = Mark { ..@latest, fix }
   rest.area.extend(@latest)
 }
@@ -313,7 +315,7 @@ fn Journey.start_trip(edit self, from: Rest, first: Mark, settings: Settings) {
   proved require @logbook.until.precedes(from.area.until)
 
   // Otherwise the rest was too short to be a stop, and its time goes to the trip.
-  if from.is_stop(settings) { @logbook.add_stop(from.area.until, from.area.center()) }
+  book_if_stop(edit @logbook, from, settings)
 
   @phase = :traveling(Travel {
     from: @gauge.anchor.position(),
@@ -341,7 +343,7 @@ fn Journey.close(edit self, settings: Settings) {
   match @phase {
     :traveling(travel) => @logbook.add_trip(@latest, route(travel, @gauge))
     :resting(rest) => {
-      if rest.is_stop(settings) { @logbook.add_stop(rest.area.until, rest.area.center()) }
+      book_if_stop(edit @logbook, rest, settings)
 
       // It's too soon to tell what a short rest or a few strays are.
       @logbook.add_unknown(@latest)
@@ -553,6 +555,12 @@ fn Rest.is_outlier(self, settings: Settings) -> Bool {
   @may_be_outlier
     and @strays.size > 1
     and @strays.all(stray => settings.is_noise(@strays[0].fix, stray.fix))
+}
+
+fn book_if_stop(edit logbook: Logbook, rest: Rest, settings: Settings) {
+  if rest.is_stop(settings) {
+    logbook.add_stop(rest.area.until, rest.area.center(), rest.time_off)
+  }
 }
 
 fn route(travel: Travel, gauge: Gauge) -> Route {

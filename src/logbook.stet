@@ -23,7 +23,15 @@ pub data Trip {
 pub data Route { from: Point, to: Point, distance: Meters, climb: Meters, descent: Meters }
 
 // A stay in one small area. `stopped + unknown` is `end - start`.
-pub data Stop { start: Moment, end: Moment, stopped: Duration, unknown: Duration, place: Point }
+pub data Stop {
+  start: Moment,
+  end: Moment,
+  stopped: Duration,
+  unknown: Duration,
+  place: Point,
+  // The part of `stopped` when the ignition was off. The rest is idling.
+  off: Duration = 0s,
+}
 
 // Accounts for the time from `start` to `until`.
 pub type Logbook {
@@ -32,6 +40,7 @@ pub type Logbook {
   pub readonly moving: Duration = 0s,
   pub readonly stopped: Duration = 0s,
   pub readonly unknown: Duration = 0s,
+  pub readonly off: Duration = 0s,
   pub readonly trips: List<Trip> = [],
   pub readonly stops: List<Stop> = [],
 }
@@ -75,14 +84,15 @@ pub fn Logbook.add_trip(edit self, end: Mark, route: Route) {
   @until = end
 }
 
-pub fn Logbook.add_stop(edit self, end: Mark, place: Point) {
+pub fn Logbook.add_stop(edit self, end: Mark, place: Point, off: Duration = 0s) {
   require @until.precedes(end)
   proved require @until.precedes(end)
 
   unknown = end.unknown - @until.unknown
   stopped = end.fix.time - @until.fix.time - unknown
-  @stops.push(Stop { start: @until.fix.time, end: end.fix.time, stopped, unknown, place })
+  @stops.push(Stop { start: @until.fix.time, end: end.fix.time, stopped, unknown, place, off })
   @stopped += stopped
+  @off += off
   @unknown += unknown
   @until = end
 }
@@ -101,6 +111,7 @@ pub type Bookmark {
   moving: Duration,
   stopped: Duration,
   unknown: Duration,
+  off: Duration,
   trips: Size,
   stops: Size,
 }
@@ -111,6 +122,7 @@ pub fn Logbook.bookmark(self) -> Bookmark {
     moving: @moving,
     stopped: @stopped,
     unknown: @unknown,
+    off: @off,
     trips: @trips.size,
     stops: @stops.size,
   }
@@ -124,6 +136,7 @@ pub fn Logbook.rewind(edit self, to: Bookmark, earlier: ProofOnly<Logbook>) {
   @moving = to.moving
   @stopped = to.stopped
   @unknown = to.unknown
+  @off = to.off
   @trips.truncate(to.trips)
   @stops.truncate(to.stops)
 }

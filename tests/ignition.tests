@@ -21,6 +21,11 @@ fn stops(summary: Summary) -> List<(Int, Int, Meters)> {
   summary.stops.map(stop => (second_of(stop.start), second_of(stop.end), stop.place.x))
 }
 
+// The time off in all, and then at each stop.
+fn times_off(summary: Summary) -> (Duration, List<Duration>) {
+  (summary.off, summary.stops.map(stop => stop.off))
+}
+
 fn after_the_drive() -> Odometer {
   var meter = Odometer()
   for next in going(0, 100, 0, 30) { _ = meter.add(next) }
@@ -38,6 +43,7 @@ test "case 2: it's still one stop if the ignition goes off again" {
   summary = summarize_events(drive() + wait + fixes(going(261, 270, 3030, 30)))
   expect trips(summary) == [(0, 105, 3000), (260, 270, 300)]
   expect stops(summary) == [(105, 260, 3000)] and times(summary) == [115s, 155s, 0s]
+  expect times_off(summary) == (90s, [90s])
 }
 
 test "case 3: a track may begin off, and then outliers are no trips" {
@@ -47,6 +53,7 @@ test "case 3: a track may begin off, and then outliers are no trips" {
   summary = summarize_events(off(0) + fixes(track))
   expect summary.distance == 0 and summary.trips.is_empty() and stops(summary) == [(10, 3610, 0)]
   expect summary.elapsed == 3600s and times(summary) == [0s, 3600s, 0s]
+  expect times_off(summary) == (3600s, [3600s])
 }
 
 test "case 7: repeated and late signals are ignored, and so is a fix from before one" {
@@ -62,7 +69,7 @@ test "case 7: repeated and late signals are ignored, and so is a fix from before
   expect trips(summary) == [(0, 300, 3000)] and stops(summary) == [(300, 400, 3000)]
   expect (summary.trips[0].moving, summary.trips[0].unknown) == (100s, 200s)
   expect summary.elapsed == 400s and times(summary) == [100s, 100s, 200s]
-  expect summary.ignored_fixes == 1
+  expect times_off(summary) == (100s, [100s]) and summary.ignored_fixes == 1
 }
 
 test "case 8: a signal stays ignored when the fix that it was late for is withdrawn" {
@@ -75,6 +82,7 @@ test "case 8: a signal stays ignored when the fix that it was late for is withdr
 
   summary = meter.summary()
   expect stops(summary) == [(100, 110, 3000)] and times(summary) == [100s, 10s, 0s]
+  expect times_off(summary) == (10s, [10s])
   expect summary.elapsed == 110s and summary.ignored_fixes == 4
 }
 
@@ -158,6 +166,7 @@ test "case 1: a tracker that sleeps with the ignition has a stop between its tri
   summary = summarize_events(track, Settings { splits_at: [3150] })
   expect trips(summary) == [(0, 100, 3000), (4000, 4100, 3000)]
   expect stops(summary) == [(100, 4000, 3000)] and times(summary) == [200s, 3900s, 0s]
+  expect times_off(summary) == (3900s, [3900s])
   expect summary.climb == 0 and summary.splits.map(split => split.time) == [at(4005)]
 }
 
@@ -173,4 +182,15 @@ test "heights count from the first after on, and not from one while off" {
     + at_height([fix(310, each(3000, 3030))], 60)
   summary = summarize_events(drive() + night + at_height(going(320, 330, 3300, 30), 100))
   expect (summary.climb, summary.descent) == (40, 0)
+}
+
+test "each stop has its own time off, and one with no signal has none" {
+  first = drive() + off(100) + on(130) + fixes(going(131, 140, 3030, 30) + parked(141, 300, 3300))
+  summary = summarize_events(first + fixes(going(301, 310, 3330, 30)) + off(310) + on(360))
+  expect times_off(summary) == (80s, [30s, 0s, 50s]) and summary.stopped == 240s
+}
+
+test "a stop's time off isn't counted twice if a withdrawn fix had ended it" {
+  track = drive() + off(100) + on(200) + fixes([fix(86_400, 9000)] + parked(201, 204, 3000))
+  expect times_off(summarize_events(track)) == (100s, [100s])
 }
