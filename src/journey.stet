@@ -30,8 +30,8 @@ type Rest {
   time_off: Duration = 0s,
 }
 
-// What the ignition has done during a rest.
-type Engine = stayed_on | off | back_on
+// What the ignition has done during a rest. It's `just_on` until a fix is accepted.
+type Engine = stayed_on | off | just_on | back_on
 
 type Travel {
   from: Point,
@@ -104,7 +104,7 @@ pub fn Journey.add(edit self, fix: Fix, is_relocation: Bool, settings: Settings)
 
   if @is_off() { return @add_while_off(fix, settings) }
 
-  is_outage = fix.time - @latest.fix.time > settings.max_outage
+  is_outage = fix.time - @latest.fix.time > settings.max_outage or @was_moved(fix, settings)
   is_break = is_relocation or is_outage
   mark = @next_mark(fix, is_break, settings)
 
@@ -118,6 +118,7 @@ pub fn Journey.add(edit self, fix: Fix, is_relocation: Bool, settings: Settings)
     @close(settings)
     @start_over(mark, may_be_outlier: not is_relocation)
   } else {
+    if edit @phase is :resting(rest) and rest.engine is :just_on { rest.engine = :back_on }
     if is_break {
       if edit @phase is :resting(rest) { rest.strays.clear() }
 
@@ -133,6 +134,15 @@ pub fn Journey.add(edit self, fix: Fix, is_relocation: Bool, settings: Settings)
   }
 
   @latest = mark
+}
+
+// Whether this is the first fix after "on", and shows that the object was carried away while off.
+pub fn Journey.was_moved(self, fix: Fix, settings: Settings) -> Bool {
+  @phase is :resting(rest)
+    and rest.engine is :just_on
+    and has_left(rest, @gauge.anchor, fix, settings)
+    and (has_left(rest, @gauge.anchor, @latest.fix, settings)
+      or not settings.can_reach(Fix { ..@gauge.anchor, time: @latest.fix.time }, fix))
 }
 
 // The stop goes on whatever the fix says, and only takes its place from one that hasn't left.
@@ -170,7 +180,7 @@ fn Journey.switch_off(edit self, here: Fix, settings: Settings) {
 fn Journey.switch_on(edit self, here: Fix) {
   @stay_off_until(here)
   @gauge.resume(here.time)
-  if edit @phase is :resting(rest) { rest.engine = :back_on }
+  if edit @phase is :resting(rest) { rest.engine = :just_on }
 }
 
 // With the ignition off, no wait is unknown.

@@ -194,3 +194,72 @@ test "a stop's time off isn't counted twice if a withdrawn fix had ended it" {
   track = drive() + off(100) + on(200) + fixes([fix(86_400, 9000)] + parked(201, 204, 3000))
   expect times_off(summarize_events(track)) == (100s, [100s])
 }
+
+test "case 4: a ferry's crossing isn't distance" {
+  crossing = List.filled_by(30, i => fix(110 + 10 * i, 3050 + 50 * i))
+  onward = going(430, 440, 4530, 30)
+  expect summarize(going(0, 100, 0, 30) + crossing + onward).distance == 4830
+
+  summary = summarize_events(drive() + off(100) + fixes(crossing) + on(400) + fixes(onward))
+  expect summary.distance == 3300 and trips(summary) == [(0, 100, 3000), (430, 440, 300)]
+  expect stops(summary) == [(100, 400, 3000)] and times(summary) == [110s, 300s, 30s]
+  expect times_off(summary) == (300s, [300s])
+}
+
+test "case 5: it was moved if the first fix after on is out of the anchor's reach" {
+  night = drive() + off(100) + on(4000)
+  onward = going(4010, 4020, 3720, 30)
+  driven = summarize_events(night + fixes(onward))
+  expect trips(driven)[1..] == [(4000, 4020, 1020)] and driven.unknown == 0s
+
+  moved = summarize_events(night + fixes(onward.map(next => Fix { ..next, x: next.x + 0.001 })))
+  expect trips(moved)[1..] == [(4010, 4020, 300)] and moved.unknown == 10s
+  expect stops(driven) == [(100, 4000, 3000)] and stops(moved) == stops(driven)
+}
+
+test "case 6: a bad fix on waking is a stray" {
+  track = drive() + off(100) + on(4000) + fixes([fix(4010, 3200)] + parked(4020, 4030, 3000))
+  summary = summarize_events(track)
+  expect summary.distance == 3000 and trips(summary) == [(0, 100, 3000)]
+  expect stops(summary) == [(100, 4030, 3000)] and times(summary) == [100s, 3930s, 0s]
+  expect times_off(summary) == (3900s, [3900s])
+}
+
+test "a fix that shows a move may be an outlier" {
+  track = drive() + off(100) + on(4000) + fixes([fix(4001, 3200)] + parked(4010, 4200, 3000))
+  summary = summarize_events(track)
+  expect stops(summary) == [(100, 4000, 3000), (4010, 4200, 3000)] and summary.distance == 3000
+}
+
+test "it wasn't moved if the fix on either side of on is at the stop" {
+  (before, after) = each((3000, 3100), (3100, 3000))
+  night = off(100) + fixes([fix(150, 3100), fix(190, before)]) + on(200) + fixes([fix(210, after)])
+  summary = summarize_events(drive() + night + fixes(going(220, 230, 3200, 30)))
+  expect summary.distance == 3500 and summary.unknown == 0s
+}
+
+test "only the first fix after the latest on can show a move" {
+  // The second fix is out of the anchor's reach in two seconds, and the first has left the stop.
+  track = drive() + off(100) + on(200) + fixes(going(201, 210, 3085, 70))
+  expect trips(summarize_events(track))[1..] == [(200, 210, 715)]
+
+  night = off(100) + on(200) + off(290) + on(300)
+  summary = summarize_events(drive() + night + fixes(going(301, 311, 3100, 30)))
+  expect stops(summary) == [(100, 300, 3000)] and trips(summary)[1..] == [(301, 311, 300)]
+}
+
+test "a fix that off dropped counts as the one before" {
+  track = fixes(parked(0, 200, 0) + [fix(201, 60)]) + off(202) + on(300)
+  expect trips(summarize_events(track + fixes(going(310, 320, 60, 30)))) == [(310, 320, 300)]
+}
+
+test "a fix that shares its time with on shows a move if it has left the stop" {
+  summary = summarize_events(drive() + off(100) + on(200) + fixes(going(200, 210, 3021, 30)))
+  expect trips(summary)[1..] == [(200, 210, 300)] and summary.unknown == 0s
+}
+
+test "once the first fix after on is withdrawn, the relocation is the first" {
+  track = drive() + off(100) + on(200) + fixes([fix(86_400, 3000)] + going(201, 214, 3030, 30))
+  summary = summarize_events(track)
+  expect stops(summary) == [(100, 200, 3000)] and trips(summary)[1..] == [(204, 214, 300)]
+}
