@@ -295,10 +295,12 @@ fn Journey.depart(edit self, rest: Rest, settings: Settings) {
     }
   }
 
+  // A rest that was too short to be a stop goes to the trip, or is unknown.
+  book_if_stop(edit @logbook, rest, settings)
   if rest.is_outlier(settings) {
     @start_over(rest.strays[0], may_be_outlier: false)
   } else {
-    @start_trip(rest, rest.strays[0], settings)
+    @start_trip(rest.strays[0], settings)
   }
 
   for at in 1..rest.strays.size {
@@ -320,12 +322,8 @@ fn Journey.depart(edit self, rest: Rest, settings: Settings) {
   }
 }
 
-fn Journey.start_trip(edit self, from: Rest, first: Mark, settings: Settings) {
+fn Journey.start_trip(edit self, first: Mark, settings: Settings) {
   proved require @gauge.has_its_splits(settings) and @gauge.latest.time <= first.fix.time
-  proved require @logbook.until.precedes(from.area.until)
-
-  // Otherwise the rest was too short to be a stop, and its time goes to the trip.
-  book_if_stop(edit @logbook, from, settings)
 
   @phase = :traveling(Travel {
     from: @gauge.anchor.position(),

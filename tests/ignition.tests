@@ -263,3 +263,16 @@ test "once the first fix after on is withdrawn, the relocation is the first" {
   summary = summarize_events(track)
   expect stops(summary) == [(100, 200, 3000)] and trips(summary)[1..] == [(204, 214, 300)]
 }
+
+test "a bad first fix is no trip, though the ignition has made a stop of it" {
+  start = each(off(0) + fixes([fix(0, 200)]), fixes([fix(0, 200)]) + off(0))
+  summary = summarize_events(start + on(100) + fixes(parked(110, 300, 0)))
+  expect summary.distance == 0 and summary.trips.is_empty()
+  expect stops(summary) == [(0, 100, 200), (110, 300, 0)] and times(summary) == [0s, 290s, 10s]
+  expect times_off(summary) == (100s, [100s, 0s])
+}
+
+test "a first fix is no outlier once another has agreed with it while off" {
+  track = off(0) + fixes(parked(0, 1, 200)) + on(100) + fixes(parked(110, 300, 0))
+  expect trips(summarize_events(track)) == [(100, 110, 200)]
+}
