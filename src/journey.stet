@@ -28,6 +28,8 @@ type Rest {
   may_be_outlier: Bool = false,
   engine: Engine = :stayed_on,
   time_off: Duration = 0s,
+  // There was a relocation while off, and no fix has been at the stop since.
+  is_adrift: Bool = false,
 }
 
 // What the ignition has done during a rest. It's `just_on` until a fix is accepted.
@@ -102,7 +104,7 @@ pub fn Journey.add(edit self, fix: Fix, is_relocation: Bool, settings: Settings)
         0s
       }
 
-  if @is_off() { return @add_while_off(fix, settings) }
+  if @is_off() { return @add_while_off(fix, is_relocation, settings) }
 
   is_outage = fix.time - @latest.fix.time > settings.max_outage or @was_moved(fix, settings)
   is_break = is_relocation or is_outage
@@ -119,17 +121,7 @@ pub fn Journey.add(edit self, fix: Fix, is_relocation: Bool, settings: Settings)
     @start_over(mark, may_be_outlier: not is_relocation)
   } else {
     if edit @phase is :resting(rest) and rest.engine is :just_on { rest.engine = :back_on }
-    if is_break {
-      if edit @phase is :resting(rest) { rest.strays.clear() }
-
-      // At rest the anchor holds through noise, or it could creep away a break at a time.
-      if @phase is :resting(_) and settings.is_noise(@gauge.anchor, fix) {
-        @gauge.restart_height(fix)
-      } else {
-        @gauge.move_anchor(fix)
-      }
-    }
-
+    if is_break or @is_adrift() { @skip_to(fix, settings) }
     @follow(mark, settings)
   }
 
@@ -146,11 +138,28 @@ pub fn Journey.was_moved(self, fix: Fix, settings: Settings) -> Bool {
 }
 
 // The stop goes on whatever the fix says, and only takes its place from one that hasn't left.
-fn Journey.add_while_off(edit self, fix: Fix, settings: Settings) {
+fn Journey.add_while_off(edit self, fix: Fix, is_relocation: Bool, settings: Settings) {
   @stay_off_until(fix)
-  if @phase is :resting(rest) and not has_left(rest, @gauge.anchor, fix, settings) {
-    @step(@latest, settings)
+  if edit @phase is :resting(rest) and has_left(rest, @gauge.anchor, fix, settings) {
+    if is_relocation { rest.is_adrift = true }
+    return
   }
+
+  if is_relocation or @is_adrift() { @skip_to(fix, settings) }
+  @step(@latest, settings)
+}
+
+// Goes on with the same trip or rest from a fix, and doesn't measure the way there.
+fn Journey.skip_to(edit self, fix: Fix, settings: Settings) {
+  if edit @phase is :resting(rest) {
+    rest.strays.clear()
+    rest.is_adrift = false
+
+    // At rest the anchor holds through noise, or it could creep away a break at a time.
+    if settings.is_noise(@gauge.anchor, fix) { return @gauge.restart_height(fix) }
+  }
+
+  @gauge.move_anchor(fix)
 }
 
 pub fn Journey.add_signal(edit self, signal: Signal, settings: Settings) {
@@ -395,6 +404,7 @@ pub fn Journey.is_stopped(self, settings: Settings) -> Bool {
   @phase is :resting(rest) and rest.is_stop(settings)
 }
 
+pub fn Journey.is_adrift(self) -> Bool { @phase is :resting(rest) and rest.is_adrift }
 pub fn Journey.is_off(self) -> Bool { @phase is :resting(rest) and rest.engine is :off }
 
 pub spec fn Bookmark.is_faithful(self) -> Bool {

@@ -276,3 +276,25 @@ test "a first fix is no outlier once another has agreed with it while off" {
   track = off(0) + fixes(parked(0, 1, 200)) + on(100) + fixes(parked(110, 300, 0))
   expect trips(summarize_events(track)) == [(100, 110, 200)]
 }
+
+test "a relocation while off isn't added to the next trip" {
+  // It lands inside the wide stop or outside it, and is at 300 m just before on, or just after.
+  jump = fixes(parked(0, 200, 0)) + off(200) + fixes(parked(201, 204, each(300, 500)))
+  back = each(fixes([fix(290, 300)]) + on(300), on(300) + fixes([fix(300, 300)]))
+  track = jump + back + fixes(going(301, 320, 330, 30))
+  summary = summarize_events(track, Settings { stop_radius: 400 })
+  expect summary.ignored_fixes == 3 and summary.distance == 600 and summary.stops.size == 1
+}
+
+test "a relocation that leaves the stop while off is a move" {
+  track = drive() + off(100) + fixes(parked(101, 104, 3500)) + on(200)
+  summary = summarize_events(track + fixes(going(260, 270, 3500, 30)))
+  expect stops(summary) == [(100, 200, 3000)] and trips(summary)[1..] == [(260, 270, 300)]
+}
+
+test "the anchor holds through a long silence while off" {
+  track = fixes(parked(0, 200, 0)) + off(200) + fixes([fix(5000, 300)]) + on(5000)
+  summary =
+    summarize_events(track + fixes(going(5001, 5020, 330, 30)), Settings { stop_radius: 400 })
+  expect summary.distance == 900
+}
