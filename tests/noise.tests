@@ -1,7 +1,7 @@
 // Compares summaries with the truth, for a simulated receiver and the default settings.
 
 import math { tau }
-import odometer { Fix, Meters, Summary, summarize }
+import odometer { Event, Fix, Meters, Signal, Summary, summarize, summarize_events }
 import random
 
 // Makes a fix each second. As on a phone, 68% of them are within the accuracy that they report.
@@ -81,4 +81,29 @@ test "a loop over a hill and a night's rest are measured closely, on foot or by 
   // The time to cross a stop's area, at each end of the trip, may go to the stop.
   expect (summary.moving.float_seconds() - F64(seconds)).abs() * speed < 80.0
   expect (summary.climb - 100).abs() < 15
+}
+
+test "a van whose tracker sleeps with the ignition has a trip and a stop for each drop" {
+  var receiver = Receiver { rng: random.new(each(0..3)), accuracy: 5.0, memory: 0.98 }
+  var events = List<Event>(), x = 0.0, off = 0s
+  for _ in 0..20 {
+    // It goes 1500 m, and the receiver takes up to half a minute to find it.
+    blind = if events.is_empty() { 0 } else { receiver.rng.between(1, 30) }
+    for second in 0..=100 {
+      receiver.observe(x + 15.0 * F64(second), 0.0)
+      if second >= blind { events.push(:fix(receiver.track[receiver.track.size - 1])) }
+    }
+
+    x += 1500.0
+    arrival = Moment.from_seconds(receiver.track.size - 1)
+    pause = receiver.rng.between(30, 1800)
+    receiver.wait(pause - 1, x)
+    off += pause * 1s
+    events.push(:signal(Signal { time: arrival, ignition: :off }))
+    events.push(:signal(Signal { time: arrival + pause * 1s, ignition: :on }))
+  }
+
+  summary = summarize_events(events)
+  expect summary.trips.size == 20 and summary.stops.size == 20
+  expect summary.off == off and summary.unknown == 0s and (summary.distance - 30_000).abs() < 150
 }

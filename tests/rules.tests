@@ -1,6 +1,9 @@
 // Checks the rules in NOTES.md on generated tracks, as a user of the package sees them.
 
-import odometer { Fix, Meters, MetersPerSecond, Odometer, Settings, Summary, summarize }
+import odometer {
+  Event, Fix, Ignition, Meters, MetersPerSecond, Odometer, Settings, Signal, SignalOutcome, Summary,
+  summarize, summarize_events,
+}
 import random
 
 // Small limits, so that a short track has many stops, gaps and outages.
@@ -52,12 +55,14 @@ fn expect_times_add_up(summary: Summary, accepted: [Fix], settings: Settings) {
   expect summary.unknown >= gaps
 }
 
-fn expect_parts_match_totals(summary: Summary, settings: Settings) {
+// `off_at` has the times of the accepted fixes and signals that left the ignition off.
+fn expect_parts_match_totals(summary: Summary, settings: Settings, off_at: [Moment] = []) {
   expect summary.trips.sum(trip => trip.distance) == summary.distance
   expect summary.trips.sum(trip => trip.climb) == summary.climb
   expect summary.trips.sum(trip => trip.descent) == summary.descent
   expect summary.trips.sum(trip => trip.moving.micros()) == summary.moving.micros()
   expect summary.stops.sum(stop => stop.stopped.micros()) == summary.stopped.micros()
+  expect summary.stops.sum(stop => stop.off.micros()) == summary.off.micros()
 
   for trip in summary.trips {
     expect trip.start < trip.end and trip.distance > 0
@@ -67,6 +72,8 @@ fn expect_parts_match_totals(summary: Summary, settings: Settings) {
 
   for stop in summary.stops {
     expect stop.end - stop.start >= settings.stop_time
+      or off_at.any(time => stop.start <= time <= stop.end)
+    expect 0s <= stop.off <= stop.stopped
     expect stop.stopped + stop.unknown == stop.end - stop.start
   }
 }
@@ -113,12 +120,168 @@ fn expect_rules_after_each_fix(track: [Fix], settings: Settings) {
   }
 
   expect before.ignored_fixes == track.size - accepted.size
-  expect summarize(track, settings) == before
+  expect summarize(track, settings) == before and before.off == 0s
+  expect summarize_events(track.map(fix => Event.fix(fix)), settings) == before
 }
 
 test "the rules hold on a messy track" (seed: u64) {
   var rng = random.new(seed)
   expect_rules_after_each_fix(random_track(edit rng), random_settings(edit rng))
+}
+
+// Puts signals among fixes. Some are repeats, late or misdated, and some share a fix's time.
+fn with_signals(track: [Fix], edit rng: random.Rng) -> List<Event> {
+  var events = List<Event>()
+  chance = rng.float() * 0.5
+  for fix in track {
+    while rng.chance(chance) {
+      shift = if rng.chance(0.1) { rng.between(-50, 10) } else { rng.between(-1, 0) }
+      ignition: Ignition = if rng.chance(0.5) { :off } else { :on }
+      events.push(:signal(Signal { time: fix.time + shift * 1s, ignition }))
+    }
+
+    events.push(:fix(fix))
+  }
+
+  events
+}
+
+// An accepted fix or signal, and the state of the ignition after it.
+data Entry { time: Moment, is_fix: Bool, ignition: Ignition }
+
+// Works out the times from what was accepted, and nothing else.
+fn expect_times_follow(summary: Summary, accepted: [Entry], settings: Settings) {
+  entries = accepted[accepted.find_where(entry => entry.is_fix) else accepted.size..]
+  elapsed = if entries.last() is some(last) { last.time - entries[0].time } else { 0s }
+  expect summary.elapsed == elapsed
+  expect summary.moving + summary.stopped + summary.unknown == elapsed
+
+  var gaps = 0s, off = 0s, off_since: Moment? = none
+  for i, entry in entries {
+    wait = if i == 0 { 0s } else { entry.time - entries[i - 1].time }
+    if off_since is not none {
+      off += wait
+    } else if wait > min(settings.max_gap, settings.max_outage) {
+      gaps += wait
+    }
+
+    if entry.ignition is :off and off_since is none { off_since = entry.time }
+    if off_since is some(since) and (entry.ignition is :on or i == entries.size - 1) {
+      expect summary.stops.any(stop => stop.start <= since and entry.time <= stop.end)
+      off_since = none
+    }
+  }
+
+  expect summary.off == off and summary.unknown >= gaps
+}
+
+fn expect_rules_after_each_event(track: [Event], settings: Settings) {
+  var meter = Odometer(settings), accepted = List<Entry>(), before = Summary {}
+  for event in track {
+    ignition = accepted.last()?.ignition else Ignition.on
+    latest = accepted.last()?.time
+    match event {
+      :signal(signal) => {
+        outcome = meter.add_signal(signal)
+        expect outcome
+          == if signal.ignition == ignition {
+            SignalOutcome.repeated
+          } else if latest is some(time) and signal.time < time {
+            :out_of_order
+          } else {
+            :accepted
+          }
+
+        if outcome.is_ignored() {
+          expect meter.summary() == before
+        } else {
+          accepted.push(Entry { time: signal.time, is_fix: false, ignition: signal.ignition })
+        }
+      }
+      :fix(fix) => if not meter.add(fix).is_ignored() {
+        // Only a fix can be withdrawn, and only the latest.
+        if latest is some(time) and fix.time < time { expect accepted.pop()?.is_fix == true }
+        expect accepted.all(entry => entry.time <= fix.time)
+        accepted.push(Entry { time: fix.time, is_fix: true, ignition })
+      }
+    }
+
+    summary = meter.summary()
+    off_at = accepted.filter(entry => entry.ignition is :off).map(entry => entry.time)
+    expect_times_follow(summary, accepted, settings)
+    expect_parts_match_totals(summary, settings, off_at)
+    expect_every_split(summary, settings)
+    expect summary.distance >= before.distance and summary.climb >= before.climb
+    expect summary.splits.first_items(before.splits.size) == before.splits
+    if ignition is :off {
+      expect summary.trips == before.trips and summary.unknown == before.unknown
+      expect meter.is_stopped() == (meter.anchor() is not none)
+    }
+
+    before = summary
+  }
+
+  fixes = track.count(event => event is :fix(_))
+  expect before.ignored_fixes == fixes - accepted.count(entry => entry.is_fix)
+  expect summarize_events(track, settings) == before
+}
+
+test "the rules hold on a messy track with signals" (seed: u64) {
+  var rng = random.new(seed)
+  track = random_track(edit rng)
+  expect_rules_after_each_event(with_signals(track, edit rng), random_settings(edit rng))
+}
+
+test "the rules hold for any fixes, signals and settings" (track: List<Event>, settings: Settings) {
+  expect_rules_after_each_event(track, Settings { ..settings, split_every: none })
+}
+
+test "a misdated fix leaves no trace, at any point of a track with signals" (seed: u64) {
+  var rng = random.new(seed)
+  settings = random_settings(edit rng)
+  fixes = random_track(edit rng)[..rng.between(1, 40)]
+  start = with_signals(fixes, edit rng)
+  if summarize_events(start, settings).ignored_fixes == fixes.size { return }
+
+  // There may be signals just before it. The run is out of all reach, so a twin relocates too.
+  time = (fixes.map(fix => fix.time).max() else panic("it has a fix")) + 10s
+  signals =
+    [Ignition.off, :on][..rng.below(3)].map(ignition => Event.signal(Signal { time, ignition }))
+  wrong = Fix { ..fixes[fixes.size - 1], time: time + 24h, accuracy: 1, height: 500 }
+  run = List.filled_by(40, i => Fix {
+    time: time + (i + 1) * 1s,
+    x: Meters(30 * i),
+    y: 1_000_000,
+    accuracy: 5,
+  })
+
+  rest = run[..10].map(fix => Event.fix(fix)) + with_signals(run[10..], edit rng)
+
+  twin = summarize_events(start + signals + rest, settings)
+  expect summarize_events(start + signals + [Event.fix(wrong)] + rest, settings)
+    == Summary { ..twin, ignored_fixes: twin.ignored_fixes + 1 }
+}
+
+test "a parked cart travels nowhere with any signals, even after a bad first fix" (seed: u64) {
+  var rng = random.new(seed)
+  settings = Settings { ..random_settings(edit rng), departure_fixes: rng.between(2, 5) }
+  first_error = each(0, 200)
+  var second = 0
+  track = List.filled_by(60, i => {
+    second += rng.between(1, if rng.chance(0.2) { 100 } else { 5 })
+    accuracy = rng.between(0, 20)
+    Fix {
+      time: Moment.from_seconds(second),
+      x: Meters(rng.between(-accuracy, accuracy) + if i == 0 { first_error } else { 0 }),
+      y: 0,
+      accuracy: Meters(accuracy),
+      height: Meters(rng.below(100)),
+    }
+  })
+
+  summary = summarize_events(with_signals(track, edit rng), settings)
+  expect (summary.distance, summary.climb, summary.descent) == (0, 0, 0)
+  expect summary.trips.is_empty()
 }
 
 test "a receiver that sends each fix twice gives the same summary" (seed: u64) {
