@@ -58,7 +58,7 @@ pub data Summary {
 
 spec fn Summary.times_add_up(self) -> Bool {
   @moving >= 0s
-    and @stopped >= 0s
+    and @stopped >= @off >= 0s
     and @unknown >= 0s
     and @moving.micros() + @stopped.micros() + @unknown.micros() == @elapsed.micros()
 }
@@ -67,6 +67,7 @@ spec fn Summary.times_add_up(self) -> Bool {
 spec fn Summary.parts_agree(self) -> Bool {
   @moving.micros() == @trips.sum(trip => trip.moving.micros())
     and @stopped.micros() == @stops.sum(stop => stop.stopped.micros())
+    and logbook.are_off_for(@stops, @off)
     and logbook.add_up_to(@trips, @distance, @climb, @descent)
     and logbook.are_fully_timed(@trips, @stops)
     and logbook.are_in_sequence(@trips, @stops)
@@ -85,18 +86,26 @@ pub type Odometer {
   internal readonly bookmark: Bookmark? = none,
   internal readonly ignored_fixes: Size = 0,
 }
-  claim @journey?.latest.fix == @gate.trusted
-  claim if @journey is some(current) { current.is_settled(@gate.settings) }
+  claim match @gate.trusted {
+    some(fix) => @journey?.latest.fix == Fix { ..fix, time: @gate.or_signal(fix.time) }
+    none => @journey is none
+  }
+  claim if @journey is some(current) {
+    current.is_settled(@gate.settings) and current.is_off() == (@gate.ignition() is :off)
+  }
   claim if @bookmark is some(bookmark) {
     bookmark.is_faithful()
       and bookmark.journey.is_settled(@gate.settings)
-      and @gate.previous == bookmark.journey.latest.fix.time
+      and bookmark.journey.is_off() == (@gate.ignition() is :off)
+      and @gate.previous is some(previous)
+      and @gate.or_signal(previous) == bookmark.journey.latest.fix.time
       and @journey is some(current)
       and current.can_rewind_to(bookmark.journey)
       and (not current.is_on_trip() or bookmark.journey.is_on_trip())
   } else if @journey is some(current) {
     match @gate.previous {
-      some(previous) => current.latest.fix.time - previous <= @gate.settings.max_outage
+      some(previous) =>
+        current.latest.fix.time - @gate.or_signal(previous) <= @gate.settings.max_outage
       none => current.gauge.distance == 0
     }
   }
@@ -140,8 +149,8 @@ pub fn Odometer.add(edit self, fix: Fix) -> Outcome {
 
   // An ignored fix leaves no trace in what's measured.
   claim if result.is_ignored() { @journey == old @journey } else { @journey?.latest.fix == fix }
-  claim if base is some(before) and result is :accepted {
-    @gate.settings.can_reach(before.latest.fix, fix)
+  claim if old @gate.trusted is some(before) and result is :accepted {
+    @gate.settings.can_reach(before, fix)
   }
 
   // A good fix isn't turned away, and a relocation has its witnesses.
@@ -167,20 +176,32 @@ pub fn Odometer.add(edit self, fix: Fix) -> Outcome {
   claim (result is :out_of_order)
     == (result is not :too_vague and (old @gate).is_stale(fix) and not withdraws)
 
-  // An outage is never distance. Its time is unwatched, as a gap's and a relocation's are.
+  // An outage is never distance, and nor is a move while off. With the ignition on, its time is
+  // unwatched, as a gap's and a relocation's are.
   claim if base is some(before) and not result.is_ignored() {
     interval = fix.time - before.latest.fix.time
-    is_outage = interval > @gate.settings.max_outage
-    is_unwatched = is_outage or result is :relocated or interval > @gate.settings.max_gap
+    is_outage = interval > @gate.settings.max_outage or before.was_moved(fix, @gate.settings)
+    is_unwatched = not before.is_off()
+      and (is_outage or result is :relocated or interval > @gate.settings.max_gap)
     (not is_outage or @distance() == (old self).distance())
       and @unwatched() == before.latest.unknown + if is_unwatched { interval } else { 0s }
   }
 
   // Nor is a jump or an outage counted later, since measuring goes on from the far side of it.
+  // While off, that waits for a fix that's at the stop, or else for the first after "on".
   claim if base is some(before)
       and not result.is_ignored()
-      and (result is :relocated or fix.time - before.latest.fix.time > @gate.settings.max_outage) {
-    @journey is some(after) and after.goes_on_from(fix, @gate.settings)
+      and (result is :relocated or before.ends_outage(fix, @gate.settings) or before.is_adrift()) {
+    @distance() == (old self).distance()
+      and @journey is some(after)
+      and (after.goes_on_from(fix, @gate.settings) or after.is_off() and after.is_adrift())
+  }
+
+  // While off, the stop goes on whatever the fix says. No other time is time off.
+  claim if base is some(before) and not result.is_ignored() {
+    @journey is some(after)
+      and after.times_ignition(before)
+      and (not before.is_off() or after.stands_since(before))
   }
 
   // The laws about whole tracks, in `summarize` and proved.stet, rest on these.
@@ -192,7 +213,7 @@ pub fn Odometer.add(edit self, fix: Fix) -> Outcome {
 
   claim if base is some(before)
       and result is :accepted
-      and fix.time - before.latest.fix.time <= @gate.settings.max_outage {
+      and not before.ends_outage(fix, @gate.settings) {
     @journey is some(after) and after.measures(before, fix, @gate.settings)
   }
 
@@ -201,6 +222,14 @@ pub fn Odometer.add(edit self, fix: Fix) -> Outcome {
   }
 
   claim if not result.is_ignored() { @gate.suspects.is_empty() }
+  claim if result is :jumped { @gate.suspects.last() == fix }
+  claim if result is :jumped
+      and (old @gate.suspects).last() is some(latest)
+      and @gate.settings.can_reach(latest, fix) {
+    @gate.suspects.size == (old @gate.suspects).size + 1
+  }
+
+  claim @gate.trusted == if result.is_ignored() { old @gate.trusted } else { some(fix) }
   claim if result is :relocated and base is some(before) and before.is_on_trip() {
     @anchor() == fix
   }
@@ -225,7 +254,7 @@ pub fn Odometer.add(edit self, fix: Fix) -> Outcome {
       some(fix.time)
     }
 
-  claim @gate.settings == old @gate.settings
+  claim @gate.settings == old @gate.settings and @gate.signal == old @gate.signal
   claim @ignored_fixes == old @ignored_fixes + if result.is_ignored() or withdraws { 1 } else { 0 }
 
   outcome = @gate.judge(fix)
@@ -258,6 +287,25 @@ pub fn Odometer.add(edit self, fix: Fix) -> Outcome {
 // Takes a change of the ignition, in among the fixes, and says what became of it. "Off" is a stop
 // at once, and nothing is measured until "on".
 pub fn Odometer.add_signal(edit self, signal: Signal) -> SignalOutcome {
+  claim (result is :repeated) == (signal.ignition == (old @gate).ignition())
+  claim (result is :out_of_order)
+    == (result is not :repeated
+      and (old @gate.trusted is some(fix) and signal.time < fix.time
+        or old @gate.signal is some(earlier) and signal.time < earlier.time))
+  claim if result.is_ignored() {
+    self == old self
+  } else {
+    @gate.signal == signal and @bookmark is none
+  }
+
+  claim if not result.is_ignored() and old @journey is some(before) {
+    @journey is some(after) and after.follows_signal(before, signal, @gate.settings)
+  }
+
+  claim @distance() == (old self).distance() and @anchor() == (old self).anchor()
+  claim @gate.settings == old @gate.settings and @gate.trusted == old @gate.trusted
+  claim @ignored_fixes == old @ignored_fixes
+
   outcome = @gate.judge_signal(signal)
   if outcome.is_ignored() { return outcome }
 
@@ -300,6 +348,7 @@ pub fn Odometer.summary(self) -> Summary {
   claim result.unknown >= @unwatched()
   claim if @journey is some(current) {
     result.elapsed == current.latest.fix.time - current.logbook.start
+      and result.off.micros() == current.time_off()
       and splitter.are_within(result.splits, current.logbook.start, current.latest.fix.time)
   } else {
     result == Summary { ignored_fixes: @ignored_fixes }
@@ -341,6 +390,7 @@ pub fn summarize(track: [Fix], options: Settings = Settings {}) -> Summary {
   var odometer = Odometer(options)
   for at, fix in track {
     invariant if at == 0 { odometer == Odometer(options) }
+    invariant odometer.gate.signal is none
     invariant if options.are_noise(track) {
       odometer.distance() == 0
         and (odometer.anchor() is not some(anchor) or track.has(anchor))
@@ -368,6 +418,8 @@ pub fn summarize(track: [Fix], options: Settings = Settings {}) -> Summary {
 
 // Sums up a whole track of fixes and signals, which are in order of time.
 pub fn summarize_events(track: [Event], options: Settings = Settings {}) -> Summary {
+  claim result.times_add_up() and result.parts_agree() and result.has_splits_for(options)
+
   var odometer = Odometer(options)
   for event in track { odometer.add_event(event) }
   odometer.summary()

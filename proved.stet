@@ -178,7 +178,9 @@ pub fn outcome_of_lasting_jump(edit odometer: Odometer, run: [Fix]) -> Outcome? 
     invariant if at == 0 {
       not odometer.gate.is_stale(run[0])
     } else {
-      odometer.gate.suspects.size >= at and odometer.gate.suspects.last() == run[at - 1]
+      odometer.gate.suspects.size >= at
+        and odometer.gate.suspects.last() == run[at - 1]
+        and not odometer.gate.is_before_signal(run[at - 1])
     }
 
     outcome = odometer.add(fix)
@@ -197,6 +199,7 @@ pub fn add_misdated(edit odometer: Odometer, misdated: Fix, run: [Fix]) -> Bool 
     and odometer.gate.settings.is_a_run(run)
   proved require every fix in run {
     misdated.time - fix.time > odometer.gate.settings.max_outage
+      and not odometer.gate.is_before_signal(fix)
       and (odometer.gate.trusted is not some(before) or before.time < fix.time)
   }
 
@@ -209,11 +212,13 @@ pub fn add_misdated(edit odometer: Odometer, misdated: Fix, run: [Fix]) -> Bool 
     odometer.ignored_fixes == old odometer.ignored_fixes + run.size
   }
 
+  prove not odometer.gate.withdraws(misdated) by { prove misdated.time > run[0].time }
   if odometer.add(misdated).is_ignored() { return false }
   for at, fix in run[..run.size - 1] {
     invariant odometer.gate.trusted == misdated
       and odometer.gate.previous == old odometer.gate.trusted?.time
     invariant odometer.gate.objectors == run[..at]
+      and odometer.gate.signal == old odometer.gate.signal
     invariant odometer.bookmarked() == old odometer.journey
     invariant odometer.ignored_fixes == old odometer.ignored_fixes + at
 

@@ -46,7 +46,7 @@ pub fn Area.center(self) -> Point {
 
 // Whether the object could be within `stop_radius` of the center.
 pub fn Area.holds(self, fix: Fix, settings: Settings) -> Bool {
-  claim if @is_only(@since.fix) { result == drives.is_near(@since.fix, fix, settings) }
+  claim if @is_placed_by(@since.fix) { result == drives.is_near(@since.fix, fix, settings) }
 
   is_within(@center(), fix.position(), settings.stop_radius.units + fix.accuracy.units)
 }
@@ -129,9 +129,11 @@ pub spec fn Area.is_one_of(self, track: [Fix], count: Int) -> Bool {
   count <= track.size and any i in 0..count { @is_only(track[i]) }
 }
 
-pub spec fn Area.is_only(self, fix: Fix) -> Bool {
+pub spec fn Area.is_only(self, fix: Fix) -> Bool { @is_placed_by(fix) and @until.fix == fix }
+
+// Whether it starts at this fix, and no other has moved its center.
+pub spec fn Area.is_placed_by(self, fix: Fix) -> Bool {
   @since.fix == fix
-    and @until.fix == fix
     and @weighted_x == @weight * fix.x.units
     and @weighted_y == @weight * fix.y.units
 }

@@ -54,7 +54,8 @@ pub fn Gate.new(settings: Settings) -> Gate {
 }
 
 pub fn Gate.judge(edit self, fix: Fix) -> Outcome {
-  claim @settings == old @settings
+  claim @settings == old @settings and @signal == old @signal
+  claim if not result.is_ignored() { not @is_before_signal(fix) }
   claim @trusted == if result.is_ignored() { old @trusted } else { some(fix) }
   claim @baseline == old @baseline or @baseline == fix and not result.is_ignored()
   claim (result is :too_vague) == (fix.accuracy > @settings.worst_accuracy)
@@ -165,6 +166,7 @@ pub fn Gate.ignition(self) -> Ignition { @signal?.ignition else :on }
 // one to be misdated. Then it takes that one's place.
 fn Gate.judge_late(edit self, trusted: Fix, fix: Fix) -> Outcome {
   proved require @trusted == trusted and fix.accuracy <= @settings.worst_accuracy
+  proved require not @is_before_signal(fix)
 
   if not @contradicts(trusted, fix) {
     @objectors.clear()
@@ -208,20 +210,34 @@ fn Gate.break_silence(edit self, trusted: Fix, jump: Fix) {
   if edit @silences is some(silences) { silences.add(jump.time) }
 }
 
-// Whether a possible speed explains a fix, from both the trusted fix and the baseline.
+// Whether a fix is in order, and a possible speed explains it from the trusted fix and the
+// baseline.
 pub spec fn Gate.is_possible(self, fix: Fix) -> Bool {
-  (@trusted is not some(before) or @settings.can_reach(before, fix))
+  not @is_before_signal(fix)
+    and (@trusted is not some(before) or @settings.can_reach(before, fix))
     and (@baseline is not some(before) or @settings.can_reach(before, fix))
 }
 
-// Whether a fix is a repeat, or no later than the trusted one.
+// Whether a fix is a repeat, before the latest signal, or no later than the trusted fix.
 pub spec fn Gate.is_stale(self, fix: Fix) -> Bool {
-  @suspects.has(fix) or @trusted is some(before) and fix.time <= before.time
+  @suspects.has(fix)
+    or @is_before_signal(fix)
+    or @trusted is some(before) and fix.time <= before.time
+}
+
+pub spec fn Gate.is_before_signal(self, fix: Fix) -> Bool {
+  @signal is some(signal) and fix.time < signal.time
+}
+
+// This time, or the latest signal's if that's later.
+pub spec fn Gate.or_signal(self, time: Moment) -> Moment {
+  if @signal is some(signal) and time < signal.time { signal.time } else { time }
 }
 
 // Whether an accurate fix is more than an outage before the trusted one, and after all the others.
 pub spec fn Gate.is_objection(self, fix: Fix) -> Bool {
   fix.accuracy <= @settings.worst_accuracy
+    and not @is_before_signal(fix)
     and @trusted is some(latest)
     and fix.time.micros() + @settings.max_outage.micros() < latest.time.micros()
     and (@previous is not some(previous) or previous < fix.time)

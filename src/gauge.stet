@@ -157,6 +157,14 @@ pub spec fn Gauge.has_its_splits(self, settings: Settings) -> Bool {
   @splitter.is_up_to(Reading { distance: @distance, time: @step_start }, settings)
 }
 
+// Whether it has measured nothing since an earlier gauge.
+pub spec fn Gauge.reads_as(self, before: Gauge) -> Bool {
+  @distance == before.distance
+    and @altimeter.climb == before.altimeter.climb
+    and @altimeter.descent == before.altimeter.descent
+    and @splitter == before.splitter
+}
+
 // Whether the anchor has held, or has gone to one of these fixes and added one step at most.
 pub spec fn Gauge.is_a_step_from(self, before: Gauge, fixes: [Fix]) -> Bool {
   if @distance == before.distance { return @anchor == before.anchor or fixes.has(@anchor) }

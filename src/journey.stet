@@ -70,7 +70,10 @@ pub fn Journey.new(
 
 pub fn Journey.add(edit self, fix: Fix, is_relocation: Bool, settings: Settings) {
   proved require fix.time >= @latest.fix.time and @is_consistent(@latest, settings)
-  claim @is_consistent(@latest, settings)
+  proved require @suits_its_engine(settings)
+  claim @is_consistent(@latest, settings) and @suits_its_engine(settings)
+  claim @is_off() == (old self).is_off() and @times_ignition(old self)
+  claim if @is_off() { @stands_since(old self) }
   claim @latest.fix == fix and @logbook.start == old @logbook.start
   claim @gauge.distance >= old @gauge.distance
   claim if is_relocation or settings.is_noise(old @gauge.anchor, fix) {
@@ -87,22 +90,21 @@ pub fn Journey.add(edit self, fix: Fix, is_relocation: Bool, settings: Settings)
   }
 
   spec wait = fix.time - old @latest.fix.time
+  spec is_unseen = is_relocation or (old self).ends_outage(fix, settings)
 
-  claim if wait > settings.max_outage { @can_rewind_to(old self) }
-  claim if (is_relocation or wait > settings.max_outage) and @is_on_trip() {
-    (old self).is_on_trip()
-  }
+  claim if is_unseen or wait > settings.max_outage { @can_rewind_to(old self) }
+  claim if is_unseen and @is_on_trip() { (old self).is_on_trip() }
 
   claim if is_relocation and (old self).is_on_trip() { @gauge.anchor == fix }
-  claim if is_relocation or wait > settings.max_outage { @goes_on_from(fix, settings) }
-  claim if not is_relocation and wait <= settings.max_outage { @measures(old self, fix, settings) }
+  claim if is_unseen or (old self).is_adrift() {
+    @gauge.distance == old @gauge.distance
+      and (@goes_on_from(fix, settings) or @is_off() and @is_adrift())
+  }
+
+  claim if not is_unseen { @measures(old self, fix, settings) }
   claim @latest.unknown
     == old @latest.unknown
-      + if is_relocation or wait > settings.max_gap or wait > settings.max_outage {
-        wait
-      } else {
-        0s
-      }
+      + if not @is_off() and (is_unseen or wait > settings.max_gap) { wait } else { 0s }
 
   if @is_off() { return @add_while_off(fix, is_relocation, settings) }
 
@@ -139,6 +141,14 @@ pub fn Journey.was_moved(self, fix: Fix, settings: Settings) -> Bool {
 
 // The stop goes on whatever the fix says, and only takes its place from one that hasn't left.
 fn Journey.add_while_off(edit self, fix: Fix, is_relocation: Bool, settings: Settings) {
+  proved require fix.time >= @latest.fix.time and @is_consistent(@latest, settings)
+  proved require @is_off() and @suits_its_engine(settings)
+  claim @is_consistent(@latest, settings) and @suits_its_engine(settings)
+  claim @is_off() and @latest.fix == fix and @stands_since(old self) and @times_ignition(old self)
+  claim @gauge.anchor == old @gauge.anchor or @gauge.anchor == fix
+  claim @skips_outlier(old self, fix, settings)
+  claim if is_relocation or (old self).is_adrift() { @goes_on_from(fix, settings) or @is_adrift() }
+
   @stay_off_until(fix)
   if edit @phase is :resting(rest) and has_left(rest, @gauge.anchor, fix, settings) {
     if is_relocation { rest.is_adrift = true }
@@ -163,6 +173,10 @@ fn Journey.skip_to(edit self, fix: Fix, settings: Settings) {
 }
 
 pub fn Journey.add_signal(edit self, signal: Signal, settings: Settings) {
+  proved require signal.time >= @latest.fix.time and @is_settled(settings)
+  proved require @is_off() == (signal.ignition is :on)
+  claim @is_settled(settings) and @follows_signal(old self, signal, settings)
+
   here = Fix { ..@latest.fix, time: signal.time }
   match signal.ignition {
     :off => @switch_off(here, settings)
@@ -171,6 +185,8 @@ pub fn Journey.add_signal(edit self, signal: Signal, settings: Settings) {
 }
 
 fn Journey.switch_off(edit self, here: Fix, settings: Settings) {
+  proved require here.time >= @latest.fix.time and @is_consistent(@latest, settings)
+
   is_outage = here.time - @latest.fix.time > settings.max_outage
   @latest = @next_mark(here, is_outage, settings)
   match edit @phase {
@@ -208,8 +224,8 @@ fn Journey.next_mark(self, fix: Fix, is_break: Bool, settings: Settings) -> Mark
 }
 
 fn Journey.follow(edit self, mark: Mark, settings: Settings) {
-  proved require @is_consistent(mark, settings)
-  claim @is_consistent(mark, settings)
+  proved require @is_consistent(mark, settings) and @is_running()
+  claim @is_consistent(mark, settings) and @is_running() and @time_off() == (old self).time_off()
   claim @gauge.distance >= old @gauge.distance
   claim if settings.is_noise(old @gauge.anchor, mark.fix) {
     @gauge.distance == old @gauge.distance
@@ -236,7 +252,8 @@ fn Journey.follow(edit self, mark: Mark, settings: Settings) {
 // Measures a fix of a trip, which may end it, or else adds one to the rest or holds it back.
 fn Journey.step(edit self, mark: Mark, settings: Settings) {
   proved require @is_consistent(mark, settings)
-  claim @is_consistent(mark, settings)
+  claim @is_consistent(mark, settings) and @time_off() == (old self).time_off()
+  claim if (old self).is_running() { @is_running() }
   claim @gauge.distance >= old @gauge.distance
   claim @gauge.is_a_step_from(old @gauge, [mark.fix])
   claim if settings.is_noise(old @gauge.anchor, mark.fix) {
@@ -287,6 +304,7 @@ fn Journey.depart(edit self, rest: Rest, settings: Settings) {
   proved require @phase == :resting(rest)
   proved require rest.strays.last() is some(last) and @is_consistent(last, settings)
   claim @is_consistent(rest.strays[rest.strays.size - 1], settings)
+  claim @is_running() and @time_off() == (old self).time_off()
   claim @gauge.distance >= old @gauge.distance
 
   spec held = (old self).held_back()
@@ -314,6 +332,7 @@ fn Journey.depart(edit self, rest: Rest, settings: Settings) {
 
   for at in 1..rest.strays.size {
     invariant @is_consistent(rest.strays[at - 1], settings)
+    invariant @is_running() and @time_off() == (old self).time_off()
     invariant @held_back().size < at and every fix in @held_back() { held.has(fix) }
     invariant if settings.are_noise(held) { @gauge.is_a_step_from(old @gauge, held) }
     invariant if settings.are_noise(held) and rest.may_be_outlier and held.size > 1 {
@@ -393,6 +412,7 @@ pub fn Journey.rewind(edit self, to: Bookmark) {
 pub fn Journey.closed_logbook(self, settings: Settings) -> Logbook {
   proved require @is_consistent(@latest, settings)
   claim result.start == @logbook.start and result.until == @latest
+  claim result.off.micros() == @time_off()
   claim add_up_to(result.trips, @gauge.distance, @gauge.altimeter.climb, @gauge.altimeter.descent)
 
   var ended = copy self
@@ -460,7 +480,7 @@ pub spec fn Journey.doubts(self, first: Fix) -> Bool {
   @gauge.anchor == first
     and @phase is :resting(rest)
     and rest.may_be_outlier
-    and rest.area.is_only(first)
+    and rest.area.is_placed_by(first)
 }
 
 // Fixes of one spot that's clear of a doubtful anchor add nothing. They wait, or take its place.
@@ -499,6 +519,7 @@ pub spec fn Journey.measures(self, before: Journey, fix: Fix, settings: Settings
 pub spec fn Journey.has_driven(self, track: [Fix], count: Int) -> Bool {
   1 <= count <= track.size and match @phase {
     :resting(rest) => @gauge.distance == 0
+      and rest.engine is :stayed_on
       and @gauge.anchor == track[0]
       and rest.area.is_one_of(track, 1)
       and @held_back() == track[1..count]
@@ -508,10 +529,78 @@ pub spec fn Journey.has_driven(self, track: [Fix], count: Int) -> Bool {
   }
 }
 
-// What holds once a fix has been added. On a trip, all of the way is measured but for what's inside
-// the noise radius.
+// Whether a fix ends an outage, or is treated as if it did. The time off is none.
+pub spec fn Journey.ends_outage(self, fix: Fix, settings: Settings) -> Bool {
+  not @is_off() and fix.time - @latest.fix.time > settings.max_outage or @was_moved(fix, settings)
+}
+
+// The microseconds so far with the ignition off.
+pub spec fn Journey.time_off(self) -> Int {
+  @logbook.off.micros() + if @phase is :resting(rest) { rest.time_off.micros() } else { 0 }
+}
+
+// The wait since an earlier journey is time off just if the ignition was off then.
+pub spec fn Journey.times_ignition(self, before: Journey) -> Bool {
+  wait = @latest.fix.time.micros() - before.latest.fix.time.micros()
+  @time_off() == before.time_off() + if before.is_off() { wait } else { 0 }
+}
+
+// Whether the ignition has made a stop that lasts up to the latest mark.
+pub spec fn Journey.is_parked(self) -> Bool {
+  @phase is :resting(rest)
+    and (rest.engine is :off or rest.engine is :just_on)
+    and rest.area.until == @latest
+    and rest.strays.is_empty()
+}
+
+// Whether it has been at one stop since an earlier journey, with nothing measured or unknown.
+pub spec fn Journey.stands_since(self, before: Journey) -> Bool {
+  @is_parked()
+    and @logbook == before.logbook
+    and @latest.unknown == before.latest.unknown
+    and @gauge.reads_as(before.gauge)
+}
+
+// A signal measures nothing, and leaves the object parked. One that ends a gap makes it unknown.
+pub spec fn Journey.follows_signal(
+  self,
+  before: Journey,
+  signal: Signal,
+  settings: Settings,
+) -> Bool {
+  wait = signal.time - before.latest.fix.time
+  is_gap = not before.is_off() and (wait > settings.max_gap or wait > settings.max_outage)
+  @latest.fix == Fix { ..before.latest.fix, time: signal.time }
+    and @latest.unknown == before.latest.unknown + (if is_gap { wait } else { 0s })
+    and @logbook.start == before.logbook.start
+    and @is_parked()
+    and @is_off() == (signal.ignition is :off)
+    and @times_ignition(before)
+    and (not before.is_off() or @stands_since(before))
+    and @gauge.anchor == before.gauge.anchor
+    and @gauge.reads_as(before.gauge)
+    and @is_adrift() == before.is_adrift()
+    and (not before.doubts(before.gauge.anchor) or @doubts(before.gauge.anchor))
+}
+
+// Whether the ignition is on, and a fix has come since any time off.
+spec fn Journey.is_running(self) -> Bool {
+  @phase is not :resting(rest)
+    or (rest.engine is :stayed_on or rest.engine is :back_on) and not rest.is_adrift
+}
+
+spec fn Journey.suits_its_engine(self, settings: Settings) -> Bool {
+  @is_running()
+    or @is_parked()
+      and @phase is :resting(rest)
+      and (not rest.is_adrift or has_left(rest, @gauge.anchor, @latest.fix, settings))
+}
+
+// What holds once a fix or a signal has been added. On a trip, all of the way is measured but for
+// what's inside the noise radius.
 pub spec fn Journey.is_settled(self, settings: Settings) -> Bool {
   @is_consistent(@latest, settings)
+    and @suits_its_engine(settings)
     and @held_back().size < settings.departure_fixes
     and (not @is_on_trip() or settings.is_noise(@gauge.anchor, @latest.fix))
 }
@@ -529,6 +618,8 @@ spec fn Journey.is_in_order(self, now: Mark) -> Bool {
   @gauge.latest.time <= now.fix.time and match @phase {
     :traveling(travel) => travel.search.is_between(@logbook.until, now)
     :resting(rest) => rest.area.is_between(@logbook.until, now)
+      and 0 <= rest.time_off.micros() <= @logbook.until.watched_until(rest.area.until)
+      and (rest.engine is not :stayed_on or rest.time_off == 0s)
       and (every stray in rest.strays {
         @gauge.latest.time <= stray.fix.time
           and rest.area.until.precedes(stray)
@@ -576,6 +667,9 @@ fn Rest.is_outlier(self, settings: Settings) -> Bool {
 }
 
 fn book_if_stop(edit logbook: Logbook, rest: Rest, settings: Settings) {
+  proved require logbook.until.precedes(rest.area.until)
+  proved require 0 <= rest.time_off.micros() <= logbook.until.watched_until(rest.area.until)
+
   if rest.is_stop(settings) {
     logbook.add_stop(rest.area.until, rest.area.center(), rest.time_off)
   }

@@ -50,6 +50,7 @@ pub type Logbook {
     == @until.fix.time.micros() - @start.micros()
   claim @moving.micros() == @trips.sum(trip => trip.moving.micros())
   claim @stopped.micros() == @stops.sum(stop => stop.stopped.micros())
+  claim 0s <= @off <= @stopped and are_off_for(@stops, @off)
   claim every trip in @trips { @start <= trip.start <= trip.end <= @until.fix.time }
   claim every stop in @stops { @start <= stop.start <= stop.end <= @until.fix.time }
   claim are_in_sequence(@trips, @stops)
@@ -86,7 +87,7 @@ pub fn Logbook.add_trip(edit self, end: Mark, route: Route) {
 
 pub fn Logbook.add_stop(edit self, end: Mark, place: Point, off: Duration = 0s) {
   require @until.precedes(end)
-  proved require @until.precedes(end)
+  proved require @until.precedes(end) and 0 <= off.micros() <= @until.watched_until(end)
 
   unknown = end.unknown - @until.unknown
   stopped = end.fix.time - @until.fix.time - unknown
@@ -146,6 +147,11 @@ pub fn Mark.precedes(self, later: Mark) -> Bool {
   0s <= @unknown <= later.unknown and later.unknown - @unknown <= later.fix.time - @fix.time
 }
 
+// The microseconds up to a later mark that aren't unknown.
+pub spec fn Mark.watched_until(self, later: Mark) -> Int {
+  later.fix.time.micros() - @fix.time.micros() - (later.unknown.micros() - @unknown.micros())
+}
+
 // Whether it has only added to an earlier logbook.
 pub spec fn Logbook.continues(self, earlier: Logbook) -> Bool {
   @start == earlier.start
@@ -174,6 +180,12 @@ spec fn divides(start: Moment, end: Moment, watched: Duration, unknown: Duration
   watched >= 0s
     and unknown >= 0s
     and watched.micros() + unknown.micros() == end.micros() - start.micros()
+}
+
+// The stops share out this time off, and each share is part of that stop's stopped time.
+pub spec fn are_off_for(stops: [Stop], total: Duration) -> Bool {
+  stops.sum(stop => stop.off.micros()) == total.micros()
+    and every stop in stops { 0s <= stop.off <= stop.stopped }
 }
 
 // The trips share out these totals, and no share is negative.
