@@ -1,27 +1,27 @@
 // Laws about whole tracks. This file is only here for its proofs, and users can't import it.
 
-import ./odometer { Fix, Length, Meters, Odometer, Outcome, Point, Settings }
+import ./odometer { Event, Fix, Length, Meters, Odometer, Outcome, Point, Settings, Signal }
 import ./src/drives
 import ./src/fixes { is_within, separation, squared_separation }
 import ./src/journey { relocated }
 
-// An object that stands still travels nowhere, for any length of time and any settings, as long as
-// each fix is as accurate as it says.
-pub fn distance_while_parked(spot: Point, track: [Fix], settings: Settings) -> Meters {
-  proved require every fix in track { is_honest(fix, spot) }
+// An object that stands still travels nowhere, for any length of time, any signals and any
+// settings, as long as each fix is as accurate as it says.
+pub fn distance_while_parked(spot: Point, track: [Event], settings: Settings) -> Meters {
+  proved require every event in track { event is not :fix(fix) or is_honest(fix, spot) }
   claim result == 0
 
   var odometer = Odometer(settings)
-  for fix in track {
+  for event in track {
     // The anchor is always one of the honest fixes, so the next is inside its noise radius.
     invariant if odometer.anchor() is some(anchor) { is_honest(anchor, spot) }
     invariant if odometer.bookmarked() is some(earlier) { is_honest(earlier.gauge.anchor, spot) }
 
-    proof if odometer.anchor() is some(anchor) {
+    proof if event is :fix(fix) and odometer.anchor() is some(anchor) {
       honest_fixes_are_noise(anchor, fix, spot, settings)
     }
 
-    _ = odometer.add(fix)
+    odometer.add_event(event)
   }
 
   odometer.summary().distance
@@ -29,16 +29,18 @@ pub fn distance_while_parked(spot: Point, track: [Fix], settings: Settings) -> M
 
 // Nor does it after a bad first fix, if the honest ones are all clear of that one.
 pub fn distance_after_bad_first_fix(
+  early_signals: [Signal],
   first: Fix,
   spot: Point,
-  track: [Fix],
+  track: [Event],
   settings: Settings,
 ) -> Meters {
   proved require settings.departure_fixes > 1
-  proved require every fix in track {
-    is_honest(fix, spot)
-      and not settings.is_noise(first, fix)
-      and not drives.is_near(first, fix, settings)
+  proved require every event in track {
+    event is not :fix(fix)
+      or is_honest(fix, spot)
+        and not settings.is_noise(first, fix)
+        and not drives.is_near(first, fix, settings)
   }
 
   claim result == 0
@@ -52,8 +54,14 @@ pub fn distance_after_bad_first_fix(
   }
 
   var odometer = Odometer(settings)
+  for signal in early_signals {
+    invariant odometer.journey is none
+
+    _ = odometer.add_signal(signal)
+  }
+
   _ = odometer.add(first)
-  for fix in track {
+  for event in track {
     invariant odometer.distance() == 0
     invariant if odometer.journey is some(current) {
       every held in current.held_back() { is_honest(held, spot) }
@@ -68,7 +76,7 @@ pub fn distance_after_bad_first_fix(
         and every held in earlier.held_back() { is_honest(held, spot) }
     }
 
-    _ = odometer.add(fix)
+    odometer.add_event(event)
   }
 
   odometer.summary().distance
@@ -79,13 +87,13 @@ pub fn distance_after_bad_first_fix(
 pub fn distance_added_overnight(
   edit odometer: Odometer,
   spot: Point,
-  night: [Fix],
+  night: [Event],
   accuracy: Length,
 ) -> Meters {
   proved require odometer.journey is some(drive)
     and drive.is_on_trip()
     and is_of(drive.latest.fix, spot, accuracy)
-  proved require every fix in night { is_of(fix, spot, accuracy) }
+  proved require every event in night { event is not :fix(fix) or is_of(fix, spot, accuracy) }
   claim result == odometer.distance() - (old odometer).distance()
   claim old odometer.journey is some(drive)
     and result.units
@@ -106,7 +114,7 @@ pub fn distance_added_overnight(
 pub fn distance_added_at_spot(
   edit odometer: Odometer,
   spot: Point,
-  stay: [Fix],
+  stay: [Event],
   accuracy: Length,
   way: i128,
 ) -> Meters {
@@ -119,7 +127,7 @@ pub fn distance_added_at_spot(
     is_within(earlier.gauge.anchor.position(), spot, way)
   }
 
-  proved require every fix in stay { is_of(fix, spot, accuracy) }
+  proved require every event in stay { event is not :fix(fix) or is_of(fix, spot, accuracy) }
   claim result == odometer.distance() - (old odometer).distance()
   claim result.units <= way + accuracy.units
   claim odometer.gate.settings == old odometer.gate.settings
@@ -145,7 +153,7 @@ pub fn distance_added_at_spot(
   }
 
   before = odometer.distance()
-  for fix in stay {
+  for event in stay {
     invariant odometer.journey is some(current)
       and every held in current.held_back() { is_of(held, spot, accuracy) }
 
@@ -159,7 +167,7 @@ pub fn distance_added_at_spot(
         or is_at_most(earlier.gauge.anchor, spot, way) and odometer.distance() == before
     }
 
-    _ = odometer.add(fix)
+    odometer.add_event(event)
   }
 
   odometer.distance() - before

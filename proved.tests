@@ -1,15 +1,25 @@
 // An example of each law, which shows that its conditions can be met.
 
-import ./src/samples { fix, going, parked }
+import ./src/samples { fix, fixes, going, off, on, parked }
 
 test "a parked object's fixes may be off by their whole accuracy" {
   track = List.filled_by(300, i => fix(i, if i % 2 == 0 { -5 } else { 5 }))
-  expect distance_while_parked(Point { x: 0, y: 0 }, track, Settings { noise_margin: 1 }) == 0
+  signals: List<Event> = if each(false, true) { [:signal(off(99)), :signal(on(100))] } else { [] }
+  events = fixes(track[..100]) + signals + fixes(track[100..])
+  expect distance_while_parked(Point { x: 0, y: 0 }, events, Settings { noise_margin: 1 }) == 0
 }
 
 test "a bad first fix may be only just clear of the rest" {
   track = List.filled_by(300, i => fix(1 + i, if i % 2 == 0 { -5 } else { 5 }))
-  expect distance_after_bad_first_fix(fix(0, 26), Point { x: 0, y: 0 }, track, Settings {}) == 0
+  early_signals: List<Signal> = if each(false, true) { [off(0)] } else { [] }
+  events = [Event.signal(on(0))] + fixes(track)
+  expect distance_after_bad_first_fix(
+    early_signals,
+    fix(0, 26),
+    Point { x: 0, y: 0 },
+    events,
+    Settings {},
+  ) == 0
 }
 
 test "a night after a drive adds the last step and nothing more" {
@@ -18,7 +28,7 @@ test "a night after a drive adds the last step and nothing more" {
 
   // The anchor is at 270 m and the cart at 295 m. The bound is 30 m.
   night = List.filled_by(8 * 3600, i => fix(11 + i, if i % 2 == 0 { 300 } else { 290 }))
-  expect distance_added_overnight(edit odometer, Point { x: 295, y: 0 }, night, 5) == 30
+  expect distance_added_overnight(edit odometer, Point { x: 295, y: 0 }, fixes(night), 5) == 30
 }
 
 test "a lasting jump is accepted while another is in question" {

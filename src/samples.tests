@@ -1,7 +1,7 @@
 // Short ways for tests to write fixes and signals.
 
 import ./fixes { Coordinate, Fix, Length, Meters }
-import ./signals { Signal }
+import ./signals { Event, Signal }
 
 pub fn at(second: Int) -> Moment { Moment.from_seconds(1_800_000_000 + second) }
 
@@ -19,3 +19,4 @@ pub fn parked(first: Int, last: Int, x: Int) -> List<Fix> { going(first, last, x
 
 pub fn off(second: Int) -> Signal { Signal { time: at(second), ignition: :off } }
 pub fn on(second: Int) -> Signal { Signal { time: at(second), ignition: :on } }
+pub fn fixes(track: [Fix]) -> List<Event> { track.map(next => Event.fix(next)) }

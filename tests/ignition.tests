@@ -1,11 +1,10 @@
 // Examples of tracks with ignition signals. The numbered cases are those of the ticket for them.
 
 import odometer { Event, Fix, Meters, Odometer, Settings, Summary, summarize, summarize_events }
-import ../src/samples { at, fix, going, parked }
+import ../src/samples { at, fix, fixes, going, parked }
 
 fn off(second: Int) -> List<Event> { [:signal(samples.off(second))] }
 fn on(second: Int) -> List<Event> { [:signal(samples.on(second))] }
-fn fixes(track: [Fix]) -> List<Event> { track.map(next => Event.fix(next)) }
 fn drive() -> List<Event> { fixes(going(0, 100, 0, 30)) }
 
 fn second_of(time: Moment) -> Int { (time - at(0)).seconds() }
