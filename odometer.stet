@@ -354,6 +354,23 @@ pub fn Odometer.summary(self) -> Summary {
     result == Summary { ignored_fixes: @ignored_fixes }
   }
 
+  claim if @journey is some(current) {
+    result.climb == current.gauge.altimeter.climb
+      and result.descent == current.gauge.altimeter.descent
+  }
+
+  // From "off" until the first fix after "on", all that isn't booked yet is one stop.
+  claim if @journey is some(current) and current.is_parked() {
+    booked = current.logbook
+    result.trips == booked.trips
+      and result.moving == booked.moving
+      and result.unknown - booked.unknown == current.latest.unknown - booked.until.unknown
+      and result.stops.size == booked.stops.size + 1
+      and result.stops.last() is some(stop)
+      and stop.start == booked.until.fix.time
+      and stop.end == current.latest.fix.time
+  }
+
   current = @journey else return Summary { ignored_fixes: @ignored_fixes }
   book = current.closed_logbook(@gate.settings)
   Summary {

@@ -1,9 +1,11 @@
 // Laws about whole tracks. This file is only here for its proofs, and users can't import it.
 
-import ./odometer { Event, Fix, Length, Meters, Odometer, Outcome, Point, Settings, Signal }
+import ./odometer {
+  Event, Fix, Length, Meters, Odometer, Outcome, Point, Settings, Signal, Summary,
+}
 import ./src/drives
 import ./src/fixes { is_within, separation, squared_separation }
-import ./src/journey { relocated }
+import ./src/journey { Journey, relocated }
 
 // An object that stands still travels nowhere, for any length of time, any signals and any
 // settings, as long as each fix is as accurate as it says.
@@ -171,6 +173,81 @@ pub fn distance_added_at_spot(
   }
 
   odometer.distance() - before
+}
+
+// From "off" to the next "on", whatever the fixes say, nothing is measured, and all the time that
+// elapses is the time off of one stop. This gives the summaries from just after each signal, unless
+// "off" is ignored. "On" may be, so it holds at any point in between too.
+pub fn summaries_around_time_off(
+  edit odometer: Odometer,
+  off: Moment,
+  night: [Fix],
+  on: Moment,
+) -> (Summary, Summary)? {
+  proved require odometer.journey is not none
+  claim result is none or odometer.distance() == (old odometer).distance()
+  claim if result is some((evening, morning)) {
+    morning.distance == evening.distance
+      and morning.climb == evening.climb
+      and morning.descent == evening.descent
+      and morning.trips == evening.trips
+      and morning.moving == evening.moving
+      and morning.unknown == evening.unknown
+      and morning.off - evening.off == morning.elapsed - evening.elapsed
+      and morning.stops.size == evening.stops.size
+      and morning.stops.last() is some(stop)
+      and stop.start <= off
+      and stop.end - off == morning.elapsed - evening.elapsed
+  }
+
+  if odometer.add_signal(Signal { time: off, ignition: :off }).is_ignored() { return none }
+  evening = odometer.summary()
+  parked = copy odometer.journey else panic("a signal doesn't end a journey")
+
+  for fix in night {
+    invariant odometer.gate.signal == Signal { time: off, ignition: :off }
+    invariant odometer.journey is some(current)
+      and current.stands_since(parked)
+      and current.times_ignition(parked)
+    invariant if odometer.bookmarked() is some(earlier) {
+      earlier.stands_since(parked) and earlier.times_ignition(parked)
+    }
+
+    // The first fix of the track can't be withdrawn, as it's from before the signal.
+    invariant odometer.gate.previous is not none
+      or odometer.gate.trusted is some(first) and first.time <= off
+
+    _ = odometer.add(fix)
+  }
+
+  _ = odometer.add_signal(Signal { time: on, ignition: :on })
+  (evening, odometer.summary())
+}
+
+// The same holds of a track that begins off, whose elapsed time is all time off.
+pub fn summary_of_start_while_off(edit odometer: Odometer, night: [Fix], on: Moment) -> Summary {
+  proved require odometer.journey is none and odometer.gate.ignition() is :off
+  claim result.distance == 0 and result.climb == 0 and result.descent == 0
+  claim result.trips.is_empty() and result.moving == 0s
+  claim result.off == result.elapsed and result.stops.size <= 1
+
+  for fix in night {
+    invariant odometer.gate.ignition() is :off
+    invariant if odometer.journey is some(current) { has_only_been_off(current) }
+    invariant if odometer.bookmarked() is some(earlier) { has_only_been_off(earlier) }
+
+    _ = odometer.add(fix)
+  }
+
+  _ = odometer.add_signal(Signal { time: on, ignition: :on })
+  odometer.summary()
+}
+
+spec fn has_only_been_off(journey: Journey) -> Bool {
+  journey.is_parked()
+    and journey.logbook.trips.is_empty()
+    and journey.logbook.stops.is_empty()
+    and journey.time_off() == journey.latest.fix.time.micros() - journey.logbook.start.micros()
 }
 
 // A jump that lasts is accepted in the end, whatever came before it. This gives the first outcome

@@ -1,6 +1,6 @@
 // An example of each law, which shows that its conditions can be met.
 
-import ./src/samples { fix, fixes, going, off, on, parked }
+import ./src/samples { at, fix, fixes, going, off, on, parked }
 
 test "a parked object's fixes may be off by their whole accuracy" {
   track = List.filled_by(300, i => fix(i, if i % 2 == 0 { -5 } else { 5 }))
@@ -42,4 +42,16 @@ test "a misdated fix is withdrawn after a drive, or as the first" {
   for next in going(0, each(-1, 9), 0, 30) { _ = odometer.add(next) }
   expect add_misdated(edit odometer, fix(86_410, 300), going(11, 14, 330, 30))
   expect odometer.anchor() == fix(14, 420)
+}
+
+test "a night on a ferry is one stop, whether or not a drive came before it" {
+  crossing = going(10, 500, 300, 5) + parked(501, 510, 90_000)
+  var odometer = Odometer()
+  for next in going(0, 9, 0, 30) { _ = odometer.add(next) }
+  summaries = summaries_around_time_off(edit odometer, at(9), crossing, at(609))
+  expect summaries is some((_, morning)) and morning.distance == 270 and morning.off == 600s
+
+  odometer = Odometer()
+  _ = odometer.add_signal(off(0))
+  expect summary_of_start_while_off(edit odometer, crossing, at(610)).off == 600s
 }
