@@ -37,9 +37,11 @@ demo/main.stet is a longer example with a noisy receiver, which `stet run demo/m
 | `Fix(time, x, y, accuracy, height)` | Makes a fix from floats in meters. The height is optional. It fails with `InvalidFix` for a NaN, a negative accuracy or a number beyond ±10⁹. |
 | `Odometer(settings)` | Starts to follow one object. The settings are optional. |
 | `add(fix)` | Takes the next fix. It returns `:accepted` or `:relocated`, or why the fix was ignored: `:jumped`, `:too_vague` or `:out_of_order`. A misdated fix may be withdrawn later, and then counts as ignored. |
+| `add_signal(signal)` | Takes a change of the ignition. It returns `:accepted`, or why the signal was ignored: `:repeated` or `:out_of_order`. |
 | `distance()`, `is_stopped()`, `anchor()` | Give the present state, in constant time. |
-| `summary()` | Returns the totals and a copy of the `trips`, `stops` and `splits`, as if the track ended now. More fixes may follow. |
+| `summary()` | Returns the totals and a copy of the `trips`, `stops` and `splits`, as if the track ended now. More fixes and signals may follow. |
 | `summarize(fixes, settings)` | Returns the summary of a whole track. |
+| `summarize_events(events, settings)` | The same for a track of `:fix(fix)` and `:signal(signal)`. |
 
 Positions are on a plane, so project latitude and longitude first. Lengths come back as `Meters`,
 which are exact to the millimeter. Memory grows with the trips, stops and splits, and not with the
@@ -77,6 +79,44 @@ fixes. The one exception is a run of jumps whose silences keep getting longer, a
 The defaults suit a fix every few seconds. If yours are minutes apart, raise `max_gap` and
 `max_outage` above that interval, and lower `departure_fixes`.
 
+## The ignition
+If your tracker reports the ignition, pass that on in among the fixes, in order of time. It matters
+most for one that sleeps while parked. The ignition starts on.
+
+```stet
+_ = van.add_signal(Signal { time: arrival, ignition: :off })
+_ = van.add_signal(Signal { time: departure, ignition: :on })
+for stop in van.summary().stops { Console.print("idled for {stop.stopped - stop.off}") }
+```
+
+- **"Off"** is a stop at once, however short. Until "on" nothing is measured, and all the time is
+  that stop's, even with no fixes.
+- **After "on"** the stop goes on as any other does. A departure counts the straight line from the
+  anchor, and heights are measured afresh.
+- **Time off** is `off`, in each stop and in the summary. It's part of `stopped`, and the rest is
+  idling.
+
+**A move while off,** as by a ferry or a tow truck, isn't distance. Telling it from a drive is a
+guess. It's a move if the first fix after "on" has left the stop, and either the fix before it had
+too, or it's out of the anchor's reach at `max_speed` in the time since "on". That fix is then
+treated as ending an outage. The figures are for the default settings and 5 m fixes.
+- It lets through a move that no fix showed, if it's within that reach: 720 m if the first fix takes
+  ten seconds, and 4.2 km if it takes a minute. The straight line is then mileage. So is the way
+  driven in an outage that ended at "off".
+- It loses the way to the first fix of a real drive if the fix before "on" was an outlier, or was
+  held back as a departure. A bad fix on waking that's out of reach splits the stop in two, and if
+  the object drives off at once, the step from that fix is counted.
+
+**Signals are believed,** whatever the fixes say, and are never withdrawn.
+- A missed "off" makes the next "on" a repeat. That stop is left to the fixes, as with no signals.
+- A missed "on" loses the whole of the next trip. Its time is time off, and the stops at its ends
+  are one, at the first's place.
+- A signal that's dated before the latest accepted fix or signal is ignored, and costs what a missed
+  one does. That includes a good one that follows a misdated fix, even if the fix is then withdrawn.
+- A signal that's dated ahead puts all fixes and signals out of order until the clock catches up,
+  so a day ahead loses the day. That time is unknown before an "off", and time off before an "on".
+- A smaller error moves the stop's edge by as much, and what's driven while off is taken for a move.
+
 ## Guesses about bad fixes
 These four rules keep one bad fix from spoiling a day. Each is a guess, and can be wrong both ways.
 The figures are for the default settings and 5 m fixes. NOTES.md has the exact rules.
@@ -111,9 +151,10 @@ climb nor descent.
   It also loses any part of a slope that hadn't been counted yet.
 
 ## What's proved
-These hold for all fixes and settings, for calls that return. It isn't proved that no call panics,
+These hold for all fixes, signals and settings, for calls that return. It isn't proved that no call panics,
 and one does if a total passes 9 × 10¹⁵ m. An *honest* fix is one that's within its stated accuracy
-of the true position. A fix that has been withdrawn no longer counts as accepted.
+of the true position. A fix that has been withdrawn no longer counts as accepted. An *outage* is
+a wait of more than `max_outage` for a fix, from the latest fix or signal, with the ignition on.
 
 **Standing still**
 - A fix inside the anchor's noise radius adds no distance.
@@ -125,7 +166,8 @@ of the true position. A fix that has been withdrawn no longer counts as accepted
   the default margin. It's counted from the first fix at the spot, which has to come during a trip.
 - From any other point, standing still adds no more than the way from the anchor to the spot and one
   fix's error, unless fixes of another place are waiting to confirm a departure. If the latest fix
-  ended an outage at rest, the way is the longer of those from the anchors before and after it.
+  came at rest after more than `max_outage`, the way is the longer of those from the anchors before
+  and after it.
 
 **Travel**
 - During a trip, each accepted fix beyond the noise radius adds the straight line from the anchor,
@@ -134,14 +176,25 @@ of the true position. A fix that has been withdrawn no longer counts as accepted
 - `summarize` gives exactly the sum of the steps for a clear drive: more than `departure_fixes`
   fixes, with none too vague and no outage. Each has to be within reach of every earlier one, and
   outside its noise radius and stop area. That slower travel starts a trip is only tested.
-- The distance never goes down, and a step across an outage adds none.
+- The distance never goes down, and a fix that ends an outage adds none.
 - After an outage or a relocation, measuring goes on from within the noise radius of the new fix.
+  After a relocation while off that may be a later fix, up to the first after "on", and nothing is
+  measured until then.
+
+**The ignition**
+- A signal is ignored just if it's a repeat, or is dated before the latest accepted fix or signal,
+  and then it changes nothing. No signal adds distance, climb or descent, or moves the anchor.
+- From "off" to the next "on", whatever the fixes say, nothing adds distance, climb, descent, moving
+  time or unknown time. All the time that elapses is time off, and lies in one stop. So it is for a
+  track that begins off. No other time is time off.
+- A fix that's taken to show a move adds no distance, measuring goes on from it, and the time since
+  "on" is unknown. Which fixes show one is only tested.
 
 **Jumps**
 - A fix that's out of reach of the last accepted one is either ignored or confirms a relocation, and
   neither adds distance. That the limit holds over many steps too is only tested.
 - An ignored fix changes nothing that's measured. An accurate fix that's within reach of all the
-  accepted ones is accepted, unless a jump is in question.
+  accepted ones is accepted, unless a jump is in question or it's dated before an accepted signal.
 - A relocation takes a run of `relocation_fixes` fixes after the jump, or after the first fix that
   contradicts a date. Each can be reached from the one before.
 - A jump that lasts is accepted, whatever came before it. Take more than `relocation_fixes` accurate
@@ -151,22 +204,25 @@ of the true position. A fix that has been withdrawn no longer counts as accepted
 
 **Wrong dates**
 - The latest accepted fix is withdrawn if it's followed by more than `relocation_fixes` accurate
-  fixes, each more than `max_outage` before it, later than the other accepted fixes, and within
-  reach of the one before. No fix is withdrawn without such a run.
+  fixes, each more than `max_outage` before it, later than the other accepted fixes, not before an
+  accepted signal, and within reach of the one before. No fix is withdrawn without such a run.
 - All that's measured is then just what a relocation would have made of it without that fix, which
   counts as ignored. That later fixes then get the same outcomes too is only tested.
 
-**Summaries,** from `summary()` or `summarize`
+**Summaries,** from `summary()`, `summarize` or `summarize_events`
 - Moving, stopped and unknown time are never negative, and add up exactly to the elapsed time.
 - The trips' distances, climbs, descents and moving times add up to the totals, and so do the stops'
   times. Trips and stops are listed in order and never overlap, and each one's times make up its
   length.
+- Each stop's time off is part of its stopped time, and they add up to the total.
 - Each chosen distance that was reached has exactly one split, and there are no others. They're in
   order of both distance and time.
-- In `summary()`, elapsed time runs from the first accepted fix to the latest, and each split is
-  within it. Unknown time is at least that of the gaps, outages and relocations.
+- In `summary()`, elapsed time runs from the first accepted fix to the latest fix or signal, and
+  each split is within it. Unknown time is at least that of the gaps, outages and relocations with
+  the ignition on.
 - `summarize` ignores no fix of a track whose fixes are accurate, each within reach of all the
-  earlier ones. That it equals `add` and `summary()` on other tracks is only tested.
+  earlier ones. That it equals `add` and `summary()` on other tracks is only tested, and so is
+  the same of `summarize_events`.
 
 ## What's only tested
 Where trips and stops begin and end, which other time is unknown, stop locations, the amount of
@@ -174,8 +230,10 @@ climb, the moment of each split, `is_stopped()`, when a better fix replaces the 
 `Fix` reads floats. It's also only tested that a cart with honest fixes comes to a stop, that noise
 or a stray outlier doesn't end one, that honest heights add no climb on level ground, that an
 impossible change of height adds none, that a tunnel among wild fixes is counted, and that jumps
-which disagree add no distance. NOTES.md says where an outlier does count.
+which disagree add no distance. NOTES.md says where an outlier does count. After "on", it's only
+tested that a departure counts the line from the anchor, and that heights are measured afresh.
 
 So is closeness to the truth, on a simulated receiver. A cart that's parked for eight hours among
 outliers logs 0 m. With 5 m accuracy, a 5 km loop is within 1% if the errors drift slowly, and
-within 6% if each fix's error is independent.
+within 6% if each fix's error is independent. A van whose tracker sleeps through 20 drops has 20
+trips and 20 stops, and is within 0.5% of its 30 km.

@@ -297,3 +297,32 @@ test "the anchor holds through a long silence while off" {
     summarize_events(track + fixes(going(5001, 5020, 330, 30)), Settings { stop_radius: 400 })
   expect summary.distance == 900
 }
+
+// The rest are what README.md says that the guess and wrong signals cost.
+
+test "a move passes as a drive if the tracker slept through it, and is slow to find itself" {
+  track = drive() + off(100) + on(4000) + fixes(going(4060, 4070, 7220, 30))
+  expect trips(summarize_events(track))[1..] == [(4000, 4070, 4520)]
+}
+
+test "a drive's start is lost if the last fix while off was an outlier" {
+  track = drive() + off(100) + fixes([fix(190, 2900)]) + on(200) + fixes(going(230, 240, 3900, 30))
+  expect trips(summarize_events(track))[1..] == [(230, 240, 300)]
+}
+
+test "a missed off costs what a track with no signals would" {
+  onward = fixes(going(4010, 4100, 3300, 30))
+  expect summarize_events(drive() + on(4000) + onward) == summarize_events(drive() + onward)
+}
+
+test "a missed on loses the next trip, and joins the stops at its ends" {
+  missed = off(100) + fixes(going(201, 300, 3030, 30)) + off(300) + on(400)
+  summary = summarize_events(drive() + missed + fixes(going(401, 411, 6030, 30)))
+  expect trips(summary) == [(0, 100, 3000), (401, 411, 300)]
+  expect stops(summary) == [(100, 400, 3000)] and summary.off == 300s
+}
+
+test "a signal that's dated a day ahead is never withdrawn" {
+  summary = summarize_events(drive() + off(86_500) + on(200) + fixes(going(201, 300, 3030, 30)))
+  expect summary.distance == 3000 and summary.ignored_fixes == 100 and summary.unknown == 24h
+}
