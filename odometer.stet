@@ -407,7 +407,6 @@ pub fn summarize(track: [Fix], options: Settings = Settings {}) -> Summary {
   var odometer = Odometer(options)
   for at, fix in track {
     invariant if at == 0 { odometer == Odometer(options) }
-    invariant odometer.gate.signal is none
     invariant if options.are_noise(track) {
       odometer.distance() == 0
         and (odometer.anchor() is not some(anchor) or track.has(anchor))

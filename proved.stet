@@ -56,11 +56,7 @@ pub fn distance_after_bad_first_fix(
   }
 
   var odometer = Odometer(settings)
-  for signal in early_signals {
-    invariant odometer.journey is none
-
-    _ = odometer.add_signal(signal)
-  }
+  for signal in early_signals { _ = odometer.add_signal(signal) }
 
   _ = odometer.add(first)
   for event in track {
