@@ -81,8 +81,8 @@ spec fn Summary.has_splits_for(self, options: Settings) -> Bool {
 pub type Odometer {
   internal readonly gate: Gate,
   internal readonly journey: Journey? = none,
-  // From just before the latest fix, if that ended an outage. Only such a fix, or the first, can
-  // turn out to be misdated.
+  // From just before the latest fix, if that came after more than `max_outage` and no signal has
+  // followed it. Only such a fix, or the first, can turn out to be misdated.
   internal readonly bookmark: Bookmark? = none,
   internal readonly ignored_fixes: Size = 0,
 }
@@ -328,12 +328,12 @@ pub fn Odometer.distance(self) -> Meters { @journey?.gauge.distance else 0 }
 // The fix that distance is being measured from.
 pub fn Odometer.anchor(self) -> Fix? { @journey?.gauge.anchor }
 
-// The journey before the latest fix, if that ended an outage.
+// The journey before the latest fix, if there is a bookmark.
 internal spec fn Odometer.bookmarked(self) -> Journey? {
   if @bookmark is some(bookmark) { some(bookmark.journey) } else { none }
 }
 
-// The time so far that was spent in gaps, outages and relocations.
+// The time so far that was spent in gaps, outages and relocations with the ignition on.
 spec fn Odometer.unwatched(self) -> Duration { @journey?.latest.unknown else 0s }
 
 // Whether the object is at a stop that has been recognized.

@@ -326,3 +326,14 @@ test "a signal that's dated a day ahead is never withdrawn" {
   summary = summarize_events(drive() + off(86_500) + on(200) + fixes(going(201, 300, 3030, 30)))
   expect summary.distance == 3000 and summary.ignored_fixes == 100 and summary.unknown == 24h
 }
+
+test "many signals take no more than linear time" {
+  // If each signal copied the trips and stops so far, this would run out of time.
+  drops = List.filled_by(50_000, i => {
+    start = 2000 * i
+    on(start) + fixes(going(start + 1, start + 3, 90 * i + 30, 30)) + off(start + 3)
+  })
+
+  summary = summarize_events(fixes([fix(0, 0)]) + drops.flat_map(drop => drop))
+  expect summary.trips.size == 50_000 and summary.stops.size == 50_000
+}
