@@ -1,15 +1,7 @@
 # Notes
 
 ## Open questions
-- **Is a lone first fix still doubted once the ignition has made a stop of it?** The ticket has a
-  departure count the line from the anchor, which for a bad first fix breaks rule 8. So here it may
-  still be an outlier. Its stop then stays, at the outlier's place, and ends at "on".
-- **Does the anchor hold through a relocation while off?** Holding it would put the jump into the
-  next trip, against rule 4. So here the first fix from then on that's inside the stop takes the
-  anchor, unless it's inside the noise radius.
-- **What if the wait that "off" ends is longer than `max_outage`?** Here it's unknown time of the
-  trip or stop, and no more, so a departure after "on" counts the line from the anchor. The
-  alternative is to take the next fix as ending an outage.
+None.
 
 ## Rules that must always hold
 1. A parked cart travels nowhere: fixes inside the anchor's noise radius add no distance.
@@ -95,12 +87,18 @@
   counted among the ignored fixes.
 - An accurate fix that's dated before the latest accepted signal is out of order. It breaks a run
   against a date, as other late fixes do. A fix and a signal may share a time, in either order.
-- With the ignition on, a signal ends or starts a wait as a fix does.
+- With the ignition on, a signal ends or starts a wait as a fix does. If the wait that "off" ends is
+  longer than `max_outage`, it's unknown time of the trip or stop, and no more. So a departure after
+  "on" counts the line from the anchor.
 - "Off" is a stop at once. A trip ends at the signal, and the stop begins there, placed at the
   latest accepted fix. The anchor holds. At rest, the stop goes on or the wait so far becomes one,
   and fixes that were held back as a possible departure are dropped.
 - Until "on", all time is that stop's stopped time and its time off. Only fixes that haven't left
   the stop count toward its place, and a much better one replaces the anchor as at any rest.
+- After a relocation while off, the first fix from then on that's inside the stop takes the anchor,
+  unless it's inside the noise radius. That keeps the jump out of the next trip.
+- A lone first fix may still be an outlier once the ignition has made a stop of it. If it is one,
+  its stop stays, at the outlier's place, and ends at "on".
 - After "on" the stop goes on as any other does. It ends at that signal or at its last fix,
   whichever is later. Another "off" before a departure is part of the same stop.
 - The time off is no outage. A departure counts the straight line from the anchor, and a split on
