@@ -1,29 +1,10 @@
 // Examples of tracks with ignition signals. The numbered cases are those of the ticket for them.
 
 import odometer { Event, Fix, Meters, Odometer, Settings, Summary, summarize, summarize_events }
+import ./summaries { off, on, stops, times, times_off, trips }
 import ../src/samples { at, fix, fixes, going, parked }
 
-fn off(second: Int) -> List<Event> { [:signal(samples.off(second))] }
-fn on(second: Int) -> List<Event> { [:signal(samples.on(second))] }
 fn drive() -> List<Event> { fixes(going(0, 100, 0, 30)) }
-
-fn second_of(time: Moment) -> Int { (time - at(0)).seconds() }
-fn times(summary: Summary) -> [Duration; 3] { [summary.moving, summary.stopped, summary.unknown] }
-
-// The start, end and distance of each trip.
-fn trips(summary: Summary) -> List<(Int, Int, Meters)> {
-  summary.trips.map(trip => (second_of(trip.start), second_of(trip.end), trip.distance))
-}
-
-// The start, end and x of each stop.
-fn stops(summary: Summary) -> List<(Int, Int, Meters)> {
-  summary.stops.map(stop => (second_of(stop.start), second_of(stop.end), stop.place.x))
-}
-
-// The time off in all, and then at each stop.
-fn times_off(summary: Summary) -> (Duration, List<Duration>) {
-  (summary.off, summary.stops.map(stop => stop.off))
-}
 
 fn after_the_drive() -> Odometer {
   var meter = Odometer()
