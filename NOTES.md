@@ -15,8 +15,9 @@ None.
    its area and noise radius, and `departure_fixes` is above 1.
 9. A misdated fix that's withdrawn leaves no trace but in the count of ignored fixes.
 10. Jumps that disagree add no mileage. A fix within reach of the longest silence isn't a jump.
-11. From "off" to the next "on", whatever the fixes say, nothing adds distance, climb, descent or
-    moving time, and all the elapsed time lies in one stop.
+11. From just after "off" to the next "on", only an arrival adds distance, climb or descent: one
+    step, to the trip that ended at the signal. Whatever the fixes say, all the elapsed time is the
+    time off of one stop.
 12. These rules hold with signals too, and a track with none is measured as if there were no
     ignition.
 
@@ -93,8 +94,15 @@ None.
 - "Off" is a stop at once. A trip ends at the signal, and the stop begins there, placed at the
   latest accepted fix. The anchor holds. At rest, the stop goes on or the wait so far becomes one,
   and fixes that were held back as a possible departure are dropped.
-- Until "on", all time is that stop's stopped time and its time off. Only fixes that haven't left
-  the stop count toward its place, and a much better one replaces the anchor as at any rest.
+- When "off" ends a trip, the first accepted fix after it may be that trip's arrival, if it comes
+  before "on". It has to have left the stop, be no relocation, and be dated at most `max_outage`
+  after the accepted fix before it. It also has to be within that fix's reach by the time of the
+  signal, and some time has to lie between that fix and the signal.
+- The step to an arrival is measured as on any trip, as if the fix were dated at the signal. It
+  becomes the anchor, and the stop is placed there afresh. The trip still ends at the signal.
+- Until "on", all time is that stop's stopped time and its time off. Of the other fixes, only those
+  that haven't left the stop count toward its place, and a much better one replaces the anchor as at
+  any rest.
 - After a relocation while off, the first fix from then on that's inside the stop takes the anchor,
   unless it's inside the noise radius. That keeps the jump out of the next trip.
 - A lone first fix may still be an outlier once the ignition has made a stop of it. If it is one,

@@ -30,6 +30,8 @@ type Rest {
   time_off: Duration = 0s,
   // There was a relocation while off, and no fix has been at the stop since.
   is_adrift: Bool = false,
+  // The last fix of the trip that "off" ended, while the next may yet be that trip's arrival.
+  approach: Fix? = none,
 }
 
 // What the ignition has done during a rest. It's `just_on` until a fix is accepted.
@@ -139,7 +141,17 @@ pub fn Journey.was_moved(self, fix: Fix, settings: Settings) -> Bool {
       or not settings.can_reach(Fix { ..@gauge.anchor, time: @latest.fix.time }, fix))
 }
 
-// The stop goes on whatever the fix says, and only takes its place from one that hasn't left.
+// Whether this is the first fix after "off" ended a trip, and shows where that trip got to.
+pub fn Journey.is_arrival(self, fix: Fix, settings: Settings) -> Bool {
+  @phase is :resting(rest)
+    and rest.approach is some(last)
+    and has_left(rest, @gauge.anchor, fix, settings)
+    and fix.time - last.time <= settings.max_outage
+    and settings.can_reach(last, Fix { ..fix, time: @latest.fix.time })
+}
+
+// The stop goes on whatever the fix says. It takes its place from an arrival, and from the fixes
+// that haven't left.
 fn Journey.add_while_off(edit self, fix: Fix, is_relocation: Bool, settings: Settings) {
   proved require fix.time >= @latest.fix.time and @is_consistent(@latest, settings)
   proved require @is_off() and @suits_its_engine(settings)
@@ -149,6 +161,8 @@ fn Journey.add_while_off(edit self, fix: Fix, is_relocation: Bool, settings: Set
   claim @skips_outlier(old self, fix, settings)
   claim if is_relocation or (old self).is_adrift() { @goes_on_from(fix, settings) or @is_adrift() }
 
+  if not is_relocation and @is_arrival(fix, settings) { return @arrive(fix, settings) }
+
   @stay_off_until(fix)
   if edit @phase is :resting(rest) and has_left(rest, @gauge.anchor, fix, settings) {
     if is_relocation { rest.is_adrift = true }
@@ -157,6 +171,25 @@ fn Journey.add_while_off(edit self, fix: Fix, is_relocation: Bool, settings: Set
 
   if is_relocation or @is_adrift() { @skip_to(fix, settings) }
   @step(@latest, settings)
+}
+
+// Takes the trip that "off" ended on to a fix, as if that were dated at the signal.
+fn Journey.arrive(edit self, fix: Fix, settings: Settings) {
+  arrival = Mark { ..@latest, fix: Fix { ..fix, time: @latest.fix.time } }
+  distance = @gauge.distance
+  altimeter = @gauge.altimeter
+  @gauge.advance(arrival.fix, settings)
+  @logbook.extend_trip(
+    fix.position(),
+    @gauge.distance - distance,
+    @gauge.altimeter.climb - altimeter.climb,
+    @gauge.altimeter.descent - altimeter.descent,
+  )
+
+  // The anchor is the fix as it was given, with its own date.
+  @gauge.move_anchor(fix)
+  @phase = :resting(Rest { area: Area(arrival), engine: :off })
+  @stay_off_until(fix)
 }
 
 // Goes on with the same trip or rest from a fix, and doesn't measure the way there.
@@ -187,12 +220,13 @@ pub fn Journey.add_signal(edit self, signal: Signal, settings: Settings) {
 fn Journey.switch_off(edit self, here: Fix, settings: Settings) {
   proved require here.time >= @latest.fix.time and @is_consistent(@latest, settings)
 
-  is_outage = here.time - @latest.fix.time > settings.max_outage
+  last = @latest.fix
+  is_outage = here.time - last.time > settings.max_outage
   @latest = @next_mark(here, is_outage, settings)
   match edit @phase {
     :traveling(travel) => {
       @logbook.add_trip(@latest, route(travel, @gauge))
-      @phase = :resting(Rest { area: Area(@latest), engine: :off })
+      @phase = :resting(Rest { area: Area(@latest), engine: :off, approach: last })
     }
     :resting(rest) => {
       rest.area.extend(@latest)
@@ -208,10 +242,11 @@ fn Journey.switch_on(edit self, here: Fix) {
   if edit @phase is :resting(rest) { rest.engine = :just_on }
 }
 
-// With the ignition off, no wait is unknown.
+// With the ignition off, no wait is unknown. Whatever ends the first one, no arrival comes later.
 fn Journey.stay_off_until(edit self, fix: Fix) {
   :resting(rest) = edit @phase else panic("the ignition is only off at a rest")
   rest.time_off += fix.time - @latest.fix.time
+  rest.approach = none
   @latest = Mark { ..@latest, fix }
   rest.area.extend(@latest)
 }

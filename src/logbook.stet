@@ -85,6 +85,17 @@ pub fn Logbook.add_trip(edit self, end: Mark, route: Route) {
   @until = end
 }
 
+// Takes the last trip one step farther, in the same time.
+pub fn Logbook.extend_trip(edit self, to: Point, distance: Meters, climb: Meters, descent: Meters) {
+  proved require not @trips.is_empty()
+
+  edit trip = @trips[@trips.size - 1]
+  trip.to = to
+  trip.distance += distance
+  trip.climb += climb
+  trip.descent += descent
+}
+
 pub fn Logbook.add_stop(edit self, end: Mark, place: Point, off: Duration = 0s) {
   require @until.precedes(end)
   proved require @until.precedes(end) and 0 <= off.micros() <= @until.watched_until(end)
@@ -106,7 +117,8 @@ pub fn Logbook.add_unknown(edit self, end: Mark) {
   @until = end
 }
 
-// A logbook as it once was. Its lists only grow, so their sizes are enough.
+// A logbook as it once was. Its lists only grow, so their sizes are enough. A trip is only extended
+// by an arrival, which never ends an outage and so is never withdrawn.
 pub type Bookmark {
   until: Mark,
   moving: Duration,

@@ -1,8 +1,8 @@
 // Examples of how "off" ends a trip when fixes are far apart. The numbered cases are the ticket's.
 
-import odometer { Event, summarize_events }
-import ./summaries { off, on, stops, times, times_off, trips }
-import ../src/samples { fix }
+import odometer { Event, Fix, Meters, Odometer, Settings, summarize_events }
+import ./summaries { at_height, off, on, stops, times, times_off, trips }
+import ../src/samples { at, fix, fixes }
 
 // A fix every 30 seconds from `first` to `last`, starting at x and going east.
 fn sparse(first: Int, last: Int, x: Int, speed: Int = 0) -> List<Event> {
@@ -18,4 +18,78 @@ test "case 1: the trip goes on to the first fix after off, and the stop is there
   expect stops(summary) == [(620, 4000, 9300)]
   expect (summary.trips[0].to.x, summary.trips[1].from.x) == (9300, 9300)
   expect times(summary) == [1240s, 3380s, 0s] and times_off(summary) == (3380s, [3380s])
+}
+
+test "case 2: heights and splits are measured as if the arrival were dated at the signal" {
+  night = off(620) + at_height([fix(630, 9300)], 130) + at_height([fix(660, 9600)], 160)
+  track = at_height(List.filled_by(21, i => fix(30 * i, 450 * i)), 100) + night
+  summary = summarize_events(track, Settings { splits_at: [9150] })
+  expect trips(summary) == [(0, 620, 9300)] and stops(summary) == [(620, 660, 9300)]
+  expect (summary.climb, summary.trips[0].climb) == (30, 30)
+  expect summary.splits.map(split => split.time) == [at(610)]
+}
+
+test "an arrival's height has to be possible by the time of the signal" {
+  (height, descent) = each((780, 220), (779, 0))
+  track = at_height(List.filled_by(21, i => fix(30 * i, 450 * i)), 1000) + off(620)
+  summary = summarize_events(track + at_height([fix(900, 9300)], height))
+  expect summary.trips.map(trip => (trip.distance, trip.descent)) == [(9300, Meters(descent))]
+}
+
+// The distance, and the x of the last stop.
+fn ending(track: [Event]) -> (Meters, Meters?) {
+  summary = summarize_events(track)
+  (summary.distance, summary.stops.last()?.place.x)
+}
+
+test "case 3: an arrival may be at the edge of the reach, or at either edge of the wait" {
+  (second, x) = each((630, 10_420), (620, 9300), (1500, 9300))
+  expect ending(drive() + off(620) + fixes([fix(second, x)])) == (Meters(x), Meters(x))
+}
+
+test "case 3: a fix that's just past an edge is no arrival" {
+  next = each(Fix { ..fix(630, 0), x: 10_420.001 }, fix(1501, 9300))
+  expect ending(drive() + off(620) + fixes([next])) == (9000, 9000)
+}
+
+test "case 4: only the first fix after off may be an arrival" {
+  expect ending(drive() + off(620) + fixes([fix(630, 9010), fix(660, 9300)])) == (9000, 9005)
+}
+
+test "case 4: there's no arrival if off ended no trip" {
+  summary = summarize_events(sparse(0, 300, 0) + off(320) + fixes([fix(330, 300)]))
+  expect summary.distance == 0 and stops(summary) == [(0, 330, 0)]
+  expect ending(drive() + sparse(630, 750, 9000) + off(770) + sparse(780, 780, 9300))
+    == (9000, 9000)
+}
+
+test "there's no arrival after on, even once the ignition is off again" {
+  expect ending(drive() + off(620) + on(622) + off(625) + fixes([fix(630, 9300)])) == (9000, 9000)
+}
+
+test "there's no arrival if the last fix shares its time with off" {
+  expect ending(drive() + off(600) + fixes([fix(630, 9100)])) == (9000, 9000)
+}
+
+test "a fix that's ignored doesn't stand in an arrival's way" {
+  ignored = each(fix(619, 9200), fix(625, 90_000), fix(625, 9000, accuracy: 51))
+  expect ending(drive() + off(620) + fixes([ignored, fix(630, 9300)])) == (9300, 9300)
+}
+
+test "a relocation is no arrival, even one that withdraws the first fix after off" {
+  night = off(620) + fixes([fix(86_400, 9300)]) + sparse(630, 750, 9300)
+  expect ending(drive() + night) == (9000, 9000)
+}
+
+test "an arrival is the anchor, and counts once toward the stop's place" {
+  var meter = Odometer()
+  for i in 0..=20 { _ = meter.add(fix(30 * i, 450 * i)) }
+  _ = meter.add_signal(samples.off(620))
+  for next in [fix(630, 9300), fix(660, 9310)] { _ = meter.add(next) }
+  expect meter.anchor() == fix(630, 9300) and stops(meter.summary()) == [(620, 660, 9305)]
+}
+
+test "a gap before off stays unknown time, and the way across it is distance" {
+  summary = summarize_events(drive() + off(800) + fixes([fix(810, 12_000)]))
+  expect trips(summary) == [(0, 800, 12_000)] and times(summary) == [600s, 10s, 200s]
 }

@@ -1,7 +1,7 @@
 // Examples of tracks with ignition signals. The numbered cases are those of the ticket for them.
 
 import odometer { Event, Fix, Meters, Odometer, Settings, Summary, summarize, summarize_events }
-import ./summaries { off, on, stops, times, times_off, trips }
+import ./summaries { at_height, off, on, stops, times, times_off, trips }
 import ../src/samples { at, fix, fixes, going, parked }
 
 fn drive() -> List<Event> { fixes(going(0, 100, 0, 30)) }
@@ -131,10 +131,6 @@ test "the time off is stopped through gaps, outages and relocations" {
   summary = summarize_events(drive() + off(100) + fixes(night))
   expect stops(summary) == [(100, 5004, 3005)] and times(summary) == [100s, 4904s, 0s]
   expect summary.distance == 3000 and summary.ignored_fixes == 3
-}
-
-fn at_height(track: [Fix], height: Int) -> List<Event> {
-  fixes(track.map(next => Fix { ..next, height: Meters(height) }))
 }
 
 test "case 1: a tracker that sleeps with the ignition has a stop between its trips" {

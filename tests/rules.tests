@@ -2,9 +2,10 @@
 
 import odometer {
   Event, Fix, Ignition, Meters, MetersPerSecond, Odometer, Settings, Signal, SignalOutcome, Summary,
-  summarize, summarize_events,
+  Trip, summarize, summarize_events,
 }
 import random
+import ../src/fixes { is_within, separation }
 
 // Small limits, so that a short track has many stops, gaps and outages.
 fn random_settings(edit rng: random.Rng) -> Settings {
@@ -147,11 +148,11 @@ fn with_signals(track: [Fix], edit rng: random.Rng) -> List<Event> {
 }
 
 // An accepted fix or signal, and the state of the ignition after it.
-data Entry { time: Moment, is_fix: Bool, ignition: Ignition }
+data Entry { time: Moment, fix: Fix?, ignition: Ignition }
 
 // Works out the times from what was accepted, and nothing else.
 fn expect_times_follow(summary: Summary, accepted: [Entry], settings: Settings) {
-  entries = accepted[accepted.find_where(entry => entry.is_fix) else accepted.size..]
+  entries = accepted[accepted.find_where(entry => entry.fix is not none) else accepted.size..]
   elapsed = if entries.last() is some(last) { last.time - entries[0].time } else { 0s }
   expect summary.elapsed == elapsed
   expect summary.moving + summary.stopped + summary.unknown == elapsed
@@ -175,11 +176,49 @@ fn expect_times_follow(summary: Summary, accepted: [Entry], settings: Settings) 
   expect summary.off == off and summary.unknown >= gaps
 }
 
+// Whether the next accepted fix is an arrival, by what a user can see just before it.
+fn is_arrival(fix: Fix, meter: Odometer, accepted: [Entry], settings: Settings) -> Bool {
+  [.., drove, signal] = accepted else return false
+  last = drove.fix else return false
+  if signal.fix is not none or signal.ignition is :on { return false }
+  if meter.summary().trips.last()?.end != signal.time { return false }
+
+  anchor = meter.anchor() else panic("it has a fix")
+  has_left = not is_within(
+    last.position(),
+    fix.position(),
+    (settings.stop_radius + fix.accuracy).units,
+  )
+    and not settings.is_noise(anchor, fix)
+    and not settings.is_noise(Fix { ..last, accuracy: anchor.accuracy }, fix)
+  has_left
+    and fix.time - last.time <= settings.max_outage
+    and last.time < signal.time
+    and settings.can_reach(last, Fix { ..fix, time: signal.time })
+}
+
+// The last trip has gone one step farther in the same time, and the stop is at its new end.
+fn expect_arrival(summary: Summary, before: Summary, fix: Fix) {
+  trip = before.trips.last() else panic("off has ended a trip")
+  arrived = Trip {
+    ..trip,
+    to: fix.position(),
+    distance: trip.distance + separation(trip.to, fix.position()),
+    climb: trip.climb + summary.climb - before.climb,
+    descent: trip.descent + summary.descent - before.descent,
+  }
+
+  expect summary.trips == before.trips[..before.trips.size - 1] + [arrived]
+  expect summary.stops.last()?.place == fix.position() and summary.stops.last()?.start == trip.end
+  expect summary.splits[before.splits.size..].all(split => split.time <= trip.end)
+}
+
 fn expect_rules_after_each_event(track: [Event], settings: Settings) {
   var meter = Odometer(settings), accepted = List<Entry>(), before = Summary {}
   for event in track {
     ignition = accepted.last()?.ignition else Ignition.on
     latest = accepted.last()?.time
+    var arrival: Fix? = none
     match event {
       :signal(signal) => {
         outcome = meter.add_signal(signal)
@@ -195,14 +234,19 @@ fn expect_rules_after_each_event(track: [Event], settings: Settings) {
         if outcome.is_ignored() {
           expect meter.summary() == before
         } else {
-          accepted.push(Entry { time: signal.time, is_fix: false, ignition: signal.ignition })
+          accepted.push(Entry { time: signal.time, fix: none, ignition: signal.ignition })
         }
       }
-      :fix(fix) => if not meter.add(fix).is_ignored() {
-        // Only a fix can be withdrawn, and only the latest.
-        if latest is some(time) and fix.time < time { expect accepted.pop()?.is_fix == true }
-        expect accepted.all(entry => entry.time <= fix.time)
-        accepted.push(Entry { time: fix.time, is_fix: true, ignition })
+      :fix(fix) => {
+        would_arrive = is_arrival(fix, meter, accepted, settings)
+        outcome = meter.add(fix)
+        if would_arrive and outcome is :accepted { arrival = fix }
+        if not outcome.is_ignored() {
+          // Only a fix can be withdrawn, and only the latest.
+          if latest is some(time) and fix.time < time { expect accepted.pop()?.fix is not none }
+          expect accepted.all(entry => entry.time <= fix.time)
+          accepted.push(Entry { time: fix.time, fix, ignition })
+        }
       }
     }
 
@@ -214,7 +258,13 @@ fn expect_rules_after_each_event(track: [Event], settings: Settings) {
     expect summary.distance >= before.distance and summary.climb >= before.climb
     expect summary.splits.first_items(before.splits.size) == before.splits
     if ignition is :off {
-      expect summary.trips == before.trips and summary.unknown == before.unknown
+      if arrival is some(fix) {
+        expect_arrival(summary, before, fix)
+      } else {
+        expect summary.trips == before.trips
+      }
+
+      expect summary.unknown == before.unknown
       expect meter.is_stopped() == (meter.anchor() is not none)
     }
 
@@ -222,7 +272,7 @@ fn expect_rules_after_each_event(track: [Event], settings: Settings) {
   }
 
   fixes = track.count(event => event is :fix(_))
-  expect before.ignored_fixes == fixes - accepted.count(entry => entry.is_fix)
+  expect before.ignored_fixes == fixes - accepted.count(entry => entry.fix is not none)
   expect summarize_events(track, settings) == before
 }
 

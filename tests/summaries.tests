@@ -1,10 +1,14 @@
 // Short ways for tests to put signals in a track, and to read its summary.
 
-import odometer { Event, Meters, Summary }
-import ../src/samples { at }
+import odometer { Event, Fix, Meters, Summary }
+import ../src/samples { at, fixes }
 
 pub fn off(second: Int) -> List<Event> { [:signal(samples.off(second))] }
 pub fn on(second: Int) -> List<Event> { [:signal(samples.on(second))] }
+
+pub fn at_height(track: [Fix], height: Int) -> List<Event> {
+  fixes(track.map(next => Fix { ..next, height: Meters(height) }))
+}
 
 fn second_of(time: Moment) -> Int { (time - at(0)).seconds() }
 
