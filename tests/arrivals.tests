@@ -93,3 +93,12 @@ test "a gap before off stays unknown time, and the way across it is distance" {
   summary = summarize_events(drive() + off(800) + fixes([fix(810, 12_000)]))
   expect trips(summary) == [(0, 800, 12_000)] and times(summary) == [600s, 10s, 200s]
 }
+
+fn wait() -> List<Event> { sparse(0, 300, 0) }
+
+test "case 5: fixes that are held back at off are a trip, which may have an arrival" {
+  way = fixes([fix(330, 300), fix(360, 600)])
+  summary = summarize_events(wait() + way + off(380) + sparse(390, 990, 800))
+  expect trips(summary) == [(300, 380, 800)] and stops(summary) == [(0, 300, 0), (380, 990, 800)]
+  expect times(summary) == [80s, 910s, 0s] and summary.off == 610s
+}
