@@ -1,7 +1,7 @@
 // Compares summaries with the truth, for a van whose fixes and signals are honest. Its tracker
 // reports at a steady interval, parked or not.
 
-import odometer { Event, Meters, summarize_events }
+import odometer { Event, Meters, Settings, summarize_events }
 import random
 import ./summaries { off, on }
 import ../src/samples { at, fix }
@@ -26,15 +26,15 @@ fn idling(edit rng: random.Rng) -> Int {
   if rng.chance(0.3) { rng.below(300) } else { 0 }
 }
 
-// The van waits at 0 first. Each drive has at least this many fixes on the way, and each stay has
-// one with the ignition off.
-fn random_round(edit rng: random.Rng, interval: Int, fixes_on_the_way: Int) -> List<Drop> {
+// The van waits at 0 first. Each drive has a fix on the way, and each stay has one with the
+// ignition off.
+fn random_round(edit rng: random.Rng, interval: Int) -> List<Drop> {
   var from = 0, leaves = 300 + rng.below(interval)
   List.filled_by(8, _ => {
     velocity = rng.between(10, 30) * if rng.chance(0.5) { 1 } else { -1 }
 
     // It takes up to six seconds to get clear of a stop.
-    arrives = leaves + 6 + fixes_on_the_way * interval + rng.below(2 * interval)
+    arrives = leaves + 6 + interval + rng.below(4 * interval)
     switches_off = arrives + idling(edit rng)
     switches_on = switches_off + interval + rng.below(1200)
     drop = Drop { from, velocity, leaves, arrives, switches_off, switches_on }
@@ -67,8 +67,9 @@ fn reports(round: [Drop], interval: Int, edit rng: random.Rng) -> List<Event> {
 test "each drive is a trip and each stop is in its place, whatever the interval" (seed: u64) {
   var rng = random.new(seed)
   interval = rng.between(5, 120)
-  round = random_round(edit rng, interval, fixes_on_the_way: 3)
-  summary = summarize_events(reports(round, interval, edit rng))
+  round = random_round(edit rng, interval)
+  settings = Settings { departure_fixes: rng.between(1, 6) }
+  summary = summarize_events(reports(round, interval, edit rng), settings)
   expect summary.trips.size == round.size and summary.stops.size == round.size + 1
 
   // The anchor may be short by the noise radius and a fix's error, at each end of a trip.
