@@ -18,7 +18,8 @@ None.
 11. From just after "off" to the next "on", only an arrival adds distance, climb or descent: one
     step, to the trip that ended at the signal. Whatever the fixes say, all the elapsed time is the
     time off of one stop.
-12. These rules hold with signals too, and a track with none is measured as if there were no
+12. A signal measures nothing but the fixes that were held back.
+13. These rules hold with signals too, and a track with none is measured as if there were no
     ignition.
 
 ## Other rules
@@ -35,7 +36,7 @@ None.
 - Other wrong dates are believed. A first fix that's dated years back adds those years as unknown
   time.
 - An outlier at a possible speed counts on a trip, until its stop is recognized. At a stop, fewer
-  than `departure_fixes` in a row don't.
+  than `departure_fixes` in a row don't, unless "off" comes next.
 - A small jump in a fast drive passes as travel if the object is soon within reach of the last
   accepted fix, at no more than twice its present speed. So 80 m counts at 30 m/s with 1 m fixes.
 - A later fix agrees with a jump if it can be reached from the previous fix of that run. If it can
@@ -92,8 +93,11 @@ None.
   longer than `max_outage`, it's unknown time of the trip or stop, and no more. So a departure after
   "on" counts the line from the anchor.
 - "Off" is a stop at once. A trip ends at the signal, and the stop begins there, placed at the
-  latest accepted fix. The anchor holds. At rest, the stop goes on or the wait so far becomes one,
-  and fixes that were held back as a possible departure are dropped.
+  latest accepted fix. The anchor holds. At rest, the stop goes on or the wait so far becomes one.
+- Fixes that are held back at "off" are first measured as a departure, however few. If they include
+  a stop, so are any that leave it, and if they end in one, "off" ends no trip. They're only dropped
+  if the object rests at a fix that may be an outlier, and they're all inside the noise radius of
+  the first of them. One alone always is.
 - When "off" ends a trip, the first accepted fix after it may be that trip's arrival, if it comes
   before "on". It has to have left the stop, be no relocation, and be dated at most `max_outage`
   after the accepted fix before it. It also has to be within that fix's reach by the time of the

@@ -284,8 +284,9 @@ pub fn Odometer.add(edit self, fix: Fix) -> Outcome {
   outcome
 }
 
-// Takes a change of the ignition, in among the fixes, and says what became of it. "Off" is a stop
-// at once, and until "on" nothing is measured but the step to a trip's arrival.
+// Takes a change of the ignition, in among the fixes, and says what became of it. "Off" measures
+// any fixes that were held back, and is a stop at once. Until "on", nothing more is measured but
+// the step to a trip's arrival.
 pub fn Odometer.add_signal(edit self, signal: Signal) -> SignalOutcome {
   claim (result is :repeated) == (signal.ignition == (old @gate).ignition())
   claim (result is :out_of_order)

@@ -20,8 +20,9 @@ pub type Journey {
 type Phase = resting(Rest) | traveling(Travel)
 
 // The object hasn't left this area. `strays` are the latest fixes, which say that it has. They're
-// held back until there are enough of them, so that an outlier adds no mileage to a parked object.
-// It `may_be_outlier` while all that it has is a receiver's first fix on waking.
+// held back until there are enough of them or the ignition goes off, so that an outlier adds no
+// mileage to a parked object. It `may_be_outlier` while all that it has is a receiver's first fix
+// on waking.
 type Rest {
   area: Area,
   strays: List<Mark> = [],
@@ -219,6 +220,12 @@ pub fn Journey.add_signal(edit self, signal: Signal, settings: Settings) {
 
 fn Journey.switch_off(edit self, here: Fix, settings: Settings) {
   proved require here.time >= @latest.fix.time and @is_consistent(@latest, settings)
+
+  // No more fixes of the way will come, so those that are held back are a departure, however few.
+  // They may include a stop, and the start of another departure.
+  while @phase is :resting(rest) and not rest.strays.is_empty() and not rest.is_disputed(settings) {
+    @depart(copy rest, settings)
+  }
 
   last = @latest.fix
   is_outage = here.time - last.time > settings.max_outage
@@ -694,12 +701,13 @@ fn Rest.is_stop(self, settings: Settings) -> Bool {
   @engine is not :stayed_on or @area.is_stop(settings)
 }
 
-// Whether the strays agree on one other spot. A single stray shows nothing about that.
-fn Rest.is_outlier(self, settings: Settings) -> Bool {
-  @may_be_outlier
-    and @strays.size > 1
-    and @strays.all(stray => settings.is_noise(@strays[0].fix, stray.fix))
+// Whether it rests at a fix that may be an outlier, and the strays agree on one other spot.
+fn Rest.is_disputed(self, settings: Settings) -> Bool {
+  @may_be_outlier and @strays.all(stray => settings.is_noise(@strays[0].fix, stray.fix))
 }
+
+// A single stray doesn't show that the object was never at this rest.
+fn Rest.is_outlier(self, settings: Settings) -> Bool { @strays.size > 1 and @is_disputed(settings) }
 
 fn book_if_stop(edit logbook: Logbook, rest: Rest, settings: Settings) {
   proved require logbook.until.precedes(rest.area.until)

@@ -102,3 +102,63 @@ test "case 5: fixes that are held back at off are a trip, which may have an arri
   expect trips(summary) == [(300, 380, 800)] and stops(summary) == [(0, 300, 0), (380, 990, 800)]
   expect times(summary) == [80s, 910s, 0s] and summary.off == 610s
 }
+
+test "case 6: a tracker that sleeps has its short trips too" {
+  first = fixes([fix(330, 300), fix(360, 600)]) + off(380)
+  summary = summarize_events(wait() + first + on(1000) + fixes([fix(1020, 1000)]) + off(1030))
+  expect trips(summary) == [(300, 380, 600), (1000, 1030, 400)]
+  expect stops(summary) == [(0, 300, 0), (380, 1000, 600), (1030, 1030, 1000)]
+  expect times(summary) == [110s, 920s, 0s] and summary.off == 620s
+}
+
+test "case 7: off drops the fixes that agree against a bad first fix" {
+  summary = summarize_events(fixes([fix(0, 45), fix(30, 0), fix(60, 0)]) + off(70))
+  expect summary.distance == 0 and stops(summary) == [(0, 70, 45)]
+}
+
+test "case 8: off makes a trip from a good first fix" {
+  summary = summarize_events(fixes([fix(0, 0), fix(30, 300), fix(60, 600)]) + off(70))
+  expect trips(summary) == [(0, 70, 600)] and stops(summary) == [(70, 70, 600)]
+}
+
+test "fixes are only dropped if they're all inside the noise radius of the first of them" {
+  expect ending(fixes([fix(0, 0), fix(30, 300), fix(60, 320)]) + off(70)) == (0, 0)
+  expect ending(fixes([fix(0, 0), fix(30, 300), fix(60, 321)]) + off(70)) == (321, 321)
+}
+
+test "one fix is dropped too, after a first fix or the first after an outage" {
+  start = each(fixes([fix(2000, 5000)]), wait() + fixes([fix(2000, 5000)]))
+  expect ending(start + fixes([fix(2030, 5300)]) + off(2040) + fixes([fix(2060, 5400)]))
+    == (0, 5000)
+}
+
+test "the fixes that off measures have their corners, heights and splits" {
+  way = at_height([fix(330, 300)], 130) + at_height([fix(360, 300, 400)], 100)
+  track = at_height(List.filled_by(11, i => fix(30 * i, 0)), 100) + way + off(380)
+  summary = summarize_events(track, Settings { splits_at: [150, 500] })
+  expect (summary.distance, summary.climb, summary.descent) == (700, 30, 30)
+  expect summary.splits.map(split => split.time) == [at(315), at(345)]
+}
+
+test "if the fixes that were held back end in a stop, off ends no trip" {
+  way = fixes([fix(330, 300), fix(450, 300)])
+  summary = summarize_events(wait() + way + off(460) + fixes([fix(480, 500)]))
+  expect trips(summary) == [(300, 330, 300)] and stops(summary) == [(0, 300, 0), (330, 480, 300)]
+}
+
+test "the fixes that were held back may hold several trips" {
+  way = fixes([fix(330, 300), fix(450, 300), fix(480, 600), fix(600, 600), fix(630, 900)])
+  track = wait() + way + off(640) + fixes([fix(660, 1000)])
+  summary = summarize_events(track, Settings { departure_fixes: each(1, 3, 6) })
+  expect trips(summary) == [(300, 330, 300), (450, 480, 300), (600, 640, 400)]
+  expect stops(summary) == [(0, 300, 0), (330, 450, 300), (480, 600, 600), (640, 660, 1000)]
+}
+
+test "fixes that are held back are a trip even if off ends an outage, but it has no arrival" {
+  summary = summarize_events(wait() + fixes([fix(330, 300)]) + off(1300) + fixes([fix(1310, 800)]))
+  expect trips(summary) == [(300, 1300, 300)] and times(summary) == [30s, 310s, 970s]
+}
+
+test "a stray that a later fix has overruled is no trip" {
+  expect ending(wait() + fixes([fix(330, 300), fix(360, 0)]) + off(370)) == (0, 0)
+}

@@ -98,8 +98,8 @@ test "a halt before off is the trip's, unless it was already a stop" {
     == [(100, 230, 3000)]
 }
 
-test "off makes a stop of a wait, and drops the fixes that were held back" {
-  track = fixes(parked(0, 9, 0) + going(10, 11, 30, 30)) + off(12) + on(20)
+test "off makes a stop of a wait, and drops the fixes that dispute a first fix" {
+  track = each(fixes(parked(0, 9, 0)), fixes([fix(0, 0)] + parked(10, 11, 30))) + off(12) + on(20)
   summary = summarize_events(track + fixes([fix(21, 0), fix(22, 60)]))
   expect stops(summary) == [(0, 21, 0)] and times(summary) == [0s, 21s, 1s]
 }
@@ -225,7 +225,7 @@ test "only the first fix after the latest on can show a move" {
 }
 
 test "a fix that off dropped counts as the one before" {
-  track = fixes(parked(0, 200, 0) + [fix(201, 60)]) + off(202) + on(300)
+  track = fixes([fix(200, 0), fix(201, 60)]) + off(202) + on(300)
   expect trips(summarize_events(track + fixes(going(310, 320, 60, 30)))) == [(310, 320, 300)]
 }
 

@@ -107,3 +107,31 @@ test "a van whose tracker sleeps with the ignition has a trip and a stop for eac
   expect summary.trips.size == 20 and summary.stops.size == 20
   expect summary.off == off and summary.unknown == 0s and (summary.distance - 30_000).abs() < 150
 }
+
+test "so has a van whose tracker reports every 30 or 60 seconds, parked or not" {
+  interval = each(30, 60)
+  var receiver = Receiver { rng: random.new(each(0..3)), accuracy: 5.0, memory: 0.98 }
+  var signals = List<Event>()
+  receiver.wait(300, 0.0)
+  for drop in 0..20 {
+    for second in 0..100 { receiver.observe(F64(1500 * drop + 15 * second), 0.0) }
+    arrival = Moment.from_seconds(receiver.track.size)
+    pause = receiver.rng.between(120, 1800)
+    receiver.wait(pause, F64(1500 * (drop + 1)))
+    signals.push(:signal(Signal { time: arrival, ignition: :off }))
+    signals.push(:signal(Signal { time: arrival + pause * 1s, ignition: :on }))
+  }
+
+  reported = receiver.track.filter(fix => fix.time.seconds() % interval == 0)
+  events = (reported.map(fix => Event.fix(fix)) + signals).sorted_by(event => match event {
+    :fix(fix) => fix.time
+    :signal(signal) => signal.time
+  })
+
+  summary = summarize_events(events)
+  expect summary.trips.size == 20 and summary.stops.size == 21
+  expect summary.unknown == 0s and (summary.distance - 30_000).abs() < 150
+  for drop, stop in summary.stops {
+    expect F64(stop.place.x - Meters(1500 * drop)).hypot(F64(stop.place.y)) < 30.0
+  }
+}
