@@ -106,7 +106,7 @@ pub type Odometer {
     match @gate.previous {
       some(previous) =>
         current.latest.fix.time - @gate.or_signal(previous) <= @gate.settings.max_outage
-      none => current.gauge.distance == 0
+      none => current.gauge.distance == 0 and current.held_back().is_empty()
     }
   }
 
@@ -197,11 +197,14 @@ pub fn Odometer.add(edit self, fix: Fix) -> Outcome {
       and (after.goes_on_from(fix, @gate.settings) or after.is_off() and after.is_adrift())
   }
 
-  // While off, the stop goes on whatever the fix says. No other time is time off.
+  // While off, the stop goes on whatever the fix says, and only the first may be an arrival. No
+  // other time is time off.
   claim if base is some(before) and not result.is_ignored() {
     @journey is some(after)
       and after.times_ignition(before)
-      and (not before.is_off() or after.stands_since(before))
+      and after.approach() is none
+      and (not before.is_off()
+        or after.stands_or_arrives(before, fix, result is :relocated, @gate.settings))
   }
 
   // The laws about whole tracks, in `summarize` and proved.stet, rest on these.
@@ -303,7 +306,11 @@ pub fn Odometer.add_signal(edit self, signal: Signal) -> SignalOutcome {
     @journey is some(after) and after.follows_signal(before, signal, @gate.settings)
   }
 
-  claim @distance() == (old self).distance() and @anchor() == (old self).anchor()
+  claim @distance() >= (old self).distance()
+  claim if old @journey is not some(before) or before.held_back().is_empty() {
+    @distance() == (old self).distance() and @anchor() == (old self).anchor()
+  }
+
   claim @gate.settings == old @gate.settings and @gate.trusted == old @gate.trusted
   claim @ignored_fixes == old @ignored_fixes
 

@@ -6,6 +6,7 @@ import ./odometer {
 import ./src/drives
 import ./src/fixes { is_within, separation, squared_separation }
 import ./src/journey { Journey, relocated }
+import ./src/logbook { differ_in_last_route }
 
 // An object that stands still travels nowhere, for any length of time, any signals and any
 // settings, as long as each fix is as accurate as it says.
@@ -15,9 +16,13 @@ pub fn distance_while_parked(spot: Point, track: [Event], settings: Settings) ->
 
   var odometer = Odometer(settings)
   for event in track {
-    // The anchor is always one of the honest fixes, so the next is inside its noise radius.
+    // The anchor is always one of the honest fixes, so the next is inside its noise radius, and
+    // none is held back for "off" to measure.
     invariant if odometer.anchor() is some(anchor) { is_honest(anchor, spot) }
-    invariant if odometer.bookmarked() is some(earlier) { is_honest(earlier.gauge.anchor, spot) }
+    invariant if odometer.journey is some(current) { current.held_back().is_empty() }
+    invariant if odometer.bookmarked() is some(earlier) {
+      is_honest(earlier.gauge.anchor, spot) and earlier.held_back().is_empty()
+    }
 
     proof if event is :fix(fix) and odometer.anchor() is some(anchor) {
       honest_fixes_are_noise(anchor, fix, spot, settings)
@@ -74,7 +79,20 @@ pub fn distance_after_bad_first_fix(
         and every held in earlier.held_back() { is_honest(held, spot) }
     }
 
-    odometer.add_event(event)
+    match event {
+      :fix(fix) => _ = odometer.add(fix)
+      :signal(signal) => {
+        // Fixes are only held back while the first is in doubt. They agree, so "off" drops them.
+        prove if odometer.journey is some(current) { settings.are_noise(current.held_back()) }
+        prove if odometer.journey is some(current) and not current.held_back().is_empty() {
+          not settings.is_noise(current.gauge.anchor, current.held_back()[0])
+            and current.doubts(first)
+        }
+
+        prove if odometer.journey is some(current) { not current.is_leaving(settings) }
+        _ = odometer.add_signal(signal)
+      }
+    }
   }
 
   odometer.summary().distance
@@ -171,9 +189,10 @@ pub fn distance_added_at_spot(
   odometer.distance() - before
 }
 
-// From "off" to the next "on", whatever the fixes say, nothing is measured, and all the time that
-// elapses is the time off of one stop. This gives the summaries from just after each signal, unless
-// "off" is ignored. "On" may be, so it holds at any point in between too.
+// From just after "off" to the next "on", whatever the fixes say, all the time that elapses is the
+// time off of one stop. Nothing is measured but one step at most, of the trip that ended at the
+// signal. This gives the summaries from just after each signal, unless "off" is ignored. "On" may
+// be, so it holds at any point in between too.
 pub fn summaries_around_time_off(
   edit odometer: Odometer,
   off: Moment,
@@ -181,13 +200,9 @@ pub fn summaries_around_time_off(
   on: Moment,
 ) -> (Summary, Summary)? {
   proved require odometer.journey is not none
-  claim result is none or odometer.distance() == (old odometer).distance()
+  claim if result is some((_, morning)) { morning.distance == odometer.distance() }
   claim if result is some((evening, morning)) {
-    morning.distance == evening.distance
-      and morning.climb == evening.climb
-      and morning.descent == evening.descent
-      and morning.trips == evening.trips
-      and morning.moving == evening.moving
+    morning.moving == evening.moving
       and morning.unknown == evening.unknown
       and morning.off - evening.off == morning.elapsed - evening.elapsed
       and morning.stops.size == evening.stops.size
@@ -196,18 +211,27 @@ pub fn summaries_around_time_off(
       and stop.end - off == morning.elapsed - evening.elapsed
   }
 
+  claim if result is some((evening, morning)) {
+    morning.distance == evening.distance
+        and morning.climb == evening.climb
+        and morning.descent == evening.descent
+        and morning.trips == evening.trips
+      or differ_in_last_route(morning.trips, evening.trips)
+        and evening.trips.last() is some(ended)
+        and morning.trips.last() is some(arrived)
+        and ended.end == off
+        and (any fix in night { arrived.to == fix.position() })
+        and morning.distance - evening.distance == separation(ended.to, arrived.to)
+  }
+
   if odometer.add_signal(Signal { time: off, ignition: :off }).is_ignored() { return none }
   evening = odometer.summary()
   parked = copy odometer.journey else panic("a signal doesn't end a journey")
 
   for fix in night {
     invariant odometer.gate.signal == Signal { time: off, ignition: :off }
-    invariant odometer.journey is some(current)
-      and current.stands_since(parked)
-      and current.times_ignition(parked)
-    invariant if odometer.bookmarked() is some(earlier) {
-      earlier.stands_since(parked) and earlier.times_ignition(parked)
-    }
+    invariant odometer.journey is some(current) and has_stayed(current, parked, night)
+    invariant if odometer.bookmarked() is some(earlier) { has_stayed(earlier, parked, night) }
 
     // The first fix of the track can't be withdrawn, as it's from before the signal.
     invariant odometer.gate.previous is not none
@@ -218,6 +242,15 @@ pub fn summaries_around_time_off(
 
   _ = odometer.add_signal(Signal { time: on, ignition: :on })
   (evening, odometer.summary())
+}
+
+// Whether it has been off since it was parked, and one of the night's fixes at most has arrived.
+spec fn has_stayed(journey: Journey, parked: Journey, night: [Fix]) -> Bool {
+  journey.times_ignition(parked)
+    and (journey.approach() is none or journey == parked)
+    and (journey.stands_since(parked)
+      or parked.approach() is not none
+        and any fix in night { journey.has_arrived_since(parked, fix) })
 }
 
 // The same holds of a track that begins off, whose elapsed time is all time off.

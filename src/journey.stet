@@ -76,7 +76,8 @@ pub fn Journey.add(edit self, fix: Fix, is_relocation: Bool, settings: Settings)
   proved require @suits_its_engine(settings)
   claim @is_consistent(@latest, settings) and @suits_its_engine(settings)
   claim @is_off() == (old self).is_off() and @times_ignition(old self)
-  claim if @is_off() { @stands_since(old self) }
+  claim if @is_off() { @stands_or_arrives(old self, fix, is_relocation, settings) }
+  claim @approach() is none
   claim @latest.fix == fix and @logbook.start == old @logbook.start
   claim @gauge.distance >= old @gauge.distance
   claim if is_relocation or settings.is_noise(old @gauge.anchor, fix) {
@@ -157,7 +158,8 @@ fn Journey.add_while_off(edit self, fix: Fix, is_relocation: Bool, settings: Set
   proved require fix.time >= @latest.fix.time and @is_consistent(@latest, settings)
   proved require @is_off() and @suits_its_engine(settings)
   claim @is_consistent(@latest, settings) and @suits_its_engine(settings)
-  claim @is_off() and @latest.fix == fix and @stands_since(old self) and @times_ignition(old self)
+  claim @is_off() and @latest.fix == fix and @times_ignition(old self) and @approach() is none
+  claim @stands_or_arrives(old self, fix, is_relocation, settings)
   claim @gauge.anchor == old @gauge.anchor or @gauge.anchor == fix
   claim @skips_outlier(old self, fix, settings)
   claim if is_relocation or (old self).is_adrift() { @goes_on_from(fix, settings) or @is_adrift() }
@@ -176,6 +178,12 @@ fn Journey.add_while_off(edit self, fix: Fix, is_relocation: Bool, settings: Set
 
 // Takes the trip that "off" ended on to a fix, as if that were dated at the signal.
 fn Journey.arrive(edit self, fix: Fix, settings: Settings) {
+  proved require fix.time >= @latest.fix.time and @is_consistent(@latest, settings)
+  proved require @is_arrival(fix, settings) and @suits_its_engine(settings)
+  claim @is_consistent(@latest, settings) and @suits_its_engine(settings)
+  claim @is_off() and @latest.fix == fix and @times_ignition(old self) and @approach() is none
+  claim @has_arrived_since(old self, fix) and @gauge.anchor == fix and @place() == fix.position()
+
   arrival = Mark { ..@latest, fix: Fix { ..fix, time: @latest.fix.time } }
   distance = @gauge.distance
   altimeter = @gauge.altimeter
@@ -219,14 +227,12 @@ pub fn Journey.add_signal(edit self, signal: Signal, settings: Settings) {
 }
 
 fn Journey.switch_off(edit self, here: Fix, settings: Settings) {
-  proved require here.time >= @latest.fix.time and @is_consistent(@latest, settings)
+  proved require here.time >= @latest.fix.time and @is_settled(settings) and not @is_off()
+  proved require here == Fix { ..@latest.fix, time: here.time }
+  claim @is_settled(settings)
+  claim @follows_signal(old self, Signal { time: here.time, ignition: :off }, settings)
 
-  // No more fixes of the way will come, so those that are held back are a departure, however few.
-  // They may include a stop, and the start of another departure.
-  while @phase is :resting(rest) and not rest.strays.is_empty() and not rest.is_disputed(settings) {
-    @depart(copy rest, settings)
-  }
-
+  @catch_up(settings)
   last = @latest.fix
   is_outage = here.time - last.time > settings.max_outage
   @latest = @next_mark(here, is_outage, settings)
@@ -240,6 +246,35 @@ fn Journey.switch_off(edit self, here: Fix, settings: Settings) {
       rest.strays.clear()
       rest.engine = :off
     }
+  }
+}
+
+// Once no more fixes of the way can come, those that are held back are a departure, however few.
+// They may include a stop, and the start of another departure.
+fn Journey.catch_up(edit self, settings: Settings) {
+  proved require @is_consistent(@latest, settings)
+  claim @is_consistent(@latest, settings) and @latest == old @latest
+  claim @time_off() == (old self).time_off() and @logbook.start == old @logbook.start
+  claim if (old self).is_leaving(settings) {
+    @is_running() and @has_caught_up_with(old self, settings)
+  } else {
+    self == old self
+  }
+
+  spec held = (old self).held_back()
+
+  while @phase is :resting(rest) and @is_leaving(settings) {
+    invariant @is_consistent(@latest, settings) and @latest == old @latest
+    invariant @time_off() == (old self).time_off() and @logbook.start == old @logbook.start
+    invariant self == old self
+      or (old self).is_leaving(settings)
+        and @is_running()
+        and @has_caught_up_with(old self, settings)
+    invariant every fix in @held_back() { held.has(fix) }
+    invariant self == old self or not settings.are_noise(held) or @held_back().is_empty()
+    decreases @held_back().size
+
+    @depart(copy rest, settings)
   }
 }
 
@@ -352,9 +387,14 @@ fn Journey.depart(edit self, rest: Rest, settings: Settings) {
   spec held = (old self).held_back()
 
   claim @held_back().size < held.size and every fix in @held_back() { held.has(fix) }
-  claim if settings.are_noise(held) { @gauge.is_a_step_from(old @gauge, held) }
+  claim held.has(@gauge.anchor)
+  claim if not rest.is_outlier(settings) { @gauge.distance > old @gauge.distance }
+  claim if settings.are_noise(held) {
+    @gauge.is_a_step_from(old @gauge, held) and @held_back().is_empty()
+  }
+
   claim if settings.are_noise(held) and rest.may_be_outlier and held.size > 1 {
-    @gauge.distance == old @gauge.distance and held.has(@gauge.anchor)
+    @gauge.distance == old @gauge.distance
   }
 
   claim if @is_on_trip() { settings.is_noise(@gauge.anchor, held[held.size - 1]) }
@@ -376,9 +416,14 @@ fn Journey.depart(edit self, rest: Rest, settings: Settings) {
     invariant @is_consistent(rest.strays[at - 1], settings)
     invariant @is_running() and @time_off() == (old self).time_off()
     invariant @held_back().size < at and every fix in @held_back() { held.has(fix) }
-    invariant if settings.are_noise(held) { @gauge.is_a_step_from(old @gauge, held) }
+    invariant held.has(@gauge.anchor)
+    invariant if not rest.is_outlier(settings) { @gauge.distance > old @gauge.distance }
+    invariant if settings.are_noise(held) {
+      @gauge.is_a_step_from(old @gauge, held) and @held_back().is_empty()
+    }
+
     invariant if settings.are_noise(held) and rest.may_be_outlier and held.size > 1 {
-      @gauge.distance == old @gauge.distance and held.has(@gauge.anchor)
+      @gauge.distance == old @gauge.distance
     }
 
     invariant if @is_on_trip() { settings.is_noise(@gauge.anchor, held[at - 1]) }
@@ -466,6 +511,11 @@ pub fn Journey.is_stopped(self, settings: Settings) -> Bool {
   @phase is :resting(rest) and rest.is_stop(settings)
 }
 
+// Whether fixes are held back that "off" would take for a departure.
+pub fn Journey.is_leaving(self, settings: Settings) -> Bool {
+  @phase is :resting(rest) and not rest.strays.is_empty() and not rest.is_disputed(settings)
+}
+
 pub fn Journey.is_adrift(self) -> Bool { @phase is :resting(rest) and rest.is_adrift }
 pub fn Journey.is_off(self) -> Bool { @phase is :resting(rest) and rest.engine is :off }
 
@@ -501,6 +551,16 @@ pub spec fn Journey.held_back(self) -> [Fix] {
     :traveling(_) => []
     :resting(rest) => rest.strays.map(stray => stray.fix)
   }
+}
+
+// Where the object rests, if it does.
+pub spec fn Journey.place(self) -> Point? {
+  if @phase is :resting(rest) { rest.area.center() } else { none }
+}
+
+// The last fix of a trip that "off" has ended, until another fix or signal is accepted.
+pub spec fn Journey.approach(self) -> Fix? {
+  if @phase is :resting(rest) { rest.approach } else { none }
 }
 
 // Nothing from before this fix is left to be measured, but for what's inside its noise radius.
@@ -603,7 +663,39 @@ pub spec fn Journey.stands_since(self, before: Journey) -> Bool {
     and @gauge.reads_as(before.gauge)
 }
 
-// A signal measures nothing, and leaves the object parked. One that ends a gap makes it unknown.
+// While off, a fix measures nothing unless it's an arrival.
+pub spec fn Journey.stands_or_arrives(
+  self,
+  before: Journey,
+  fix: Fix,
+  is_relocation: Bool,
+  settings: Settings,
+) -> Bool {
+  if is_relocation or not before.is_arrival(fix, settings) { return @stands_since(before) }
+  @has_arrived_since(before, fix) and @gauge.anchor == fix and @place() == fix.position()
+}
+
+// The same as `stands_since`, but that the last trip has gone on by one step to a fix.
+pub spec fn Journey.has_arrived_since(self, before: Journey, fix: Fix) -> Bool {
+  @is_parked()
+    and @logbook.is_rerouted_from(before.logbook)
+    and @logbook.trips.last()?.to == fix.position()
+    and @latest.unknown == before.latest.unknown
+    and @gauge.distance.units
+      == before.gauge.distance.units
+        + separation(before.gauge.anchor.position(), fix.position()).units
+}
+
+// It has measured the fixes that were held back, which add one step if they're all of one spot.
+pub spec fn Journey.has_caught_up_with(self, before: Journey, settings: Settings) -> Bool {
+  held = before.held_back()
+  @gauge.distance > before.gauge.distance
+    and held.has(@gauge.anchor)
+    and (not settings.are_noise(held) or @gauge.is_a_step_from(before.gauge, held))
+}
+
+// A signal measures nothing but a departure that was held back, and leaves the object parked. One
+// that ends a gap makes it unknown.
 pub spec fn Journey.follows_signal(
   self,
   before: Journey,
@@ -619,16 +711,25 @@ pub spec fn Journey.follows_signal(
     and @is_off() == (signal.ignition is :off)
     and @times_ignition(before)
     and (not before.is_off() or @stands_since(before))
-    and @gauge.anchor == before.gauge.anchor
-    and @gauge.reads_as(before.gauge)
     and @is_adrift() == before.is_adrift()
-    and (not before.doubts(before.gauge.anchor) or @doubts(before.gauge.anchor))
+    and if before.is_leaving(settings) {
+      @has_caught_up_with(before, settings)
+        and (@approach() is none or @approach() == before.latest.fix)
+        and not (before.doubts(before.gauge.anchor) and settings.are_noise(before.held_back()))
+    } else {
+      @gauge.anchor == before.gauge.anchor
+        and @gauge.reads_as(before.gauge)
+        and @approach() == (if before.is_on_trip() { some(before.latest.fix) } else { none })
+        and (not before.doubts(before.gauge.anchor) or @doubts(before.gauge.anchor))
+    }
 }
 
 // Whether the ignition is on, and a fix has come since any time off.
 spec fn Journey.is_running(self) -> Bool {
   @phase is not :resting(rest)
-    or (rest.engine is :stayed_on or rest.engine is :back_on) and not rest.is_adrift
+    or (rest.engine is :stayed_on or rest.engine is :back_on)
+      and not rest.is_adrift
+      and rest.approach is none
 }
 
 spec fn Journey.suits_its_engine(self, settings: Settings) -> Bool {
@@ -636,6 +737,19 @@ spec fn Journey.suits_its_engine(self, settings: Settings) -> Bool {
     or @is_parked()
       and @phase is :resting(rest)
       and (not rest.is_adrift or has_left(rest, @gauge.anchor, @latest.fix, settings))
+      and (rest.approach is not some(last) or @has_just_ended_trip(rest, last))
+}
+
+// Whether the latest mark is the "off" that ended the last trip, whose last fix this was.
+spec fn Journey.has_just_ended_trip(self, rest: Rest, last: Fix) -> Bool {
+  rest.engine is :off
+    and not rest.is_adrift
+    and not rest.may_be_outlier
+    and last.time <= @latest.fix.time
+    and @logbook.until == @latest
+    and @logbook.trips.last() is some(trip)
+    and trip.end == @latest.fix.time
+    and trip.to == @gauge.anchor.position()
 }
 
 // What holds once a fix or a signal has been added. On a trip, all of the way is measured but for
@@ -651,6 +765,7 @@ pub spec fn Journey.is_settled(self, settings: Settings) -> Bool {
 pub spec fn Journey.is_consistent(self, now: Mark, settings: Settings) -> Bool {
   @is_in_order(now)
     and @trips_add_up()
+    and (every held in @held_back() { not settings.is_noise(@gauge.anchor, held) })
     and @gauge.has_its_splits(settings)
     and @gauge.splitter.start == @logbook.start
 }
@@ -667,7 +782,9 @@ spec fn Journey.is_in_order(self, now: Mark) -> Bool {
           and rest.area.until.precedes(stray)
           and stray.precedes(now)
       })
-      and every i in 1..rest.strays.size { rest.strays[i - 1].precedes(rest.strays[i]) }
+      and every j in 0..rest.strays.size {
+        every i in 0..j { rest.strays[i].precedes(rest.strays[j]) }
+      }
   }
 }
 

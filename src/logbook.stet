@@ -164,6 +164,24 @@ pub spec fn Mark.watched_until(self, later: Mark) -> Int {
   later.fix.time.micros() - @fix.time.micros() - (later.unknown.micros() - @unknown.micros())
 }
 
+// Whether only the last trip's route differs from an earlier logbook's.
+pub spec fn Logbook.is_rerouted_from(self, earlier: Logbook) -> Bool {
+  @start == earlier.start
+    and @bookmark() == earlier.bookmark()
+    and @stops == earlier.stops
+    and differ_in_last_route(@trips, earlier.trips)
+}
+
+// Whether the trips are the same, but for the last one's destination, distance, climb and descent.
+pub spec fn differ_in_last_route(trips: [Trip], earlier: [Trip]) -> Bool {
+  trips.size == earlier.size
+    and trips.last() is some(trip)
+    and earlier.last() is some(was)
+    and trips[..trips.size - 1] == earlier[..earlier.size - 1]
+    and was
+      == Trip { ..trip, to: was.to, distance: was.distance, climb: was.climb, descent: was.descent }
+}
+
 // Whether it has only added to an earlier logbook.
 pub spec fn Logbook.continues(self, earlier: Logbook) -> Bool {
   @start == earlier.start
