@@ -279,6 +279,80 @@ spec fn has_only_been_off(journey: Journey) -> Bool {
     and journey.time_off() == journey.latest.fix.time.micros() - journey.logbook.start.micros()
 }
 
+// When "off" ends a trip, the next accepted fix is its arrival just if it has left the stop, is no
+// relocation, ends no outage, and could have been reached by the time of the signal. The trip, the
+// stop and the anchor then go there. This gives the fix's outcome, unless "off" is ignored.
+pub fn add_after_off(edit odometer: Odometer, off: Moment, fix: Fix) -> Outcome? {
+  proved require odometer.journey is some(drive) and drive.is_on_trip()
+  claim old odometer.journey is some(drive)
+    and if result == :accepted and shows_arrival(drive, off, fix, odometer.gate.settings) {
+      odometer.distance() - drive.gauge.distance
+          == separation(drive.gauge.anchor.position(), fix.position())
+        and odometer.anchor() == fix
+        and odometer.journey is some(parked)
+        and parked.logbook.trips.last()?.to == fix.position()
+        and parked.place() == fix.position()
+    } else {
+      odometer.distance() == drive.gauge.distance
+    }
+
+  spec settings = odometer.gate.settings
+
+  if odometer.add_signal(Signal { time: off, ignition: :off }).is_ignored() { return none }
+  prove not odometer.gate.withdraws(fix)
+  prove old odometer.journey is some(drive)
+    and odometer.journey is some(parked)
+    and parked.approach() == drive.latest.fix
+    and parked.place() == drive.latest.fix.position()
+  prove old odometer.journey is some(drive)
+    and odometer.journey is some(parked)
+    and parked.is_arrival(fix, settings) == shows_arrival(drive, off, fix, settings)
+  odometer.add(fix)
+}
+
+spec fn shows_arrival(drive: Journey, off: Moment, fix: Fix, settings: Settings) -> Bool {
+  last = drive.latest.fix
+  anchor = drive.gauge.anchor
+  not drives.is_near(last, fix, settings)
+    and not settings.is_noise(anchor, fix)
+    and not settings.is_noise(Fix { ..last, accuracy: anchor.accuracy }, fix)
+    and fix.time - last.time <= settings.max_outage
+    and settings.can_reach(last, Fix { ..fix, time: off })
+}
+
+// A clear drive that "off" ends is counted in full, even if it has too few fixes for a departure.
+// It takes three, since the second alone could show the first to be an outlier.
+pub fn distance_of_short_drive(track: [Fix], off: Moment, settings: Settings) -> Meters {
+  proved require drives.is_clear(track, settings) and track.size >= 3
+  proved require off >= track[track.size - 1].time
+  claim result.units == drives.length(track, track.size)
+
+  var odometer = Odometer(settings)
+  for at, fix in track {
+    invariant if at == 0 { odometer == Odometer(settings) }
+    invariant odometer.gate.signal is none
+    invariant if at > 0 {
+      odometer.gate.suspects.is_empty()
+        and (any i in 0..at { odometer.gate.baseline == track[i] })
+        and odometer.journey is some(current)
+        and current.latest.fix == track[at - 1]
+        and current.has_driven(track, at)
+    }
+
+    _ = odometer.add(fix)
+  }
+
+  prove odometer.journey is some(current) and current.has_driven(track, track.size)
+  prove not settings.is_noise(track[1], track[2])
+  prove odometer.journey is some(current)
+    and (current.is_on_trip()
+      or current.held_back() == track[1..]
+        and current.held_back()[1] == track[2]
+        and current.is_leaving(settings))
+  _ = odometer.add_signal(Signal { time: off, ignition: :off })
+  odometer.summary().distance
+}
+
 // A jump that lasts is accepted in the end, whatever came before it. This gives the first outcome
 // that isn't to ignore a fix.
 pub fn outcome_of_lasting_jump(edit odometer: Odometer, run: [Fix]) -> Outcome? {

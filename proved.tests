@@ -44,6 +44,16 @@ test "a misdated fix is withdrawn after a drive, or as the first" {
   expect odometer.anchor() == fix(14, 420)
 }
 
+test "the fix after off is an arrival at the edge of the reach, and not past it" {
+  (x, distance) = each((990, 990), (991, 270))
+  var odometer = Odometer()
+  for next in going(0, 9, 0, 30) { _ = odometer.add(next) }
+  expect add_after_off(edit odometer, at(19), fix(30, x)) == :accepted
+  expect odometer.distance() == Meters(distance)
+}
+
+expect distance_of_short_drive(going(0, 2, 0, 30), at(5), Settings {}) == 60
+
 test "a night on a ferry is one stop, whether or not a drive came before it" {
   crossing = going(10, 500, 300, 5) + parked(501, 510, 90_000)
   var odometer = Odometer()

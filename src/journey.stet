@@ -272,6 +272,12 @@ fn Journey.catch_up(edit self, settings: Settings) {
         and @has_caught_up_with(old self, settings)
     invariant every fix in @held_back() { held.has(fix) }
     invariant self == old self or not settings.are_noise(held) or @held_back().is_empty()
+    invariant every track: List<Fix> {
+      if drives.is_clear(track, settings) and (old self).has_driven(track, held.size + 1) {
+        self == old self or @is_on_trip()
+      }
+    }
+
     decreases @held_back().size
 
     @depart(copy rest, settings)
@@ -692,6 +698,11 @@ pub spec fn Journey.has_caught_up_with(self, before: Journey, settings: Settings
   @gauge.distance > before.gauge.distance
     and held.has(@gauge.anchor)
     and (not settings.are_noise(held) or @gauge.is_a_step_from(before.gauge, held))
+    and every track: List<Fix> {
+      if drives.is_clear(track, settings) and before.has_driven(track, held.size + 1) {
+        @gauge.distance.units == drives.length(track, held.size + 1)
+      }
+    }
 }
 
 // A signal measures nothing but a departure that was held back, and leaves the object parked. One
@@ -746,6 +757,7 @@ spec fn Journey.has_just_ended_trip(self, rest: Rest, last: Fix) -> Bool {
     and not rest.is_adrift
     and not rest.may_be_outlier
     and last.time <= @latest.fix.time
+    and rest.area.is_placed_by(Fix { ..last, time: @latest.fix.time })
     and @logbook.until == @latest
     and @logbook.trips.last() is some(trip)
     and trip.end == @latest.fix.time
