@@ -1,7 +1,11 @@
 # Notes
 
 ## Open questions
-None.
+- **Should one dropped fix be able to lose a whole round?** "Off" drops a single fix after a lone
+  first one, as the ticket says. The fixes while off have then left the stop, so the next trip
+  starts as after a move, from another lone first fix. With a fix each minute and drives of 100
+  seconds, a van whose track starts on the move still logs 0 of its 30 km. The alternative is to
+  keep the dropped fixes, and count them if the first fix while off is clear of them.
 
 ## Rules that must always hold
 1. A parked cart travels nowhere: fixes inside the anchor's noise radius add no distance.

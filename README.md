@@ -55,7 +55,7 @@ fixes. The one exception is a run of jumps whose silences keep getting longer, a
 - **A stop** is recognized once fixes have lingered in one area, and is dated from the first of
   them. A shorter halt is moving time. From then on nothing is measured until several fixes in a row
   are outside both the area and the noise radius. A track starts out at rest in the same way, so by
-  default its first three fixes add no distance until the fourth has come.
+  default its first three fixes add no distance until the fourth has come, or "off".
 - **Unknown time** is the gaps and relocations, and whatever it's too soon to tell about. Across a
   short gap, such as a tunnel, the straight line counts as distance.
 - **Climb** is only counted when the anchor moves, and only for slopes that exceed the noise.
@@ -83,39 +83,69 @@ The defaults suit a fix every few seconds. If yours are minutes apart, raise `ma
 If your tracker reports the ignition, pass that on in among the fixes, in order of time. It matters
 most for one that sleeps while parked. The ignition starts on.
 
+**If your tracker gives a position with "off", pass that fix first,** and then the signal. The trip
+then ends at that fix, even if it had no other, and no later fix is taken for its arrival.
+
 ```stet
 _ = van.add_signal(Signal { time: arrival, ignition: :off })
 _ = van.add_signal(Signal { time: departure, ignition: :on })
 for stop in van.summary().stops { Console.print("idled for {stop.stopped - stop.off}") }
 ```
 
-- **"Off"** is a stop at once, however short. Until "on" nothing is measured, and all the time is
-  that stop's, even with no fixes.
+- **"Off"** is a stop at once, however short. Until "on" nothing is measured but the step to an
+  arrival, and all the time is that stop's, even with no fixes.
 - **After "on"** the stop goes on as any other does. A departure counts the straight line from the
   anchor, and heights are measured afresh.
 - **Time off** is `off`, in each stop and in the summary. It's part of `stopped`, and the rest is
   idling.
 
-**A move while off,** as by a ferry or a tow truck, isn't distance. Telling it from a drive is a
-guess. It's a move if the first fix after "on" has left the stop, and either the fix before it had
-too, or it's out of the anchor's reach at `max_speed` in the time since "on". That fix is then
-treated as ending an outage. The figures are for the default settings and 5 m fixes.
+Three rules here are guesses. The figures are for the default settings and 5 m fixes.
+
+**An arrival** is the first accepted fix after "off" has ended a trip, if it comes before "on" and
+has left the stop. It can't be a relocation, or more than `max_outage` after the fix before it, and
+has to be within that one's reach by the time of the signal. The trip goes on to it, as if it were
+dated at the signal, and the stop is placed there. Trip and stop still meet at the signal.
+- It lets through an outlier just after "off" that's within that reach, which is 1,420 m if the last
+  fix came 20 seconds before the signal. The step is mileage and the stop is at the outlier. If
+  honest fixes follow while off, the next trip starts as after a move. It also lets through the
+  start of a ferry's crossing or a tow, up to the first fix.
+- It loses the end of a trip if no fix comes while off, or the first is too late or isn't an
+  arrival for another reason. The stop is then at the last fix on the way. The straight line from
+  there goes to the next trip, unless that starts as after a move.
+
+**A short trip** may end before `departure_fixes` fixes have confirmed it. So at "off", fixes that
+have left a stop are a departure, however few, and that trip may have an arrival too. They're only
+dropped if the object rests at a fix that may be an outlier, and they're all inside the noise radius
+of the first of them. Such a fix is a lone first one, of the track or after an outage or a move.
+- It lets through an outlier just before "off". One that's 45 m out splits a parked van's stop in
+  two, with a trip of 45 m between them, or of 90 m if the next fix is taken for its arrival.
+- It loses a trip with no fix on the way. The stops at its ends are one, at the first's place. It
+  also loses a trip with only one fix after a lone first one.
+- One loss can bring more. If fixes while off showed the new place, the next trip starts as after a
+  move, from a lone first fix. So trips can go on being lost, and their stops misplaced, until three
+  fixes come between an "on" and its "off". The same goes for a track that starts on the move, so
+  let the tracker report twice before the first drive.
+
+**A move while off,** as by a ferry or a tow truck, isn't distance. It's a move if the first fix
+after "on" has left the stop, and either the fix before it had too, or it's out of the anchor's
+reach at `max_speed` in the time since "on". That fix is then treated as ending an outage.
 - It lets through a move that no fix showed, if it's within that reach: 720 m if the first fix takes
   ten seconds, and 4.2 km if it takes a minute. The straight line is then mileage. So is the way
   driven in an outage that ended at "off".
 - It loses the way to the first fix of a real drive if the fix before "on" was an outlier, or was
-  held back as a departure. A bad fix on waking that's out of reach splits the stop in two, and if
-  the object drives off at once, the step from that fix is counted.
+  dropped at "off". A bad fix on waking that's out of reach splits the stop in two, and if the
+  object drives off at once, the step from that fix is counted.
 
 **Signals are believed,** whatever the fixes say, and are never withdrawn.
 - A missed "off" makes the next "on" a repeat. That stop is left to the fixes, as with no signals.
 - A missed "on" loses the whole of the next trip. Its time is time off, and the stops at its ends
-  are one, at the first's place.
+  are one, at the first's place. If no fix came in between, its first may pass as an arrival.
 - A signal that's dated before the latest accepted fix or signal is ignored, and costs what a missed
   one does. That includes a good one that follows a misdated fix, even if the fix is then withdrawn.
 - A signal that's dated ahead puts all fixes and signals out of order until the clock catches up,
   so a day ahead loses the day. That time is unknown before an "off", and time off before an "on".
-- A smaller error moves the stop's edge by as much, and what's driven while off is taken for a move.
+- A smaller error moves the stop's edge by as much. What's driven while off is taken for a move, but
+  for the step to an arrival.
 
 ## Guesses about bad fixes
 These four rules keep one bad fix from spoiling a day. Each is a guess, and can be wrong both ways.
@@ -139,7 +169,7 @@ agree on another spot. The step from it isn't counted.
 **Among jumps that disagree,** a fix may be as far away as the longest silence allows, so a tunnel
 with wild fixes at its ends is counted.
 - It lets through any wild fix within that reach, which is 4.2 km after a silent minute. That's
-  mileage on a trip, and at a stop if `departure_fixes` of them come in a row.
+  mileage on a trip, and at a stop if `departure_fixes` of them come in a row, or "off" comes next.
 - It loses a stretch that's longer than any one silence explains, such as two tunnels with only wild
   fixes between them.
 
@@ -151,10 +181,11 @@ climb nor descent.
   It also loses any part of a slope that hadn't been counted yet.
 
 ## What's proved
-These hold for all fixes, signals and settings, for calls that return. It isn't proved that no call panics,
-and one does if a total passes 9 × 10¹⁵ m. An *honest* fix is one that's within its stated accuracy
-of the true position. A fix that has been withdrawn no longer counts as accepted. An *outage* is
-a wait of more than `max_outage` for a fix, from the latest fix or signal, with the ignition on.
+These hold for all fixes, signals and settings, for calls that return. It isn't proved that no call
+panics, and one does if a total passes 9 × 10¹⁵ m. An *honest* fix is one that's within its stated
+accuracy of the true position. A fix that has been withdrawn no longer counts as accepted. An
+*outage* is a wait of more than `max_outage` for a fix, from the latest fix or signal, with the
+ignition on.
 
 **Standing still**
 - A fix inside the anchor's noise radius adds no distance.
@@ -175,7 +206,8 @@ a wait of more than `max_outage` for a fix, from the latest fix or signal, with 
   radius behind.
 - `summarize` gives exactly the sum of the steps for a clear drive: more than `departure_fixes`
   fixes, with none too vague and no outage. Each has to be within reach of every earlier one, and
-  outside its noise radius and stop area. That slower travel starts a trip is only tested.
+  outside its noise radius and stop area. With "off" after it, three such fixes are enough, whatever
+  `departure_fixes` is. That slower travel starts a trip is only tested.
 - The distance never goes down, and a fix that ends an outage adds none.
 - After an outage or a relocation, measuring goes on from within the noise radius of the new fix.
   After a relocation while off that may be a later fix, up to the first after "on", and nothing is
@@ -183,10 +215,17 @@ a wait of more than `max_outage` for a fix, from the latest fix or signal, with 
 
 **The ignition**
 - A signal is ignored just if it's a repeat, or is dated before the latest accepted fix or signal,
-  and then it changes nothing. No signal adds distance, climb or descent, or moves the anchor.
-- From "off" to the next "on", whatever the fixes say, nothing adds distance, climb, descent, moving
-  time or unknown time. All the time that elapses is time off, and lies in one stop. So it is for a
-  track that begins off. No other time is time off.
+  and then it changes nothing.
+- No signal adds distance, climb or descent, or moves the anchor, unless fixes are held back. If
+  "off" takes them for a departure, it adds distance and the anchor goes to one of them. That
+  they're measured as any departure's are, and just when they're dropped, is only tested.
+- From just after "off" to the next "on", whatever the fixes say, all the time that elapses is time
+  off, and lies in one stop. No other time is time off. Only an arrival adds distance, climb or
+  descent. That's one straight step, added to the trip that ended at the signal, whose times don't
+  change. A track that begins off has none.
+- If "off" comes during a trip, the next fix is an arrival just if it's accepted and meets the
+  conditions above. The trip's end, the anchor and the stop's place are then at that fix. That the
+  same conditions apply to a trip that "off" itself confirmed is only tested.
 - A fix that's taken to show a move adds no distance, measuring goes on from it, and the time since
   "on" is unknown. Which fixes show one is only tested.
 
@@ -225,8 +264,8 @@ a wait of more than `max_outage` for a fix, from the latest fix or signal, with 
   the same of `summarize_events`.
 
 ## What's only tested
-Where trips and stops begin and end, which other time is unknown, stop locations, the amount of
-climb, the moment of each split, `is_stopped()`, when a better fix replaces the anchor, and how
+Where trips and stops begin and end, which other time is unknown, other stop locations, the amount
+of climb, the moment of each split, `is_stopped()`, when a better fix replaces the anchor, and how
 `Fix` reads floats. It's also only tested that a cart with honest fixes comes to a stop, that noise
 or a stray outlier doesn't end one, that honest heights add no climb on level ground, that an
 impossible change of height adds none, that a tunnel among wild fixes is counted, and that jumps
@@ -236,4 +275,5 @@ tested that a departure counts the line from the anchor, and that heights are me
 So is closeness to the truth, on a simulated receiver. A cart that's parked for eight hours among
 outliers logs 0 m. With 5 m accuracy, a 5 km loop is within 1% if the errors drift slowly, and
 within 6% if each fix's error is independent. A van whose tracker sleeps through 20 drops has 20
-trips and 20 stops, and is within 0.5% of its 30 km.
+trips and 20 stops, and is within 0.5% of its 30 km. With a fix every 30 or 60 seconds, parked or
+not, it has every trip, is as close to its 30 km, and has every stop within 30 m of the truth.

@@ -162,3 +162,64 @@ test "fixes that are held back are a trip even if off ends an outage, but it has
 test "a stray that a later fix has overruled is no trip" {
   expect ending(wait() + fixes([fix(330, 300), fix(360, 0)]) + off(370)) == (0, 0)
 }
+
+// The rest are what README.md says that the two guesses let through and lose.
+
+test "an outlier just before off is a trip, and the next fix may be its arrival" {
+  track = wait() + fixes([fix(330, 45)]) + off(340)
+  expect trips(summarize_events(track)) == [(300, 340, 45)]
+
+  summary = summarize_events(track + sparse(360, 600, 0))
+  expect trips(summary) == [(300, 340, 90)] and stops(summary) == [(0, 300, 0), (340, 600, 0)]
+}
+
+test "an outlier just after off is an arrival, and the next trip loses its start" {
+  night = off(620) + fixes([fix(630, 10_400)]) + sparse(660, 990, 9300) + on(1000)
+  summary = summarize_events(drive() + night + sparse(1020, 1110, 9600, speed: 15))
+  expect trips(summary) == [(0, 620, 10_400), (1020, 1110, 1350)]
+  expect stops(summary) == [(620, 1000, 10_400)]
+}
+
+test "a ferry that leaves before the first fix after off adds its way until then" {
+  expect ending(drive() + off(620) + sparse(680, 980, 9600, speed: 5)) == (9600, 9600)
+}
+
+test "with no fix while off, the stop is at the last fix on the way" {
+  // The next trip has the rest of the way, unless its first fix comes so soon that it shows a move.
+  (second, distance) = each((1030, 1650), (1002, 900))
+  onward = sparse(second, second + 60, 9300 + 15 * (second - 1000), speed: 15)
+  summary = summarize_events(drive() + off(620) + on(1000) + onward + off(second + 60))
+  expect stops(summary)[0] == (620, 1000, 9000)
+  expect summary.trips.map(trip => trip.distance) == [9000, Meters(distance)]
+}
+
+test "a trip with no fix on the way is lost, and so are those after it that have only two" {
+  unseen = wait() + off(300) + on(301) + off(325) + sparse(330, 600, 300) + on(610)
+  short = sparse(630, 660, 600, speed: 15) + off(670) + sparse(690, 990, 1200) + on(1000)
+  longer = sparse(1020, 1080, 1500, speed: 15) + off(1090) + sparse(1110, 1200, 2550)
+  summary = summarize_events(unseen + short + longer)
+  expect trips(summary) == [(1020, 1090, 1050)]
+  expect stops(summary) == [(0, 610, 0), (630, 1000, 600), (1090, 1200, 2550)]
+}
+
+test "so are those of a track that starts on the move" {
+  drops = List
+    .filled_by(3, i => {
+      (start, x) = (600 * i, 600 * i)
+      on(start)
+        + sparse(start + 10, start + 40, x + 100, speed: 10)
+        + off(start + 60)
+        + sparse(start + 70, start + 580, x + 600)
+    })
+    .flat_map(drop => drop)
+
+  expect summarize_events(drops).distance == 0
+  expect summarize_events(sparse(-50, -20, 0) + drops).distance == 1800
+}
+
+test "a position that comes with off saves a trip with no other, if it's passed first" {
+  start = wait() + off(300) + on(301)
+  position = fixes([fix(325, 300)])
+  expect ending(start + position + off(325)) == (300, 300)
+  expect ending(start + off(325) + position) == (0, 0)
+}
