@@ -330,7 +330,6 @@ pub fn distance_of_short_drive(track: [Fix], off: Moment, settings: Settings) ->
   var odometer = Odometer(settings)
   for at, fix in track {
     invariant if at == 0 { odometer == Odometer(settings) }
-    invariant odometer.gate.signal is none
     invariant if at > 0 {
       odometer.gate.suspects.is_empty()
         and (any i in 0..at { odometer.gate.baseline == track[i] })

@@ -265,7 +265,6 @@ fn Journey.catch_up(edit self, settings: Settings) {
 
   while @phase is :resting(rest) and @is_leaving(settings) {
     invariant @is_consistent(@latest, settings) and @latest == old @latest
-    invariant @time_off() == (old self).time_off() and @logbook.start == old @logbook.start
     invariant self == old self
       or (old self).is_leaving(settings)
         and @is_running()
