@@ -1,11 +1,11 @@
 # Notes
 
 ## Open questions
-- **Should one dropped fix be able to lose a whole round?** "Off" drops a single fix after a lone
-  first one, as the ticket says. The fixes while off have then left the stop, so the next trip
-  starts as after a move, from another lone first fix. With a fix each minute and drives of 100
-  seconds, a van whose track starts on the move still logs 0 of its 30 km. The alternative is to
-  keep the dropped fixes, and count them if the first fix while off is clear of them.
+- **Where does a shuffle's distance go if no trip arrived at its first stop?** That's so at a
+  track's first stop, and at one that follows an outage, a relocation or a move while off. The
+  ticket lists no shuffle and keeps the total distance, so the trips would no longer add up to it,
+  against rule 6. So that shuffle stays listed, between its two stops, and takes in any that follow
+  it. The alternative is to give it to the trip that leaves the second stop, once there is one.
 
 ## Rules that must always hold
 1. A parked cart travels nowhere: fixes inside the anchor's noise radius add no distance.
@@ -25,6 +25,8 @@
 12. A signal measures nothing but the fixes that were held back.
 13. These rules hold with signals too, and a track with none is measured as if there were no
     ignition.
+14. Asking for a summary without the shuffles changes nothing in the odometer or the plain summary.
+    With a length of zero, it equals the plain summary. Rules 2, 6 and 7 hold of it too.
 
 ## Other rules
 - The straight line across a short gap, such as a tunnel, is distance. Across an outage or a
@@ -102,6 +104,9 @@
   a stop, so are any that leave it, and if they end in one, "off" ends no trip. They're only dropped
   if the object rests at a fix that may be an outlier, and they're all inside the noise radius of
   the first of them. One alone always is.
+- Dropped fixes are never counted later, whatever the fixes while off show. If those have left the
+  stop, the next trip starts as after a move, from another lone first fix. So one dropped fix can
+  lose a whole round of short drives.
 - When "off" ends a trip, the first accepted fix after it may be that trip's arrival, if it comes
   before "on". It has to have left the stop, be no relocation, and be dated at most `max_outage`
   after the accepted fix before it. It also has to be within that fix's reach by the time of the
@@ -123,3 +128,15 @@
   and either the accepted fix before it had too, or it's out of the anchor's reach in the time since
   "on". The fix before may be one that "off" dropped. The new fix is treated as ending an outage.
 - Stopped time that isn't time off is idling.
+
+### The summary without shuffles
+- A shuffle is a trip that's shorter than the given length, begins at the moment that one stop ends,
+  and ends at the moment that the next begins. Each is judged by its distance in the plain summary.
+- It isn't listed. Its two stops become one, from the first's start to the second's end, at the
+  second's place. They add their stopped time, unknown time and time off.
+- Its moving time becomes that stop's idling, in the totals too, and its unknown time the stop's.
+- Its distance, climb and descent go to the trip that arrived at the first stop, which then leads to
+  the shuffle's destination and keeps its own times.
+- A trip arrived at a stop if it ends at the moment that the stop begins, and no other stop comes
+  between them. A shuffle from a stop that no trip arrived at stays listed, as any other trip does.
+- The other totals, the splits and the count of ignored fixes are those of the plain summary.
