@@ -86,6 +86,11 @@ most for one that sleeps while parked. The ignition starts on.
 **If your tracker gives a position with "off", pass that fix first,** and then the signal. The trip
 then ends at that fix, even if it had no other, and no later fix is taken for its arrival.
 
+**Leave out the signals if your tracker reports while parked, gives no position with "off", and
+often has fewer than three fixes in a drive.** They can then lose trips, as "A short trip" explains
+below. With a fix each minute, one simulated parcel round logged 25.5 km with signals, and its true
+37.9 km without.
+
 ```stet
 _ = van.add_signal(Signal { time: arrival, ignition: :off })
 _ = van.add_signal(Signal { time: departure, ignition: :on })

@@ -202,7 +202,7 @@ test "a trip with no fix on the way is lost, and so are those after it that have
   expect stops(summary) == [(0, 610, 0), (630, 1000, 600), (1090, 1200, 2550)]
 }
 
-test "so are those of a track that starts on the move" {
+test "so are those of a track that starts on the move, unless the signals are left out" {
   drops = List
     .filled_by(3, i => {
       (start, x) = (600 * i, 600 * i)
@@ -214,6 +214,7 @@ test "so are those of a track that starts on the move" {
     .flat_map(drop => drop)
 
   expect summarize_events(drops).distance == 0
+  expect summarize_events(drops.filter(event => event is :fix(_))).distance == 1700
   expect summarize_events(sparse(-50, -20, 0) + drops).distance == 1800
 }
 
