@@ -9,6 +9,7 @@ import ./src/gate { Gate }
 import ./src/journey { Bookmark, Journey, relocated }
 import ./src/logbook
 import ./src/settings
+import ./src/shuffles
 import ./src/signals
 import ./src/splitter
 
@@ -37,6 +38,7 @@ pub type Outcome = gate.Outcome
 pub type Trip = logbook.Trip
 pub type Stop = logbook.Stop
 pub type Split = splitter.Split
+pub type ShuffleLength = shuffles.ShuffleLength
 
 // All that's known about a track. The last trip or stop may still be going on.
 pub data Summary {
@@ -54,6 +56,20 @@ pub data Summary {
   stops: List<Stop> = [],
   splits: List<Split> = [],
   ignored_fixes: Size = 0,
+}
+
+// The same track without its shuffles, which are the trips from one stop to the next that are
+// shorter than `length`. Each one's stops become one, and its distance goes to the trip that
+// arrived there. If no trip did, it stays listed.
+pub fn Summary.without_shuffles(self, length: ShuffleLength) -> Summary {
+  listing = shuffles.fold(@trips, @stops, length)
+  Summary {
+    ..self,
+    moving: @moving - listing.idling,
+    stopped: @stopped + listing.idling,
+    trips: listing.trips,
+    stops: listing.stops,
+  }
 }
 
 spec fn Summary.times_add_up(self) -> Bool {

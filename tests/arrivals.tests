@@ -1,13 +1,8 @@
 // Examples of how "off" ends a trip when fixes are far apart. The numbered cases are the ticket's.
 
 import odometer { Event, Fix, Meters, Odometer, Settings, summarize_events }
-import ./summaries { at_height, off, on, stops, times, times_off, trips }
+import ./summaries { at_height, off, on, sparse, stops, times, times_off, trips }
 import ../src/samples { at, fix, fixes }
-
-// A fix every 30 seconds from `first` to `last`, starting at x and going east.
-fn sparse(first: Int, last: Int, x: Int, speed: Int = 0) -> List<Event> {
-  List.filled_by((last - first) / 30 + 1, i => Event.fix(fix(first + 30 * i, x + speed * 30 * i)))
-}
 
 fn drive() -> List<Event> { sparse(0, 600, 0, speed: 15) }
 

@@ -1,10 +1,15 @@
 // Short ways for tests to put signals in a track, and to read its summary.
 
 import odometer { Event, Fix, Meters, Summary }
-import ../src/samples { at, fixes }
+import ../src/samples { at, fix, fixes }
 
 pub fn off(second: Int) -> List<Event> { [:signal(samples.off(second))] }
 pub fn on(second: Int) -> List<Event> { [:signal(samples.on(second))] }
+
+// A fix every 30 seconds from `first` to `last`, starting at x and going east.
+pub fn sparse(first: Int, last: Int, x: Int, speed: Int = 0) -> List<Event> {
+  List.filled_by((last - first) / 30 + 1, i => Event.fix(fix(first + 30 * i, x + speed * 30 * i)))
+}
 
 pub fn at_height(track: [Fix], height: Int) -> List<Event> {
   fixes(track.map(next => Fix { ..next, height: Meters(height) }))
