@@ -1,8 +1,8 @@
 // Checks the rules in NOTES.md on generated tracks, as a user of the package sees them.
 
 import odometer {
-  Event, Fix, Ignition, Meters, MetersPerSecond, Odometer, Settings, Signal, SignalOutcome, Summary,
-  Trip, summarize, summarize_events,
+  Event, Fix, Ignition, Meters, MetersPerSecond, Odometer, Settings, ShuffleLength, Signal,
+  SignalOutcome, Stop, Summary, Trip, summarize, summarize_events,
 }
 import random
 import ../src/fixes { is_within, separation }
@@ -284,6 +284,73 @@ test "the rules hold on a messy track with signals" (seed: u64) {
 
 test "the rules hold for any fixes, signals and settings" (track: List<Event>, settings: Settings) {
   expect_rules_after_each_event(track, Settings { ..settings, split_every: none })
+}
+
+// The ticket's words, a shuffle at a time. It goes from the last to the first, where the package
+// goes forward, and looks up each stop and trip by its times.
+fn slowly_without_shuffles(plain: Summary, length: ShuffleLength) -> Summary {
+  var summary = copy plain
+  for at, listed in reverse plain.trips {
+    if listed.distance >= length { continue }
+    from = summary.stops.find_last_where(stop => stop.end == listed.start) else continue
+    first = summary.stops[from]
+    second = summary.stops.get(from + 1) else continue
+    if second.start != listed.end { continue }
+
+    // A trip arrives at the first stop that begins as it ends.
+    to = summary.trips.find_where(trip => trip.end == first.start) else continue
+    if summary.stops.find_where(stop => stop.start == first.start) != from { continue }
+
+    shuffle = summary.trips.remove(at)
+    arriving = summary.trips[to]
+    summary.trips[to] = Trip {
+      ..arriving,
+      to: shuffle.to,
+      distance: arriving.distance + shuffle.distance,
+      climb: arriving.climb + shuffle.climb,
+      descent: arriving.descent + shuffle.descent,
+    }
+
+    _ = summary.stops.remove(from)
+    summary.stops[from] = Stop {
+      start: first.start,
+      end: second.end,
+      stopped: first.stopped + shuffle.moving + second.stopped,
+      unknown: first.unknown + shuffle.unknown + second.unknown,
+      place: second.place,
+      off: first.off + second.off,
+    }
+
+    summary.moving -= shuffle.moving
+    summary.stopped += shuffle.moving
+  }
+
+  summary
+}
+
+test "shuffles are folded as by a slow model, at any point of a messy track" (seed: u64) {
+  var rng = random.new(seed)
+  settings = random_settings(edit rng)
+  track = with_signals(random_track(edit rng), edit rng)
+  var meter = Odometer(settings)
+  for event in track {
+    match event {
+      :fix(fix) => _ = meter.add(fix)
+      :signal(signal) => _ = meter.add_signal(signal)
+    }
+
+    // The length is often just that of a trip.
+    plain = meter.summary()
+    length =
+      rng.choice(plain.trips.map(trip => trip.distance) + [100, 100_000]) else panic("it has two")
+    summary = plain.without_shuffles(length)
+    expect summary == slowly_without_shuffles(plain, length)
+    expect summary.moving + summary.stopped + summary.unknown == summary.elapsed
+    expect_parts_match_totals(summary, settings, plain.stops.map(stop => stop.start))
+    expect plain.without_shuffles(0) == plain
+  }
+
+  expect meter.summary() == summarize_events(track, settings)
 }
 
 test "a misdated fix leaves no trace, at any point of a track with signals" (seed: u64) {
