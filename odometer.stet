@@ -62,6 +62,29 @@ pub data Summary {
 // shorter than `length`. Each one's stops become one, and its distance goes to the trip that
 // arrived there. If no trip did, it stays listed.
 pub fn Summary.without_shuffles(self, length: ShuffleLength) -> Summary {
+  spec is_sound = @times_add_up() and @parts_agree()
+
+  claim result == Summary {
+    ..self,
+    moving: result.moving,
+    stopped: result.stopped,
+    trips: result.trips,
+    stops: result.stops,
+  }
+
+  claim if is_sound { result.times_add_up() and result.parts_agree() }
+  claim if is_sound and length == 0 { result == self }
+
+  // Nothing goes missing from the driver's log but shuffles, and none stays that could go.
+  claim if is_sound {
+    shuffles.keep_real_trips(result.trips, @trips, @stops, length)
+      and shuffles.cover(result.stops, @stops)
+  }
+
+  claim if is_sound and shuffles.take_time(@trips) {
+    shuffles.are_folded(result.trips, result.stops, length)
+  }
+
   listing = shuffles.fold(@trips, @stops, length)
   Summary {
     ..self,
