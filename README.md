@@ -42,6 +42,7 @@ demo/main.stet is a longer example with a noisy receiver, which `stet run demo/m
 | `summary()` | Returns the totals and a copy of the `trips`, `stops` and `splits`, as if the track ended now. More fixes and signals may follow. |
 | `summarize(fixes, settings)` | Returns the summary of a whole track. |
 | `summarize_events(events, settings)` | The same for a track of `:fix(fix)` and `:signal(signal)`. |
+| `summary.without_shuffles(length)` | Returns that summary without the short trips between stops. See "Shuffles in the yard". |
 
 Positions are on a plane, so project latitude and longitude first. Lengths come back as `Meters`,
 which are exact to the millimeter. Memory grows with the trips, stops and splits, and not with the
@@ -151,6 +152,32 @@ reach at `max_speed` in the time since "on". That fix is then treated as ending 
   so a day ahead loses the day. That time is unknown before an "off", and time off before an "on".
 - A smaller error moves the stop's edge by as much. What's driven while off is taken for a move, but
   for the step to an arrival.
+
+## Shuffles in the yard
+A lorry that waits at a gate and then pulls forward 80 m to the dock has two stops, with a trip
+between. To list that as one call, give a length of zero or more to any plain summary, of a whole
+track or from partway through one. The odometer and the plain summary stay as they are.
+
+```stet
+log = lorry.summary().without_shuffles(100)
+for stop in log.stops { Console.print("called from {stop.start} to {stop.end}") }
+```
+
+A *shuffle* is a trip that's shorter than the length, begins at the moment that one stop ends, and
+ends at the moment that the next begins. Each is judged by its distance in the plain summary, so
+several in a row may all be shuffles.
+- **Its two stops become one,** at the second's place, and add their times. Its moving time becomes
+  that stop's idling, in the totals too, and its unknown time becomes the stop's.
+- **Its distance, climb and descent** go to the trip that arrived at the first stop. That trip then
+  leads to the shuffle's destination, and keeps its own times.
+- **The other totals and the splits don't change,** so a split may fall within a stop.
+
+**A shuffle stays listed if no trip arrived at its first stop,** since the trips have to add up to
+the total distance. That's so at the stop that a track starts with, and at one that begins after an
+outage, a relocation or a move while off has ended a trip or stop. Shuffles that follow go to it.
+
+Partway through a track, the last trip may still change sides. It isn't a shuffle until its stop
+has begun, and one that "off" ended is listed again if its arrival makes it long enough.
 
 ## Guesses about bad fixes
 These four rules keep one bad fix from spoiling a day. Each is a guess, and can be wrong both ways.
@@ -267,6 +294,17 @@ ignition on.
 - `summarize` ignores no fix of a track whose fixes are accurate, each within reach of all the
   earlier ones. That it equals `add` and `summary()` on other tracks is only tested, and so is
   the same of `summarize_events`.
+
+**Without shuffles,** for any length and any of those summaries
+- The first four points under "Summaries" still hold. Only the trips, the stops, and the totals of
+  moving and stopped time can differ from the plain summary's. With a length of zero, nothing does.
+- Every trip that isn't a shuffle is listed, with its own times and starting place, and at least its
+  own distance. Every stop's span of time lies within a listed stop's.
+- Nothing is left to fold: no listed trip is still a shuffle from a stop that a trip arrived at.
+  That assumes that every trip takes some time, which is only tested.
+- The rest is only tested, against a slow model: exactly which shuffles go and which stops are
+  joined, a joined stop's place and times, which trip takes a shuffle's distance, climb and descent,
+  and where that trip then leads.
 
 ## What's only tested
 Where trips and stops begin and end, which other time is unknown, other stop locations, the amount
