@@ -214,10 +214,16 @@ climb nor descent.
 
 ## What's proved
 These hold for all fixes, signals and settings, for calls that return. It isn't proved that no call
-panics, and one does if a total passes 9 × 10¹⁵ m. An *honest* fix is one that's within its stated
-accuracy of the true position. A fix that has been withdrawn no longer counts as accepted. An
-*outage* is a wait of more than `max_outage` for a fix, from the latest fix or signal, with the
-ignition on.
+panics, and one does if a total passes 9 × 10¹⁵ m. A fix that has been withdrawn no longer counts as
+accepted.
+- An *honest* fix is within its stated accuracy of the true position. On a phone only about two in
+  three are, so the proofs that need honest fixes don't cover it. A phone's noise is only tested.
+- An *accurate* fix is no vaguer than `worst_accuracy`.
+- A fix is *within reach* of an earlier one if `max_speed` and noise explain the step.
+- Fixes are *held back* if they've left the place where the object rests, but are still too few to
+  confirm a departure.
+- An *outage* is a wait of more than `max_outage` for an accepted fix, with the ignition on. It runs
+  from the latest accepted fix or signal.
 
 **Standing still**
 - A fix inside the anchor's noise radius adds no distance.
@@ -227,19 +233,21 @@ ignition on.
 - One that drives in and then stands, with honest fixes, adds no more than the noise radius that it
   arrived with and twice their worst accuracy, however long it stands. That's 30 m for 5 m fixes and
   the default margin. It's counted from the first fix at the spot, which has to come during a trip.
-- From any other point, standing still adds no more than the way from the anchor to the spot and one
-  fix's error, unless fixes of another place are waiting to confirm a departure. If the latest fix
-  came at rest after more than `max_outage`, the way is the longer of those from the anchors before
-  and after it.
+- Whenever it begins, standing with honest fixes adds no more than the way from the anchor to the
+  spot, plus one fix's error, unless fixes of another place are held back. If the object was at rest
+  and has just sent a fix after more than `max_outage`, take the anchor from before that fix if it's
+  farther away.
 
 **Travel**
 - During a trip, each accepted fix beyond the noise radius adds the straight line from the anchor,
-  to the nearest millimeter, unless it ends an outage. The anchor is never more than the noise
-  radius behind.
-- `summarize` gives exactly the sum of the steps for a clear drive: more than `departure_fixes`
-  fixes, with none too vague and no outage. Each has to be within reach of every earlier one, and
-  outside its noise radius and stop area. With "off" after it, three such fixes are enough, whatever
-  `departure_fixes` is. That slower travel starts a trip is only tested.
+  to the nearest millimeter, unless it ends an outage. While the trip lasts, the anchor is never
+  more than the noise radius behind.
+- `summarize` gives exactly the sum of the steps if the whole track is one clear drive: more than
+  `departure_fixes` accurate fixes, with no outage. Each has to be within reach of every earlier
+  one, and outside its noise radius and stop area. If "off" is added next, three such fixes are
+  enough, whatever `departure_fixes` is.
+- That any other travel starts a trip is only tested. That includes every departure from a stop, and
+  a start with fixes closer together, as on a walk.
 - The distance never goes down, and a fix that ends an outage adds none.
 - After an outage or a relocation, measuring goes on from within the noise radius of the new fix.
   After a relocation while off that may be a later fix, up to the first after "on", and nothing is
@@ -256,8 +264,8 @@ ignition on.
   descent. That's one straight step, added to the trip that ended at the signal, whose times don't
   change. A track that begins off has none.
 - If "off" comes during a trip, the next fix is an arrival just if it's accepted and meets the
-  conditions above. The trip's end, the anchor and the stop's place are then at that fix. That the
-  same conditions apply to a trip that "off" itself confirmed is only tested.
+  conditions under "An arrival". The trip then leads to that fix, and the anchor and the stop are
+  placed there. The same for a short trip that "off" itself confirmed is only tested.
 - A fix that's taken to show a move adds no distance, measuring goes on from it, and the time since
   "on" is unknown. Which fixes show one is only tested.
 
@@ -268,29 +276,30 @@ ignition on.
   accepted ones is accepted, unless a jump is in question or it's dated before an accepted signal.
 - A relocation takes a run of `relocation_fixes` fixes after the jump, or after the first fix that
   contradicts a date. Each can be reached from the one before.
-- A jump that lasts is accepted, whatever came before it. Take more than `relocation_fixes` accurate
-  fixes in a row, each within reach of the one before. Unless the first is out of order, they
-  aren't all ignored. If the jump has come within reach by then, telling it from travel is only
+- A jump that lasts is accepted, whatever came before it. If more than `relocation_fixes` accurate
+  fixes come in a row, each within reach of the one before, at least one is accepted, unless the
+  first is out of order. If the jump has come within reach by then, telling it from travel is only
   tested.
 
 **Wrong dates**
 - The latest accepted fix is withdrawn if it's followed by more than `relocation_fixes` accurate
   fixes, each more than `max_outage` before it, later than the other accepted fixes, not before an
   accepted signal, and within reach of the one before. No fix is withdrawn without such a run.
-- All that's measured is then just what a relocation would have made of it without that fix, which
-  counts as ignored. That later fixes then get the same outcomes too is only tested.
+- The withdrawn fix counts as ignored. All is measured as if it had never come, and the last of the
+  run were a relocation. That later fixes get the same outcomes as without it is only tested.
 
 **Summaries,** from `summary()`, `summarize` or `summarize_events`
-- Moving, stopped and unknown time are never negative, and add up exactly to the elapsed time.
+- Moving, stopped and unknown time are never negative, and add up exactly to the elapsed time. Apart
+  from the time off, it's only tested which time is moving and which is stopped.
 - The trips' distances, climbs, descents and moving times add up to the totals, and so do the stops'
-  times. Trips and stops are listed in order and never overlap, and each one's times make up its
-  length.
+  stopped times. Some unknown time may lie in no trip or stop. Trips and stops are listed in order
+  and never overlap, and each one's times make up its length.
 - Each stop's time off is part of its stopped time, and they add up to the total.
 - Each chosen distance that was reached has exactly one split, and there are no others. They're in
   order of both distance and time.
-- In `summary()`, elapsed time runs from the first accepted fix to the latest fix or signal, and
-  each split is within it. Unknown time is at least that of the gaps, outages and relocations with
-  the ignition on.
+- In `summary()`, elapsed time runs from the first accepted fix to the latest accepted fix or
+  signal, so it leaves out any ignored fixes at either end. Each split is within it. Unknown time is
+  at least that of the gaps, outages and relocations with the ignition on.
 - `summarize` ignores no fix of a track whose fixes are accurate, each within reach of all the
   earlier ones. That it equals `add` and `summary()` on other tracks is only tested, and so is
   the same of `summarize_events`.
@@ -300,11 +309,11 @@ ignition on.
   moving and stopped time can differ from the plain summary's. With a length of zero, nothing does.
 - Every trip that isn't a shuffle is listed, with its own times and starting place, and at least its
   own distance. Every stop's span of time lies within a listed stop's.
-- Nothing is left to fold: no listed trip is still a shuffle from a stop that a trip arrived at.
-  That assumes that every trip takes some time, which is only tested.
+- Nothing is left to fold: by its listed distance, no trip is a shuffle from a stop that a trip
+  arrived at. That assumes that every trip takes some time, which is only tested.
 - The rest is only tested, against a slow model: exactly which shuffles go and which stops are
-  joined, a joined stop's place and times, which trip takes a shuffle's distance, climb and descent,
-  and where that trip then leads.
+  joined, each stop's place and times, which trip takes a shuffle's distance, climb and descent, and
+  where each trip leads.
 
 ## What's only tested
 Where trips and stops begin and end, which other time is unknown, other stop locations, the amount
