@@ -514,6 +514,39 @@ test "a parked cart gets no trip from a bad fix each time that its receiver wake
   expect summary.stops.all(stop => stop.place.x.abs() <= 20)
 }
 
+// It's as likely to be under a millisecond as to be many seconds.
+fn random_wait(edit rng: random.Rng) -> Duration {
+  rng.between(1, 100) * [1us, 1ms, 30ms, 1s][rng.below(4)]
+}
+
+test "a few outliers at a stop add no mileage, however soon a true fix follows" (seed: u64) {
+  var rng = random.new(seed)
+  settings = Settings { departure_fixes: rng.between(2, 5), relocation_fixes: rng.between(1, 4) }
+  var meter = Odometer(settings), time = Moment.from_seconds(120)
+  for start in [time - 2m, time] { _ = meter.add(Fix { time: start, x: 0, y: 0, accuracy: 5 }) }
+
+  for _ in 0..40 {
+    // They're too few for a departure, or to confirm a relocation by themselves.
+    for _ in 0..rng.between(1, min(settings.departure_fixes - 1, settings.relocation_fixes)) {
+      time += random_wait(edit rng)
+      x = Meters(rng.between(100, if rng.chance(0.5) { 300 } else { 5000 }))
+      _ = meter.add(Fix { time, x, y: 0, accuracy: 5 })
+    }
+
+    time += random_wait(edit rng)
+    accuracy = rng.between(1, 20)
+    y = Meters(rng.between(-accuracy, accuracy))
+    expect meter.add(Fix { time, x: 0, y, accuracy: Meters(accuracy) }) == :accepted
+
+    // Nothing is left for "off" to measure.
+    var parked = copy meter
+    _ = parked.add_signal(Signal { time, ignition: :off })
+    summary = parked.summary()
+    expect summary.distance == 0 and summary.trips.is_empty()
+    expect summary.stops.map(stop => stop.end - stop.start) == [summary.elapsed]
+  }
+}
+
 test "a tunnel is counted, wherever among wild fixes it falls" (seed: u64) {
   var rng = random.new(seed)
   speed = rng.between(21, 35)
