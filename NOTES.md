@@ -27,6 +27,8 @@
     ignition.
 14. Asking for a summary without the shuffles changes nothing in the odometer or the plain summary.
     With a length of zero, it equals the plain summary. Rules 2, 6 and 7 hold of it too.
+15. At a recognized stop, outliers that are too few in a row for a departure add no mileage, however
+    soon a true fix follows them. "Off" still measures any that are held back.
 
 ## Other rules
 - The straight line across a short gap, such as a tunnel, is distance. Across an outage or a
@@ -43,6 +45,14 @@
   time.
 - An outlier at a possible speed counts on a trip, until its stop is recognized. At a stop, fewer
   than `departure_fixes` in a row don't, unless "off" comes next.
+- At a recognized stop with fixes held back, an accurate fix is accepted if it's in order, hasn't
+  left the stop, and is within reach of the last accepted fix before them. If it would otherwise
+  have been a jump or a relocation, they're withdrawn, and count as ignored. Its wait then runs from
+  the fix or signal before them, so it may be a gap or an outage.
+- If that fix is itself withdrawn as misdated, they count as accepted again, by rule 9. So a run
+  against its date has to be later than they are.
+- An outlier that ends an outage, shows a move or confirms a relocation isn't held back. It ends the
+  stop, and rule 15 no longer applies.
 - A small jump in a fast drive passes as travel if the object is soon within reach of the last
   accepted fix, at no more than twice its present speed. So 80 m counts at 30 m/s with 1 m fixes.
 - A later fix agrees with a jump if it can be reached from the previous fix of that run. If it can

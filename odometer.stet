@@ -124,6 +124,8 @@ pub type Odometer {
   // followed it. Only such a fix, or the first, can turn out to be misdated.
   internal readonly bookmark: Bookmark? = none,
   internal readonly ignored_fixes: Size = 0,
+  // How many of those were held back until the latest accepted fix overruled them.
+  internal readonly overruled: Size = 0,
 }
   claim match @gate.trusted {
     some(fix) => @journey?.latest.fix == Fix { ..fix, time: @gate.or_signal(fix.time) }
@@ -154,7 +156,8 @@ pub fn Odometer.new(options: Settings = Settings {}) -> Odometer {
 }
 
 // Takes the next fix, and says what became of it. A relocation may withdraw the latest accepted fix
-// as misdated, and that one then counts as ignored.
+// as misdated, and a fix that's back at a stop may withdraw the outliers before it. Those then
+// count as ignored.
 pub fn Odometer.add(edit self, fix: Fix) -> Outcome {
   // `base` is the journey that the fix is added to.
   spec withdraws = (old @gate).withdraws(fix)
@@ -299,23 +302,41 @@ pub fn Odometer.add(edit self, fix: Fix) -> Outcome {
   claim @gate.settings == old @gate.settings and @gate.signal == old @gate.signal
   claim @ignored_fixes == old @ignored_fixes + if result.is_ignored() or withdraws { 1 } else { 0 }
 
-  outcome = @gate.judge(fix)
+  var outcome = @gate.judge(fix)
+
+  // If the way back to a stop is impossible, it's the fixes that left it that were wrong.
+  var overrules = false
+  if outcome is :jumped | :relocated
+      and @journey is some(current)
+      and current.is_return(fix, @gate.settings) {
+    @gate.accept(fix, from: current.gauge.latest)
+    outcome = :accepted
+    overrules = true
+  }
+
   if outcome.is_ignored() {
     @ignored_fixes += 1
     return outcome
   }
 
   // The gate only believes an earlier date if the latest fix was misdated, so that's withdrawn.
+  // It leaves no trace, so the fixes that it overruled count as accepted again.
   if edit @journey is some(current) and fix.time < current.latest.fix.time {
-    @ignored_fixes += 1
+    @ignored_fixes += 1 - @overruled
     if @bookmark is some(bookmark) { current.rewind(bookmark) } else { @journey = none }
   }
 
+  @overruled = 0
   if edit @journey is some(current) {
     if fix.time - current.latest.fix.time > @gate.settings.max_outage {
       @bookmark = current.bookmark()
     } else if @bookmark is not none {
       @bookmark = none
+    }
+
+    if overrules {
+      @overruled = current.withdraw_strays()
+      @ignored_fixes += @overruled
     }
 
     current.add(fix, outcome is :relocated, @gate.settings)

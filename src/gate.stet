@@ -139,7 +139,7 @@ pub fn Gate.judge(edit self, fix: Fix) -> Outcome {
   }
 
   if is_in_reach {
-    @trust(fix, if @settings.can_travel(baseline, fix) { fix } else { baseline })
+    @accept(fix, baseline)
     return :accepted
   }
 
@@ -147,6 +147,13 @@ pub fn Gate.judge(edit self, fix: Fix) -> Outcome {
   @suspects = [fix]
   @break_silence(trusted, fix)
   :jumped
+}
+
+// Believes a fix that's within reach of an earlier one, whatever has come between them.
+pub fn Gate.accept(edit self, fix: Fix, from: Fix) {
+  proved require @previous is not some(previous) or previous < fix.time
+
+  @trust(fix, baseline: if @settings.can_travel(from, fix) { fix } else { from })
 }
 
 pub fn Gate.judge_signal(edit self, signal: Signal) -> SignalOutcome {

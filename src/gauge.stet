@@ -12,8 +12,7 @@ pub type Gauge {
   pub readonly splitter: Splitter,
   // When the next step begins: at the anchor's fix, or at the end of a stop there.
   step_start: Moment,
-  // The last fix that it was given, which shows how far that step had got by then. It's dated at
-  // "on" if that came later.
+  // The last fix that it was given, which shows how far that step had got by then.
   pub readonly latest: Fix,
   // The latest height that any fix had. It's only counted when the anchor moves, so a parked object
   // doesn't climb.
@@ -22,7 +21,6 @@ pub type Gauge {
   reported: Height?,
 }
   claim @distance >= 0
-  claim @step_start <= @latest.time
 
 pub fn Gauge.new(first: Fix, settings: Settings) -> Gauge {
   claim result.has_its_splits(settings) and result.splitter.start == first.time
@@ -39,9 +37,12 @@ pub fn Gauge.new(first: Fix, settings: Settings) -> Gauge {
   }
 }
 
+// The time of the latest fix, or of "on" if that came later.
+pub fn Gauge.time(self) -> Moment { max(@latest.time, @step_start) }
+
 // Holds the anchor, unless the fix is clearly beyond the noise.
 pub fn Gauge.advance(edit self, fix: Fix, settings: Settings) {
-  proved require @has_its_splits(settings) and @latest.time <= fix.time
+  proved require @has_its_splits(settings) and @time() <= fix.time
   claim @has_its_splits(settings) and @splitter.start == old @splitter.start
   claim if settings.is_noise(old @anchor, fix) {
     @anchor == old @anchor and @distance == old @distance and @splitter == old @splitter
@@ -54,7 +55,8 @@ pub fn Gauge.advance(edit self, fix: Fix, settings: Settings) {
 
   @check_height(fix, settings)
   @height = height_of(fix) else @height
-  previous = replace(edit @latest, fix)
+  previous = Fix { ..@latest, time: @time() }
+  @latest = fix
   if settings.is_noise(@anchor, fix) { return }
   if @height is some(height) { @altimeter.add(height, settings) }
 
@@ -94,7 +96,7 @@ pub fn Gauge.check_height(edit self, fix: Fix, settings: Settings) {
 
 // Takes a fix of an object that hasn't left its area.
 pub fn Gauge.hold(edit self, fix: Fix, settings: Settings) {
-  proved require @latest.time <= fix.time
+  proved require @time() <= fix.time
 
   @latest = fix
   @check_height(fix, settings)
@@ -117,9 +119,8 @@ pub fn Gauge.start_step(edit self) {
 
 // Begins the next step when the ignition comes on, and measures heights from the first after that.
 pub fn Gauge.resume(edit self, time: Moment) {
-  @latest = Fix { ..@latest, time, height: none }
   @step_start = time
-  @restart_height(@latest)
+  @restart_height(Fix { ..@latest, height: none })
 }
 
 // All of a gauge that can change while its distance doesn't.
@@ -131,7 +132,6 @@ pub type Bookmark {
   height: Height?,
   reported: Height?,
 }
-  claim @step_start <= @latest.time
 
 pub fn Gauge.bookmark(self) -> Bookmark {
   Bookmark {

@@ -134,6 +134,26 @@ pub fn Journey.add(edit self, fix: Fix, is_relocation: Bool, settings: Settings)
   @latest = mark
 }
 
+// Whether a fix is back at a recognized stop after some were held back, and is within reach of the
+// last one before them.
+pub fn Journey.is_return(self, fix: Fix, settings: Settings) -> Bool {
+  @phase is :resting(rest)
+    and not rest.strays.is_empty()
+    and rest.is_stop(settings)
+    and fix.time > @latest.fix.time
+    and not has_left(rest, @gauge.anchor, fix, settings)
+    and settings.can_reach(@gauge.latest, fix)
+}
+
+// Goes back to before the fixes that are held back, and says how many there were.
+pub fn Journey.withdraw_strays(edit self) -> Size {
+  :resting(rest) = edit @phase else panic("fixes are only held back at a rest")
+  count = rest.strays.size
+  rest.strays.clear()
+  @latest = rest.area.until
+  count
+}
+
 // Whether this is the first fix after "on", and shows that the object was carried away while off.
 pub fn Journey.was_moved(self, fix: Fix, settings: Settings) -> Bool {
   @phase is :resting(rest)
@@ -443,7 +463,7 @@ fn Journey.depart(edit self, rest: Rest, settings: Settings) {
 }
 
 fn Journey.start_trip(edit self, first: Mark, settings: Settings) {
-  proved require @gauge.has_its_splits(settings) and @gauge.latest.time <= first.fix.time
+  proved require @gauge.has_its_splits(settings) and @gauge.time() <= first.fix.time
 
   @phase = :traveling(Travel {
     from: @gauge.anchor.position(),
@@ -783,15 +803,13 @@ pub spec fn Journey.is_consistent(self, now: Mark, settings: Settings) -> Bool {
 
 // What's booked comes first, then the fixes that the phase has, and nothing comes after `now`.
 spec fn Journey.is_in_order(self, now: Mark) -> Bool {
-  @gauge.latest.time <= now.fix.time and match @phase {
+  @gauge.time() <= now.fix.time and match @phase {
     :traveling(travel) => travel.search.is_between(@logbook.until, now)
     :resting(rest) => rest.area.is_between(@logbook.until, now)
       and 0 <= rest.time_off.micros() <= @logbook.until.watched_until(rest.area.until)
       and (rest.engine is not :stayed_on or rest.time_off == 0s)
       and (every stray in rest.strays {
-        @gauge.latest.time <= stray.fix.time
-          and rest.area.until.precedes(stray)
-          and stray.precedes(now)
+        @gauge.time() <= stray.fix.time and rest.area.until.precedes(stray) and stray.precedes(now)
       })
       and every j in 0..rest.strays.size {
         every i in 0..j { rest.strays[i].precedes(rest.strays[j]) }

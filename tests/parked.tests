@@ -1,8 +1,8 @@
 // Examples of bad fixes at a recognized stop. The numbered cases are those of the ticket for them.
 
-import odometer { Fix, summarize, summarize_events }
-import ./summaries { off, stops, times, trips }
-import ../src/samples { fix, fixes }
+import odometer { Fix, Settings, Summary, summarize, summarize_events }
+import ./summaries { off, on, stops, times, trips }
+import ../src/samples { at, fix, fixes, parked }
 
 fn wait() -> List<Fix> { List.filled_by(6, i => fix(60 * i, 0)) }
 
@@ -26,4 +26,62 @@ test "case 2: off doesn't measure an outlier that has been withdrawn" {
 test "case 3: a jump to another place withdraws nothing" {
   summary = summarize(wait() + [fix(360, 900), fix(361, 5000), fix(420, 1800), fix(480, 2700)])
   expect trips(summary) == [(300, 480, 2700)] and summary.ignored_fixes == 1
+}
+
+test "all the fixes that are held back are withdrawn, and the wait runs from the fix before them" {
+  (first, second) = each((330, 360), (400, 500), (1000, 1700))
+  onward = [fix(second + 1, 0)]
+  expect summarize(wait() + [fix(first, 900), fix(second, 1800)] + onward)
+    == Summary { ..summarize(wait() + onward), ignored_fixes: 2 }
+}
+
+test "they stay accepted if the way back from them is possible" {
+  expect summarize(wait() + [fix(360, 90), fix(361, 0)]).ignored_fixes == 0
+  expect summarize(wait() + [fix(360, 91), fix(361, 0)]).ignored_fixes == 1
+}
+
+test "an outlier that stays accepted still limits the speed of the fixes after it" {
+  summary =
+    summarize(wait() + [fix(360, 90), fix(361, 0), Fix { ..fix(0, -5), time: at(361) + 1ms }])
+  expect summary.distance == 0 and summary.elapsed == 361s and summary.ignored_fixes == 1
+}
+
+test "a fix that's back at the stop is accepted where it would have confirmed a jump" {
+  summary = summarize(wait() + [fix(360, 2000)] + parked(361, 363, 60) + [fix(364, 0)])
+  expect times(summary) == [0s, 364s, 0s] and summary.ignored_fixes == 4
+}
+
+test "a fix withdraws nothing if it's vague, out of order or has left the stop" {
+  next = each(fix(361, 0, accuracy: 51), fix(360, 0), fix(359, 0), fix(361, 21))
+  summary = summarize_events(fixes(wait() + [fix(360, 2000), next]) + off(390))
+  expect summary.distance == 2000 and summary.ignored_fixes == 1
+}
+
+test "nor does it before the stop is recognized" {
+  summary = summarize([fix(0, 0), fix(119, 0), fix(180, 2000), fix(181, 0)])
+  expect summary.elapsed == 180s and summary.ignored_fixes == 1
+}
+
+test "it has to be within reach of the fix before them, by that fix's date and not a signal's" {
+  (x, end) = each((420, 370), (421, 369))
+  signals = each(fixes([]), off(361) + on(361))
+  track = fixes(wait() + [fix(360, -300)]) + signals + fixes([fix(369, -570), fix(370, x)])
+  expect summarize_events(track, Settings { stop_radius: 500 }).elapsed == end * 1s
+}
+
+test "the noise radius isn't granted again after a withdrawal" {
+  // At 1 m/s, the last fix is within reach of the one before, but not of the one at 300 s.
+  track = wait() + [fix(301, -21), fix(302, 20), fix(303, 40)]
+  expect summarize(track, Settings { max_speed: 1 }).elapsed == 302s
+}
+
+test "a misdated fix leaves no trace even if it withdrew an outlier" {
+  start = wait() + [fix(360, 2000), fix(361, 100)]
+  wrong = [fix(86_400, 0)]
+  expect summarize(start + wrong).ignored_fixes == 2
+
+  // Only the jump, the misdated fix and the first three of the run are ignored.
+  summary = summarize(start + wrong + parked(400, 403, 0))
+  expect stops(summary) == [(0, 403, 0)] and times(summary) == [0s, 360s, 43s]
+  expect summary.ignored_fixes == 5
 }

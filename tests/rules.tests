@@ -1,11 +1,12 @@
 // Checks the rules in NOTES.md on generated tracks, as a user of the package sees them.
 
 import odometer {
-  Event, Fix, Ignition, Meters, MetersPerSecond, Odometer, Settings, ShuffleLength, Signal,
-  SignalOutcome, Stop, Summary, Trip, summarize, summarize_events,
+  Event, Fix, Ignition, Meters, MetersPerSecond, Odometer, Outcome, Point, Settings, ShuffleLength,
+  Signal, SignalOutcome, Stop, Summary, Trip, summarize, summarize_events,
 }
 import random
 import ../src/fixes { is_within, separation }
+import ../src/gate { Gate }
 
 // Small limits, so that a short track has many stops, gaps and outages.
 fn random_settings(edit rng: random.Rng) -> Settings {
@@ -92,24 +93,80 @@ fn expect_every_split(summary: Summary, settings: Settings) {
   expect summary.splits.all(split => 0s <= split.elapsed <= summary.elapsed)
 }
 
+// An accepted fix or signal, and the state of the ignition after it.
+data Entry { time: Moment, fix: Fix?, ignition: Ignition }
+
+// Keeps what an odometer has accepted and not withdrawn. Its own gate knows nothing of stops, and
+// so says what a fix would otherwise have been.
+type Ledger {
+  gate: Gate,
+  accepted: List<Entry> = [],
+  // The outliers that the latest accepted fix withdrew.
+  overruled: List<Entry> = [],
+}
+
+// Gives a fix to the odometer, and works out what it withdraws.
+fn Ledger.add(edit self, edit meter: Odometer, fix: Fix) -> Outcome {
+  before = copy meter
+  otherwise = @gate.judge(fix)
+  outcome = meter.add(fix)
+
+  var overruled = List<Entry>()
+  if otherwise is :jumped | :relocated and @returns_to(fix, before) is some((origin, held_from)) {
+    expect outcome == :accepted
+    @gate.accept(fix, origin)
+    overruled = @accepted.split_off(held_from)
+  } else {
+    expect outcome == otherwise
+  }
+
+  if outcome.is_ignored() { return outcome }
+
+  // Only a fix can be withdrawn as misdated, and only the latest.
+  if @accepted.last() is some(latest) and fix.time < latest.time {
+    expect latest.fix is not none and latest.time - fix.time > @gate.settings.max_outage
+    _ = @accepted.pop()
+    @accepted += @overruled
+  }
+
+  @overruled = overruled
+  @accepted.push(Entry { time: fix.time, fix, ignition: @gate.ignition() })
+  outcome
+}
+
+// If a fix is back at a stop, this gives the last fix before those that are held back, and where
+// they begin.
+fn Ledger.returns_to(self, fix: Fix, meter: Odometer) -> (Fix, Int)? {
+  if not meter.is_stopped() or @accepted.any(entry => entry.time >= fix.time) { return none }
+  stop = copy meter.summary().stops.last() else panic("it's stopped")
+  held_from = try @accepted.find_where(entry => entry.time > stop.end)
+  earlier = @accepted[..held_from].filter_map(entry => entry.fix)
+  origin = earlier.last() else panic("a stop has a place")
+  if has_left(fix, stop.place, meter, @gate.settings) { return none }
+  if @gate.settings.can_reach(origin, fix) { (origin, held_from) } else { none }
+}
+
+fn has_left(fix: Fix, place: Point, meter: Odometer, settings: Settings) -> Bool {
+  anchor = meter.anchor() else panic("it has a fix")
+  not is_within(place, fix.position(), (settings.stop_radius + fix.accuracy).units)
+    and not settings.is_noise(anchor, fix)
+    and not settings.is_noise(Fix { ..anchor, x: place.x, y: place.y }, fix)
+}
+
 fn expect_rules_after_each_fix(track: [Fix], settings: Settings) {
-  var meter = Odometer(settings), accepted = List<Fix>(), before = Summary {}
+  var meter = Odometer(settings), ledger = Ledger { gate: Gate(settings) }, before = Summary {}
   var stops_before_latest = 0
   for fix in track {
     var stops = before.stops.size
-    if not meter.add(fix).is_ignored() {
+    latest = ledger.accepted.last()?.time
+    if not ledger.add(edit meter, fix).is_ignored() {
       // A fix that's withdrawn takes with it any stop that it made.
-      if accepted.last() is some(latest) and latest.time - fix.time > settings.max_outage {
-        _ = accepted.pop()
-        stops = stops_before_latest
-      }
-
-      accepted.push(fix)
+      if latest is some(time) and fix.time < time { stops = stops_before_latest }
       stops_before_latest = stops
     }
 
     summary = meter.summary()
-    expect_times_add_up(summary, accepted, settings)
+    expect_times_add_up(summary, ledger.accepted.filter_map(entry => entry.fix), settings)
     expect_parts_match_totals(summary, settings)
     expect_every_split(summary, settings)
 
@@ -120,7 +177,7 @@ fn expect_rules_after_each_fix(track: [Fix], settings: Settings) {
     before = summary
   }
 
-  expect before.ignored_fixes == track.size - accepted.size
+  expect before.ignored_fixes == track.size - ledger.accepted.size
   expect summarize(track, settings) == before and before.off == 0s
   expect summarize_events(track.map(fix => Event.fix(fix)), settings) == before
 }
@@ -146,9 +203,6 @@ fn with_signals(track: [Fix], edit rng: random.Rng) -> List<Event> {
 
   events
 }
-
-// An accepted fix or signal, and the state of the ignition after it.
-data Entry { time: Moment, fix: Fix?, ignition: Ignition }
 
 // Works out the times from what was accepted, and nothing else.
 fn expect_times_follow(summary: Summary, accepted: [Entry], settings: Settings) {
@@ -183,15 +237,7 @@ fn is_arrival(fix: Fix, meter: Odometer, accepted: [Entry], settings: Settings) 
   if signal.fix is not none or signal.ignition is :on { return false }
   if meter.summary().trips.last()?.end != signal.time { return false }
 
-  anchor = meter.anchor() else panic("it has a fix")
-  has_left = not is_within(
-    last.position(),
-    fix.position(),
-    (settings.stop_radius + fix.accuracy).units,
-  )
-    and not settings.is_noise(anchor, fix)
-    and not settings.is_noise(Fix { ..last, accuracy: anchor.accuracy }, fix)
-  has_left
+  has_left(fix, last.position(), meter, settings)
     and fix.time - last.time <= settings.max_outage
     and last.time < signal.time
     and settings.can_reach(last, Fix { ..fix, time: signal.time })
@@ -214,10 +260,10 @@ fn expect_arrival(summary: Summary, before: Summary, fix: Fix) {
 }
 
 fn expect_rules_after_each_event(track: [Event], settings: Settings) {
-  var meter = Odometer(settings), accepted = List<Entry>(), before = Summary {}
+  var meter = Odometer(settings), ledger = Ledger { gate: Gate(settings) }, before = Summary {}
   for event in track {
-    ignition = accepted.last()?.ignition else Ignition.on
-    latest = accepted.last()?.time
+    ignition = ledger.accepted.last()?.ignition else Ignition.on
+    latest = ledger.accepted.last()?.time
     var arrival: Fix? = none
     match event {
       :signal(signal) => {
@@ -234,23 +280,19 @@ fn expect_rules_after_each_event(track: [Event], settings: Settings) {
         if outcome.is_ignored() {
           expect meter.summary() == before
         } else {
-          accepted.push(Entry { time: signal.time, fix: none, ignition: signal.ignition })
+          _ = ledger.gate.judge_signal(signal)
+          ledger.accepted.push(Entry { time: signal.time, fix: none, ignition: signal.ignition })
         }
       }
       :fix(fix) => {
-        would_arrive = is_arrival(fix, meter, accepted, settings)
-        outcome = meter.add(fix)
+        would_arrive = is_arrival(fix, meter, ledger.accepted, settings)
+        outcome = ledger.add(edit meter, fix)
         if would_arrive and outcome is :accepted { arrival = fix }
-        if not outcome.is_ignored() {
-          // Only a fix can be withdrawn, and only the latest.
-          if latest is some(time) and fix.time < time { expect accepted.pop()?.fix is not none }
-          expect accepted.all(entry => entry.time <= fix.time)
-          accepted.push(Entry { time: fix.time, fix, ignition })
-        }
       }
     }
 
     summary = meter.summary()
+    accepted = ledger.accepted
     off_at = accepted.filter(entry => entry.ignition is :off).map(entry => entry.time)
     expect_times_follow(summary, accepted, settings)
     expect_parts_match_totals(summary, settings, off_at)
@@ -272,7 +314,7 @@ fn expect_rules_after_each_event(track: [Event], settings: Settings) {
   }
 
   fixes = track.count(event => event is :fix(_))
-  expect before.ignored_fixes == fixes - accepted.count(entry => entry.fix is not none)
+  expect before.ignored_fixes == fixes - ledger.accepted.count(entry => entry.fix is not none)
   expect summarize_events(track, settings) == before
 }
 
@@ -527,16 +569,18 @@ test "a few outliers at a stop add no mileage, however soon a true fix follows" 
 
   for _ in 0..40 {
     // They're too few for a departure, or to confirm a relocation by themselves.
+    var are_held_back = false
     for _ in 0..rng.between(1, min(settings.departure_fixes - 1, settings.relocation_fixes)) {
       time += random_wait(edit rng)
       x = Meters(rng.between(100, if rng.chance(0.5) { 300 } else { 5000 }))
-      _ = meter.add(Fix { time, x, y: 0, accuracy: 5 })
+      if meter.add(Fix { time, x, y: 0, accuracy: 5 }) is :accepted { are_held_back = true }
     }
 
     time += random_wait(edit rng)
     accuracy = rng.between(1, 20)
     y = Meters(rng.between(-accuracy, accuracy))
-    expect meter.add(Fix { time, x: 0, y, accuracy: Meters(accuracy) }) == :accepted
+    outcome = meter.add(Fix { time, x: 0, y, accuracy: Meters(accuracy) })
+    if are_held_back { expect outcome == :accepted }
 
     // Nothing is left for "off" to measure.
     var parked = copy meter
