@@ -85,3 +85,15 @@ test "a misdated fix leaves no trace even if it withdrew an outlier" {
   expect stops(summary) == [(0, 403, 0)] and times(summary) == [0s, 360s, 43s]
   expect summary.ignored_fixes == 5
 }
+
+// Three fixes with an accuracy of 30 m, from 310 s to 330 s.
+fn vague(x: Int) -> List<Fix> { List.filled_by(3, i => fix(310 + 10 * i, x, accuracy: 30)) }
+
+test "case 4: vague fixes only leave a stop beyond the margin times twice their accuracy" {
+  back = List.filled_by(5, i => fix(360 + 60 * i, 0))
+  stayed = summarize(wait() + vague(120) + back)
+  expect stayed.distance == 0 and stops(stayed) == [(0, 600, 0)]
+
+  left = summarize(wait() + vague(121) + back)
+  expect trips(left) == [(300, 360, 242)] and stops(left) == [(0, 300, 0), (360, 600, 0)]
+}
