@@ -7,6 +7,7 @@ import odometer {
 import random
 import ../src/fixes { is_within, separation }
 import ../src/gate { Gate }
+import ../src/samples
 
 // Small limits, so that a short track has many stops, gaps and outages.
 fn random_settings(edit rng: random.Rng) -> Settings {
@@ -687,6 +688,28 @@ test "honest fixes never end a stop, however the cart came in" (seed: u64) {
   evening = summarize(track[..arrival + 300])
   morning = summarize(track)
   expect morning.trips == evening.trips and morning.stops.size == evening.stops.size
+}
+
+test "errors that grow and shrink with the accuracy never end a stop" (seed: u64) {
+  var rng = random.new(seed)
+
+  // The stop is placed by exact fixes. After that an error lasts for a while, and may be three
+  // times the accuracy. The next is its mirror image, so the place stays near the truth.
+  best = rng.between(1, 10)
+  var track = List.filled_by(300, i => samples.fix(10 * i, 0, accuracy: Meters(best)))
+  for _ in 0..20 {
+    accuracy = rng.between(best, 50)
+    error = rng.between(0, 3 * accuracy)
+    count = rng.between(1, 10)
+    for x in [error, -error] {
+      for _ in 0..count {
+        track.push(samples.fix(10 * track.size, x, 0, Meters(accuracy)))
+      }
+    }
+  }
+
+  summary = summarize(track)
+  expect summary.distance == 0 and summary.stopped == summary.elapsed and summary.stops.size == 1
 }
 
 test "a tracker that falls asleep on arriving has a stop, if its fixes are honest" (seed: u64) {
