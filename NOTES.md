@@ -85,6 +85,9 @@
 - On a trip, a fix also lingers in an area if it could be of the same spot as the area's first fix,
   by their two accuracies, unless its accuracy figure is less than half of that one's.
 - To leave a stop, a fix has to be outside the noise radius around both its place and the anchor.
+  It also has to be farther from the place than `noise_margin` times twice its own accuracy, unless
+  the object rests at a lone first fix that may be an outlier. Every rule that asks whether a fix
+  has left a stop means this, including those for an arrival and a move while off.
 - A stop's place is the mean of its fixes, weighted toward the accurate ones.
 - At rest, a fix inside the noise radius with less than half the anchor's accuracy figure replaces
   the anchor, and adds no distance.

@@ -316,6 +316,7 @@ spec fn shows_arrival(drive: Journey, off: Moment, fix: Fix, settings: Settings)
   not drives.is_near(last, fix, settings)
     and not settings.is_noise(anchor, fix)
     and not settings.is_noise(Fix { ..last, accuracy: anchor.accuracy }, fix)
+    and not settings.is_noise(Fix { ..last, accuracy: fix.accuracy }, fix)
     and fix.time - last.time <= settings.max_outage
     and settings.can_reach(last, Fix { ..fix, time: off })
 }

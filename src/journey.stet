@@ -839,7 +839,10 @@ fn has_left(rest: Rest, anchor: Fix, fix: Fix, settings: Settings) -> Bool {
 
   // The anchor may have been left on the way in, so a stop has the same noise around its center.
   center = rest.area.center()
-  not settings.is_noise(Fix { ..anchor, x: center.x, y: center.y }, fix)
+  if settings.is_noise(Fix { ..anchor, x: center.x, y: center.y }, fix) { return false }
+
+  // A good anchor makes vague fixes stray no less. They mustn't vouch for a lone first fix, though.
+  rest.may_be_outlier or not settings.is_noise(Fix { ..fix, x: center.x, y: center.y }, fix)
 }
 
 // The ignition going off makes a stop of a rest, however short.

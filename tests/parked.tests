@@ -2,7 +2,7 @@
 
 import odometer { Fix, Settings, Summary, summarize, summarize_events }
 import ./summaries { off, on, stops, times, trips }
-import ../src/samples { at, fix, fixes, parked }
+import ../src/samples { at, fix, fixes, going, parked }
 
 fn wait() -> List<Fix> { List.filled_by(6, i => fix(60 * i, 0)) }
 
@@ -92,8 +92,27 @@ fn vague(x: Int) -> List<Fix> { List.filled_by(3, i => fix(310 + 10 * i, x, accu
 test "case 4: vague fixes only leave a stop beyond the margin times twice their accuracy" {
   back = List.filled_by(5, i => fix(360 + 60 * i, 0))
   stayed = summarize(wait() + vague(120) + back)
-  expect stayed.distance == 0 and stops(stayed) == [(0, 600, 0)]
+  expect stayed.distance == 0 and stops(stayed) == [(0, 600, 0.937)]
 
   left = summarize(wait() + vague(121) + back)
   expect trips(left) == [(300, 360, 242)] and stops(left) == [(0, 300, 0), (360, 600, 0)]
+}
+
+test "vague fixes don't vouch for a lone first fix, though the ignition has made a stop of it" {
+  later = on(300) + fixes(vague(120) + parked(340, 500, 120))
+  expect summarize_events(off(0) + fixes([fix(0, 0)]) + later).distance == 0
+  expect summarize_events(off(0) + fixes(parked(0, 1, 0)) + later).distance == 120
+}
+
+test "vague fixes get no more room before a stop is recognized" {
+  expect summarize([fix(181, 0), fix(300, 0)] + vague(120)).distance == 120
+}
+
+test "a vague fix that hasn't left the stop is no arrival, and shows no move" {
+  (x, has_left) = each((120, false), (121, true))
+  arrived = summarize_events(fixes(going(290, 300, -300, 30)) + off(305) + fixes(vague(x)))
+  expect arrived.distance == if has_left { 421 } else { 300 }
+
+  moved = summarize_events(fixes(wait()) + off(300) + on(310) + fixes(vague(x)))
+  expect stops(moved) == [(0, if has_left { 310 } else { 330 }, if has_left { 0 } else { 1.707 })]
 }

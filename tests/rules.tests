@@ -95,7 +95,7 @@ fn expect_every_split(summary: Summary, settings: Settings) {
 }
 
 // An accepted fix or signal, and the state of the ignition after it.
-data Entry { time: Moment, fix: Fix?, ignition: Ignition }
+data Entry { time: Moment, fix: Fix?, ignition: Ignition, is_relocation: Bool = false }
 
 // Keeps what an odometer has accepted and not withdrawn. Its own gate knows nothing of stops, and
 // so says what a fix would otherwise have been.
@@ -131,7 +131,8 @@ fn Ledger.add(edit self, edit meter: Odometer, fix: Fix) -> Outcome {
   }
 
   @overruled = overruled
-  @accepted.push(Entry { time: fix.time, fix, ignition: @gate.ignition() })
+  is_relocation = outcome is :relocated
+  @accepted.push(Entry { time: fix.time, fix, ignition: @gate.ignition(), is_relocation })
   outcome
 }
 
@@ -143,15 +144,31 @@ fn Ledger.returns_to(self, fix: Fix, meter: Odometer) -> (Fix, Int)? {
   held_from = try @accepted.find_where(entry => entry.time > stop.end)
   earlier = @accepted[..held_from].filter_map(entry => entry.fix)
   origin = earlier.last() else panic("a stop has a place")
-  if has_left(fix, stop.place, meter, @gate.settings) { return none }
+  if has_left(fix, stop.place, meter, @gate.settings, @rests_at_lone_fix(meter)) { return none }
   if @gate.settings.can_reach(origin, fix) { (origin, held_from) } else { none }
 }
 
-fn has_left(fix: Fix, place: Point, meter: Odometer, settings: Settings) -> Bool {
+// Whether measuring started over at the present stop's first fix, and nothing has vouched for that.
+fn Ledger.rests_at_lone_fix(self, meter: Odometer) -> Bool {
+  summary = meter.summary()
+  stop = summary.stops.last() else panic("it's stopped")
+  first = @accepted.find_where(entry => entry.fix == meter.anchor()) else panic("it was accepted")
+  has_arrived = summary.trips.last()?.end == stop.start
+    and summary.stops.count(other => other.start == stop.start) == 1
+  later = @accepted[first + 1..].filter_map(entry => entry.fix)
+  @accepted[first].time == stop.start
+    and not has_arrived
+    and not @accepted[first].is_relocation
+    and later.all(fix => has_left(fix, stop.place, meter, @gate.settings, is_lone: true))
+}
+
+fn has_left(fix: Fix, place: Point, meter: Odometer, settings: Settings, is_lone: Bool) -> Bool {
+  own_noise = i128(fix.accuracy.units) * 2 * settings.noise_margin.units / 100
   anchor = meter.anchor() else panic("it has a fix")
   not is_within(place, fix.position(), (settings.stop_radius + fix.accuracy).units)
     and not settings.is_noise(anchor, fix)
     and not settings.is_noise(Fix { ..anchor, x: place.x, y: place.y }, fix)
+    and (is_lone or not is_within(place, fix.position(), own_noise))
 }
 
 fn expect_rules_after_each_fix(track: [Fix], settings: Settings) {
@@ -238,7 +255,7 @@ fn is_arrival(fix: Fix, meter: Odometer, accepted: [Entry], settings: Settings) 
   if signal.fix is not none or signal.ignition is :on { return false }
   if meter.summary().trips.last()?.end != signal.time { return false }
 
-  has_left(fix, last.position(), meter, settings)
+  has_left(fix, last.position(), meter, settings, is_lone: false)
     and fix.time - last.time <= settings.max_outage
     and last.time < signal.time
     and settings.can_reach(last, Fix { ..fix, time: signal.time })
