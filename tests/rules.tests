@@ -773,6 +773,48 @@ test "honest heights add no climb or descent on level ground" (seed: u64) {
   expect summary.descent == 0 and summary.climb <= if rise == 0 { 0 } else { Meters(rise + 100) }
 }
 
+test "nor do they on a messy track with signals, however many stops it has" (seed: u64) {
+  var rng = random.new(seed)
+  track = random_track(edit rng).map(fix => Fix {
+    ..fix,
+    height: if fix.height is none { none } else { fix.accuracy * rng.between(-1, 1) },
+  })
+
+  summary = summarize_events(with_signals(track, edit rng), random_settings(edit rng))
+  expect (summary.climb, summary.descent) == (0, 0)
+}
+
+test "a hilly road has the same climb and descent with stops on the way as without" (seed: u64) {
+  var rng = random.new(seed)
+  noise = rng.between(0, 20)
+  settings = Settings { height_noise: if rng.chance(0.5) { Meters(noise) } else { none } }
+  var direct = Odometer(settings), stopping = Odometer(settings)
+  var second = 0, height = 0, grade = 0, stops = 0
+  for i in 0..100 {
+    if rng.chance(0.2) { grade = rng.between(-5, 5) }
+    height += grade
+    second += 5
+    fix = Fix { ..samples.fix(5 * i, 100 * i), height: Meters(height) }
+    _ = direct.add(fix)
+    _ = stopping.add(Fix { ..fix, time: samples.at(second) })
+    if i % 3 != 0 or not 0 < i < 99 or rng.chance(0.5) { continue }
+
+    // Heights may drift far during a stop, but the last is within the noise.
+    stops += 1
+    has_signals = rng.chance(0.5)
+    if has_signals { _ = stopping.add_signal(samples.off(second)) }
+    for wait, drift in [rng.between(-200, 200), rng.between(-noise, noise)] {
+      second += 120
+      if has_signals and wait == 1 { _ = stopping.add_signal(samples.on(second)) }
+      _ = stopping.add(Fix { ..fix, time: samples.at(second), height: Meters(height + drift) })
+    }
+  }
+
+  (summary, expected) = (stopping.summary(), direct.summary())
+  expect summary.stops.size == stops
+  expect (summary.climb, summary.descent) == (expected.climb, expected.descent)
+}
+
 test "wrong heights change nothing on level ground, wherever they come" (seed: u64) {
   var rng = random.new(seed)
 
