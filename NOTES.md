@@ -29,6 +29,7 @@
     With a length of zero, it equals the plain summary. Rules 2, 6 and 7 hold of it too.
 15. At a recognized stop, outliers that are too few in a row for a departure add no mileage, however
     soon a true fix follows them. "Off" still measures any that are held back.
+16. On level ground, honest heights add no climb or descent, however many stops there are.
 
 ## Other rules
 - The straight line across a short gap, such as a tunnel, is distance. Across an outage or a
@@ -97,7 +98,15 @@
 - Each accepted fix's height is compared with the last one that an accepted fix gave. A change by
   more than `max_vertical_speed` allows plus the height noise is neither climb nor descent, and
   heights are measured on from the new one. The fix's position counts as usual.
-- A change of height during a stop, a relocation or an outage isn't climb or descent.
+- A stop's height is its last, or the first after "on" if none came between that and the departure.
+  If it's within the height noise of the one at the last step that added distance, heights and any
+  slope go on as across a short halt. If not, or there's no such step, they start afresh from it.
+- The height at a step is the latest that any fix had by then. A step before the first height after
+  "on" has none, and is passed over in that comparison.
+- Heights also start afresh after an outage, even one that ends at "off", a relocation, a move while
+  off or an impossible change of height. The change across it isn't climb or descent, and no step
+  from before it is compared with.
+- Climb and descent go to the trip whose step counts them, even if some came before its start.
 - A split's `elapsed` runs from the first accepted fix, and includes stops.
 
 ### The ignition
@@ -109,8 +118,8 @@
 - An accurate fix that's dated before the latest accepted signal is out of order. It breaks a run
   against a date, as other late fixes do. A fix and a signal may share a time, in either order.
 - With the ignition on, a signal ends or starts a wait as a fix does. If the wait that "off" ends is
-  longer than `max_outage`, it's unknown time of the trip or stop, and no more. So a departure after
-  "on" counts the line from the anchor.
+  longer than `max_outage`, it's unknown time of the trip or stop, and the anchor holds. So a
+  departure after "on" counts the line from the anchor.
 - "Off" is a stop at once. A trip ends at the signal, and the stop begins there, placed at the
   latest accepted fix. The anchor holds. At rest, the stop goes on or the wait so far becomes one.
 - Fixes that are held back at "off" are first measured as a departure, however few. If they include
@@ -136,7 +145,7 @@
 - After "on" the stop goes on as any other does. It ends at that signal or at its last fix,
   whichever is later. Another "off" before a departure is part of the same stop.
 - The time off is no outage. A departure counts the straight line from the anchor, and a split on
-  that line is timed from the stop's end. Heights are measured afresh from the first after "on".
+  that line is timed from the stop's end.
 - The object was moved while off if the first accepted fix after the latest "on" has left the stop,
   and either the accepted fix before it had too, or it's out of the anchor's reach in the time since
   "on". The fix before may be one that "off" dropped. The new fix is treated as ending an outage.

@@ -20,16 +20,27 @@ pub type Altimeter {
   pub readonly descent: Meters = 0,
   level: Height?,
   slope: Slope = :flat,
+  // There's none if heights have started afresh since then.
+  last_step: Step? = none,
 }
   claim @climb >= 0 and @descent >= 0
 
 type Slope = flat | rising | falling
 
+// The height at a step that added distance, and the level and slope that it left.
+type Step { height: Height, level: Height?, slope: Slope }
+
 pub fn Altimeter.new(height: Height?) -> Altimeter { Altimeter { level: height } }
 
+// Takes the height at a step that adds distance.
 pub fn Altimeter.add(edit self, height: Height, settings: Settings) {
   claim @climb >= old @climb and @descent >= old @descent
 
+  @count(height, settings)
+  @last_step = Step { height, level: @level, slope: @slope }
+}
+
+fn Altimeter.count(edit self, height: Height, settings: Settings) {
   level = @level else return @start_from(height)
   rise = height.meters - level.meters
   noise = settings.vertical_noise(level.fix, height.fix)
@@ -52,8 +63,24 @@ pub fn Altimeter.add(edit self, height: Height, settings: Settings) {
 
 // Goes on from a height, or from the next one, without counting the way there.
 pub fn Altimeter.start_from(edit self, height: Height?) {
+  @pause_at(height)
+  @last_step = none
+}
+
+// The same for a stop, after which it may yet resume.
+pub fn Altimeter.pause_at(edit self, height: Height?) {
   @level = height
   @slope = :flat
+}
+
+// Goes on as if there had been no stop, if the height there is within the noise of the last step's.
+pub fn Altimeter.resume(edit self, height: Height, settings: Settings) {
+  step = @last_step else return
+  drift = (height.meters - step.height.meters).abs()
+  if drift.units <= settings.vertical_noise(step.height.fix, height.fix) {
+    @level = step.level
+    @slope = step.slope
+  }
 }
 
 // With a stated `height_noise`, all heights are equally good, whatever their fixes' accuracy.

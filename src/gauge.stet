@@ -54,6 +54,9 @@ pub fn Gauge.advance(edit self, fix: Fix, settings: Settings) {
   claim @altimeter.climb >= old @altimeter.climb and @altimeter.descent >= old @altimeter.descent
 
   @check_height(fix, settings)
+
+  // The first height after "on" may not come until the trip has begun.
+  if @height is none and height_of(fix) is some(first) { @altimeter.resume(first, settings) }
   @height = height_of(fix) else @height
   previous = Fix { ..@latest, time: @time() }
   @latest = fix
@@ -74,10 +77,16 @@ pub fn Gauge.advance(edit self, fix: Fix, settings: Settings) {
 
 // Puts the anchor at a fix without counting the way there.
 pub fn Gauge.move_anchor(edit self, fix: Fix) {
+  @anchor_at(fix)
+  @restart_height(fix)
+}
+
+// Puts the anchor at a fix, and lets the heights go on.
+pub fn Gauge.anchor_at(edit self, fix: Fix) {
   @anchor = fix
   @latest = fix
   @step_start = fix.time
-  @restart_height(fix)
+  @reported = height_of(fix) else @reported
 }
 
 // Forgets the heights from before a fix, so that the change since then isn't climb or descent.
@@ -106,21 +115,23 @@ pub fn Gauge.hold(edit self, fix: Fix, settings: Settings) {
   // such an anchor would hide a short trip inside its wide noise radius.
   if is_much_better(fix.accuracy, @anchor.accuracy) and settings.is_noise(@anchor, fix) {
     @anchor = fix
-    @start_step()
+    @start_step(settings)
   }
 }
 
 // Begins the next step at the latest fix. At a stop, that keeps the night's wait out of the next
-// trip's first step, and a barometer's drift during it.
-pub fn Gauge.start_step(edit self) {
+// trip's first step, and a barometer's drift too if that's beyond the noise.
+pub fn Gauge.start_step(edit self, settings: Settings) {
   @step_start = @latest.time
-  @altimeter.start_from(@height)
+  @altimeter.pause_at(@height)
+  if @height is some(height) { @altimeter.resume(height, settings) }
 }
 
-// Begins the next step when the ignition comes on, and measures heights from the first after that.
+// Begins the next step when the ignition comes on, and waits for the first height after that.
 pub fn Gauge.resume(edit self, time: Moment) {
   @step_start = time
-  @restart_height(Fix { ..@latest, height: none })
+  @height = none
+  @altimeter.pause_at(none)
 }
 
 // All of a gauge that can change while its distance doesn't.

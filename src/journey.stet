@@ -189,6 +189,7 @@ fn Journey.add_while_off(edit self, fix: Fix, is_relocation: Bool, settings: Set
   @stay_off_until(fix)
   if edit @phase is :resting(rest) and has_left(rest, @gauge.anchor, fix, settings) {
     if is_relocation { rest.is_adrift = true }
+    @gauge.check_height(fix, settings)
     return
   }
 
@@ -216,7 +217,7 @@ fn Journey.arrive(edit self, fix: Fix, settings: Settings) {
   )
 
   // The anchor is the fix as it was given, with its own date.
-  @gauge.move_anchor(fix)
+  @gauge.anchor_at(fix)
   @phase = :resting(Rest { area: Area(arrival), engine: :off })
   @stay_off_until(fix)
 }
@@ -255,6 +256,7 @@ fn Journey.switch_off(edit self, here: Fix, settings: Settings) {
   @catch_up(settings)
   last = @latest.fix
   is_outage = here.time - last.time > settings.max_outage
+  if is_outage { @gauge.restart_height(last) }
   @latest = @next_mark(here, is_outage, settings)
   match edit @phase {
     :traveling(travel) => {
@@ -389,13 +391,13 @@ fn Journey.step(edit self, mark: Mark, settings: Settings) {
       for stray in rest.strays { @gauge.check_height(stray.fix, settings) }
       rest.strays.clear()
       @gauge.hold(mark.fix, settings)
-      if rest.is_stop(settings) { @gauge.start_step() }
+      if rest.is_stop(settings) { @gauge.start_step(settings) }
     }
   }
 
   if @phase is :traveling(travel) and travel.search.area.is_stop(settings) {
     @logbook.add_trip(travel.search.area.since, route(travel, @gauge))
-    @gauge.start_step()
+    @gauge.start_step(settings)
     @phase = :resting(Rest { area: travel.search.area })
   }
 }

@@ -1,7 +1,7 @@
 // Examples of how heights go on across a stop. The numbered cases are those of the ticket for them.
 
-import odometer { Event, Fix, Meters, summarize, summarize_events }
-import ./summaries { off, on }
+import odometer { Event, Fix, Meters, Settings, summarize, summarize_events }
+import ./summaries { at_height, off, on }
 import ../src/samples { at, fix, fixes, going, parked }
 
 // A road that rises by a meter in every `run`.
@@ -47,4 +47,69 @@ test "case 7: a slope goes on after a night if the height is within the noise of
   morning = uphill(going(30_000, 30_010, 900, 30), 30, base: Meters(change))
   expect climbs(uphill(going(0, 30, 0, 30), 30) + off(30) + on(30_000) + morning)
     == [30, Meters(climb)]
+}
+
+// It ends at 30 s, at an x of 900 and a height of 30.
+fn ascent() -> List<Event> { uphill(going(0, 30, 0, 30), 30) }
+
+// Ten more meters of that climb, which are too few to count unless the slope goes on.
+fn onward(second: Int) -> List<Event> { uphill(going(second, second + 9, 930, 30), 30) }
+
+test "a rise that was too small to count goes to the trip whose step counts it" {
+  stop = each(uphill(parked(16, 200, 450), 30), off(15) + on(200))
+  track = uphill(going(0, 15, 0, 30), 30) + stop + uphill(going(201, 215, 480, 30), 30)
+  expect climbs(track) == [0, 30]
+}
+
+test "it's the stop's last height that's compared, even after on" {
+  (first, last, climb) = each((90, 10, 10), (30, 9, 31), (30, 51, 0))
+  stay = at_height([fix(100, 900)], first) + at_height([fix(200, 900)], last)
+  signals = each(fixes([]), off(30) + on(90))
+  expect climbs(ascent() + signals + stay + onward(210)) == [30, Meters(climb)]
+}
+
+test "the first height after on is compared even if its fix adds no distance" {
+  (height, climb) = each((50, 10), (51, 0))
+  start = fixes([fix(201, 921)]) + at_height([fix(202, 925)], height)
+  expect climbs(ascent() + off(30) + on(200) + start + onward(203)) == [30, Meters(climb)]
+}
+
+test "a stated height noise is what the heights are compared by" {
+  (height, climb) = each((32, 10), (33, 7))
+  track = ascent() + at_height([fix(200, 900)], height) + onward(201)
+  expect summarize_events(track, Settings { height_noise: 2 }).trips[1].climb == Meters(climb)
+}
+
+test "a slope goes on from an arrival" {
+  night = off(30) + uphill([fix(60, 900)], 30) + on(5000)
+  expect climbs(uphill(going(0, 5, 0, 30), 30) + night + onward(5001)) == [30, 10]
+}
+
+test "heights start afresh after an outage, even one that ends at off" {
+  stop = each(uphill([fix(1000, 900)], 30), off(990) + on(1000))
+  expect climbs(ascent() + stop + onward(1001)) == [30, 0]
+}
+
+test "heights start afresh after a relocation or a move while off" {
+  night = each(parked(31, 34, 5000) + [fix(190, 900)], [fix(190, 930)])
+  expect climbs(ascent() + off(30) + at_height(night, 30) + on(200) + onward(201)) == [30, 0]
+}
+
+test "heights start afresh after an impossible change during a stop" {
+  (height, climb) = each((60, 10), (61, 0))
+  odd = at_height([fix(199, each(900, 960))], height) + at_height([fix(200, 900)], 30)
+  stay = at_height([fix(150, 900)], 30) + odd
+  expect climbs(ascent() + each(stay, off(30) + stay + on(200)) + onward(201))
+    == [30, Meters(climb)]
+}
+
+test "so they do if the change to the first height after on is impossible" {
+  (height, climb) = each((61, 10), (62, 0))
+  night = off(30) + at_height([fix(200, 900)], height) + on(200)
+  expect climbs(ascent() + night + onward(201)) == [30, Meters(climb)]
+}
+
+test "the height of an outlier that's withdrawn changes nothing" {
+  stay = at_height([fix(150, 900)], 30) + at_height([fix(199, 2000)], 5000)
+  expect climbs(ascent() + stay + at_height([fix(200, 900)], 30) + onward(201)) == [30, 10]
 }
