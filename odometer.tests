@@ -176,6 +176,12 @@ test "a wild fix at each end of a tunnel doesn't lose its length" {
   expect summary.ignored_fixes == 2
 }
 
+test "a wild fix that comes late doesn't lose a tunnel's length" {
+  wild = [fix(130, 0, 50_000), fix(190, 0, -50_000), fix(95, 0, 70_000)]
+  summary = summarize(going(0, 60, 0, 30) + wild + going(191, 250, 5730, 30))
+  expect summary.distance == 7500 and summary.ignored_fixes == 3
+}
+
 test "a relocation ends a stop without making a trip" {
   summary = summarize(parked(0, 200, 0) + parked(201, 400, 5000))
   expect summary.stops.map(stop => (stop.start, stop.end, stop.place.x))
