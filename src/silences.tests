@@ -1,3 +1,4 @@
+import random
 import ./samples { at }
 
 fn silences_of(seconds: [Int]) -> Silences {
@@ -27,9 +28,20 @@ test "the longest silence is exact for fixes in order" (seconds: List<u8>, until
   expect silences_of(times).longest_until(at(until)) == longest_of(times, until)
 }
 
-test "no order of fixes makes a silence too long" (seconds: List<u8>, until: u8) {
+test "so it is for fixes in any order" (seconds: List<u8>, until: u8) {
   times = seconds.map(second => Int(second))
-  expect silences_of(times).longest_until(at(until)) <= longest_of(times, until)
+  expect silences_of(times).longest_until(at(until)) == longest_of(times, until)
+}
+
+test "it's exact after each of many fixes, however far apart they are" (seed: u64) {
+  var rng = random.new(seed), silences = Silences(at(0)), times = List<Int>()
+  span = Int(10).pow(rng.between(1, 11))
+  for _ in 0..100 {
+    time = rng.between(1, span)
+    expect silences.longest_until(at(time)) == longest_of(times, time)
+    silences.add(at(time))
+    times.push(time)
+  }
 }
 
 test "steady fixes take no more memory as they go on" {
