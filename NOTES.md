@@ -30,6 +30,7 @@
 15. At a recognized stop, outliers that are too few in a row for a departure add no mileage, however
     soon a true fix follows them. "Off" still measures any that are held back.
 16. On level ground, honest heights add no climb or descent, however many stops there are.
+17. The longest silence among jumps depends only on their dates.
 
 ## Other rules
 - The straight line across a short gap, such as a tunnel, is distance. Across an outage or a

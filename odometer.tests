@@ -182,6 +182,25 @@ test "a wild fix that comes late doesn't lose a tunnel's length" {
   expect summary.distance == 7500 and summary.ignored_fixes == 3
 }
 
+test "a million jumps in a row take only seconds, in any order" {
+  set_time_limit(120s)
+
+  // The strides give their dates in order, in reverse, and scattered.
+  stride = each(1, 999_999, 618_033)
+  var odometer = Odometer()
+  for next in [fix(0, 0), fix(1, 900), fix(2, -900)] { _ = odometer.add(next) }
+  for i in 0..1_000_000 {
+    // None can be reached from the one before.
+    _ = odometer.add(
+      fix(1 + i * stride % 1_000_000, if i % 2 == 0 { 100_000_000 } else { -100_000_000 })
+    )
+  }
+
+  // No silence is over a second, though time alone would bring these within reach.
+  for i in 0..100_000 { _ = odometer.add(fix(1_000_000 - i, 91)) }
+  expect odometer.ignored_fixes == 1_100_002 and odometer.add(fix(1_000_001, 0)) == :accepted
+}
+
 test "a relocation ends a stop without making a trip" {
   summary = summarize(parked(0, 200, 0) + parked(201, 400, 5000))
   expect summary.stops.map(stop => (stop.start, stop.end, stop.place.x))

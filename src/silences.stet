@@ -1,40 +1,57 @@
 // Finds the longest stretch of time in which no fix is dated, though fixes may come in any order.
 
-// `gaps` is in order of time. One that's no longer than an earlier one isn't kept, so they're few.
-// The longest alone wouldn't do, since it may end at a fix that's dated far ahead.
-pub type Silences { gaps: List<Gap> }
-
-type Gap { start: Moment, end: Moment }
-
-const end_of_time = Moment.epoch() + Duration.from_seconds(Int.max_value())
-
-pub fn Silences.new(start: Moment) -> Silences {
-  Silences { gaps: [Gap { start, end: end_of_time }] }
+// A tree of all the dates, since a late fix may break any silence. `longest` is the longest between
+// the first and the last. Dates are halved at the highest bit in which they differ, so no order of
+// fixes makes the tree more than 64 deep.
+pub type Silences {
+  first: Moment,
+  last: Moment,
+  longest: Duration = 0s,
+  halves: Box<Halves>? = none,
 }
+
+type Halves { early: Silences, late: Silences }
+
+pub fn Silences.new(start: Moment) -> Silences { Silences { first: start, last: start } }
 
 // Breaks the silence at this time.
 pub fn Silences.add(edit self, time: Moment) {
-  var at = @gaps.partition_point(gap => gap.end <= time)
-  if at == @gaps.size or time <= @gaps[at].start { return }
+  if time == @first or time == @last { return }
 
-  broken = @gaps.remove(at)
-  for half in [Gap { ..broken, end: time }, Gap { ..broken, start: time }] {
-    if half.length() > @longest_of_first(at) {
-      @gaps.insert(at, half)
-      at += 1
-    }
+  // It belongs in a half if it shares more high bits with that end than the two ends do.
+  from_first = differing_bits(time, @first)
+  from_last = differing_bits(time, @last)
+  if edit @halves is some(halves) and min(from_first, from_last) < differing_bits(@first, @last) {
+    if from_first < from_last { halves.early.add(time) } else { halves.late.add(time) }
+  } else {
+    others = replace(edit self, Silences(time))
+    @halves = Box.of(
+      if time < others.first {
+        Halves { early: Silences(time), late: others }
+      } else {
+        Halves { early: others, late: Silences(time) }
+      }
+    )
   }
+
+  @sum_up_halves()
 }
 
 // The longest silence from the start up to this time. What's dated after it doesn't count.
 pub fn Silences.longest_until(self, time: Moment) -> Duration {
-  at = @gaps.partition_point(gap => gap.end <= time)
-  unfinished = if @gaps.get(at) is some(gap) { time - gap.start } else { 0s }
-  max(@longest_of_first(at), unfinished)
+  if time <= @first { return 0s }
+  if time >= @last { return max(@longest, time - @last) }
+
+  halves = @halves else panic("it has several dates")
+  max(halves.early.longest_until(min(time, halves.late.first)), halves.late.longest_until(time))
 }
 
-fn Silences.longest_of_first(self, count: Int) -> Duration {
-  if count == 0 { 0s } else { @gaps[count - 1].length() }
+fn Silences.sum_up_halves(edit self) {
+  halves = @halves else panic("it has several dates")
+  @first = halves.early.first
+  @last = halves.late.last
+  between = halves.late.first - halves.early.last
+  @longest = max(between, max(halves.early.longest, halves.late.longest))
 }
 
-fn Gap.length(self) -> Duration { @end - @start }
+fn differing_bits(a: Moment, b: Moment) -> u64 { u64.wrap(a.micros()) ^ u64.wrap(b.micros()) }

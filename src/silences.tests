@@ -44,6 +44,12 @@ test "it's exact after each of many fixes, however far apart they are" (seed: u6
   }
 }
 
-test "steady fixes take no more memory as they go on" {
-  expect silences_of(List.filled_by(1000, i => i + 1)).gaps.size == 2
+test "it's exact across the epoch, where all of a date's bits change" (
+  seconds: List<u8>,
+  until: u8,
+) {
+  var silences = Silences(Moment.from_seconds(-100))
+  times = seconds.map(second => Int(second))
+  for time in times { silences.add(Moment.from_seconds(time - 100)) }
+  expect silences.longest_until(Moment.from_seconds(Int(until) - 100)) == longest_of(times, until)
 }
