@@ -162,6 +162,7 @@ pub fn Odometer.add(edit self, fix: Fix) -> Outcome {
   // `base` is the journey that the fix is added to.
   spec withdraws = (old @gate).withdraws(fix)
   spec base = if withdraws { (old self).bookmarked() } else { old @journey }
+  spec is_return = old @journey is some(before) and before.is_return(fix, old @gate.settings)
 
   claim @distance() >= (old self).distance()
   claim if result is not :accepted { @distance() == (old self).distance() }
@@ -191,16 +192,38 @@ pub fn Odometer.add(edit self, fix: Fix) -> Outcome {
 
   // An ignored fix leaves no trace in what's measured.
   claim if result.is_ignored() { @journey == old @journey } else { @journey?.latest.fix == fix }
-  claim if old @gate.trusted is some(before) and result is :accepted {
+  claim if old @gate.trusted is some(before) and result is :accepted and @overruled == 0 {
     @gate.settings.can_reach(before, fix)
+  }
+
+  // A fix that's back at a stop is accepted however soon it comes, and no other overrules any.
+  claim if is_return and result is not :too_vague and not (old @gate).is_stale(fix) {
+    result is :accepted
+  }
+
+  claim if result.is_ignored() {
+    @overruled == old @overruled
+  } else if @overruled > 0 {
+    is_return
+      and result is :accepted
+      and base is some(before)
+      and @overruled == before.held_back().size
+  }
+
+  claim if (old @gate.suspects).is_empty()
+      and (old @gate).is_possible(fix)
+      and result is :accepted {
+    @overruled == 0
   }
 
   // A good fix isn't turned away, and a relocation has its witnesses.
   claim if fix.accuracy <= @gate.settings.worst_accuracy and (old @gate.suspects).is_empty() {
-    (result is :accepted) == (old @gate).is_possible(fix)
+    (result is :accepted) == ((old @gate).is_possible(fix) or is_return)
   }
 
-  claim @gate.baseline == old @gate.baseline or @gate.baseline == fix and not result.is_ignored()
+  claim @gate.baseline == old @gate.baseline
+    or not result.is_ignored()
+      and (@gate.baseline == fix or @overruled > 0 and @gate.baseline == old @journey?.gauge.latest)
 
   claim if withdraws { result is :relocated }
   claim if result is :relocated {
@@ -221,12 +244,13 @@ pub fn Odometer.add(edit self, fix: Fix) -> Outcome {
   // An outage is never distance, and nor is a move while off. With the ignition on, its time is
   // unwatched, as a gap's and a relocation's are.
   claim if base is some(before) and not result.is_ignored() {
-    interval = fix.time - before.latest.fix.time
+    since = if @overruled > 0 { before.before_strays() } else { before.latest }
+    interval = fix.time - since.fix.time
     is_outage = interval > @gate.settings.max_outage or before.was_moved(fix, @gate.settings)
     is_unwatched = not before.is_off()
       and (is_outage or result is :relocated or interval > @gate.settings.max_gap)
     (not is_outage or @distance() == (old self).distance())
-      and @unwatched() == before.latest.unknown + if is_unwatched { interval } else { 0s }
+      and @unwatched() == since.unknown + if is_unwatched { interval } else { 0s }
   }
 
   // Nor is a jump or an outage counted later, since measuring goes on from the far side of it.
@@ -254,6 +278,7 @@ pub fn Odometer.add(edit self, fix: Fix) -> Outcome {
     @journey is some(after)
       and after.follows_from(before, fix, @gate.settings)
       and after.skips_outlier(before, fix, @gate.settings)
+      and after.stays_with(before, fix, @gate.settings)
   }
 
   claim if base is some(before)
@@ -300,7 +325,8 @@ pub fn Odometer.add(edit self, fix: Fix) -> Outcome {
     }
 
   claim @gate.settings == old @gate.settings and @gate.signal == old @gate.signal
-  claim @ignored_fixes == old @ignored_fixes + if result.is_ignored() or withdraws { 1 } else { 0 }
+  claim @ignored_fixes - old @ignored_fixes
+    == if result.is_ignored() { 1 } else if withdraws { 1 - old @overruled } else { @overruled }
 
   var outcome = @gate.judge(fix)
 

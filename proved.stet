@@ -408,7 +408,7 @@ pub fn add_misdated(edit odometer: Odometer, misdated: Fix, run: [Fix]) -> Bool 
     invariant odometer.gate.objectors == run[..at]
       and odometer.gate.signal == old odometer.gate.signal
     invariant odometer.bookmarked() == old odometer.journey
-    invariant odometer.ignored_fixes == old odometer.ignored_fixes + at
+    invariant odometer.ignored_fixes == old odometer.ignored_fixes + odometer.overruled + at
 
     // Each of these is only an objection. Saying so keeps the proof short.
     prove odometer.gate.is_objection(fix) and not odometer.gate.withdraws(fix)

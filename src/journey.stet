@@ -73,8 +73,8 @@ pub fn Journey.new(
 
 pub fn Journey.add(edit self, fix: Fix, is_relocation: Bool, settings: Settings) {
   proved require fix.time >= @latest.fix.time and @is_consistent(@latest, settings)
-  proved require @suits_its_engine(settings)
-  claim @is_consistent(@latest, settings) and @suits_its_engine(settings)
+  proved require @suits_its_engine(settings) and @covers_its_gauge()
+  claim @is_consistent(@latest, settings) and @suits_its_engine(settings) and @covers_its_gauge()
   claim @is_off() == (old self).is_off() and @times_ignition(old self)
   claim if @is_off() { @stands_or_arrives(old self, fix, is_relocation, settings) }
   claim @approach() is none
@@ -106,6 +106,7 @@ pub fn Journey.add(edit self, fix: Fix, is_relocation: Bool, settings: Settings)
   }
 
   claim if not is_unseen { @measures(old self, fix, settings) }
+  claim @stays_with(old self, fix, settings)
   claim @latest.unknown
     == old @latest.unknown
       + if not @is_off() and (is_unseen or wait > settings.max_gap) { wait } else { 0s }
@@ -345,7 +346,10 @@ fn Journey.follow(edit self, mark: Mark, settings: Settings) {
     @held_back().size < settings.departure_fixes
   }
 
-  claim @measures(old self, mark.fix, settings)
+  claim @measures(old self, mark.fix, settings) and @stays_with(old self, mark.fix, settings)
+  claim if (old self).covers_its_gauge() or settings.is_noise(old @gauge.anchor, mark.fix) {
+    @covers_its_gauge()
+  }
 
   @step(mark, settings)
   if @phase is :resting(rest) and rest.strays.size >= settings.departure_fixes {
@@ -376,7 +380,10 @@ fn Journey.step(edit self, mark: Mark, settings: Settings) {
     (old self).is_on_trip() and settings.is_noise(@gauge.anchor, mark.fix)
   }
 
-  claim @measures(old self, mark.fix, settings)
+  claim @measures(old self, mark.fix, settings) and @stays_with(old self, mark.fix, settings)
+  claim if (old self).covers_its_gauge() or settings.is_noise(old @gauge.anchor, mark.fix) {
+    @covers_its_gauge()
+  }
 
   match edit @phase {
     :traveling(travel) => {
@@ -407,7 +414,7 @@ fn Journey.step(edit self, mark: Mark, settings: Settings) {
 fn Journey.depart(edit self, rest: Rest, settings: Settings) {
   proved require @phase == :resting(rest)
   proved require rest.strays.last() is some(last) and @is_consistent(last, settings)
-  claim @is_consistent(rest.strays[rest.strays.size - 1], settings)
+  claim @is_consistent(rest.strays[rest.strays.size - 1], settings) and @covers_its_gauge()
   claim @is_running() and @time_off() == (old self).time_off()
   claim @gauge.distance >= old @gauge.distance
 
@@ -440,7 +447,7 @@ fn Journey.depart(edit self, rest: Rest, settings: Settings) {
   }
 
   for at in 1..rest.strays.size {
-    invariant @is_consistent(rest.strays[at - 1], settings)
+    invariant @is_consistent(rest.strays[at - 1], settings) and @covers_its_gauge()
     invariant @is_running() and @time_off() == (old self).time_off()
     invariant @held_back().size < at and every fix in @held_back() { held.has(fix) }
     invariant held.has(@gauge.anchor)
@@ -580,6 +587,11 @@ pub spec fn Journey.held_back(self) -> [Fix] {
   }
 }
 
+// The mark before any fixes that are held back.
+pub spec fn Journey.before_strays(self) -> Mark {
+  if @phase is :resting(rest) { rest.area.until } else { @latest }
+}
+
 // Where the object rests, if it does.
 pub spec fn Journey.place(self) -> Point? {
   if @phase is :resting(rest) { rest.area.center() } else { none }
@@ -602,6 +614,19 @@ pub spec fn Journey.follows_from(self, before: Journey, fix: Fix, settings: Sett
   (every held in @held_back() { recent.has(held) })
     and (not settings.are_noise(recent) or @gauge.is_a_step_from(before.gauge, recent))
     and (not @is_on_trip() or settings.is_noise(@gauge.anchor, fix))
+}
+
+// Whether it's at a recognized stop, which this fix hasn't left.
+pub spec fn Journey.is_at_stop(self, fix: Fix, settings: Settings) -> Bool {
+  @phase is :resting(rest)
+    and rest.is_stop(settings)
+    and not has_left(rest, @gauge.anchor, fix, settings)
+}
+
+// At a stop, a fix that hasn't left measures nothing, and leaves none held back.
+pub spec fn Journey.stays_with(self, before: Journey, fix: Fix, settings: Settings) -> Bool {
+  not before.is_at_stop(fix, settings)
+    or @is_stopped(settings) and @held_back().is_empty() and @gauge.reads_as(before.gauge)
 }
 
 // Whether it rests at a fix that may be an outlier.
@@ -785,11 +810,17 @@ spec fn Journey.has_just_ended_trip(self, rest: Rest, last: Fix) -> Bool {
     and trip.to == @gauge.anchor.position()
 }
 
+// A rest lasts until all that the gauge has been given, so strays can be withdrawn without it.
+spec fn Journey.covers_its_gauge(self) -> Bool {
+  @phase is not :resting(rest) or @gauge.time() <= rest.area.until.fix.time
+}
+
 // What holds once a fix or a signal has been added. On a trip, all of the way is measured but for
 // what's inside the noise radius.
 pub spec fn Journey.is_settled(self, settings: Settings) -> Bool {
   @is_consistent(@latest, settings)
     and @suits_its_engine(settings)
+    and @covers_its_gauge()
     and @held_back().size < settings.departure_fixes
     and (not @is_on_trip() or settings.is_noise(@gauge.anchor, @latest.fix))
 }
@@ -798,6 +829,7 @@ pub spec fn Journey.is_settled(self, settings: Settings) -> Bool {
 pub spec fn Journey.is_consistent(self, now: Mark, settings: Settings) -> Bool {
   @is_in_order(now)
     and @trips_add_up()
+    and (@phase is not :traveling(travel) or not travel.search.area.is_stop(settings))
     and (every held in @held_back() { not settings.is_noise(@gauge.anchor, held) })
     and @gauge.has_its_splits(settings)
     and @gauge.splitter.start == @logbook.start
