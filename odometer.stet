@@ -284,7 +284,9 @@ pub fn Odometer.add(edit self, fix: Fix) -> Outcome {
   claim if base is some(before)
       and result is :accepted
       and not before.ends_outage(fix, @gate.settings) {
-    @journey is some(after) and after.measures(before, fix, @gate.settings)
+    @journey is some(after)
+      and after.measures(before, fix, @gate.settings)
+      and after.holds_back(before, fix, @gate.settings)
   }
 
   claim if base is none and not result.is_ignored() {
@@ -293,6 +295,8 @@ pub fn Odometer.add(edit self, fix: Fix) -> Outcome {
 
   claim if not result.is_ignored() { @gate.suspects.is_empty() }
   claim if result is :jumped { @gate.suspects.last() == fix }
+  claim @gate.suspects.size <= (old @gate.suspects).size + 1
+  claim if result is :too_vague | :out_of_order { @gate.suspects == old @gate.suspects }
   claim if result is :jumped
       and (old @gate.suspects).last() is some(latest)
       and @gate.settings.can_reach(latest, fix) {

@@ -189,6 +189,69 @@ pub fn distance_added_at_spot(
   odometer.distance() - before
 }
 
+// At a recognized stop, outliers that are too few for a departure or a relocation add no mileage,
+// however soon a true fix follows them. None is then left for "off" to measure.
+pub fn distance_added_by_outliers(edit odometer: Odometer, outliers: [Fix], fix: Fix) -> Meters {
+  spec settings = old odometer.gate.settings
+
+  proved require outliers.size < odometer.gate.settings.departure_fixes
+    and odometer.gate.suspects.is_empty()
+    and outliers.size <= odometer.gate.settings.relocation_fixes
+  proved require odometer.journey is some(stop)
+    and is_back_after(outliers, fix, stop, odometer.gate.settings)
+  claim result == 0 and odometer.is_stopped()
+  claim odometer.journey is some(current) and current.held_back().is_empty()
+
+  before = odometer.distance()
+  for at, outlier in outliers {
+    invariant old odometer.journey is some(stop)
+      and odometer.journey is some(current)
+      and current.waits_since(stop, settings)
+      and current.held_back().size <= at
+      and stop.latest.fix.time <= current.latest.fix.time < fix.time
+    invariant odometer.gate.suspects.size <= at
+      and every suspect in odometer.gate.suspects { suspect.time < fix.time }
+
+    prove not odometer.gate.withdraws(outlier)
+    prove old odometer.journey is some(stop) and not stop.is_at_stop(outlier, settings)
+    prove odometer.journey is some(current) and not current.is_at_stop(outlier, settings)
+    prove odometer.journey is some(current) and not current.ends_outage(outlier, settings)
+    spec earlier = odometer.journey
+    outcome = odometer.add(outlier)
+    prove outcome is not :relocated
+    prove if outcome is :accepted {
+      earlier is some(was)
+        and odometer.journey is some(current)
+        and current.holds_back(was, outlier, settings)
+    }
+
+    prove earlier is some(was)
+      and odometer.journey is some(current)
+      and current.waits_since(was, settings)
+  }
+
+  prove not odometer.gate.withdraws(fix) and not odometer.gate.is_stale(fix)
+  prove odometer.journey is some(current) and current.is_at_stop(fix, settings)
+  prove odometer.journey is some(current)
+    and (current.held_back().is_empty() or current.is_return(fix, settings))
+  _ = odometer.add(fix)
+  odometer.distance() - before
+}
+
+// Whether an accurate fix is back at a stop before any outage, and the outliers in between had
+// left.
+spec fn is_back_after(outliers: [Fix], fix: Fix, stop: Journey, settings: Settings) -> Bool {
+  stop.is_running()
+    and stop.held_back().is_empty()
+    and stop.is_at_stop(fix, settings)
+    and fix.accuracy <= settings.worst_accuracy
+    and settings.can_reach(stop.gauge.latest, fix)
+    and 0s < fix.time - stop.latest.fix.time <= settings.max_outage
+    and every outlier in outliers {
+      stop.latest.fix.time < outlier.time < fix.time and not stop.is_at_stop(outlier, settings)
+    }
+}
+
 // From just after "off" to the next "on", whatever the fixes say, all the time that elapses is the
 // time off of one stop. Nothing is measured but one step at most, of the trip that ended at the
 // signal. This gives the summaries from just after each signal, unless "off" is ignored. "On" may

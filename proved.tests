@@ -31,6 +31,13 @@ test "a night after a drive adds the last step and nothing more" {
   expect distance_added_overnight(edit odometer, Point { x: 295, y: 0 }, fixes(night), 5) == 30
 }
 
+test "two outliers at a stop add nothing if a true fix comes a microsecond later" {
+  var odometer = Odometer()
+  for next in parked(0, 200, 0) { _ = odometer.add(next) }
+  back = Fix { ..fix(0, 0), time: at(320) + 1us }
+  expect distance_added_by_outliers(edit odometer, [fix(260, 900), fix(320, 1800)], back) == 0
+}
+
 test "a lasting jump is accepted while another is in question" {
   var odometer = Odometer()
   for next in [fix(0, 0)] + parked(50, 52, -9000) { _ = odometer.add(next) }

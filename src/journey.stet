@@ -106,6 +106,7 @@ pub fn Journey.add(edit self, fix: Fix, is_relocation: Bool, settings: Settings)
   }
 
   claim if not is_unseen { @measures(old self, fix, settings) }
+  claim if not is_unseen { @holds_back(old self, fix, settings) }
   claim @stays_with(old self, fix, settings)
   claim @latest.unknown
     == old @latest.unknown
@@ -346,7 +347,8 @@ fn Journey.follow(edit self, mark: Mark, settings: Settings) {
     @held_back().size < settings.departure_fixes
   }
 
-  claim @measures(old self, mark.fix, settings) and @stays_with(old self, mark.fix, settings)
+  claim @measures(old self, mark.fix, settings)
+  claim @stays_with(old self, mark.fix, settings) and @holds_back(old self, mark.fix, settings)
   claim if (old self).covers_its_gauge() or settings.is_noise(old @gauge.anchor, mark.fix) {
     @covers_its_gauge()
   }
@@ -380,7 +382,8 @@ fn Journey.step(edit self, mark: Mark, settings: Settings) {
     (old self).is_on_trip() and settings.is_noise(@gauge.anchor, mark.fix)
   }
 
-  claim @measures(old self, mark.fix, settings) and @stays_with(old self, mark.fix, settings)
+  claim @measures(old self, mark.fix, settings)
+  claim @stays_with(old self, mark.fix, settings) and @holds_back(old self, mark.fix, settings)
   claim if (old self).covers_its_gauge() or settings.is_noise(old @gauge.anchor, mark.fix) {
     @covers_its_gauge()
   }
@@ -629,6 +632,27 @@ pub spec fn Journey.stays_with(self, before: Journey, fix: Fix, settings: Settin
     or @is_stopped(settings) and @held_back().is_empty() and @gauge.reads_as(before.gauge)
 }
 
+// Whether it's at the same stop as an earlier journey, and has done nothing since but hold back
+// fixes.
+pub spec fn Journey.waits_since(self, before: Journey, settings: Settings) -> Bool {
+  @gauge == before.gauge
+    and @is_running()
+    and @is_stopped(settings)
+    and @phase is :resting(rest)
+    and before.phase is :resting(earlier)
+    and rest.area == earlier.area
+    and rest.may_be_outlier == earlier.may_be_outlier
+}
+
+// A fix that has left a stop is only held back, unless it makes enough for a departure.
+pub spec fn Journey.holds_back(self, before: Journey, fix: Fix, settings: Settings) -> Bool {
+  applies = before.is_running()
+    and before.is_stopped(settings)
+    and not before.is_at_stop(fix, settings)
+    and before.held_back().size + 1 < settings.departure_fixes
+  not applies or @waits_since(before, settings) and @held_back().size == before.held_back().size + 1
+}
+
 // Whether it rests at a fix that may be an outlier.
 pub spec fn Journey.doubts(self, first: Fix) -> Bool {
   @gauge.anchor == first
@@ -782,7 +806,7 @@ pub spec fn Journey.follows_signal(
 }
 
 // Whether the ignition is on, and a fix has come since any time off.
-spec fn Journey.is_running(self) -> Bool {
+pub spec fn Journey.is_running(self) -> Bool {
   @phase is not :resting(rest)
     or (rest.engine is :stayed_on or rest.engine is :back_on)
       and not rest.is_adrift
