@@ -1,12 +1,5 @@
 # Notes
 
-## Open questions
-- **Where does a shuffle's distance go if no trip arrived at its first stop?** That's so at a
-  track's first stop, and at one that follows an outage, a relocation or a move while off. The
-  ticket lists no shuffle and keeps the total distance, so the trips would no longer add up to it,
-  against rule 6. So that shuffle stays listed, between its two stops, and takes in any that follow
-  it. The alternative is to give it to the trip that leaves the second stop, once there is one.
-
 ## Rules that must always hold
 1. A parked cart travels nowhere: fixes inside the anchor's noise radius add no distance.
 2. Moving, stopped and unknown time add up exactly to the elapsed time.
@@ -162,4 +155,6 @@
   the shuffle's destination and keeps its own times.
 - A trip arrived at a stop if it ends at the moment that the stop begins, and no other stop comes
   between them. A shuffle from a stop that no trip arrived at stays listed, as any other trip does.
+  That's so at a track's first stop, and after an outage, a relocation or a move while off. It takes
+  in any shuffles that follow it.
 - The other totals, the splits and the count of ignored fixes are those of the plain summary.
