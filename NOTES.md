@@ -1,5 +1,12 @@
 # Notes
 
+## Open questions
+- **Should rule 15 hold of outliers that end an outage, show a move or confirm a relocation?** Those
+  aren't held back, so nothing withdraws them. They end the stop, and what follows may be mileage.
+  A tracker that sleeps for over `max_outage` and then sends four bad bursts gets a false trip. With
+  `departure_fixes` at 5, so does one whose four outliers agree on a jump. Holding such fixes back
+  would change the rules for outages, moves and relocations, so those stand.
+
 ## Rules that must always hold
 1. A parked cart travels nowhere: fixes inside the anchor's noise radius add no distance.
 2. Moving, stopped and unknown time add up exactly to the elapsed time.
@@ -46,8 +53,6 @@
   the fix or signal before them, so it may be a gap or an outage.
 - If that fix is itself withdrawn as misdated, they count as accepted again, by rule 9. So a run
   against its date has to be later than they are.
-- An outlier that ends an outage, shows a move or confirms a relocation isn't held back. It ends the
-  stop, and rule 15 no longer applies.
 - A small jump in a fast drive passes as travel if the object is soon within reach of the last
   accepted fix, at no more than twice its present speed. So 80 m counts at 30 m/s with 1 m fixes.
 - A later fix agrees with a jump if it can be reached from the previous fix of that run. If it can

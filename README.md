@@ -31,22 +31,24 @@ fn main() {
 
 demo/main.stet is a longer example with a noisy receiver, which `stet run demo/main.stet` runs.
 
-## Calls
-| Call | What it does |
-|-|-|
-| `Fix(time, x, y, accuracy, height)` | Makes a fix from floats in meters. The height is optional. It fails with `InvalidFix` for a NaN, a negative accuracy or a number beyond ±10⁹. |
-| `Odometer(settings)` | Starts to follow one object. The settings are optional. |
-| `add(fix)` | Takes the next fix. It returns `:accepted` or `:relocated`, or why the fix was ignored: `:jumped`, `:too_vague` or `:out_of_order`. A misdated fix may be withdrawn later, and then counts as ignored. |
-| `add_signal(signal)` | Takes a change of the ignition. It returns `:accepted`, or why the signal was ignored: `:repeated` or `:out_of_order`. |
-| `distance()`, `is_stopped()`, `anchor()` | Give the present state, in constant time. |
-| `summary()` | Returns the totals and a copy of the `trips`, `stops` and `splits`, as if the track ended now. More fixes and signals may follow. |
-| `summarize(fixes, settings)` | Returns the summary of a whole track. |
-| `summarize_events(events, settings)` | The same for a track of `:fix(fix)` and `:signal(signal)`. |
-| `summary.without_shuffles(length)` | Returns that summary without the short trips between stops. See "Shuffles in the yard". |
+## Calls | Call | What it does | |-|-| | `Fix(time, x, y, accuracy, height)` | Makes a fix from
+floats in meters. The height is optional. It fails with `InvalidFix` for a NaN, a negative accuracy
+or a number beyond ±10⁹. | | `Odometer(settings)` | Starts to follow one object. The settings are
+optional. | | `add(fix)` | Takes the next fix. It returns `:accepted` or `:relocated`, or why the
+fix was ignored: `:jumped`, `:too_vague` or `:out_of_order`. A misdated fix, or an outlier at a
+stop, may be withdrawn later, and then counts as ignored. | | `add_signal(signal)` | Takes a change
+of the ignition. It returns `:accepted`, or why the signal was ignored: `:repeated` or
+`:out_of_order`. | | `distance()`, `is_stopped()`, `anchor()` | Give the present state, in constant
+time. | | `summary()` | Returns the totals and a copy of the `trips`, `stops` and `splits`, as if
+the track ended now. More fixes and signals may follow. | | `summarize(fixes, settings)` | Returns
+the summary of a whole track. | | `summarize_events(events, settings)` | The same for a track of
+`:fix(fix)` and `:signal(signal)`. | | `summary.without_shuffles(length)` | Returns that summary
+without the short trips between stops. See "Shuffles in the yard". |
 
 Positions are on a plane, so project latitude and longitude first. Lengths come back as `Meters`,
 which are exact to the millimeter. Memory grows with the trips, stops and splits, and not with the
-fixes. The one exception is a run of jumps whose silences keep getting longer, at 16 bytes each.
+fixes. The one exception is the jumps since the last accepted fix, at about 64 bytes each. A million
+of them take about a second, in any order.
 
 ## How it decides
 - **Distance** is measured from an anchor, which holds until a fix is outside its noise radius. So
@@ -59,7 +61,8 @@ fixes. The one exception is a run of jumps whose silences keep getting longer, a
   default its first three fixes add no distance until the fourth has come, or "off".
 - **Unknown time** is the gaps and relocations, and whatever it's too soon to tell about. Across a
   short gap, such as a tunnel, the straight line counts as distance.
-- **Climb** is only counted when the anchor moves, and only for slopes that exceed the noise.
+- **Climb** is only counted when the anchor moves, and only for slopes that exceed the noise. A
+  slope may go on across a stop, and belongs to the trip whose step counts it.
 - **Split times** are interpolated, and their distances run over the whole track.
 
 | Setting | Default | Meaning |
@@ -79,6 +82,10 @@ fixes. The one exception is a run of jumps whose silences keep getting longer, a
 
 The defaults suit a fix every few seconds. If yours are minutes apart, raise `max_gap` and
 `max_outage` above that interval, and lower `departure_fixes`.
+
+**A slow pace may be taken for stops, so raise `stop_time` for it.** A steady walk at 0.5 m/s with
+20 m fixes comes out as 19 stops in 100 minutes, with almost no moving time. A `stop_time` of five
+minutes makes it one trip.
 
 ## The ignition
 If your tracker reports the ignition, pass that on in among the fixes, in order of time. It matters
@@ -101,7 +108,7 @@ for stop in van.summary().stops { Console.print("idled for {stop.stopped - stop.
 - **"Off"** is a stop at once, however short. Until "on" nothing is measured but the step to an
   arrival, and all the time is that stop's, even with no fixes.
 - **After "on"** the stop goes on as any other does. A departure counts the straight line from the
-  anchor, and heights are measured afresh.
+  anchor, and heights go on if they haven't drifted. See "Heights across a stop".
 - **Time off** is `off`, in each stop and in the summary. It's part of `stopped`, and the rest is
   idling.
 
@@ -180,7 +187,7 @@ Partway through a track, the last trip may still change sides. It isn't a shuffl
 has begun, and one that "off" ended is listed again if its arrival makes it long enough.
 
 ## Guesses about bad fixes
-These four rules keep one bad fix from spoiling a day. Each is a guess, and can be wrong both ways.
+These seven rules keep bad fixes from spoiling a day. Each is a guess, and can be wrong both ways.
 The figures are for the default settings and 5 m fixes. NOTES.md has the exact rules.
 
 **A fix that's dated far ahead** is withdrawn once more than `relocation_fixes` fixes in a row are
@@ -198,8 +205,38 @@ agree on another spot. The step from it isn't counted.
 - It loses a real first step that ends in a halt or a crawl. If fixes are minutes apart, that can be
   a whole trip.
 
-**Among jumps that disagree,** a fix may be as far away as the longest silence allows, so a tunnel
-with wild fixes at its ends is counted.
+**Outliers at a recognized stop** are withdrawn if a later fix is back at the stop, and would be a
+jump or a relocation but for this rule. They have to be still held back, and that fix has to be
+within reach of the last one before them. It's accepted, and they count as ignored.
+- It lets through a stale fix of the stop during a real departure, and the stop then lasts until
+  that fix. Outliers still count on a trip or before a stop is recognized. One that ends an outage,
+  shows a move or confirms a relocation ends the stop, so what follows it may be mileage.
+- It loses the real fixes before a stale one. The trip is a straight line to the next fix, without
+  their corners, and is lost if "off" comes first.
+
+**A vague fix** has only left a recognized stop if it's farther from the stop's place than
+`noise_margin` times twice its own accuracy. That's 120 m for a 30 m fix, where the noise radius is
+70 m. It doesn't apply at a lone first fix that may be an outlier.
+- It lets through fixes that are off by more than that, as when a receiver reports a good accuracy
+  again before its error has shrunk. A vague fix that hasn't left also pulls the stop's place a
+  little. If it ends an outage it may become the anchor, and its error is then in the next trip.
+- It loses the start of a vague departure, which is noticed later. That time goes to the stop, and
+  the way is a straight line. A trip or an arrival that stays that near is lost, unless better fixes
+  show it.
+
+**Heights across a stop** go on, with any slope, as across a short halt. For that, the stop's height
+has to be within the height noise of the one at the last step that added distance. The stop's height
+is its last, or the first after "on" if the object leaves at once. Otherwise heights start afresh
+from there, as they do after an outage, a relocation, a move while off or an impossible change of
+height.
+- It lets through drift that's inside the height noise, which adds up. Four stops on level ground
+  that each drift up by 15 m are a climb of 60 m.
+- It loses a real change beyond the noise during a stop, and any part of a slope that hadn't been
+  counted yet. So a slow walk up 600 m that's taken for stops has a climb of 544 m with 20 m fixes,
+  but of 0 with a `height_noise` of 2 m. A longer `stop_time` mends that.
+
+**Among jumps that disagree,** a fix may be as far away as the longest silence allows, in whatever
+order they came, so a tunnel with wild fixes at its ends is counted.
 - It lets through any wild fix within that reach, which is 4.2 km after a silent minute. That's
   mileage on a trip, and at a stop if `departure_fixes` of them come in a row, or "off" comes next.
 - It loses a stretch that's longer than any one silence explains, such as two tunnels with only wild
@@ -237,6 +274,16 @@ accepted.
   spot, plus one fix's error, unless fixes of another place are held back. If the object was at rest
   and has just sent a fix after more than `max_outage`, take the anchor from before that fix if it's
   farther away.
+- At a recognized stop, an accepted fix that hasn't left it adds no distance, climb or descent, and
+  leaves none held back. If any were, such a fix is always accepted, so long as it's accurate, in
+  order, and within reach of the last fix that the stop took. It's only tested that this is the last
+  accepted fix before them, and that the wait runs from it, or from a later signal, once they're
+  withdrawn.
+- Outliers that have left a recognized stop add no distance, and leave none for "off" to add,
+  however soon such a fix follows them. They have to be fewer than `departure_fixes` and at most
+  `relocation_fixes`, with no other fix held back or jump in question. All have to be dated within
+  `max_outage` after a fix of the stop, with the ignition on since then.
+- In those two, which fixes have left a stop is only tested.
 
 **Travel**
 - During a trip, each accepted fix beyond the noise radius adds the straight line from the anchor,
@@ -270,8 +317,9 @@ accepted.
   "on" is unknown. Which fixes show one is only tested.
 
 **Jumps**
-- A fix that's out of reach of the last accepted one is either ignored or confirms a relocation, and
-  neither adds distance. That the limit holds over many steps too is only tested.
+- A fix that's out of reach of the last accepted one is ignored, confirms a relocation, or is back
+  at a stop and withdraws the fixes that were held back. None of those adds distance. That the limit
+  holds over many steps too is only tested.
 - An ignored fix changes nothing that's measured. An accurate fix that's within reach of all the
   accepted ones is accepted, unless a jump is in question or it's dated before an accepted signal.
 - A relocation takes a run of `relocation_fixes` fixes after the jump, or after the first fix that
@@ -283,8 +331,9 @@ accepted.
 
 **Wrong dates**
 - The latest accepted fix is withdrawn if it's followed by more than `relocation_fixes` accurate
-  fixes, each more than `max_outage` before it, later than the other accepted fixes, not before an
-  accepted signal, and within reach of the one before. No fix is withdrawn without such a run.
+  fixes, each more than `max_outage` before it, later than the other accepted fixes and any that it
+  withdrew, not before an accepted signal, and within reach of the one before. No fix is withdrawn
+  as misdated without such a run.
 - The withdrawn fix counts as ignored. All is measured as if it had never come, and the last of the
   run were a relocation. That later fixes get the same outcomes as without it is only tested.
 
@@ -322,7 +371,10 @@ of climb, the moment of each split, `is_stopped()`, when a better fix replaces t
 or a stray outlier doesn't end one, that honest heights add no climb on level ground, that an
 impossible change of height adds none, that a tunnel among wild fixes is counted, and that jumps
 which disagree add no distance. NOTES.md says where an outlier does count. After "on", it's only
-tested that a departure counts the line from the anchor, and that heights are measured afresh.
+tested that a departure counts the line from the anchor.
+
+So are the heights across a stop, that the longest silence depends only on the jumps' dates, and
+that outliers are withdrawn just when the next fix would have been a jump or a relocation.
 
 So is closeness to the truth, on a simulated receiver. A cart that's parked for eight hours among
 outliers logs 0 m. With 5 m accuracy, a 5 km loop is within 1% if the errors drift slowly, and

@@ -113,3 +113,24 @@ test "the height of an outlier that's withdrawn changes nothing" {
   stay = at_height([fix(150, 900)], 30) + at_height([fix(199, 2000)], 5000)
   expect climbs(ascent() + stay + at_height([fix(200, 900)], 30) + onward(201)) == [30, 10]
 }
+
+// The rest are what README.md says that the guess lets through and loses, and what it advises.
+
+test "a drift that's inside the noise at each stop adds up to a climb" {
+  var track = at_height([fix(0, 0)], 0)
+  for drop in 0..5 {
+    track += at_height(going(200 * drop + 1, 200 * drop + 10, 300 * drop + 30, 30), 15 * drop)
+    track += at_height([fix(200 * drop + 200, 300 * drop + 300)], 15 * drop + 15)
+  }
+
+  expect summarize_events(track).climb == 60
+}
+
+test "a slow walk loses its climb to a small height noise" {
+  expect summarize(slow_walk(), Settings { height_noise: 2 }).climb == 0
+}
+
+test "a stop time of five minutes makes that walk one trip" {
+  summary = summarize(slow_walk(), Settings { stop_time: 5m, height_noise: each(none, 2) })
+  expect summary.trips.size == 1 and summary.stops.is_empty() and summary.climb == 595.7
+}

@@ -116,3 +116,33 @@ test "a vague fix that hasn't left the stop is no arrival, and shows no move" {
   moved = summarize_events(fixes(wait()) + off(300) + on(310) + fixes(vague(x)))
   expect stops(moved) == [(0, if has_left { 310 } else { 330 }, if has_left { 0 } else { 1.707 })]
 }
+
+// The rest are what README.md says that the two guesses let through and lose.
+
+test "a stale fix of the stop loses the corners of a real departure, or all of a short trip" {
+  start = wait() + [fix(360, 900), fix(361, 0)]
+  onward = [fix(420, 900, 1200), fix(480, 900, 2100), fix(540, 900, 3000)]
+  expect trips(summarize(start + onward)) == [(361, 540, 3300)]
+  expect summarize_events(fixes(start) + off(370)).distance == 0
+}
+
+test "bad bursts are still mileage if the first of them ends an outage" {
+  bursts = List.filled_by(4, i => [fix(2000 + 60 * i, 300 + 100 * i), fix(2001 + 60 * i, 0)])
+  expect summarize(wait() + bursts.flat_map(burst => burst)).distance == 300
+}
+
+test "so is the way back from outliers that confirm a relocation, though too few to depart" {
+  track = wait() + parked(301, 304, 2000) + parked(360, 364, 0)
+  expect summarize(track, Settings { departure_fixes: 5 }).distance == 2000
+}
+
+test "a vague departure is noticed later, and keeps its distance" {
+  walk = going(301, 502, 1, 1).map(next => Fix { ..next, accuracy: 30 })
+  expect trips(summarize(parked(0, 300, 0) + walk)) == [(420, 502, 121)]
+}
+
+test "a vague fix that ends an outage takes the anchor, and the next trip is measured from it" {
+  track =
+    wait() + [fix(2000, -120, accuracy: 30)] + parked(2010, 2020, 0) + going(2021, 2030, 30, 30)
+  expect trips(summarize(track)) == [(2022, 2030, 420)]
+}
