@@ -257,7 +257,11 @@ pub fn Odometer.add(edit self, fix: Fix) -> Outcome {
   // While off, that waits for a fix that's at the stop, or else for the first after "on".
   claim if base is some(before)
       and not result.is_ignored()
-      and (result is :relocated or before.ends_outage(fix, @gate.settings) or before.is_adrift()) {
+      and (result is :relocated
+        or before.ends_outage(fix, @gate.settings)
+        or before.is_adrift()
+        or @overruled > 0
+          and fix.time - before.before_strays().fix.time > @gate.settings.max_outage) {
     @distance() == (old self).distance()
       and @journey is some(after)
       and (after.goes_on_from(fix, @gate.settings) or after.is_off() and after.is_adrift())

@@ -212,6 +212,7 @@ pub fn distance_added_by_outliers(edit odometer: Odometer, outliers: [Fix], fix:
     invariant odometer.gate.suspects.size <= at
       and every suspect in odometer.gate.suspects { suspect.time < fix.time }
 
+    // Each outlier is either ignored or held back.
     prove not odometer.gate.withdraws(outlier)
     prove old odometer.journey is some(stop) and not stop.is_at_stop(outlier, settings)
     prove odometer.journey is some(current) and not current.is_at_stop(outlier, settings)
@@ -230,11 +231,21 @@ pub fn distance_added_by_outliers(edit odometer: Odometer, outliers: [Fix], fix:
       and current.waits_since(was, settings)
   }
 
+  // The true fix can only be ignored if none was held back.
   prove not odometer.gate.withdraws(fix) and not odometer.gate.is_stale(fix)
   prove odometer.journey is some(current) and current.is_at_stop(fix, settings)
   prove odometer.journey is some(current)
     and (current.held_back().is_empty() or current.is_return(fix, settings))
-  _ = odometer.add(fix)
+  spec waiting = odometer.journey
+  outcome = odometer.add(fix)
+  prove waiting is some(was)
+    and odometer.journey is some(current)
+    and if outcome.is_ignored() {
+      was.held_back().is_empty()
+    } else {
+      current.stays_with(was, fix, settings)
+    }
+
   odometer.distance() - before
 }
 
