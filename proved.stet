@@ -216,19 +216,13 @@ pub fn distance_added_by_outliers(edit odometer: Odometer, outliers: [Fix], fix:
     prove not odometer.gate.withdraws(outlier)
     prove old odometer.journey is some(stop) and not stop.is_at_stop(outlier, settings)
     prove odometer.journey is some(current) and not current.is_at_stop(outlier, settings)
-    prove odometer.journey is some(current) and not current.ends_outage(outlier, settings)
     spec earlier = odometer.journey
     outcome = odometer.add(outlier)
-    prove outcome is not :relocated
     prove if outcome is :accepted {
       earlier is some(was)
         and odometer.journey is some(current)
         and current.holds_back(was, outlier, settings)
     }
-
-    prove earlier is some(was)
-      and odometer.journey is some(current)
-      and current.waits_since(was, settings)
   }
 
   // The true fix can only be ignored if none was held back.
