@@ -31,19 +31,18 @@ fn main() {
 
 demo/main.stet is a longer example with a noisy receiver, which `stet run demo/main.stet` runs.
 
-## Calls | Call | What it does | |-|-| | `Fix(time, x, y, accuracy, height)` | Makes a fix from
-floats in meters. The height is optional. It fails with `InvalidFix` for a NaN, a negative accuracy
-or a number beyond ±10⁹. | | `Odometer(settings)` | Starts to follow one object. The settings are
-optional. | | `add(fix)` | Takes the next fix. It returns `:accepted` or `:relocated`, or why the
-fix was ignored: `:jumped`, `:too_vague` or `:out_of_order`. A misdated fix, or an outlier at a
-stop, may be withdrawn later, and then counts as ignored. | | `add_signal(signal)` | Takes a change
-of the ignition. It returns `:accepted`, or why the signal was ignored: `:repeated` or
-`:out_of_order`. | | `distance()`, `is_stopped()`, `anchor()` | Give the present state, in constant
-time. | | `summary()` | Returns the totals and a copy of the `trips`, `stops` and `splits`, as if
-the track ended now. More fixes and signals may follow. | | `summarize(fixes, settings)` | Returns
-the summary of a whole track. | | `summarize_events(events, settings)` | The same for a track of
-`:fix(fix)` and `:signal(signal)`. | | `summary.without_shuffles(length)` | Returns that summary
-without the short trips between stops. See "Shuffles in the yard". |
+## Calls
+| Call | What it does |
+|-|-|
+| `Fix(time, x, y, accuracy, height)` | Makes a fix from floats in meters. The height is optional. It fails with `InvalidFix` for a NaN, a negative accuracy or a number beyond ±10⁹. |
+| `Odometer(settings)` | Starts to follow one object. The settings are optional. |
+| `add(fix)` | Takes the next fix. It returns `:accepted` or `:relocated`, or why the fix was ignored: `:jumped`, `:too_vague` or `:out_of_order`. A misdated fix, or an outlier at a stop, may be withdrawn later, and then counts as ignored. |
+| `add_signal(signal)` | Takes a change of the ignition. It returns `:accepted`, or why the signal was ignored: `:repeated` or `:out_of_order`. |
+| `distance()`, `is_stopped()`, `anchor()` | Give the present state, in constant time. |
+| `summary()` | Returns the totals and a copy of the `trips`, `stops` and `splits`, as if the track ended now. More fixes and signals may follow. |
+| `summarize(fixes, settings)` | Returns the summary of a whole track. |
+| `summarize_events(events, settings)` | The same for a track of `:fix(fix)` and `:signal(signal)`. |
+| `summary.without_shuffles(length)` | Returns that summary without the short trips between stops. See "Shuffles in the yard". |
 
 Positions are on a plane, so project latitude and longitude first. Lengths come back as `Meters`,
 which are exact to the millimeter. Memory grows with the trips, stops and splits, and not with the
