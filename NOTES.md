@@ -1,12 +1,5 @@
 # Notes
 
-## Open questions
-- **Should rule 15 hold of outliers that end an outage, show a move or confirm a relocation?** Those
-  aren't held back, so nothing withdraws them. They end the stop, and what follows may be mileage.
-  A tracker that sleeps for over `max_outage` and then sends four bad bursts gets a false trip. With
-  `departure_fixes` at 5, so does one whose four outliers agree on a jump. Holding such fixes back
-  would change the rules for outages, moves and relocations, so those stand.
-
 ## Rules that must always hold
 1. A parked cart travels nowhere: fixes inside the anchor's noise radius add no distance.
 2. Moving, stopped and unknown time add up exactly to the elapsed time.
@@ -28,7 +21,9 @@
 14. Asking for a summary without the shuffles changes nothing in the odometer or the plain summary.
     With a length of zero, it equals the plain summary. Rules 2, 6 and 7 hold of it too.
 15. At a recognized stop, outliers that are too few in a row for a departure add no mileage, however
-    soon a true fix follows them. "Off" still measures any that are held back.
+    soon a true fix follows them. "Off" still measures any that are held back. An outlier that ends
+    an outage, shows a move or confirms a relocation ends the stop, and isn't withdrawn, so what
+    follows it may be mileage.
 16. On level ground, honest heights add no climb or descent, however many stops there are.
 17. The longest silence among jumps depends only on their dates.
 
