@@ -136,6 +136,13 @@ test "pacing about in a small area is a stop" {
   expect summary.distance == 0 and summary.stops.map(stop => stop.place.x) == [4]
 }
 
+test "passing a place again can be a stop, if fixes are far apart" {
+  summary = summarize(List.filled_by(11, i => fix(60 * i, 900 * min(i, 10 - i))))
+  expect summary.trips.map(trip => trip.distance) == [5400, 3600]
+  expect summary.stops.map(stop => (stop.start, stop.end, stop.place.x))
+    == [(at(240), at(360), 3600)]
+}
+
 test "a vague first fix doesn't hide a short trip" {
   track = [fix(0, 10, accuracy: 50)] + parked(1, 200, 0) + going(201, 203, 30, 30)
   expect distance_of(track) == 90
@@ -180,6 +187,13 @@ test "a wild fix that comes late doesn't lose a tunnel's length" {
   wild = [fix(130, 0, 50_000), fix(190, 0, -50_000), fix(95, 0, 70_000)]
   summary = summarize(going(0, 60, 0, 30) + wild + going(191, 250, 5730, 30))
   expect summary.distance == 7500 and summary.ignored_fixes == 3
+}
+
+test "one wild fix that points down a tunnel loses its length" {
+  (entry, exit) = (going(0, 60, 0, 30), going(121, 180, 3630, 30))
+  summary = summarize(entry + [fix(61, 3000)] + exit)
+  expect summary.distance == 3510 and summary.ignored_fixes == 3
+  expect distance_of(entry + exit) == 5400
 }
 
 test "a million jumps in a row take only seconds, in any order" {
@@ -315,6 +329,12 @@ test "a date that's only a little ahead is believed, and so are two wrong ones i
   expect distance_of(misdated(drive, 100, 1001)) == 2970
   expect distance_of(misdated(drive, 100, 1005)) == 5850
   expect distance_of(misdated(misdated(drive, 100, 86_500), 101, 86_501)) == 2970
+}
+
+test "two misdated fixes needn't be next to each other to lose the rest of a drive" {
+  drive = List.filled_by(61, i => fix(60 * i, 900 * i))
+  summary = summarize(misdated(misdated(drive, 11, 660 + 86_400), 15, 900 + 86_400))
+  expect summary.distance == 9000 and summary.ignored_fixes == 48
 }
 
 test "a stop goes on through a withdrawn fix, wherever that was" {
@@ -549,6 +569,16 @@ test "a split just past a stop is timed from the departure" {
 test "a split is timed from the departure after the shortest stop too" {
   track = going(0, 9, 0, 30) + parked(10, 130, 300) + going(131, 140, 330, 30)
   expect splits_of(track, Settings { splits_at: [315] }) == [(315, 130.5s)]
+}
+
+test "a split in the last meters before a stop is timed after it" {
+  options = Settings { splits_at: [5000] }
+  run = going(0, 1671, 0, 3) + parked(1672, 5272, 5015)
+  resting = summarize(run, options)
+  expect resting.distance == 4995 and resting.splits.is_empty()
+
+  onward = summarize(run + going(5273, 5400, 5018, 3), options)
+  expect onward.distance == 5393 and onward.splits.map(split => split.time) == [at(5278)]
 }
 
 test "a split is timed from a better fix that replaces the anchor" {

@@ -80,9 +80,25 @@ test "a stated height noise is what the heights are compared by" {
   expect summarize_events(track, Settings { height_noise: 2 }).trips[1].climb == Meters(climb)
 }
 
+test "the height noise across a stop takes both fixes' accuracies" {
+  (height, climb) = each((42, 22), (43, 10))
+  morning = going(30_000, 30_010, 900, 30).map(next => Fix { ..next, accuracy: 1 })
+  track = ascent() + off(30) + on(30_000) + uphill(morning, 30, base: Meters(height - 30))
+  expect climbs(track) == [30, Meters(climb)]
+}
+
 test "a slope goes on from an arrival" {
   night = off(30) + uphill([fix(60, 900)], 30) + on(5000)
   expect climbs(uphill(going(0, 5, 0, 30), 30) + night + onward(5001)) == [30, 10]
+}
+
+test "the height after an arrival is checked from the arrival's own date" {
+  (height, climb) = each((70, 10), (71, 0))
+  stay = at_height([fix(300, 1200)], 40)
+    + at_height([fix(301, 1200)], height)
+    + at_height([fix(310, 1200)], 40)
+  track = ascent() + off(40) + stay + on(310) + uphill(going(311, 320, 1230, 30), 30)
+  expect climbs(track) == [40, Meters(climb)]
 }
 
 test "heights start afresh after an outage, even one that ends at off" {

@@ -193,6 +193,13 @@ test "case 5: it was moved if the first fix after on is out of the anchor's reac
   expect stops(driven) == [(100, 4000, 3000)] and stops(moved) == stops(driven)
 }
 
+test "the reach after on is from the anchor, and not from the latest fix" {
+  (x, distance, unknown) = each((3730, 3300, 10s), (3720, 4020, 0s))
+  night = fixes([fix(101, 3010)]) + off(101) + on(4000)
+  summary = summarize_events(drive() + night + fixes(going(4010, 4020, x, 30)))
+  expect summary.distance == Meters(distance) and summary.unknown == unknown
+}
+
 test "case 6: a bad fix on waking is a stray" {
   track = drive() + off(100) + on(4000) + fixes([fix(4010, 3200)] + parked(4020, 4030, 3000))
   summary = summarize_events(track)

@@ -131,6 +131,31 @@ test "bad bursts are still mileage if the first of them ends an outage" {
   expect summarize(wait() + bursts.flat_map(burst => burst)).distance == 300
 }
 
+// Eight hours of a burst each minute, whose first fix is bad. The first burst ends an outage.
+fn bursts_after_outage() -> List<Fix> {
+  bursts = List.filled_by(480, i => {
+    second = 2000 + 60 * i
+    [fix(second, 300 + 100 * (i % 4)), fix(second + 1, 0), fix(second + 2, 0)]
+  })
+
+  bursts.flat_map(burst => burst)
+}
+
+test "a whole night of bad bursts is one trip if the first of them ends an outage" {
+  summary = summarize(wait() + bursts_after_outage())
+  expect summary.trips.map(trip => trip.distance) == [71_700] and summary.ignored_fixes == 960
+}
+
+test "a max_outage that's longer than the tracker sleeps keeps bad bursts from being mileage" {
+  summary = summarize(wait() + bursts_after_outage(), Settings { max_outage: 1h })
+  expect summary.distance == 0 and stops(summary) == [(0, 30_742, 0)]
+}
+
+test "off before the tracker sleeps keeps bad bursts from being mileage" {
+  summary = summarize_events(fixes(wait()) + off(300) + fixes(bursts_after_outage()))
+  expect summary.distance == 0 and stops(summary) == [(0, 30_740, 0)]
+}
+
 test "so is the way back from outliers that confirm a relocation, though too few to depart" {
   track = wait() + parked(301, 304, 2000) + parked(360, 364, 0)
   expect summarize(track, Settings { departure_fixes: 5 }).distance == 2000
