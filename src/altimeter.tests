@@ -3,12 +3,12 @@ import ./samples { fix }
 
 // With the default accuracy and settings, the noise is 10 m.
 fn height(meters: Coordinate, accuracy: Length = 2.5) -> Height {
-  Height { meters, fix: fix(0, 0, accuracy: accuracy) }
+  Height { meters, fix: Fix { ..fix(0, 0, accuracy: accuracy), height: meters } }
 }
 
 fn totals(heights: [Height]) -> (Meters, Meters) {
-  var altimeter = Altimeter(none)
-  for next in heights { altimeter.add(next, Settings {}) }
+  var altimeter = Altimeter(fix(0, 0))
+  for next in heights { altimeter.count(next, Settings {}) }
   (altimeter.climb, altimeter.descent)
 }
 
@@ -29,10 +29,10 @@ test "a slope is followed to the millimeter" {
 }
 
 test "after a new start, it takes more than the noise to start a slope again" {
-  var altimeter = Altimeter(height(0))
-  altimeter.add(height(20), Settings {})
-  altimeter.start_from(height(20))
-  altimeter.add(height(25), Settings {})
+  var altimeter = Altimeter(height(0).fix)
+  altimeter.count(height(20), Settings {})
+  altimeter.restart_at(height(20).fix)
+  altimeter.count(height(25), Settings {})
   expect altimeter.climb == 20
 }
 

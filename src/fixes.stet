@@ -63,7 +63,7 @@ internal fn Fix.overlaps(self, other: Fix) -> Bool {
   is_within(@position(), other.position(), @accuracy.units + other.accuracy.units)
 }
 
-// Whether one accuracy is so much better than another that it should overrule it.
+// Whether one accuracy is so much better than another that its fix should be preferred.
 pub fn is_much_better(accuracy: Length, other: Length) -> Bool { accuracy * 2 < other }
 
 // Whether two points are at most this many millimeters apart.

@@ -1,6 +1,6 @@
 // Measures the path from anchor to anchor.
 
-import ./altimeter { Altimeter, Height, height_of }
+import ./altimeter { Altimeter }
 import ./fixes { Fix, Meters, is_much_better, separation }
 import ./settings { Settings }
 import ./splitter { Reading, Splitter }
@@ -14,11 +14,6 @@ pub type Gauge {
   step_start: Moment,
   // The last fix that it was given, which shows how far that step had got by then.
   pub readonly latest: Fix,
-  // The latest height that any fix had. It's only counted when the anchor moves, so a parked object
-  // doesn't climb.
-  height: Height?,
-  // The height that the next is checked against. Unlike `height`, it may be a dropped stray's.
-  reported: Height?,
 }
   claim @distance >= 0
 
@@ -28,12 +23,10 @@ pub fn Gauge.new(first: Fix, settings: Settings) -> Gauge {
   Gauge {
     anchor: first,
     distance: 0,
-    altimeter: Altimeter(height_of(first)),
+    altimeter: Altimeter(first),
     splitter: Splitter(first.time, settings),
     step_start: first.time,
     latest: first,
-    height: height_of(first),
-    reported: height_of(first),
   }
 }
 
@@ -53,15 +46,11 @@ pub fn Gauge.advance(edit self, fix: Fix, settings: Settings) {
 
   claim @altimeter.climb >= old @altimeter.climb and @altimeter.descent >= old @altimeter.descent
 
-  @check_height(fix, settings)
-
-  // The first height after "on" may not come until the trip has begun.
-  if @height is none and height_of(fix) is some(first) { @altimeter.resume(first, settings) }
-  @height = height_of(fix) else @height
+  @altimeter.add_on_trip(fix, settings)
   previous = Fix { ..@latest, time: @time() }
   @latest = fix
   if settings.is_noise(@anchor, fix) { return }
-  if @height is some(height) { @altimeter.add(height, settings) }
+  @altimeter.count_step(settings)
 
   // The step may include a halt, so the way since the previous fix is timed by itself.
   step = separation(@anchor.position(), fix.position())
@@ -75,84 +64,63 @@ pub fn Gauge.advance(edit self, fix: Fix, settings: Settings) {
   @step_start = fix.time
 }
 
-// Puts the anchor at a fix without counting the way there.
-pub fn Gauge.move_anchor(edit self, fix: Fix) {
-  @anchor_at(fix)
-  @restart_height(fix)
+// Measures on from a fix, and counts neither the way there nor the change of height.
+pub fn Gauge.restart_at(edit self, fix: Fix) {
+  @put_anchor(fix)
+  @altimeter.restart_at(fix)
 }
 
-// Puts the anchor at a fix, and lets the heights go on.
-pub fn Gauge.anchor_at(edit self, fix: Fix) {
+// Gives the anchor back its own date, after the step to it was measured with an earlier one.
+pub fn Gauge.redate_anchor(edit self, fix: Fix) {
+  @put_anchor(fix)
+  @altimeter.redate(fix)
+}
+
+fn Gauge.put_anchor(edit self, fix: Fix) {
   @anchor = fix
   @latest = fix
   @step_start = fix.time
-  @reported = height_of(fix) else @reported
 }
 
-// Forgets the heights from before a fix, so that the change since then isn't climb or descent.
-pub fn Gauge.restart_height(edit self, fix: Fix) {
-  @height = height_of(fix)
-  @reported = @height
-  @altimeter.start_from(@height)
-}
+// Starts heights afresh from a fix, and leaves the anchor where it is.
+pub fn Gauge.restart_heights(edit self, fix: Fix) { @altimeter.restart_at(fix) }
 
-// Measures on from a fix's height if it changed impossibly fast.
-pub fn Gauge.check_height(edit self, fix: Fix, settings: Settings) {
-  height = height_of(fix) else return
-  if @reported is some(last) and not last.can_reach(height, settings) { @restart_height(fix) }
-  @reported = height
-}
+// Takes an accepted fix that's never measured. Its height may still show an impossible change.
+pub fn Gauge.pass_over(edit self, fix: Fix, settings: Settings) { @altimeter.check(fix, settings) }
 
 // Takes a fix of an object that hasn't left its area.
 pub fn Gauge.hold(edit self, fix: Fix, settings: Settings) {
   proved require @time() <= fix.time
 
   @latest = fix
-  @check_height(fix, settings)
-  @height = height_of(fix) else @height
+  @altimeter.add_at_rest(fix, settings)
 
   // A much better fix of the same spot replaces the anchor. A receiver's first fixes are vague, and
   // such an anchor would hide a short trip inside its wide noise radius.
   if is_much_better(fix.accuracy, @anchor.accuracy) and settings.is_noise(@anchor, fix) {
     @anchor = fix
-    @start_step(settings)
+    @pause(settings)
   }
 }
 
-// Begins the next step at the latest fix. At a stop, that keeps the night's wait out of the next
-// trip's first step, and a barometer's drift too if that's beyond the noise.
-pub fn Gauge.start_step(edit self, settings: Settings) {
+// The object has stood until the latest fix, so the next step begins there. That keeps the night's
+// wait out of the next trip's first step, and a barometer's drift too if that's beyond the noise.
+pub fn Gauge.pause(edit self, settings: Settings) {
   @step_start = @latest.time
-  @altimeter.pause_at(@height)
-  if @height is some(height) { @altimeter.resume(height, settings) }
+  @altimeter.pause_at_stop(settings)
 }
 
-// Begins the next step when the ignition comes on, and waits for the first height after that.
-pub fn Gauge.resume(edit self, time: Moment) {
+// The object has stood until the ignition came on, so the next step begins then.
+pub fn Gauge.pause_until(edit self, time: Moment) {
   @step_start = time
-  @height = none
-  @altimeter.pause_at(none)
+  @altimeter.pause_until_next_height()
 }
 
 // All of a gauge that can change while its distance doesn't.
-pub type Bookmark {
-  anchor: Fix,
-  altimeter: Altimeter,
-  step_start: Moment,
-  latest: Fix,
-  height: Height?,
-  reported: Height?,
-}
+pub type Bookmark { anchor: Fix, altimeter: Altimeter, step_start: Moment, latest: Fix }
 
 pub fn Gauge.bookmark(self) -> Bookmark {
-  Bookmark {
-    anchor: @anchor,
-    altimeter: @altimeter,
-    step_start: @step_start,
-    latest: @latest,
-    height: @height,
-    reported: @reported,
-  }
+  Bookmark { anchor: @anchor, altimeter: @altimeter, step_start: @step_start, latest: @latest }
 }
 
 pub fn Gauge.rewind(edit self, to: Bookmark) {
@@ -160,8 +128,6 @@ pub fn Gauge.rewind(edit self, to: Bookmark) {
   @altimeter = to.altimeter
   @step_start = to.step_start
   @latest = to.latest
-  @height = to.height
-  @reported = to.reported
 }
 
 pub spec fn Gauge.has_its_splits(self, settings: Settings) -> Bool {

@@ -191,7 +191,7 @@ fn Journey.add_while_off(edit self, fix: Fix, is_relocation: Bool, settings: Set
   @stay_off_until(fix)
   if edit @phase is :resting(rest) and has_left(rest, @gauge.anchor, fix, settings) {
     if is_relocation { rest.is_adrift = true }
-    @gauge.check_height(fix, settings)
+    @gauge.pass_over(fix, settings)
     return
   }
 
@@ -218,8 +218,7 @@ fn Journey.arrive(edit self, fix: Fix, settings: Settings) {
     @gauge.altimeter.descent - altimeter.descent,
   )
 
-  // The anchor is the fix as it was given, with its own date.
-  @gauge.anchor_at(fix)
+  @gauge.redate_anchor(fix)
   @phase = :resting(Rest { area: Area(arrival), engine: :off })
   @stay_off_until(fix)
 }
@@ -231,10 +230,10 @@ fn Journey.skip_to(edit self, fix: Fix, settings: Settings) {
     rest.is_adrift = false
 
     // At rest the anchor holds through noise, or it could creep away a break at a time.
-    if settings.is_noise(@gauge.anchor, fix) { return @gauge.restart_height(fix) }
+    if settings.is_noise(@gauge.anchor, fix) { return @gauge.restart_heights(fix) }
   }
 
-  @gauge.move_anchor(fix)
+  @gauge.restart_at(fix)
 }
 
 pub fn Journey.add_signal(edit self, signal: Signal, settings: Settings) {
@@ -258,7 +257,7 @@ fn Journey.switch_off(edit self, here: Fix, settings: Settings) {
   @catch_up(settings)
   last = @latest.fix
   is_outage = here.time - last.time > settings.max_outage
-  if is_outage { @gauge.restart_height(last) }
+  if is_outage { @gauge.restart_heights(last) }
   @latest = @next_mark(here, is_outage, settings)
   match edit @phase {
     :traveling(travel) => {
@@ -309,7 +308,7 @@ fn Journey.catch_up(edit self, settings: Settings) {
 
 fn Journey.switch_on(edit self, here: Fix) {
   @stay_off_until(here)
-  @gauge.resume(here.time)
+  @gauge.pause_until(here.time)
   if edit @phase is :resting(rest) { rest.engine = :just_on }
 }
 
@@ -398,16 +397,16 @@ fn Journey.step(edit self, mark: Mark, settings: Settings) {
     } else {
       rest.area.add(mark)
       rest.may_be_outlier = false
-      for stray in rest.strays { @gauge.check_height(stray.fix, settings) }
+      for stray in rest.strays { @gauge.pass_over(stray.fix, settings) }
       rest.strays.clear()
       @gauge.hold(mark.fix, settings)
-      if rest.is_stop(settings) { @gauge.start_step(settings) }
+      if rest.is_stop(settings) { @gauge.pause(settings) }
     }
   }
 
   if @phase is :traveling(travel) and travel.search.area.is_stop(settings) {
     @logbook.add_trip(travel.search.area.since, route(travel, @gauge))
-    @gauge.start_step(settings)
+    @gauge.pause(settings)
     @phase = :resting(Rest { area: travel.search.area })
   }
 }
@@ -492,7 +491,7 @@ fn Journey.start_over(edit self, mark: Mark, may_be_outlier: Bool) {
   proved require @logbook.until.precedes(mark)
 
   @logbook.add_unknown(mark)
-  @gauge.move_anchor(mark.fix)
+  @gauge.restart_at(mark.fix)
   @phase = :resting(Rest { area: Area(mark), may_be_outlier })
 }
 
