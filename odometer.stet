@@ -486,7 +486,7 @@ pub fn Odometer.summary(self) -> Summary {
     off: book.off,
     trips: book.trips,
     stops: book.stops,
-    splits: current.gauge.splitter.splits,
+    splits: current.splitter.splits,
     ignored_fixes: @ignored_fixes,
   }
 }

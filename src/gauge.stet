@@ -5,11 +5,11 @@ import ./fixes { Fix, Meters, is_much_better, separation }
 import ./settings { Settings }
 import ./splitter { Reading, Splitter }
 
+// It holds no list, so a bookmark can copy it whole.
 pub type Gauge {
   pub readonly anchor: Fix,
   pub readonly distance: Meters,
   pub readonly altimeter: Altimeter,
-  pub readonly splitter: Splitter,
   // When the next step begins: at the anchor's fix, or at the end of a stop there.
   step_start: Moment,
   // The last fix that it was given, which shows how far that step had got by then.
@@ -17,14 +17,14 @@ pub type Gauge {
 }
   claim @distance >= 0
 
-pub fn Gauge.new(first: Fix, settings: Settings) -> Gauge {
-  claim result.has_its_splits(settings) and result.splitter.start == first.time
+// What a gauge has measured so far.
+pub data Totals { distance: Meters, climb: Meters, descent: Meters }
 
+pub fn Gauge.new(first: Fix) -> Gauge {
   Gauge {
     anchor: first,
     distance: 0,
     altimeter: Altimeter(first),
-    splitter: Splitter(first.time, settings),
     step_start: first.time,
     latest: first,
   }
@@ -33,12 +33,16 @@ pub fn Gauge.new(first: Fix, settings: Settings) -> Gauge {
 // The time of the latest fix, or of "on" if that came later.
 pub fn Gauge.time(self) -> Moment { max(@latest.time, @step_start) }
 
-// Holds the anchor, unless the fix is clearly beyond the noise.
-pub fn Gauge.advance(edit self, fix: Fix, settings: Settings) {
-  proved require @has_its_splits(settings) and @time() <= fix.time
-  claim @has_its_splits(settings) and @splitter.start == old @splitter.start
+pub fn Gauge.totals(self) -> Totals {
+  Totals { distance: @distance, climb: @altimeter.climb, descent: @altimeter.descent }
+}
+
+// Holds the anchor, unless the fix is clearly beyond the noise. The splitter then times the step.
+pub fn Gauge.advance(edit self, fix: Fix, edit splitter: Splitter, settings: Settings) {
+  proved require @is_timed_by(splitter, settings) and @time() <= fix.time
+  claim @is_timed_by(splitter, settings) and splitter.start == old splitter.start
   claim if settings.is_noise(old @anchor, fix) {
-    @anchor == old @anchor and @distance == old @distance and @splitter == old @splitter
+    @anchor == old @anchor and @distance == old @distance and splitter == old splitter
   } else {
     @anchor == fix
       and @distance == old @distance + separation((old @anchor).position(), fix.position())
@@ -58,8 +62,8 @@ pub fn Gauge.advance(edit self, fix: Fix, settings: Settings) {
   from = Reading { distance: @distance, time: @step_start }
   @distance += step
   via = Reading { distance: @distance - last_leg, time: previous.time }
-  @splitter.add_step(from, via, proof_only(settings))
-  @splitter.add_step(via, Reading { distance: @distance, time: fix.time }, proof_only(settings))
+  splitter.add_step(from, via, proof_only(settings))
+  splitter.add_step(via, Reading { distance: @distance, time: fix.time }, proof_only(settings))
   @anchor = fix
   @step_start = fix.time
 }
@@ -116,30 +120,9 @@ pub fn Gauge.pause_until(edit self, time: Moment) {
   @altimeter.pause_until_next_height()
 }
 
-// All of a gauge that can change while its distance doesn't.
-pub type Bookmark { anchor: Fix, altimeter: Altimeter, step_start: Moment, latest: Fix }
-
-pub fn Gauge.bookmark(self) -> Bookmark {
-  Bookmark { anchor: @anchor, altimeter: @altimeter, step_start: @step_start, latest: @latest }
-}
-
-pub fn Gauge.rewind(edit self, to: Bookmark) {
-  @anchor = to.anchor
-  @altimeter = to.altimeter
-  @step_start = to.step_start
-  @latest = to.latest
-}
-
-pub spec fn Gauge.has_its_splits(self, settings: Settings) -> Bool {
-  @splitter.is_up_to(Reading { distance: @distance, time: @step_start }, settings)
-}
-
-// Whether it has measured nothing since an earlier gauge.
-pub spec fn Gauge.reads_as(self, before: Gauge) -> Bool {
-  @distance == before.distance
-    and @altimeter.climb == before.altimeter.climb
-    and @altimeter.descent == before.altimeter.descent
-    and @splitter == before.splitter
+// Whether a splitter has timed the chosen distances so far, and no others.
+pub spec fn Gauge.is_timed_by(self, splitter: Splitter, settings: Settings) -> Bool {
+  splitter.is_up_to(Reading { distance: @distance, time: @step_start }, settings)
 }
 
 // Whether the anchor has held, or has gone to one of these fixes and added one step at most.

@@ -1,17 +1,18 @@
 // Turns the accepted fixes and signals into trips and stops.
 
-import ./altimeter { Altimeter }
 import ./areas { Area, StopSearch }
 import ./drives
 import ./fixes { Fix, Meters, Point, separation }
-import ./gauge { Gauge }
+import ./gauge { Gauge, Totals }
 import ./logbook { Logbook, Mark, Route, add_up_to }
 import ./settings { Settings }
 import ./signals { Ignition, Signal }
+import ./splitter { Splitter }
 
 // The logbook has what's settled, and the phase has the stretch from there to the latest mark.
 pub type Journey {
   pub readonly gauge: Gauge,
+  pub readonly splitter: Splitter,
   pub readonly logbook: Logbook,
   pub readonly latest: Mark,
   phase: Phase,
@@ -38,17 +39,13 @@ type Rest {
 // What the ignition has done during a rest. It's `just_on` until a fix is accepted.
 type Engine = stayed_on | off | just_on | back_on
 
-type Travel {
-  from: Point,
-  distance_before: Meters,
-  altimeter_before: Altimeter,
-  search: StopSearch,
-}
+// A trip that's under way. `before` has the gauge's totals from when it began.
+type Travel { from: Point, before: Totals, search: StopSearch }
 
 // What it takes to withdraw a fix that ends an outage. A copy of the journey would do, but a
 // tracker that often sleeps would then copy all its trips, stops and splits each time.
 pub type Bookmark {
-  gauge: gauge.Bookmark,
+  gauge: Gauge,
   logbook: logbook.Bookmark,
   latest: Mark,
   phase: Phase,
@@ -64,7 +61,8 @@ pub fn Journey.new(
   mark = Mark { fix: first, unknown: 0s }
   engine: Engine = if ignition is :off { :off } else { :stayed_on }
   Journey {
-    gauge: Gauge(first, settings),
+    gauge: Gauge(first),
+    splitter: Splitter(first.time, settings),
     logbook: Logbook(mark),
     latest: mark,
     phase: :resting(Rest { area: Area(mark), may_be_outlier: not is_relocation, engine }),
@@ -208,14 +206,13 @@ fn Journey.arrive(edit self, fix: Fix, settings: Settings) {
   claim @has_arrived_since(old self, fix) and @gauge.anchor == fix and @place() == fix.position()
 
   arrival = Mark { ..@latest, fix: Fix { ..fix, time: @latest.fix.time } }
-  distance = @gauge.distance
-  altimeter = @gauge.altimeter
-  @gauge.advance(arrival.fix, settings)
+  before = @gauge.totals()
+  @gauge.advance(arrival.fix, edit @splitter, settings)
   @logbook.extend_trip(
     fix.position(),
-    @gauge.distance - distance,
-    @gauge.altimeter.climb - altimeter.climb,
-    @gauge.altimeter.descent - altimeter.descent,
+    @gauge.distance - before.distance,
+    @gauge.altimeter.climb - before.climb,
+    @gauge.altimeter.descent - before.descent,
   )
 
   @gauge.redate_anchor(fix)
@@ -370,7 +367,7 @@ fn Journey.step(edit self, mark: Mark, settings: Settings) {
   }
 
   claim @held_back().is_empty() or @held_back() == (old self).held_back() + [mark.fix]
-  claim if not @held_back().is_empty() { @gauge == old @gauge }
+  claim if not @held_back().is_empty() { @gauge == old @gauge and @splitter == old @splitter }
   claim if (old self).doubts(old @gauge.anchor)
       and not settings.is_noise(old @gauge.anchor, mark.fix)
       and not drives.is_near(old @gauge.anchor, mark.fix, settings) {
@@ -389,7 +386,7 @@ fn Journey.step(edit self, mark: Mark, settings: Settings) {
 
   match edit @phase {
     :traveling(travel) => {
-      @gauge.advance(mark.fix, settings)
+      @gauge.advance(mark.fix, edit @splitter, settings)
       travel.search.add(mark, settings)
     }
     :resting(rest) => if has_left(rest, @gauge.anchor, mark.fix, settings) {
@@ -474,16 +471,15 @@ fn Journey.depart(edit self, rest: Rest, settings: Settings) {
 }
 
 fn Journey.start_trip(edit self, first: Mark, settings: Settings) {
-  proved require @gauge.has_its_splits(settings) and @gauge.time() <= first.fix.time
+  proved require @gauge.is_timed_by(@splitter, settings) and @gauge.time() <= first.fix.time
 
   @phase = :traveling(Travel {
     from: @gauge.anchor.position(),
-    distance_before: @gauge.distance,
-    altimeter_before: @gauge.altimeter,
+    before: @gauge.totals(),
     search: StopSearch(first),
   })
 
-  @gauge.advance(first.fix, settings)
+  @gauge.advance(first.fix, edit @splitter, settings)
 }
 
 // Goes on from a fix that the object reached in a way that nobody saw.
@@ -514,7 +510,7 @@ pub fn Journey.bookmark(self) -> Bookmark {
   claim result.journey == self and result.is_faithful()
 
   Bookmark {
-    gauge: @gauge.bookmark(),
+    gauge: @gauge,
     logbook: @logbook.bookmark(),
     latest: @latest,
     phase: @phase,
@@ -526,7 +522,7 @@ pub fn Journey.rewind(edit self, to: Bookmark) {
   proved require to.is_faithful() and @can_rewind_to(to.journey)
   claim self == to.journey
 
-  @gauge.rewind(to.gauge)
+  @gauge = to.gauge
   @logbook.rewind(to.logbook, proof_only(to.journey.logbook))
   @latest = to.latest
   @phase = to.phase
@@ -556,7 +552,7 @@ pub fn Journey.is_adrift(self) -> Bool { @phase is :resting(rest) and rest.is_ad
 pub fn Journey.is_off(self) -> Bool { @phase is :resting(rest) and rest.engine is :off }
 
 pub spec fn Bookmark.is_faithful(self) -> Bool {
-  @gauge == @journey.gauge.bookmark()
+  @gauge == @journey.gauge
     and @logbook == @journey.logbook.bookmark()
     and @latest == @journey.latest
     and @phase == @journey.phase
@@ -565,7 +561,7 @@ pub spec fn Bookmark.is_faithful(self) -> Bool {
 // Whether it still has all of an earlier journey that a bookmark leaves out.
 pub spec fn Journey.can_rewind_to(self, earlier: Journey) -> Bool {
   @gauge.distance == earlier.gauge.distance
-    and @gauge.splitter == earlier.gauge.splitter
+    and @splitter == earlier.splitter
     and @logbook.continues(earlier.logbook)
 }
 
@@ -604,6 +600,10 @@ pub spec fn Journey.approach(self) -> Fix? {
   if @phase is :resting(rest) { rest.approach } else { none }
 }
 
+pub spec fn Journey.has_measured_nothing_since(self, before: Journey) -> Bool {
+  @gauge.totals() == before.gauge.totals() and @splitter == before.splitter
+}
+
 // Nothing from before this fix is left to be measured, but for what's inside its noise radius.
 pub spec fn Journey.goes_on_from(self, fix: Fix, settings: Settings) -> Bool {
   settings.is_noise(@gauge.anchor, fix) and @held_back().is_empty()
@@ -628,13 +628,14 @@ pub spec fn Journey.is_at_stop(self, fix: Fix, settings: Settings) -> Bool {
 // At a stop, a fix that hasn't left measures nothing, and leaves none held back.
 pub spec fn Journey.stays_with(self, before: Journey, fix: Fix, settings: Settings) -> Bool {
   not before.is_at_stop(fix, settings)
-    or @is_stopped(settings) and @held_back().is_empty() and @gauge.reads_as(before.gauge)
+    or @is_stopped(settings) and @held_back().is_empty() and @has_measured_nothing_since(before)
 }
 
 // Whether it's at the same stop as an earlier journey, and has done nothing since but hold back
 // fixes.
 pub spec fn Journey.waits_since(self, before: Journey, settings: Settings) -> Bool {
   @gauge == before.gauge
+    and @splitter == before.splitter
     and @is_running()
     and @is_stopped(settings)
     and @phase is :resting(rest)
@@ -735,7 +736,7 @@ pub spec fn Journey.stands_since(self, before: Journey) -> Bool {
   @is_parked()
     and @logbook == before.logbook
     and @latest.unknown == before.latest.unknown
-    and @gauge.reads_as(before.gauge)
+    and @has_measured_nothing_since(before)
 }
 
 // While off, a fix measures nothing unless it's an arrival.
@@ -798,7 +799,7 @@ pub spec fn Journey.follows_signal(
         and not (before.doubts(before.gauge.anchor) and settings.are_noise(before.held_back()))
     } else {
       @gauge.anchor == before.gauge.anchor
-        and @gauge.reads_as(before.gauge)
+        and @has_measured_nothing_since(before)
         and @approach() == (if before.is_on_trip() { some(before.latest.fix) } else { none })
         and (not before.doubts(before.gauge.anchor) or @doubts(before.gauge.anchor))
     }
@@ -854,8 +855,8 @@ pub spec fn Journey.is_consistent(self, now: Mark, settings: Settings) -> Bool {
     and @trips_add_up()
     and (@phase is not :traveling(travel) or not travel.search.area.is_stop(settings))
     and (every held in @held_back() { not settings.is_noise(@gauge.anchor, held) })
-    and @gauge.has_its_splits(settings)
-    and @gauge.splitter.start == @logbook.start
+    and @gauge.is_timed_by(@splitter, settings)
+    and @splitter.start == @logbook.start
 }
 
 // What's booked comes first, then the fixes that the phase has, and nothing comes after `now`.
@@ -876,15 +877,10 @@ spec fn Journey.is_in_order(self, now: Mark) -> Bool {
 
 // All that the gauge has measured belongs to a booked trip, or to the one that's under way.
 spec fn Journey.trips_add_up(self) -> Bool {
-  now = @gauge.altimeter
-  travel = match @phase {
-    :resting(_) => return add_up_to(@logbook.trips, @gauge.distance, now.climb, now.descent)
-    :traveling(travel) => travel
-  }
-
-  before = travel.altimeter_before
-  add_up_to(@logbook.trips, travel.distance_before, before.climb, before.descent)
-    and travel.distance_before <= @gauge.distance
+  now = @gauge.totals()
+  before = if @phase is :traveling(travel) { travel.before } else { now }
+  add_up_to(@logbook.trips, before.distance, before.climb, before.descent)
+    and before.distance <= now.distance
     and before.climb <= now.climb
     and before.descent <= now.descent
 }
@@ -928,8 +924,8 @@ fn route(travel: Travel, gauge: Gauge) -> Route {
   Route {
     from: travel.from,
     to: gauge.anchor.position(),
-    distance: gauge.distance - travel.distance_before,
-    climb: gauge.altimeter.climb - travel.altimeter_before.climb,
-    descent: gauge.altimeter.descent - travel.altimeter_before.descent,
+    distance: gauge.distance - travel.before.distance,
+    climb: gauge.altimeter.climb - travel.before.climb,
+    descent: gauge.altimeter.descent - travel.before.descent,
   }
 }
