@@ -244,7 +244,7 @@ pub fn Odometer.add(edit self, fix: Fix) -> Outcome {
   // An outage is never distance, and nor is a move while off. With the ignition on, its time is
   // unwatched, as a gap's and a relocation's are.
   claim if base is some(before) and not result.is_ignored() {
-    since = if @overruled > 0 { before.before_strays() } else { before.latest }
+    since = if @overruled > 0 { before.before_held_back() } else { before.latest }
     interval = fix.time - since.fix.time
     is_outage = interval > @gate.settings.max_outage or before.was_moved(fix, @gate.settings)
     is_unwatched = not before.is_off()
@@ -261,7 +261,7 @@ pub fn Odometer.add(edit self, fix: Fix) -> Outcome {
         or before.ends_outage(fix, @gate.settings)
         or before.is_adrift()
         or @overruled > 0
-          and fix.time - before.before_strays().fix.time > @gate.settings.max_outage) {
+          and fix.time - before.before_held_back().fix.time > @gate.settings.max_outage) {
     @distance() == (old self).distance()
       and @journey is some(after)
       and (after.goes_on_from(fix, @gate.settings) or after.is_off() and after.is_adrift())
@@ -369,7 +369,7 @@ pub fn Odometer.add(edit self, fix: Fix) -> Outcome {
     }
 
     if overrules {
-      @overruled = current.withdraw_strays()
+      @overruled = current.withdraw_outliers()
       @ignored_fixes += @overruled
     }
 

@@ -80,9 +80,9 @@ fn mean(weighted: i128, weight: i128) -> Coordinate {
   Meters.units(Int(millimeters))
 }
 
-// Watches a trip for the place where it ends. A few stray fixes don't break up `area`, since they
-// may be noise. The latest of them gather in `next`, which takes over if they keep coming.
-pub type StopSearch { pub readonly area: Area, next: Area? = none, strays: Size = 0 }
+// Watches a trip for the place where it ends. A few fixes that miss `area` don't break it up, since
+// they may be noise. The latest of them gather in `next`, which takes over if they keep coming.
+pub type StopSearch { pub readonly area: Area, next: Area? = none, misses: Size = 0 }
 
 pub fn StopSearch.new(first: Mark) -> StopSearch { StopSearch { area: Area(first) } }
 
@@ -103,11 +103,11 @@ pub fn StopSearch.add(edit self, mark: Mark, settings: Settings) {
     next.add(mark)
   }
 
-  if @strays + 1 >= settings.departure_fixes or next.is_stop(settings) {
+  if @misses + 1 >= settings.departure_fixes or next.is_stop(settings) {
     self = StopSearch { area: next }
   } else {
     @next = next
-    @strays += 1
+    @misses += 1
   }
 }
 

@@ -30,16 +30,16 @@ test "a fix that overlaps an area's first one belongs to it, unless it's much be
   expect not area.gathers(fix(1, 59, accuracy: 19.999), Settings {})
 }
 
-test "two strays don't break up an area" {
+test "two misses don't break up an area" {
   area = area_after([fix(0, 0), fix(1, 60), fix(2, 60), fix(3, 0), fix(4, 60), fix(120, 0)])
   expect area.is_stop(Settings {}) and area.center().x == 0
 }
 
-test "three strays start a new area, dated from the first that's in it" {
+test "three misses start a new area, dated from the first that's in it" {
   expect area_after([fix(0, 0), fix(1, 60), fix(2, 120), fix(3, 120)]).since.fix.time == at(2)
 }
 
-test "departure_fixes says how many strays start a new area" {
+test "departure_fixes says how many misses start a new area" {
   track = [fix(0, 0), fix(1, 60), fix(2, 60), fix(3, 60)]
   expect area_after(track, Settings { departure_fixes: 4 }).center().x == 0
   expect area_after(track[..3], Settings { departure_fixes: 2 }).center().x == 60

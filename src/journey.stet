@@ -5,6 +5,7 @@ import ./drives
 import ./fixes { Fix, Meters, Point, separation }
 import ./gauge { Gauge, Totals }
 import ./logbook { Logbook, Mark, Route, add_up_to }
+import ./rests { Engine, Rest, has_left }
 import ./settings { Settings }
 import ./signals { Ignition, Signal }
 import ./splitter { Splitter }
@@ -19,25 +20,6 @@ pub type Journey {
 }
 
 type Phase = resting(Rest) | traveling(Travel)
-
-// The object hasn't left this area. `strays` are the latest fixes, which say that it has. They're
-// held back until there are enough of them or the ignition goes off, so that an outlier adds no
-// mileage to a parked object. It `may_be_outlier` while all that it has is a receiver's first fix
-// on waking.
-type Rest {
-  area: Area,
-  strays: List<Mark> = [],
-  may_be_outlier: Bool = false,
-  engine: Engine = :stayed_on,
-  time_off: Duration = 0s,
-  // There was a relocation while off, and no fix has been at the stop since.
-  is_adrift: Bool = false,
-  // The last fix of the trip that "off" ended, while the next may yet be that trip's arrival.
-  approach: Fix? = none,
-}
-
-// What the ignition has done during a rest. It's `just_on` until a fix is accepted.
-type Engine = stayed_on | off | just_on | back_on
 
 // A trip that's under way. `before` has the gauge's totals from when it began.
 type Travel { from: Point, before: Totals, search: StopSearch }
@@ -59,13 +41,13 @@ pub fn Journey.new(
   settings: Settings,
 ) -> Journey {
   mark = Mark { fix: first, unknown: 0s }
-  engine: Engine = if ignition is :off { :off } else { :stayed_on }
+  engine: Engine = if ignition is :off { :off(is_adrift: false) } else { :stayed_on }
   Journey {
     gauge: Gauge(first),
     splitter: Splitter(first.time, settings),
     logbook: Logbook(mark),
     latest: mark,
-    phase: :resting(Rest { area: Area(mark), may_be_outlier: not is_relocation, engine }),
+    phase: :resting(Rest(Area(mark), engine, may_be_outlier: not is_relocation)),
   }
 }
 
@@ -126,8 +108,8 @@ pub fn Journey.add(edit self, fix: Fix, is_relocation: Bool, settings: Settings)
     @close(settings)
     @start_over(mark, may_be_outlier: not is_relocation)
   } else {
-    if edit @phase is :resting(rest) and rest.engine is :just_on { rest.engine = :back_on }
     if is_break or @is_adrift() { @skip_to(fix, settings) }
+    if edit @phase is :resting(rest) { rest.wake() }
     @follow(mark, settings)
   }
 
@@ -138,7 +120,7 @@ pub fn Journey.add(edit self, fix: Fix, is_relocation: Bool, settings: Settings)
 // last one before them.
 pub fn Journey.is_return(self, fix: Fix, settings: Settings) -> Bool {
   @phase is :resting(rest)
-    and not rest.strays.is_empty()
+    and not rest.held_back.is_empty()
     and rest.is_stop(settings)
     and fix.time > @latest.fix.time
     and not has_left(rest, @gauge.anchor, fix, settings)
@@ -146,10 +128,10 @@ pub fn Journey.is_return(self, fix: Fix, settings: Settings) -> Bool {
 }
 
 // Goes back to before the fixes that are held back, and says how many there were.
-pub fn Journey.withdraw_strays(edit self) -> Size {
+pub fn Journey.withdraw_outliers(edit self) -> Size {
   :resting(rest) = edit @phase else panic("fixes are only held back at a rest")
-  count = rest.strays.size
-  rest.strays.clear()
+  count = rest.held_back.size
+  rest.drop_held_back()
   @latest = rest.area.until
   count
 }
@@ -157,7 +139,7 @@ pub fn Journey.withdraw_strays(edit self) -> Size {
 // Whether this is the first fix after "on", and shows that the object was carried away while off.
 pub fn Journey.was_moved(self, fix: Fix, settings: Settings) -> Bool {
   @phase is :resting(rest)
-    and rest.engine is :just_on
+    and rest.engine is :just_on(_)
     and has_left(rest, @gauge.anchor, fix, settings)
     and (has_left(rest, @gauge.anchor, @latest.fix, settings)
       or not settings.can_reach(Fix { ..@gauge.anchor, time: @latest.fix.time }, fix))
@@ -166,7 +148,7 @@ pub fn Journey.was_moved(self, fix: Fix, settings: Settings) -> Bool {
 // Whether this is the first fix after "off" ended a trip, and shows where that trip got to.
 pub fn Journey.is_arrival(self, fix: Fix, settings: Settings) -> Bool {
   @phase is :resting(rest)
-    and rest.approach is some(last)
+    and rest.engine is :just_off(last)
     and has_left(rest, @gauge.anchor, fix, settings)
     and fix.time - last.time <= settings.max_outage
     and settings.can_reach(last, Fix { ..fix, time: @latest.fix.time })
@@ -188,7 +170,7 @@ fn Journey.add_while_off(edit self, fix: Fix, is_relocation: Bool, settings: Set
 
   @stay_off_until(fix)
   if edit @phase is :resting(rest) and has_left(rest, @gauge.anchor, fix, settings) {
-    if is_relocation { rest.is_adrift = true }
+    if is_relocation { rest.set_adrift(true) }
     @gauge.pass_over(fix, settings)
     return
   }
@@ -216,15 +198,15 @@ fn Journey.arrive(edit self, fix: Fix, settings: Settings) {
   )
 
   @gauge.redate_anchor(fix)
-  @phase = :resting(Rest { area: Area(arrival), engine: :off })
+  @phase = :resting(Rest(Area(arrival), :off(is_adrift: false)))
   @stay_off_until(fix)
 }
 
 // Goes on with the same trip or rest from a fix, and doesn't measure the way there.
 fn Journey.skip_to(edit self, fix: Fix, settings: Settings) {
   if edit @phase is :resting(rest) {
-    rest.strays.clear()
-    rest.is_adrift = false
+    rest.drop_held_back()
+    rest.set_adrift(false)
 
     // At rest the anchor holds through noise, or it could creep away a break at a time.
     if settings.is_noise(@gauge.anchor, fix) { return @gauge.restart_heights(fix) }
@@ -259,13 +241,9 @@ fn Journey.switch_off(edit self, here: Fix, settings: Settings) {
   match edit @phase {
     :traveling(travel) => {
       @logbook.add_trip(@latest, route(travel, @gauge))
-      @phase = :resting(Rest { area: Area(@latest), engine: :off, approach: last })
+      @phase = :resting(Rest(Area(@latest), :just_off(approach: last)))
     }
-    :resting(rest) => {
-      rest.area.extend(@latest)
-      rest.strays.clear()
-      rest.engine = :off
-    }
+    :resting(rest) => rest.switch_off(@latest)
   }
 }
 
@@ -306,16 +284,15 @@ fn Journey.catch_up(edit self, settings: Settings) {
 fn Journey.switch_on(edit self, here: Fix) {
   @stay_off_until(here)
   @gauge.pause_until(here.time)
-  if edit @phase is :resting(rest) { rest.engine = :just_on }
+  if edit @phase is :resting(rest) { rest.switch_on() }
 }
 
-// With the ignition off, no wait is unknown. Whatever ends the first one, no arrival comes later.
+// With the ignition off, no wait is unknown.
 fn Journey.stay_off_until(edit self, fix: Fix) {
   :resting(rest) = edit @phase else panic("the ignition is only off at a rest")
-  rest.time_off += fix.time - @latest.fix.time
-  rest.approach = none
+  wait = fix.time - @latest.fix.time
   @latest = Mark { ..@latest, fix }
-  rest.area.extend(@latest)
+  rest.stay_off_until(@latest, wait)
 }
 
 // The mark that ends the present wait, with the ignition on.
@@ -350,7 +327,7 @@ fn Journey.follow(edit self, mark: Mark, settings: Settings) {
   }
 
   @step(mark, settings)
-  if @phase is :resting(rest) and rest.strays.size >= settings.departure_fixes {
+  if @phase is :resting(rest) and rest.held_back.size >= settings.departure_fixes {
     @depart(copy rest, settings)
   }
 }
@@ -390,12 +367,10 @@ fn Journey.step(edit self, mark: Mark, settings: Settings) {
       travel.search.add(mark, settings)
     }
     :resting(rest) => if has_left(rest, @gauge.anchor, mark.fix, settings) {
-      rest.strays.push(mark)
+      rest.hold_back(mark)
     } else {
-      rest.area.add(mark)
-      rest.may_be_outlier = false
-      for stray in rest.strays { @gauge.pass_over(stray.fix, settings) }
-      rest.strays.clear()
+      for held in rest.held_back { @gauge.pass_over(held.fix, settings) }
+      rest.add(mark)
       @gauge.hold(mark.fix, settings)
       if rest.is_stop(settings) { @gauge.pause(settings) }
     }
@@ -404,7 +379,7 @@ fn Journey.step(edit self, mark: Mark, settings: Settings) {
   if @phase is :traveling(travel) and travel.search.area.is_stop(settings) {
     @logbook.add_trip(travel.search.area.since, route(travel, @gauge))
     @gauge.pause(settings)
-    @phase = :resting(Rest { area: travel.search.area })
+    @phase = :resting(Rest(travel.search.area))
   }
 }
 
@@ -412,8 +387,8 @@ fn Journey.step(edit self, mark: Mark, settings: Settings) {
 // were held back, which may include the trip's end.
 fn Journey.depart(edit self, rest: Rest, settings: Settings) {
   proved require @phase == :resting(rest)
-  proved require rest.strays.last() is some(last) and @is_consistent(last, settings)
-  claim @is_consistent(rest.strays[rest.strays.size - 1], settings) and @covers_its_gauge()
+  proved require rest.held_back.last() is some(last) and @is_consistent(last, settings)
+  claim @is_consistent(rest.held_back[rest.held_back.size - 1], settings) and @covers_its_gauge()
   claim @is_running() and @time_off() == (old self).time_off()
   claim @gauge.distance >= old @gauge.distance
 
@@ -438,15 +413,15 @@ fn Journey.depart(edit self, rest: Rest, settings: Settings) {
   }
 
   // A rest that was too short to be a stop goes to the trip, or is unknown.
-  book_if_stop(edit @logbook, rest, settings)
+  rest.book_if_stop(edit @logbook, settings)
   if rest.is_outlier(settings) {
-    @start_over(rest.strays[0], may_be_outlier: false)
+    @start_over(rest.held_back[0], may_be_outlier: false)
   } else {
-    @start_trip(rest.strays[0], settings)
+    @start_trip(rest.held_back[0], settings)
   }
 
-  for at in 1..rest.strays.size {
-    invariant @is_consistent(rest.strays[at - 1], settings) and @covers_its_gauge()
+  for at in 1..rest.held_back.size {
+    invariant @is_consistent(rest.held_back[at - 1], settings) and @covers_its_gauge()
     invariant @is_running() and @time_off() == (old self).time_off()
     invariant @held_back().size < at and every fix in @held_back() { held.has(fix) }
     invariant held.has(@gauge.anchor)
@@ -466,7 +441,7 @@ fn Journey.depart(edit self, rest: Rest, settings: Settings) {
       }
     }
 
-    @step(rest.strays[at], settings)
+    @step(rest.held_back[at], settings)
   }
 }
 
@@ -488,7 +463,7 @@ fn Journey.start_over(edit self, mark: Mark, may_be_outlier: Bool) {
 
   @logbook.add_unknown(mark)
   @gauge.restart_at(mark.fix)
-  @phase = :resting(Rest { area: Area(mark), may_be_outlier })
+  @phase = :resting(Rest(Area(mark), may_be_outlier: may_be_outlier))
 }
 
 // Books all the time up to the latest mark, as if the track ended there.
@@ -498,9 +473,9 @@ fn Journey.close(edit self, settings: Settings) {
   match @phase {
     :traveling(travel) => @logbook.add_trip(@latest, route(travel, @gauge))
     :resting(rest) => {
-      book_if_stop(edit @logbook, rest, settings)
+      rest.book_if_stop(edit @logbook, settings)
 
-      // It's too soon to tell what a short rest or a few strays are.
+      // It's too soon to tell what a short rest is, or a few fixes that are held back.
       @logbook.add_unknown(@latest)
     }
   }
@@ -545,11 +520,11 @@ pub fn Journey.is_stopped(self, settings: Settings) -> Bool {
 
 // Whether fixes are held back that "off" would take for a departure.
 pub fn Journey.is_leaving(self, settings: Settings) -> Bool {
-  @phase is :resting(rest) and not rest.strays.is_empty() and not rest.is_disputed(settings)
+  @phase is :resting(rest) and not rest.held_back.is_empty() and not rest.is_disputed(settings)
 }
 
-pub fn Journey.is_adrift(self) -> Bool { @phase is :resting(rest) and rest.is_adrift }
-pub fn Journey.is_off(self) -> Bool { @phase is :resting(rest) and rest.engine is :off }
+pub fn Journey.is_adrift(self) -> Bool { @phase is :resting(rest) and rest.is_adrift() }
+pub fn Journey.is_off(self) -> Bool { @phase is :resting(rest) and rest.is_off() }
 
 pub spec fn Bookmark.is_faithful(self) -> Bool {
   @gauge == @journey.gauge
@@ -581,12 +556,12 @@ pub spec fn Journey.is_on_trip(self) -> Bool { @phase is :traveling(_) }
 pub spec fn Journey.held_back(self) -> [Fix] {
   match @phase {
     :traveling(_) => []
-    :resting(rest) => rest.strays.map(stray => stray.fix)
+    :resting(rest) => rest.held_back.map(held => held.fix)
   }
 }
 
 // The mark before any fixes that are held back.
-pub spec fn Journey.before_strays(self) -> Mark {
+pub spec fn Journey.before_held_back(self) -> Mark {
   if @phase is :resting(rest) { rest.area.until } else { @latest }
 }
 
@@ -597,7 +572,7 @@ pub spec fn Journey.place(self) -> Point? {
 
 // The last fix of a trip that "off" has ended, until another fix or signal is accepted.
 pub spec fn Journey.approach(self) -> Fix? {
-  if @phase is :resting(rest) { rest.approach } else { none }
+  if @phase is :resting(rest) and rest.engine is :just_off(last) { last } else { none }
 }
 
 pub spec fn Journey.has_measured_nothing_since(self, before: Journey) -> Bool {
@@ -726,9 +701,9 @@ pub spec fn Journey.times_ignition(self, before: Journey) -> Bool {
 // Whether the ignition has made a stop that lasts up to the latest mark.
 pub spec fn Journey.is_parked(self) -> Bool {
   @phase is :resting(rest)
-    and (rest.engine is :off or rest.engine is :just_on)
+    and rest.engine is :just_off(_) | :off(_) | :just_on(_)
     and rest.area.until == @latest
-    and rest.strays.is_empty()
+    and rest.held_back.is_empty()
 }
 
 // Whether it has been at one stop since an earlier journey, with nothing measured or unknown.
@@ -807,25 +782,20 @@ pub spec fn Journey.follows_signal(
 
 // Whether the ignition is on, and a fix has come since any time off.
 pub spec fn Journey.is_running(self) -> Bool {
-  @phase is not :resting(rest)
-    or (rest.engine is :stayed_on or rest.engine is :back_on)
-      and not rest.is_adrift
-      and rest.approach is none
+  @phase is not :resting(rest) or rest.engine is :stayed_on | :back_on
 }
 
 spec fn Journey.suits_its_engine(self, settings: Settings) -> Bool {
   @is_running()
     or @is_parked()
       and @phase is :resting(rest)
-      and (not rest.is_adrift or has_left(rest, @gauge.anchor, @latest.fix, settings))
-      and (rest.approach is not some(last) or @has_just_ended_trip(rest, last))
+      and (not rest.is_adrift() or has_left(rest, @gauge.anchor, @latest.fix, settings))
+      and (rest.engine is not :just_off(last) or @has_just_ended_trip(rest, last))
 }
 
 // Whether the latest mark is the "off" that ended the last trip, whose last fix this was.
 spec fn Journey.has_just_ended_trip(self, rest: Rest, last: Fix) -> Bool {
-  rest.engine is :off
-    and not rest.is_adrift
-    and not rest.may_be_outlier
+  not rest.may_be_outlier
     and last.time <= @latest.fix.time
     and rest.area.is_placed_by(Fix { ..last, time: @latest.fix.time })
     and @logbook.until == @latest
@@ -834,7 +804,7 @@ spec fn Journey.has_just_ended_trip(self, rest: Rest, last: Fix) -> Bool {
     and trip.to == @gauge.anchor.position()
 }
 
-// A rest lasts until all that the gauge has been given, so strays can be withdrawn without it.
+// A rest lasts until all that the gauge has been given, so outliers can be withdrawn without it.
 spec fn Journey.covers_its_gauge(self) -> Bool {
   @phase is not :resting(rest) or @gauge.time() <= rest.area.until.fix.time
 }
@@ -866,11 +836,11 @@ spec fn Journey.is_in_order(self, now: Mark) -> Bool {
     :resting(rest) => rest.area.is_between(@logbook.until, now)
       and 0 <= rest.time_off.micros() <= @logbook.until.watched_until(rest.area.until)
       and (rest.engine is not :stayed_on or rest.time_off == 0s)
-      and (every stray in rest.strays {
-        @gauge.time() <= stray.fix.time and rest.area.until.precedes(stray) and stray.precedes(now)
+      and (every held in rest.held_back {
+        @gauge.time() <= held.fix.time and rest.area.until.precedes(held) and held.precedes(now)
       })
-      and every j in 0..rest.strays.size {
-        every i in 0..j { rest.strays[i].precedes(rest.strays[j]) }
+      and every j in 0..rest.held_back.size {
+        every i in 0..j { rest.held_back[i].precedes(rest.held_back[j]) }
       }
   }
 }
@@ -883,41 +853,6 @@ spec fn Journey.trips_add_up(self) -> Bool {
     and before.distance <= now.distance
     and before.climb <= now.climb
     and before.descent <= now.descent
-}
-
-// A fix only says that a resting object has left if it's clear of both the area and the noise.
-fn has_left(rest: Rest, anchor: Fix, fix: Fix, settings: Settings) -> Bool {
-  if rest.area.holds(fix, settings) or settings.is_noise(anchor, fix) { return false }
-  if not rest.is_stop(settings) { return true }
-
-  // The anchor may have been left on the way in, so a stop has the same noise around its center.
-  center = rest.area.center()
-  if settings.is_noise(Fix { ..anchor, x: center.x, y: center.y }, fix) { return false }
-
-  // A good anchor makes vague fixes stray no less. They mustn't vouch for a lone first fix, though.
-  rest.may_be_outlier or not settings.is_noise(Fix { ..fix, x: center.x, y: center.y }, fix)
-}
-
-// The ignition going off makes a stop of a rest, however short.
-fn Rest.is_stop(self, settings: Settings) -> Bool {
-  @engine is not :stayed_on or @area.is_stop(settings)
-}
-
-// Whether it rests at a fix that may be an outlier, and the strays agree on one other spot.
-fn Rest.is_disputed(self, settings: Settings) -> Bool {
-  @may_be_outlier and @strays.all(stray => settings.is_noise(@strays[0].fix, stray.fix))
-}
-
-// A single stray doesn't show that the object was never at this rest.
-fn Rest.is_outlier(self, settings: Settings) -> Bool { @strays.size > 1 and @is_disputed(settings) }
-
-fn book_if_stop(edit logbook: Logbook, rest: Rest, settings: Settings) {
-  proved require logbook.until.precedes(rest.area.until)
-  proved require 0 <= rest.time_off.micros() <= logbook.until.watched_until(rest.area.until)
-
-  if rest.is_stop(settings) {
-    logbook.add_stop(rest.area.until, rest.area.center(), rest.time_off)
-  }
 }
 
 fn route(travel: Travel, gauge: Gauge) -> Route {
