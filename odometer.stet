@@ -6,7 +6,7 @@ pub module
 import ./src/drives
 import ./src/fixes
 import ./src/gate { Gate }
-import ./src/journey { Bookmark, Journey, relocated }
+import ./src/journey { Bookmark, Journey, after_relocation }
 import ./src/logbook
 import ./src/settings
 import ./src/shuffles
@@ -227,7 +227,7 @@ pub fn Odometer.add(edit self, fix: Fix) -> Outcome {
 
   claim if withdraws { result is :relocated }
   claim if result is :relocated {
-    @journey == relocated(base, fix, @gate.ignition(), @gate.settings)
+    @journey == after_relocation(base, fix, @gate.ignition(), @gate.settings)
   }
 
   claim if result is :relocated and not withdraws {
@@ -271,7 +271,7 @@ pub fn Odometer.add(edit self, fix: Fix) -> Outcome {
   // other time is time off.
   claim if base is some(before) and not result.is_ignored() {
     @journey is some(after)
-      and after.times_ignition(before)
+      and after.counts_time_off_since(before)
       and after.approach() is none
       and (not before.is_off()
         or after.stands_or_arrives(before, fix, result is :relocated, @gate.settings))
@@ -280,17 +280,20 @@ pub fn Odometer.add(edit self, fix: Fix) -> Outcome {
   // The laws about whole tracks, in `summarize` and proved.stet, rest on these.
   claim if base is some(before) and not result.is_ignored() {
     @journey is some(after)
-      and after.follows_from(before, fix, @gate.settings)
-      and after.skips_outlier(before, fix, @gate.settings)
-      and after.stays_with(before, fix, @gate.settings)
+      and after.holds_back_no_others(before, fix)
+      and after.adds_one_step_per_spot(before, fix, @gate.settings)
+      and after.keeps_up_with(fix, @gate.settings)
+      and after.adds_no_step_from_outlier(before, fix, @gate.settings)
+      and after.measures_nothing_at_stop(before, fix, @gate.settings)
   }
 
   claim if base is some(before)
       and result is :accepted
       and not before.ends_outage(fix, @gate.settings) {
     @journey is some(after)
-      and after.measures(before, fix, @gate.settings)
-      and after.holds_back(before, fix, @gate.settings)
+      and after.counts_step_of_trip(before, fix, @gate.settings)
+      and after.continues_clear_drive(before, fix, @gate.settings)
+      and after.holds_back_if_left_stop(before, fix, @gate.settings)
   }
 
   claim if base is none and not result.is_ignored() {
@@ -397,7 +400,7 @@ pub fn Odometer.add_signal(edit self, signal: Signal) -> SignalOutcome {
   }
 
   claim if not result.is_ignored() and old @journey is some(before) {
-    @journey is some(after) and after.follows_signal(before, signal, @gate.settings)
+    @journey is some(after) and after.is_parked_by_signal(before, signal, @gate.settings)
   }
 
   claim @distance() >= (old self).distance()

@@ -5,7 +5,7 @@ import ./odometer {
 }
 import ./src/drives
 import ./src/fixes { is_within, separation, squared_separation }
-import ./src/journey { Journey, relocated }
+import ./src/journey { Journey, after_relocation }
 import ./src/logbook { differ_in_last_route }
 
 // An object that stands still travels nowhere, for any length of time, any signals and any
@@ -71,11 +71,11 @@ pub fn distance_after_bad_first_fix(
     }
 
     invariant if odometer.journey is some(current) {
-      current.doubts(first) or is_honest(current.gauge.anchor, spot)
+      current.rests_at_lone_fix(first) or is_honest(current.gauge.anchor, spot)
     }
 
     invariant if odometer.bookmarked() is some(earlier) {
-      (earlier.doubts(first) or is_honest(earlier.gauge.anchor, spot))
+      (earlier.rests_at_lone_fix(first) or is_honest(earlier.gauge.anchor, spot))
         and every held in earlier.held_back() { is_honest(held, spot) }
     }
 
@@ -86,7 +86,7 @@ pub fn distance_after_bad_first_fix(
         prove if odometer.journey is some(current) { settings.are_noise(current.held_back()) }
         prove if odometer.journey is some(current) and not current.held_back().is_empty() {
           not settings.is_noise(current.gauge.anchor, current.held_back()[0])
-            and current.doubts(first)
+            and current.rests_at_lone_fix(first)
         }
 
         prove if odometer.journey is some(current) { not current.is_leaving(settings) }
@@ -206,7 +206,7 @@ pub fn distance_added_by_outliers(edit odometer: Odometer, outliers: [Fix], fix:
   for at, outlier in outliers {
     invariant old odometer.journey is some(stop)
       and odometer.journey is some(current)
-      and current.waits_since(stop, settings)
+      and current.has_only_held_back_since(stop, settings)
       and current.held_back().size <= at
       and stop.latest.fix.time <= current.latest.fix.time < fix.time
     invariant odometer.gate.suspects.size <= at
@@ -221,7 +221,7 @@ pub fn distance_added_by_outliers(edit odometer: Odometer, outliers: [Fix], fix:
     prove if outcome is :accepted {
       earlier is some(was)
         and odometer.journey is some(current)
-        and current.holds_back(was, outlier, settings)
+        and current.holds_back_if_left_stop(was, outlier, settings)
     }
   }
 
@@ -237,7 +237,7 @@ pub fn distance_added_by_outliers(edit odometer: Odometer, outliers: [Fix], fix:
     and if outcome.is_ignored() {
       was.held_back().is_empty()
     } else {
-      current.stays_with(was, fix, settings)
+      current.measures_nothing_at_stop(was, fix, settings)
     }
 
   odometer.distance() - before
@@ -314,7 +314,7 @@ pub fn summaries_around_time_off(
 
 // Whether it has been off since it was parked, and one of the night's fixes at most has arrived.
 spec fn has_stayed(journey: Journey, parked: Journey, night: [Fix]) -> Bool {
-  journey.times_ignition(parked)
+  journey.counts_time_off_since(parked)
     and (journey.approach() is none or journey == parked)
     and (journey.stands_since(parked)
       or parked.approach() is not none
@@ -460,8 +460,12 @@ pub fn add_misdated(edit odometer: Odometer, misdated: Fix, run: [Fix]) -> Bool 
   }
 
   claim if result {
-    odometer.journey
-      == relocated(old odometer.journey, run[run.size - 1], odometer.gate.ignition(), settings)
+    odometer.journey == after_relocation(
+      old odometer.journey,
+      run[run.size - 1],
+      odometer.gate.ignition(),
+      settings,
+    )
   }
 
   claim if result {

@@ -46,15 +46,38 @@ pub fn Journey.new(
   }
 }
 
+// Takes an accepted fix.
 pub fn Journey.add(edit self, fix: Fix, is_relocation: Bool, settings: Settings) {
   proved require fix.time >= @latest.fix.time and @is_consistent(@latest, settings)
-  proved require @suits_its_engine(settings) and @covers_its_gauge()
-  claim @is_consistent(@latest, settings) and @suits_its_engine(settings) and @covers_its_gauge()
-  claim @is_off() == (old self).is_off() and @times_ignition(old self)
+  proved require @is_running_or_parked(settings) and @has_gauged_nothing_after_rest()
+
+  spec wait = fix.time - old @latest.fix.time
+  spec is_unseen = is_relocation or (old self).ends_outage(fix, settings)
+
+  // It stays settled.
+  claim @is_consistent(@latest, settings) and @keeps_up_with(fix, settings)
+  claim @is_running_or_parked(settings) and @has_gauged_nothing_after_rest()
+  claim if (old self).held_back().size < settings.departure_fixes {
+    @held_back().size < settings.departure_fixes
+  }
+
+  // The wait is accounted for.
+  claim @latest.fix == fix and @logbook.start == old @logbook.start
+  claim @latest.unknown
+    == old @latest.unknown
+      + if not @is_off() and (is_unseen or wait > settings.max_gap) { wait } else { 0s }
+
+  // While off, the stop goes on.
+  claim @is_off() == (old self).is_off() and @counts_time_off_since(old self)
   claim if @is_off() { @stands_or_arrives(old self, fix, is_relocation, settings) }
   claim @approach() is none
-  claim @latest.fix == fix and @logbook.start == old @logbook.start
+
+  // Travel is measured.
   claim @gauge.distance >= old @gauge.distance
+  claim if not is_unseen { @counts_step_of_trip(old self, fix, settings) }
+  claim if not is_unseen { @continues_clear_drive(old self, fix, settings) }
+
+  // Noise, breaks and outliers add no distance.
   claim if is_relocation or settings.is_noise(old @gauge.anchor, fix) {
     @gauge.distance == old @gauge.distance
   }
@@ -63,29 +86,20 @@ pub fn Journey.add(edit self, fix: Fix, is_relocation: Bool, settings: Settings)
     @gauge.anchor == old @gauge.anchor or @gauge.anchor == fix
   }
 
-  claim @follows_from(old self, fix, settings) and @skips_outlier(old self, fix, settings)
-  claim if (old self).held_back().size < settings.departure_fixes {
-    @held_back().size < settings.departure_fixes
-  }
-
-  spec wait = fix.time - old @latest.fix.time
-  spec is_unseen = is_relocation or (old self).ends_outage(fix, settings)
-
-  claim if is_unseen or wait > settings.max_outage { @can_rewind_to(old self) }
-  claim if is_unseen and @is_on_trip() { (old self).is_on_trip() }
-
   claim if is_relocation and (old self).is_on_trip() { @gauge.anchor == fix }
   claim if is_unseen or (old self).is_adrift() {
     @gauge.distance == old @gauge.distance
       and (@goes_on_from(fix, settings) or @is_off() and @is_adrift())
   }
 
-  claim if not is_unseen { @measures(old self, fix, settings) }
-  claim if not is_unseen { @holds_back(old self, fix, settings) }
-  claim @stays_with(old self, fix, settings)
-  claim @latest.unknown
-    == old @latest.unknown
-      + if not @is_off() and (is_unseen or wait > settings.max_gap) { wait } else { 0s }
+  claim @measures_nothing_at_stop(old self, fix, settings)
+  claim @adds_no_step_from_outlier(old self, fix, settings)
+  claim @adds_one_step_per_spot(old self, fix, settings) and @holds_back_no_others(old self, fix)
+  claim if not is_unseen { @holds_back_if_left_stop(old self, fix, settings) }
+
+  // A fix that ends a break can be withdrawn.
+  claim if is_unseen or wait > settings.max_outage { @can_rewind_to(old self) }
+  claim if is_unseen and @is_on_trip() { (old self).is_on_trip() }
 
   if @is_off() { return @add_while_off(fix, is_relocation, settings) }
 

@@ -6,52 +6,86 @@ pub spec fn Journey.has_measured_nothing_since(self, before: Journey) -> Bool {
   @gauge.totals() == before.gauge.totals() and @splitter == before.splitter
 }
 
-// A fix that's clear of the noise is a step of a trip that's under way, and takes a clear drive on.
-pub spec fn Journey.measures(self, before: Journey, fix: Fix, settings: Settings) -> Bool {
+// On a trip, a fix that's clear of the noise adds the straight line from the anchor, and takes it.
+pub spec fn Journey.counts_step_of_trip(
+  self,
+  before: Journey,
+  fix: Fix,
+  settings: Settings,
+) -> Bool {
   anchor = before.gauge.anchor
-  (not before.is_on_trip()
-      or settings.is_noise(anchor, fix)
-      or @gauge.anchor == fix
-        and @gauge.distance.units
-          == before.gauge.distance.units + separation(anchor.position(), fix.position()).units)
-    and every track: List<Fix> {
-      every count in 1..track.size {
-        if drives.is_clear(track, settings)
-            and before.has_driven(track, count)
-            and fix == track[count] {
-          @has_driven(track, count + 1)
-        }
-      }
-    }
+  not before.is_on_trip()
+    or settings.is_noise(anchor, fix)
+    or @gauge.anchor == fix
+      and @gauge.distance.units
+        == before.gauge.distance.units + separation(anchor.position(), fix.position()).units
 }
 
-// A fix only brings in itself and those that were held back, which add one step at most if they're
-// all of one spot. On a trip, the anchor keeps up with it.
-pub spec fn Journey.follows_from(self, before: Journey, fix: Fix, settings: Settings) -> Bool {
+// If it had driven part of a clear drive, and this is the next fix, it has driven that too.
+pub spec fn Journey.continues_clear_drive(
+  self,
+  before: Journey,
+  fix: Fix,
+  settings: Settings,
+) -> Bool {
+  every track: List<Fix> {
+    every count in 1..track.size {
+      if drives.is_clear(track, settings)
+          and before.has_driven(track, count)
+          and fix == track[count] {
+        @has_driven(track, count + 1)
+      }
+    }
+  }
+}
+
+// All that's held back is this fix, or was held back before it.
+pub spec fn Journey.holds_back_no_others(self, before: Journey, fix: Fix) -> Bool {
   recent = before.held_back() + [fix]
-  (every held in @held_back() { recent.has(held) })
-    and (not settings.are_noise(recent) or @gauge.is_a_step_from(before.gauge, recent))
-    and (not @is_on_trip() or settings.is_noise(@gauge.anchor, fix))
+  every held in @held_back() { recent.has(held) }
+}
+
+// A fix and those that were held back add one step at most, if they're all of one spot.
+pub spec fn Journey.adds_one_step_per_spot(
+  self,
+  before: Journey,
+  fix: Fix,
+  settings: Settings,
+) -> Bool {
+  recent = before.held_back() + [fix]
+  not settings.are_noise(recent) or @gauge.is_a_step_from(before.gauge, recent)
 }
 
 // At a stop, a fix that hasn't left measures nothing, and leaves none held back.
-pub spec fn Journey.stays_with(self, before: Journey, fix: Fix, settings: Settings) -> Bool {
+pub spec fn Journey.measures_nothing_at_stop(
+  self,
+  before: Journey,
+  fix: Fix,
+  settings: Settings,
+) -> Bool {
   not before.is_at_stop(fix, settings)
     or @is_stopped(settings) and @held_back().is_empty() and @has_measured_nothing_since(before)
 }
 
 // A fix that has left a stop is only held back, unless it makes enough for a departure.
-pub spec fn Journey.holds_back(self, before: Journey, fix: Fix, settings: Settings) -> Bool {
+pub spec fn Journey.holds_back_if_left_stop(
+  self,
+  before: Journey,
+  fix: Fix,
+  settings: Settings,
+) -> Bool {
   applies = before.is_running()
     and before.is_stopped(settings)
     and not before.is_at_stop(fix, settings)
     and before.held_back().size + 1 < settings.departure_fixes
-  not applies or @waits_since(before, settings) and @held_back().size == before.held_back().size + 1
+  not applies
+    or @has_only_held_back_since(before, settings)
+      and @held_back().size == before.held_back().size + 1
 }
 
 // Whether it's at the same stop as an earlier journey, and has done nothing since but hold back
 // fixes.
-pub spec fn Journey.waits_since(self, before: Journey, settings: Settings) -> Bool {
+pub spec fn Journey.has_only_held_back_since(self, before: Journey, settings: Settings) -> Bool {
   @gauge == before.gauge
     and @splitter == before.splitter
     and @is_running()
@@ -63,20 +97,26 @@ pub spec fn Journey.waits_since(self, before: Journey, settings: Settings) -> Bo
 }
 
 // Fixes of one spot that's clear of a doubtful anchor add nothing. They wait, or take its place.
-pub spec fn Journey.skips_outlier(self, before: Journey, fix: Fix, settings: Settings) -> Bool {
+pub spec fn Journey.adds_no_step_from_outlier(
+  self,
+  before: Journey,
+  fix: Fix,
+  settings: Settings,
+) -> Bool {
   first = before.gauge.anchor
   recent = before.held_back() + [fix]
-  applies = before.doubts(first)
+  applies = before.rests_at_lone_fix(first)
     and settings.departure_fixes > 1
     and not settings.is_noise(first, fix)
     and not drives.is_near(first, fix, settings)
     and settings.are_noise(recent)
   not applies
-    or @gauge.distance == before.gauge.distance and (@doubts(first) or recent.has(@gauge.anchor))
+    or @gauge.distance == before.gauge.distance
+      and (@rests_at_lone_fix(first) or recent.has(@gauge.anchor))
 }
 
 // The wait since an earlier journey is time off just if the ignition was off then.
-pub spec fn Journey.times_ignition(self, before: Journey) -> Bool {
+pub spec fn Journey.counts_time_off_since(self, before: Journey) -> Bool {
   wait = @latest.fix.time.micros() - before.latest.fix.time.micros()
   @time_off() == before.time_off() + if before.is_off() { wait } else { 0 }
 }
@@ -114,7 +154,7 @@ pub spec fn Journey.has_arrived_since(self, before: Journey, fix: Fix) -> Bool {
 
 // A signal measures nothing but a departure that was held back, and leaves the object parked. One
 // that ends a gap makes it unknown.
-pub spec fn Journey.follows_signal(
+pub spec fn Journey.is_parked_by_signal(
   self,
   before: Journey,
   signal: Signal,
@@ -127,18 +167,20 @@ pub spec fn Journey.follows_signal(
     and @logbook.start == before.logbook.start
     and @is_parked()
     and @is_off() == (signal.ignition is :off)
-    and @times_ignition(before)
+    and @counts_time_off_since(before)
     and (not before.is_off() or @stands_since(before))
     and @is_adrift() == before.is_adrift()
     and if before.is_leaving(settings) {
       @has_caught_up_with(before, settings)
         and (@approach() is none or @approach() == before.latest.fix)
-        and not (before.doubts(before.gauge.anchor) and settings.are_noise(before.held_back()))
+        and not (before.rests_at_lone_fix(before.gauge.anchor)
+          and settings.are_noise(before.held_back()))
     } else {
       @gauge.anchor == before.gauge.anchor
         and @has_measured_nothing_since(before)
         and @approach() == (if before.is_on_trip() { some(before.latest.fix) } else { none })
-        and (not before.doubts(before.gauge.anchor) or @doubts(before.gauge.anchor))
+        and (not before.rests_at_lone_fix(before.gauge.anchor)
+          or @rests_at_lone_fix(before.gauge.anchor))
     }
 }
 

@@ -5,7 +5,7 @@ part of journey
 pub fn Journey.add_signal(edit self, signal: Signal, settings: Settings) {
   proved require signal.time >= @latest.fix.time and @is_settled(settings)
   proved require @is_off() == (signal.ignition is :on)
-  claim @is_settled(settings) and @follows_signal(old self, signal, settings)
+  claim @is_settled(settings) and @is_parked_by_signal(old self, signal, settings)
 
   here = Fix { ..@latest.fix, time: signal.time }
   match signal.ignition {
@@ -18,7 +18,7 @@ fn Journey.switch_off(edit self, here: Fix, settings: Settings) {
   proved require here.time >= @latest.fix.time and @is_settled(settings) and not @is_off()
   proved require here == Fix { ..@latest.fix, time: here.time }
   claim @is_settled(settings)
-  claim @follows_signal(old self, Signal { time: here.time, ignition: :off }, settings)
+  claim @is_parked_by_signal(old self, Signal { time: here.time, ignition: :off }, settings)
 
   @catch_up(settings)
   last = @latest.fix
@@ -77,12 +77,15 @@ pub fn Journey.is_leaving(self, settings: Settings) -> Bool {
 // that haven't left.
 fn Journey.add_while_off(edit self, fix: Fix, is_relocation: Bool, settings: Settings) {
   proved require fix.time >= @latest.fix.time and @is_consistent(@latest, settings)
-  proved require @is_off() and @suits_its_engine(settings)
-  claim @is_consistent(@latest, settings) and @suits_its_engine(settings)
-  claim @is_off() and @latest.fix == fix and @times_ignition(old self) and @approach() is none
+  proved require @is_off() and @is_running_or_parked(settings)
+  claim @is_consistent(@latest, settings) and @is_running_or_parked(settings)
+  claim @is_off()
+    and @latest.fix == fix
+    and @counts_time_off_since(old self)
+    and @approach() is none
   claim @stands_or_arrives(old self, fix, is_relocation, settings)
   claim @gauge.anchor == old @gauge.anchor or @gauge.anchor == fix
-  claim @skips_outlier(old self, fix, settings)
+  claim @adds_no_step_from_outlier(old self, fix, settings)
   claim if is_relocation or (old self).is_adrift() { @goes_on_from(fix, settings) or @is_adrift() }
 
   if not is_relocation and @is_arrival(fix, settings) { return @arrive(fix, settings) }
@@ -110,9 +113,12 @@ pub fn Journey.is_arrival(self, fix: Fix, settings: Settings) -> Bool {
 // Takes the trip that "off" ended on to a fix, as if that were dated at the signal.
 fn Journey.arrive(edit self, fix: Fix, settings: Settings) {
   proved require fix.time >= @latest.fix.time and @is_consistent(@latest, settings)
-  proved require @is_arrival(fix, settings) and @suits_its_engine(settings)
-  claim @is_consistent(@latest, settings) and @suits_its_engine(settings)
-  claim @is_off() and @latest.fix == fix and @times_ignition(old self) and @approach() is none
+  proved require @is_arrival(fix, settings) and @is_running_or_parked(settings)
+  claim @is_consistent(@latest, settings) and @is_running_or_parked(settings)
+  claim @is_off()
+    and @latest.fix == fix
+    and @counts_time_off_since(old self)
+    and @approach() is none
   claim @has_arrived_since(old self, fix) and @gauge.anchor == fix and @place() == fix.position()
 
   arrival = Mark { ..@latest, fix: Fix { ..fix, time: @latest.fix.time } }

@@ -2,14 +2,13 @@
 
 part of journey
 
-// What holds once a fix or a signal has been added. On a trip, all of the way is measured but for
-// what's inside the noise radius.
+// What holds once a fix or a signal has been added.
 pub spec fn Journey.is_settled(self, settings: Settings) -> Bool {
   @is_consistent(@latest, settings)
-    and @suits_its_engine(settings)
-    and @covers_its_gauge()
+    and @is_running_or_parked(settings)
+    and @has_gauged_nothing_after_rest()
     and @held_back().size < settings.departure_fixes
-    and (not @is_on_trip() or settings.is_noise(@gauge.anchor, @latest.fix))
+    and @keeps_up_with(@latest.fix, settings)
 }
 
 // What holds between any two fixes. It isn't the type's claim, since it needs the settings.
@@ -48,7 +47,7 @@ spec fn Journey.trips_add_up(self) -> Bool {
     and before.descent <= now.descent
 }
 
-spec fn Journey.suits_its_engine(self, settings: Settings) -> Bool {
+spec fn Journey.is_running_or_parked(self, settings: Settings) -> Bool {
   @is_running()
     or @is_parked()
       and @phase is :resting(rest)
@@ -68,7 +67,7 @@ spec fn Journey.has_just_ended_trip(self, rest: Rest, last: Fix) -> Bool {
 }
 
 // A rest lasts until all that the gauge has been given, so outliers can be withdrawn without it.
-spec fn Journey.covers_its_gauge(self) -> Bool {
+spec fn Journey.has_gauged_nothing_after_rest(self) -> Bool {
   @phase is not :resting(rest) or @gauge.time() <= rest.area.until.fix.time
 }
 

@@ -53,7 +53,7 @@ pub spec fn Journey.is_at_stop(self, fix: Fix, settings: Settings) -> Bool {
 }
 
 // Whether it rests at a fix that may be an outlier.
-pub spec fn Journey.doubts(self, first: Fix) -> Bool {
+pub spec fn Journey.rests_at_lone_fix(self, first: Fix) -> Bool {
   @gauge.anchor == first
     and @phase is :resting(rest)
     and rest.may_be_outlier
@@ -63,6 +63,11 @@ pub spec fn Journey.doubts(self, first: Fix) -> Bool {
 // Whether a fix ends an outage, or is treated as if it did. The time off is none.
 pub spec fn Journey.ends_outage(self, fix: Fix, settings: Settings) -> Bool {
   not @is_off() and fix.time - @latest.fix.time > settings.max_outage or @was_moved(fix, settings)
+}
+
+// On a trip, all of the way to this fix is measured but for what's inside the noise radius.
+pub spec fn Journey.keeps_up_with(self, fix: Fix, settings: Settings) -> Bool {
+  not @is_on_trip() or settings.is_noise(@gauge.anchor, fix)
 }
 
 // Nothing from before this fix is left to be measured, but for what's inside its noise radius.
@@ -85,7 +90,12 @@ pub spec fn Journey.has_driven(self, track: [Fix], count: Int) -> Bool {
 }
 
 // What a relocation makes of a journey, or of none yet. Only claims call this.
-pub fn relocated(before: Journey?, fix: Fix, ignition: Ignition, settings: Settings) -> Journey {
+pub fn after_relocation(
+  before: Journey?,
+  fix: Fix,
+  ignition: Ignition,
+  settings: Settings,
+) -> Journey {
   proved require before is not some(journey)
     or fix.time >= journey.latest.fix.time and journey.is_settled(settings)
 

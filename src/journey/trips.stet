@@ -2,6 +2,7 @@
 
 part of journey
 
+// Takes a fix with the ignition on, and departs once enough are held back.
 fn Journey.follow(edit self, mark: Mark, settings: Settings) {
   proved require @is_consistent(mark, settings) and @is_running()
   claim @is_consistent(mark, settings) and @is_running() and @time_off() == (old self).time_off()
@@ -15,15 +16,20 @@ fn Journey.follow(edit self, mark: Mark, settings: Settings) {
     @can_rewind_to(old self) and (not @is_on_trip() or (old self).is_on_trip())
   }
 
-  claim @follows_from(old self, mark.fix, settings) and @skips_outlier(old self, mark.fix, settings)
+  claim @keeps_up_with(mark.fix, settings) and @holds_back_no_others(old self, mark.fix)
+  claim @adds_one_step_per_spot(old self, mark.fix, settings)
+  claim @adds_no_step_from_outlier(old self, mark.fix, settings)
   claim if (old self).held_back().size < settings.departure_fixes {
     @held_back().size < settings.departure_fixes
   }
 
-  claim @measures(old self, mark.fix, settings)
-  claim @stays_with(old self, mark.fix, settings) and @holds_back(old self, mark.fix, settings)
-  claim if (old self).covers_its_gauge() or settings.is_noise(old @gauge.anchor, mark.fix) {
-    @covers_its_gauge()
+  claim @counts_step_of_trip(old self, mark.fix, settings)
+  claim @continues_clear_drive(old self, mark.fix, settings)
+  claim @measures_nothing_at_stop(old self, mark.fix, settings)
+  claim @holds_back_if_left_stop(old self, mark.fix, settings)
+  claim if (old self).has_gauged_nothing_after_rest()
+      or settings.is_noise(old @gauge.anchor, mark.fix) {
+    @has_gauged_nothing_after_rest()
   }
 
   @step(mark, settings)
@@ -45,20 +51,23 @@ fn Journey.step(edit self, mark: Mark, settings: Settings) {
 
   claim @held_back().is_empty() or @held_back() == (old self).held_back() + [mark.fix]
   claim if not @held_back().is_empty() { @gauge == old @gauge and @splitter == old @splitter }
-  claim if (old self).doubts(old @gauge.anchor)
+  claim if (old self).rests_at_lone_fix(old @gauge.anchor)
       and not settings.is_noise(old @gauge.anchor, mark.fix)
       and not drives.is_near(old @gauge.anchor, mark.fix, settings) {
-    @doubts(old @gauge.anchor) and not @held_back().is_empty()
+    @rests_at_lone_fix(old @gauge.anchor) and not @held_back().is_empty()
   }
 
   claim if @is_on_trip() {
     (old self).is_on_trip() and settings.is_noise(@gauge.anchor, mark.fix)
   }
 
-  claim @measures(old self, mark.fix, settings)
-  claim @stays_with(old self, mark.fix, settings) and @holds_back(old self, mark.fix, settings)
-  claim if (old self).covers_its_gauge() or settings.is_noise(old @gauge.anchor, mark.fix) {
-    @covers_its_gauge()
+  claim @counts_step_of_trip(old self, mark.fix, settings)
+  claim @continues_clear_drive(old self, mark.fix, settings)
+  claim @measures_nothing_at_stop(old self, mark.fix, settings)
+  claim @holds_back_if_left_stop(old self, mark.fix, settings)
+  claim if (old self).has_gauged_nothing_after_rest()
+      or settings.is_noise(old @gauge.anchor, mark.fix) {
+    @has_gauged_nothing_after_rest()
   }
 
   match edit @phase {
@@ -88,7 +97,8 @@ fn Journey.step(edit self, mark: Mark, settings: Settings) {
 fn Journey.depart(edit self, rest: Rest, settings: Settings) {
   proved require @phase == :resting(rest)
   proved require rest.held_back.last() is some(last) and @is_consistent(last, settings)
-  claim @is_consistent(rest.held_back[rest.held_back.size - 1], settings) and @covers_its_gauge()
+  claim @is_consistent(rest.held_back[rest.held_back.size - 1], settings)
+    and @has_gauged_nothing_after_rest()
   claim @is_running() and @time_off() == (old self).time_off()
   claim @gauge.distance >= old @gauge.distance
 
@@ -121,7 +131,7 @@ fn Journey.depart(edit self, rest: Rest, settings: Settings) {
   }
 
   for at in 1..rest.held_back.size {
-    invariant @is_consistent(rest.held_back[at - 1], settings) and @covers_its_gauge()
+    invariant @is_consistent(rest.held_back[at - 1], settings) and @has_gauged_nothing_after_rest()
     invariant @is_running() and @time_off() == (old self).time_off()
     invariant @held_back().size < at and every fix in @held_back() { held.has(fix) }
     invariant held.has(@gauge.anchor)
