@@ -123,9 +123,8 @@ pub type Odometer {
   // From just before the latest fix, if that came after more than `max_outage` and no signal has
   // followed it. Only such a fix, or the first, can turn out to be misdated.
   internal readonly bookmark: Bookmark? = none,
-  internal readonly ignored_fixes: Size = 0,
-  // How many of those were held back until the latest accepted fix overruled them.
-  internal readonly overruled: Size = 0,
+  // How many fixes it has been given. Any that the journey doesn't have count as ignored.
+  internal readonly given_fixes: Size = 0,
 }
   claim match @gate.trusted {
     some(fix) => @journey?.latest.fix == Fix { ..fix, time: @gate.or_signal(fix.time) }
@@ -160,7 +159,7 @@ pub fn Odometer.new(options: Settings = Settings {}) -> Odometer {
 // count as ignored.
 pub fn Odometer.add(edit self, fix: Fix) -> Outcome {
   // `base` is the journey that the fix is added to.
-  spec withdraws = (old @gate).withdraws(fix)
+  spec withdraws = (old @gate).shows_misdating(fix)
   spec base = if withdraws { (old self).bookmarked() } else { old @journey }
   spec is_return = old @journey is some(before) and before.is_return(fix, old @gate.settings)
 
@@ -192,28 +191,28 @@ pub fn Odometer.add(edit self, fix: Fix) -> Outcome {
 
   // An ignored fix leaves no trace in what's measured.
   claim if result.is_ignored() { @journey == old @journey } else { @journey?.latest.fix == fix }
-  claim if old @gate.trusted is some(before) and result is :accepted and @overruled == 0 {
+  claim if old @gate.trusted is some(before)
+      and result is :accepted
+      and not @has_withdrawn_outliers(old self, result) {
     @gate.settings.can_reach(before, fix)
   }
 
-  // A fix that's back at a stop is accepted however soon it comes, and no other overrules any.
+  // A fix that's back at a stop is accepted however soon it comes, and no other withdraws outliers.
   claim if is_return and result is not :too_vague and not (old @gate).is_stale(fix) {
     result is :accepted
   }
 
-  claim if result.is_ignored() {
-    @overruled == old @overruled
-  } else if @overruled > 0 {
+  claim if @has_withdrawn_outliers(old self, result) {
     is_return
       and result is :accepted
       and base is some(before)
-      and @overruled == before.held_back().size
+      and @ignored_fixes() == (old self).ignored_fixes() + before.held_back().size
   }
 
   claim if (old @gate.suspects).is_empty()
       and (old @gate).is_possible(fix)
       and result is :accepted {
-    @overruled == 0
+    not @has_withdrawn_outliers(old self, result)
   }
 
   // A good fix isn't turned away, and a relocation has its witnesses.
@@ -223,7 +222,9 @@ pub fn Odometer.add(edit self, fix: Fix) -> Outcome {
 
   claim @gate.baseline == old @gate.baseline
     or not result.is_ignored()
-      and (@gate.baseline == fix or @overruled > 0 and @gate.baseline == old @journey?.gauge.latest)
+      and (@gate.baseline == fix
+        or @has_withdrawn_outliers(old self, result)
+          and @gate.baseline == old @journey?.gauge.latest)
 
   claim if withdraws { result is :relocated }
   claim if result is :relocated {
@@ -244,7 +245,12 @@ pub fn Odometer.add(edit self, fix: Fix) -> Outcome {
   // An outage is never distance, and nor is a move while off. With the ignition on, its time is
   // unwatched, as a gap's and a relocation's are.
   claim if base is some(before) and not result.is_ignored() {
-    since = if @overruled > 0 { before.before_held_back() } else { before.latest }
+    since = if @has_withdrawn_outliers(old self, result) {
+      before.before_held_back()
+    } else {
+      before.latest
+    }
+
     interval = fix.time - since.fix.time
     is_outage = interval > @gate.settings.max_outage or before.was_moved(fix, @gate.settings)
     is_unwatched = not before.is_off()
@@ -260,7 +266,7 @@ pub fn Odometer.add(edit self, fix: Fix) -> Outcome {
       and (result is :relocated
         or before.ends_outage(fix, @gate.settings)
         or before.is_adrift()
-        or @overruled > 0
+        or @has_withdrawn_outliers(old self, result)
           and fix.time - before.before_held_back().fix.time > @gate.settings.max_outage) {
     @distance() == (old self).distance()
       and @journey is some(after)
@@ -336,46 +342,30 @@ pub fn Odometer.add(edit self, fix: Fix) -> Outcome {
     }
 
   claim @gate.settings == old @gate.settings and @gate.signal == old @gate.signal
-  claim @ignored_fixes - old @ignored_fixes
-    == if result.is_ignored() { 1 } else if withdraws { 1 - old @overruled } else { @overruled }
-
-  var outcome = @gate.judge(fix)
-
-  // If the way back to a stop is impossible, it's the fixes that left it that were wrong.
-  var overrules = false
-  if outcome is :jumped | :relocated
-      and @journey is some(current)
-      and current.is_return(fix, @gate.settings) {
-    @gate.accept(fix, from: current.gauge.latest)
-    outcome = :accepted
-    overrules = true
+  claim @given_fixes == old @given_fixes + 1
+  claim if result is :relocated {
+    @journey?.accepted_fixes == (base?.accepted_fixes else 0) + 1
   }
 
-  if outcome.is_ignored() {
-    @ignored_fixes += 1
-    return outcome
-  }
+  @given_fixes += 1
+  verdict = @gate.judge(fix, @journey)
+  outcome = verdict.outcome
+  if outcome.is_ignored() { return outcome }
 
-  // The gate only believes an earlier date if the latest fix was misdated, so that's withdrawn.
-  // It leaves no trace, so the fixes that it overruled count as accepted again.
-  if edit @journey is some(current) and fix.time < current.latest.fix.time {
-    @ignored_fixes += 1 - @overruled
+  // A misdated fix with no bookmark was the track's first.
+  if verdict is :withdraws_misdated and edit @journey is some(current) {
     if @bookmark is some(bookmark) { current.rewind(bookmark) } else { @journey = none }
   }
 
-  @overruled = 0
   if edit @journey is some(current) {
+    // The bookmark comes first, so that the outliers are restored if this fix proves misdated.
     if fix.time - current.latest.fix.time > @gate.settings.max_outage {
       @bookmark = current.bookmark()
     } else if @bookmark is not none {
       @bookmark = none
     }
 
-    if overrules {
-      @overruled = current.withdraw_outliers()
-      @ignored_fixes += @overruled
-    }
-
+    if verdict is :withdraws_outliers { current.withdraw_outliers() }
     current.add(fix, outcome is :relocated, @gate.settings)
   } else {
     @journey = Journey(fix, outcome is :relocated, @gate.ignition(), @gate.settings)
@@ -409,7 +399,7 @@ pub fn Odometer.add_signal(edit self, signal: Signal) -> SignalOutcome {
   }
 
   claim @gate.settings == old @gate.settings and @gate.trusted == old @gate.trusted
-  claim @ignored_fixes == old @ignored_fixes
+  claim @ignored_fixes() == (old self).ignored_fixes()
 
   outcome = @gate.judge_signal(signal)
   if outcome.is_ignored() { return outcome }
@@ -433,9 +423,17 @@ pub fn Odometer.distance(self) -> Meters { @journey?.gauge.distance else 0 }
 // The fix that distance is being measured from.
 pub fn Odometer.anchor(self) -> Fix? { @journey?.gauge.anchor }
 
+// How many fixes were ignored, including those that were accepted and then withdrawn.
+internal fn Odometer.ignored_fixes(self) -> Int { @given_fixes - (@journey?.accepted_fixes else 0) }
+
 // The journey before the latest fix, if there is a bookmark.
 internal spec fn Odometer.bookmarked(self) -> Journey? {
   if @bookmark is some(bookmark) { some(bookmark.journey) } else { none }
+}
+
+// Whether the fix that was added since an earlier odometer withdrew outliers.
+spec fn Odometer.has_withdrawn_outliers(self, before: Odometer, outcome: Outcome) -> Bool {
+  outcome is :accepted and @ignored_fixes() != before.ignored_fixes()
 }
 
 // The time so far that was spent in gaps, outages and relocations with the ignition on.
@@ -448,7 +446,7 @@ pub fn Odometer.is_stopped(self) -> Bool {
 
 // Sums up the track as if it ended at the latest fix or signal. More may be added afterward.
 pub fn Odometer.summary(self) -> Summary {
-  claim result.distance == @distance() and result.ignored_fixes == @ignored_fixes
+  claim result.distance == @distance() and result.ignored_fixes == @ignored_fixes()
   claim result.times_add_up() and result.parts_agree() and result.has_splits_for(@gate.settings)
   claim result.unknown >= @unwatched()
   claim if @journey is some(current) {
@@ -456,7 +454,7 @@ pub fn Odometer.summary(self) -> Summary {
       and result.off.micros() == current.time_off()
       and splitter.are_within(result.splits, current.logbook.start, current.latest.fix.time)
   } else {
-    result == Summary { ignored_fixes: @ignored_fixes }
+    result == Summary { ignored_fixes: @ignored_fixes() }
   }
 
   claim if @journey is some(current) {
@@ -476,7 +474,7 @@ pub fn Odometer.summary(self) -> Summary {
       and stop.end == current.latest.fix.time
   }
 
-  current = @journey else return Summary { ignored_fixes: @ignored_fixes }
+  current = @journey else return Summary { ignored_fixes: @ignored_fixes() }
   book = current.closed_logbook(@gate.settings)
   Summary {
     distance: @distance(),
@@ -490,7 +488,7 @@ pub fn Odometer.summary(self) -> Summary {
     trips: book.trips,
     stops: book.stops,
     splits: current.splitter.splits,
-    ignored_fixes: @ignored_fixes,
+    ignored_fixes: @ignored_fixes(),
   }
 }
 
@@ -519,7 +517,7 @@ pub fn summarize(track: [Fix], options: Settings = Settings {}) -> Summary {
     }
 
     invariant if options.is_plausible(track) and at > 0 {
-      odometer.ignored_fixes == 0
+      odometer.ignored_fixes() == 0
         and odometer.gate.suspects.is_empty()
         and (any i in 0..at { odometer.gate.baseline == track[i] })
         and odometer.journey is some(current)

@@ -212,7 +212,8 @@ test "a million jumps in a row take only seconds, in any order" {
 
   // No silence is over a second, though time alone would bring these within reach.
   for i in 0..100_000 { _ = odometer.add(fix(1_000_000 - i, 91)) }
-  expect odometer.ignored_fixes == 1_100_002 and odometer.add(fix(1_000_001, 0)) == :accepted
+  expect odometer.summary().ignored_fixes == 1_100_002
+    and odometer.add(fix(1_000_001, 0)) == :accepted
 }
 
 test "a relocation ends a stop without making a trip" {

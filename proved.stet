@@ -213,7 +213,7 @@ pub fn distance_added_by_outliers(edit odometer: Odometer, outliers: [Fix], fix:
       and every suspect in odometer.gate.suspects { suspect.time < fix.time }
 
     // Each outlier is either ignored or held back.
-    prove not odometer.gate.withdraws(outlier)
+    prove not odometer.gate.shows_misdating(outlier)
     prove old odometer.journey is some(stop) and not stop.is_at_stop(outlier, settings)
     prove odometer.journey is some(current) and not current.is_at_stop(outlier, settings)
     spec earlier = odometer.journey
@@ -226,7 +226,7 @@ pub fn distance_added_by_outliers(edit odometer: Odometer, outliers: [Fix], fix:
   }
 
   // The true fix can only be ignored if none was held back.
-  prove not odometer.gate.withdraws(fix) and not odometer.gate.is_stale(fix)
+  prove not odometer.gate.shows_misdating(fix) and not odometer.gate.is_stale(fix)
   prove odometer.journey is some(current) and current.is_at_stop(fix, settings)
   prove odometer.journey is some(current)
     and (current.held_back().is_empty() or current.is_return(fix, settings))
@@ -367,7 +367,7 @@ pub fn add_after_off(edit odometer: Odometer, off: Moment, fix: Fix) -> Outcome?
   spec settings = odometer.gate.settings
 
   if odometer.add_signal(Signal { time: off, ignition: :off }).is_ignored() { return none }
-  prove not odometer.gate.withdraws(fix)
+  prove not odometer.gate.shows_misdating(fix)
   prove old odometer.journey is some(drive)
     and odometer.journey is some(parked)
     and parked.approach() == drive.latest.fix
@@ -469,10 +469,10 @@ pub fn add_misdated(edit odometer: Odometer, misdated: Fix, run: [Fix]) -> Bool 
   }
 
   claim if result {
-    odometer.ignored_fixes == old odometer.ignored_fixes + run.size
+    odometer.ignored_fixes() == (old odometer).ignored_fixes() + run.size
   }
 
-  prove not odometer.gate.withdraws(misdated) by { prove misdated.time > run[0].time }
+  prove not odometer.gate.shows_misdating(misdated) by { prove misdated.time > run[0].time }
   if odometer.add(misdated).is_ignored() { return false }
   for at, fix in run[..run.size - 1] {
     invariant odometer.gate.trusted == misdated
@@ -480,10 +480,10 @@ pub fn add_misdated(edit odometer: Odometer, misdated: Fix, run: [Fix]) -> Bool 
     invariant odometer.gate.objectors == run[..at]
       and odometer.gate.signal == old odometer.gate.signal
     invariant odometer.bookmarked() == old odometer.journey
-    invariant odometer.ignored_fixes == old odometer.ignored_fixes + odometer.overruled + at
+    invariant odometer.given_fixes == old odometer.given_fixes + 1 + at
 
     // Each of these is only an objection. Saying so keeps the proof short.
-    prove odometer.gate.is_objection(fix) and not odometer.gate.withdraws(fix)
+    prove odometer.gate.is_objection(fix) and not odometer.gate.shows_misdating(fix)
     _ = odometer.add(fix)
   }
 

@@ -1,6 +1,7 @@
 // Decides which fixes and signals to believe.
 
 import ./fixes { Fix, separation }
+import ./journey { Journey }
 import ./settings { Settings }
 import ./signals { Ignition, Signal, SignalOutcome }
 import ./silences { Silences }
@@ -17,6 +18,19 @@ pub table Outcome.is_ignored(self) -> Bool {
   :accepted or :relocated                => false
   :jumped or :too_vague or :out_of_order => true
 }
+
+// A fix's outcome, along with which accepted fixes it withdraws.
+pub table Verdict    | outcome: Outcome {
+  accepted           | :accepted
+  withdraws_outliers | :accepted
+  relocated          | :relocated
+  withdraws_misdated | :relocated
+  jumped             | :jumped
+  too_vague          | :too_vague
+  out_of_order       | :out_of_order
+}
+
+pub fn Verdict.is_ignored(self) -> Bool { @outcome.is_ignored() }
 
 // `suspects` holds a fix that jumped, and then the later ones that agree with it.
 pub type Gate {
@@ -53,33 +67,40 @@ pub fn Gate.new(settings: Settings) -> Gate {
   Gate { settings, trusted: none, baseline: none, suspects: [] }
 }
 
-pub fn Gate.judge(edit self, fix: Fix) -> Outcome {
+// All that it asks of the journey is whether a fix that would be a jump is back at a stop.
+pub fn Gate.judge(edit self, fix: Fix, journey: Journey?) -> Verdict {
+  spec is_return = journey is some(before) and before.is_return(fix, old @settings)
+
   claim @settings == old @settings and @signal == old @signal
   claim if not result.is_ignored() { not @is_before_signal(fix) }
   claim @trusted == if result.is_ignored() { old @trusted } else { some(fix) }
-  claim @baseline == old @baseline or @baseline == fix and not result.is_ignored()
+  claim @baseline == old @baseline
+    or @baseline == fix and not result.is_ignored()
+    or @baseline == journey?.gauge.latest and result is :withdraws_outliers
   claim (result is :too_vague) == (fix.accuracy > @settings.worst_accuracy)
 
-  spec withdraws = (old self).withdraws(fix)
-
   // Time only goes back when the trusted fix is withdrawn, and then not past the one before it.
-  claim if withdraws { result is :relocated }
-  claim if old @trusted is some(before) and not result.is_ignored() and not withdraws {
+  claim (result is :withdraws_misdated) == (old self).shows_misdating(fix)
+  claim if old @trusted is some(before) and result is :accepted | :withdraws_outliers | :relocated {
     fix.time > before.time
   }
 
-  claim @tracks_dates(old self, fix, result)
+  claim @tracks_dates(old self, fix, result.outcome)
 
-  // Only a relocation gets past the speed limit, and only at the end of a run of fixes that agree.
+  // A fix that's back at a stop is no jump, and no other withdraws outliers.
+  claim if is_return { result is not :jumped | :relocated }
+  claim if result is :withdraws_outliers { is_return }
+
+  // Otherwise only a relocation gets past the speed limit, at the end of a run of fixes that agree.
   claim if result is :accepted { (old self).is_possible(fix) }
-  claim if result is :relocated and not withdraws {
+  claim if result is :relocated {
     (old @suspects).size == @settings.relocation_fixes
       and (old @suspects).last() is some(latest)
       and @settings.can_reach(latest, fix)
   }
 
   // The run is made of fixes that were offered since the last one that was believed.
-  claim match result {
+  claim match result.outcome {
     :accepted | :relocated => @suspects.is_empty()
     :jumped => @suspects == [fix] or @suspects == before_time(old @suspects, fix.time) + [fix]
     :too_vague | :out_of_order => @suspects == old @suspects
@@ -92,7 +113,7 @@ pub fn Gate.judge(edit self, fix: Fix) -> Outcome {
 
   // Nothing keeps a run from starting, or from growing.
   claim (result is :out_of_order)
-    == (result is not :too_vague and (old self).is_stale(fix) and not withdraws)
+    == ((old self).is_stale(fix) and result is not :too_vague | :withdraws_misdated)
   claim if result is :jumped
       and (old @suspects).last() is some(latest)
       and @settings.can_reach(latest, fix) {
@@ -124,27 +145,31 @@ pub fn Gate.judge(edit self, fix: Fix) -> Outcome {
 
   // A suspect's clock is as doubtful as its place. One that's dated far ahead mustn't hold up the
   // run, or the jump would pass as travel once it came within reach.
-  if @suspects[..earlier].last() is some(suspect)
-      and @settings.can_reach(suspect, fix)
-      and (not is_in_reach or sides_with(suspect, trusted, fix, @settings)) {
-    if earlier == @settings.relocation_fixes {
-      @trust(fix, baseline: fix)
-      return :relocated
-    }
-
-    @suspects.truncate(earlier)
-    @suspects.push(fix)
-    @break_silence(trusted, fix)
-    return :jumped
-  }
-
-  if is_in_reach {
-    @accept(fix, baseline)
+  joins_run = @suspects[..earlier].last() is some(suspect)
+    and @settings.can_reach(suspect, fix)
+    and (not is_in_reach or sides_with(suspect, trusted, fix, @settings))
+  if is_in_reach and not joins_run {
+    @accept(fix, from: baseline)
     return :accepted
   }
 
-  @jumps_disagree = not @suspects.is_empty()
-  @suspects = [fix]
+  // If the way back to a stop is impossible, it's the fixes that left it that were wrong.
+  if journey is some(current) and current.is_return(fix, @settings) {
+    @accept(fix, from: current.gauge.latest)
+    return :withdraws_outliers
+  }
+
+  if not joins_run {
+    @jumps_disagree = not @suspects.is_empty()
+    @suspects = [fix]
+  } else if earlier < @settings.relocation_fixes {
+    @suspects.truncate(earlier)
+    @suspects.push(fix)
+  } else {
+    @trust(fix, baseline: fix)
+    return :relocated
+  }
+
   @break_silence(trusted, fix)
   :jumped
 }
@@ -171,7 +196,7 @@ pub fn Gate.ignition(self) -> Ignition { @signal?.ignition else :on }
 
 // Ignores a fix that's no later than the trusted one, unless it's the last of a run that shows that
 // one to be misdated. Then it takes that one's place.
-fn Gate.judge_late(edit self, trusted: Fix, fix: Fix) -> Outcome {
+fn Gate.judge_late(edit self, trusted: Fix, fix: Fix) -> Verdict {
   proved require @trusted == trusted and fix.accuracy <= @settings.worst_accuracy
   proved require not @is_before_signal(fix)
 
@@ -191,7 +216,7 @@ fn Gate.judge_late(edit self, trusted: Fix, fix: Fix) -> Outcome {
   }
 
   @trust(fix, baseline: fix)
-  :relocated
+  :withdraws_misdated
 }
 
 // Whether a fix would be in order but for the trusted one, and is too far before it to be just
@@ -251,7 +276,7 @@ pub spec fn Gate.is_objection(self, fix: Fix) -> Bool {
 }
 
 // Whether a fix completes a run that contradicts the trusted one's date.
-pub spec fn Gate.withdraws(self, fix: Fix) -> Bool {
+pub spec fn Gate.shows_misdating(self, fix: Fix) -> Bool {
   @is_objection(fix)
     and @objectors.size == @settings.relocation_fixes
     and @objectors.last() is some(latest)
@@ -260,7 +285,7 @@ pub spec fn Gate.withdraws(self, fix: Fix) -> Bool {
 
 // The objectors are the latest accurate fixes in a row, and nothing keeps their run from growing.
 pub spec fn Gate.tracks_dates(self, before: Gate, fix: Fix, outcome: Outcome) -> Bool {
-  withdraws = before.withdraws(fix)
+  withdraws = before.shows_misdating(fix)
   previous = if outcome.is_ignored() or withdraws { before.previous } else { before.trusted?.time }
   @previous == previous
     and if outcome is :too_vague {

@@ -1,8 +1,11 @@
 import ./samples { fix, off, on, parked }
 
+// Judges a fix that isn't back at a stop.
+fn Gate.outcome_of(edit self, fix: Fix) -> Outcome { @judge(fix, journey: none).outcome }
+
 fn outcomes(track: [Fix], settings: Settings = Settings {}) -> List<Outcome> {
   var gate = Gate(settings)
-  track.map(next => gate.judge(next))
+  track.map(next => gate.outcome_of(next))
 }
 
 // The outcomes of fixes at these places, a second apart.
@@ -145,7 +148,7 @@ fn outcomes_after_outage(track: [Fix], settings: Settings = Settings {}) -> List
 
 fn relocates_at(track: [Fix]) -> Int? { outcomes_after_outage(track).find(:relocated) }
 
-test "a date is overruled by more than relocation_fixes fixes, from any place" {
+test "a misdated fix is withdrawn by more than relocation_fixes fixes, from any place" {
   expect outcomes_after_outage(parked(1, 5, each(0, 9_000_000)))
     == [:out_of_order, :out_of_order, :out_of_order, :relocated, :accepted]
   expect outcomes_after_outage(parked(1, 2, 0), Settings { relocation_fixes: 1 })
@@ -172,7 +175,7 @@ test "a vague fix or a repeat is no witness against a date, and doesn't break th
   expect relocates_at(parked(1, 2, 0) + [other] + parked(4, 9, 0)) == 4
 }
 
-test "the fix that overrules a date may be overruled in turn, but no earlier one" {
+test "the fix that withdraws a misdated one may be withdrawn in turn, but no earlier one" {
   expect outcomes_after_outage(parked(2000, 2003, 0) + parked(1, 4, 0))[7] == :relocated
   expect outcomes_after_outage(parked(1, 4, 0) + parked(-2000, -1990, 0))
       .find_last_where(o => o is :relocated)
@@ -188,36 +191,37 @@ test "a signal is ignored if it repeats the present state, which starts on" {
 
 test "a signal is ignored if it's dated before the latest accepted fix or signal" {
   var gate = Gate(Settings {})
-  for next in [fix(10, 0), fix(20, 9000), fix(30, 0, accuracy: 51)] { _ = gate.judge(next) }
+  for next in [fix(10, 0), fix(20, 9000), fix(30, 0, accuracy: 51)] { _ = gate.outcome_of(next) }
   expect [off(9), off(10), on(15), off(14), off(15)].map(signal => gate.judge_signal(signal))
     == [:out_of_order, :accepted, :accepted, :out_of_order, :accepted]
 }
 
 test "an accurate fix that's dated before the latest accepted signal is out of order" {
   var gate = Gate(Settings {})
-  if each(false, true) { _ = gate.judge(fix(0, 0)) }
+  if each(false, true) { _ = gate.outcome_of(fix(0, 0)) }
   _ = gate.judge_signal(off(10))
-  expect [fix(9, 0, accuracy: 51), fix(9, 0), fix(10, 0), fix(10, 1)].map(next => gate.judge(next))
-    == [:too_vague, :out_of_order, :accepted, :out_of_order]
+  expect [fix(9, 0, accuracy: 51), fix(9, 0), fix(10, 0), fix(10, 1)].map(
+    next => gate.outcome_of(next)
+  ) == [:too_vague, :out_of_order, :accepted, :out_of_order]
 }
 
 test "a jump's run goes on through a signal" {
   var gate = Gate(Settings {})
-  for next in [fix(0, 0)] + parked(1, 3, 5000) { _ = gate.judge(next) }
-  expect gate.judge_signal(off(4)) == :accepted and gate.judge(fix(4, 5000)) == :relocated
+  for next in [fix(0, 0)] + parked(1, 3, 5000) { _ = gate.outcome_of(next) }
+  expect gate.judge_signal(off(4)) == :accepted and gate.outcome_of(fix(4, 5000)) == :relocated
 }
 
 test "a fix that's dated before a signal is no witness against a date, and breaks the run" {
   var gate = Gate(Settings {})
-  _ = gate.judge(fix(0, 0))
+  _ = gate.outcome_of(fix(0, 0))
   _ = gate.judge_signal(off(10))
   track = [fix(5000, 0)] + parked(6, 12, 0) + [fix(9, 0)] + parked(13, 20, 0)
-  expect track.map(next => gate.judge(next)).find(:relocated) == 12
+  expect track.map(next => gate.outcome_of(next)).find(:relocated) == 12
 }
 
 test "an accepted signal ends a run against a date, and an ignored one doesn't" {
   var gate = Gate(Settings {})
-  for next in [fix(0, 0), fix(5000, 0)] + parked(1, 3, 0) { _ = gate.judge(next) }
+  for next in [fix(0, 0), fix(5000, 0)] + parked(1, 3, 0) { _ = gate.outcome_of(next) }
   is_ignored = gate.judge_signal(each(on(5000), off(3), off(5000))).is_ignored()
-  expect gate.judge(fix(4, 0)) == if is_ignored { :relocated } else { :out_of_order }
+  expect gate.outcome_of(fix(4, 0)) == if is_ignored { :relocated } else { :out_of_order }
 }

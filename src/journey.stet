@@ -21,6 +21,8 @@ pub type Journey {
   pub readonly splitter: Splitter,
   pub readonly logbook: Logbook,
   pub readonly latest: Mark,
+  // How many fixes it has been given, less those that were withdrawn.
+  pub readonly accepted_fixes: Size = 1,
   phase: Phase,
 }
 
@@ -61,7 +63,8 @@ pub fn Journey.add(edit self, fix: Fix, is_relocation: Bool, settings: Settings)
     @held_back().size < settings.departure_fixes
   }
 
-  // The wait is accounted for.
+  // The fix and the wait for it are accounted for.
+  claim @accepted_fixes == old @accepted_fixes + 1
   claim @latest.fix == fix and @logbook.start == old @logbook.start
   claim @latest.unknown
     == old @latest.unknown
@@ -101,6 +104,7 @@ pub fn Journey.add(edit self, fix: Fix, is_relocation: Bool, settings: Settings)
   claim if is_unseen or wait > settings.max_outage { @can_rewind_to(old self) }
   claim if is_unseen and @is_on_trip() { (old self).is_on_trip() }
 
+  @accepted_fixes += 1
   if @is_off() { return @add_while_off(fix, is_relocation, settings) }
 
   is_outage = fix.time - @latest.fix.time > settings.max_outage or @was_moved(fix, settings)

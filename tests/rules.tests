@@ -103,20 +103,20 @@ type Ledger {
   gate: Gate,
   accepted: List<Entry> = [],
   // The outliers that the latest accepted fix withdrew.
-  overruled: List<Entry> = [],
+  withdrawn: List<Entry> = [],
 }
 
 // Gives a fix to the odometer, and works out what it withdraws.
 fn Ledger.add(edit self, edit meter: Odometer, fix: Fix) -> Outcome {
   before = copy meter
-  otherwise = @gate.judge(fix)
+  otherwise = @gate.judge(fix, journey: none).outcome
   outcome = meter.add(fix)
 
-  var overruled = List<Entry>()
+  var withdrawn = List<Entry>()
   if otherwise is :jumped | :relocated and @returns_to(fix, before) is some((origin, held_from)) {
     expect outcome == :accepted
     @gate.accept(fix, origin)
-    overruled = @accepted.split_off(held_from)
+    withdrawn = @accepted.split_off(held_from)
   } else {
     expect outcome == otherwise
   }
@@ -127,10 +127,10 @@ fn Ledger.add(edit self, edit meter: Odometer, fix: Fix) -> Outcome {
   if @accepted.last() is some(latest) and fix.time < latest.time {
     expect latest.fix is not none and latest.time - fix.time > @gate.settings.max_outage
     _ = @accepted.pop()
-    @accepted += @overruled
+    @accepted += @withdrawn
   }
 
-  @overruled = overruled
+  @withdrawn = withdrawn
   is_relocation = outcome is :relocated
   @accepted.push(Entry { time: fix.time, fix, ignition: @gate.ignition(), is_relocation })
   outcome

@@ -75,6 +75,7 @@ pub spec fn Bookmark.is_faithful(self) -> Bool {
   @gauge == @journey.gauge
     and @logbook == @journey.logbook.bookmark()
     and @latest == @journey.latest
+    and @accepted_fixes == @journey.accepted_fixes
     and @phase == @journey.phase
 }
 

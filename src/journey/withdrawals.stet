@@ -13,13 +13,12 @@ pub fn Journey.is_return(self, fix: Fix, settings: Settings) -> Bool {
     and settings.can_reach(@gauge.latest, fix)
 }
 
-// Goes back to before the fixes that are held back, and says how many there were.
-pub fn Journey.withdraw_outliers(edit self) -> Size {
+// Goes back to before the fixes that are held back.
+pub fn Journey.withdraw_outliers(edit self) {
   :resting(rest) = edit @phase else panic("fixes are only held back at a rest")
-  count = rest.held_back.size
+  @accepted_fixes -= rest.held_back.size
   rest.drop_held_back()
   @latest = rest.area.until
-  count
 }
 
 // What it takes to withdraw a fix that ends an outage. A copy of the journey would do, but a
@@ -28,6 +27,7 @@ pub type Bookmark {
   gauge: Gauge,
   logbook: logbook.Bookmark,
   latest: Mark,
+  accepted_fixes: Size,
   phase: Phase,
   pub readonly journey: ProofOnly<Journey>,
 }
@@ -39,6 +39,7 @@ pub fn Journey.bookmark(self) -> Bookmark {
     gauge: @gauge,
     logbook: @logbook.bookmark(),
     latest: @latest,
+    accepted_fixes: @accepted_fixes,
     phase: @phase,
     journey: proof_only(self),
   }
@@ -51,5 +52,6 @@ pub fn Journey.rewind(edit self, to: Bookmark) {
   @gauge = to.gauge
   @logbook.rewind(to.logbook, proof_only(to.journey.logbook))
   @latest = to.latest
+  @accepted_fixes = to.accepted_fixes
   @phase = to.phase
 }
