@@ -3,6 +3,9 @@
 
 pub module
 
+// Only claims use these.
+part src/odometer/promises, src/odometer/proof_steps
+
 import ./src/drives
 import ./src/fixes
 import ./src/gate { Gate }
@@ -95,27 +98,6 @@ pub fn Summary.without_shuffles(self, length: ShuffleLength) -> Summary {
   }
 }
 
-spec fn Summary.times_add_up(self) -> Bool {
-  @moving >= 0s
-    and @stopped >= @off >= 0s
-    and @unknown >= 0s
-    and @moving.micros() + @stopped.micros() + @unknown.micros() == @elapsed.micros()
-}
-
-// The trips and stops agree with the totals, and never overlap.
-spec fn Summary.parts_agree(self) -> Bool {
-  @moving.micros() == @trips.sum(trip => trip.moving.micros())
-    and @stopped.micros() == @stops.sum(stop => stop.stopped.micros())
-    and logbook.are_off_for(@stops, @off)
-    and logbook.add_up_to(@trips, @distance, @climb, @descent)
-    and logbook.are_fully_timed(@trips, @stops)
-    and logbook.are_in_sequence(@trips, @stops)
-}
-
-spec fn Summary.has_splits_for(self, options: Settings) -> Bool {
-  splitter.are_complete(@splits, @distance, options) and splitter.are_in_order(@splits)
-}
-
 // Follows one object. There's no journey until a fix has been accepted.
 pub type Odometer {
   internal readonly gate: Gate,
@@ -158,194 +140,26 @@ pub fn Odometer.new(options: Settings = Settings {}) -> Odometer {
 // as misdated, and a fix that's back at a stop may withdraw the outliers before it. Those then
 // count as ignored.
 pub fn Odometer.add(edit self, fix: Fix) -> Outcome {
-  // `base` is the journey that the fix is added to.
-  spec withdraws = (old @gate).shows_misdating(fix)
-  spec base = if withdraws { (old self).bookmarked() } else { old @journey }
-  spec is_return = old @journey is some(before) and before.is_return(fix, old @gate.settings)
-
+  // src/odometer/promises.stet spells out what users can rely on.
   claim @distance() >= (old self).distance()
-  claim if result is not :accepted { @distance() == (old self).distance() }
-  claim if (old self).anchor() is some(anchor) and @gate.settings.is_noise(anchor, fix) {
-    @distance() == (old self).distance()
-  }
+  claim @adds_distance_only_for_travel(old self, fix, result)
+  claim @counts_step_of_trip(old self, fix, result)
+  claim @goes_on_after_break(old self, fix, result)
+  claim @gives_outcome_for_cause(old self, fix, result)
+  claim @only_counts_ignored_fix(old self, result)
+  claim @withdraws_outliers_only_on_return(old self, fix, result)
+  claim @accounts_for_wait(old self, fix, result)
+  claim @stays_stopped_while_off(old self, fix, result)
 
-  claim if base is some(before)
-      and (result is :relocated or @gate.settings.is_noise(before.gauge.anchor, fix)) {
-    @anchor() == before.gauge.anchor or @anchor() == fix
-  }
-
-  claim if (old self).anchor() is none {
-    @distance() == 0 and (@anchor() is none or @anchor() == fix)
-  }
-
-  // On a trip, a step that's beyond the noise is counted in full.
-  claim if base is some(before)
-      and before.is_on_trip()
-      and result is :accepted
-      and fix.time - before.latest.fix.time <= @gate.settings.max_outage
-      and not @gate.settings.is_noise(before.gauge.anchor, fix) {
-    @anchor() == fix
-      and @distance()
-        == before.gauge.distance + fixes.separation(before.gauge.anchor.position(), fix.position())
-  }
-
-  // An ignored fix leaves no trace in what's measured.
-  claim if result.is_ignored() { @journey == old @journey } else { @journey?.latest.fix == fix }
-  claim if old @gate.trusted is some(before)
-      and result is :accepted
-      and not @has_withdrawn_outliers(old self, result) {
-    @gate.settings.can_reach(before, fix)
-  }
-
-  // A fix that's back at a stop is accepted however soon it comes, and no other withdraws outliers.
-  claim if is_return and result is not :too_vague and not (old @gate).is_stale(fix) {
-    result is :accepted
-  }
-
-  claim if @has_withdrawn_outliers(old self, result) {
-    is_return
-      and result is :accepted
-      and base is some(before)
-      and @ignored_fixes() == (old self).ignored_fixes() + before.held_back().size
-  }
-
-  claim if (old @gate.suspects).is_empty()
-      and (old @gate).is_possible(fix)
-      and result is :accepted {
-    not @has_withdrawn_outliers(old self, result)
-  }
-
-  // A good fix isn't turned away, and a relocation has its witnesses.
-  claim if fix.accuracy <= @gate.settings.worst_accuracy and (old @gate.suspects).is_empty() {
-    (result is :accepted) == ((old @gate).is_possible(fix) or is_return)
-  }
-
-  claim @gate.baseline == old @gate.baseline
-    or not result.is_ignored()
-      and (@gate.baseline == fix
-        or @has_withdrawn_outliers(old self, result)
-          and @gate.baseline == old @journey?.gauge.latest)
-
-  claim if withdraws { result is :relocated }
+  // A misdated fix that's withdrawn leaves no trace in what's measured.
   claim if result is :relocated {
-    @journey == after_relocation(base, fix, @gate.ignition(), @gate.settings)
+    @journey == after_relocation((old self).base_for(fix), fix, @gate.ignition(), @gate.settings)
   }
 
-  claim if result is :relocated and not withdraws {
-    (old @gate.suspects).size == @gate.settings.relocation_fixes
-      and (old @gate.suspects).last() is some(witness)
-      and @gate.settings.can_reach(witness, fix)
-  }
-
-  // A fix is only ignored for the reason that's given.
-  claim (result is :too_vague) == (fix.accuracy > @gate.settings.worst_accuracy)
-  claim (result is :out_of_order)
-    == (result is not :too_vague and (old @gate).is_stale(fix) and not withdraws)
-
-  // An outage is never distance, and nor is a move while off. With the ignition on, its time is
-  // unwatched, as a gap's and a relocation's are.
-  claim if base is some(before) and not result.is_ignored() {
-    since = if @has_withdrawn_outliers(old self, result) {
-      before.before_held_back()
-    } else {
-      before.latest
-    }
-
-    interval = fix.time - since.fix.time
-    is_outage = interval > @gate.settings.max_outage or before.was_moved(fix, @gate.settings)
-    is_unwatched = not before.is_off()
-      and (is_outage or result is :relocated or interval > @gate.settings.max_gap)
-    (not is_outage or @distance() == (old self).distance())
-      and @unwatched() == since.unknown + if is_unwatched { interval } else { 0s }
-  }
-
-  // Nor is a jump or an outage counted later, since measuring goes on from the far side of it.
-  // While off, that waits for a fix that's at the stop, or else for the first after "on".
-  claim if base is some(before)
-      and not result.is_ignored()
-      and (result is :relocated
-        or before.ends_outage(fix, @gate.settings)
-        or before.is_adrift()
-        or @has_withdrawn_outliers(old self, result)
-          and fix.time - before.before_held_back().fix.time > @gate.settings.max_outage) {
-    @distance() == (old self).distance()
-      and @journey is some(after)
-      and (after.goes_on_from(fix, @gate.settings) or after.is_off() and after.is_adrift())
-  }
-
-  // While off, the stop goes on whatever the fix says, and only the first may be an arrival. No
-  // other time is time off.
-  claim if base is some(before) and not result.is_ignored() {
-    @journey is some(after)
-      and after.counts_time_off_since(before)
-      and after.approach() is none
-      and (not before.is_off()
-        or after.stands_or_arrives(before, fix, result is :relocated, @gate.settings))
-  }
-
-  // The laws about whole tracks, in `summarize` and proved.stet, rest on these.
-  claim if base is some(before) and not result.is_ignored() {
-    @journey is some(after)
-      and after.holds_back_no_others(before, fix)
-      and after.adds_one_step_per_spot(before, fix, @gate.settings)
-      and after.keeps_up_with(fix, @gate.settings)
-      and after.adds_no_step_from_outlier(before, fix, @gate.settings)
-      and after.measures_nothing_at_stop(before, fix, @gate.settings)
-  }
-
-  claim if base is some(before)
-      and result is :accepted
-      and not before.ends_outage(fix, @gate.settings) {
-    @journey is some(after)
-      and after.counts_step_of_trip(before, fix, @gate.settings)
-      and after.continues_clear_drive(before, fix, @gate.settings)
-      and after.holds_back_if_left_stop(before, fix, @gate.settings)
-  }
-
-  claim if base is none and not result.is_ignored() {
-    @journey == Journey(fix, result is :relocated, @gate.ignition(), @gate.settings)
-  }
-
-  claim if not result.is_ignored() { @gate.suspects.is_empty() }
-  claim if result is :jumped { @gate.suspects.last() == fix }
-  claim @gate.suspects.size <= (old @gate.suspects).size + 1
-  claim if result is :too_vague | :out_of_order { @gate.suspects == old @gate.suspects }
-  claim if result is :jumped
-      and (old @gate.suspects).last() is some(latest)
-      and @gate.settings.can_reach(latest, fix) {
-    @gate.suspects.size == (old @gate.suspects).size + 1
-  }
-
-  claim @gate.trusted == if result.is_ignored() { old @gate.trusted } else { some(fix) }
-  claim if result is :relocated and base is some(before) and before.is_on_trip() {
-    @anchor() == fix
-  }
-
-  claim if result.is_ignored() {
-    @bookmarked() == (old self).bookmarked()
-  } else if base is some(before) and fix.time - before.latest.fix.time > @gate.settings.max_outage {
-    @bookmarked() == base
-  } else {
-    @bookmarked() is none
-  }
-
-  claim @gate.tracks_dates(old @gate, fix, result)
-
-  // Elapsed time starts at the first accepted fix.
-  claim @journey?.logbook.start
-    == if base is some(before) {
-      some(before.logbook.start)
-    } else if result.is_ignored() {
-      none
-    } else {
-      some(fix.time)
-    }
-
-  claim @gate.settings == old @gate.settings and @gate.signal == old @gate.signal
-  claim @given_fixes == old @given_fixes + 1
-  claim if result is :relocated {
-    @journey?.accepted_fixes == (base?.accepted_fixes else 0) + 1
-  }
+  // Only other proofs need these, which are in src/odometer/proof_steps.stet.
+  claim @updates_gate(old self, fix, result)
+  claim @updates_journey(old self, fix, result)
+  claim @updates_bookmark(old self, fix, result)
 
   @given_fixes += 1
   verdict = @gate.judge(fix, @journey)
@@ -357,7 +171,10 @@ pub fn Odometer.add(edit self, fix: Fix) -> Outcome {
     if @bookmark is some(bookmark) { current.rewind(bookmark) } else { @journey = none }
   }
 
+  prove @journey == (old self).base_for(fix)
   if edit @journey is some(current) {
+    prove current.is_settled(@gate.settings)
+
     // The bookmark comes first, so that the outliers are restored if this fix proves misdated.
     if fix.time - current.latest.fix.time > @gate.settings.max_outage {
       @bookmark = current.bookmark()
@@ -367,6 +184,10 @@ pub fn Odometer.add(edit self, fix: Fix) -> Outcome {
 
     if verdict is :withdraws_outliers { current.withdraw_outliers() }
     current.add(fix, outcome is :relocated, @gate.settings)
+    prove if outcome is :accepted {
+      (verdict is :accepted)
+        == (current.accepted_fixes == (old @journey?.accepted_fixes else 0) + 1)
+    }
   } else {
     @journey = Journey(fix, outcome is :relocated, @gate.ignition(), @gate.settings)
   }
@@ -425,19 +246,6 @@ pub fn Odometer.anchor(self) -> Fix? { @journey?.gauge.anchor }
 
 // How many fixes were ignored, including those that were accepted and then withdrawn.
 internal fn Odometer.ignored_fixes(self) -> Int { @given_fixes - (@journey?.accepted_fixes else 0) }
-
-// The journey before the latest fix, if there is a bookmark.
-internal spec fn Odometer.bookmarked(self) -> Journey? {
-  if @bookmark is some(bookmark) { some(bookmark.journey) } else { none }
-}
-
-// Whether the fix that was added since an earlier odometer withdrew outliers.
-spec fn Odometer.has_withdrawn_outliers(self, before: Odometer, outcome: Outcome) -> Bool {
-  outcome is :accepted and @ignored_fixes() != before.ignored_fixes()
-}
-
-// The time so far that was spent in gaps, outages and relocations with the ignition on.
-spec fn Odometer.unwatched(self) -> Duration { @journey?.latest.unknown else 0s }
 
 // Whether the object is at a stop that has been recognized.
 pub fn Odometer.is_stopped(self) -> Bool {

@@ -183,7 +183,28 @@ pub fn distance_added_at_spot(
         or is_at_most(earlier.gauge.anchor, spot, way) and odometer.distance() == before
     }
 
-    odometer.add_event(event)
+    spec was = odometer
+    match event {
+      :fix(fix) => {
+        outcome = odometer.add(fix)
+        prove if outcome is :accepted and was.journey is some(earlier) {
+          odometer.journey is some(current)
+            and current.gauge.is_a_step_from(earlier.gauge, earlier.held_back() + [fix])
+        }
+
+        prove if outcome is not :accepted { odometer.distance() == was.distance() }
+        prove if outcome is :relocated and odometer.journey is some(current) {
+          current.held_back().is_empty()
+        }
+      }
+      :signal(signal) => _ = odometer.add_signal(signal)
+    }
+
+    prove if odometer.bookmarked() is not none {
+      odometer.bookmarked() == was.journey or odometer.bookmarked() == was.bookmarked()
+    }
+
+    prove if odometer.bookmarked() is not none { odometer.distance() == was.distance() }
   }
 
   odometer.distance() - before

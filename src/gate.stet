@@ -199,6 +199,9 @@ pub fn Gate.ignition(self) -> Ignition { @signal?.ignition else :on }
 fn Gate.judge_late(edit self, trusted: Fix, fix: Fix) -> Verdict {
   proved require @trusted == trusted and fix.accuracy <= @settings.worst_accuracy
   proved require not @is_before_signal(fix)
+  claim result is :out_of_order | :withdraws_misdated
+  claim (result is :withdraws_misdated) == (old self).shows_misdating(fix)
+  claim @tracks_dates(old self, fix, result.outcome)
 
   if not @contradicts(trusted, fix) {
     @objectors.clear()
