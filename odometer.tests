@@ -1,7 +1,5 @@
+import ./tests/summaries { distance_of, times }
 import ./src/samples { at, fix, going, parked }
-
-fn distance_of(track: [Fix]) -> Meters { summarize(track).distance }
-fn times(summary: Summary) -> [Duration; 3] { [summary.moving, summary.stopped, summary.unknown] }
 
 expect summarize([]) == Summary {}
 expect summarize([fix(0, 7)]) == Summary {}
@@ -95,7 +93,7 @@ test "a trip ends at a stop even if its fixes flip between the edges of their ac
 
 test "noise around a stop is no trip, even if the anchor was left on the way in" {
   // The cart stands at 360 m, and the anchor at 290 m. The noise radius is 80 m.
-  drive = List.filled_by(4, i => fix(5 * i, 100 * i - 10))
+  drive = going(0, 15, -10, 20, interval: 5)
   track = drive + parked(20, 3600, 340) + parked(3601, 4000, 380)
   summary = summarize(track.map(next => Fix { ..next, accuracy: 20 }))
   expect summary.distance == 300 and summary.trips.size == 1 and summary.stops.size == 1
@@ -245,7 +243,7 @@ test "a tracker may fall asleep at any point of the search for a stop" {
 
 test "a stop goes on through an outage if a vague fix could still be of its spot" {
   // The last fix is 38 m from the stop, whose area reaches 35 m. The two accuracies make 40 m.
-  drive = List.filled_by(10, i => fix(10 * i, 300 * i))
+  drive = going(0, 90, 0, 30, interval: 10)
   track = drive + [fix(100, 2981), fix(110, 2981), fix(120, 2981), fix(4000, 3019)]
   summary = summarize(track.map(next => Fix { ..next, accuracy: 20 }))
   expect summary.trips.map(trip => trip.distance) == [2981]
@@ -333,7 +331,7 @@ test "a date that's only a little ahead is believed, and so are two wrong ones i
 }
 
 test "two misdated fixes needn't be next to each other to lose the rest of a drive" {
-  drive = List.filled_by(61, i => fix(60 * i, 900 * i))
+  drive = going(0, 3600, 0, 15, interval: 60)
   summary = summarize(misdated(misdated(drive, 11, 660 + 86_400), 15, 900 + 86_400))
   expect summary.distance == 9000 and summary.ignored_fixes == 48
 }
@@ -365,7 +363,7 @@ test "three late fixes withdraw nothing" {
 }
 
 test "a first fix that's far off is no trip" {
-  summary = summarize([fix(0, 3000)] + List.filled_by(60, i => fix(60 + 60 * i, 0)))
+  summary = summarize([fix(0, 3000)] + parked(60, 3600, 0, interval: 60))
   expect summary.distance == 0 and summary.trips.is_empty() and summary.ignored_fixes == 0
   expect stop_times(summary) == [(at(60), at(3600))] and times(summary) == [0s, 3540s, 60s]
 }

@@ -1,18 +1,18 @@
 // An example of each law, which shows that its conditions can be met.
 
-import ./src/samples { at, fix, fixes, going, off, on, parked }
+import ./src/samples { at, fix, fixes, going, off, off_signal, on, on_signal, parked }
 
 test "a parked object's fixes may be off by their whole accuracy" {
   track = List.filled_by(300, i => fix(i, if i % 2 == 0 { -5 } else { 5 }))
-  signals: List<Event> = if each(false, true) { [:signal(off(99)), :signal(on(100))] } else { [] }
+  signals: List<Event> = if each(false, true) { off(99) + on(100) } else { [] }
   events = fixes(track[..100]) + signals + fixes(track[100..])
   expect distance_while_parked(Point { x: 0, y: 0 }, events, Settings { noise_margin: 1 }) == 0
 }
 
 test "a bad first fix may be only just clear of the rest" {
   track = List.filled_by(300, i => fix(1 + i, if i % 2 == 0 { -5 } else { 5 }))
-  early_signals: List<Signal> = if each(false, true) { [off(0)] } else { [] }
-  events = [Event.signal(on(0))] + fixes(track)
+  early_signals: List<Signal> = if each(false, true) { [off_signal(0)] } else { [] }
+  events = on(0) + fixes(track)
   expect distance_after_bad_first_fix(
     early_signals,
     fix(0, 26),
@@ -69,6 +69,6 @@ test "a night on a ferry is one stop, whether or not a drive came before it" {
   expect summaries is some((_, morning)) and morning.distance == 270 and morning.off == 600s
 
   odometer = Odometer()
-  _ = odometer.add_signal(off(0))
+  _ = odometer.add_signal(off_signal(0))
   expect summary_of_start_while_off(edit odometer, crossing, at(610)).off == 600s
 }

@@ -1,4 +1,4 @@
-import ./samples { fix, off, on, parked }
+import ./samples { fix, off_signal, on_signal, parked }
 
 // Judges a fix that isn't back at a stop.
 fn Gate.outcome_of(edit self, fix: Fix) -> Outcome { @judge(fix, journey: none).outcome }
@@ -185,21 +185,29 @@ test "the fix that withdraws a misdated one may be withdrawn in turn, but no ear
 
 test "a signal is ignored if it repeats the present state, which starts on" {
   var gate = Gate(Settings {})
-  expect [on(0), off(1), off(2), off(0), on(1), on(3)].map(signal => gate.judge_signal(signal))
+  expect [
+    on_signal(0),
+    off_signal(1),
+    off_signal(2),
+    off_signal(0),
+    on_signal(1),
+    on_signal(3),
+  ].map(signal => gate.judge_signal(signal))
     == [:repeated, :accepted, :repeated, :repeated, :accepted, :repeated]
 }
 
 test "a signal is ignored if it's dated before the latest accepted fix or signal" {
   var gate = Gate(Settings {})
   for next in [fix(10, 0), fix(20, 9000), fix(30, 0, accuracy: 51)] { _ = gate.outcome_of(next) }
-  expect [off(9), off(10), on(15), off(14), off(15)].map(signal => gate.judge_signal(signal))
-    == [:out_of_order, :accepted, :accepted, :out_of_order, :accepted]
+  expect [off_signal(9), off_signal(10), on_signal(15), off_signal(14), off_signal(15)].map(
+    signal => gate.judge_signal(signal)
+  ) == [:out_of_order, :accepted, :accepted, :out_of_order, :accepted]
 }
 
 test "an accurate fix that's dated before the latest accepted signal is out of order" {
   var gate = Gate(Settings {})
   if each(false, true) { _ = gate.outcome_of(fix(0, 0)) }
-  _ = gate.judge_signal(off(10))
+  _ = gate.judge_signal(off_signal(10))
   expect [fix(9, 0, accuracy: 51), fix(9, 0), fix(10, 0), fix(10, 1)].map(
     next => gate.outcome_of(next)
   ) == [:too_vague, :out_of_order, :accepted, :out_of_order]
@@ -208,13 +216,14 @@ test "an accurate fix that's dated before the latest accepted signal is out of o
 test "a jump's run goes on through a signal" {
   var gate = Gate(Settings {})
   for next in [fix(0, 0)] + parked(1, 3, 5000) { _ = gate.outcome_of(next) }
-  expect gate.judge_signal(off(4)) == :accepted and gate.outcome_of(fix(4, 5000)) == :relocated
+  expect gate.judge_signal(off_signal(4)) == :accepted
+    and gate.outcome_of(fix(4, 5000)) == :relocated
 }
 
 test "a fix that's dated before a signal is no witness against a date, and breaks the run" {
   var gate = Gate(Settings {})
   _ = gate.outcome_of(fix(0, 0))
-  _ = gate.judge_signal(off(10))
+  _ = gate.judge_signal(off_signal(10))
   track = [fix(5000, 0)] + parked(6, 12, 0) + [fix(9, 0)] + parked(13, 20, 0)
   expect track.map(next => gate.outcome_of(next)).find(:relocated) == 12
 }
@@ -222,6 +231,7 @@ test "a fix that's dated before a signal is no witness against a date, and break
 test "an accepted signal ends a run against a date, and an ignored one doesn't" {
   var gate = Gate(Settings {})
   for next in [fix(0, 0), fix(5000, 0)] + parked(1, 3, 0) { _ = gate.outcome_of(next) }
-  is_ignored = gate.judge_signal(each(on(5000), off(3), off(5000))).is_ignored()
+  is_ignored =
+    gate.judge_signal(each(on_signal(5000), off_signal(3), off_signal(5000))).is_ignored()
   expect gate.outcome_of(fix(4, 0)) == if is_ignored { :relocated } else { :out_of_order }
 }

@@ -1,8 +1,7 @@
 // Examples of how heights go on across a stop. The numbered cases are those of the ticket for them.
 
 import odometer { Event, Fix, Meters, Settings, summarize, summarize_events }
-import ./summaries { at_height, off, on }
-import ../src/samples { at, fix, fixes, going, parked }
+import ../src/samples { at, at_height, fix, fixes, going, off, on, parked }
 
 // A road that rises by a meter in every `run`.
 fn uphill(track: [Fix], run: Int, base: Meters = 0) -> List<Event> {

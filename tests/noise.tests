@@ -1,7 +1,7 @@
 // Compares summaries with the truth, for a simulated receiver and the default settings.
 
 import math { tau }
-import odometer { Event, Fix, Meters, Signal, Summary, summarize, summarize_events }
+import odometer { Event, Fix, Meters, Signal, summarize, summarize_events }
 import random
 
 // Makes a fix each second. As on a phone, 68% of them are within the accuracy that they report.

@@ -1,10 +1,10 @@
 // Examples of bad fixes at a recognized stop. The numbered cases are those of the ticket for them.
 
 import odometer { Fix, Settings, Summary, summarize, summarize_events }
-import ./summaries { off, on, stops, times, trips }
-import ../src/samples { at, fix, fixes, going, parked }
+import ./summaries { stops, times, trips }
+import ../src/samples { at, fix, fixes, going, off, on, parked }
 
-fn wait() -> List<Fix> { List.filled_by(6, i => fix(60 * i, 0)) }
+fn first_stop() -> List<Fix> { parked(0, 300, 0, interval: 60) }
 
 test "case 1: a van whose every burst begins with a bad fix stays parked" {
   bursts = List.filled_by(480, i => {
@@ -12,48 +12,49 @@ test "case 1: a van whose every burst begins with a bad fix stays parked" {
     [fix(second, 300 + 100 * ((i + 1) % 4)), fix(second + 1, 0), fix(second + 2, 0)]
   })
 
-  summary = summarize(wait() + bursts.flat_map(burst => burst))
+  summary = summarize(first_stop() + bursts.flat_map(burst => burst))
   expect summary.distance == 0 and summary.trips.is_empty() and stops(summary) == [(0, 29_102, 0)]
   expect times(summary) == [0s, 29_102s, 0s] and summary.ignored_fixes == 480
 }
 
 test "case 2: off doesn't measure an outlier that has been withdrawn" {
-  summary = summarize_events(fixes(wait() + [fix(360, 2000), fix(361, 0)]) + off(390))
+  summary = summarize_events(fixes(first_stop() + [fix(360, 2000), fix(361, 0)]) + off(390))
   expect summary.distance == 0 and summary.trips.is_empty()
   expect stops(summary) == [(0, 390, 0)] and summary.ignored_fixes == 1
 }
 
 test "case 3: a jump to another place withdraws nothing" {
-  summary = summarize(wait() + [fix(360, 900), fix(361, 5000), fix(420, 1800), fix(480, 2700)])
+  summary =
+    summarize(first_stop() + [fix(360, 900), fix(361, 5000), fix(420, 1800), fix(480, 2700)])
   expect trips(summary) == [(300, 480, 2700)] and summary.ignored_fixes == 1
 }
 
 test "all the fixes that are held back are withdrawn, and the wait runs from the fix before them" {
   (first, second) = each((330, 360), (400, 500), (1000, 1700))
   onward = [fix(second + 1, 0)]
-  expect summarize(wait() + [fix(first, 900), fix(second, 1800)] + onward)
-    == Summary { ..summarize(wait() + onward), ignored_fixes: 2 }
+  expect summarize(first_stop() + [fix(first, 900), fix(second, 1800)] + onward)
+    == Summary { ..summarize(first_stop() + onward), ignored_fixes: 2 }
 }
 
 test "they stay accepted if the way back from them is possible" {
-  expect summarize(wait() + [fix(360, 90), fix(361, 0)]).ignored_fixes == 0
-  expect summarize(wait() + [fix(360, 91), fix(361, 0)]).ignored_fixes == 1
+  expect summarize(first_stop() + [fix(360, 90), fix(361, 0)]).ignored_fixes == 0
+  expect summarize(first_stop() + [fix(360, 91), fix(361, 0)]).ignored_fixes == 1
 }
 
 test "an outlier that stays accepted still limits the speed of the fixes after it" {
   summary =
-    summarize(wait() + [fix(360, 90), fix(361, 0), Fix { ..fix(0, -5), time: at(361) + 1ms }])
+    summarize(first_stop() + [fix(360, 90), fix(361, 0), Fix { ..fix(0, -5), time: at(361) + 1ms }])
   expect summary.distance == 0 and summary.elapsed == 361s and summary.ignored_fixes == 1
 }
 
 test "a fix that's back at the stop is accepted where it would have confirmed a jump" {
-  summary = summarize(wait() + [fix(360, 2000)] + parked(361, 363, 60) + [fix(364, 0)])
+  summary = summarize(first_stop() + [fix(360, 2000)] + parked(361, 363, 60) + [fix(364, 0)])
   expect times(summary) == [0s, 364s, 0s] and summary.ignored_fixes == 4
 }
 
 test "a fix withdraws nothing if it's vague, out of order or has left the stop" {
   next = each(fix(361, 0, accuracy: 51), fix(360, 0), fix(359, 0), fix(361, 21))
-  summary = summarize_events(fixes(wait() + [fix(360, 2000), next]) + off(390))
+  summary = summarize_events(fixes(first_stop() + [fix(360, 2000), next]) + off(390))
   expect summary.distance == 2000 and summary.ignored_fixes == 1
 }
 
@@ -65,18 +66,18 @@ test "nor does it before the stop is recognized" {
 test "it has to be within reach of the fix before them, by that fix's date and not a signal's" {
   (x, end) = each((420, 370), (421, 369))
   signals = each(fixes([]), off(361) + on(361))
-  track = fixes(wait() + [fix(360, -300)]) + signals + fixes([fix(369, -570), fix(370, x)])
+  track = fixes(first_stop() + [fix(360, -300)]) + signals + fixes([fix(369, -570), fix(370, x)])
   expect summarize_events(track, Settings { stop_radius: 500 }).elapsed == end * 1s
 }
 
 test "the noise radius isn't granted again after a withdrawal" {
   // At 1 m/s, the last fix is within reach of the one before, but not of the one at 300 s.
-  track = wait() + [fix(301, -21), fix(302, 20), fix(303, 40)]
+  track = first_stop() + [fix(301, -21), fix(302, 20), fix(303, 40)]
   expect summarize(track, Settings { max_speed: 1 }).elapsed == 302s
 }
 
 test "a misdated fix leaves no trace even if it withdrew an outlier" {
-  start = wait() + [fix(360, 2000), fix(361, 100)]
+  start = first_stop() + [fix(360, 2000), fix(361, 100)]
   wrong = [fix(86_400, 0)]
   expect summarize(start + wrong).ignored_fixes == 2
 
@@ -90,11 +91,11 @@ test "a misdated fix leaves no trace even if it withdrew an outlier" {
 fn vague(x: Int) -> List<Fix> { List.filled_by(3, i => fix(310 + 10 * i, x, accuracy: 30)) }
 
 test "case 4: vague fixes only leave a stop beyond the margin times twice their accuracy" {
-  back = List.filled_by(5, i => fix(360 + 60 * i, 0))
-  stayed = summarize(wait() + vague(120) + back)
+  back = parked(360, 600, 0, interval: 60)
+  stayed = summarize(first_stop() + vague(120) + back)
   expect stayed.distance == 0 and stops(stayed) == [(0, 600, 0.937)]
 
-  left = summarize(wait() + vague(121) + back)
+  left = summarize(first_stop() + vague(121) + back)
   expect trips(left) == [(300, 360, 242)] and stops(left) == [(0, 300, 0), (360, 600, 0)]
 }
 
@@ -113,14 +114,14 @@ test "a vague fix that hasn't left the stop is no arrival, and shows no move" {
   arrived = summarize_events(fixes(going(290, 300, -300, 30)) + off(305) + fixes(vague(x)))
   expect arrived.distance == if has_left { 421 } else { 300 }
 
-  moved = summarize_events(fixes(wait()) + off(300) + on(310) + fixes(vague(x)))
+  moved = summarize_events(fixes(first_stop()) + off(300) + on(310) + fixes(vague(x)))
   expect stops(moved) == [(0, if has_left { 310 } else { 330 }, if has_left { 0 } else { 1.707 })]
 }
 
 // The rest are what README.md says that the two guesses let through and lose.
 
 test "a stale fix of the stop loses the corners of a real departure, or all of a short trip" {
-  start = wait() + [fix(360, 900), fix(361, 0)]
+  start = first_stop() + [fix(360, 900), fix(361, 0)]
   onward = [fix(420, 900, 1200), fix(480, 900, 2100), fix(540, 900, 3000)]
   expect trips(summarize(start + onward)) == [(361, 540, 3300)]
   expect summarize_events(fixes(start) + off(370)).distance == 0
@@ -128,7 +129,7 @@ test "a stale fix of the stop loses the corners of a real departure, or all of a
 
 test "bad bursts are still mileage if the first of them ends an outage" {
   bursts = List.filled_by(4, i => [fix(2000 + 60 * i, 300 + 100 * i), fix(2001 + 60 * i, 0)])
-  expect summarize(wait() + bursts.flat_map(burst => burst)).distance == 300
+  expect summarize(first_stop() + bursts.flat_map(burst => burst)).distance == 300
 }
 
 // Eight hours of a burst each minute, whose first fix is bad. The first burst ends an outage.
@@ -142,22 +143,22 @@ fn bursts_after_outage() -> List<Fix> {
 }
 
 test "a whole night of bad bursts is one trip if the first of them ends an outage" {
-  summary = summarize(wait() + bursts_after_outage())
+  summary = summarize(first_stop() + bursts_after_outage())
   expect summary.trips.map(trip => trip.distance) == [71_700] and summary.ignored_fixes == 960
 }
 
 test "a max_outage that's longer than the tracker sleeps keeps bad bursts from being mileage" {
-  summary = summarize(wait() + bursts_after_outage(), Settings { max_outage: 1h })
+  summary = summarize(first_stop() + bursts_after_outage(), Settings { max_outage: 1h })
   expect summary.distance == 0 and stops(summary) == [(0, 30_742, 0)]
 }
 
 test "off before the tracker sleeps keeps bad bursts from being mileage" {
-  summary = summarize_events(fixes(wait()) + off(300) + fixes(bursts_after_outage()))
+  summary = summarize_events(fixes(first_stop()) + off(300) + fixes(bursts_after_outage()))
   expect summary.distance == 0 and stops(summary) == [(0, 30_740, 0)]
 }
 
 test "so is the way back from outliers that confirm a relocation, though too few to depart" {
-  track = wait() + parked(301, 304, 2000) + parked(360, 364, 0)
+  track = first_stop() + parked(301, 304, 2000) + parked(360, 364, 0)
   expect summarize(track, Settings { departure_fixes: 5 }).distance == 2000
 }
 
@@ -167,7 +168,9 @@ test "a vague departure is noticed later, and keeps its distance" {
 }
 
 test "a vague fix that ends an outage takes the anchor, and the next trip is measured from it" {
-  track =
-    wait() + [fix(2000, -120, accuracy: 30)] + parked(2010, 2020, 0) + going(2021, 2030, 30, 30)
+  track = first_stop()
+    + [fix(2000, -120, accuracy: 30)]
+    + parked(2010, 2020, 0)
+    + going(2021, 2030, 30, 30)
   expect trips(summarize(track)) == [(2022, 2030, 420)]
 }

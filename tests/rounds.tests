@@ -3,8 +3,7 @@
 
 import odometer { Event, Meters, Settings, summarize_events }
 import random
-import ./summaries { off, on }
-import ../src/samples { at, fix }
+import ../src/samples { at, fix, off, on }
 
 // A drive along the x axis, and the stay that follows it. The van may idle at either end of that.
 data Drop {

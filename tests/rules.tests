@@ -7,7 +7,7 @@ import odometer {
 import random
 import ../src/fixes { is_within, separation }
 import ../src/gate { Gate }
-import ../src/samples
+import ../src/samples { off_signal, on_signal }
 
 // Small limits, so that a short track has many stops, gaps and outages.
 fn random_settings(edit rng: random.Rng) -> Settings {
@@ -802,10 +802,10 @@ test "a hilly road has the same climb and descent with stops on the way as witho
     // Heights may drift far during a stop, but the last is within the noise.
     stops += 1
     has_signals = rng.chance(0.5)
-    if has_signals { _ = stopping.add_signal(samples.off(second)) }
+    if has_signals { _ = stopping.add_signal(off_signal(second)) }
     for wait, drift in [rng.between(-200, 200), rng.between(-noise, noise)] {
       second += 120
-      if has_signals and wait == 1 { _ = stopping.add_signal(samples.on(second)) }
+      if has_signals and wait == 1 { _ = stopping.add_signal(on_signal(second)) }
       _ = stopping.add(Fix { ..fix, time: samples.at(second), height: Meters(height + drift) })
     }
   }

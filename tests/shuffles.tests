@@ -1,17 +1,17 @@
 // Examples of the summary without shuffles. The numbered cases are the ticket's.
 
 import odometer { Event, Odometer, Settings, Summary, summarize, summarize_events }
-import ./summaries { at_height, off, on, sparse, stops, times, times_off, trips }
-import ../src/samples { at, fix, fixes, going }
-
-fn drive() -> List<Event> { sparse(0, 600, 0, speed: 15) }
+import ./summaries { stops, times, times_off, trips }
+import ../src/samples {
+  at, at_height, fix, fixes, going, off, off_signal, on, on_signal, sparse, sparse_drive,
+}
 
 // It starts up at x, and is off again 80 m farther and 20 seconds later.
 fn pull_forward(second: Int, x: Int) -> List<Event> {
   on(second) + fixes([fix(second + 10, x + 40), fix(second + 20, x + 80)]) + off(second + 20)
 }
 
-fn call() -> List<Event> { drive() + off(600) + pull_forward(900, 9000) }
+fn call() -> List<Event> { sparse_drive() + off(600) + pull_forward(900, 9000) }
 
 fn day_with_a_call() -> Summary {
   onward = on(2000) + sparse(2030, 2600, 9530, speed: 15)
@@ -50,7 +50,7 @@ test "case 3: three in a row all go to the trip that arrived" {
 
 test "case 4: a gap in a shuffle is the stop's unknown time" {
   shuffle = on(900) + fixes([fix(910, 9040), fix(1110, 9080)]) + off(1120)
-  track = drive() + off(600) + shuffle + fixes([fix(1200, 9080)])
+  track = sparse_drive() + off(600) + shuffle + fixes([fix(1200, 9080)])
   summary = summarize_events(track).without_shuffles(100)
   expect trips(summary) == [(0, 600, 9080)] and stops(summary) == [(600, 1200, 9080)]
   expect summary.trips.map(trip => (trip.moving, trip.unknown)) == [(600s, 0s)]
@@ -59,7 +59,8 @@ test "case 4: a gap in a shuffle is the stop's unknown time" {
 
 test "case 5: it needs no signals" {
   shuffle = fixes([fix(930, 9040), fix(960, 9080)])
-  plain = summarize_events(drive() + sparse(630, 900, 9000) + shuffle + sparse(990, 1290, 9120))
+  plain =
+    summarize_events(sparse_drive() + sparse(630, 900, 9000) + shuffle + sparse(990, 1290, 9120))
   expect plain.trips.map(trip => trip.distance) == [9000, 120]
 
   summary = plain.without_shuffles(150)
@@ -70,12 +71,12 @@ test "case 5: it needs no signals" {
 test "case 6: a trip that's still going on isn't a shuffle" {
   var meter = Odometer()
   for i in 0..=20 { _ = meter.add(fix(30 * i, 450 * i)) }
-  for signal in [samples.off(600), samples.on(900)] { _ = meter.add_signal(signal) }
+  for signal in [off_signal(600), on_signal(900)] { _ = meter.add_signal(signal) }
   for i in 1..=3 { _ = meter.add(fix(900 + 10 * i, 9000 + 30 * i)) }
   expect meter.summary().without_shuffles(100) == meter.summary()
   expect trips(meter.summary()) == [(0, 600, 9000), (900, 930, 90)]
 
-  _ = meter.add_signal(samples.off(930))
+  _ = meter.add_signal(off_signal(930))
   summary = meter.summary().without_shuffles(100)
   expect trips(summary) == [(0, 600, 9090)] and stops(summary) == [(600, 930, 9090)]
   expect summary.stops.map(stop => (stop.stopped, stop.off)) == [(330s, 300s)]
@@ -103,13 +104,13 @@ test "a short trip isn't a shuffle if unknown time parts it from either stop" {
   after_a_move = on(900) + fixes(going(901, 904, 9200, 30)) + off(904)
   before_an_outage =
     on(900) + fixes(going(910, 912, 9030, 30)) + fixes([fix(2000, 9500)]) + off(2000)
-  plain = summarize_events(drive() + off(600) + each(after_a_move, before_an_outage))
+  plain = summarize_events(sparse_drive() + off(600) + each(after_a_move, before_an_outage))
   expect plain.trips.map(trip => trip.distance) == [9000, 90] and plain.stops.size == 2
   expect plain.without_shuffles(100) == plain
 }
 
 test "a shuffle is listed again if its arrival makes it long enough" {
-  track = drive() + off(600) + on(900) + fixes([fix(910, 9040), fix(920, 9080)]) + off(925)
+  track = sparse_drive() + off(600) + on(900) + fixes([fix(910, 9040), fix(920, 9080)]) + off(925)
   expect trips(summarize_events(track).without_shuffles(100)) == [(0, 600, 9080)]
 
   plain = summarize_events(track + fixes([fix(930, 9120)]))
@@ -127,26 +128,27 @@ test "a shuffle from a track's first stop stays listed, and takes in those that 
 
 test "a shuffle after a ferry doesn't go to the trip that drove aboard" {
   crossing = off(600) + on(4000) + sparse(4010, 4310, 50_000) + off(4310)
-  plain = summarize_events(drive() + crossing + pull_forward(4400, 50_000))
+  plain = summarize_events(sparse_drive() + crossing + pull_forward(4400, 50_000))
   expect trips(plain) == [(0, 600, 9000), (4400, 4420, 80)]
   expect plain.without_shuffles(100) == plain
 }
 
 test "nor does it if the stop before the move took no time" {
   move = off(620) + on(620) + fixes([fix(620, 9300), fix(630, 9300)]) + off(630)
-  plain = summarize_events(drive() + move + pull_forward(900, 9300))
+  plain = summarize_events(sparse_drive() + move + pull_forward(900, 9300))
   expect stops(plain) == [(620, 620, 9000), (620, 900, 9300), (920, 920, 9380)]
   expect plain.without_shuffles(100) == plain
 }
 
 test "a shuffle may run between stops that took no time" {
-  summary = summarize_events(drive() + off(600) + pull_forward(600, 9000)).without_shuffles(100)
+  summary =
+    summarize_events(sparse_drive() + off(600) + pull_forward(600, 9000)).without_shuffles(100)
   expect trips(summary) == [(0, 600, 9080)] and stops(summary) == [(600, 620, 9080)]
 }
 
 test "many shuffles take no more than linear time" {
   // If each trip searched the stops, this would run out of time.
   yard = List.filled_by(50_000, i => pull_forward(900 + 100 * i, 9000 + 80 * i))
-  plain = summarize_events(drive() + off(600) + yard.flat_map(shuffle => shuffle))
+  plain = summarize_events(sparse_drive() + off(600) + yard.flat_map(shuffle => shuffle))
   expect plain.trips.size == 50_001 and trips(plain.without_shuffles(100)) == [(0, 600, 4_009_000)]
 }

@@ -1,19 +1,9 @@
-// Short ways for tests to put signals in a track, and to read its summary.
+// Short ways for tests to read a track's summary.
 
-import odometer { Event, Fix, Meters, Summary }
-import ../src/samples { at, fix, fixes }
+import odometer { Fix, Meters, Summary, summarize }
+import ../src/samples { at }
 
-pub fn off(second: Int) -> List<Event> { [:signal(samples.off(second))] }
-pub fn on(second: Int) -> List<Event> { [:signal(samples.on(second))] }
-
-// A fix every 30 seconds from `first` to `last`, starting at x and going east.
-pub fn sparse(first: Int, last: Int, x: Int, speed: Int = 0) -> List<Event> {
-  List.filled_by((last - first) / 30 + 1, i => Event.fix(fix(first + 30 * i, x + speed * 30 * i)))
-}
-
-pub fn at_height(track: [Fix], height: Int) -> List<Event> {
-  fixes(track.map(next => Fix { ..next, height: Meters(height) }))
-}
+pub fn distance_of(track: [Fix]) -> Meters { summarize(track).distance }
 
 fn second_of(time: Moment) -> Int { (time - at(0)).seconds() }
 
