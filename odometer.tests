@@ -517,7 +517,7 @@ test "a wrong height is caught even if its fix doesn't move the anchor" {
   expect summarize(track).climb == 0
 }
 
-test "the height of a stray is checked, and is what the next is checked against" {
+test "the height of a fix that's held back is checked, and is what the next is checked against" {
   start = with_heights([fix(0, 0), fix(1, 0), fix(2, 60)], i => if i == 2 { 500 } else { 0 })
   rest = with_heights([fix(100, 0)] + going(101, 110, 30, 30), _ => 500)
   expect summarize(start + rest).climb == 0

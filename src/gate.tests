@@ -155,17 +155,17 @@ test "a misdated fix is withdrawn by more than relocation_fixes fixes, from any 
     == [:out_of_order, :relocated]
 }
 
-test "each of them has to be more than an outage before it, and after the other accepted fixes" {
+test "a witness against a date is more than an outage before it, and after the other fixes" {
   expect relocates_at(parked(4096, 4099, 0)) == 3 and relocates_at(parked(4097, 4200, 0)) is none
   expect relocates_at(parked(-9, 0, 0)) is none and relocates_at(parked(0, 4, 0)) == 4
 }
 
-test "any other accurate fix starts their count again" {
+test "any other accurate fix breaks a run against a date" {
   other = each(fix(0, 0), fix(4500, 0), fix(5001, 9000), fix(3, 9000))
   expect relocates_at(parked(1, 2, 0) + [other] + parked(4, 9, 0)) == 6
 }
 
-test "one that's out of reach or out of order starts a run of its own" {
+test "a witness against a date starts a run of its own if it's out of reach or out of order" {
   expect relocates_at(parked(1, 2, 0) + parked(3, 9, 91)) == 5
   expect relocates_at(parked(5, 7, 0) + parked(1, 4, 0)) == 6
 }

@@ -28,12 +28,12 @@ test "the longest silence is exact for fixes in order" (seconds: List<u8>, until
   expect silences_of(times).longest_until(at(until)) == longest_of(times, until)
 }
 
-test "so it is for fixes in any order" (seconds: List<u8>, until: u8) {
+test "the longest silence is exact for fixes in any order" (seconds: List<u8>, until: u8) {
   times = seconds.map(second => Int(second))
   expect silences_of(times).longest_until(at(until)) == longest_of(times, until)
 }
 
-test "it's exact after each of many fixes, however far apart they are" (seed: u64) {
+test "the longest silence is exact after each of many fixes, however far apart" (seed: u64) {
   var rng = random.new(seed), silences = Silences(at(0)), times = List<Int>()
   span = Int(10).pow(rng.between(1, 11))
   for _ in 0..100 {
@@ -44,7 +44,7 @@ test "it's exact after each of many fixes, however far apart they are" (seed: u6
   }
 }
 
-test "it's exact across the epoch, where all of a date's bits change" (
+test "the longest silence is exact across the epoch, where all of a date's bits change" (
   seconds: List<u8>,
   until: u8,
 ) {

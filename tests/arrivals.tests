@@ -1,4 +1,4 @@
-// Examples of how "off" ends a trip when fixes are far apart. The numbered cases are the ticket's.
+// Examples of how "off" ends a trip when fixes are far apart.
 
 import odometer { Event, Fix, Meters, Odometer, Settings, summarize_events }
 import ./summaries { stops, times, times_off, trips }
@@ -6,7 +6,7 @@ import ../src/samples {
   at, at_height, fix, fixes, going, off, off_signal, on, parked, sparse, sparse_drive,
 }
 
-test "case 1: the trip goes on to the first fix after off, and the stop is there" {
+test "the trip goes on to the first fix after off, and the stop is there" {
   night = off(620) + sparse(630, 3990, 9300) + on(4000)
   summary = summarize_events(sparse_drive() + night + sparse(4020, 4620, 9600, speed: 15))
   expect trips(summary) == [(0, 620, 9300), (4000, 4620, 9300)]
@@ -15,7 +15,7 @@ test "case 1: the trip goes on to the first fix after off, and the stop is there
   expect times(summary) == [1240s, 3380s, 0s] and times_off(summary) == (3380s, [3380s])
 }
 
-test "case 2: heights and splits are measured as if the arrival were dated at the signal" {
+test "heights and splits are measured as if the arrival were dated at the signal" {
   night = off(620) + at_height([fix(630, 9300)], 130) + at_height([fix(660, 9600)], 160)
   track = at_height(going(0, 600, 0, 15, interval: 30), 100) + night
   summary = summarize_events(track, Settings { splits_at: [9150] })
@@ -37,21 +37,21 @@ fn ending(track: [Event]) -> (Meters, Meters?) {
   (summary.distance, summary.stops.last()?.place.x)
 }
 
-test "case 3: an arrival may be at the edge of the reach, or at either edge of the wait" {
+test "an arrival may be at the edge of the reach, or at either edge of the wait" {
   (second, x) = each((630, 10_420), (620, 9300), (1500, 9300))
   expect ending(sparse_drive() + off(620) + fixes([fix(second, x)])) == (Meters(x), Meters(x))
 }
 
-test "case 3: a fix that's just past an edge is no arrival" {
+test "a fix that's just out of reach, or just too late, is no arrival" {
   next = each(Fix { ..fix(630, 0), x: 10_420.001 }, fix(1501, 9300))
   expect ending(sparse_drive() + off(620) + fixes([next])) == (9000, 9000)
 }
 
-test "case 4: only the first fix after off may be an arrival" {
+test "only the first fix after off may be an arrival" {
   expect ending(sparse_drive() + off(620) + fixes([fix(630, 9010), fix(660, 9300)])) == (9000, 9005)
 }
 
-test "case 4: there's no arrival if off ended no trip" {
+test "there's no arrival if off ended no trip" {
   summary = summarize_events(sparse(0, 300, 0) + off(320) + fixes([fix(330, 300)]))
   expect summary.distance == 0 and stops(summary) == [(0, 330, 0)]
   expect ending(sparse_drive() + sparse(630, 750, 9000) + off(770) + sparse(780, 780, 9300))
@@ -92,14 +92,14 @@ test "a gap before off stays unknown time, and the way across it is distance" {
 
 fn sparse_wait() -> List<Event> { sparse(0, 300, 0) }
 
-test "case 5: fixes that are held back at off are a trip, which may have an arrival" {
+test "fixes that are held back at off are a trip, which may have an arrival" {
   way = fixes([fix(330, 300), fix(360, 600)])
   summary = summarize_events(sparse_wait() + way + off(380) + sparse(390, 990, 800))
   expect trips(summary) == [(300, 380, 800)] and stops(summary) == [(0, 300, 0), (380, 990, 800)]
   expect times(summary) == [80s, 910s, 0s] and summary.off == 610s
 }
 
-test "case 6: a tracker that sleeps has its short trips too" {
+test "a tracker that sleeps has its short trips too" {
   first = fixes([fix(330, 300), fix(360, 600)]) + off(380)
   summary =
     summarize_events(sparse_wait() + first + on(1000) + fixes([fix(1020, 1000)]) + off(1030))
@@ -108,22 +108,22 @@ test "case 6: a tracker that sleeps has its short trips too" {
   expect times(summary) == [110s, 920s, 0s] and summary.off == 620s
 }
 
-test "case 7: off drops the fixes that agree against a bad first fix" {
+test "off drops the fixes that agree against a bad first fix" {
   summary = summarize_events(fixes([fix(0, 45), fix(30, 0), fix(60, 0)]) + off(70))
   expect summary.distance == 0 and stops(summary) == [(0, 70, 45)]
 }
 
-test "case 8: off makes a trip from a good first fix" {
+test "off makes a trip from a good first fix" {
   summary = summarize_events(fixes([fix(0, 0), fix(30, 300), fix(60, 600)]) + off(70))
   expect trips(summary) == [(0, 70, 600)] and stops(summary) == [(70, 70, 600)]
 }
 
-test "fixes are only dropped if they're all inside the noise radius of the first of them" {
+test "off only drops fixes if they're all inside the noise radius of the first of them" {
   expect ending(fixes([fix(0, 0), fix(30, 300), fix(60, 320)]) + off(70)) == (0, 0)
   expect ending(fixes([fix(0, 0), fix(30, 300), fix(60, 321)]) + off(70)) == (321, 321)
 }
 
-test "one fix is dropped too, after a first fix or the first after an outage" {
+test "off drops a single fix after a first fix, or after the first that follows an outage" {
   start = each(fixes([fix(2000, 5000)]), sparse_wait() + fixes([fix(2000, 5000)]))
   expect ending(start + fixes([fix(2030, 5300)]) + off(2040) + fixes([fix(2060, 5400)]))
     == (0, 5000)
@@ -157,7 +157,7 @@ test "fixes that are held back are a trip even if off ends an outage, but it has
   expect trips(summary) == [(300, 1300, 300)] and times(summary) == [30s, 310s, 970s]
 }
 
-test "a stray that a later fix has overruled is no trip" {
+test "a fix that was held back is no trip at off if a later one is back at the stop" {
   expect ending(sparse_wait() + fixes([fix(330, 300), fix(360, 0)]) + off(370)) == (0, 0)
 }
 
@@ -200,7 +200,7 @@ test "a trip with no fix on the way is lost, and so are those after it that have
   expect stops(summary) == [(0, 610, 0), (630, 1000, 600), (1090, 1200, 2550)]
 }
 
-test "so are those of a track that starts on the move, unless the signals are left out" {
+test "short trips are lost if a track starts on the move, unless the signals are left out" {
   drops = List
     .filled_by(3, i => {
       (start, x) = (600 * i, 600 * i)

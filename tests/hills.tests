@@ -1,4 +1,4 @@
-// Examples of how heights go on across a stop. The numbered cases are those of the ticket for them.
+// Examples of how heights go on across a stop.
 
 import odometer { Event, Fix, Meters, Settings, summarize, summarize_events }
 import ../src/samples { at, at_height, fix, fixes, going, off, on, parked }
@@ -10,7 +10,7 @@ fn uphill(track: [Fix], run: Int, base: Meters = 0) -> List<Event> {
 
 fn climbs(track: [Event]) -> List<Meters> { summarize_events(track).trips.map(trip => trip.climb) }
 
-test "case 5: forty drops up a long hill have all of its climb, with or without signals" {
+test "forty drops up a long hill have all of its climb, with or without signals" {
   (halt, has_signals) = each((180, false), (30, true))
   var track = uphill([fix(0, 0)], 20)
   for drop in 0..40 {
@@ -36,12 +36,12 @@ fn slow_walk() -> List<Fix> {
   })
 }
 
-test "case 6: a walk that's slow enough to be taken for stops has its climb" {
+test "a walk that's slow enough to be taken for stops has its climb" {
   summary = summarize(slow_walk())
   expect (summary.climb, summary.distance, summary.stops.size) == (544.1, 2880, 19)
 }
 
-test "case 7: a slope goes on after a night if the height is within the noise of where it was" {
+test "a slope goes on after a night if the height is within the noise of where it was" {
   (change, climb) = each((20, 30), (21, 0))
   morning = uphill(going(30_000, 30_010, 900, 30), 30, base: Meters(change))
   expect climbs(uphill(going(0, 30, 0, 30), 30) + off(30) + on(30_000) + morning)
@@ -60,7 +60,7 @@ test "a rise that was too small to count goes to the trip whose step counts it" 
   expect climbs(track) == [0, 30]
 }
 
-test "it's the stop's last height that's compared, even after on" {
+test "a stop's last height decides whether a slope goes on, even after on" {
   (first, last, climb) = each((90, 10, 10), (30, 9, 31), (30, 51, 0))
   stay = at_height([fix(100, 900)], first) + at_height([fix(200, 900)], last)
   signals = each(fixes([]), off(30) + on(90))
@@ -118,7 +118,7 @@ test "heights start afresh after an impossible change during a stop" {
     == [30, Meters(climb)]
 }
 
-test "so they do if the change to the first height after on is impossible" {
+test "heights start afresh if the change to the first one after on is impossible" {
   (height, climb) = each((61, 10), (62, 0))
   night = off(30) + at_height([fix(200, 900)], height) + on(200)
   expect climbs(ascent() + night + onward(201)) == [30, Meters(climb)]
@@ -145,7 +145,7 @@ test "a slow walk loses its climb to a small height noise" {
   expect summarize(slow_walk(), Settings { height_noise: 2 }).climb == 0
 }
 
-test "a stop time of five minutes makes that walk one trip" {
+test "a stop time of five minutes makes a slow walk one trip" {
   summary = summarize(slow_walk(), Settings { stop_time: 5m, height_noise: each(none, 2) })
   expect summary.trips.size == 1 and summary.stops.is_empty() and summary.climb == 595.7
 }

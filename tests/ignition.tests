@@ -1,4 +1,4 @@
-// Examples of tracks with ignition signals. The numbered cases are those of the ticket for them.
+// Examples of tracks with ignition signals.
 
 import odometer { Fix, Meters, Odometer, Settings, Summary, summarize, summarize_events }
 import ./summaries { stops, times, times_off, trips }
@@ -12,13 +12,13 @@ fn after_the_drive() -> Odometer {
   meter
 }
 
-test "case 2: off is a stop at once" {
+test "off is a stop at once" {
   var meter = after_the_drive()
   expect meter.add_signal(off_signal(105)) == :accepted and meter.is_stopped()
   expect trips(meter.summary()) == [(0, 105, 3000)] and stops(meter.summary()) == [(105, 105, 3000)]
 }
 
-test "case 2: it's still one stop if the ignition goes off again" {
+test "a stop goes on if the ignition goes off again before a departure" {
   wait = off(105) + on(135) + fixes(parked(136, 200, 3000)) + off(200) + on(260)
   summary = summarize_events(fast_drive() + wait + fixes(going(261, 270, 3030, 30)))
   expect trips(summary) == [(0, 105, 3000), (260, 270, 300)]
@@ -26,7 +26,7 @@ test "case 2: it's still one stop if the ignition goes off again" {
   expect times_off(summary) == (90s, [90s])
 }
 
-test "case 3: a track may begin off, and then outliers are no trips" {
+test "a track may begin off, and then outliers are no trips" {
   track = List.filled_by(3601, i => fix(10 + i, if (10 + i) % 600 is 300..=302 { 45 } else { 0 }))
   expect summarize(track).distance == 540 and summarize(track).trips.size == 6
 
@@ -36,7 +36,7 @@ test "case 3: a track may begin off, and then outliers are no trips" {
   expect times_off(summary) == (3600s, [3600s])
 }
 
-test "case 7: repeated and late signals are ignored, and so is a fix from before one" {
+test "repeated and late signals are ignored, and so is a fix from before one" {
   var meter = after_the_drive()
   expect [on_signal(100), off_signal(99), off_signal(300), off_signal(310)].map(
     signal => meter.add_signal(signal)
@@ -52,7 +52,7 @@ test "case 7: repeated and late signals are ignored, and so is a fix from before
   expect times_off(summary) == (100s, [100s]) and summary.ignored_fixes == 1
 }
 
-test "case 8: a signal stays ignored when the fix that it was late for is withdrawn" {
+test "a signal stays ignored when the fix that it was late for is withdrawn" {
   var meter = after_the_drive()
   _ = meter.add_signal(off_signal(100))
   expect meter.add(fix(86_500, 3000)) == :accepted
@@ -138,7 +138,7 @@ test "the time off is stopped through gaps, outages and relocations" {
   expect summary.distance == 3000 and summary.ignored_fixes == 3
 }
 
-test "case 1: a tracker that sleeps with the ignition has a stop between its trips" {
+test "a tracker that sleeps with the ignition has a stop between its trips" {
   first = going(0, 100, 0, 30)
   second = going(4010, 4100, 3300, 30)
   expect summarize(first + second).distance == 5700 and summarize(first + second).stops.is_empty()
@@ -178,7 +178,7 @@ test "a stop's time off isn't counted twice if a withdrawn fix had ended it" {
   expect times_off(summarize_events(track)) == (100s, [100s])
 }
 
-test "case 4: a ferry's crossing isn't distance" {
+test "a ferry's crossing isn't distance" {
   crossing = going(110, 400, 3050, 5, interval: 10)
   onward = going(430, 440, 4530, 30)
   expect summarize(going(0, 100, 0, 30) + crossing + onward).distance == 4830
@@ -189,7 +189,7 @@ test "case 4: a ferry's crossing isn't distance" {
   expect times_off(summary) == (300s, [300s])
 }
 
-test "case 5: it was moved if the first fix after on is out of the anchor's reach" {
+test "the first fix after on shows a move if it's out of the anchor's reach" {
   night = fast_drive() + off(100) + on(4000)
   onward = going(4010, 4020, 3720, 30)
   driven = summarize_events(night + fixes(onward))
@@ -207,7 +207,7 @@ test "the reach after on is from the anchor, and not from the latest fix" {
   expect summary.distance == Meters(distance) and summary.unknown == unknown
 }
 
-test "case 6: a bad fix on waking is a stray" {
+test "a bad fix on waking doesn't end the stop if it's within reach" {
   track = fast_drive() + off(100) + on(4000) + fixes([fix(4010, 3200)] + parked(4020, 4030, 3000))
   summary = summarize_events(track)
   expect summary.distance == 3000 and trips(summary) == [(0, 100, 3000)]
@@ -221,7 +221,7 @@ test "a fix that shows a move may be an outlier" {
   expect stops(summary) == [(100, 4000, 3000), (4010, 4200, 3000)] and summary.distance == 3000
 }
 
-test "it wasn't moved if the fix on either side of on is at the stop" {
+test "there's no move if the fix on either side of on is at the stop" {
   (before, after) = each((3000, 3100), (3100, 3000))
   night = off(100) + fixes([fix(150, 3100), fix(190, before)]) + on(200) + fixes([fix(210, after)])
   summary = summarize_events(fast_drive() + night + fixes(going(220, 230, 3200, 30)))

@@ -108,7 +108,7 @@ test "a van whose tracker sleeps with the ignition has a trip and a stop for eac
   expect summary.off == off and summary.unknown == 0s and (summary.distance - 30_000).abs() < 150
 }
 
-test "so has a van whose tracker reports every 30 or 60 seconds, parked or not" {
+test "a van that reports every 30 or 60 seconds has a trip and a stop for each drop" {
   interval = each(30, 60)
   var receiver = Receiver { rng: random.new(each(0..3)), accuracy: 5.0, memory: 0.98 }
   var signals = List<Event>()

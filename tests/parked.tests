@@ -1,4 +1,4 @@
-// Examples of bad fixes at a recognized stop. The numbered cases are those of the ticket for them.
+// Examples of bad fixes at a recognized stop.
 
 import odometer { Fix, Settings, Summary, summarize, summarize_events }
 import ./summaries { stops, times, trips }
@@ -6,7 +6,7 @@ import ../src/samples { at, fix, fixes, going, off, on, parked }
 
 fn first_stop() -> List<Fix> { parked(0, 300, 0, interval: 60) }
 
-test "case 1: a van whose every burst begins with a bad fix stays parked" {
+test "a van whose every burst begins with a bad fix stays parked" {
   bursts = List.filled_by(480, i => {
     second = 360 + 60 * i
     [fix(second, 300 + 100 * ((i + 1) % 4)), fix(second + 1, 0), fix(second + 2, 0)]
@@ -17,13 +17,13 @@ test "case 1: a van whose every burst begins with a bad fix stays parked" {
   expect times(summary) == [0s, 29_102s, 0s] and summary.ignored_fixes == 480
 }
 
-test "case 2: off doesn't measure an outlier that has been withdrawn" {
+test "off doesn't measure an outlier that has been withdrawn" {
   summary = summarize_events(fixes(first_stop() + [fix(360, 2000), fix(361, 0)]) + off(390))
   expect summary.distance == 0 and summary.trips.is_empty()
   expect stops(summary) == [(0, 390, 0)] and summary.ignored_fixes == 1
 }
 
-test "case 3: a jump to another place withdraws nothing" {
+test "a jump to another place withdraws nothing" {
   summary =
     summarize(first_stop() + [fix(360, 900), fix(361, 5000), fix(420, 1800), fix(480, 2700)])
   expect trips(summary) == [(300, 480, 2700)] and summary.ignored_fixes == 1
@@ -36,7 +36,7 @@ test "all the fixes that are held back are withdrawn, and the wait runs from the
     == Summary { ..summarize(first_stop() + onward), ignored_fixes: 2 }
 }
 
-test "they stay accepted if the way back from them is possible" {
+test "outliers stay accepted if the way back from them is possible" {
   expect summarize(first_stop() + [fix(360, 90), fix(361, 0)]).ignored_fixes == 0
   expect summarize(first_stop() + [fix(360, 91), fix(361, 0)]).ignored_fixes == 1
 }
@@ -58,12 +58,12 @@ test "a fix withdraws nothing if it's vague, out of order or has left the stop" 
   expect summary.distance == 2000 and summary.ignored_fixes == 1
 }
 
-test "nor does it before the stop is recognized" {
+test "a fix withdraws nothing before the stop is recognized" {
   summary = summarize([fix(0, 0), fix(119, 0), fix(180, 2000), fix(181, 0)])
   expect summary.elapsed == 180s and summary.ignored_fixes == 1
 }
 
-test "it has to be within reach of the fix before them, by that fix's date and not a signal's" {
+test "the reach of a fix that withdraws outliers runs from the fix before them, not a signal" {
   (x, end) = each((420, 370), (421, 369))
   signals = each(fixes([]), off(361) + on(361))
   track = fixes(first_stop() + [fix(360, -300)]) + signals + fixes([fix(369, -570), fix(370, x)])
@@ -90,7 +90,7 @@ test "a misdated fix leaves no trace even if it withdrew an outlier" {
 // Three fixes with an accuracy of 30 m, from 310 s to 330 s.
 fn vague(x: Int) -> List<Fix> { List.filled_by(3, i => fix(310 + 10 * i, x, accuracy: 30)) }
 
-test "case 4: vague fixes only leave a stop beyond the margin times twice their accuracy" {
+test "vague fixes only leave a stop beyond the margin times twice their accuracy" {
   back = parked(360, 600, 0, interval: 60)
   stayed = summarize(first_stop() + vague(120) + back)
   expect stayed.distance == 0 and stops(stayed) == [(0, 600, 0.937)]
@@ -157,7 +157,7 @@ test "off before the tracker sleeps keeps bad bursts from being mileage" {
   expect summary.distance == 0 and stops(summary) == [(0, 30_740, 0)]
 }
 
-test "so is the way back from outliers that confirm a relocation, though too few to depart" {
+test "the way back from outliers that confirm a relocation is mileage, though too few to depart" {
   track = first_stop() + parked(301, 304, 2000) + parked(360, 364, 0)
   expect summarize(track, Settings { departure_fixes: 5 }).distance == 2000
 }

@@ -346,7 +346,7 @@ test "the rules hold for any fixes, signals and settings" (track: List<Event>, s
   expect_rules_after_each_event(track, Settings { ..settings, split_every: none })
 }
 
-// The ticket's words, a shuffle at a time. It goes from the last to the first, where the package
+// README.md's rules, a shuffle at a time. It goes from the last to the first, where the package
 // goes forward, and looks up each stop and trip by its times.
 fn slowly_without_shuffles(plain: Summary, length: ShuffleLength) -> Summary {
   var summary = copy plain
@@ -773,7 +773,7 @@ test "honest heights add no climb or descent on level ground" (seed: u64) {
   expect summary.descent == 0 and summary.climb <= if rise == 0 { 0 } else { Meters(rise + 100) }
 }
 
-test "nor do they on a messy track with signals, however many stops it has" (seed: u64) {
+test "honest heights add no climb or descent on a messy, level track with signals" (seed: u64) {
   var rng = random.new(seed)
   track = random_track(edit rng).map(fix => Fix {
     ..fix,

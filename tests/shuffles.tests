@@ -1,4 +1,4 @@
-// Examples of the summary without shuffles. The numbered cases are the ticket's.
+// Examples of the summary without shuffles.
 
 import odometer { Event, Odometer, Settings, Summary, summarize, summarize_events }
 import ./summaries { stops, times, times_off, trips }
@@ -18,7 +18,7 @@ fn day_with_a_call() -> Summary {
   summarize_events(call() + onward, Settings { splits_at: [9060] })
 }
 
-test "case 1: a wait at the gate and one at the dock are one stop" {
+test "a wait at the gate and one at the dock are one stop" {
   plain = day_with_a_call()
   expect trips(plain) == [(0, 600, 9000), (900, 920, 80), (2000, 2600, 9000)]
   expect times(plain) == [1220s, 1380s, 0s]
@@ -32,13 +32,13 @@ test "case 1: a wait at the gate and one at the dock are one stop" {
   expect either.distance == 18_080 and either.splits.map(split => split.time) == [at(915)]
 }
 
-test "case 2: a shuffle is shorter than the length" {
+test "a shuffle is shorter than the length" {
   plain = day_with_a_call()
   expect plain.without_shuffles(each(0, 80)) == plain
   expect plain.without_shuffles(each(80.001, 10_000)) == plain.without_shuffles(100)
 }
 
-test "case 3: three in a row all go to the trip that arrived" {
+test "three shuffles in a row all go to the trip that arrived" {
   up = on(1000) + at_height([fix(1010, 9120)], 100) + at_height([fix(1020, 9160)], 125) + off(1020)
   down = on(1100) + at_height([fix(1110, 9200)], 125) + at_height([fix(1120, 9240)], 95) + off(1120)
   summary = summarize_events(call() + up + down + fixes([fix(1200, 9240)])).without_shuffles(100)
@@ -48,7 +48,7 @@ test "case 3: three in a row all go to the trip that arrived" {
   expect times_off(summary) == (540s, [540s])
 }
 
-test "case 4: a gap in a shuffle is the stop's unknown time" {
+test "a gap in a shuffle is the stop's unknown time" {
   shuffle = on(900) + fixes([fix(910, 9040), fix(1110, 9080)]) + off(1120)
   track = sparse_drive() + off(600) + shuffle + fixes([fix(1200, 9080)])
   summary = summarize_events(track).without_shuffles(100)
@@ -57,7 +57,7 @@ test "case 4: a gap in a shuffle is the stop's unknown time" {
   expect summary.stops.map(stop => (stop.stopped, stop.off, stop.unknown)) == [(400s, 380s, 200s)]
 }
 
-test "case 5: it needs no signals" {
+test "a shuffle is folded in a track with no signals" {
   shuffle = fixes([fix(930, 9040), fix(960, 9080)])
   plain =
     summarize_events(sparse_drive() + sparse(630, 900, 9000) + shuffle + sparse(990, 1290, 9120))
@@ -68,7 +68,7 @@ test "case 5: it needs no signals" {
   expect times(summary) == [600s, 690s, 0s] and times_off(summary) == (0s, [0s])
 }
 
-test "case 6: a trip that's still going on isn't a shuffle" {
+test "a trip that's still going on isn't a shuffle" {
   var meter = Odometer()
   for i in 0..=20 { _ = meter.add(fix(30 * i, 450 * i)) }
   for signal in [off_signal(600), on_signal(900)] { _ = meter.add_signal(signal) }
@@ -83,7 +83,7 @@ test "case 6: a trip that's still going on isn't a shuffle" {
   expect trips(meter.summary()) == [(0, 600, 9000), (900, 930, 90)]
 }
 
-test "case 7: nor is a trip with no stop before it" {
+test "a trip with no stop before it isn't a shuffle" {
   start = fixes([fix(0, 0), fix(10, 40), fix(20, 80)]) + off(20)
   plain = summarize_events(start + pull_forward(300, 80))
   expect trips(plain) == [(0, 20, 80), (300, 320, 80)]
@@ -95,7 +95,7 @@ test "case 7: nor is a trip with no stop before it" {
 
 expect summarize([]).without_shuffles(100) == Summary {}
 
-test "the length has no upper limit" {
+test "the length of a shuffle has no upper limit" {
   plain = day_with_a_call()
   expect plain.without_shuffles(9_000_000_000_000_000) == plain.without_shuffles(100)
 }
@@ -133,7 +133,7 @@ test "a shuffle after a ferry doesn't go to the trip that drove aboard" {
   expect plain.without_shuffles(100) == plain
 }
 
-test "nor does it if the stop before the move took no time" {
+test "a shuffle after a move stays listed, even if the stop before the move took no time" {
   move = off(620) + on(620) + fixes([fix(620, 9300), fix(630, 9300)]) + off(630)
   plain = summarize_events(sparse_drive() + move + pull_forward(900, 9300))
   expect stops(plain) == [(620, 620, 9000), (620, 900, 9300), (920, 920, 9380)]
