@@ -406,215 +406,11 @@ test "a trip after an outlier starts from the next fix" {
 
 test "a real first step is lost if the object halts right after it" {
   track = [fix(0, 0), fix(10, 300), fix(20, 300), fix(30, 300)] + going(31, 40, 330, 30)
-  expect splits_of(track, Settings { split_every: 150 }) == [(150, 35s), (300, 40s)]
+  splits = summarize(track, Settings { split_every: 150 }).splits
+  expect splits.map(split => (split.distance, split.elapsed)) == [(150, 35s), (300, 40s)]
 }
 
 test "an outage after an outlier starts measuring over by itself" {
   summary = summarize([fix(0, 60), fix(1, 0)] + parked(2000, 2200, 0))
   expect summary.distance == 0 and stop_times(summary) == [(at(2000), at(2200))]
-}
-
-// For tracks that rise all at once, and aren't about the vertical speed.
-const steep = Settings { max_vertical_speed: 1000 }
-
-fn with_heights(track: [Fix], height_at: fn(Int) -> Int?) -> List<Fix> {
-  List.filled_by(track.size, i => Fix {
-    ..track[i],
-    height: Meters(height_at(i) else return track[i]),
-  })
-}
-
-test "a trip over a hill has its climb and descent" {
-  summary = summarize(with_heights(going(0, 80, 0, 30), i => 50 - (i - 50).abs()))
-  expect (summary.climb, summary.descent) == (50, 30)
-  expect summary.trips.map(trip => (trip.climb, trip.descent)) == [(50, 30)]
-}
-
-test "a height counts even if the fix that moves the anchor has none" {
-  // The anchor moves at each even second.
-  track = with_heights(going(0, 40, 0, 20), i => if i % 2 == 1 { i } else { none })
-  expect summarize(track).climb == 38
-}
-
-test "a climb starts from the last height of a stop, even if later fixes had none" {
-  track = parked(0, 200, 0) + going(201, 210, 30, 30)
-  summary =
-    summarize(with_heights(track, i => if i < 100 { 0 } else if i > 200 { 50 } else { none }))
-  expect summary.climb == 50
-}
-
-test "a better fix with no height doesn't wipe the height of a stop" {
-  track = with_heights(parked(0, 200, 0), _ => 0)
-    + [fix(201, 0, accuracy: 2)]
-    + with_heights(going(202, 210, 30, 30), _ => 50)
-  expect summarize(track, steep).climb == 50
-}
-
-test "a climb starts from the height of a better fix that replaces the anchor" {
-  track =
-    with_heights([fix(0, 0, accuracy: 40)], _ => 0) + with_heights(going(1, 11, 0, 30), _ => 9)
-  summary = summarize(track, Settings { height_noise: 2 })
-  expect (summary.distance, summary.climb) == (300, 0)
-}
-
-test "heights that drift during a stop aren't climbed" {
-  track = going(0, 9, 0, 30) + parked(10, 600, 300) + going(601, 610, 330, 30)
-  summary = summarize(with_heights(track, i => i.clamp(10, 600) / 4))
-  expect summary.trips.size == 2 and (summary.climb, summary.descent) == (0, 0)
-}
-
-test "heights that drift aren't climbed if the object leaves as soon as its stop is recognized" {
-  track = going(0, 9, 0, 30) + parked(10, 130, 300) + going(131, 140, 330, 30)
-  summary = summarize(with_heights(track, i => i.clamp(10, 130)))
-  expect summary.trips.size == 2 and summary.climb == 0
-}
-
-test "a vague fix's height isn't a slope on level ground" {
-  track = parked(0, 200, 0) + [fix(201, 0, accuracy: 50)] + going(202, 220, 30, 30)
-  summary = summarize(with_heights(track, i => if i == 201 { 45 } else { 0 }))
-  expect (summary.climb, summary.descent) == (0, 0)
-}
-
-test "vague heights don't add to a slope that has ended" {
-  // After a rise of 30 m, every tenth fix is vague, and 20 m too high or too low.
-  track = List.filled_by(600, i => fix(i, 60 * i, accuracy: if i % 10 == 9 { 20 } else { 2 }))
-  summary = summarize(
-    with_heights(track, i => match i % 20 {
-      9 => 50
-      19 => 10
-      else => min(i, 1) * 30
-    }),
-    steep,
-  )
-
-  expect (summary.climb, summary.descent) == (30, 0)
-}
-
-test "one wrong height is neither climb nor descent" {
-  track = with_heights(going(0, 100, 0, 30), i => if i == 50 { 0 } else { 1500 + i })
-  summary = summarize(track, Settings { height_noise: 2 })
-  expect (summary.climb, summary.descent, summary.distance) == (98, 0, 3000)
-}
-
-// A drive whose height changes by this much in one second.
-fn over_a_step(rise: Coordinate) -> List<Fix> {
-  going(0, 20, 0, 30).map(next => Fix { ..next, height: if next.time < at(10) { 0 } else { rise } })
-}
-
-test "a height may change by as much as the top vertical speed and the noise allow" {
-  expect summarize(over_a_step(30)).climb == 30 and summarize(over_a_step(30.001)).climb == 0
-  expect summarize(over_a_step(-30)).descent == 30 and summarize(over_a_step(-30.001)).descent == 0
-}
-
-test "the top vertical speed is a setting" {
-  expect summarize(over_a_step(50), Settings { max_vertical_speed: 30 }).climb == 50
-  expect summarize(over_a_step(50), Settings { max_vertical_speed: 29.999 }).climb == 0
-}
-
-test "a wrong height is caught even if its fix doesn't move the anchor" {
-  // The anchor moves from 82 m to 103 m, over which the change would be a possible one.
-  track = with_heights(going(0, 200, 0, 1), i => if i < 90 { 0 } else { 100 })
-  expect summarize(track).climb == 0
-}
-
-test "the height of a fix that's held back is checked, and is what the next is checked against" {
-  start = with_heights([fix(0, 0), fix(1, 0), fix(2, 60)], i => if i == 2 { 500 } else { 0 })
-  rest = with_heights([fix(100, 0)] + going(101, 110, 30, 30), _ => 500)
-  expect summarize(start + rest).climb == 0
-}
-
-test "the height of a relocation isn't climbed" {
-  track = going(0, 9, 0, 30) + going(10, 19, 5300, 30)
-  expect summarize(with_heights(track, i => if i < 10 { 0 } else { 800 }), steep).climb == 0
-}
-
-test "a change of height during an outage isn't climbed, even before a stop is recognized" {
-  track = with_heights(parked(0, 9, 0), _ => 0)
-    + with_heights(parked(1000, 1009, 0) + going(1010, 1019, 30, 30), _ => 100)
-  expect summarize(track, Settings { stop_time: 1h }).climb == 0
-}
-
-test "a change of height during an outage isn't climbed if the first fix after it has none" {
-  track = with_heights(parked(0, 200, 0), _ => 0)
-    + [fix(2000, 0)]
-    + with_heights(going(2001, 2010, 30, 30), _ => 100)
-  expect summarize(track).climb == 0
-}
-
-fn splits_of(track: [Fix], options: Settings) -> List<(Meters, Duration)> {
-  summarize(track, options).splits.map(split => (split.distance, split.elapsed))
-}
-
-test "a split time is interpolated between fixes" {
-  expect summarize(going(100, 110, 0, 30), Settings { splits_at: [45] }).splits
-    == [Split { distance: 45, time: at(101) + 500ms, elapsed: 1.5s }]
-}
-
-test "splits come once each and in order, however they were chosen" {
-  options = Settings { splits_at: [400, 10, 401, 200, 10, 20], split_every: 200 }
-  expect splits_of(going(0, 10, 0, 40), options) == [(10, 0.25s), (20, 0.5s), (200, 5s), (400, 10s)]
-}
-
-test "a split may be at the first millimeter" {
-  options = Settings { split_every: 0.001, departure_fixes: 1 }
-  expect splits_of(going(0, 1, 0, 25), options)[..2] == [(0.001, 40us), (0.002, 80us)]
-}
-
-test "a split just past a stop is timed from the departure" {
-  track = going(0, 9, 0, 30) + parked(10, 600, 300) + going(601, 610, 330, 30)
-  expect splits_of(track, Settings { splits_at: [300, 315] }) == [(300, 10s), (315, 600.5s)]
-}
-
-test "a split is timed from the departure after the shortest stop too" {
-  track = going(0, 9, 0, 30) + parked(10, 130, 300) + going(131, 140, 330, 30)
-  expect splits_of(track, Settings { splits_at: [315] }) == [(315, 130.5s)]
-}
-
-test "a split in the last meters before a stop is timed after it" {
-  options = Settings { splits_at: [5000] }
-  run = going(0, 1671, 0, 3) + parked(1672, 5272, 5015)
-  resting = summarize(run, options)
-  expect resting.distance == 4995 and resting.splits.is_empty()
-
-  onward = summarize(run + going(5273, 5400, 5018, 3), options)
-  expect onward.distance == 5393 and onward.splits.map(split => split.time) == [at(5278)]
-}
-
-test "a split is timed from a better fix that replaces the anchor" {
-  track = [fix(0, 0, accuracy: 40), fix(60, 0), fix(61, 10)] + going(62, 70, 30, 30)
-  expect splits_of(track, Settings { splits_at: [5] }) == [(5, 60.5s)]
-}
-
-test "a split just past a short halt isn't timed during it" {
-  track = going(0, 9, 0, 30) + parked(10, 110, 300) + going(111, 120, 330, 30)
-  expect splits_of(track, Settings { splits_at: [300, 315] }) == [(300, 10s), (315, 110.5s)]
-}
-
-test "a split within a step of several fixes is timed as they passed it" {
-  // The anchor goes from 40 m to 61 m.
-  expect splits_of(going(0, 102, 0, 1), Settings { splits_at: [50, 61] }) == [(50, 50s), (61, 61s)]
-}
-
-test "a relocation passes no splits" {
-  track = going(0, 9, 0, 30) + going(10, 19, 5300, 30)
-  expect splits_of(track, Settings { splits_at: [285, 1000] }) == [(285, 13.5s)]
-}
-
-test "a small hill takes accurate fixes or a stated height noise" {
-  track = with_heights(going(0, 40, 0, 30), i => 20 - (i - 20).abs())
-  expect summarize(track).climb == 0
-  expect summarize(track.map(next => Fix { ..next, accuracy: 1 })).climb == 20
-  expect summarize(track, Settings { height_noise: 2 }).climb == 20
-}
-
-test "a stated height noise is all that counts, whatever the fixes' accuracy" {
-  track = List.filled_by(41, i => fix(i, 60 * i, accuracy: if i % 4 == 0 { 20 } else { 1 }))
-  summary = summarize(with_heights(track, i => 20 - (i - 20).abs()), Settings { height_noise: 2 })
-  expect (summary.climb, summary.descent) == (20, 20)
-}
-
-test "a hill has to be higher than the stated height noise" {
-  track = with_heights(going(0, 40, 0, 30), i => 20 - (i - 20).abs())
-  expect summarize(track, Settings { height_noise: 20 }).climb == 0
-  expect summarize(track, Settings { height_noise: 19.999 }).climb == 20
 }

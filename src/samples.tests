@@ -21,6 +21,13 @@ pub fn parked(first: Int, last: Int, x: Int, interval: Int = 1) -> List<Fix> {
   going(first, last, x, 0, interval)
 }
 
+pub fn with_heights(track: [Fix], height_at: fn(Int) -> Int?) -> List<Fix> {
+  List.filled_by(track.size, i => Fix {
+    ..track[i],
+    height: Meters(height_at(i) else return track[i]),
+  })
+}
+
 pub fn off_signal(second: Int) -> Signal { Signal { time: at(second), ignition: :off } }
 pub fn on_signal(second: Int) -> Signal { Signal { time: at(second), ignition: :on } }
 

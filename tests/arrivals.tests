@@ -24,13 +24,6 @@ test "heights and splits are measured as if the arrival were dated at the signal
   expect summary.splits.map(split => split.time) == [at(610)]
 }
 
-test "an arrival's height has to be possible by the time of the signal" {
-  (height, descent) = each((780, 220), (779, 0))
-  track = at_height(going(0, 600, 0, 15, interval: 30), 1000) + off(620)
-  summary = summarize_events(track + at_height([fix(900, 9300)], height))
-  expect summary.trips.map(trip => (trip.distance, trip.descent)) == [(9300, Meters(descent))]
-}
-
 // The distance, and the x of the last stop.
 fn ending(track: [Event]) -> (Meters, Meters?) {
   summary = summarize_events(track)

@@ -157,15 +157,6 @@ test "a split is timed from the stop's last fix, if that's after on" {
   expect summarize_events(track, Settings { splits_at: [3150] }).splits[0].time == at(4008)
 }
 
-test "heights count from the first after on, and not from one while off" {
-  night = off(100)
-    + at_height([fix(200, 3000)], 0)
-    + on(300)
-    + at_height([fix(310, each(3000, 3030))], 60)
-  summary = summarize_events(fast_drive() + night + at_height(going(320, 330, 3300, 30), 100))
-  expect (summary.climb, summary.descent) == (40, 0)
-}
-
 test "each stop has its own time off, and one with no signal has none" {
   first =
     fast_drive() + off(100) + on(130) + fixes(going(131, 140, 3030, 30) + parked(141, 300, 3300))

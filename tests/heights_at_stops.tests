@@ -1,7 +1,9 @@
-// Examples of how heights go on across a stop.
+// How heights go on across a stop.
 
 import odometer { Event, Fix, Meters, Settings, summarize, summarize_events }
-import ../src/samples { at, at_height, fix, fixes, going, off, on, parked }
+import ../src/samples {
+  at, at_height, fast_drive, fix, fixes, going, off, on, parked, with_heights,
+}
 
 // A road that rises by a meter in every `run`.
 fn uphill(track: [Fix], run: Int, base: Meters = 0) -> List<Event> {
@@ -127,6 +129,41 @@ test "heights start afresh if the change to the first one after on is impossible
 test "the height of an outlier that's withdrawn changes nothing" {
   stay = at_height([fix(150, 900)], 30) + at_height([fix(199, 2000)], 5000)
   expect climbs(ascent() + stay + at_height([fix(200, 900)], 30) + onward(201)) == [30, 10]
+}
+
+test "a climb starts from the last height of a stop, even if later fixes had none" {
+  track = parked(0, 200, 0) + going(201, 210, 30, 30)
+  summary =
+    summarize(with_heights(track, i => if i < 100 { 0 } else if i > 200 { 50 } else { none }))
+  expect summary.climb == 50
+}
+
+test "heights that drift during a stop aren't climbed" {
+  track = going(0, 9, 0, 30) + parked(10, 600, 300) + going(601, 610, 330, 30)
+  summary = summarize(with_heights(track, i => i.clamp(10, 600) / 4))
+  expect summary.trips.size == 2 and (summary.climb, summary.descent) == (0, 0)
+}
+
+test "heights that drift aren't climbed if the object leaves as soon as its stop is recognized" {
+  track = going(0, 9, 0, 30) + parked(10, 130, 300) + going(131, 140, 330, 30)
+  summary = summarize(with_heights(track, i => i.clamp(10, 130)))
+  expect summary.trips.size == 2 and summary.climb == 0
+}
+
+test "heights count from the first after on, and not from one while off" {
+  night = off(100)
+    + at_height([fix(200, 3000)], 0)
+    + on(300)
+    + at_height([fix(310, each(3000, 3030))], 60)
+  summary = summarize_events(fast_drive() + night + at_height(going(320, 330, 3300, 30), 100))
+  expect (summary.climb, summary.descent) == (40, 0)
+}
+
+test "an arrival's height has to be possible by the time of the signal" {
+  (height, descent) = each((780, 220), (779, 0))
+  track = at_height(going(0, 600, 0, 15, interval: 30), 1000) + off(620)
+  summary = summarize_events(track + at_height([fix(900, 9300)], height))
+  expect summary.trips.map(trip => (trip.distance, trip.descent)) == [(9300, Meters(descent))]
 }
 
 // The rest are what README.md says that the guess lets through and loses, and what it advises.
