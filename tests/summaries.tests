@@ -21,6 +21,11 @@ pub fn stops(summary: Summary) -> List<(Int, Int, Meters)> {
   summary.stops.map(stop => (second_of(stop.start), second_of(stop.end), stop.place.x))
 }
 
+// The start and end of each stop.
+pub fn stop_times(summary: Summary) -> List<(Moment, Moment)> {
+  summary.stops.map(stop => (stop.start, stop.end))
+}
+
 // The time off in all, and then at each stop.
 pub fn times_off(summary: Summary) -> (Duration, List<Duration>) {
   (summary.off, summary.stops.map(stop => stop.off))

@@ -1,10 +1,15 @@
-// Examples of bad fixes at a recognized stop.
+// Outliers and vague fixes while the object is parked.
 
 import odometer { Fix, Settings, Summary, summarize, summarize_events }
 import ./summaries { stops, times, trips }
 import ../src/samples { at, fix, fixes, going, off, on, parked }
 
 fn first_stop() -> List<Fix> { parked(0, 300, 0, interval: 60) }
+
+test "outliers at a possible speed don't move a parked object" {
+  summary = summarize(parked(0, 9, 0) + parked(10, 11, 60) + parked(12, 200, 0))
+  expect summary.distance == 0 and summary.trips.is_empty() and summary.stops.size == 1
+}
 
 test "a van whose every burst begins with a bad fix stays parked" {
   bursts = List.filled_by(480, i => {

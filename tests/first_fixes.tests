@@ -1,0 +1,58 @@
+// A first fix, of a track or after an outage, which may be an outlier.
+
+import odometer { Settings, summarize }
+import ./summaries { distance_of, stop_times, times }
+import ../src/samples { at, fix, going, parked }
+
+test "a first fix that's far off is no trip" {
+  summary = summarize([fix(0, 3000)] + parked(60, 3600, 0, interval: 60))
+  expect summary.distance == 0 and summary.trips.is_empty() and summary.ignored_fixes == 0
+  expect stop_times(summary) == [(at(60), at(3600))] and times(summary) == [0s, 3540s, 60s]
+}
+
+test "an outlier that ends an outage is no trip, and the stop before it stays ended" {
+  summary = summarize(parked(0, 599, 0) + [fix(4000, 80)] + parked(4001, 4600, 0))
+  expect summary.distance == 0 and summary.trips.is_empty()
+  expect stop_times(summary) == [(at(0), at(599)), (at(4001), at(4600))]
+  expect times(summary) == [0s, 1198s, 3402s]
+}
+
+test "a first fix is an outlier only if the next all stay inside the noise radius of the second" {
+  expect distance_of([fix(0, 0), fix(1, 60), fix(2, 80), fix(3, 40)]) == 0
+  expect distance_of([fix(0, 0), fix(1, 60), fix(2, 81), fix(3, 60)]) == 102
+  expect distance_of([fix(0, 0), fix(1, 60), fix(2, 60), fix(3, 81)]) == 81
+}
+
+test "a first fix is no outlier once another has agreed with it" {
+  expect distance_of(parked(0, 1, 0) + parked(2, 9, 60)) == 60
+  expect distance_of([fix(0, 0), fix(1, 60), fix(2, 0)] + parked(3, 9, 60)) == 60
+}
+
+test "a fix that confirmed a relocation is no outlier, even after an outage" {
+  second = each(204, 2000)
+  track = parked(0, 200, 0) + parked(201, 203, 500_000) + [fix(second, 500_000)]
+  expect distance_of(track + parked(second + 1, second + 9, 500_060)) == 60
+}
+
+test "departure_fixes says how many fixes show an outlier, and one never does" {
+  track = [fix(0, 0), fix(1, 60), fix(2, 60), fix(3, 90)]
+  expect summarize(track[..2], Settings { departure_fixes: 1 }).distance == 60
+  expect summarize(track[..3], Settings { departure_fixes: 2 }).distance == 0
+  expect summarize(track, Settings { departure_fixes: 3 }).distance == 90
+}
+
+test "a trip after an outlier starts from the next fix" {
+  summary = summarize([fix(0, -60)] + parked(1, 3, 0) + going(4, 13, 30, 30))
+  expect summary.trips.map(trip => (trip.start, trip.from.x, trip.distance)) == [(at(1), 0, 300)]
+}
+
+test "a real first step is lost if the object halts right after it" {
+  track = [fix(0, 0), fix(10, 300), fix(20, 300), fix(30, 300)] + going(31, 40, 330, 30)
+  splits = summarize(track, Settings { split_every: 150 }).splits
+  expect splits.map(split => (split.distance, split.elapsed)) == [(150, 35s), (300, 40s)]
+}
+
+test "an outage after an outlier starts measuring over by itself" {
+  summary = summarize([fix(0, 60), fix(1, 0)] + parked(2000, 2200, 0))
+  expect summary.distance == 0 and stop_times(summary) == [(at(2000), at(2200))]
+}
