@@ -66,7 +66,7 @@ test "turning up elsewhere after an outage starts a new trip, and the way there 
   expect times(summary) == [20s, 0s, 901s] and summary.stops.is_empty()
 }
 
-test "an outage ends a stop if the object turns up where a stray was" {
+test "an outage ends a stop if the object turns up where a fix was held back" {
   summary = summarize(parked(0, 200, 0) + [fix(201, 60)] + parked(5000, 5200, 60))
   expect summary.stops.map(stop => (stop.start, stop.end))
     == [(at(0), at(200)), (at(5000), at(5200))]

@@ -5,9 +5,9 @@ import odometer {
   Signal, SignalOutcome, Stop, Summary, Trip, summarize, summarize_events,
 }
 import random
-import ../src/fixes { is_within, separation }
+import ../src/fixes as geometry { is_within, separation }
 import ../src/gate { Gate }
-import ../src/samples { off_signal, on_signal }
+import ../src/samples { fixes, off_signal, on_signal }
 
 // Small limits, so that a short track has many stops, gaps and outages.
 fn random_settings(edit rng: random.Rng) -> Settings {
@@ -41,21 +41,6 @@ fn random_track(edit rng: random.Rng) -> List<Fix> {
       height: if rng.chance(0.7) { Meters(rng.below(30)) } else { none },
     }
   })
-}
-
-fn expect_times_add_up(summary: Summary, accepted: [Fix], settings: Settings) {
-  elapsed = if accepted.last() is some(last) { last.time - accepted[0].time } else { 0s }
-  expect summary.elapsed == elapsed
-  expect summary.moving + summary.stopped + summary.unknown == elapsed
-  expect summary.moving >= 0s and summary.stopped >= 0s
-
-  var gaps = 0s
-  for i in 1..accepted.size {
-    interval = accepted[i].time - accepted[i - 1].time
-    if interval > settings.max_gap { gaps += interval }
-  }
-
-  expect summary.unknown >= gaps
 }
 
 // `off_at` has the times of the accepted fixes and signals that left the ignition off.
@@ -104,6 +89,30 @@ type Ledger {
   accepted: List<Entry> = [],
   // The outliers that the latest accepted fix withdrew.
   withdrawn: List<Entry> = [],
+}
+
+fn Ledger.new(settings: Settings) -> Ledger { Ledger { gate: Gate(settings) } }
+
+fn Ledger.ignition(self) -> Ignition { @accepted.last()?.ignition else Ignition.on }
+
+// Gives a signal to the odometer, and checks its outcome.
+fn Ledger.add_signal(edit self, edit meter: Odometer, signal: Signal) -> SignalOutcome {
+  outcome = meter.add_signal(signal)
+  expect outcome
+    == if signal.ignition == @ignition() {
+      SignalOutcome.repeated
+    } else if @accepted.last() is some(latest) and signal.time < latest.time {
+      :out_of_order
+    } else {
+      :accepted
+    }
+
+  if not outcome.is_ignored() {
+    _ = @gate.judge_signal(signal)
+    @accepted.push(Entry { time: signal.time, fix: none, ignition: signal.ignition })
+  }
+
+  outcome
 }
 
 // Gives a fix to the odometer, and works out what it withdraws.
@@ -171,38 +180,9 @@ fn has_left(fix: Fix, place: Point, meter: Odometer, settings: Settings, is_lone
     and (is_lone or not is_within(place, fix.position(), own_noise))
 }
 
-fn expect_rules_after_each_fix(track: [Fix], settings: Settings) {
-  var meter = Odometer(settings), ledger = Ledger { gate: Gate(settings) }, before = Summary {}
-  var stops_before_latest = 0
-  for fix in track {
-    var stops = before.stops.size
-    latest = ledger.accepted.last()?.time
-    if not ledger.add(edit meter, fix).is_ignored() {
-      // A fix that's withdrawn takes with it any stop that it made.
-      if latest is some(time) and fix.time < time { stops = stops_before_latest }
-      stops_before_latest = stops
-    }
-
-    summary = meter.summary()
-    expect_times_add_up(summary, ledger.accepted.filter_map(entry => entry.fix), settings)
-    expect_parts_match_totals(summary, settings)
-    expect_every_split(summary, settings)
-
-    // What was reported isn't taken back.
-    expect summary.distance >= before.distance and summary.climb >= before.climb
-    expect summary.splits.first_items(before.splits.size) == before.splits
-    expect summary.stops.size >= stops
-    before = summary
-  }
-
-  expect before.ignored_fixes == track.size - ledger.accepted.size
-  expect summarize(track, settings) == before and before.off == 0s
-  expect summarize_events(track.map(fix => Event.fix(fix)), settings) == before
-}
-
 test "the rules hold on a messy track" (seed: u64) {
   var rng = random.new(seed)
-  expect_rules_after_each_fix(random_track(edit rng), random_settings(edit rng))
+  expect_rules_after_each_event(fixes(random_track(edit rng)), random_settings(edit rng))
 }
 
 // Puts signals among fixes. Some are repeats, late or misdated, and some share a fix's time.
@@ -228,6 +208,7 @@ fn expect_times_follow(summary: Summary, accepted: [Entry], settings: Settings) 
   elapsed = if entries.last() is some(last) { last.time - entries[0].time } else { 0s }
   expect summary.elapsed == elapsed
   expect summary.moving + summary.stopped + summary.unknown == elapsed
+  expect summary.moving >= 0s and summary.stopped >= 0s
 
   var gaps = 0s, off = 0s, off_since: Moment? = none
   for i, entry in entries {
@@ -249,8 +230,9 @@ fn expect_times_follow(summary: Summary, accepted: [Entry], settings: Settings) 
 }
 
 // Whether the next accepted fix is an arrival, by what a user can see just before it.
-fn is_arrival(fix: Fix, meter: Odometer, accepted: [Entry], settings: Settings) -> Bool {
-  [.., drove, signal] = accepted else return false
+fn Ledger.is_arrival(self, fix: Fix, meter: Odometer) -> Bool {
+  settings = @gate.settings
+  [.., drove, signal] = @accepted else return false
   last = drove.fix else return false
   if signal.fix is not none or signal.ignition is :on { return false }
   if meter.summary().trips.last()?.end != signal.time { return false }
@@ -278,46 +260,41 @@ fn expect_arrival(summary: Summary, before: Summary, fix: Fix) {
 }
 
 fn expect_rules_after_each_event(track: [Event], settings: Settings) {
-  var meter = Odometer(settings), ledger = Ledger { gate: Gate(settings) }, before = Summary {}
+  var meter = Odometer(settings), ledger = Ledger(settings), before = Summary {}
+  var stops_before_latest = 0
   for event in track {
-    ignition = ledger.accepted.last()?.ignition else Ignition.on
+    was_off = ledger.ignition() is :off
     latest = ledger.accepted.last()?.time
-    var arrival: Fix? = none
+    var arrival: Fix? = none, lasting_stops = before.stops.size
     match event {
-      :signal(signal) => {
-        outcome = meter.add_signal(signal)
-        expect outcome
-          == if signal.ignition == ignition {
-            SignalOutcome.repeated
-          } else if latest is some(time) and signal.time < time {
-            :out_of_order
-          } else {
-            :accepted
-          }
-
-        if outcome.is_ignored() {
-          expect meter.summary() == before
-        } else {
-          _ = ledger.gate.judge_signal(signal)
-          ledger.accepted.push(Entry { time: signal.time, fix: none, ignition: signal.ignition })
-        }
+      :signal(signal) => if ledger.add_signal(edit meter, signal).is_ignored() {
+        expect meter.summary() == before
       }
       :fix(fix) => {
-        would_arrive = is_arrival(fix, meter, ledger.accepted, settings)
+        would_arrive = ledger.is_arrival(fix, meter)
         outcome = ledger.add(edit meter, fix)
         if would_arrive and outcome is :accepted { arrival = fix }
+
+        // A fix that's withdrawn as misdated takes with it any stop that it made.
+        if not outcome.is_ignored() {
+          if latest is some(time) and fix.time < time { lasting_stops = stops_before_latest }
+          stops_before_latest = lasting_stops
+        }
       }
     }
 
     summary = meter.summary()
-    accepted = ledger.accepted
-    off_at = accepted.filter(entry => entry.ignition is :off).map(entry => entry.time)
-    expect_times_follow(summary, accepted, settings)
+    off_at = ledger.accepted.filter(entry => entry.ignition is :off).map(entry => entry.time)
+    expect_times_follow(summary, ledger.accepted, settings)
     expect_parts_match_totals(summary, settings, off_at)
     expect_every_split(summary, settings)
+
+    // What was reported isn't taken back.
     expect summary.distance >= before.distance and summary.climb >= before.climb
     expect summary.splits.first_items(before.splits.size) == before.splits
-    if ignition is :off {
+    expect summary.stops.size >= lasting_stops
+
+    if was_off {
       if arrival is some(fix) {
         expect_arrival(summary, before, fix)
       } else {
@@ -331,9 +308,12 @@ fn expect_rules_after_each_event(track: [Event], settings: Settings) {
     before = summary
   }
 
-  fixes = track.count(event => event is :fix(_))
-  expect before.ignored_fixes == fixes - ledger.accepted.count(entry => entry.fix is not none)
+  given = track.filter_map(event => if event is :fix(fix) { some(fix) } else { none })
+  expect before.ignored_fixes == given.size - ledger.accepted.count(entry => entry.fix is not none)
   expect summarize_events(track, settings) == before
+  if given.size == track.size {
+    expect summarize(given, settings) == before and before.off == 0s
+  }
 }
 
 test "the rules hold on a messy track with signals" (seed: u64) {
@@ -416,15 +396,15 @@ test "shuffles are folded as by a slow model, at any point of a messy track" (se
 test "a misdated fix leaves no trace, at any point of a track with signals" (seed: u64) {
   var rng = random.new(seed)
   settings = random_settings(edit rng)
-  fixes = random_track(edit rng)[..rng.between(1, 40)]
-  start = with_signals(fixes, edit rng)
-  if summarize_events(start, settings).ignored_fixes == fixes.size { return }
+  track = random_track(edit rng)[..rng.between(1, 40)]
+  start = with_signals(track, edit rng)
+  if summarize_events(start, settings).ignored_fixes == track.size { return }
 
   // There may be signals just before it. The run is out of all reach, so a twin relocates too.
-  time = (fixes.map(fix => fix.time).max() else panic("it has a fix")) + 10s
+  time = (track.map(fix => fix.time).max() else panic("it has a fix")) + 10s
   signals =
     [Ignition.off, :on][..rng.below(3)].map(ignition => Event.signal(Signal { time, ignition }))
-  wrong = Fix { ..fixes[fixes.size - 1], time: time + 24h, accuracy: 1, height: 500 }
+  wrong = Fix { ..track[track.size - 1], time: time + 24h, accuracy: 1, height: 500 }
   run = List.filled_by(40, i => Fix {
     time: time + (i + 1) * 1s,
     x: Meters(30 * i),
@@ -938,7 +918,10 @@ test "the rules hold for any fixes and settings" (
 ) {
   // A split for each millimeter of a million kilometers wouldn't fit in memory.
   options = Settings { ..settings, split_every: none }
-  expect_rules_after_each_fix(if sorts { track.sorted_by(fix => fix.time) } else { track }, options)
+  expect_rules_after_each_event(
+    fixes(if sorts { track.sorted_by(fix => fix.time) } else { track }),
+    options,
+  )
 }
 
 test "the rules hold at the ends of time and space" {
@@ -961,6 +944,6 @@ test "the rules hold at the ends of time and space" {
     split_every: far,
   }
 
-  expect_rules_after_each_fix(track, settings)
+  expect_rules_after_each_event(fixes(track), settings)
   expect summarize(track, settings).distance == 2_828_427_124.746
 }
