@@ -1,6 +1,6 @@
 // The basics of distance and the anchor. Each other subject has a file in tests/.
 
-import ./tests/summaries { distance_of, times }
+import ./tests/support/summaries { distance_of, times }
 import ./src/samples { at, fix, going, parked }
 
 expect summarize([]) == Summary {}

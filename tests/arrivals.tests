@@ -1,7 +1,7 @@
 // Examples of how "off" ends a trip when fixes are far apart.
 
 import odometer { Event, Fix, Meters, Odometer, Settings, summarize_events }
-import ./summaries { stops, times, times_off, trips }
+import ./support/summaries { stops, times, times_off, trips }
 import ../src/samples {
   at, at_height, fix, fixes, going, off, off_signal, on, parked, sparse, sparse_drive,
 }

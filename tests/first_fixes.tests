@@ -1,7 +1,7 @@
 // A first fix, of a track or after an outage, which may be an outlier.
 
 import odometer { Settings, summarize }
-import ./summaries { distance_of, stop_times, times }
+import ./support/summaries { distance_of, stop_times, times }
 import ../src/samples { at, fix, going, parked }
 
 test "a first fix that's far off is no trip" {

@@ -1,7 +1,7 @@
 // Examples of tracks with ignition signals.
 
 import odometer { Fix, Meters, Odometer, Settings, Summary, summarize, summarize_events }
-import ./summaries { stops, times, times_off, trips }
+import ./support/summaries { stops, times, times_off, trips }
 import ../src/samples {
   at, at_height, fast_drive, fix, fixes, going, off, off_signal, on, on_signal, parked,
 }

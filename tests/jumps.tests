@@ -1,7 +1,7 @@
 // Fixes that imply an impossible speed, relocations, and tunnels among wild fixes.
 
 import odometer { Fix, Odometer, summarize }
-import ./summaries { distance_of, times }
+import ./support/summaries { distance_of, times }
 import ../src/samples { at, fix, going, parked }
 
 test "a jump adds no distance, whether or not it lasts" {

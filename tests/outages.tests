@@ -1,7 +1,7 @@
 // Gaps and outages, in which no fix is accepted.
 
 import odometer { Fix, Settings, summarize }
-import ./summaries { distance_of, times }
+import ./support/summaries { distance_of, times }
 import ../src/samples { at, fix, going, parked }
 
 test "a tunnel's time is unknown, and its length is a straight line" {

@@ -1,7 +1,7 @@
 // Outliers and vague fixes while the object is parked.
 
 import odometer { Fix, Settings, Summary, summarize, summarize_events }
-import ./summaries { stops, times, trips }
+import ./support/summaries { stops, times, trips }
 import ../src/samples { at, fix, fixes, going, off, on, parked }
 
 fn first_stop() -> List<Fix> { parked(0, 300, 0, interval: 60) }

@@ -1,319 +1,18 @@
 // Checks the rules in NOTES.md on generated tracks, as a user of the package sees them.
 
 import odometer {
-  Event, Fix, Ignition, Meters, MetersPerSecond, Odometer, Outcome, Point, Settings, ShuffleLength,
-  Signal, SignalOutcome, Stop, Summary, Trip, summarize, summarize_events,
+  Event, Fix, Ignition, Meters, MetersPerSecond, Odometer, Settings, Signal, Summary, summarize,
+  summarize_events,
 }
 import random
-import ../src/fixes as geometry { is_within, separation }
-import ../src/gate { Gate }
+import ./support/checks { expect_parts_match_totals, expect_rules_after_each_event }
+import ./support/generators { random_settings, random_track, with_signals }
+import ./support/shuffle_model { slowly_without_shuffles }
 import ../src/samples { fixes, off_signal, on_signal }
-
-// Small limits, so that a short track has many stops, gaps and outages.
-fn random_settings(edit rng: random.Rng) -> Settings {
-  Settings {
-    relocation_fixes: rng.between(1, 3),
-    departure_fixes: rng.between(1, 4),
-    stop_radius: Meters(rng.below(30)),
-    stop_time: rng.between(1, 40) * 1s,
-    max_gap: rng.between(1, 40) * 1s,
-    max_outage: rng.between(1, 90) * 1s,
-    splits_at: List.filled_by(rng.below(5), _ => Meters(rng.between(1, 20) * 50)),
-    split_every: if rng.chance(0.5) { Meters(rng.between(1, 20) * 50) } else { none },
-  }
-}
-
-// It waits, drives and jumps, and has outliers, gaps, vague fixes, late ones and misdated ones.
-fn random_track(edit rng: random.Rng) -> List<Fix> {
-  var second = 0, x = 0, speed = 0
-  List.filled_by(150, _ => {
-    if rng.chance(0.15) {
-      speed = if rng.chance(0.5) { 0 } else { rng.between(-40, 40) }
-    }
-
-    second += if rng.chance(0.1) { rng.between(-3, 100) } else { rng.between(1, 3) }
-    x += if rng.chance(0.03) { rng.between(-3000, 3000) } else { speed }
-    Fix {
-      time: Moment.from_seconds(second + if rng.chance(0.02) { 1000 } else { 0 }),
-      x: Meters(x + if rng.chance(0.05) { rng.between(-300, 300) } else { 0 }),
-      y: Meters(rng.between(-5, 5)),
-      accuracy: Meters(rng.below(if rng.chance(0.1) { 70 } else { 6 })),
-      height: if rng.chance(0.7) { Meters(rng.below(30)) } else { none },
-    }
-  })
-}
-
-// `off_at` has the times of the accepted fixes and signals that left the ignition off.
-fn expect_parts_match_totals(summary: Summary, settings: Settings, off_at: [Moment] = []) {
-  expect summary.trips.sum(trip => trip.distance) == summary.distance
-  expect summary.trips.sum(trip => trip.climb) == summary.climb
-  expect summary.trips.sum(trip => trip.descent) == summary.descent
-  expect summary.trips.sum(trip => trip.moving.micros()) == summary.moving.micros()
-  expect summary.stops.sum(stop => stop.stopped.micros()) == summary.stopped.micros()
-  expect summary.stops.sum(stop => stop.off.micros()) == summary.off.micros()
-
-  for trip in summary.trips {
-    expect trip.start < trip.end and trip.distance > 0
-    expect trip.moving + trip.unknown == trip.end - trip.start
-    expect summary.stops.all(stop => stop.end <= trip.start or trip.end <= stop.start)
-  }
-
-  for stop in summary.stops {
-    expect stop.end - stop.start >= settings.stop_time
-      or off_at.any(time => stop.start <= time <= stop.end)
-    expect 0s <= stop.off <= stop.stopped
-    expect stop.stopped + stop.unknown == stop.end - stop.start
-  }
-}
-
-fn expect_every_split(summary: Summary, settings: Settings) {
-  var wanted: List<Meters> = settings.splits_at.filter(distance => distance <= summary.distance)
-  if settings.split_every is some(interval) {
-    for n in 1..=summary.distance.units / interval.units { wanted.push_unique(interval * n) }
-  }
-
-  wanted.sort()
-  wanted.dedup()
-  expect summary.splits.map(split => split.distance) == wanted
-  expect summary.splits.map(split => split.elapsed.micros()).is_sorted()
-  expect summary.splits.all(split => 0s <= split.elapsed <= summary.elapsed)
-}
-
-// An accepted fix or signal, and the state of the ignition after it.
-data Entry { time: Moment, fix: Fix?, ignition: Ignition, is_relocation: Bool = false }
-
-// Keeps what an odometer has accepted and not withdrawn. Its own gate knows nothing of stops, and
-// so says what a fix would otherwise have been.
-type Ledger {
-  gate: Gate,
-  accepted: List<Entry> = [],
-  // The outliers that the latest accepted fix withdrew.
-  withdrawn: List<Entry> = [],
-}
-
-fn Ledger.new(settings: Settings) -> Ledger { Ledger { gate: Gate(settings) } }
-
-fn Ledger.ignition(self) -> Ignition { @accepted.last()?.ignition else Ignition.on }
-
-// Gives a signal to the odometer, and checks its outcome.
-fn Ledger.add_signal(edit self, edit meter: Odometer, signal: Signal) -> SignalOutcome {
-  outcome = meter.add_signal(signal)
-  expect outcome
-    == if signal.ignition == @ignition() {
-      SignalOutcome.repeated
-    } else if @accepted.last() is some(latest) and signal.time < latest.time {
-      :out_of_order
-    } else {
-      :accepted
-    }
-
-  if not outcome.is_ignored() {
-    _ = @gate.judge_signal(signal)
-    @accepted.push(Entry { time: signal.time, fix: none, ignition: signal.ignition })
-  }
-
-  outcome
-}
-
-// Gives a fix to the odometer, and works out what it withdraws.
-fn Ledger.add(edit self, edit meter: Odometer, fix: Fix) -> Outcome {
-  before = copy meter
-  otherwise = @gate.judge(fix, journey: none).outcome
-  outcome = meter.add(fix)
-
-  var withdrawn = List<Entry>()
-  if otherwise is :jumped | :relocated and @returns_to(fix, before) is some((origin, held_from)) {
-    expect outcome == :accepted
-    @gate.accept(fix, origin)
-    withdrawn = @accepted.split_off(held_from)
-  } else {
-    expect outcome == otherwise
-  }
-
-  if outcome.is_ignored() { return outcome }
-
-  // Only a fix can be withdrawn as misdated, and only the latest.
-  if @accepted.last() is some(latest) and fix.time < latest.time {
-    expect latest.fix is not none and latest.time - fix.time > @gate.settings.max_outage
-    _ = @accepted.pop()
-    @accepted += @withdrawn
-  }
-
-  @withdrawn = withdrawn
-  is_relocation = outcome is :relocated
-  @accepted.push(Entry { time: fix.time, fix, ignition: @gate.ignition(), is_relocation })
-  outcome
-}
-
-// If a fix is back at a stop, this gives the last fix before those that are held back, and where
-// they begin.
-fn Ledger.returns_to(self, fix: Fix, meter: Odometer) -> (Fix, Int)? {
-  if not meter.is_stopped() or @accepted.any(entry => entry.time >= fix.time) { return none }
-  stop = copy meter.summary().stops.last() else panic("it's stopped")
-  held_from = try @accepted.find_where(entry => entry.time > stop.end)
-  earlier = @accepted[..held_from].filter_map(entry => entry.fix)
-  origin = earlier.last() else panic("a stop has a place")
-  if has_left(fix, stop.place, meter, @gate.settings, @rests_at_lone_fix(meter)) { return none }
-  if @gate.settings.can_reach(origin, fix) { (origin, held_from) } else { none }
-}
-
-// Whether measuring started over at the present stop's first fix, and nothing has vouched for that.
-fn Ledger.rests_at_lone_fix(self, meter: Odometer) -> Bool {
-  summary = meter.summary()
-  stop = summary.stops.last() else panic("it's stopped")
-  first = @accepted.find_where(entry => entry.fix == meter.anchor()) else panic("it was accepted")
-  has_arrived = summary.trips.last()?.end == stop.start
-    and summary.stops.count(other => other.start == stop.start) == 1
-  later = @accepted[first + 1..].filter_map(entry => entry.fix)
-  @accepted[first].time == stop.start
-    and not has_arrived
-    and not @accepted[first].is_relocation
-    and later.all(fix => has_left(fix, stop.place, meter, @gate.settings, is_lone: true))
-}
-
-fn has_left(fix: Fix, place: Point, meter: Odometer, settings: Settings, is_lone: Bool) -> Bool {
-  own_noise = i128(fix.accuracy.units) * 2 * settings.noise_margin.units / 100
-  anchor = meter.anchor() else panic("it has a fix")
-  not is_within(place, fix.position(), (settings.stop_radius + fix.accuracy).units)
-    and not settings.is_noise(anchor, fix)
-    and not settings.is_noise(Fix { ..anchor, x: place.x, y: place.y }, fix)
-    and (is_lone or not is_within(place, fix.position(), own_noise))
-}
 
 test "the rules hold on a messy track" (seed: u64) {
   var rng = random.new(seed)
   expect_rules_after_each_event(fixes(random_track(edit rng)), random_settings(edit rng))
-}
-
-// Puts signals among fixes. Some are repeats, late or misdated, and some share a fix's time.
-fn with_signals(track: [Fix], edit rng: random.Rng) -> List<Event> {
-  var events = List<Event>()
-  chance = rng.float() * 0.5
-  for fix in track {
-    while rng.chance(chance) {
-      shift = if rng.chance(0.1) { rng.between(-50, 10) } else { rng.between(-1, 0) }
-      ignition: Ignition = if rng.chance(0.5) { :off } else { :on }
-      events.push(:signal(Signal { time: fix.time + shift * 1s, ignition }))
-    }
-
-    events.push(:fix(fix))
-  }
-
-  events
-}
-
-// Works out the times from what was accepted, and nothing else.
-fn expect_times_follow(summary: Summary, accepted: [Entry], settings: Settings) {
-  entries = accepted[accepted.find_where(entry => entry.fix is not none) else accepted.size..]
-  elapsed = if entries.last() is some(last) { last.time - entries[0].time } else { 0s }
-  expect summary.elapsed == elapsed
-  expect summary.moving + summary.stopped + summary.unknown == elapsed
-  expect summary.moving >= 0s and summary.stopped >= 0s
-
-  var gaps = 0s, off = 0s, off_since: Moment? = none
-  for i, entry in entries {
-    wait = if i == 0 { 0s } else { entry.time - entries[i - 1].time }
-    if off_since is not none {
-      off += wait
-    } else if wait > min(settings.max_gap, settings.max_outage) {
-      gaps += wait
-    }
-
-    if entry.ignition is :off and off_since is none { off_since = entry.time }
-    if off_since is some(since) and (entry.ignition is :on or i == entries.size - 1) {
-      expect summary.stops.any(stop => stop.start <= since and entry.time <= stop.end)
-      off_since = none
-    }
-  }
-
-  expect summary.off == off and summary.unknown >= gaps
-}
-
-// Whether the next accepted fix is an arrival, by what a user can see just before it.
-fn Ledger.is_arrival(self, fix: Fix, meter: Odometer) -> Bool {
-  settings = @gate.settings
-  [.., drove, signal] = @accepted else return false
-  last = drove.fix else return false
-  if signal.fix is not none or signal.ignition is :on { return false }
-  if meter.summary().trips.last()?.end != signal.time { return false }
-
-  has_left(fix, last.position(), meter, settings, is_lone: false)
-    and fix.time - last.time <= settings.max_outage
-    and last.time < signal.time
-    and settings.can_reach(last, Fix { ..fix, time: signal.time })
-}
-
-// The last trip has gone one step farther in the same time, and the stop is at its new end.
-fn expect_arrival(summary: Summary, before: Summary, fix: Fix) {
-  trip = before.trips.last() else panic("off has ended a trip")
-  arrived = Trip {
-    ..trip,
-    to: fix.position(),
-    distance: trip.distance + separation(trip.to, fix.position()),
-    climb: trip.climb + summary.climb - before.climb,
-    descent: trip.descent + summary.descent - before.descent,
-  }
-
-  expect summary.trips == before.trips[..before.trips.size - 1] + [arrived]
-  expect summary.stops.last()?.place == fix.position() and summary.stops.last()?.start == trip.end
-  expect summary.splits[before.splits.size..].all(split => split.time <= trip.end)
-}
-
-fn expect_rules_after_each_event(track: [Event], settings: Settings) {
-  var meter = Odometer(settings), ledger = Ledger(settings), before = Summary {}
-  var stops_before_latest = 0
-  for event in track {
-    was_off = ledger.ignition() is :off
-    latest = ledger.accepted.last()?.time
-    var arrival: Fix? = none, lasting_stops = before.stops.size
-    match event {
-      :signal(signal) => if ledger.add_signal(edit meter, signal).is_ignored() {
-        expect meter.summary() == before
-      }
-      :fix(fix) => {
-        would_arrive = ledger.is_arrival(fix, meter)
-        outcome = ledger.add(edit meter, fix)
-        if would_arrive and outcome is :accepted { arrival = fix }
-
-        // A fix that's withdrawn as misdated takes with it any stop that it made.
-        if not outcome.is_ignored() {
-          if latest is some(time) and fix.time < time { lasting_stops = stops_before_latest }
-          stops_before_latest = lasting_stops
-        }
-      }
-    }
-
-    summary = meter.summary()
-    off_at = ledger.accepted.filter(entry => entry.ignition is :off).map(entry => entry.time)
-    expect_times_follow(summary, ledger.accepted, settings)
-    expect_parts_match_totals(summary, settings, off_at)
-    expect_every_split(summary, settings)
-
-    // What was reported isn't taken back.
-    expect summary.distance >= before.distance and summary.climb >= before.climb
-    expect summary.splits.first_items(before.splits.size) == before.splits
-    expect summary.stops.size >= lasting_stops
-
-    if was_off {
-      if arrival is some(fix) {
-        expect_arrival(summary, before, fix)
-      } else {
-        expect summary.trips == before.trips
-      }
-
-      expect summary.unknown == before.unknown
-      expect meter.is_stopped() == (meter.anchor() is not none)
-    }
-
-    before = summary
-  }
-
-  given = track.filter_map(event => if event is :fix(fix) { some(fix) } else { none })
-  expect before.ignored_fixes == given.size - ledger.accepted.count(entry => entry.fix is not none)
-  expect summarize_events(track, settings) == before
-  if given.size == track.size {
-    expect summarize(given, settings) == before and before.off == 0s
-  }
 }
 
 test "the rules hold on a messy track with signals" (seed: u64) {
@@ -324,48 +23,6 @@ test "the rules hold on a messy track with signals" (seed: u64) {
 
 test "the rules hold for any fixes, signals and settings" (track: List<Event>, settings: Settings) {
   expect_rules_after_each_event(track, Settings { ..settings, split_every: none })
-}
-
-// README.md's rules, a shuffle at a time. It goes from the last to the first, where the package
-// goes forward, and looks up each stop and trip by its times.
-fn slowly_without_shuffles(plain: Summary, length: ShuffleLength) -> Summary {
-  var summary = copy plain
-  for at, listed in reverse plain.trips {
-    if listed.distance >= length { continue }
-    from = summary.stops.find_last_where(stop => stop.end == listed.start) else continue
-    first = summary.stops[from]
-    second = summary.stops.get(from + 1) else continue
-    if second.start != listed.end { continue }
-
-    // A trip arrives at the first stop that begins as it ends.
-    to = summary.trips.find_where(trip => trip.end == first.start) else continue
-    if summary.stops.find_where(stop => stop.start == first.start) != from { continue }
-
-    shuffle = summary.trips.remove(at)
-    arriving = summary.trips[to]
-    summary.trips[to] = Trip {
-      ..arriving,
-      to: shuffle.to,
-      distance: arriving.distance + shuffle.distance,
-      climb: arriving.climb + shuffle.climb,
-      descent: arriving.descent + shuffle.descent,
-    }
-
-    _ = summary.stops.remove(from)
-    summary.stops[from] = Stop {
-      start: first.start,
-      end: second.end,
-      stopped: first.stopped + shuffle.moving + second.stopped,
-      unknown: first.unknown + shuffle.unknown + second.unknown,
-      place: second.place,
-      off: first.off + second.off,
-    }
-
-    summary.moving -= shuffle.moving
-    summary.stopped += shuffle.moving
-  }
-
-  summary
 }
 
 test "shuffles are folded as by a slow model, at any point of a messy track" (seed: u64) {

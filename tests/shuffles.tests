@@ -1,7 +1,7 @@
 // Examples of the summary without shuffles.
 
 import odometer { Event, Odometer, Settings, Summary, summarize, summarize_events }
-import ./summaries { stops, times, times_off, trips }
+import ./support/summaries { stops, times, times_off, trips }
 import ../src/samples {
   at, at_height, fix, fixes, going, off, off_signal, on, on_signal, sparse, sparse_drive,
 }

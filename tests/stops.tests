@@ -1,7 +1,7 @@
 // Where stops begin and end, in a track with no signals.
 
 import odometer { Fix, Odometer, Settings, summarize }
-import ./summaries { distance_of, times }
+import ./support/summaries { distance_of, times }
 import ../src/samples { at, fix, going, parked }
 
 test "a halt is moving time until it has lasted for the stop time" {

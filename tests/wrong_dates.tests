@@ -1,7 +1,7 @@
 // Fixes that are misdated, and their withdrawal.
 
 import odometer { Fix, Odometer, summarize }
-import ./summaries { distance_of, stop_times, times }
+import ./support/summaries { distance_of, stop_times, times }
 import ../src/samples { at, fix, going, parked }
 
 fn misdated(track: [Fix], index: Int, second: Int) -> List<Fix> {

@@ -1,7 +1,7 @@
 // Short ways for tests to read a track's summary.
 
 import odometer { Fix, Meters, Summary, summarize }
-import ../src/samples { at }
+import ../../src/samples { at }
 
 pub fn distance_of(track: [Fix]) -> Meters { summarize(track).distance }
 
