@@ -8,7 +8,8 @@ import random
 import ./support/checks { expect_parts_match_totals, expect_rules_after_each_event }
 import ./support/generators { random_settings, random_track, with_signals }
 import ./support/shuffle_model { slowly_without_shuffles }
-import ../src/samples { fixes, off_signal, on_signal }
+import ./support/summaries { stop_times }
+import ../src/samples { at, fix, fixes, off_signal, on_signal }
 
 test "the rules hold on a messy track" (seed: u64) {
   var rng = random.new(seed)
@@ -32,7 +33,7 @@ test "shuffles are folded as by a slow model, at any point of a messy track" (se
   var meter = Odometer(settings)
   for event in track {
     match event {
-      :fix(fix) => _ = meter.add(fix)
+      :fix(next) => _ = meter.add(next)
       :signal(signal) => _ = meter.add_signal(signal)
     }
 
@@ -58,7 +59,7 @@ test "a misdated fix leaves no trace, at any point of a track with signals" (see
   if summarize_events(start, settings).ignored_fixes == track.size { return }
 
   // There may be signals just before it. The run is out of all reach, so a twin relocates too.
-  time = (track.map(fix => fix.time).max() else panic("it has a fix")) + 10s
+  time = (track.map(next => next.time).max() else panic("it has a fix")) + 10s
   signals =
     [Ignition.off, :on][..rng.below(3)].map(ignition => Event.signal(Signal { time, ignition }))
   wrong = Fix { ..track[track.size - 1], time: time + 24h, accuracy: 1, height: 500 }
@@ -69,10 +70,10 @@ test "a misdated fix leaves no trace, at any point of a track with signals" (see
     accuracy: 5,
   })
 
-  rest = run[..10].map(fix => Event.fix(fix)) + with_signals(run[10..], edit rng)
+  rest = fixes(run[..10]) + with_signals(run[10..], edit rng)
 
   twin = summarize_events(start + signals + rest, settings)
-  expect summarize_events(start + signals + [Event.fix(wrong)] + rest, settings)
+  expect summarize_events(start + signals + fixes([wrong]) + rest, settings)
     == Summary { ..twin, ignored_fixes: twin.ignored_fixes + 1 }
 }
 
@@ -84,13 +85,12 @@ test "a parked cart travels nowhere with any signals, even after a bad first fix
   track = List.filled_by(60, i => {
     second += rng.between(1, if rng.chance(0.2) { 100 } else { 5 })
     accuracy = rng.between(0, 20)
-    Fix {
-      time: Moment.from_seconds(second),
-      x: Meters(rng.between(-accuracy, accuracy) + if i == 0 { first_error } else { 0 }),
-      y: 0,
+    fix(
+      second,
+      rng.between(-accuracy, accuracy) + if i == 0 { first_error } else { 0 },
       accuracy: Meters(accuracy),
-      height: Meters(rng.below(100)),
-    }
+      height: rng.below(100),
+    )
   })
 
   summary = summarize_events(with_signals(track, edit rng), settings)
@@ -103,7 +103,7 @@ test "a receiver that sends each fix twice gives the same summary" (seed: u64) {
   track = random_track(edit rng)
   settings = random_settings(edit rng)
   once = summarize(track, settings)
-  expect summarize(track.flat_map(fix => [fix, fix]), settings)
+  expect summarize(track.flat_map(next => [next, next]), settings)
     == Summary { ..once, ignored_fixes: once.ignored_fixes + track.size }
 }
 
@@ -113,10 +113,10 @@ test "a misdated fix leaves no trace, at any point of a messy track" (seed: u64)
   track = random_track(edit rng)
   cut = rng.between(0, track.size - 1)
   var meter = Odometer(settings)
-  for fix in track[..cut] { _ = meter.add(fix) }
+  for next in track[..cut] { _ = meter.add(next) }
 
   // The track goes on after a wait, with a run of fixes that agree. They may be out of all reach.
-  latest = track[..=cut].map(fix => fix.time).max() else panic("it has a fix")
+  latest = track[..=cut].map(next => next.time).max() else panic("it has a fix")
   resumed = Fix { ..track[cut], time: latest + rng.between(1, 100) * 1s, accuracy: 5 }
   is_jump = meter.anchor() is not none and rng.chance(0.5)
   north: Meters = if is_jump { 1_000_000 } else { 0 }
@@ -132,20 +132,20 @@ test "a misdated fix leaves no trace, at any point of a messy track" (seed: u64)
   other = Fix { time: latest + 48h, x: 0, y: 50_000, accuracy: 5 }
   if meter.add(wrong).is_ignored() or not is_jump and twin.add(other).is_ignored() { return }
 
-  for fix in run {
+  for next in run {
     distance = meter.distance()
-    expect meter.add(fix) == if fix == run.last() { :relocated } else { :out_of_order }
+    expect meter.add(next) == if next == run.last() { :relocated } else { :out_of_order }
     expect meter.distance() == distance
-    _ = twin.add(fix)
+    _ = twin.add(next)
   }
 
-  for fix in track[cut..] {
+  for next in track[cut..] {
     summary = twin.summary()
     ignored_fixes = summary.ignored_fixes + if is_jump { 1 } else { 0 }
     expect meter.summary() == Summary { ..summary, ignored_fixes }
     expect meter.anchor() == twin.anchor() and meter.is_stopped() == twin.is_stopped()
 
-    later = Fix { ..fix, time: fix.time + (resumed.time - track[cut].time), y: fix.y + north }
+    later = Fix { ..next, time: next.time + (resumed.time - track[cut].time), y: next.y + north }
     expect meter.add(later) == twin.add(later)
   }
 }
@@ -157,17 +157,16 @@ test "a parked cart gets no mileage from impossible places, in any order" (seed:
   near = rng.between(91, 400)
   places = [near, 1500, -1500, 4000, -9000]
   var meter = Odometer(), second = 0, x = near
-  _ = meter.add(Fix { time: Moment.from_seconds(-1), x: 0, y: 0, accuracy: 5 })
+  _ = meter.add(fix(-1, 0))
   change_chance = rng.float()
   misdating_chance = each(0.0, 0.05)
   for i in 0..300 {
-    _ = meter.add(Fix { time: Moment.from_seconds(second), x: Meters(x), y: 0, accuracy: 5 })
+    _ = meter.add(fix(second, x))
     if rng.chance(0.9) { second += 1 }
 
     // A wild fix may be late, or dated ahead, as well.
     if rng.chance(misdating_chance) {
-      time = Moment.from_seconds(rng.between(0, 400))
-      _ = meter.add(Fix { time, x: 0, y: Meters(100_000 * (i + 1)), accuracy: 5 })
+      _ = meter.add(fix(rng.between(0, 400), 0, y: 100_000 * (i + 1)))
     }
 
     if rng.chance(change_chance) { x = places[rng.below(places.size)] }
@@ -185,20 +184,21 @@ test "a parked cart gets no trip from a bad fix each time that its receiver wake
     outlier = 1000 * waking + rng.between(150, 1000)
     for i in 0..rng.between(1, 12) {
       accuracy = rng.between(0, 20)
-      track.push(Fix {
-        time: Moment.from_seconds(second),
-        x: Meters(if i == 0 { outlier } else { rng.between(-accuracy, accuracy) }),
-        y: 0,
-        accuracy: Meters(accuracy),
-        height: Meters(if i == 0 { 100 } else { 0 }),
-      })
+      track.push(
+        fix(
+          second,
+          if i == 0 { outlier } else { rng.between(-accuracy, accuracy) },
+          accuracy: Meters(accuracy),
+          height: if i == 0 { 100 } else { 0 },
+        )
+      )
 
       second += rng.between(1, 60)
     }
 
     // The receiver sleeps once it has found the cart.
     for _ in 0..=settings.relocation_fixes {
-      track.push(Fix { time: Moment.from_seconds(second), x: 0, y: 0, accuracy: 5 })
+      track.push(fix(second, 0))
       second += 1
     }
 
@@ -219,8 +219,8 @@ fn random_wait(edit rng: random.Rng) -> Duration {
 test "a few outliers at a stop add no mileage, however soon a true fix follows" (seed: u64) {
   var rng = random.new(seed)
   settings = Settings { departure_fixes: rng.between(2, 5), relocation_fixes: rng.between(1, 4) }
-  var meter = Odometer(settings), time = Moment.from_seconds(120)
-  for start in [time - 2m, time] { _ = meter.add(Fix { time: start, x: 0, y: 0, accuracy: 5 }) }
+  var meter = Odometer(settings), time = at(120)
+  for next in [fix(0, 0), fix(120, 0)] { _ = meter.add(next) }
 
   for _ in 0..40 {
     // They're too few for a departure, or to confirm a relocation by themselves.
@@ -238,9 +238,9 @@ test "a few outliers at a stop add no mileage, however soon a true fix follows" 
     if are_held_back { expect outcome == :accepted }
 
     // Nothing is left for "off" to measure.
-    var parked = copy meter
-    _ = parked.add_signal(Signal { time, ignition: :off })
-    summary = parked.summary()
+    var ended = copy meter
+    _ = ended.add_signal(Signal { time, ignition: :off })
+    summary = ended.summary()
     expect summary.distance == 0 and summary.trips.is_empty()
     expect summary.stops.map(stop => stop.end - stop.start) == [summary.elapsed]
   }
@@ -258,17 +258,12 @@ test "a tunnel is counted, wherever among wild fixes it falls" (seed: u64) {
     is_wild = 10 <= second < recovery
 
     // No two wild fixes agree, and some come with one whose clock is wrong too.
-    fix = Fix {
-      time: Moment.from_seconds(second),
-      x: Meters(speed * second),
-      y: Meters(if is_wild { 100_000 * second } else { 0 }),
-      accuracy: 5,
-    }
+    next = fix(second, speed * second, y: if is_wild { 100_000 * second } else { 0 })
 
-    expect meter.add(fix) == if is_wild { :jumped } else { :accepted }
+    expect meter.add(next) == if is_wild { :jumped } else { :accepted }
     if is_wild and rng.chance(0.3) {
-      time = fix.time + rng.between(200, 100_000) * 1s
-      expect meter.add(Fix { ..fix, time, x: -100_000_000, y: fix.y * 80 }) == :jumped
+      time = next.time + rng.between(200, 100_000) * 1s
+      expect meter.add(Fix { ..next, time, x: -100_000_000, y: next.y * 80 }) == :jumped
     }
   }
 
@@ -286,17 +281,17 @@ test "no stretch of accepted fixes is faster than the limit" (seed: u64) {
   for i in 0..150 {
     if rng.chance(0.1) { speed = rng.between(-4 * limit, 4 * limit) }
     x += speed * interval
-    fix = Fix { time: Moment.from_ms(i * interval), x: Meters.units(x), y: 0, accuracy: 5 }
-    outcome = meter.add(fix)
+    next = Fix { time: Moment.from_ms(i * interval), x: Meters.units(x), y: 0, accuracy: 5 }
+    outcome = meter.add(next)
     if outcome.is_ignored() { continue }
     if outcome is :relocated { stretch.clear() }
 
     // Noise of 20 m may be granted at each end and at a turn, however long the stretch is.
     for earlier in stretch {
-      expect (fix.x - earlier.x).abs().units <= limit * (fix.time - earlier.time).ms() + 60_000
+      expect (next.x - earlier.x).abs().units <= limit * (next.time - earlier.time).ms() + 60_000
     }
 
-    stretch.push(fix)
+    stretch.push(next)
   }
 }
 
@@ -304,7 +299,7 @@ test "a cart that drives in and stands with honest fixes comes to a stop" (seed:
   var rng = random.new(seed)
   var meter = Odometer(), second = 0
   for x in -1000..0 by rng.between(2, 50) {
-    _ = meter.add(Fix { time: Moment.from_seconds(second), x: Meters(x), y: 0, accuracy: 5 })
+    _ = meter.add(fix(second, x))
     second += 1
   }
 
@@ -317,8 +312,7 @@ test "a cart that drives in and stands with honest fixes comes to a stop" (seed:
       x = if rng.chance(0.5) { accuracy } else { -accuracy }
     }
 
-    time = Moment.from_seconds(second + waited)
-    _ = meter.add(Fix { time, x: Meters(x), y: 0, accuracy: Meters(accuracy) })
+    _ = meter.add(fix(second + waited, x, accuracy: Meters(accuracy)))
   }
 
   // The search may start again when it leaves the way in behind, or gets a much better fix.
@@ -335,8 +329,7 @@ test "honest fixes never end a stop, however the cart came in" (seed: u64) {
   var error = accuracy
   track = List.filled_by(2000, second => {
     if rng.chance(0.003) { error = -error }
-    x = Meters(min(second, arrival) * speed + error)
-    Fix { time: Moment.from_seconds(second), x, y: 0, accuracy: Meters(accuracy) }
+    fix(second, min(second, arrival) * speed + error, accuracy: Meters(accuracy))
   })
 
   evening = summarize(track[..arrival + 300])
@@ -350,15 +343,13 @@ test "errors that grow and shrink with the accuracy never end a stop" (seed: u64
   // The stop is placed by exact fixes. After that an error lasts for a while, and may be three
   // times the accuracy. The next is its mirror image, so the place stays near the truth.
   best = rng.between(1, 10)
-  var track = List.filled_by(300, i => samples.fix(10 * i, 0, accuracy: Meters(best)))
+  var track = List.filled_by(300, i => fix(10 * i, 0, accuracy: Meters(best)))
   for _ in 0..20 {
     accuracy = rng.between(best, 50)
     error = rng.between(0, 3 * accuracy)
     count = rng.between(1, 10)
     for x in [error, -error] {
-      for _ in 0..count {
-        track.push(samples.fix(10 * track.size, x, 0, Meters(accuracy)))
-      }
+      for _ in 0..count { track.push(fix(10 * track.size, x, 0, Meters(accuracy))) }
     }
   }
 
@@ -374,15 +365,16 @@ test "a tracker that falls asleep on arriving has a stop, if its fixes are hones
   last = arrival + rng.between(0, 3)
 
   // It wakes with the error on the other side.
-  track = List.filled_by(last + 2, i => Fix {
-    time: Moment.from_seconds(if i > last { 4000 } else { 10 * i }),
-    x: Meters(300 * min(i, arrival) + if i > last { error } else { -error }),
-    y: 0,
-    accuracy: Meters(accuracy),
-  })
+  track = List.filled_by(
+    last + 2,
+    i => fix(
+      if i > last { 4000 } else { 10 * i },
+      300 * min(i, arrival) + if i > last { error } else { -error },
+      accuracy: Meters(accuracy),
+    ),
+  )
 
-  expect summarize(track).stops.map(stop => (stop.start.seconds(), stop.end.seconds()))
-    == [(10 * arrival, 4000)]
+  expect stop_times(summarize(track)) == [(at(10 * arrival), at(4000))]
 }
 
 test "honest heights add no climb or descent on level ground" (seed: u64) {
@@ -395,14 +387,8 @@ test "honest heights add no climb or descent on level ground" (seed: u64) {
     if rng.chance(0.05) { speed = 60 - speed }
     x += speed
     accuracy = rng.between(0, if rng.chance(0.3) { 50 } else { 5 })
-    height = Meters(rng.between(-accuracy, accuracy) + if second < 10 { 0 } else { rise })
-    Fix {
-      time: Moment.from_seconds(second),
-      x: Meters(x),
-      y: 0,
-      accuracy: Meters(accuracy),
-      height: if rng.chance(0.7) { height } else { none },
-    }
+    height = rng.between(-accuracy, accuracy) + if second < 10 { 0 } else { rise }
+    fix(second, x, accuracy: Meters(accuracy), height: if rng.chance(0.7) { height } else { none })
   })
 
   // A real rise may be off by the error of the height at each end.
@@ -412,9 +398,9 @@ test "honest heights add no climb or descent on level ground" (seed: u64) {
 
 test "honest heights add no climb or descent on a messy, level track with signals" (seed: u64) {
   var rng = random.new(seed)
-  track = random_track(edit rng).map(fix => Fix {
-    ..fix,
-    height: if fix.height is none { none } else { fix.accuracy * rng.between(-1, 1) },
+  track = random_track(edit rng).map(next => Fix {
+    ..next,
+    height: if next.height is none { none } else { next.accuracy * rng.between(-1, 1) },
   })
 
   summary = summarize_events(with_signals(track, edit rng), random_settings(edit rng))
@@ -431,9 +417,9 @@ test "a hilly road has the same climb and descent with stops on the way as witho
     if rng.chance(0.2) { grade = rng.between(-5, 5) }
     height += grade
     second += 5
-    fix = Fix { ..samples.fix(5 * i, 100 * i), height: Meters(height) }
-    _ = direct.add(fix)
-    _ = stopping.add(Fix { ..fix, time: samples.at(second) })
+    next = Fix { ..fix(5 * i, 100 * i), height: Meters(height) }
+    _ = direct.add(next)
+    _ = stopping.add(Fix { ..next, time: at(second) })
     if i % 3 != 0 or not 0 < i < 99 or rng.chance(0.5) { continue }
 
     // Heights may drift far during a stop, but the last is within the noise.
@@ -443,7 +429,7 @@ test "a hilly road has the same climb and descent with stops on the way as witho
     for wait, drift in [rng.between(-200, 200), rng.between(-noise, noise)] {
       second += 120
       if has_signals and wait == 1 { _ = stopping.add_signal(on_signal(second)) }
-      _ = stopping.add(Fix { ..fix, time: samples.at(second), height: Meters(height + drift) })
+      _ = stopping.add(Fix { ..next, time: at(second), height: Meters(height + drift) })
     }
   }
 
@@ -460,19 +446,19 @@ test "wrong heights change nothing on level ground, wherever they come" (seed: u
   track = List.filled_by(200, second => {
     if rng.chance(0.1) { speed = [0, 2, 30][rng.below(3)] }
     x += speed
-    Fix {
-      time: Moment.from_seconds(second),
-      x: Meters(x),
+    fix(
+      second,
+      x,
       y: if rng.chance(0.1) { 40 } else { 0 },
       accuracy: Meters(rng.between(1, 5)),
       height: if second % 4 == 0 or rng.chance(0.5) { 1500 } else { none },
-    }
+    )
   })
 
-  spoiled = track.map(fix => if rng.chance(0.1) {
-    Fix { ..fix, height: Meters(rng.below(3) * 3000) }
+  spoiled = track.map(next => if rng.chance(0.1) {
+    Fix { ..next, height: Meters(rng.below(3) * 3000) }
   } else {
-    fix
+    next
   })
 
   settings = Settings { stop_time: 10s, height_noise: if rng.chance(0.5) { 2 } else { none } }
@@ -494,13 +480,7 @@ test "a drive climbs by just the changes of height that are possible" (seed: u64
       height_second = second
     }
 
-    _ = meter.add(Fix {
-      time: Moment.from_seconds(second),
-      x: Meters(30 * second),
-      y: 0,
-      accuracy: 5,
-      height: if has_height { Meters(height) } else { none },
-    })
+    _ = meter.add(fix(second, 30 * second, height: if has_height { height } else { none }))
 
     second += rng.between(1, 3)
   }
@@ -513,16 +493,14 @@ test "a rise on leaving is counted, whichever fixes have a height" (seed: u64) {
   var rng = random.new(seed)
   departure = rng.between(1, 200)
   last = departure + 10
-  track = List.filled_by(last + 1, second => Fix {
-    time: Moment.from_seconds(second),
-    x: Meters(max(second - departure, 0) * 60),
-    y: 0,
-    accuracy: Meters(rng.between(0, 10)),
-    height: if second == 0 or second == last or rng.chance(0.1) {
-      Meters(if second > departure { 100 } else { 0 })
+  track = List.filled_by(last + 1, second => {
+    next = fix(second, max(second - departure, 0) * 60, accuracy: Meters(rng.between(0, 10)))
+    has_height = second == 0 or second == last or rng.chance(0.1)
+    if has_height {
+      Fix { ..next, height: if second > departure { 100 } else { 0 } }
     } else {
-      none
-    },
+      next
+    }
   })
 
   expect summarize(track, Settings { max_vertical_speed: 100 }).climb == 100
@@ -538,16 +516,16 @@ test "at each split's time, the object is at that distance" (seed: u64) {
       speed = if rng.chance(0.5) { 0 } else { rng.between(1, 40) }
     }
 
-    Fix { time: Moment.from_seconds(i * interval), x: Meters(x), y: 0, accuracy: 1 }
+    fix(i * interval, x, accuracy: 1)
   })
 
   // It goes at a steady speed between fixes, and the noise radius is 4 m. If it halts after one
   // step, its first fix is taken for an outlier.
   start = if track[1].x > 4 and track[3].x - track[1].x <= 4 { track[1].x } else { track[0].x }
   for split in summarize(track, Settings { stop_radius: 0, split_every: 50 }).splits {
-    at = min(split.elapsed.seconds() / interval, track.size - 2)
-    share = (split.time - track[at].time).float_seconds() / F64(interval)
-    position = F64(track[at].x) + F64(track[at + 1].x - track[at].x) * share
+    i = min(split.elapsed.seconds() / interval, track.size - 2)
+    share = (split.time - track[i].time).float_seconds() / F64(interval)
+    position = F64(track[i].x) + F64(track[i + 1].x - track[i].x) * share
     expect (position - F64(start + split.distance)).abs() < 4.001
   }
 }
@@ -560,7 +538,7 @@ test "a straight line is counted at any pace, even one that's taken for stops" (
   var meter = Odometer()
   for second in 0..2000 {
     x = step * second
-    expect meter.add(Fix { time: Moment.from_seconds(second), x, y: 0, accuracy: 5 }) == :accepted
+    expect meter.add(Fix { ..fix(second, 0), x }) == :accepted
     expect meter.distance() == meter.anchor()?.x
 
     // It may be behind by the noise radius, the width of an area, and two fixes that are held back.
@@ -576,7 +554,7 @@ test "the rules hold for any fixes and settings" (
   // A split for each millimeter of a million kilometers wouldn't fit in memory.
   options = Settings { ..settings, split_every: none }
   expect_rules_after_each_event(
-    fixes(if sorts { track.sorted_by(fix => fix.time) } else { track }),
+    fixes(if sorts { track.sorted_by(next => next.time) } else { track }),
     options,
   )
 }
