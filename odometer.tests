@@ -64,3 +64,21 @@ test "a trip is measured from the anchor, and not from the center of the stop" {
   expect summary.stops.map(stop => stop.place.x) == [0.05]
   expect summary.trips.map(trip => (trip.from.x, trip.to.x, trip.distance)) == [(10, 100, 90)]
 }
+
+// From here on, the tracks are drawn at random.
+
+// In centimeters a second, up to the default top speed.
+type Pace = Int where 1 <= it <= 7000
+
+test "a straight line is counted at any pace, even one that's taken for stops" (pace: Pace) {
+  step = Meters.units(pace * 10)
+  var meter = Odometer()
+  for second in 0..2000 {
+    x = step * second
+    expect meter.add(Fix { ..fix(second, 0), x }) == :accepted
+    expect meter.distance() == meter.anchor()?.x
+
+    // It may be behind by the noise radius, the width of an area, and two fixes that are held back.
+    expect x - meter.distance() <= 20 + 40 + step * 2
+  }
+}

@@ -154,7 +154,7 @@ test "a fix that was held back is no trip at off if a later one is back at the s
   expect ending(sparse_wait() + fixes([fix(330, 300), fix(360, 0)]) + off(370)) == (0, 0)
 }
 
-// The rest are what README.md says that the two guesses let through and lose.
+// The next examples are what README.md says that the two guesses let through and lose.
 
 test "an outlier just before off is a trip, and the next fix may be its arrival" {
   track = sparse_wait() + fixes([fix(330, 45)]) + off(340)

@@ -1,6 +1,8 @@
 // A first fix, of a track or after an outage, which may be an outlier.
 
-import odometer { Settings, summarize }
+import odometer { Fix, Meters, Settings, summarize, summarize_events }
+import random
+import ./support/generators { random_settings, with_signals }
 import ./support/summaries { distance_of, stop_times, times }
 import ../src/samples { at, fix, going, parked }
 
@@ -55,4 +57,63 @@ test "a real first step is lost if the object halts right after it" {
 test "an outage after an outlier starts measuring over by itself" {
   summary = summarize([fix(0, 60), fix(1, 0)] + parked(2000, 2200, 0))
   expect summary.distance == 0 and stop_times(summary) == [(at(2000), at(2200))]
+}
+
+// From here on, the tracks are drawn at random.
+
+test "a parked cart travels nowhere with any signals, even after a bad first fix" (seed: u64) {
+  var rng = random.new(seed)
+  settings = Settings { ..random_settings(edit rng), departure_fixes: rng.between(2, 5) }
+  first_error = each(0, 200)
+  var second = 0
+  track = List.filled_by(60, i => {
+    second += rng.between(1, if rng.chance(0.2) { 100 } else { 5 })
+    accuracy = rng.between(0, 20)
+    fix(
+      second,
+      rng.between(-accuracy, accuracy) + if i == 0 { first_error } else { 0 },
+      accuracy: Meters(accuracy),
+      height: rng.below(100),
+    )
+  })
+
+  summary = summarize_events(with_signals(track, edit rng), settings)
+  expect (summary.distance, summary.climb, summary.descent) == (0, 0, 0)
+  expect summary.trips.is_empty()
+}
+
+test "a parked cart gets no trip from a bad fix each time that its receiver wakes" (seed: u64) {
+  var rng = random.new(seed)
+  settings = Settings { ..random_settings(edit rng), departure_fixes: rng.between(2, 5) }
+  var track = List<Fix>(), second = 0
+  for waking in 0..3 {
+    // The first fix is clear of all the others. They're honest, and may come after gaps or outages.
+    outlier = 1000 * waking + rng.between(150, 1000)
+    for i in 0..rng.between(1, 12) {
+      accuracy = rng.between(0, 20)
+      track.push(
+        fix(
+          second,
+          if i == 0 { outlier } else { rng.between(-accuracy, accuracy) },
+          accuracy: Meters(accuracy),
+          height: if i == 0 { 100 } else { 0 },
+        )
+      )
+
+      second += rng.between(1, 60)
+    }
+
+    // The receiver sleeps once it has found the cart.
+    for _ in 0..=settings.relocation_fixes {
+      track.push(fix(second, 0))
+      second += 1
+    }
+
+    second += 1000
+  }
+
+  summary = summarize(track, settings)
+  expect summary.trips.is_empty() and summary.moving == 0s
+  expect (summary.distance, summary.climb, summary.descent) == (0, 0, 0)
+  expect summary.stops.all(stop => stop.place.x.abs() <= 20)
 }

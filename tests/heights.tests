@@ -1,6 +1,8 @@
 // Climb and descent. heights_at_stops.tests has what a stop does to them.
 
-import odometer { Coordinate, Fix, Settings, summarize }
+import odometer { Coordinate, Fix, Meters, Odometer, Settings, summarize, summarize_events }
+import random
+import ./support/generators { random_settings, random_track, with_signals }
 import ../src/samples { at, fix, going, parked, with_heights }
 
 // For tracks that rise all at once, and aren't about the vertical speed.
@@ -121,4 +123,87 @@ test "a hill has to be higher than the stated height noise" {
   track = with_heights(going(0, 40, 0, 30), i => 20 - (i - 20).abs())
   expect summarize(track, Settings { height_noise: 20 }).climb == 0
   expect summarize(track, Settings { height_noise: 19.999 }).climb == 20
+}
+
+// From here on, the tracks are drawn at random.
+
+test "honest heights add no climb or descent on level ground" (seed: u64) {
+  var rng = random.new(seed)
+
+  // The ground may rise once, near the start. The cart drives and stands by turns.
+  rise = if rng.chance(0.5) { 300 } else { 0 }
+  var x = 0, speed = 60
+  track = List.filled_by(300, second => {
+    if rng.chance(0.05) { speed = 60 - speed }
+    x += speed
+    accuracy = rng.between(0, if rng.chance(0.3) { 50 } else { 5 })
+    height = rng.between(-accuracy, accuracy) + if second < 10 { 0 } else { rise }
+    fix(second, x, accuracy: Meters(accuracy), height: if rng.chance(0.7) { height } else { none })
+  })
+
+  // A real rise may be off by the error of the height at each end.
+  summary = summarize(track, Settings { stop_time: 10s, max_vertical_speed: each(10, 1000) })
+  expect summary.descent == 0 and summary.climb <= if rise == 0 { 0 } else { Meters(rise + 100) }
+}
+
+test "honest heights add no climb or descent on a messy, level track with signals" (seed: u64) {
+  var rng = random.new(seed)
+  track = random_track(edit rng).map(next => Fix {
+    ..next,
+    height: if next.height is none { none } else { next.accuracy * rng.between(-1, 1) },
+  })
+
+  summary = summarize_events(with_signals(track, edit rng), random_settings(edit rng))
+  expect (summary.climb, summary.descent) == (0, 0)
+}
+
+test "wrong heights change nothing on level ground, wherever they come" (seed: u64) {
+  var rng = random.new(seed)
+
+  // The cart stands, walks and drives by turns, and has outliers. A height comes every few seconds.
+  var x = 0, speed = 0
+  track = List.filled_by(200, second => {
+    if rng.chance(0.1) { speed = [0, 2, 30][rng.below(3)] }
+    x += speed
+    fix(
+      second,
+      x,
+      y: if rng.chance(0.1) { 40 } else { 0 },
+      accuracy: Meters(rng.between(1, 5)),
+      height: if second % 4 == 0 or rng.chance(0.5) { 1500 } else { none },
+    )
+  })
+
+  spoiled = track.map(next => if rng.chance(0.1) {
+    Fix { ..next, height: Meters(rng.below(3) * 3000) }
+  } else {
+    next
+  })
+
+  settings = Settings { stop_time: 10s, height_noise: if rng.chance(0.5) { 2 } else { none } }
+  expect summarize(spoiled, settings) == summarize(track, settings)
+}
+
+test "a drive climbs by just the changes of height that are possible" (seed: u64) {
+  var rng = random.new(seed)
+  var meter = Odometer(Settings { height_noise: 0 })
+  var second = 0, height = 0, height_second = 0, climb = 0, descent = 0
+  for i in 0..40 {
+    has_height = i == 0 or rng.chance(0.7)
+    if i > 0 and has_height {
+      limit = 10 * (second - height_second)
+      rise = rng.between(-limit - 5, limit + 5)
+      if 0 < rise <= limit { climb += rise }
+      if 0 < -rise <= limit { descent -= rise }
+      height += rise
+      height_second = second
+    }
+
+    _ = meter.add(fix(second, 30 * second, height: if has_height { height } else { none }))
+
+    second += rng.between(1, 3)
+  }
+
+  summary = meter.summary()
+  expect (summary.climb, summary.descent) == (Meters(climb), Meters(descent))
 }

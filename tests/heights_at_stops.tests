@@ -1,8 +1,10 @@
 // How heights go on across a stop.
 
-import odometer { Event, Fix, Meters, Settings, summarize, summarize_events }
+import odometer { Event, Fix, Meters, Odometer, Settings, summarize, summarize_events }
+import random
 import ../src/samples {
-  at, at_height, fast_drive, fix, fixes, going, off, on, parked, with_heights,
+  at, at_height, fast_drive, fix, fixes, going, off, off_signal, on, on_signal, parked,
+  with_heights,
 }
 
 // A road that rises by a meter in every `run`.
@@ -166,7 +168,8 @@ test "an arrival's height has to be possible by the time of the signal" {
   expect summary.trips.map(trip => (trip.distance, trip.descent)) == [(9300, Meters(descent))]
 }
 
-// The rest are what README.md says that the guess lets through and loses, and what it advises.
+// The next examples are what README.md says that the guess lets through and loses, and what it
+// advises.
 
 test "a drift that's inside the noise at each stop adds up to a climb" {
   var track = at_height([fix(0, 0)], 0)
@@ -185,4 +188,54 @@ test "a slow walk loses its climb to a small height noise" {
 test "a stop time of five minutes makes a slow walk one trip" {
   summary = summarize(slow_walk(), Settings { stop_time: 5m, height_noise: each(none, 2) })
   expect summary.trips.size == 1 and summary.stops.is_empty() and summary.climb == 595.7
+}
+
+// From here on, the tracks are drawn at random.
+
+test "a hilly road has the same climb and descent with stops on the way as without" (seed: u64) {
+  var rng = random.new(seed)
+  noise = rng.between(0, 20)
+  settings = Settings { height_noise: if rng.chance(0.5) { Meters(noise) } else { none } }
+  var direct = Odometer(settings), stopping = Odometer(settings)
+  var second = 0, height = 0, grade = 0, stops = 0
+  for i in 0..100 {
+    if rng.chance(0.2) { grade = rng.between(-5, 5) }
+    height += grade
+    second += 5
+    next = Fix { ..fix(5 * i, 100 * i), height: Meters(height) }
+    _ = direct.add(next)
+    _ = stopping.add(Fix { ..next, time: at(second) })
+    if i % 3 != 0 or not 0 < i < 99 or rng.chance(0.5) { continue }
+
+    // Heights may drift far during a stop, but the last is within the noise.
+    stops += 1
+    has_signals = rng.chance(0.5)
+    if has_signals { _ = stopping.add_signal(off_signal(second)) }
+    for wait, drift in [rng.between(-200, 200), rng.between(-noise, noise)] {
+      second += 120
+      if has_signals and wait == 1 { _ = stopping.add_signal(on_signal(second)) }
+      _ = stopping.add(Fix { ..next, time: at(second), height: Meters(height + drift) })
+    }
+  }
+
+  (summary, expected) = (stopping.summary(), direct.summary())
+  expect summary.stops.size == stops
+  expect (summary.climb, summary.descent) == (expected.climb, expected.descent)
+}
+
+test "a rise on leaving is counted, whichever fixes have a height" (seed: u64) {
+  var rng = random.new(seed)
+  departure = rng.between(1, 200)
+  last = departure + 10
+  track = List.filled_by(last + 1, second => {
+    next = fix(second, max(second - departure, 0) * 60, accuracy: Meters(rng.between(0, 10)))
+    has_height = second == 0 or second == last or rng.chance(0.1)
+    if has_height {
+      Fix { ..next, height: if second > departure { 100 } else { 0 } }
+    } else {
+      next
+    }
+  })
+
+  expect summarize(track, Settings { max_vertical_speed: 100 }).climb == 100
 }

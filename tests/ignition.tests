@@ -280,7 +280,7 @@ test "the anchor holds through a long silence while off" {
   expect summary.distance == 900
 }
 
-// The rest are what README.md says that the guess and wrong signals cost.
+// The next examples are what README.md says that the guess and wrong signals cost.
 
 test "a move passes as a drive if the tracker slept through it, and is slow to find itself" {
   track = fast_drive() + off(100) + on(4000) + fixes(going(4060, 4070, 7220, 30))

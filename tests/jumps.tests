@@ -1,6 +1,7 @@
 // Fixes that imply an impossible speed, relocations, and tunnels among wild fixes.
 
-import odometer { Fix, Odometer, summarize }
+import odometer { Fix, Meters, MetersPerSecond, Odometer, Settings, summarize }
+import random
 import ./support/summaries { distance_of, times }
 import ../src/samples { at, fix, going, parked }
 
@@ -93,4 +94,80 @@ test "a relocation ends a stop without making a trip" {
 test "a trip goes on through a relocation" {
   summary = summarize(going(0, 9, 0, 30) + going(10, 19, 5300, 30))
   expect summary.trips.map(trip => (trip.moving, trip.unknown)) == [(15s, 4s)]
+}
+
+// From here on, the tracks are drawn at random.
+
+test "a parked cart gets no mileage from impossible places, in any order" (seed: u64) {
+  var rng = random.new(seed)
+
+  // None of these can be reached from another, or from home, in a second.
+  near = rng.between(91, 400)
+  places = [near, 1500, -1500, 4000, -9000]
+  var meter = Odometer(), second = 0, x = near
+  _ = meter.add(fix(-1, 0))
+  change_chance = rng.float()
+  misdating_chance = each(0.0, 0.05)
+  for i in 0..300 {
+    _ = meter.add(fix(second, x))
+    if rng.chance(0.9) { second += 1 }
+
+    // A wild fix may be late, or dated ahead, as well.
+    if rng.chance(misdating_chance) {
+      _ = meter.add(fix(rng.between(0, 400), 0, y: 100_000 * (i + 1)))
+    }
+
+    if rng.chance(change_chance) { x = places[rng.below(places.size)] }
+  }
+
+  expect meter.distance() == 0
+}
+
+test "a tunnel is counted, wherever among wild fixes it falls" (seed: u64) {
+  var rng = random.new(seed)
+  speed = rng.between(21, 35)
+  mouth = 10 + rng.between(0, 5)
+  exit = mouth + rng.between(20, 100)
+  recovery = exit + rng.between(0, 5)
+  var meter = Odometer()
+  for second in 0..recovery + 10 {
+    if mouth <= second < exit { continue }
+    is_wild = 10 <= second < recovery
+
+    // No two wild fixes agree, and some come with one whose clock is wrong too.
+    next = fix(second, speed * second, y: if is_wild { 100_000 * second } else { 0 })
+
+    expect meter.add(next) == if is_wild { :jumped } else { :accepted }
+    if is_wild and rng.chance(0.3) {
+      time = next.time + rng.between(200, 100_000) * 1s
+      expect meter.add(Fix { ..next, time, x: -100_000_000, y: next.y * 80 }) == :jumped
+    }
+  }
+
+  expect meter.distance() == Meters(speed * (recovery + 9))
+}
+
+test "no stretch of accepted fixes is faster than the limit" (seed: u64) {
+  var rng = random.new(seed)
+  limit = rng.between(1, 70)
+  interval = rng.between(1, 20) * 50
+  var meter = Odometer(Settings { max_speed: MetersPerSecond(limit) })
+
+  // `stretch` has the accepted fixes since the last relocation. Units are millimeters and ms.
+  var stretch = List<Fix>(), x = 0, speed = 0
+  for i in 0..150 {
+    if rng.chance(0.1) { speed = rng.between(-4 * limit, 4 * limit) }
+    x += speed * interval
+    next = Fix { time: Moment.from_ms(i * interval), x: Meters.units(x), y: 0, accuracy: 5 }
+    outcome = meter.add(next)
+    if outcome.is_ignored() { continue }
+    if outcome is :relocated { stretch.clear() }
+
+    // Noise of 20 m may be granted at each end and at a turn, however long the stretch is.
+    for earlier in stretch {
+      expect (next.x - earlier.x).abs().units <= limit * (next.time - earlier.time).ms() + 60_000
+    }
+
+    stretch.push(next)
+  }
 }

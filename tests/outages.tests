@@ -1,7 +1,8 @@
 // Gaps and outages, in which no fix is accepted.
 
-import odometer { Fix, Settings, summarize }
-import ./support/summaries { distance_of, times }
+import odometer { Fix, Meters, Settings, summarize }
+import random
+import ./support/summaries { distance_of, stop_times, times }
 import ../src/samples { at, fix, going, parked }
 
 test "a tunnel's time is unknown, and its length is a straight line" {
@@ -77,4 +78,26 @@ test "a parked object that's carried off during an outage has two stops and no t
   summary = summarize(parked(0, 200, 0) + parked(5000, 5200, 9000))
   expect summary.stops.size == 2 and summary.trips.is_empty() and summary.distance == 0
   expect times(summary) == [0s, 400s, 4800s]
+}
+
+// From here on, the tracks are drawn at random.
+
+test "a tracker that falls asleep on arriving has a stop, if its fixes are honest" (seed: u64) {
+  var rng = random.new(seed)
+  accuracy = rng.between(1, 50)
+  error = rng.between(0, accuracy)
+  arrival = rng.between(5, 10)
+  last = arrival + rng.between(0, 3)
+
+  // It wakes with the error on the other side.
+  track = List.filled_by(
+    last + 2,
+    i => fix(
+      if i > last { 4000 } else { 10 * i },
+      300 * min(i, arrival) + if i > last { error } else { -error },
+      accuracy: Meters(accuracy),
+    ),
+  )
+
+  expect stop_times(summarize(track)) == [(at(10 * arrival), at(4000))]
 }

@@ -1,6 +1,7 @@
 // Outliers and vague fixes while the object is parked.
 
-import odometer { Fix, Settings, Summary, summarize, summarize_events }
+import odometer { Fix, Meters, Odometer, Settings, Signal, Summary, summarize, summarize_events }
+import random
 import ./support/summaries { stops, times, trips }
 import ../src/samples { at, fix, fixes, going, off, on, parked }
 
@@ -123,7 +124,7 @@ test "a vague fix that hasn't left the stop is no arrival, and shows no move" {
   expect stops(moved) == [(0, if has_left { 310 } else { 330 }, if has_left { 0 } else { 1.707 })]
 }
 
-// The rest are what README.md says that the two guesses let through and lose.
+// The next examples are what README.md says that the two guesses let through and lose.
 
 test "a stale fix of the stop loses the corners of a real departure, or all of a short trip" {
   start = first_stop() + [fix(360, 900), fix(361, 0)]
@@ -178,4 +179,61 @@ test "a vague fix that ends an outage takes the anchor, and the next trip is mea
     + parked(2010, 2020, 0)
     + going(2021, 2030, 30, 30)
   expect trips(summarize(track)) == [(2022, 2030, 420)]
+}
+
+// From here on, the tracks are drawn at random.
+
+// It's as likely to be under a millisecond as to be many seconds.
+fn random_wait(edit rng: random.Rng) -> Duration {
+  rng.between(1, 100) * [1us, 1ms, 30ms, 1s][rng.below(4)]
+}
+
+test "a few outliers at a stop add no mileage, however soon a true fix follows" (seed: u64) {
+  var rng = random.new(seed)
+  settings = Settings { departure_fixes: rng.between(2, 5), relocation_fixes: rng.between(1, 4) }
+  var meter = Odometer(settings), time = at(120)
+  for next in [fix(0, 0), fix(120, 0)] { _ = meter.add(next) }
+
+  for _ in 0..40 {
+    // They're too few for a departure, or to confirm a relocation by themselves.
+    var are_held_back = false
+    for _ in 0..rng.between(1, min(settings.departure_fixes - 1, settings.relocation_fixes)) {
+      time += random_wait(edit rng)
+      x = Meters(rng.between(100, if rng.chance(0.5) { 300 } else { 5000 }))
+      if meter.add(Fix { time, x, y: 0, accuracy: 5 }) is :accepted { are_held_back = true }
+    }
+
+    time += random_wait(edit rng)
+    accuracy = rng.between(1, 20)
+    y = Meters(rng.between(-accuracy, accuracy))
+    outcome = meter.add(Fix { time, x: 0, y, accuracy: Meters(accuracy) })
+    if are_held_back { expect outcome == :accepted }
+
+    // Nothing is left for "off" to measure.
+    var ended = copy meter
+    _ = ended.add_signal(Signal { time, ignition: :off })
+    summary = ended.summary()
+    expect summary.distance == 0 and summary.trips.is_empty()
+    expect summary.stops.map(stop => stop.end - stop.start) == [summary.elapsed]
+  }
+}
+
+test "errors that grow and shrink with the accuracy never end a stop" (seed: u64) {
+  var rng = random.new(seed)
+
+  // The stop is placed by exact fixes. After that an error lasts for a while, and may be three
+  // times the accuracy. The next is its mirror image, so the place stays near the truth.
+  best = rng.between(1, 10)
+  var track = List.filled_by(300, i => fix(10 * i, 0, accuracy: Meters(best)))
+  for _ in 0..20 {
+    accuracy = rng.between(best, 50)
+    error = rng.between(0, 3 * accuracy)
+    count = rng.between(1, 10)
+    for x in [error, -error] {
+      for _ in 0..count { track.push(fix(10 * track.size, x, 0, Meters(accuracy))) }
+    }
+  }
+
+  summary = summarize(track)
+  expect summary.distance == 0 and summary.stopped == summary.elapsed and summary.stops.size == 1
 }

@@ -1,6 +1,10 @@
 // Examples of the summary without shuffles.
 
 import odometer { Event, Odometer, Settings, Summary, summarize, summarize_events }
+import random
+import ./support/checks { expect_parts_match_totals }
+import ./support/generators { random_settings, random_track, with_signals }
+import ./support/shuffle_model { slowly_without_shuffles }
 import ./support/summaries { stops, times, times_off, trips }
 import ../src/samples {
   at, at_height, fix, fixes, going, off, off_signal, on, on_signal, sparse, sparse_drive,
@@ -151,4 +155,31 @@ test "many shuffles take no more than linear time" {
   yard = List.filled_by(50_000, i => pull_forward(900 + 100 * i, 9000 + 80 * i))
   plain = summarize_events(sparse_drive() + off(600) + yard.flat_map(shuffle => shuffle))
   expect plain.trips.size == 50_001 and trips(plain.without_shuffles(100)) == [(0, 600, 4_009_000)]
+}
+
+// From here on, the tracks are drawn at random.
+
+test "shuffles are folded as by a slow model, at any point of a messy track" (seed: u64) {
+  var rng = random.new(seed)
+  settings = random_settings(edit rng)
+  track = with_signals(random_track(edit rng), edit rng)
+  var meter = Odometer(settings)
+  for event in track {
+    match event {
+      :fix(next) => _ = meter.add(next)
+      :signal(signal) => _ = meter.add_signal(signal)
+    }
+
+    // The length is often just that of a trip.
+    plain = meter.summary()
+    length =
+      rng.choice(plain.trips.map(trip => trip.distance) + [100, 100_000]) else panic("it has two")
+    summary = plain.without_shuffles(length)
+    expect summary == slowly_without_shuffles(plain, length)
+    expect summary.moving + summary.stopped + summary.unknown == summary.elapsed
+    expect_parts_match_totals(summary, settings, plain.stops.map(stop => stop.start))
+    expect plain.without_shuffles(0) == plain
+  }
+
+  expect meter.summary() == summarize_events(track, settings)
 }

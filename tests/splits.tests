@@ -1,6 +1,7 @@
 // The times of the chosen distances.
 
 import odometer { Fix, Meters, Settings, Split, summarize }
+import random
 import ../src/samples { at, fix, going, parked }
 
 fn splits_of(track: [Fix], options: Settings) -> List<(Meters, Duration)> {
@@ -60,4 +61,30 @@ test "a split within a step of several fixes is timed as they passed it" {
 test "a relocation passes no splits" {
   track = going(0, 9, 0, 30) + going(10, 19, 5300, 30)
   expect splits_of(track, Settings { splits_at: [285, 1000] }) == [(285, 13.5s)]
+}
+
+// From here on, the tracks are drawn at random.
+
+test "at each split's time, the object is at that distance" (seed: u64) {
+  var rng = random.new(seed)
+  interval = rng.between(1, 10)
+  var x = 0, speed = 0
+  track = List.filled_by(100, i => {
+    x += speed * interval
+    if rng.chance(0.1) {
+      speed = if rng.chance(0.5) { 0 } else { rng.between(1, 40) }
+    }
+
+    fix(i * interval, x, accuracy: 1)
+  })
+
+  // It goes at a steady speed between fixes, and the noise radius is 4 m. If it halts after one
+  // step, its first fix is taken for an outlier.
+  start = if track[1].x > 4 and track[3].x - track[1].x <= 4 { track[1].x } else { track[0].x }
+  for split in summarize(track, Settings { stop_radius: 0, split_every: 50 }).splits {
+    i = min(split.elapsed.seconds() / interval, track.size - 2)
+    share = (split.time - track[i].time).float_seconds() / F64(interval)
+    position = F64(track[i].x) + F64(track[i + 1].x - track[i].x) * share
+    expect (position - F64(start + split.distance)).abs() < 4.001
+  }
 }

@@ -1,6 +1,7 @@
 // Where stops begin and end, in a track with no signals.
 
-import odometer { Fix, Odometer, Settings, summarize }
+import odometer { Fix, Meters, Odometer, Settings, summarize }
+import random
 import ./support/summaries { distance_of, times }
 import ../src/samples { at, fix, going, parked }
 
@@ -63,4 +64,48 @@ test "passing a place again can be a stop, if fixes are far apart" {
   expect summary.trips.map(trip => trip.distance) == [5400, 3600]
   expect summary.stops.map(stop => (stop.start, stop.end, stop.place.x))
     == [(at(240), at(360), 3600)]
+}
+
+// From here on, the tracks are drawn at random.
+
+test "a cart that drives in and stands with honest fixes comes to a stop" (seed: u64) {
+  var rng = random.new(seed)
+  var meter = Odometer(), second = 0
+  for x in -1000..0 by rng.between(2, 50) {
+    _ = meter.add(fix(second, x))
+    second += 1
+  }
+
+  // Each fix is off by its whole accuracy, and is repeated for a while.
+  best = rng.between(1, 50)
+  var x = 0, accuracy = best
+  for waited in 0..1800 {
+    if rng.chance(0.1) {
+      accuracy = rng.between(best, 50)
+      x = if rng.chance(0.5) { accuracy } else { -accuracy }
+    }
+
+    _ = meter.add(fix(second + waited, x, accuracy: Meters(accuracy)))
+  }
+
+  // The search may start again when it leaves the way in behind, or gets a much better fix.
+  expect meter.is_stopped() and meter.summary().moving <= second * 1s + 6m
+}
+
+test "honest fixes never end a stop, however the cart came in" (seed: u64) {
+  var rng = random.new(seed)
+  accuracy = rng.between(1, 50)
+  speed = rng.between(3, 50)
+  arrival = rng.between(100, 200)
+
+  // The error stays at one edge of the accuracy for minutes, and then goes to the other.
+  var error = accuracy
+  track = List.filled_by(2000, second => {
+    if rng.chance(0.003) { error = -error }
+    fix(second, min(second, arrival) * speed + error, accuracy: Meters(accuracy))
+  })
+
+  evening = summarize(track[..arrival + 300])
+  morning = summarize(track)
+  expect morning.trips == evening.trips and morning.stops.size == evening.stops.size
 }

@@ -1,8 +1,12 @@
 // Fixes that are misdated, and their withdrawal.
 
-import odometer { Fix, Odometer, summarize }
+import odometer {
+  Event, Fix, Ignition, Meters, Odometer, Signal, Summary, summarize, summarize_events,
+}
+import random
+import ./support/generators { random_settings, random_track, with_signals }
 import ./support/summaries { distance_of, stop_times, times }
-import ../src/samples { at, fix, going, parked }
+import ../src/samples { at, fix, fixes, going, parked }
 
 fn misdated(track: [Fix], index: Int, second: Int) -> List<Fix> {
   var changed = copy track
@@ -65,4 +69,75 @@ test "a track that starts at a relocation doesn't start with an outlier" {
 test "three late fixes withdraw nothing" {
   summary = summarize(parked(0, 300, 0) + [5000, 301, 302, 303, 5001].map(second => fix(second, 0)))
   expect stop_times(summary) == [(at(0), at(5001))] and summary.ignored_fixes == 3
+}
+
+// From here on, the tracks are drawn at random.
+
+test "a misdated fix leaves no trace, at any point of a messy track" (seed: u64) {
+  var rng = random.new(seed)
+  settings = random_settings(edit rng)
+  track = random_track(edit rng)
+  cut = rng.between(0, track.size - 1)
+  var meter = Odometer(settings)
+  for next in track[..cut] { _ = meter.add(next) }
+
+  // The track goes on after a wait, with a run of fixes that agree. They may be out of all reach.
+  latest = track[..=cut].map(next => next.time).max() else panic("it has a fix")
+  resumed = Fix { ..track[cut], time: latest + rng.between(1, 100) * 1s, accuracy: 5 }
+  is_jump = meter.anchor() is not none and rng.chance(0.5)
+  north: Meters = if is_jump { 1_000_000 } else { 0 }
+  run = List.filled_by(settings.relocation_fixes + 1, i => Fix {
+    ..resumed,
+    time: resumed.time + i * 1s,
+    y: north,
+  })
+
+  // A twin takes that jump with no misdated fix. If there's no jump, it gets a different one.
+  var twin = copy meter
+  wrong = Fix { ..resumed, time: latest + 24h, accuracy: Meters(rng.below(6)), height: 500 }
+  other = Fix { time: latest + 48h, x: 0, y: 50_000, accuracy: 5 }
+  if meter.add(wrong).is_ignored() or not is_jump and twin.add(other).is_ignored() { return }
+
+  for next in run {
+    distance = meter.distance()
+    expect meter.add(next) == if next == run.last() { :relocated } else { :out_of_order }
+    expect meter.distance() == distance
+    _ = twin.add(next)
+  }
+
+  for next in track[cut..] {
+    summary = twin.summary()
+    ignored_fixes = summary.ignored_fixes + if is_jump { 1 } else { 0 }
+    expect meter.summary() == Summary { ..summary, ignored_fixes }
+    expect meter.anchor() == twin.anchor() and meter.is_stopped() == twin.is_stopped()
+
+    later = Fix { ..next, time: next.time + (resumed.time - track[cut].time), y: next.y + north }
+    expect meter.add(later) == twin.add(later)
+  }
+}
+
+test "a misdated fix leaves no trace, at any point of a track with signals" (seed: u64) {
+  var rng = random.new(seed)
+  settings = random_settings(edit rng)
+  track = random_track(edit rng)[..rng.between(1, 40)]
+  start = with_signals(track, edit rng)
+  if summarize_events(start, settings).ignored_fixes == track.size { return }
+
+  // There may be signals just before it. The run is out of all reach, so a twin relocates too.
+  time = (track.map(next => next.time).max() else panic("it has a fix")) + 10s
+  signals =
+    [Ignition.off, :on][..rng.below(3)].map(ignition => Event.signal(Signal { time, ignition }))
+  wrong = Fix { ..track[track.size - 1], time: time + 24h, accuracy: 1, height: 500 }
+  run = List.filled_by(40, i => Fix {
+    time: time + (i + 1) * 1s,
+    x: Meters(30 * i),
+    y: 1_000_000,
+    accuracy: 5,
+  })
+
+  rest = fixes(run[..10]) + with_signals(run[10..], edit rng)
+
+  twin = summarize_events(start + signals + rest, settings)
+  expect summarize_events(start + signals + fixes([wrong]) + rest, settings)
+    == Summary { ..twin, ignored_fixes: twin.ignored_fixes + 1 }
 }
