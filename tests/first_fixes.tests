@@ -69,12 +69,8 @@ test "a parked cart travels nowhere with any signals, even after a bad first fix
   track = List.filled_by(60, i => {
     second += rng.between(1, if rng.chance(0.2) { 100 } else { 5 })
     accuracy = rng.between(0, 20)
-    fix(
-      second,
-      rng.between(-accuracy, accuracy) + if i == 0 { first_error } else { 0 },
-      accuracy: Meters(accuracy),
-      height: rng.below(100),
-    )
+    x = rng.between(-accuracy, accuracy) + if i == 0 { first_error } else { 0 }
+    fix(second, x, accuracy: Meters(accuracy), height: rng.below(100))
   })
 
   summary = summarize_events(with_signals(track, edit rng), settings)
@@ -91,15 +87,8 @@ test "a parked cart gets no trip from a bad fix each time that its receiver wake
     outlier = 1000 * waking + rng.between(150, 1000)
     for i in 0..rng.between(1, 12) {
       accuracy = rng.between(0, 20)
-      track.push(
-        fix(
-          second,
-          if i == 0 { outlier } else { rng.between(-accuracy, accuracy) },
-          accuracy: Meters(accuracy),
-          height: if i == 0 { 100 } else { 0 },
-        )
-      )
-
+      (x, height) = if i == 0 { (outlier, 100) } else { (rng.between(-accuracy, accuracy), 0) }
+      track.push(fix(second, x, accuracy: Meters(accuracy), height: height))
       second += rng.between(1, 60)
     }
 

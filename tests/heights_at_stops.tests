@@ -202,7 +202,7 @@ test "a hilly road has the same climb and descent with stops on the way as witho
     if rng.chance(0.2) { grade = rng.between(-5, 5) }
     height += grade
     second += 5
-    next = Fix { ..fix(5 * i, 100 * i), height: Meters(height) }
+    next = fix(5 * i, 100 * i, height: height)
     _ = direct.add(next)
     _ = stopping.add(Fix { ..next, time: at(second) })
     if i % 3 != 0 or not 0 < i < 99 or rng.chance(0.5) { continue }

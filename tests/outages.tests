@@ -90,14 +90,10 @@ test "a tracker that falls asleep on arriving has a stop, if its fixes are hones
   last = arrival + rng.between(0, 3)
 
   // It wakes with the error on the other side.
-  track = List.filled_by(
-    last + 2,
-    i => fix(
-      if i > last { 4000 } else { 10 * i },
-      300 * min(i, arrival) + if i > last { error } else { -error },
-      accuracy: Meters(accuracy),
-    ),
-  )
+  track = List.filled_by(last + 2, i => {
+    x = 300 * min(i, arrival) + if i > last { error } else { -error }
+    fix(if i > last { 4000 } else { 10 * i }, x, accuracy: Meters(accuracy))
+  })
 
   expect stop_times(summarize(track)) == [(at(10 * arrival), at(4000))]
 }
