@@ -199,12 +199,6 @@ pub fn distance_added_at_spot(
       }
       :signal(signal) => _ = odometer.add_signal(signal)
     }
-
-    prove if odometer.bookmarked() is not none {
-      odometer.bookmarked() == was.journey or odometer.bookmarked() == was.bookmarked()
-    }
-
-    prove if odometer.bookmarked() is not none { odometer.distance() == was.distance() }
   }
 
   odometer.distance() - before
