@@ -65,6 +65,23 @@ test "a trip is measured from the anchor, and not from the center of the stop" {
   expect summary.trips.map(trip => (trip.from.x, trip.to.x, trip.distance)) == [(10, 100, 90)]
 }
 
+test "short hops lose distance if fixes are much better at rest" {
+  // It goes 7600 m. Either way, the last 60 m are inside the noise radius.
+  (accuracy, distance) = each((5, 5260), (30, 7540))
+  var track: List<Fix> = [fix(0, 0, accuracy: Meters(accuracy))]
+  for hop in 0..40 {
+    for i in 1..=19 {
+      track.push(fix(track.size, 190 * hop + 10 * i, accuracy: 30))
+    }
+
+    for _ in 0..200 {
+      track.push(fix(track.size, 190 * hop + 190, accuracy: Meters(accuracy)))
+    }
+  }
+
+  expect distance_of(track) == Meters(distance)
+}
+
 // From here on, the tracks are drawn at random.
 
 // In centimeters a second, up to the default top speed.

@@ -215,3 +215,28 @@ test "a position that comes with off saves a trip with no other, if it's passed 
   expect ending(start + position + off(325)) == (300, 300)
   expect ending(start + off(325) + position) == (0, 0)
 }
+
+test "a far outlier just before off gives a parked van kilometers" {
+  track =
+    fixes(parked(0, 600, 0, interval: 60) + [fix(660, 2000)]) + off(690) + fixes([fix(720, 0)])
+  expect trips(summarize_events(track)) == [(600, 690, 4000)]
+}
+
+test "a tracker that sleeps, and gives no position with off, splits a call in two" {
+  (first, distance) = each((2030, 9300), (2000, 9000))
+  summary = summarize_events(sparse_drive() + off(620) + on(2000) + sparse(first, 2300, 9300))
+  expect summary.stops.map(stop => stop.place.x) == [9000, 9300]
+  expect summary.distance == Meters(distance)
+}
+
+test "signals lose every drive of two fixes from a lone first fix, even if off has a position" {
+  var track = List<Event>()
+  for i in 0..20 {
+    (start, x) = (1000 * i, 6000 * i)
+    track += on(start) + fixes([fix(start + 200, x + 3000), fix(start + 400, x + 6000)])
+    track += off(start + 400)
+  }
+
+  expect summarize_events(track).distance == 0
+  expect summarize_events(track.filter(event => event is :fix(_))).distance == 117_000
+}

@@ -3,8 +3,8 @@
 import odometer { Fix, Meters, Settings, summarize, summarize_events }
 import random
 import ./support/generators { random_settings, with_signals }
-import ./support/summaries { distance_of, stop_times, times }
-import ../src/samples { at, fix, going, parked }
+import ./support/summaries { distance_of, stop_times, stops, times }
+import ../src/samples { at, fix, fixes, going, off, parked }
 
 test "a first fix that's far off is no trip" {
   summary = summarize([fix(0, 3000)] + parked(60, 3600, 0, interval: 60))
@@ -57,6 +57,11 @@ test "a real first step is lost if the object halts right after it" {
 test "an outage after an outlier starts measuring over by itself" {
   summary = summarize([fix(0, 60), fix(1, 0)] + parked(2000, 2200, 0))
   expect summary.distance == 0 and stop_times(summary) == [(at(2000), at(2200))]
+}
+
+test "a bad first fix misplaces a whole night, if the track begins off" {
+  track = off(0) + fixes([fix(0, 2000)] + parked(60, 28_800, 0, interval: 60))
+  expect stops(summarize_events(track)) == [(0, 28_800, 2000)]
 }
 
 // From here on, the tracks are drawn at random.

@@ -96,6 +96,22 @@ test "a trip goes on through a relocation" {
   expect summary.trips.map(trip => (trip.moving, trip.unknown)) == [(15s, 4s)]
 }
 
+test "a receiver that repeats its last position in a tunnel loses its length" {
+  track = going(0, 60, 0, 30) + parked(61, 159, 1800) + going(160, 220, 4800, 30)
+  expect distance_of(track) == 3510
+}
+
+test "wild fixes shut out the true ones for as long as they break each run" {
+  track = List.filled_by(3661, second => {
+    is_wild = second is 61..=64 or second > 64 and second % 4 == 0
+    y = if not is_wild { 0 } else if second % 2 == 0 { 50_000 } else { -50_000 }
+    fix(second, 30 * second, y)
+  })
+
+  summary = summarize(track)
+  expect summary.distance == 1800 and summary.ignored_fixes == 3600
+}
+
 // From here on, the tracks are drawn at random.
 
 test "a parked cart gets no mileage from impossible places, in any order" (seed: u64) {

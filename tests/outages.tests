@@ -80,6 +80,17 @@ test "a parked object that's carried off during an outage has two stops and no t
   expect times(summary) == [0s, 400s, 4800s]
 }
 
+test "with no signals, a tracker that sleeps loses every drive of three fixes" {
+  var track = parked(0, 300, 0, interval: 60)
+  for i in 0..10 {
+    start = 3600 * (i + 1)
+    track += going(start, start + 120, 2700 * i + 900, 15, interval: 60)
+  }
+
+  summary = summarize(track)
+  expect summary.distance == 0 and summary.ignored_fixes == 0
+}
+
 // From here on, the tracks are drawn at random.
 
 test "a tracker that falls asleep on arriving has a stop, if its fixes are honest" (seed: u64) {

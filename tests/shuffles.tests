@@ -7,7 +7,7 @@ import ./support/generators { random_settings, random_track, with_signals }
 import ./support/shuffle_model { slowly_without_shuffles }
 import ./support/summaries { stops, times, times_off, trips }
 import ../src/samples {
-  at, at_height, fix, fixes, going, off, off_signal, on, on_signal, sparse, sparse_drive,
+  at, at_height, fix, fixes, going, off, off_signal, on, on_signal, parked, sparse, sparse_drive,
 }
 
 // It starts up at x, and is off again 80 m farther and 20 seconds later.
@@ -155,6 +155,13 @@ test "many shuffles take no more than linear time" {
   yard = List.filled_by(50_000, i => pull_forward(900 + 100 * i, 9000 + 80 * i))
   plain = summarize_events(sparse_drive() + off(600) + yard.flat_map(shuffle => shuffle))
   expect plain.trips.size == 50_001 and trips(plain.without_shuffles(100)) == [(0, 600, 4_009_000)]
+}
+
+test "a shuffle with a relocation in it joins stops that are far apart" {
+  way = fixes(going(910, 930, 9030, 3, interval: 10) + parked(940, 1290, 59_000, interval: 10))
+  plain = summarize_events(sparse_drive() + off(600) + on(900) + way)
+  expect plain.stops.map(stop => stop.place.x) == [9000, 59_000]
+  expect plain.without_shuffles(100).stops.map(stop => stop.place.x) == [59_000]
 }
 
 // From here on, the tracks are drawn at random.

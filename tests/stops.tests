@@ -2,7 +2,7 @@
 
 import odometer { Fix, Meters, Odometer, Settings, summarize }
 import random
-import ./support/summaries { distance_of, times }
+import ./support/summaries { distance_of, stops, times }
 import ../src/samples { at, fix, going, parked }
 
 test "a halt is moving time until it has lasted for the stop time" {
@@ -64,6 +64,12 @@ test "passing a place again can be a stop, if fixes are far apart" {
   expect summary.trips.map(trip => trip.distance) == [5400, 3600]
   expect summary.stops.map(stop => (stop.start, stop.end, stop.place.x))
     == [(at(240), at(360), 3600)]
+}
+
+test "laps are one stop if every third fix is at the same place" {
+  corners = [(0, 0), (110, 0), (55, 95)]
+  summary = summarize(List.filled_by(121, i => fix(30 * i, corners[i % 3].0, corners[i % 3].1)))
+  expect summary.distance == 0 and stops(summary) == [(0, 3600, 0)]
 }
 
 // From here on, the tracks are drawn at random.

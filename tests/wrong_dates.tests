@@ -71,6 +71,11 @@ test "three late fixes withdraw nothing" {
   expect stop_times(summary) == [(at(0), at(5001))] and summary.ignored_fixes == 3
 }
 
+test "a date that's a little more than an outage ahead is believed, if fixes are far apart" {
+  drive = going(0, 3600, 0, 15, interval: 60)
+  expect distance_of(misdated(drive, 11, 660 + 18 * 60)) == 33_300
+}
+
 // From here on, the tracks are drawn at random.
 
 test "a misdated fix leaves no trace, at any point of a messy track" (seed: u64) {
