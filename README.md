@@ -45,8 +45,8 @@ exact conditions.
   it says. If it drives in first, standing adds at most 30 m with 5 m fixes and default settings.
 - The distance never goes down. During a trip, each believed step that's clear of the noise is
   counted in full, unless it comes after a long wait.
-- A fix that implies an impossible speed adds no distance. Such a change of place is only believed
-  once later fixes agree, or if it's a return to the present stop.
+- A fix that implies an impossible speed from the last believed one adds no distance. Such a change
+  of place is only believed once later fixes agree, or if it's a return to the present stop.
 - Moving, stopped and unknown time add up exactly to the elapsed time.
 - The trips and stops agree with the totals, and never overlap.
 - Each chosen distance that the odometer has reached has exactly one split, and they come in order.
